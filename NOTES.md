@@ -1,0 +1,34 @@
+# Notes
+
+## Open questions
+- **Does a request that's still waiting count as "open"?** Here it doesn't. An exception is open from when it's granted until it's closed. A reviewer is told which waiting requests a grant would shut out.
+- **May an engineer record a gap that already fails?** Here they may not. A new gap, or a change to a drawing, is refused if any worst case would then be outside its limits. The refusal names the open exceptions that are involved, so that a reviewer can close them first.
+- **May an admin stand in for the others?** Here they may not. An admin gives out roles, and doesn't change drawings, ask or decide.
+
+## Who may see and do what
+Nobody joins without an admin's invitation, and each person has one role. Everyone who is signed in sees every part, gap and exception. A visitor sees none of them, and only admins see email addresses.
+
+| Role | May |
+|-|-|
+| Production | Request an exception, and withdraw their own request while it waits |
+| Engineer | Record, change and delete parts and gaps |
+| Quality reviewer | Grant or refuse a request, and close an open exception |
+| Admin | Invite people, give them roles and disable them |
+
+## Rules that must always hold
+1. Sizes are whole micrometers, and a worst case is their exact sum. Nothing is rounded.
+2. A gap's worst case covers every way of building it from parts that are within their drawings or under an open exception.
+3. Every gap's worst case is within its limits. So two exceptions that are safe alone but fail together are never both open, even if two reviewers act at the same moment.
+4. Only an engineer changes a part or a gap.
+5. Only production staff request an exception, and only in their own name.
+6. Only a quality reviewer grants, refuses or closes one, in their own name. Nobody grants or refuses their own request, even after a change of role.
+7. A request is granted, refused or withdrawn once, and only a granted one is closed. Nothing is reopened.
+8. What was asked and what was decided are never changed or deleted.
+9. A part isn't deleted while a gap or an exception refers to it.
+10. Nobody grants an exception on figures that have changed since they saw them.
+
+## Other rules
+- Sizes are typed in millimeters, with up to three decimals. A fourth is refused. No size or limit is beyond 10,000 mm.
+- A worst case that lands exactly on a limit is within it.
+- An exception never makes a gap better, since parts that are within their drawing are still in use beside it.
+- Two exceptions for the same part don't add up, since one piece can't come from both batches. The one that's further out counts.
