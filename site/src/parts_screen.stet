@@ -1,0 +1,23 @@
+// The list of parts.
+import extra/data_table { DataTable, column }
+import ../../src/parts
+import ./layout { Layout }
+
+view PartsScreen() at "/" in Layout {
+  live rows = await Server.parts.list()
+  live columns = [
+    column("number", "Number"),
+    column("name", "Part"),
+    column("feature", "Size measured"),
+    column("smallest", "Smallest, mm"),
+    column("largest", "Largest, mm"),
+  ]
+  live table = data_table.table(@rows, part => part.id, @columns)
+
+  <title>"Parts"</title>
+  <header>
+    <h1>"Parts"</h1>
+    <button on.click={Server.sign_out("/")}>"Sign out"</button>
+  </header>
+  <DataTable table={@table} label="Parts" empty="No parts have been recorded yet."/>
+}
