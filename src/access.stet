@@ -1,9 +1,27 @@
 // Who may do what. Queries and mutations get their rows from these functions, and don't test the
 // user themselves.
+import calls
 import server/backend { User }
 import ./drawings { Part }
+import ./roles { Role }
 import ./state { State }
 
+// Each duty belongs to one role, and everyone else gets the refusal.
+pub table Duty  | role: Role  | refusal: Str {
+  draw          | :engineer   | "Only an engineer can change parts and gaps."
+  request       | :production | "Only production staff can request an exception."
+  review        | :reviewer   | "Only a quality reviewer can grant, refuse or close an exception."
+  manage_people | :admin      | "Only an admin can manage people."
+}
+
+// The page asks for these, so that it offers only what the server would allow.
+pub fn duties(user: User) -> List<Duty> { Duty.all.filter(duty => duty.role.rank == user.role) }
+
+pub fn permit(user: User, duty: Duty) {
+  if duty.role.rank != user.role { fail calls.forbidden(duty.refusal) }
+}
+
+// ## Reading
 // Everyone who is signed in may read every row, so these ask only for a User.
 
 // Each part with its id, in the order of their numbers.

@@ -25,7 +25,8 @@ export query list(user: User, db: State) -> List<ListedPart> {
   })
 }
 
-export mutation add(_user: User, edit db: State, edit tx: Tx, part: Part) -> Text {
+export mutation add(user: User, edit db: State, edit tx: Tx, part: Part) -> Text {
+  access.permit(user, :draw)
   id = tx.new_id()
   save(edit db, tx, id, part)
   id

@@ -28,25 +28,30 @@ pub const store_options: saved_state.Options = saved_state.Options {
     names: :confirmed_emails,
     // So that an admin who leaves can be removed by another. Any admin can then demote or disable
     // the rest, so say that in your README.
-    top_role: Role.admin.rank(),
+    top_role: Role.admin.rank,
   },
 }
 
 pub State is saved_state.Stored {
   keeps_members = true
   keeps_jobs = true
-  staff_role = Role.staff.rank()  // The lowest rank for an export that takes `Staff`.
+  staff_role = Role.admin.rank  // The lowest rank for an export that takes `Staff`.
 
   // This runs after every change, whichever mutation, job or sign-up made it. If a rule is broken,
-  // nothing is saved. To add a rule, copy one of these, and test it in state.tests.
+  // nothing is saved.
   fn rules(before: State, after: State, edit tx: saved_state.Tx) {
     // A new table won't compile until it's listed here. Give it a rule, or write `name: _`.
-    State { names, parts: _ } = after
+    State { names, parts } = after
 
     only_own_name = names.all_changes(before.names, (member_id, _, _) => member_id == tx.user_id)
     tx.guard_rule(
-      "only staff can set someone else's name",
-      only_own_name or tx.role >= Role.staff.rank(),
+      "only an admin can set someone else's name",
+      only_own_name or tx.role >= Role.admin.rank,
     )
+
+    is_engineer = tx.role == Role.engineer.rank
+    only_engineers = parts.all_changes(before.parts, (_, _, _) => is_engineer)
+    kept_only_engineers = tx.keeps_rule("only an engineer changes a drawing", only_engineers)
+    proved require kept_only_engineers
   }
 }

@@ -10,8 +10,16 @@ fn is_allowed(user_id: Str, role: Int = 0, make_edit: fn(edit State)) -> Bool {
   tx.broken_rule is none  // It's an Error, whose text() is the rule's message, or else its name.
 }
 
-test "only staff can set someone else's name" {
+test "only an admin can set someone else's name" {
   expect is_allowed("ann", current => current.names.put("ann", "Ann"))
   expect not is_allowed("bo", current => current.names.put("ann", "Ann"))
-  expect is_allowed("bo", Role.staff.rank(), current => current.names.put("ann", "Ann"))
+  expect is_allowed("bo", Role.admin.rank, current => current.names.put("ann", "Ann"))
+}
+
+test "only an engineer changes a drawing" {
+  role = each(Role.all)
+  arm = Part { number: "WA-1", name: "Arm", feature: "Length", smallest: 1, largest: 2 }
+  row = Stamped { drawing: arm, stamp: drawings.Stamp { user_id: "bo", at: Moment.epoch() } }
+  expect is_allowed("bo", role.rank, current => current.parts.put("arm", row))
+    == (role is :engineer)
 }

@@ -1,9 +1,9 @@
 // The list of parts.
 import extra/data_table { DataTable, column }
 import ../../src/parts
-import ./layout { Layout }
+import ./layout { Shell }
 
-view PartsScreen() at "/" in Layout {
+view PartsScreen() at "/" in Shell {
   live rows = await Server.parts.list()
   live columns = [
     column("number", "Number"),
@@ -17,7 +17,6 @@ view PartsScreen() at "/" in Layout {
   <title>"Parts"</title>
   <header>
     <h1>"Parts"</h1>
-    <button on.click={Server.sign_out("/")}>"Sign out"</button>
   </header>
   <DataTable table={@table} label="Parts" empty="No parts have been recorded yet."/>
 }
