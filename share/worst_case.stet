@@ -1,0 +1,69 @@
+// How a chain of sizes adds up to a gap, at its narrowest and its widest.
+import ./sizes { Mm, Span }
+
+pub type Sign = adds | subtracts
+
+// One size in a chain, which may be anywhere in `sizes`.
+pub data Term { sign: Sign, sizes: Span }
+
+// The sizes of a part that can reach the line. Pieces that are within the drawing are still used
+// beside the excepted ones, so an exception can only widen this.
+pub fn sizes_in_use(allowed: Span, excepted: [Mm]) -> Span {
+  claim result.low <= allowed.low and allowed.high <= result.high
+  claim every size in excepted { result.low <= size <= result.high }
+  claim result.low == allowed.low or excepted.has(result.low)
+  claim result.high == allowed.high or excepted.has(result.high)
+
+  var low = allowed.low, high = allowed.high
+  for size in excepted {
+    low = min(low, size)
+    high = max(high, size)
+  }
+
+  Span { low, high }
+}
+
+// What a term adds to the gap. One that subtracts makes the gap narrowest when it's largest.
+pub fn Term.effect(self) -> Span {
+  match @sign {
+    :adds => @sizes
+    :subtracts => Span { low: -@sizes.high, high: -@sizes.low }
+  }
+}
+
+// The narrowest and the widest that the gap can be.
+pub fn add_up(terms: [Term]) -> Span {
+  Span { low: terms.sum(term => term.effect().low), high: terms.sum(term => term.effect().high) }
+}
+
+// ## What the sum means on the line
+
+// The gap, in micrometers, of one wiper that's built from pieces of these sizes.
+pub spec fn built_gap(signs: [Sign], pieces: [Mm]) -> Int {
+  if signs.is_empty() or pieces.is_empty() { return 0 }
+  rest = built_gap(signs[1..], pieces[1..])
+  if signs[0] is :adds { rest + pieces[0].units } else { rest - pieces[0].units }
+}
+
+// However the pieces are picked, the gap is never worse than its worst case.
+pub proof fn no_build_is_worse(terms: [Term], pieces: [Mm]) {
+  require pieces.size == terms.size
+  require every i in 0..terms.size { terms[i].sizes.low <= pieces[i] <= terms[i].sizes.high }
+  claim add_up(terms).low.units
+    <= built_gap(terms.map(term => term.sign), pieces)
+    <= add_up(terms).high.units
+
+  if terms.size > 0 { no_build_is_worse(terms[1..], pieces[1..]) }
+}
+
+// Both ends of a worst case can really be built, so it doesn't refuse anything needlessly.
+pub proof fn both_ends_can_be_built(terms: [Term]) {
+  spec signs = terms.map(term => term.sign)
+  spec narrowest =
+    terms.map(term => if term.sign is :adds { term.sizes.low } else { term.sizes.high })
+  spec widest = terms.map(term => if term.sign is :adds { term.sizes.high } else { term.sizes.low })
+  claim built_gap(signs, narrowest) == add_up(terms).low.units
+  claim built_gap(signs, widest) == add_up(terms).high.units
+
+  if terms.size > 0 { both_ends_can_be_built(terms[1..]) }
+}
