@@ -2,7 +2,7 @@
 // user themselves.
 import calls
 import server/backend { User }
-import ./drawings { Part }
+import ./drawings { Gap, Part, Stamped }
 import ./roles { Role }
 import ./state { State }
 
@@ -27,4 +27,13 @@ pub fn permit(user: User, duty: Duty) {
 // Each part with its id, in the order of their numbers.
 pub fn parts(db: State, _user: User) -> List<(Text, Part)> {
   db.parts.all_by(it => it.identity).map(row => (row.key(), row.value().drawing))
+}
+
+// Each gap with its id, in the order of their names.
+pub fn gaps(db: State, _user: User) -> List<(Text, Gap)> {
+  db.gaps.all_by(it => it.name).map(row => (row.key(), row.value().drawing))
+}
+
+pub fn gap(db: State, _user: User, id: Str) -> Stamped<Gap> {
+  db.gaps.get(id) else fail calls.not_found("There's no such gap. It may have been deleted.")
 }

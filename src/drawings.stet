@@ -1,13 +1,19 @@
 // What engineers record. A form shows the message that follows each `where`.
 import unicode
+import server/saved_state { Tx }
 import server/store
-import ../share/sizes { Length, Span }
+import ../share/sizes { Length, Limits, Span }
+import ../share/worst_case { Sign }
 
 pub type Name = Text
   where not it.is_blank() and it.char_count() <= 80, "Enter from 1 to 80 characters."
 
+pub type Note = Text where it.char_count() <= 1_000, "Keep this to 1,000 characters."
+
 // Who did something, and when.
 pub data Stamp { user_id: Text, at: Moment }
+
+pub fn Stamp.new(tx: Tx) -> Stamp { Stamp { user_id: tx.user_id, at: tx.now } }
 
 // A drawing as it's saved. The engineer's form gives the drawing, and the server gives the stamp.
 pub data Stamped<T> { drawing: T, stamp: Stamp }
@@ -29,5 +35,23 @@ pub data PartIndexes { identity: store.Index<(Text, Text)> }
 pub PartIndexes is store.Indexes<Text, Stamped<Part>> {
   fn add_keys(edit self, _id: Text, part: Stamped<Part>) {
     @identity.add_unique(part.drawing.identity())
+  }
+}
+
+// One part's place in a chain. A part may be in a chain twice, so a form tells links apart by `id`.
+pub data Link { key id: Int, part_id: Text, sign: Sign }
+
+pub type Chain = List<Link>
+  where 1 <= it.size <= 50 and it.all(link => it.count(other => other.id == link.id) == 1),
+    "A chain needs from 1 to 50 parts."
+
+pub data Gap { name: Name, purpose: Note, limits: Limits, chain: Chain }
+
+pub data GapIndexes { name: store.Index<Text>, part: store.Index<Text> }
+
+pub GapIndexes is store.Indexes<Text, Stamped<Gap>> {
+  fn add_keys(edit self, _id: Text, gap: Stamped<Gap>) {
+    @name.add_unique(unicode.name_key(gap.drawing.name))
+    for link in gap.drawing.chain { @part.add(link.part_id) }
   }
 }

@@ -33,7 +33,7 @@ export mutation add(user: User, edit db: State, edit tx: Tx, part: Part) -> Text
 }
 
 fn save(edit db: State, tx: Tx, id: Str, part: Part) {
-  row = Stamped { drawing: part, stamp: Stamp { user_id: tx.user_id, at: tx.now } }
+  row = Stamped { drawing: part, stamp: Stamp(tx) }
 
   // If one size had two records, an exception against one would be missed by the other's gaps.
   if db.parts.has_conflict(id, row) {

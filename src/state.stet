@@ -3,8 +3,9 @@
 import server/members
 import server/saved_state
 import server/store
-import ./drawings { Part, PartIndexes, Stamped }
+import ./drawings { Gap, GapIndexes, Part, PartIndexes, Stamped }
 import ./roles { Role }
+import ./stacks
 
 // A form shows the message that follows each `where`.
 pub type UserName = Text
@@ -13,8 +14,8 @@ pub type UserName = Text
 pub type State {
   // By user id. Show these to others, and not email addresses.
   pub names: store.Table<Text, UserName> = store.Table(),
-  // by id
   pub parts: store.Table<Text, Stamped<Part>, store.InMemory, PartIndexes> = store.Table(),
+  pub gaps: store.Table<Text, Stamped<Gap>, store.InMemory, GapIndexes> = store.Table(),
 }
 
 pub State is store.Tables
@@ -41,7 +42,7 @@ pub State is saved_state.Stored {
   // nothing is saved.
   fn rules(before: State, after: State, edit tx: saved_state.Tx) {
     // A new table won't compile until it's listed here. Give it a rule, or write `name: _`.
-    State { names, parts } = after
+    State { names, parts, gaps } = after
 
     only_own_name = names.all_changes(before.names, (member_id, _, _) => member_id == tx.user_id)
     tx.guard_rule(
@@ -51,7 +52,16 @@ pub State is saved_state.Stored {
 
     is_engineer = tx.role == Role.engineer.rank
     only_engineers = parts.all_changes(before.parts, (_, _, _) => is_engineer)
+      and gaps.all_changes(before.gaps, (_, _, _) => is_engineer)
     kept_only_engineers = tx.keeps_rule("only an engineer changes a drawing", only_engineers)
     proved require kept_only_engineers
+  }
+
+  // These run after every change too, and on the rows that a new release starts with.
+  fn invariants(_before: State, after: State, edit checks: saved_state.Checks) {
+    checks.guard_rule(
+      "every gap's worst case is within its limits",
+      stacks.failing_gap(after) is none,
+    )
   }
 }

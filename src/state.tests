@@ -1,25 +1,57 @@
-// These tests break each rule in `State.rules` on purpose. The mutations never do, so nothing else
-// would notice if a rule were weakened or removed. The same works for a rule that you add.
+// These tests break each rule on purpose. The mutations never do, so nothing else would notice if a
+// rule were weakened or removed.
+import ../share/sizes { Limits }
+import ./drawings { Stamp }
+import ./factory { arm, gap }
 
-// Returns whether the rules let `user_id` make this edit.
-fn is_allowed(user_id: Str, role: Int = 0, make_edit: fn(edit State)) -> Bool {
-  before = State {}
-  var after = copy before, tx = saved_state.fake_tx(user_id, Moment.epoch(), role)
+fn stamp(user_id: Str) -> Stamp { Stamp { user_id, at: Moment.epoch() } }
+fn stamped<T>(take drawing: T) -> Stamped<T> { Stamped { drawing, stamp: stamp("eva") } }
+
+// Two arms of up to 300.2 mm have to fit in 601 mm.
+fn sample_state() -> State {
+  var sample = State {}
+  sample.parts.put("left", stamped(arm))
+  sample.parts.put("right", stamped(Part { ..arm, number: "A-2" }))
+  sample.gaps.put("both", stamped(gap("Both", Limits { least: 599, most: 601 }, [
+    (:adds, "left"), (:adds, "right"),
+  ])))
+  sample
+}
+
+// Returns the name of the rule that Bo would break by making this edit in this role.
+fn broken_rule(role: Role, make_edit: fn(edit State)) -> Text? {
+  before = sample_state()
+  var after = copy before, tx = saved_state.fake_tx("bo", Moment.epoch(), role.rank)
   make_edit(edit after)
   saved_state.run_rules(before, after, edit tx)
-  tx.broken_rule is none  // It's an Error, whose text() is the rule's message, or else its name.
+  tx.broken_rule.map(rule => "{rule.text()}")
 }
 
 test "only an admin can set someone else's name" {
-  expect is_allowed("ann", current => current.names.put("ann", "Ann"))
-  expect not is_allowed("bo", current => current.names.put("ann", "Ann"))
-  expect is_allowed("bo", Role.admin.rank, current => current.names.put("ann", "Ann"))
+  expect broken_rule(:reviewer, db => db.names.put("bo", "Bo")) is none
+  expect broken_rule(:admin, db => db.names.put("ann", "Ann")) is none
+  expect broken_rule(:reviewer, db => db.names.put("ann", "Ann"))
+    == "only an admin can set someone else's name"
 }
 
 test "only an engineer changes a drawing" {
   role = each(Role.all)
-  arm = Part { number: "WA-1", name: "Arm", feature: "Length", smallest: 1, largest: 2 }
-  row = Stamped { drawing: arm, stamp: drawings.Stamp { user_id: "bo", at: Moment.epoch() } }
-  expect is_allowed("bo", role.rank, current => current.parts.put("arm", row))
-    == (role is :engineer)
+  expected: Text? = if role is :engineer { none } else { "only an engineer changes a drawing" }
+  expect broken_rule(role, db => db.parts.put("left", stamped(Part { ..arm, largest: 300 })))
+    == expected
+  expect broken_rule(role, db => db.gaps.remove("both")) == expected
+}
+
+test "every gap's worst case is within its limits" {
+  rule = "every gap's worst case is within its limits"
+  expect broken_rule(:engineer, db => db.parts.put("left", stamped(Part { ..arm, largest: 300.8 })))
+    is none
+  expect broken_rule(:engineer, db => db.parts.put("left", stamped(Part {
+    ..arm,
+    largest: 300.801,
+  }))) == rule
+
+  expect broken_rule(:engineer, db => db.parts.remove("left")) == rule
+  tight = gap("Tight", Limits { least: 299.701 }, [(:adds, "left")])
+  expect broken_rule(:engineer, db => db.gaps.put("tight", stamped(tight))) == rule
 }

@@ -1,0 +1,51 @@
+// The people and the drawings that scenes start from. The tolerances are lopsided, and the arm has
+// a different sign in each gap, so that a mixed-up end or sign gives a different figure.
+//
+//   Edge  = glass - arm - blade    19.100 to 21.000     limits 18.600 to 21.700
+//   Reach = arm + blade            479.500 to 480.300   at least 479.100
+import server/scenarios { TestClient }
+import ../share/sizes { Length, Limits }
+import ../share/worst_case { Sign }
+import ./drawings { Gap, Link, Part }
+import ./gaps
+import ./parts
+import ./people { invited }
+
+pub fn part(number: Str, name: Str, smallest: Length, largest: Length) -> Part {
+  Part { number, name, feature: "Length", smallest, largest }
+}
+
+pub const glass = part("G-1", "Glass", 499.4, 500.5)
+pub const arm = part("A-1", "Arm", 299.7, 300.2)
+pub const blade = part("B-1", "Blade", 179.8, 180.1)
+
+pub fn gap(name: Str, limits: Limits, links: [(Sign, Str)]) -> Gap {
+  var chain = List<Link>()
+  for id, (sign, part_id) in links { chain.push(Link { id, sign, part_id }) }
+  Gap { name, purpose: "", limits, chain }
+}
+
+pub data Factory {
+  eva: TestClient,  // an engineer
+  glass_id: Text,
+  arm_id: Text,
+  blade_id: Text,
+  edge_id: Text,
+  edge: Gap,
+}
+
+pub fn Factory.new() -> Factory {
+  (eva, _) = invited("eva", :engineer)
+  glass_id = eva.send(Server.parts.add(glass))
+  arm_id = eva.send(Server.parts.add(arm))
+  blade_id = eva.send(Server.parts.add(blade))
+  edge = gap("Edge", Limits { least: 18.6, most: 21.7 }, [
+    (:adds, glass_id),
+    (:subtracts, arm_id),
+    (:subtracts, blade_id),
+  ])
+  edge_id = eva.send(Server.gaps.add(edge))
+  reach = gap("Reach", Limits { least: 479.1 }, [(:adds, arm_id), (:adds, blade_id)])
+  _ = eva.send(Server.gaps.add(reach))
+  Factory { eva, glass_id, arm_id, blade_id, edge_id, edge }
+}

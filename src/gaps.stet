@@ -1,0 +1,60 @@
+// The gaps, and the chains of sizes that make them.
+import calls { Edit, Seen }
+import server/backend { Tx, User }
+import ../share/sizes { Limits, Span }
+import ./access
+import ./drawings { Gap, Stamp, Stamped }
+import ./stacks
+import ./state { State }
+
+pub data ListedGap { key id: Text, name: Text, limits: Limits, worst: Span }
+
+// The gaps that have the least to spare come first.
+export query list(user: User, db: State) -> List<ListedGap> {
+  listed = access.gaps(db, user).map(((id, gap)) => {
+    ListedGap { id, name: gap.name, limits: gap.limits, worst: stacks.worst(db, gap.chain) }
+  })
+
+  listed.sorted_by(gap => gap.limits.spare(gap.worst))
+}
+
+export mutation add(user: User, edit db: State, edit tx: Tx, gap: Gap) -> Text {
+  access.permit(user, :draw)
+  id = tx.new_id()
+  save(edit db, tx, id, gap)
+  id
+}
+
+export mutation update(
+  user: User,
+  edit db: State,
+  edit tx: Tx,
+  id: Text,
+  change: Edit<Gap>,
+) -> Gap {
+  access.permit(user, :draw)
+  saved = access.gap(db, user, id).drawing
+  gap = change.over(saved)
+  if gap != saved { save(edit db, tx, id, gap) }
+  gap
+}
+
+export mutation delete(user: User, edit db: State, id: Text, seen: Seen<Gap>) {
+  access.permit(user, :draw)
+  seen.check_unchanged(access.gap(db, user, id).drawing)
+  db.gaps.remove(id)
+}
+
+fn save(edit db: State, tx: Tx, id: Str, gap: Gap) {
+  row = Stamped { drawing: gap, stamp: Stamp(tx) }
+  if db.gaps.has_conflict(id, row) {
+    fail calls.invalid("Another gap has that name.", field: "name")
+  }
+
+  if not stacks.has_parts(db, gap.chain) {
+    fail calls.invalid("A part in this chain has been deleted. Remove it, and save again.")
+  }
+
+  db.gaps.put(id, row)
+  stacks.check_gaps(db)
+}
