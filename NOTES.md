@@ -32,3 +32,4 @@ Nobody joins without an admin's invitation, and each person has one role. Everyo
 - A worst case that lands exactly on a limit is within it.
 - An exception never makes a gap better, since parts that are within their drawing are still in use beside it.
 - Two exceptions for the same part don't add up, since one piece can't come from both batches. The one that's further out counts.
+- A request is refused if its size is within the drawing, or if the same batch at the same size is already waiting or open. One that doesn't fit is taken, since it may fit later.

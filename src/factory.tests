@@ -10,6 +10,8 @@ import ./drawings { Gap, Link, Part }
 import ./gaps
 import ./parts
 import ./people { invited }
+import ./register { Request }
+import ./requests
 
 pub fn part(number: Str, name: Str, smallest: Length, largest: Length) -> Part {
   Part { number, name, feature: "Length", smallest, largest }
@@ -27,6 +29,7 @@ pub fn gap(name: Str, limits: Limits, links: [(Sign, Str)]) -> Gap {
 
 pub data Factory {
   eva: TestClient,  // an engineer
+  pat: TestClient,  // in production
   glass_id: Text,
   arm_id: Text,
   blade_id: Text,
@@ -47,5 +50,14 @@ pub fn Factory.new() -> Factory {
   edge_id = eva.send(Server.gaps.add(edge))
   reach = gap("Reach", Limits { least: 479.1 }, [(:adds, arm_id), (:adds, blade_id)])
   _ = eva.send(Server.gaps.add(reach))
-  Factory { eva, glass_id, arm_id, blade_id, edge_id, edge }
+  Factory { eva, pat: invited("pat", :production).0, glass_id, arm_id, blade_id, edge_id, edge }
+}
+
+pub fn request(part_id: Str, measured: Length) -> Request {
+  Request { part_id, measured, batch: "LOT-7", quantity: 1_200, reason: "The die is worn." }
+}
+
+// Has Pat ask for an exception, and returns its number.
+pub fn Factory.ask(self, part_id: Str, measured: Length) -> Int {
+  @pat.send(Server.requests.add(request(part_id, measured)))
 }

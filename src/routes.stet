@@ -6,13 +6,14 @@ import ./account_mail
 import ./gaps
 import ./parts
 import ./people
+import ./requests
 import ./reset
 import ./state { database }
 
 // To keep one user from filling the server, add `calls_per_tenant` (`stet doc OVERLOAD`).
 pub fn config() -> http.Config {
   http.Config {
-    logged_params: ["id"],  // The log shows each mutation's id, so it mustn't be a secret.
+    logged_params: ["id", "number"],  // The log shows these, so they mustn't be secrets.
   }
 }
 
@@ -22,6 +23,7 @@ pub fn add(edit router: backend.Router) {
   gaps.add_routes(edit router)
   parts.add_routes(edit router)
   people.add_routes(edit router)
+  requests.add_routes(edit router)
   reset.add_routes(edit router)
   backend.add_sign_out(edit router, database)
   router.background(() => account_mail.send_codes(database))

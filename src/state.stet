@@ -3,7 +3,8 @@
 import server/members
 import server/saved_state
 import server/store
-import ./drawings { Gap, GapIndexes, Part, PartIndexes, Stamped }
+import ./drawings { Gap, GapIndexes, Part, PartIndexes, Stamp, Stamped }
+import ./register { Exception, ExceptionIndexes }
 import ./roles { Role }
 import ./stacks
 
@@ -11,11 +12,13 @@ import ./stacks
 pub type UserName = Text
   where not it.is_blank() and it.char_count() <= 100, "Enter a name of up to 100 characters."
 
+// Everyone who is signed in may see all of these rows. Email addresses aren't among them.
 pub type State {
   // By user id. Show these to others, and not email addresses.
   pub names: store.Table<Text, UserName> = store.Table(),
   pub parts: store.Table<Text, Stamped<Part>, store.InMemory, PartIndexes> = store.Table(),
   pub gaps: store.Table<Text, Stamped<Gap>, store.InMemory, GapIndexes> = store.Table(),
+  pub exceptions: store.Table<Int, Exception, store.InMemory, ExceptionIndexes> = store.Table(),
 }
 
 pub State is store.Tables
@@ -42,7 +45,7 @@ pub State is saved_state.Stored {
   // nothing is saved.
   fn rules(before: State, after: State, edit tx: saved_state.Tx) {
     // A new table won't compile until it's listed here. Give it a rule, or write `name: _`.
-    State { names, parts, gaps } = after
+    State { names, parts, gaps, exceptions } = after
 
     only_own_name = names.all_changes(before.names, (member_id, _, _) => member_id == tx.user_id)
     tx.guard_rule(
@@ -55,6 +58,21 @@ pub State is saved_state.Stored {
       and gaps.all_changes(before.gaps, (_, _, _) => is_engineer)
     kept_only_engineers = tx.keeps_rule("only an engineer changes a drawing", only_engineers)
     proved require kept_only_engineers
+
+    only_production = exceptions.all_changes(before.exceptions, (_, old_row, new_row) => {
+      old_row is not none or (tx.role == Role.production.rank and new_row?.requested == Stamp(tx))
+    })
+
+    kept_only_production = tx.keeps_rule("only production asks, in their own name", only_production)
+    proved require kept_only_production
+
+    request_stays = exceptions.all_changes(before.exceptions, (_, old_row, new_row) => {
+      was = old_row else return true
+      new_row is some(now) and now == Exception { ..was, progress: now.progress }
+    })
+
+    kept_request_stays = tx.keeps_rule("a request is never changed or deleted", request_stays)
+    proved require kept_request_stays
   }
 
   // These run after every change too, and on the rows that a new release starts with.

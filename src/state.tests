@@ -2,12 +2,17 @@
 // rule were weakened or removed.
 import ../share/sizes { Limits }
 import ./drawings { Stamp }
-import ./factory { arm, gap }
+import ./factory { arm, gap, request }
+import ./register { Progress }
 
 fn stamp(user_id: Str) -> Stamp { Stamp { user_id, at: Moment.epoch() } }
 fn stamped<T>(take drawing: T) -> Stamped<T> { Stamped { drawing, stamp: stamp("eva") } }
 
-// Two arms of up to 300.2 mm have to fit in 601 mm.
+fn long_arm(part_id: Str, asked_by: Str, take progress: Progress = :waiting) -> Exception {
+  Exception { request: request(part_id, 300.6), part: arm, requested: stamp(asked_by), progress }
+}
+
+// Two arms of up to 300.2 mm have to fit in 601 mm, so there's room for one of them to be long.
 fn sample_state() -> State {
   var sample = State {}
   sample.parts.put("left", stamped(arm))
@@ -15,6 +20,7 @@ fn sample_state() -> State {
   sample.gaps.put("both", stamped(gap("Both", Limits { least: 599, most: 601 }, [
     (:adds, "left"), (:adds, "right"),
   ])))
+  sample.exceptions.put(1, long_arm("left", "pat"))
   sample
 }
 
@@ -54,4 +60,19 @@ test "every gap's worst case is within its limits" {
   expect broken_rule(:engineer, db => db.parts.remove("left")) == rule
   tight = gap("Tight", Limits { least: 299.701 }, [(:adds, "left")])
   expect broken_rule(:engineer, db => db.gaps.put("tight", stamped(tight))) == rule
+}
+
+test "only production asks, in their own name" {
+  rule = "only production asks, in their own name"
+  expect broken_rule(:production, db => db.exceptions.put(9, long_arm("left", "bo"))) is none
+  expect broken_rule(:production, db => db.exceptions.put(9, long_arm("left", "pat"))) == rule
+  role = each(Role.engineer, Role.reviewer, Role.admin)
+  expect broken_rule(role, db => db.exceptions.put(9, long_arm("left", "bo"))) == rule
+}
+
+test "a request is never changed or deleted" {
+  rule = "a request is never changed or deleted"
+  expect broken_rule(:production, db => db.exceptions.put(1, long_arm("right", "pat"))) == rule
+  expect broken_rule(:production, db => db.exceptions.put(1, long_arm("left", "bo"))) == rule
+  expect broken_rule(:admin, db => db.exceptions.remove(1)) == rule
 }

@@ -1,0 +1,40 @@
+// Exceptions as they're saved. Each has a number, and stays in the register for good.
+import server/store
+import ../share/sizes { Length }
+import ../share/status { Status }
+import ./drawings { Name, Part, Stamp }
+
+pub type Quantity = Int where it >= 1, "Enter at least 1 piece."
+
+pub type Reason = Text
+  where not it.is_blank() and it.char_count() <= 1_000, "Say why, in up to 1,000 characters."
+
+// What production asks for: to use a batch whose pieces measure `measured`.
+pub data Request {
+  part_id: Text,
+  measured: Length,
+  batch: Name,
+  quantity: Quantity,
+  reason: Reason,
+}
+
+pub type Progress = waiting | withdrawn(Stamp)
+
+// `part` is the drawing as it was when the request was made.
+pub data Exception { request: Request, part: Part, requested: Stamp, progress: Progress = :waiting }
+
+pub fn Exception.status(self) -> Status {
+  match @progress {
+    :waiting => :waiting
+    :withdrawn(_) => :withdrawn
+  }
+}
+
+pub data ExceptionIndexes { part: store.Index<Text>, status: store.Index<Text> }
+
+pub ExceptionIndexes is store.Indexes<Int, Exception> {
+  fn add_keys(edit self, _number: Int, exception: Exception) {
+    @part.add(exception.request.part_id)
+    @status.add(exception.status().name)
+  }
+}

@@ -1,0 +1,43 @@
+// What production staff do: ask for an exception, and withdraw one that's still waiting.
+import calls
+import unicode
+import server/backend { Tx, User }
+import ../share/status { label }
+import ./access
+import ./drawings { Stamp }
+import ./register { Exception, Request }
+import ./state { State }
+
+// Returns the exception's number. A request that doesn't fit is taken too, since it may fit once
+// another exception has been closed.
+export mutation add(user: User, edit db: State, edit tx: Tx, request: Request) -> Int {
+  access.permit(user, :request)
+  part = access.part(db, user, request.part_id).drawing
+  if part.allowed().has(request.measured) {
+    fail calls.invalid(
+      "That size is within the drawing, so it needs no exception.",
+      field: "measured",
+    )
+  }
+
+  check_not_repeated(db, user, request)
+  number = db.exceptions.size() + 1
+  db.exceptions.insert(number, Exception { request, part, requested: Stamp(tx) })
+  number
+}
+
+// Two shifts may report the same batch. Closing one of the pair would then leave the other open.
+fn check_not_repeated(db: State, user: User, request: Request) {
+  for (number, other) in access.exceptions_for(db, user, request.part_id) {
+    is_same = other.request.measured == request.measured
+      and unicode.name_key(other.request.batch) == unicode.name_key(request.batch)
+    if is_same and other.status() is :waiting {
+      fail calls.invalid("{label(number)} is already for this batch at this size.", field: "batch")
+    }
+  }
+}
+
+export mutation withdraw(user: User, edit db: State, edit tx: Tx, number: Int) {
+  exception = access.exception_to_withdraw(db, user, number)
+  db.exceptions.put(number, Exception { ..exception, progress: :withdrawn(Stamp(tx)) })
+}
