@@ -3,7 +3,19 @@
 // `news` follows an exception's label, to tell someone why they're too early or too late.
 pub table Status | title: Str  | news: Str {
   waiting        | "Waiting"   | "is still waiting for a decision"
+  open           | "Open"      | "has already been granted"
+  closed         | "Closed"    | "has already been closed"
+  refused        | "Refused"   | "has already been refused"
   withdrawn      | "Withdrawn" | "has already been withdrawn"
 }
 
 pub fn label(number: Int) -> Text { "EX-{number}" }
+
+pub fn labels(numbers: [Int]) -> Text {
+  var names = numbers.map(label)
+  last = names.pop() else return ""
+  if names.is_empty() { last } else { "{names.join(", ")} and {last}" }
+}
+
+expect labels([4]) == "EX-4"
+expect labels([4, 7, 12]) == "EX-4, EX-7 and EX-12"

@@ -16,11 +16,13 @@ pub table Duty  | role: Role  | refusal: Str {
   manage_people | :admin      | "Only an admin can manage people."
 }
 
+fn has_duty(user: User, duty: Duty) -> Bool { user.role == duty.role.rank }
+
 // The page asks for these, so that it offers only what the server would allow.
-pub fn duties(user: User) -> List<Duty> { Duty.all.filter(duty => duty.role.rank == user.role) }
+pub fn duties(user: User) -> List<Duty> { Duty.all.filter(duty => has_duty(user, duty)) }
 
 pub fn permit(user: User, duty: Duty) {
-  if duty.role.rank != user.role { fail calls.forbidden(duty.refusal) }
+  if not has_duty(user, duty) { fail calls.forbidden(duty.refusal) }
 }
 
 // ## Reading
@@ -55,13 +57,32 @@ pub fn exception(db: State, _user: User, number: Int) -> Exception {
 
 // ## Acting on an exception
 
-// Returns the exception if `user` may withdraw it now.
-pub fn exception_to_withdraw(db: State, user: User, number: Int) -> Exception {
-  saved = exception(db, user, number)
-  if saved.requested.user_id != user.id {
-    fail calls.forbidden("Only the person who asked can withdraw a request.")
-  }
+// Each step starts from one status.
+pub table Step | needs: Status {
+  grant        | :waiting
+  refuse       | :waiting
+  withdraw     | :waiting
+  close        | :open
+}
 
-  if saved.status() is not :waiting { fail calls.invalid("{label(number)} {saved.status().news}.") }
+// The first row that matches wins.
+table step_rules(step: Step, is_reviewer: Bool, is_own: Bool) -> Str? {
+  :withdraw         | _     | true  => none
+  :withdraw         | _     | false => "Only the person who asked can withdraw a request."
+  _                 | false | _     => Duty.review.refusal
+  :grant or :refuse | true  | true  => "You asked for this, so another reviewer has to decide."
+  _                 | true  | _     => none
+}
+
+// Returns why `user` may not take this step, or none if they may.
+fn step_refusal(user: User, saved: Exception, step: Step) -> Str? {
+  step_rules(step, is_reviewer: has_duty(user, :review), is_own: saved.requested.user_id == user.id)
+}
+
+// Returns the exception if `user` may take this step with it now.
+pub fn exception_to(db: State, user: User, number: Int, step: Step) -> Exception {
+  saved = exception(db, user, number)
+  if step_refusal(user, saved, step) is some(reason) { fail calls.forbidden(reason) }
+  if saved.status() != step.needs { fail calls.invalid("{label(number)} {saved.status().news}.") }
   saved
 }

@@ -1,27 +1,25 @@
 import server/access_test { Customer }
 import server/scenarios { anonymous }
 import server/two_worlds
+import ../share/sizes { Limits }
 import ./account { joined, signed_in }
+import ./factory
+import ./gaps
 import ./main { play }
+import ./parts
 import ./people { invited }
+import ./requests
+import ./reviews
 
-// This fails if a user can see or change what's another's, or use what's only for staff. It finds
-// each export by itself, so keep it when you replace the example. If the app is meant to share
-// something, list that here.
-test "each route keeps users apart" with scenarios {
+// This finds each export by itself. Everyone works on the same rows, so what it tests is that a
+// visitor gets nothing, and that each role is refused all but what's listed for it below.
+test "each route is only for the roles that it's meant for" with scenarios {
   set_time_limit(5m)
-  access_test.run(play, set_up_users, [
-    :shared("/_calls/account/join"),
-    :shared("/_calls/reset/*"),
-    :shared("/_calls/parts/*"),
-    :shared("/_calls/requests/add"),
-    :shared("/_calls/gaps/*"),
-  ])
+  access_test.run(play, set_up_users, [:shared("/*")])
 }
 
-// The test above lets a `:shared` route send anything. This one plays a scene twice, changing only
-// a secret, and fails if any route then sends an outsider something different. Copy it for each
-// thing that your app hides, such as a private title or a bid.
+// This plays a scene twice, changing only a secret, and fails if any route then sends an outsider
+// something different.
 test "only an admin can tell what a member's email address is" with scenarios {
   set_time_limit(5m)
   two_worlds.run(play, worlds => {
@@ -35,18 +33,40 @@ test "only an admin can tell what a member's email address is" with scenarios {
   })
 }
 
-// This is called for each of two users, on one server. If the test can't make an export work, it
-// prints a line to add here, and a release waits for that.
+// A route that's added later is refused to every role until it's listed.
+const all_but_reading = """
+  /_calls/* except /_calls/account/* /_calls/reset/* /_calls/session /_calls/sign_out
+  /_calls/parts/list /_calls/gaps/list
+  """
+
+// This is called twice on one server.
 fn set_up_users(name: Str) -> Customer {
   (worker, signed_out, admin) = (joined(name), joined("old-{name}"), signed_in("admin"))
   expect signed_out.post("/_calls/sign_out", "").status() == 204
   (engineer, _) = invited("engineer-{name}", :engineer)
-  (leaver, leaver_id) = invited("left-{name}", :engineer)
+  (reviewer, _) = invited("reviewer-{name}", :reviewer)
+  (leaver, leaver_id) = invited("left-{name}", :reviewer)
+  admin.send(Server.people.set_disabled(leaver_id, true))
+
+  part_id = engineer.send(Server.parts.add(factory.part(name, name, 10, 11)))
+  _ = engineer.send(Server.gaps.add(factory.gap(name, Limits { least: 0 }, [(:adds, part_id)])))
+  _ = worker.send(Server.requests.add(factory.request(part_id, 12)))
+  number = worker.send(Server.requests.add(factory.request(part_id, 13)))
+  reviewer.send(Server.reviews.grant(number, ""))
+
+  all_but_signing_in =
+    "/_calls/* except /_calls/account/sign_in /_calls/reset/* /_calls/session /_calls/sign_out"
   Customer {
-    people: [engineer, copy worker],
+    people: [copy reviewer, copy engineer, copy worker],
     staff: [copy admin],
     staff_only: ["/_calls/people/*"],
-    refused: [(signed_out, "/_calls/account/me"), (worker, "/_calls/parts/add")],
-    leavers: [(leaver, admin.new_call(Server.people.set_disabled(leaver_id, true)))],
+    refused: [
+      (signed_out, all_but_signing_in),
+      (leaver, all_but_signing_in),
+      (worker, "{all_but_reading} /_calls/requests/*"),
+      (engineer, "{all_but_reading} /_calls/parts/* /_calls/gaps/*"),
+      (reviewer, "{all_but_reading} /_calls/reviews/*"),
+      (admin, "{all_but_reading} /_calls/people/*"),
+    ],
   }
 }

@@ -13,7 +13,12 @@ pub type Note = Text where it.char_count() <= 1_000, "Keep this to 1,000 charact
 // Who did something, and when.
 pub data Stamp { user_id: Text, at: Moment }
 
-pub fn Stamp.new(tx: Tx) -> Stamp { Stamp { user_id: tx.user_id, at: tx.now } }
+pub fn Stamp.new(tx: Tx) -> Stamp {
+  // The rules and the mutations both call this, so only this claim would notice a mistake in it.
+  claim result.user_id == tx.user_id
+
+  Stamp { user_id: tx.user_id, at: tx.now }
+}
 
 // A drawing as it's saved. The engineer's form gives the drawing, and the server gives the stamp.
 pub data Stamped<T> { drawing: T, stamp: Stamp }

@@ -3,6 +3,7 @@
 //
 //   Edge  = glass - arm - blade    19.100 to 21.000     limits 18.600 to 21.700
 //   Reach = arm + blade            479.500 to 480.300   at least 479.100
+import calls { ExportCall }
 import server/scenarios { TestClient }
 import ../share/sizes { Length, Limits }
 import ../share/worst_case { Sign }
@@ -12,6 +13,7 @@ import ./parts
 import ./people { invited }
 import ./register { Request }
 import ./requests
+import ./reviews
 
 pub fn part(number: Str, name: Str, smallest: Length, largest: Length) -> Part {
   Part { number, name, feature: "Length", smallest, largest }
@@ -30,6 +32,7 @@ pub fn gap(name: Str, limits: Limits, links: [(Sign, Str)]) -> Gap {
 pub data Factory {
   eva: TestClient,  // an engineer
   pat: TestClient,  // in production
+  rae: TestClient,  // a quality reviewer
   glass_id: Text,
   arm_id: Text,
   blade_id: Text,
@@ -39,6 +42,8 @@ pub data Factory {
 
 pub fn Factory.new() -> Factory {
   (eva, _) = invited("eva", :engineer)
+  (pat, _) = invited("pat", :production)
+  (rae, _) = invited("rae", :reviewer)
   glass_id = eva.send(Server.parts.add(glass))
   arm_id = eva.send(Server.parts.add(arm))
   blade_id = eva.send(Server.parts.add(blade))
@@ -50,7 +55,7 @@ pub fn Factory.new() -> Factory {
   edge_id = eva.send(Server.gaps.add(edge))
   reach = gap("Reach", Limits { least: 479.1 }, [(:adds, arm_id), (:adds, blade_id)])
   _ = eva.send(Server.gaps.add(reach))
-  Factory { eva, pat: invited("pat", :production).0, glass_id, arm_id, blade_id, edge_id, edge }
+  Factory { eva, pat, rae, glass_id, arm_id, blade_id, edge_id, edge }
 }
 
 pub fn request(part_id: Str, measured: Length) -> Request {
@@ -60,4 +65,16 @@ pub fn request(part_id: Str, measured: Length) -> Request {
 // Has Pat ask for an exception, and returns its number.
 pub fn Factory.ask(self, part_id: Str, measured: Length) -> Int {
   @pat.send(Server.requests.add(request(part_id, measured)))
+}
+
+pub fn Factory.granting(self, number: Int) -> ExportCall<()> { Server.reviews.grant(number, "") }
+
+pub fn Factory.refusing(self, number: Int) -> ExportCall<()> {
+  Server.reviews.refuse(number, "Rework them.")
+}
+
+pub fn Factory.grant(self, number: Int) { @rae.send(@granting(number)) }
+
+pub fn Factory.worst_cases(self) -> List<Text> {
+  @eva.send(Server.gaps.list()).map(listed => "{listed.name}: {listed.worst.text()}")
 }

@@ -11,8 +11,9 @@ pub data ListedGap { key id: Text, name: Text, limits: Limits, worst: Span }
 
 // The gaps that have the least to spare come first.
 export query list(user: User, db: State) -> List<ListedGap> {
+  open = stacks.off_sizes(db, :open)
   listed = access.gaps(db, user).map(((id, gap)) => {
-    ListedGap { id, name: gap.name, limits: gap.limits, worst: stacks.worst(db, gap.chain) }
+    ListedGap { id, name: gap.name, limits: gap.limits, worst: stacks.worst(db, gap.chain, open) }
   })
 
   listed.sorted_by(gap => gap.limits.spare(gap.worst))

@@ -5,13 +5,9 @@ import ./people { invited }
 
 with scenarios
 
-fn worst_cases(plant: Factory) -> List<Text> {
-  plant.eva.send(Server.gaps.list()).map(listed => "{listed.name}: {listed.worst.text()}")
-}
-
 test "gaps are listed with their worst cases, tightest first" {
   play(() => {
-    expect worst_cases(Factory()) == ["Reach: 479.500 to 480.300 mm", "Edge: 19.100 to 21.000 mm"]
+    expect Factory().worst_cases() == ["Reach: 479.500 to 480.300 mm", "Edge: 19.100 to 21.000 mm"]
   })
 }
 
@@ -36,7 +32,7 @@ test "a part that's in a chain twice counts as two pieces" {
     plant = Factory()
     twins = gap("Twins", Limits { least: -9 }, [(:adds, plant.arm_id), (:subtracts, plant.arm_id)])
     _ = plant.eva.send(Server.gaps.add(twins))
-    expect worst_cases(plant).has("Twins: -0.500 to 0.500 mm")
+    expect plant.worst_cases().has("Twins: -0.500 to 0.500 mm")
   })
 }
 

@@ -2,7 +2,7 @@
 import server/store
 import ../share/sizes { Length }
 import ../share/status { Status }
-import ./drawings { Name, Part, Stamp }
+import ./drawings { Name, Note, Part, Stamp }
 
 pub type Quantity = Int where it >= 1, "Enter at least 1 piece."
 
@@ -18,7 +18,15 @@ pub data Request {
   reason: Reason,
 }
 
-pub type Progress = waiting | withdrawn(Stamp)
+// What a reviewer decided.
+pub data Ruling { stamp: Stamp, note: Note }
+
+pub type Progress =
+  | waiting
+  | open(Ruling)
+  | closed(granted: Ruling, closed: Ruling)
+  | refused(Ruling)
+  | withdrawn(Stamp)
 
 // `part` is the drawing as it was when the request was made.
 pub data Exception { request: Request, part: Part, requested: Stamp, progress: Progress = :waiting }
@@ -26,6 +34,9 @@ pub data Exception { request: Request, part: Part, requested: Stamp, progress: P
 pub fn Exception.status(self) -> Status {
   match @progress {
     :waiting => :waiting
+    :open(_) => :open
+    :closed(_, _) => :closed
+    :refused(_) => :refused
     :withdrawn(_) => :withdrawn
   }
 }

@@ -31,13 +31,13 @@ fn check_not_repeated(db: State, user: User, request: Request) {
   for (number, other) in access.exceptions_for(db, user, request.part_id) {
     is_same = other.request.measured == request.measured
       and unicode.name_key(other.request.batch) == unicode.name_key(request.batch)
-    if is_same and other.status() is :waiting {
+    if is_same and other.status() is :waiting | :open {
       fail calls.invalid("{label(number)} is already for this batch at this size.", field: "batch")
     }
   }
 }
 
 export mutation withdraw(user: User, edit db: State, edit tx: Tx, number: Int) {
-  exception = access.exception_to_withdraw(db, user, number)
+  exception = access.exception_to(db, user, number, :withdraw)
   db.exceptions.put(number, Exception { ..exception, progress: :withdrawn(Stamp(tx)) })
 }

@@ -1,31 +1,62 @@
 // Works out the gaps' worst cases from the saved rows.
 import calls
-import ../share/sizes { Span }
+import ../share/sizes { Mm, Span }
+import ../share/status { Status, labels }
 import ../share/worst_case { Term }
 import ./drawings { Gap, Link, Part }
+import ./register { Exception }
 import ./state { State }
+
+// The size that an exception lets onto the line. The functions here are told which of these to
+// count, so that they can also say what would happen with one more or one fewer.
+pub data OffSize { number: Int, part_id: Text, size: Mm }
+
+pub fn OffSize.new(number: Int, exception: Exception) -> OffSize {
+  OffSize { number, part_id: exception.request.part_id, size: exception.request.measured }
+}
+
+pub fn off_sizes(db: State, status: Status) -> List<OffSize> {
+  rows = db.exceptions.all_with_key(it => it.status, status.name).to_list()
+  rows.map(((number, exception)) => OffSize(number, exception))
+}
 
 pub fn part_in(db: State, link: Link) -> Part {
   db.parts.get(link.part_id)?.drawing else panic("a chain's parts exist")
 }
 
-pub fn worst(db: State, chain: [Link]) -> Span {
-  worst_case.add_up(chain.map(link => Term { sign: link.sign, sizes: part_in(db, link).allowed() }))
+pub fn term(db: State, link: Link, counted: [OffSize]) -> Term {
+  excepted = counted.filter(off => off.part_id == link.part_id).map(off => off.size)
+  Term { sign: link.sign, sizes: worst_case.sizes_in_use(part_in(db, link).allowed(), excepted) }
+}
+
+pub fn worst(db: State, chain: [Link], counted: [OffSize]) -> Span {
+  worst_case.add_up(chain.map(link => term(db, link, counted)))
+}
+
+// The numbers of the exceptions that are for parts in this chain.
+pub fn involved(chain: [Link], counted: [OffSize]) -> List<Int> {
+  counted.filter(off => chain.any(link => link.part_id == off.part_id)).map(off => off.number)
 }
 
 pub fn has_parts(db: State, chain: [Link]) -> Bool { chain.all(link => db.parts.has(link.part_id)) }
 
-fn holds(db: State, gap: Gap) -> Bool {
-  has_parts(db, gap.chain) and gap.limits.admit(worst(db, gap.chain))
+fn holds(db: State, gap: Gap, counted: [OffSize]) -> Bool {
+  has_parts(db, gap.chain) and gap.limits.admit(worst(db, gap.chain, counted))
 }
 
 pub fn failing_gap(db: State) -> Gap? {
-  db.gaps.all().values().first_where(gap => not holds(db, gap.drawing))?.drawing
+  open = off_sizes(db, :open)
+  db.gaps.all().values().first_where(gap => not holds(db, gap.drawing, open))?.drawing
 }
 
 // A mutation calls this after its edits, so that it judges just what would be saved. Failing undoes
-// them.
+// them. Changes are made one at a time, so no other can come between this and the save.
 pub fn check_gaps(db: State) {
   gap = failing_gap(db) else return
-  fail calls.invalid("“{gap.name}” {gap.limits.breach(worst(db, gap.chain))}.")
+  open = off_sizes(db, :open)
+  breach = "“{gap.name}” {gap.limits.breach(worst(db, gap.chain, open))}."
+  numbers = involved(gap.chain, open)
+  fail calls.invalid(
+    if numbers.is_empty() { breach } else { "With {labels(numbers)} open, {breach}" }
+  )
 }

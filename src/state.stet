@@ -4,7 +4,7 @@ import server/members
 import server/saved_state
 import server/store
 import ./drawings { Gap, GapIndexes, Part, PartIndexes, Stamp, Stamped }
-import ./register { Exception, ExceptionIndexes }
+import ./register { Exception, ExceptionIndexes, Progress }
 import ./roles { Role }
 import ./stacks
 
@@ -73,6 +73,14 @@ pub State is saved_state.Stored {
 
     kept_request_stays = tx.keeps_rule("a request is never changed or deleted", request_stays)
     proved require kept_request_stays
+
+    in_order = exceptions.all_changes(before.exceptions, (_, old_row, new_row) => {
+      now = new_row else return true
+      is_proper_step(old_row?.progress else :waiting, now, tx)
+    })
+
+    kept_in_order = tx.keeps_rule("each step is taken once, by the right person", in_order)
+    proved require kept_in_order
   }
 
   // These run after every change too, and on the rows that a new release starts with.
@@ -81,5 +89,20 @@ pub State is saved_state.Stored {
       "every gap's worst case is within its limits",
       stacks.failing_gap(after) is none,
     )
+  }
+}
+
+// Whether the person who is making this change may bring an exception from `was` to where it is
+// now.
+fn is_proper_step(was: Progress, now: Exception, tx: saved_state.Tx) -> Bool {
+  is_reviewer = tx.role == Role.reviewer.rank
+  is_own = now.requested.user_id == tx.user_id
+  match (was, now.progress) {
+    (:waiting, :open(ruling) | :refused(ruling)) =>
+      is_reviewer and not is_own and ruling.stamp == Stamp(tx)
+    (:waiting, :withdrawn(stamp)) => is_own and stamp == Stamp(tx)
+    (:open(ruling), :closed(granted, closed)) =>
+      is_reviewer and granted == ruling and closed.stamp == Stamp(tx)
+    else => was == now.progress
   }
 }

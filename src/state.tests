@@ -3,9 +3,10 @@
 import ../share/sizes { Limits }
 import ./drawings { Stamp }
 import ./factory { arm, gap, request }
-import ./register { Progress }
+import ./register { Progress, Ruling }
 
 fn stamp(user_id: Str) -> Stamp { Stamp { user_id, at: Moment.epoch() } }
+fn ruling(user_id: Str) -> Ruling { Ruling { stamp: stamp(user_id), note: "" } }
 fn stamped<T>(take drawing: T) -> Stamped<T> { Stamped { drawing, stamp: stamp("eva") } }
 
 fn long_arm(part_id: Str, asked_by: Str, take progress: Progress = :waiting) -> Exception {
@@ -21,6 +22,10 @@ fn sample_state() -> State {
     (:adds, "left"), (:adds, "right"),
   ])))
   sample.exceptions.put(1, long_arm("left", "pat"))
+  sample.exceptions.put(2, long_arm("left", "bo"))
+  sample.exceptions.put(3, long_arm("left", "pat", :open(ruling("rae"))))
+  sample.exceptions.put(4, long_arm("left", "pat", :refused(ruling("rae"))))
+  sample.exceptions.put(5, long_arm("right", "pat"))
   sample
 }
 
@@ -50,8 +55,12 @@ test "only an engineer changes a drawing" {
 
 test "every gap's worst case is within its limits" {
   rule = "every gap's worst case is within its limits"
-  expect broken_rule(:engineer, db => db.parts.put("left", stamped(Part { ..arm, largest: 300.8 })))
-    is none
+  expect broken_rule(:engineer, db => db.parts.put("right", stamped(Part {
+    ..arm,
+    number: "A-2",
+    largest: 300.4,
+  }))) is none
+
   expect broken_rule(:engineer, db => db.parts.put("left", stamped(Part {
     ..arm,
     largest: 300.801,
@@ -75,4 +84,37 @@ test "a request is never changed or deleted" {
   expect broken_rule(:production, db => db.exceptions.put(1, long_arm("right", "pat"))) == rule
   expect broken_rule(:production, db => db.exceptions.put(1, long_arm("left", "bo"))) == rule
   expect broken_rule(:admin, db => db.exceptions.remove(1)) == rule
+}
+
+fn rule_against(role: Role, number: Int, progress: Progress) -> Text? {
+  broken_rule(role, db => {
+    _ = db.exceptions.update(number, row => { row.progress = progress })
+  })
+}
+
+test "two exceptions that fail together can't both be open" {
+  expect rule_against(:reviewer, 5, :open(ruling("bo")))
+    == "every gap's worst case is within its limits"
+}
+
+test "each step is taken once, by the right person" {
+  rule = "each step is taken once, by the right person"
+  (by_bo, by_rae) = (ruling("bo"), ruling("rae"))
+  other = each(Role.production, Role.engineer, Role.admin)
+  decision = each(Progress.open(by_bo), Progress.refused(by_bo))
+  expect rule_against(:reviewer, 1, decision) is none
+  expect rule_against(other, 1, decision) == rule
+  for number in [2, 3, 4] { expect rule_against(:reviewer, number, decision) == rule }
+  expect rule_against(:reviewer, 1, :open(by_rae)) == rule
+  expect rule_against(:reviewer, 3, :waiting) == rule
+  expect broken_rule(:production, db => db.exceptions.put(9, long_arm("left", "bo", decision)))
+    == rule
+
+  expect rule_against(:reviewer, 3, :closed(by_rae, by_bo)) is none
+  expect rule_against(other, 3, :closed(by_rae, by_bo)) == rule
+  expect rule_against(:reviewer, 3, :closed(by_bo, by_bo)) == rule
+  expect rule_against(:reviewer, 1, :closed(by_rae, by_bo)) == rule
+
+  expect rule_against(:production, 2, :withdrawn(stamp("bo"))) is none
+  expect rule_against(:production, 1, :withdrawn(stamp("bo"))) == rule
 }

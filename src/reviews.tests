@@ -1,0 +1,134 @@
+import tasks
+import server/scenarios { kill, start }
+import ./factory { Factory }
+import ./main { play }
+import ./people { invited }
+import ./account { signed_in }
+import ./requests
+
+with scenarios
+
+test "an exception counts from when it's granted until it's closed" {
+  play(() => {
+    plant = Factory()
+    number = plant.ask(plant.arm_id, 300.5)
+    as_drawn = plant.worst_cases()
+    expect as_drawn == ["Reach: 479.500 to 480.300 mm", "Edge: 19.100 to 21.000 mm"]
+    plant.grant(number)
+    expect plant.worst_cases() == ["Edge: 18.800 to 21.000 mm", "Reach: 479.500 to 480.600 mm"]
+    plant.rae.send(Server.reviews.close(number, ""))
+    expect plant.worst_cases() == as_drawn
+  })
+}
+
+test "an exception may take a gap to its limit, but not a micrometer past it" {
+  play(() => {
+    plant = Factory()
+    expect plant.grant(plant.ask(plant.arm_id, 300.701)) fails e
+      and e.message
+        == "With EX-1 open, “Edge” could narrow to 18.599 mm, which is 1 µm under its limit."
+    plant.grant(plant.ask(plant.arm_id, 300.7))
+
+    // A short arm suits the first gap, but not the second.
+    expect plant.grant(plant.ask(plant.arm_id, 299.299)) fails e and e.message.contains("“Reach”")
+    plant.grant(plant.ask(plant.arm_id, 299.3))
+  })
+}
+
+test "of two that fail together, the second waits until the first is closed, even after a restart" {
+  play(() => {
+    plant = Factory()
+    (arms, blades) = (plant.ask(plant.arm_id, 300.5), plant.ask(plant.blade_id, 180.35))
+    plant.grant(arms)
+    kill()
+    start([])
+    expect plant.grant(blades) fails e
+      and e.message
+        == "With EX-1 and EX-2 open, “Edge” could narrow to 18.550 mm, which is 50 µm under its limit."
+    plant.rae.send(Server.reviews.close(arms, "Used up."))
+    plant.grant(blades)
+  })
+}
+
+test "when two reviewers grant such a pair at the same moment, exactly one succeeds" {
+  play(() => {
+    plant = Factory()
+    reviewers = [copy plant.rae, invited("rob", :reviewer).0]
+    grants = [plant.ask(plant.arm_id, 300.5), plant.ask(plant.blade_id, 180.35)].map(
+      number => plant.granting(number)
+    )
+    simulate(only: [], () => {
+      replies = tasks.map_index(2, i => reviewers[i].post_call(grants[i]))
+      expect replies.count(reply => reply.status() == 200) == 1
+      expect replies.count(reply => reply.contains("With EX-1 and EX-2 open")) == 1
+    })
+  })
+}
+
+test "a grant that's sent again after a crash or a failed disk is saved once, and counts" {
+  play(() => {
+    plant = Factory()
+    (arms, blades) = (plant.ask(plant.arm_id, 300.5), plant.ask(plant.blade_id, 180.35))
+    (same_call, granting) =
+      (plant.rae.with_header("idempotency-key", "first"), plant.granting(arms))
+    _ = simulate(() => same_call.post_call(granting))
+    same_call.send(granting)
+    expect plant.grant(blades) fails e and e.message.contains("With EX-1 and EX-2 open")
+  })
+}
+
+test "two batches of one part don't add up, and a long glass doesn't make room for a long arm" {
+  play(() => {
+    plant = Factory()
+    plant.grant(plant.ask(plant.arm_id, 300.6))
+    plant.grant(plant.ask(plant.arm_id, 300.5))
+    plant.grant(plant.ask(plant.glass_id, 501))
+    expect plant.worst_cases().has("Edge: 18.700 to 21.500 mm")
+    expect plant.grant(plant.ask(plant.arm_id, 300.8)) fails e
+      and e.message.contains("100 µm under")
+  })
+}
+
+test "a request is decided once, and only an open exception is closed" {
+  play(() => {
+    plant = Factory()
+    (first, second) = (plant.ask(plant.arm_id, 300.3), plant.ask(plant.arm_id, 300.4))
+    closing = Server.reviews.close(first, "")
+    expect plant.rae.send(closing) fails e and e.message == "EX-1 is still waiting for a decision."
+    plant.grant(first)
+    expect plant.rae.send(plant.refusing(first)) fails e
+      and e.message == "EX-1 has already been granted."
+    expect plant.pat.send(Server.requests.withdraw(first)) fails e
+      and e.message == "EX-1 has already been granted."
+    plant.rae.send(closing)
+    expect plant.grant(first) fails e and e.message == "EX-1 has already been closed."
+    plant.rae.send(plant.refusing(second))
+    expect plant.grant(second) fails e and e.message == "EX-2 has already been refused."
+  })
+}
+
+test "only a reviewer can grant, refuse or close" {
+  play(() => {
+    plant = Factory()
+    (waiting, open) = (plant.ask(plant.arm_id, 300.3), plant.ask(plant.arm_id, 300.4))
+    plant.grant(open)
+    (other, _) = invited("bo", each(:production, :engineer, :admin))
+    for call in [plant.granting(waiting), plant.refusing(waiting), Server.reviews.close(open, "")] {
+      expect other.send(call) fails e
+        and e.message == "Only a quality reviewer can grant, refuse or close an exception."
+    }
+  })
+}
+
+test "someone who becomes a reviewer can't decide what they asked for" {
+  play(() => {
+    plant = Factory()
+    (bo, bo_id) = invited("bo", :production)
+    number = bo.send(Server.requests.add(factory.request(plant.arm_id, 300.3)))
+    signed_in("admin").send(Server.people.set_role(bo_id, :reviewer))
+    for call in [plant.granting(number), plant.refusing(number)] {
+      expect bo.send(call) fails e
+        and e.message == "You asked for this, so another reviewer has to decide."
+    }
+  })
+}
