@@ -5,6 +5,7 @@ import ../share/status { Status, labels }
 import ../share/worst_case { Term }
 import ./drawings { Gap, Link, Part }
 import ./register { Exception }
+import ./safety
 import ./state { State }
 
 // The size that an exception lets onto the line. The functions here are told which of these to
@@ -15,7 +16,17 @@ pub fn OffSize.new(number: Int, exception: Exception) -> OffSize {
   OffSize { number, part_id: exception.request.part_id, size: exception.request.measured }
 }
 
+spec fn has_every_open_exception(db: State, counted: [OffSize]) -> Bool {
+  every number: Int {
+    if db.exceptions.row(number) is some(exception) and exception.progress is :open(_) {
+      counted.has(OffSize(number, exception))
+    }
+  }
+}
+
 pub fn off_sizes(db: State, status: Status) -> List<OffSize> {
+  claim if status is :open { has_every_open_exception(db, result) }
+
   rows = db.exceptions.all_with_key(it => it.status, status.name).to_list()
   rows.map(((number, exception)) => OffSize(number, exception))
 }
@@ -25,12 +36,37 @@ pub fn part_in(db: State, link: Link) -> Part {
 }
 
 pub fn term(db: State, link: Link, counted: [OffSize]) -> Term {
+  claim result.sign == link.sign
+  claim every piece: Mm {
+    if has_every_open_exception(db, counted) and safety.may_use(db, link.part_id, piece) {
+      result.sizes.has(piece)
+    }
+  }
+
   excepted = counted.filter(off => off.part_id == link.part_id).map(off => off.size)
   Term { sign: link.sign, sizes: worst_case.sizes_in_use(part_in(db, link).allowed(), excepted) }
 }
 
 pub fn worst(db: State, chain: [Link], counted: [OffSize]) -> Span {
-  worst_case.add_up(chain.map(link => term(db, link, counted)))
+  spec is_complete = has_every_open_exception(db, counted)
+  claim every pieces: List<Mm> {
+    if is_complete and safety.may_build(db, chain, pieces) {
+      result.low.units <= safety.gap_of(chain, pieces) <= result.high.units
+    }
+  }
+
+  terms = chain.map(link => term(db, link, counted))
+  span = worst_case.add_up(terms)
+  prove terms.map(it => it.sign) == chain.map(link => link.sign)
+  prove every pieces: List<Mm> {
+    if is_complete and safety.may_build(db, chain, pieces) {
+      span.low.units <= safety.gap_of(chain, pieces) <= span.high.units
+    }
+  } by {
+    worst_case.no_build_is_worse(terms, pieces)
+  }
+
+  span
 }
 
 // The numbers of the exceptions that are for parts in this chain.
@@ -41,10 +77,14 @@ pub fn involved(chain: [Link], counted: [OffSize]) -> List<Int> {
 pub fn has_parts(db: State, chain: [Link]) -> Bool { chain.all(link => db.parts.has(link.part_id)) }
 
 fn holds(db: State, gap: Gap, counted: [OffSize]) -> Bool {
+  claim if result and has_every_open_exception(db, counted) { safety.always_fits(db, gap) }
+
   has_parts(db, gap.chain) and gap.limits.admit(worst(db, gap.chain, counted))
 }
 
 pub fn failing_gap(db: State) -> Gap? {
+  claim if result is none { safety.every_wiper_fits(db) }
+
   open = off_sizes(db, :open)
   db.gaps.all().values().first_where(gap => not holds(db, gap.drawing, open))?.drawing
 }

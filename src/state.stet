@@ -85,10 +85,9 @@ pub State is saved_state.Stored {
 
   // These run after every change too, and on the rows that a new release starts with.
   fn invariants(_before: State, after: State, edit checks: saved_state.Checks) {
-    checks.guard_rule(
-      "every gap's worst case is within its limits",
-      stacks.failing_gap(after) is none,
-    )
+    // If no gap fails, it's proved that no wiper can be built with a gap outside its limits.
+    all_gaps_hold = stacks.failing_gap(after) is none
+    checks.guard_rule("every gap's worst case is within its limits", all_gaps_hold)
   }
 }
 

@@ -1,0 +1,47 @@
+// The harm that the board is there to prevent: a wiper that's built from approved pieces, and has a
+// gap outside its limits. This is worded from the rows alone, without worst cases or indexes, so it
+// doesn't share their mistakes. It's only used in proofs.
+import ../share/sizes { Mm }
+import ../share/worst_case { built_gap }
+import ./drawings { Gap, Link }
+import ./state { State }
+
+pub spec fn is_within_drawing(db: State, part_id: Str, piece: Mm) -> Bool {
+  db.parts.row(part_id) is some(part) and part.drawing.smallest <= piece <= part.drawing.largest
+}
+
+pub spec fn is_under_open_exception(db: State, part_id: Str, piece: Mm) -> Bool {
+  any number: Int {
+    db.exceptions.row(number) is some(exception)
+      and exception.progress is :open(_)
+      and exception.request.part_id == part_id
+      and exception.request.measured == piece
+  }
+}
+
+pub spec fn may_use(db: State, part_id: Str, piece: Mm) -> Bool {
+  is_within_drawing(db, part_id, piece) or is_under_open_exception(db, part_id, piece)
+}
+
+// Whether the line may build this chain from pieces of these sizes.
+pub spec fn may_build(db: State, chain: [Link], pieces: [Mm]) -> Bool {
+  pieces.size == chain.size
+    and every i in 0..chain.size { may_use(db, chain[i].part_id, pieces[i]) }
+}
+
+// The gap that those pieces make, in micrometers.
+pub spec fn gap_of(chain: [Link], pieces: [Mm]) -> Int {
+  built_gap(chain.map(link => link.sign), pieces)
+}
+
+pub spec fn always_fits(db: State, gap: Gap) -> Bool {
+  every pieces: List<Mm> {
+    if may_build(db, gap.chain, pieces) { gap.limits.allow(gap_of(gap.chain, pieces)) }
+  }
+}
+
+pub spec fn every_wiper_fits(db: State) -> Bool {
+  every id: Text {
+    if db.gaps.row(id) is some(gap) { always_fits(db, gap.drawing) }
+  }
+}
