@@ -25,7 +25,7 @@ Nobody joins without an admin's invitation, and each person has one role. Everyo
 7. A request is granted, refused or withdrawn once, and only a granted one is closed. Nothing is reopened.
 8. What was asked and what was decided are never changed or deleted.
 9. A part isn't deleted while a gap or an exception refers to it.
-10. Nobody grants an exception on figures that have changed since they saw them.
+10. Nobody grants or refuses a request on figures that have changed since they saw them.
 
 ## Other rules
 - Sizes are typed in millimeters, with up to three decimals. A fourth is refused. No size or limit is beyond 10,000 mm.

@@ -79,6 +79,11 @@ fn step_refusal(user: User, saved: Exception, step: Step) -> Str? {
   step_rules(step, is_reviewer: has_duty(user, :review), is_own: saved.requested.user_id == user.id)
 }
 
+// The steps that the page should offer.
+pub fn steps(user: User, saved: Exception) -> List<Step> {
+  Step.all.filter(step => saved.status() == step.needs and step_refusal(user, saved, step) is none)
+}
+
 // Returns the exception if `user` may take this step with it now.
 pub fn exception_to(db: State, user: User, number: Int, step: Step) -> Exception {
   saved = exception(db, user, number)

@@ -10,6 +10,7 @@ import ./parts
 import ./people { invited }
 import ./requests
 import ./reviews
+import ./exceptions
 
 // This finds each export by itself. Everyone works on the same rows, so what it tests is that a
 // visitor gets nothing, and that each role is refused all but what's listed for it below.
@@ -36,7 +37,7 @@ test "only an admin can tell what a member's email address is" with scenarios {
 // A route that's added later is refused to every role until it's listed.
 const all_but_reading = """
   /_calls/* except /_calls/account/* /_calls/reset/* /_calls/session /_calls/sign_out
-  /_calls/parts/list /_calls/gaps/list
+  /_calls/parts/list /_calls/gaps/list /_calls/exceptions/one
   """
 
 // This is called twice on one server.
@@ -52,7 +53,8 @@ fn set_up_users(name: Str) -> Customer {
   _ = engineer.send(Server.gaps.add(factory.gap(name, Limits { least: 0 }, [(:adds, part_id)])))
   _ = worker.send(Server.requests.add(factory.request(part_id, 12)))
   number = worker.send(Server.requests.add(factory.request(part_id, 13)))
-  reviewer.send(Server.reviews.grant(number, ""))
+  seen = calls.Seen.of(reviewer.send(Server.exceptions.one(number)).case)
+  reviewer.send(Server.reviews.grant(seen, ""))
 
   all_but_signing_in =
     "/_calls/* except /_calls/account/sign_in /_calls/reset/* /_calls/session /_calls/sign_out"

@@ -3,11 +3,12 @@
 //
 //   Edge  = glass - arm - blade    19.100 to 21.000     limits 18.600 to 21.700
 //   Reach = arm + blade            479.500 to 480.300   at least 479.100
-import calls { ExportCall }
+import calls { ExportCall, Seen }
 import server/scenarios { TestClient }
 import ../share/sizes { Length, Limits }
 import ../share/worst_case { Sign }
 import ./drawings { Gap, Link, Part }
+import ./exceptions { ExceptionDetail }
 import ./gaps
 import ./parts
 import ./people { invited }
@@ -67,10 +68,17 @@ pub fn Factory.ask(self, part_id: Str, measured: Length) -> Int {
   @pat.send(Server.requests.add(request(part_id, measured)))
 }
 
-pub fn Factory.granting(self, number: Int) -> ExportCall<()> { Server.reviews.grant(number, "") }
+pub fn Factory.read(self, number: Int) -> ExceptionDetail {
+  @rae.send(Server.exceptions.one(number))
+}
+
+// The call that grants an exception on the figures as they are now.
+pub fn Factory.granting(self, number: Int) -> ExportCall<()> {
+  Server.reviews.grant(Seen.of(@read(number).case), "")
+}
 
 pub fn Factory.refusing(self, number: Int) -> ExportCall<()> {
-  Server.reviews.refuse(number, "Rework them.")
+  Server.reviews.refuse(Seen.of(@read(number).case), "Rework them.")
 }
 
 pub fn Factory.grant(self, number: Int) { @rae.send(@granting(number)) }

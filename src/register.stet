@@ -1,5 +1,6 @@
 // Exceptions as they're saved. Each has a number, and stays in the register for good.
 import server/store
+import ../share/effect { Effect }
 import ../share/sizes { Length }
 import ../share/status { Status }
 import ./drawings { Name, Note, Part, Stamp }
@@ -18,13 +19,15 @@ pub data Request {
   reason: Reason,
 }
 
-// What a reviewer decided.
-pub data Ruling { stamp: Stamp, note: Note }
+// A grant or a refusal, with the figures that it rested on.
+pub data Ruling { stamp: Stamp, note: Note, effects: List<Effect> }
+
+pub data Closing { stamp: Stamp, note: Note }
 
 pub type Progress =
   | waiting
   | open(Ruling)
-  | closed(granted: Ruling, closed: Ruling)
+  | closed(granted: Ruling, closed: Closing)
   | refused(Ruling)
   | withdrawn(Stamp)
 
@@ -38,6 +41,13 @@ pub fn Exception.status(self) -> Status {
     :closed(_, _) => :closed
     :refused(_) => :refused
     :withdrawn(_) => :withdrawn
+  }
+}
+
+pub fn Exception.decision(self) -> Ruling? {
+  match @progress {
+    :open(ruling) | :closed(ruling, _) | :refused(ruling) => ruling
+    :waiting | :withdrawn(_) => none
   }
 }
 

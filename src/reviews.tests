@@ -132,3 +132,15 @@ test "someone who becomes a reviewer can't decide what they asked for" {
     }
   })
 }
+
+test "nobody decides on figures that have changed, even if the request still fits" {
+  play(() => {
+    plant = Factory()
+    arms = plant.ask(plant.arm_id, 300.3)
+    late = each(plant.granting(arms), plant.refusing(arms))
+    plant.grant(plant.ask(plant.blade_id, 180.2))
+    expect plant.rae.send(late) fails e and e.message == out_of_date
+    expect plant.read(arms).status is :waiting
+    plant.grant(arms)
+  })
+}

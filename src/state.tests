@@ -3,10 +3,10 @@
 import ../share/sizes { Limits }
 import ./drawings { Stamp }
 import ./factory { arm, gap, request }
-import ./register { Progress, Ruling }
+import ./register { Closing, Progress, Ruling }
 
 fn stamp(user_id: Str) -> Stamp { Stamp { user_id, at: Moment.epoch() } }
-fn ruling(user_id: Str) -> Ruling { Ruling { stamp: stamp(user_id), note: "" } }
+fn ruling(user_id: Str) -> Ruling { Ruling { stamp: stamp(user_id), note: "", effects: [] } }
 fn stamped<T>(take drawing: T) -> Stamped<T> { Stamped { drawing, stamp: stamp("eva") } }
 
 fn long_arm(part_id: Str, asked_by: Str, take progress: Progress = :waiting) -> Exception {
@@ -110,10 +110,11 @@ test "each step is taken once, by the right person" {
   expect broken_rule(:production, db => db.exceptions.put(9, long_arm("left", "bo", decision)))
     == rule
 
-  expect rule_against(:reviewer, 3, :closed(by_rae, by_bo)) is none
-  expect rule_against(other, 3, :closed(by_rae, by_bo)) == rule
-  expect rule_against(:reviewer, 3, :closed(by_bo, by_bo)) == rule
-  expect rule_against(:reviewer, 1, :closed(by_rae, by_bo)) == rule
+  closing = Closing { stamp: stamp("bo"), note: "" }
+  expect rule_against(:reviewer, 3, :closed(by_rae, closing)) is none
+  expect rule_against(other, 3, :closed(by_rae, closing)) == rule
+  expect rule_against(:reviewer, 3, :closed(by_bo, closing)) == rule
+  expect rule_against(:reviewer, 1, :closed(by_rae, closing)) == rule
 
   expect rule_against(:production, 2, :withdrawn(stamp("bo"))) is none
   expect rule_against(:production, 1, :withdrawn(stamp("bo"))) == rule

@@ -1,0 +1,73 @@
+// What everyone can read about exceptions.
+import server/backend { User }
+import ../share/effect { Effect }
+import ../share/status { Status }
+import ./access { Step }
+import ./account
+import ./drawings { Part, Stamp }
+import ./effects
+import ./register { Exception, Request }
+import ./stacks { OffSize }
+import ./state { State }
+
+// What a reviewer's decision rests on. The request itself never changes.
+pub data Case { number: Int, part: Part, effects: List<Effect> }
+
+pub fn case_now(db: State, user: User, number: Int) -> Case {
+  off = OffSize(number, access.exception(db, user, number))
+  part = access.part(db, user, off.part_id).drawing
+  Case { number, part, effects: effects.of(db, off, stacks.off_sizes(db, :open)) }
+}
+
+// A line of an exception's history, which says who brought it to `status`.
+pub data Event { key status: Status, who: Text, at: Moment, note: Text }
+
+pub data ExceptionDetail {
+  case: Case,
+  status: Status,
+  request: Request,
+  part_when_asked: Part,
+  effects_when_decided: List<Effect>?,
+  shuts_out: List<Int>,
+  history: List<Event>,
+  steps: List<Step>,
+}
+
+export query one(user: User, db: State, number: Int) -> ExceptionDetail {
+  exception = access.exception(db, user, number)
+  ExceptionDetail {
+    case: case_now(db, user, number),
+    status: exception.status(),
+    request: exception.request,
+    part_when_asked: exception.part,
+    effects_when_decided: exception.decision()?.effects,
+    shuts_out: if exception.status() is :waiting {
+      effects.shut_out_by(db, OffSize(number, exception), stacks.off_sizes(db, :open))
+    } else {
+      []
+    },
+    history: history(db, exception),
+    steps: access.steps(user, exception),
+  }
+}
+
+fn history(db: State, exception: Exception) -> List<Event> {
+  asked = event(db, :waiting, exception.requested, exception.request.reason)
+  match exception.progress {
+    :waiting => [asked]
+    :withdrawn(stamp) => [asked, event(db, :withdrawn, stamp, "")]
+    :open(ruling) | :refused(ruling) => [
+      asked,
+      event(db, exception.status(), ruling.stamp, ruling.note),
+    ]
+    :closed(granted, closed) => [
+      asked,
+      event(db, :open, granted.stamp, granted.note),
+      event(db, :closed, closed.stamp, closed.note),
+    ]
+  }
+}
+
+fn event(db: State, status: Status, stamp: Stamp, note: Str) -> Event {
+  Event { status, who: account.name_of(db, stamp.user_id), at: stamp.at, note }
+}
