@@ -66,7 +66,7 @@ fn set_up_users(name: Str) -> Customer {
       (signed_out, all_but_signing_in),
       (leaver, all_but_signing_in),
       (worker, "{all_but_reading} /_calls/requests/*"),
-      (engineer, "{all_but_reading} /_calls/parts/* /_calls/gaps/*"),
+      (engineer, "{all_but_reading} /_calls/parts/* /_calls/gaps/* /_calls/sample/*"),
       (reviewer, "{all_but_reading} /_calls/reviews/*"),
       (admin, "{all_but_reading} /_calls/people/*"),
     ],

@@ -46,7 +46,7 @@ export mutation delete(user: User, edit db: State, id: Text, seen: Seen<Gap>) {
   db.gaps.remove(id)
 }
 
-fn save(edit db: State, tx: Tx, id: Str, gap: Gap) {
+pub fn save(edit db: State, tx: Tx, id: Str, gap: Gap) {
   row = Stamped { drawing: gap, stamp: Stamp(tx) }
   if db.gaps.has_conflict(id, row) {
     fail calls.invalid("Another gap has that name.", field: "name")

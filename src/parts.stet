@@ -32,7 +32,7 @@ export mutation add(user: User, edit db: State, edit tx: Tx, part: Part) -> Text
   id
 }
 
-fn save(edit db: State, tx: Tx, id: Str, part: Part) {
+pub fn save(edit db: State, tx: Tx, id: Str, part: Part) {
   row = Stamped { drawing: part, stamp: Stamp(tx) }
 
   // If one size had two records, an exception against one would be missed by the other's gaps.
