@@ -23,6 +23,10 @@ pub type Limit = Mm where -10_000 <= it <= 10_000, "Enter a limit from -10,000 t
 pub data Limits { least: Limit, most: Limit? = none }
   where least <= (most else least), "The lower limit can't be more than the upper one."
 
+pub fn Limits.text(self) -> Text {
+  if @most is some(most) { "{@least} to {most} mm" } else { "at least {@least} mm" }
+}
+
 pub spec fn Limits.allow(self, gap_in_micrometers: Int) -> Bool {
   @least.units <= gap_in_micrometers
     and (if @most is some(most) { gap_in_micrometers <= most.units })

@@ -20,3 +20,8 @@ fieldset[name=code] { display: contents }
 .short-form { max-width: 28rem }
 .with-aside { display: grid; grid-template-columns: minmax(0, 1fr); gap: 1.5rem 2rem; align-items: start }
 @media (min-width: 72rem) { .with-aside { grid-template-columns: minmax(0, 1fr) 20rem } }
+
+/* Tables */
+.titled small { display: block; color: var(--muted-foreground); font-weight: 400 }
+td.gauge-cell { width: 36%; min-width: 12rem }
+.spread { justify-content: space-between }

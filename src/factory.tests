@@ -4,6 +4,7 @@
 //   Edge  = glass - arm - blade    19.100 to 21.000     limits 18.600 to 21.700
 //   Reach = arm + blade            479.500 to 480.300   at least 479.100
 import calls { ExportCall, Seen }
+import test_tabs { BrowserTab, css }
 import server/scenarios { TestClient }
 import ../share/sizes { Length, Limits }
 import ../share/worst_case { Sign }
@@ -85,4 +86,9 @@ pub fn Factory.grant(self, number: Int) { @rae.send(@granting(number)) }
 
 pub fn Factory.worst_cases(self) -> List<Text> {
   @eva.send(Server.gaps.list()).map(listed => "{listed.name}: {listed.worst.text()}")
+}
+
+// Where one of a gauge's bars starts, and how wide it is.
+pub fn bar(tab: BrowserTab, selector: Str) -> Text {
+  "{tab.attribute(css(selector), "x") else ""} + {tab.attribute(css(selector), "width") else ""}"
 }

@@ -1,23 +1,46 @@
 // The gaps, and the chains of sizes that make them.
 import calls { Edit, Seen }
+import fields
 import server/backend { Tx, User }
-import ../share/sizes { Limits, Span }
+import ../share/sizes { Limits, Mm, Span }
 import ./access
 import ./drawings { Gap, Stamp, Stamped }
 import ./stacks
 import ./state { State }
 
-pub data ListedGap { key id: Text, name: Text, limits: Limits, worst: Span }
+// `drawn` is the worst case from the drawings alone, and `worst` has the `open` exceptions too.
+pub data ListedGap {
+  key id: Text,
+  name: Text,
+  limits: Limits,
+  drawn: Span,
+  worst: Span,
+  spare: Mm,
+  open: List<Int>,
+}
+
+pub ListedGap is fields.Fields
 
 // The gaps that have the least to spare come first.
-export query list(user: User, db: State) -> List<ListedGap> {
+pub fn listed(db: State, gaps: [(Text, Gap)]) -> List<ListedGap> {
   open = stacks.off_sizes(db, :open)
-  listed = access.gaps(db, user).map(((id, gap)) => {
-    ListedGap { id, name: gap.name, limits: gap.limits, worst: stacks.worst(db, gap.chain, open) }
+  rows = gaps.map(((id, gap)) => {
+    worst = stacks.worst(db, gap.chain, open)
+    ListedGap {
+      id,
+      name: gap.name,
+      limits: gap.limits,
+      drawn: stacks.worst(db, gap.chain, []),
+      worst,
+      spare: gap.limits.spare(worst),
+      open: stacks.involved(gap.chain, open),
+    }
   })
 
-  listed.sorted_by(gap => gap.limits.spare(gap.worst))
+  rows.sorted_by(gap => gap.spare)
 }
+
+export query list(user: User, db: State) -> List<ListedGap> { listed(db, access.gaps(db, user)) }
 
 export mutation add(user: User, edit db: State, edit tx: Tx, gap: Gap) -> Text {
   access.permit(user, :draw)

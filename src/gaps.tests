@@ -1,3 +1,4 @@
+import test_tabs { css }
 import server/scenarios
 import ./factory { Factory, gap }
 import ./main { play }
@@ -68,5 +69,26 @@ test "only an engineer can record, change or delete a gap" {
     expect other.send(Server.gaps.update(edge_id, Edit.of(edge, loose))) fails e
       and e.kind is :forbidden
     expect other.send(Server.gaps.delete(edge_id, Seen.of(edge))) fails e and e.kind is :forbidden
+  })
+}
+
+// ## Through the page
+
+test "the list shows each worst case, and draws it to scale" with test_tabs {
+  play(() => {
+    plant = Factory()
+    plant.grant(plant.ask(plant.arm_id, 300.5))
+    _still_waiting = plant.ask(plant.blade_id, 180.2)
+    tab = plant.pat.open_tab("/gaps")
+    expect tab.texts(css("tbody a")) == ["Edge", "Reach"]
+    expect tab.texts(css("tbody small")) == ["EX-1", "EX-1"]
+    expect tab.texts(css("td:nth-child(3)")) == ["18.800 to 21.000 mm", "479.500 to 480.600 mm"]
+    expect tab.texts(css(".badge")) == ["200 µm to spare", "400 µm to spare"]
+
+    // The 3.1 mm between the first gap's limits run from 10% to 90%.
+    gauge = "tr:has(a[href$='{plant.edge_id}'])"
+    expect tab.texts(css("{gauge} text")) == ["18.600", "21.700"]
+    expect factory.bar(tab, "{gauge} .drawn") == "22.90% + 49.03%"
+    expect factory.bar(tab, "{gauge} .open") == "15.16% + 56.77%"
   })
 }
