@@ -4,6 +4,8 @@ import fields
 import server/backend { Tx, User }
 import ../share/sizes { Limits, Mm, Span }
 import ./access
+import ./account
+import ./chains
 import ./drawings { Gap, Stamp, Stamped }
 import ./stacks
 import ./state { State }
@@ -41,6 +43,14 @@ pub fn listed(db: State, gaps: [(Text, Gap)]) -> List<ListedGap> {
 }
 
 export query list(user: User, db: State) -> List<ListedGap> { listed(db, access.gaps(db, user)) }
+
+pub data GapDetail { gap: Gap, sum: chains.Sum, changed_by: Text, changed_at: Moment }
+
+export query one(user: User, db: State, id: Text) -> GapDetail {
+  Stamped { drawing: gap, stamp } = access.gap(db, user, id)
+  changed_by = account.name_of(db, stamp.user_id)
+  GapDetail { gap, sum: chains.sum(db, gap.chain), changed_by, changed_at: stamp.at }
+}
 
 export mutation add(user: User, edit db: State, edit tx: Tx, gap: Gap) -> Text {
   access.permit(user, :draw)

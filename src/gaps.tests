@@ -92,3 +92,36 @@ test "the list shows each worst case, and draws it to scale" with test_tabs {
     expect factory.bar(tab, "{gauge} .open") == "15.16% + 56.77%"
   })
 }
+
+test "a gap's screen shows its sum line by line, and its chain to scale" with test_tabs {
+  play(() => {
+    plant = Factory()
+    plant.grant(plant.ask(plant.arm_id, 300.5))
+    tab = plant.pat.open_tab("/gaps")
+    tab.click("Edge")
+    expect tab.texts(css("dd"))
+      == ["18.600 to 21.700 mm", "19.100 to 21.000 mm", "18.800 to 21.000 mm"]
+    expect tab.is_visible("200 µm to spare") and not tab.is_visible("Delete")
+    expect tab.texts(css("td:nth-child(2)"))[..3]
+      == ["499.400 to 500.500", "299.700 to 300.200", "179.800 to 180.100"]
+    expect tab.texts(css("tr:nth-child(2) .exception-link")) == ["EX-1"]
+      and tab.count(css(".exception-link")) == 1
+    expect tab.texts(css("td:nth-child(4)")) == ["+499.400", "−300.500", "−180.100", "18.800"]
+    expect tab.texts(css("td:nth-child(5)")) == ["+500.500", "−299.700", "−179.800", "21.000"]
+
+    // The glass's 499.4 mm run from 2% to 98%. The arm comes back to 198.9, and the blade to 18.8.
+    ends =
+      [1, 2, 3, 4].map(row => tab.attribute(css(".arrow:nth-of-type({row}) .shaft"), "x2") else "")
+    expect ends == ["98.00%", "40.23%", "5.61%", "5.61%"]
+  })
+}
+
+test "an engineer deletes a gap, after being asked" with test_tabs {
+  play(() => {
+    plant = Factory()
+    tab = plant.eva.open_tab("/gaps/{plant.edge_id}")
+    tab.click("Delete")
+    tab.click("Delete gap")
+    expect tab.address() == "/gaps" and tab.texts(css("tbody a")) == ["Reach"]
+  })
+}
