@@ -25,3 +25,20 @@ fieldset[name=code] { display: contents }
 .titled small { display: block; color: var(--muted-foreground); font-weight: 400 }
 td.gauge-cell { width: 36%; min-width: 12rem }
 .spread { justify-content: space-between }
+tr:has(.total) td { --row-background: var(--muted); font-weight: 600 }
+.exception-link { white-space: nowrap }
+
+/* Figures with their names above them */
+main { font-variant-numeric: tabular-nums }
+.figures { display: flex; flex-wrap: wrap; gap: .75rem 2rem; margin: 0 }
+.figures > div { display: block }
+.figures dt { color: var(--muted-foreground); font-size: .8125rem }
+.figures dd { margin: 0 }
+.figures .main dd, output { font-weight: 600 }
+
+/* Forms */
+.pair { display: grid; grid-template-columns: repeat(2, minmax(0, 1fr)); gap: 1rem }
+.with-preview { display: grid; grid-template-columns: minmax(0, 1fr); gap: 1.5rem 2.5rem; align-items: start }
+@media (min-width: 64rem) { .with-preview { grid-template-columns: repeat(2, minmax(0, 1fr)) } }
+.chain-fields:not(:has(li)) { display: none }
+.chain-fields select { width: auto }

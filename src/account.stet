@@ -17,6 +17,9 @@ export query me(user: User, db: State) -> Me {
   Me { name: name_of(db, user.id), role: roles.with_rank(user.role), duties: access.duties(user) }
 }
 
+// A screen that's only a form awaits this, so that nobody fills it in just to be refused.
+export query check_duty(user: User, duty: Duty) { access.permit(user, duty) }
+
 // The page calls this twice: the first call mails a code, and the second brings it. Without that, a
 // stranger could take someone's address, and be given their records by staff who go by it. The
 // function that's passed last runs in the transaction that adds the user. It can refuse them or

@@ -6,7 +6,7 @@ import ../share/sizes { Limits, Mm, Span }
 import ./access
 import ./account
 import ./chains
-import ./drawings { Gap, Stamp, Stamped }
+import ./drawings { Gap, Link, Stamp, Stamped }
 import ./stacks
 import ./state { State }
 
@@ -52,6 +52,13 @@ export query one(user: User, db: State, id: Text) -> GapDetail {
   GapDetail { gap, sum: chains.sum(db, gap.chain), changed_by, changed_at: stamp.at }
 }
 
+// What a chain that's being edited would add up to.
+export query preview(user: User, db: State, chain: List<Link>) -> chains.Sum {
+  access.permit(user, :draw)
+  check_parts_exist(db, chain)
+  chains.sum(db, chain)
+}
+
 export mutation add(user: User, edit db: State, edit tx: Tx, gap: Gap) -> Text {
   access.permit(user, :draw)
   id = tx.new_id()
@@ -85,10 +92,13 @@ pub fn save(edit db: State, tx: Tx, id: Str, gap: Gap) {
     fail calls.invalid("Another gap has that name.", field: "name")
   }
 
-  if not stacks.has_parts(db, gap.chain) {
-    fail calls.invalid("A part in this chain has been deleted. Remove it, and save again.")
-  }
-
+  check_parts_exist(db, gap.chain)
   db.gaps.put(id, row)
   stacks.check_gaps(db)
+}
+
+fn check_parts_exist(db: State, chain: [Link]) {
+  if not stacks.has_parts(db, chain) {
+    fail calls.invalid("A part in this chain has been deleted, so remove it from the chain.")
+  }
 }

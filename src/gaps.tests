@@ -125,3 +125,50 @@ test "an engineer deletes a gap, after being asked" with test_tabs {
     expect tab.address() == "/gaps" and tab.texts(css("tbody a")) == ["Reach"]
   })
 }
+
+test "an engineer builds a chain, sees its worst case as they go, and saves it" with test_tabs {
+  play(() => {
+    plant = Factory()
+    plant.grant(plant.ask(plant.arm_id, 300.5))
+    tab = plant.eva.open_tab("/gaps/new")
+    tab.type("Name", "Overhang")
+    tab.type("At least", "119")
+    tab.type("At most", "120.5")
+    tab.click("Save gap")
+    expect tab.has_text(css("form"), "A chain needs from 1 to 50 parts.")
+
+    for words in ["arm", "glass", "b-1"] {
+      tab.type("Add a part", words)
+      tab.press("enter")
+    }
+
+    tab.click("Remove G-1 Glass · Length")
+    tab.type("Effect of B-1 Blade · Length", "subtracts")
+    expect tab.texts(css("output")) == ["119.600 to 120.700 mm"]
+      and tab.is_visible("200 µm past the limit")
+    tab.click("Save gap")
+    expect tab.is_visible(
+      "With EX-1 open, “Overhang” could widen to 120.700 mm, which is 200 µm over its limit."
+    )
+
+    tab.type("At most", "")
+    tab.click("Save gap")
+    expect tab.texts(css("dd"))
+      == ["at least 119.000 mm", "119.600 to 120.400 mm", "119.600 to 120.700 mm"]
+  })
+}
+
+test "limits that are the wrong way round are explained, and can be put right" with test_tabs {
+  play(() => {
+    plant = Factory()
+    tab = plant.eva.open_tab("/gaps/{plant.edge_id}")
+    tab.click("Edit")
+    tab.type("At least", "22")
+    tab.click("Save gap")
+    expect tab.has_text(css("form"), "The lower limit can't be more than the upper one.")
+    tab.type("At least", "19.1")
+    tab.click("Save gap")
+    expect tab.is_visible("19.100 to 21.700 mm") and tab.is_visible("At the limit")
+    expect plant.pat.open_tab("/gaps/new").is_visible("Only an engineer can change parts and gaps.")
+  })
+}

@@ -58,4 +58,5 @@ view GapButtons(id: Text, gap: Gap) {
   >
     "Delete"
   </button>
+  <a class="button" href="/gaps/{id}/edit">"Edit"</a>
 }

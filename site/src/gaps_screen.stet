@@ -1,11 +1,13 @@
 // The list of gaps.
 import extra/data_table { column }
 import ../../share/status { label }
+import ../../src/account
 import ../../src/gaps { ListedGap }
 import ./gauge { Gauge, Legend, SpareBadge }
 import ./layout { Shell }
 
 view GapsScreen() at "/gaps" in Shell {
+  live me = await Server.account.me()
   live rows = await Server.gaps.list()
 
   <title>"Gaps"</title>
@@ -14,6 +16,7 @@ view GapsScreen() at "/gaps" in Shell {
       <h1>"Gaps"</h1>
       <p>"Each worst case includes every open exception. The tightest comes first."</p>
     </hgroup>
+    if @me.duties.has(:draw) { <a class="button primary" href="/gaps/new">"New gap"</a> }
   </header>
   <GapTable rows={@rows} empty="No gaps have been recorded yet." has_search={true}/>
 }

@@ -76,3 +76,14 @@ view NavLink(section: Str, children: view()) {
 // An input and its label. If what's typed is refused, Stet puts the reason after the label, inside
 // the div.
 pub view Field(label: Str, ...input) {<div><label>{label} <input .../></label></div>}
+
+pub view SizeField(label: Str, ...input) {
+  <div>
+    <label>
+      {label}
+      <span class="input">
+        <input aria-label={label} autocomplete="off" .../><span class="muted">"mm"</span>
+      </span>
+    </label>
+  </div>
+}
