@@ -9,6 +9,7 @@ pub data Effect {
   without: Span,      // With the other open exceptions.
   with_it: Span,      // With this one as well.
   others: List<Int>,  // The numbers of those other exceptions.
+  fits_alone: Bool,   // Whether it would fit without them.
 }
 
 pub fn Effect.fits(self) -> Bool { @limits.admit(@with_it) }

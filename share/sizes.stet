@@ -16,6 +16,13 @@ pub fn Span.text(self) -> Text { "{@low} to {@high} mm" }
 // The difference between two sizes is small, so it's shown in micrometers.
 pub fn micrometers(difference: Mm) -> Text { "{difference.units.with_commas()} µm" }
 
+// Says how far a size is outside this range.
+pub fn Span.miss(self, size: Mm) -> Text {
+  if size > @high { return "{micrometers(size - @high)} over" }
+  if size < @low { return "{micrometers(@low - size)} under" }
+  "within the drawing"
+}
+
 // A gap is negative where parts overlap, as in a press fit.
 pub type Limit = Mm where -10_000 <= it <= 10_000, "Enter a limit from -10,000 to 10,000 mm."
 

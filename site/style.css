@@ -42,3 +42,16 @@ main { font-variant-numeric: tabular-nums }
 @media (min-width: 64rem) { .with-preview { grid-template-columns: repeat(2, minmax(0, 1fr)) } }
 .chain-fields:not(:has(li)) { display: none }
 .chain-fields select { width: auto }
+
+/* An exception */
+.facts dd { font-size: 1.125rem }
+.verdict { display: grid; gap: .25rem }
+.effect { --gap: .6rem; break-inside: avoid }
+.effect.fails { border-color: var(--destructive) }
+.effect h3 a { color: inherit; text-decoration: none }
+.effect h3 a:hover { text-decoration: underline }
+.history { margin: 0; padding: 0; list-style: none }
+.history li { position: relative; display: grid; margin: 0 0 0 .3rem; padding: 0 0 1.1rem 1.1rem; border-left: 2px solid var(--border) }
+.history li:last-child { border-color: transparent }
+.history li::before { content: ""; position: absolute; top: .35rem; left: -6px; width: 10px; height: 10px; border-radius: 50%; background: var(--primary) }
+.history p { margin-top: .3rem; white-space: pre-wrap; overflow-wrap: anywhere }

@@ -17,6 +17,7 @@ pub fn of(db: State, off: OffSize, open: [OffSize]) -> List<Effect> {
       without: stacks.worst(db, gap.chain, others),
       with_it: stacks.worst(db, gap.chain, together),
       others: stacks.involved(gap.chain, others),
+      fits_alone: gap.limits.admit(stacks.worst(db, gap.chain, [off])),
     }
   })
 

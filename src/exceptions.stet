@@ -1,6 +1,7 @@
 // What everyone can read about exceptions.
 import server/backend { User }
 import ../share/effect { Effect }
+import ../share/sizes { Span }
 import ../share/status { Status }
 import ./access { Step }
 import ./account
@@ -26,7 +27,8 @@ pub data ExceptionDetail {
   case: Case,
   status: Status,
   request: Request,
-  part_when_asked: Part,
+  allowed_when_asked: Span,
+  allowed_now: Span,
   effects_when_decided: List<Effect>?,
   shuts_out: List<Int>,
   history: List<Event>,
@@ -35,11 +37,13 @@ pub data ExceptionDetail {
 
 export query one(user: User, db: State, number: Int) -> ExceptionDetail {
   exception = access.exception(db, user, number)
+  case = case_now(db, user, number)
   ExceptionDetail {
-    case: case_now(db, user, number),
+    case,
     status: exception.status(),
     request: exception.request,
-    part_when_asked: exception.part,
+    allowed_when_asked: exception.part.allowed(),
+    allowed_now: case.part.allowed(),
     effects_when_decided: exception.decision()?.effects,
     shuts_out: if exception.status() is :waiting {
       effects.shut_out_by(db, OffSize(number, exception), stacks.off_sizes(db, :open))

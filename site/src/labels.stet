@@ -1,6 +1,6 @@
 // Small pieces of text that several screens show.
 import locale
-import ../../share/status { label }
+import ../../share/status { Status, label }
 
 pub view ExceptionLinks(numbers: List<Int>) {
   <span>
@@ -13,4 +13,15 @@ pub view ExceptionLinks(numbers: List<Int>) {
 
 pub view LastChanged(who: Str, at: Moment) {
   <p class="muted"><small>"Last changed by {who} on {locale.date_time(at)}"</small></p>
+}
+
+table tone(status: Status) -> Literal {
+  :waiting              => "primary"
+  :open                 => "warning"
+  :refused              => "danger"
+  :closed or :withdrawn => ""
+}
+
+pub view StatusBadge(status: Status) {
+  <span class="badge state {tone(status)}">{status.title}</span>
 }

@@ -1,0 +1,116 @@
+// One exception: what was asked, what it does to the gaps, and what became of it.
+import locale
+import widgets/tabs
+import ../../share/effect { Effect }
+import ../../share/status { Status, label }
+import ../../src/exceptions { Event, ExceptionDetail }
+import ./effect_views { EffectList, Verdict }
+import ./labels { ExceptionLinks, StatusBadge }
+import ./layout { Shell }
+
+view ExceptionScreen(number: Int) at "/exceptions/{number}" in Shell {
+  live detail = await Server.exceptions.one(number)
+  live part = @detail.case.part
+
+  <title>"{label(number)} · {@part.name}"</title>
+  <header>
+    <hgroup>
+      <h1>"{label(number)} · {@part.name}"</h1>
+      <p><a href="/parts/{@detail.request.part_id}">"{@part.number} · {@part.feature}"</a></p>
+    </hgroup>
+    <StatusBadge status={@detail.status}/>
+  </header>
+  <div class="with-aside">
+    <div class="stack">
+      <Facts detail={@detail}/>
+      <AffectedGaps detail={@detail}/>
+    </div>
+    <aside class="stack">
+      <History events={@detail.history}/>
+    </aside>
+  </div>
+}
+
+view Facts(detail: ExceptionDetail) {
+  live request = detail.request
+  live allowed = detail.allowed_when_asked
+
+  <dl class="figures facts">
+    <div class="main"><dt>"Measured"</dt><dd>"{@request.measured} mm"</dd></div>
+    <div><dt>"Drawing"</dt><dd>{@allowed.text()}</dd></div>
+    <div class="main"><dt>"Off by"</dt><dd>{@allowed.miss(@request.measured)}</dd></div>
+    <div><dt>"Batch"</dt><dd>{@request.batch}</dd></div>
+    <div><dt>"Pieces"</dt><dd>{@request.quantity.with_commas()}</dd></div>
+  </dl>
+  if detail.allowed_now != @allowed {
+    <p class="alert">
+      "The drawing has changed since this was asked. It now allows {detail.allowed_now.text()}."
+    </p>
+  }
+}
+
+view AffectedGaps(detail: ExceptionDetail) {
+  if detail.status is :waiting {
+    <Verdict effects={detail.case.effects}/>
+    if not detail.shuts_out.is_empty() {
+      <div class="alert warning rivals">
+        <p>
+          "Granting this would leave no room for " <ExceptionLinks numbers={detail.shuts_out}/> "."
+        </p>
+      </div>
+    }
+    if not detail.case.effects.is_empty() { <h2>"Affected gaps"</h2> }
+    <EffectList effects={detail.case.effects}/>
+  } else if detail.effects_when_decided is some(recorded) {
+    if detail.status is :open {
+      <h2>"Affected gaps"</h2>
+      <NowAndThen now={detail.case.effects} recorded={recorded}/>
+    } else {
+      <h2>"Affected gaps, when it was decided"</h2>
+      <EffectsOrNone effects={recorded}/>
+    }
+  }
+}
+
+view NowAndThen(now: List<Effect>, recorded: List<Effect>) {
+  var shows_now = true
+
+  <tabs.Tabs
+    id="figures"
+    aria-label="Figures"
+    items={[true, false]}
+    selected={@shows_now}
+    on.select={@shows_now = value}
+  >
+    view label(is_now) {
+      if is_now { "Now" } else { "When it was granted" }
+    }
+  </tabs.Tabs>
+  <tabs.Panel id="figures" class="stack">
+    <EffectsOrNone effects={if @shows_now { now } else { recorded }}/>
+  </tabs.Panel>
+}
+
+view EffectsOrNone(effects: List<Effect>) {
+  if effects.is_empty() { <p class="empty">"No gaps are affected."</p> }
+  <EffectList effects={effects}/>
+}
+
+table verb(status: Status) -> Str {
+  :waiting => "Requested"
+  :open    => "Granted"
+  else     => status.title
+}
+
+view History(events: List<Event>) {
+  <h2>"History"</h2>
+  <ol class="history">
+    for entry in events {
+      <li>
+        <strong>"{verb(entry.status)} by {entry.who}"</strong>
+        <small class="muted">{locale.date_time(entry.at)}</small>
+        if not entry.note.is_blank() { <p>{entry.note}</p> }
+      </li>
+    }
+  </ol>
+}
