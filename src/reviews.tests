@@ -1,5 +1,6 @@
 import tasks
-import server/scenarios { kill, start }
+import test_tabs { css }
+import server/scenarios { becomes_true, kill, start, wait }
 import ./factory { Factory }
 import ./main { play }
 import ./people { invited }
@@ -142,5 +143,88 @@ test "nobody decides on figures that have changed, even if the request still fit
     expect plant.rae.send(late) fails e and e.message == out_of_date
     expect plant.read(arms).status is :waiting
     plant.grant(arms)
+  })
+}
+
+// ## Through the page
+
+test "a reviewer grants once, whatever the network does, and later closes" with test_tabs {
+  play(() => {
+    plant = Factory()
+    tab = plant.rae.open_tab("/exceptions/{plant.ask(plant.arm_id, 300.5)}")
+    tab.type("Note", "This batch only.")
+    tab.set_network(each(:ok, :lost_request(1), :lost_reply(1), :repeat(5s)))
+    tab.click("Grant")
+    expect becomes_true(30s, () => tab.is_visible("EX-1 is granted."))
+    wait(10s)
+    expect tab.texts(css(".state")) == ["Open"] and not tab.has_text(css("body"), "already")
+
+    tab.type("Note", "Used up.")
+    tab.click("Close exception")
+    tab.click("Yes, close it")
+    expect tab.texts(css(".state")) == ["Closed"]
+    expect tab.texts(css(".history p")) == ["The die is worn.", "This batch only.", "Used up."]
+  })
+}
+
+test "a refusal needs a reason, which production sees without reloading" with test_tabs {
+  play(() => {
+    plant = Factory()
+    address = "/exceptions/{plant.ask(plant.arm_id, 301)}"
+    (tab, floor) = (plant.rae.open_tab(address), plant.pat.open_tab(address))
+    expect tab.is_disabled("Grant")
+    tab.click("Refuse")
+    expect tab.is_visible("Tell production why you're refusing.")
+    tab.type("Note", "Rework them.")
+    tab.click("Refuse")
+    expect becomes_true(15s, () => floor.is_visible("Refused by rae"))
+    expect floor.is_visible("Rework them.") and not floor.is_visible("Withdraw request")
+  })
+}
+
+test "of two reviewers who both see a fit, the slower is told what got there first" with test_tabs {
+  play(() => {
+    plant = Factory()
+    (arms, blades) = (plant.ask(plant.arm_id, 300.5), plant.ask(plant.blade_id, 180.35))
+    rae = plant.rae.open_tab("/exceptions/{arms}")
+    rob = invited("rob", :reviewer).0.open_tab("/exceptions/{blades}")
+    expect rae.is_visible("It fits") and rob.is_visible("It fits")
+
+    // Rob presses first, on a slow connection, and Rae's grant overtakes his.
+    rob.set_network(:late_request(2s))
+    rob.click("Grant")
+    rae.click("Grant")
+    expect becomes_true(10s, () => rob.has_text(css("form"), "With EX-1 and EX-2 open, “Edge”"))
+    expect rob.is_visible("It doesn't fit") and rob.is_disabled("Grant")
+    expect plant.read(arms).status is :open and plant.read(blades).status is :waiting
+  })
+}
+
+test "Grant is stopped once if the figures have changed under the reviewer" with test_tabs {
+  play(() => {
+    plant = Factory()
+    arms = plant.ask(plant.arm_id, 300.5)
+    tab = plant.rae.open_tab("/exceptions/{arms}")
+    plant.grant(plant.ask(plant.blade_id, 180.2))
+    expect becomes_true(15s, () => tab.is_visible("100 µm to spare"))
+    wait(2s)
+    tab.click("Grant")
+    expect tab.has_text(css("body"), "has changed since") and plant.read(arms).status is :waiting
+    tab.click("Grant")
+    expect plant.read(arms).status is :open
+  })
+}
+
+test "each person is offered just their own steps, and a request can be withdrawn" with test_tabs {
+  play(() => {
+    plant = Factory()
+    address = "/exceptions/{plant.ask(plant.arm_id, 300.5)}"
+    expect plant.eva.open_tab(address).count(css("aside button")) == 0
+    expect plant.rae.open_tab(address).texts(css("aside button")) == ["Grant", "Refuse"]
+    tab = plant.pat.open_tab(address)
+    expect tab.texts(css("aside button")) == ["Withdraw request"]
+    tab.click("Withdraw request")
+    tab.click("Withdraw")
+    expect tab.is_visible("Withdrawn by pat") and tab.count(css("aside button")) == 0
   })
 }

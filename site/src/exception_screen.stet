@@ -4,6 +4,7 @@ import widgets/tabs
 import ../../share/effect { Effect }
 import ../../share/status { Status, label }
 import ../../src/exceptions { Event, ExceptionDetail }
+import ./decision_forms { DecisionForms }
 import ./effect_views { EffectList, Verdict }
 import ./labels { ExceptionLinks, StatusBadge }
 import ./layout { Shell }
@@ -26,6 +27,7 @@ view ExceptionScreen(number: Int) at "/exceptions/{number}" in Shell {
       <AffectedGaps detail={@detail}/>
     </div>
     <aside class="stack">
+      <DecisionForms case={@detail.case} steps={@detail.steps}/>
       <History events={@detail.history}/>
     </aside>
   </div>

@@ -1,0 +1,91 @@
+// What the person who is looking at an exception can do with it.
+import calls
+import widgets/dialog
+import widgets/toasts
+import ../../share/status { label }
+import ../../src/access { Step }
+import ../../src/drawings { Note }
+import ../../src/exceptions { Case }
+import ../../src/register { Reason }
+import ../../src/requests
+import ../../src/reviews
+
+pub view DecisionForms(case: Case, steps: List<Step>) {
+  if steps.has(:grant) { <RulingForm case={case}/> }
+  if steps.has(:close) { <ClosingForm number={case.number}/> }
+  if steps.has(:withdraw) { <WithdrawButton number={case.number}/> }
+}
+
+type Choice = grant | refuse
+
+view RulingForm(case: Case) {
+  live decision = calls.deciding_on(case)
+  live fits = case.effects.all(effect => effect.fits())
+
+  action decide(choice: Choice, note: Note) {
+    skip if running
+
+    number = case.number
+    if choice is :grant {
+      await Server.reviews.grant(@decision.seen, note)
+      toasts.show("{label(number)} is granted.", kind: :success)
+    } else {
+      reason = Reason.of(note)
+        else fail calls.invalid("Tell production why you're refusing.", field: "note")
+      await Server.reviews.refuse(@decision.seen, reason)
+      toasts.show("{label(number)} is refused.")
+    }
+  }
+
+  <form class="card" key={case.number} on.submit={decide(form)}>
+    <h2>"Your decision"</h2>
+    <label>
+      "Note" <textarea name="note" placeholder="Conditions, or why you're refusing"></textarea>
+    </label>
+    <div class="pair">
+      <button class="primary" name="choice" value="grant" disabled={not @fits}>"Grant"</button>
+      <button name="choice" value="refuse">"Refuse"</button>
+    </div>
+    if not @fits {
+      <small class="muted">"It can't be granted while it doesn't fit."</small>
+    }
+  </form>
+}
+
+view ClosingForm(number: Int) {
+  action close(note: Note) {
+    skip if running
+
+    detail = "Its room goes to other exceptions, and it can't be reopened."
+    if await dialog.confirm(
+      "Has the whole batch left the line?",
+      detail: detail,
+      accept: "Yes, close it",
+    ) {
+      await Server.reviews.close(number, note)
+    }
+  }
+
+  <form class="card" key={number} on.submit={close(form)}>
+    <h2>"Close it"</h2>
+    <p class="muted">"Do this once the batch is used up, reworked or scrapped."</p>
+    <label>"Note" <textarea name="note" placeholder="What became of the batch"></textarea></label>
+    <button>"Close exception"</button>
+  </form>
+}
+
+view WithdrawButton(number: Int) {
+  <button
+    on.click={
+      if await dialog.confirm(
+        "Withdraw {label(number)}?",
+        accept: "Withdraw",
+        is_destructive: true,
+      ) {
+        await Server.requests.withdraw(number)
+      }
+    }
+  >
+    "Withdraw request"
+  </button>
+}
