@@ -2,11 +2,25 @@
 import calls
 import unicode
 import server/backend { Tx, User }
+import ../share/effect { Effect }
+import ../share/sizes { Length }
 import ../share/status { label }
 import ./access
 import ./drawings { Stamp }
+import ./effects
 import ./register { Exception, Request }
+import ./stacks { OffSize }
 import ./state { State }
+
+// No exception is ever deleted, so no number is used twice.
+fn next_number(db: State) -> Int { db.exceptions.size() + 1 }
+
+// What a request that's being typed would do to the gaps.
+export query preview(user: User, db: State, part_id: Text, measured: Length) -> List<Effect> {
+  access.permit(user, :request)
+  off = OffSize { number: next_number(db), part_id, size: measured }
+  effects.of(db, off, stacks.off_sizes(db, :open))
+}
 
 // Returns the exception's number. A request that doesn't fit is taken too, since it may fit once
 // another exception has been closed.
@@ -21,7 +35,7 @@ export mutation add(user: User, edit db: State, edit tx: Tx, request: Request) -
   }
 
   check_not_repeated(db, user, request)
-  number = db.exceptions.size() + 1
+  number = next_number(db)
   db.exceptions.insert(number, Exception { request, part, requested: Stamp(tx) })
   number
 }

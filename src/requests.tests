@@ -1,3 +1,4 @@
+import test_tabs { css }
 import server/scenarios { kill, start }
 import ./factory { Factory, request }
 import ./main { play }
@@ -57,5 +58,55 @@ test "a request is saved once, even if it's sent again after the server is kille
     start([])
     expect same_call.send(asking) == 1
     expect plant.ask(plant.arm_id, 300.6) == 2
+  })
+}
+
+// ## Through the page
+
+test "production sees the outlook as they type, and sends the request" with test_tabs {
+  play(() => {
+    plant = Factory()
+    plant.grant(plant.ask(plant.blade_id, 180.35))
+    tab = plant.pat.open_tab("/exceptions/new")
+    tab.type("Part", "arm")
+    tab.press("enter")
+    tab.type("Measured size", "300.1")
+    expect tab.texts(css(".facts dd")) == ["299.700 to 300.200 mm", "within the drawing"]
+    tab.type("Measured size", "300.5")
+    expect tab.is_visible("“Edge” could narrow to 18.550 mm, which is 50 µm under its limit.")
+    tab.type("Measured size", "300.425")
+    expect tab.is_visible("The tightest gap would have 25 µm to spare.")
+
+    tab.type("Batch", "L-22")
+    tab.type("Pieces", "800")
+    tab.type("Why use it anyway?", "The line stops on Friday.")
+    tab.click("Send request")
+    expect tab.address() == "/exceptions/2"
+    expect tab.texts(css(".facts dd"))
+      == ["300.425 mm", "299.700 to 300.200 mm", "225 µm over", "L-22", "800"]
+  })
+}
+
+test "a size that's finer than a micrometer is refused, and not rounded" with test_tabs {
+  play(() => {
+    plant = Factory()
+    tab = plant.pat.open_tab("/exceptions/new?part={plant.arm_id}")
+    expect tab.value("Part") == "A-1 Arm · Length" and tab.is_visible("299.700 to 300.200 mm")
+    tab.type("Measured size", "300.7004")
+    tab.type("Batch", "L-22")
+    tab.type("Pieces", "0")
+    tab.type("Why use it anyway?", "The line stops on Friday.")
+    tab.click("Send request")
+    expect tab.texts(css(".field-error")) == [
+      "Enter a plain number such as 0.500, with at most 3 decimal places.",
+      "Enter at least 1 piece.",
+    ]
+    expect tab.value("Measured size") == "300.7004"
+
+    fields = `"batch":"L-22","quantity":1,"reason":"Why not"`
+    for (measured, status) in [("300.7004", 400), ("300.7", 200)] {
+      body = "\{\"request\":\{\"part_id\":\"{plant.arm_id}\",\"measured\":{measured},{fields}}}"
+      expect plant.pat.post("/_calls/requests/add", body).status() == status
+    }
   })
 }
