@@ -46,6 +46,11 @@ pub fn gap(db: State, _user: User, id: Str) -> Stamped<Gap> {
   db.gaps.get(id) else fail calls.not_found("There's no such gap. It may have been deleted.")
 }
 
+// Every exception with its number, oldest first.
+pub fn exceptions(db: State, _user: User) -> List<(Int, Exception)> {
+  db.exceptions.all().to_list()
+}
+
 // A part's exceptions with their numbers, oldest first.
 pub fn exceptions_for(db: State, _user: User, part_id: Str) -> List<(Int, Exception)> {
   db.exceptions.all_with_key(it => it.part, part_id).to_list()

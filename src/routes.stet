@@ -5,6 +5,7 @@ import ./account
 import ./account_mail
 import ./exceptions
 import ./gaps
+import ./listings
 import ./parts
 import ./people
 import ./requests
@@ -25,6 +26,7 @@ pub fn add(edit router: backend.Router) {
   account.add_routes(edit router)
   exceptions.add_routes(edit router)
   gaps.add_routes(edit router)
+  listings.add_routes(edit router)
   parts.add_routes(edit router)
   people.add_routes(edit router)
   requests.add_routes(edit router)

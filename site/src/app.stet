@@ -10,6 +10,7 @@ import ./gap_screen
 import ./gaps_screen
 import ./parts_screen
 import ./people_screen
+import ./register_screen
 import ./request_screen
 import ./reset_screens
 import ./sign_in { SignInForm }

@@ -1,0 +1,65 @@
+// Lists of exceptions.
+import fields
+import text_search
+import extra/data_table { Query, ServerPage }
+import server/backend { User }
+import ../share/sizes { Mm }
+import ../share/status { Status, label }
+import ./access
+import ./account
+import ./register { Exception }
+import ./state { State }
+
+// `miss` says how far the size was outside the drawing when it was asked for.
+pub data ListedException {
+  key number: Int,
+  status: Status,
+  part: Text,
+  part_detail: Text,
+  measured: Mm,
+  miss: Text,
+  batch: Text,
+  asked_by: Text,
+  asked_at: Moment,
+}
+
+pub ListedException is fields.Fields
+
+pub fn listed(db: State, user: User, number: Int, exception: Exception) -> ListedException {
+  request = exception.request
+  part = access.part(db, user, request.part_id).drawing
+  ListedException {
+    number,
+    status: exception.status(),
+    part: part.name,
+    part_detail: "{part.number} · {part.feature}",
+    measured: request.measured,
+    miss: exception.part.allowed().miss(request.measured),
+    batch: request.batch,
+    asked_by: account.name_of(db, exception.requested.user_id),
+    asked_at: exception.requested.at,
+  }
+}
+
+// One page of the register, which has every exception that was ever requested.
+export query search(user: User, db: State, query: Query) -> ServerPage<ListedException> {
+  (words, statuses) = (query.search_words(), query.filter_values("status"))
+  var found = access.exceptions(db, user).map(((number, saved)) => listed(db, user, number, saved))
+  if not statuses.is_empty() { found.retain(row => statuses.has(row.status.name)) }
+  if not words.is_empty() { found.retain(row => has_words(row, words)) }
+
+  order = query.order("-number")
+  match order.field {
+    "status" => found.sort_by(row => Int(row.status))
+    "part" => found.sort_by(row => text_search.fold(row.part))
+    else => {}
+  }
+
+  if order.is_descending { found.reverse() }
+  query.page_of(found)
+}
+
+fn has_words(row: ListedException, words: [Text]) -> Bool {
+  text = "{label(row.number)} {row.part} {row.part_detail} {row.batch} {row.asked_by}"
+  words.all(word => text_search.contains(text, word))
+}
