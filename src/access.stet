@@ -51,6 +51,10 @@ pub fn exceptions(db: State, _user: User) -> List<(Int, Exception)> {
   db.exceptions.all().to_list()
 }
 
+pub fn exceptions_that_are(db: State, _user: User, status: Status) -> List<(Int, Exception)> {
+  db.exceptions.all_with_key(it => it.status, status.name).to_list()
+}
+
 // A part's exceptions with their numbers, oldest first.
 pub fn exceptions_for(db: State, _user: User, part_id: Str) -> List<(Int, Exception)> {
   db.exceptions.all_with_key(it => it.part, part_id).to_list()

@@ -3,11 +3,15 @@ import fields
 import text_search
 import extra/data_table { Query, ServerPage }
 import server/backend { User }
+import ../share/effect { least_spare }
 import ../share/sizes { Mm }
 import ../share/status { Status, label }
 import ./access
 import ./account
+import ./effects
+import ./gaps { ListedGap }
 import ./register { Exception }
+import ./stacks { OffSize }
 import ./state { State }
 
 // `miss` says how far the size was outside the drawing when it was asked for.
@@ -62,4 +66,27 @@ export query search(user: User, db: State, query: Query) -> ServerPage<ListedExc
 fn has_words(row: ListedException, words: [Text]) -> Bool {
   text = "{label(row.number)} {row.part} {row.part_detail} {row.batch} {row.asked_by}"
   words.all(word => text_search.contains(text, word))
+}
+
+// `spare` is what the tightest gap would have left if this were granted, or none if its part is in
+// no gap.
+pub data Waiting { exception: ListedException, spare: Mm? }
+
+// The oldest exceptions come first.
+pub data Board { waiting: List<Waiting>, open: List<ListedException>, tightest: List<ListedGap> }
+
+const gaps_on_board = 5
+
+export query board(user: User, db: State) -> Board {
+  counted = stacks.off_sizes(db, :open)
+  waiting = access.exceptions_that_are(db, user, :waiting).map(((number, saved)) => Waiting {
+    exception: listed(db, user, number, saved),
+    spare: least_spare(effects.of(db, OffSize(number, saved), counted)),
+  })
+
+  open = access.exceptions_that_are(db, user, :open)
+    .map(((number, saved)) => listed(db, user, number, saved))
+  var tightest = gaps.listed(db, access.gaps(db, user))
+  tightest.truncate(gaps_on_board)
+  Board { waiting, open, tightest }
 }

@@ -1,7 +1,8 @@
 import test_tabs { css }
-import server/scenarios { wait }
+import server/scenarios { becomes_true, wait }
 import ./factory { Factory }
 import ./main { play }
+import ./requests
 
 with scenarios
 
@@ -31,5 +32,26 @@ test "the register lists the newest first, and can be searched, filtered and sor
     expect tab.texts(css("tbody a")) == ["EX-3", "EX-1", "EX-2"]
     tab.visit("/exceptions?page=2&page_size=2")
     expect tab.texts(css("tbody a")) == ["EX-1"]
+  })
+}
+
+test "the board judges each waiting request, and follows what reviewers do" with test_tabs {
+  play(() => {
+    plant = Factory()
+    (arms, _) = (plant.ask(plant.arm_id, 300.7), plant.ask(plant.blade_id, 180.35))
+    _ = plant.ask(plant.glass_id, 500.6)
+    plant.pat.send(Server.requests.withdraw(plant.ask(plant.glass_id, 499)))
+    tab = plant.eva.open_tab("/")
+    expect tab.texts(css(".stats dd")) == ["3", "0", "400 µm", "Reach"]
+    expect tab.texts(css("#waiting a"))
+      == ["Arm, 500 µm over", "Blade, 250 µm over", "Glass, 100 µm over"]
+    expect tab.texts(css("#waiting .badge")) == ["Fits", "Fits", "Fits"]
+    expect tab.is_visible("No exceptions are open.")
+
+    plant.grant(arms)
+    expect becomes_true(15s, () => tab.texts(css("#open a")) == ["Arm, 500 µm over"])
+    expect tab.texts(css("#waiting .badge")) == ["Doesn't fit", "Fits"]
+    expect tab.texts(css(".stats dd")) == ["2", "1", "0 µm", "Edge"]
+    expect tab.texts(css("tbody .badge")) == ["At the limit", "400 µm to spare"]
   })
 }

@@ -9,7 +9,7 @@ test "a part is listed with its allowed sizes" with scenarios, test_tabs {
   play(() => {
     eva = invited("eva", :engineer).0
     _ = eva.send(Server.parts.add(arm))
-    expect eva.open_tab("/").texts(css("tbody td"))
+    expect eva.open_tab("/parts").texts(css("tbody td"))
       == ["WA-1", "Arm", "Length", "449.700", "450.300"]
   })
 }

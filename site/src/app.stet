@@ -4,6 +4,7 @@ import calls { CallError }
 import site
 import ./layout { Doorway }
 import ./account_screen
+import ./board_screen
 import ./exception_screen
 import ./gap_editor
 import ./gap_screen

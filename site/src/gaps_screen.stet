@@ -21,7 +21,7 @@ view GapsScreen() at "/gaps" in Shell {
   <GapTable rows={@rows} empty="No gaps have been recorded yet." has_search={true}/>
 }
 
-pub view GapTable(rows: List<ListedGap>, empty: Str, has_search: Bool = false) {
+pub view GapTable(rows: List<ListedGap>, empty: Str = "", has_search: Bool = false) {
   live columns = [
     column("name", "Gap", cell_class: "wrap"),
     column("gauge", "Against its limits", cell_class: "gauge-cell", has_data: false),

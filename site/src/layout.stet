@@ -35,7 +35,9 @@ pub view Shell(children: view()) in Layout {
     <header>
       <a class="brand" href="/"><Icon name={icons.ruler_dimension_line}/>"Wiper Deviations"</a>
       <nav>
-        <NavLink section=""><Icon name={icons.bolt}/>"Parts"</NavLink>
+        <NavLink section=""><Icon name={icons.clipboard_check}/>"Board"</NavLink>
+        <NavLink section="exceptions"><Icon name={icons.files}/>"Exceptions"</NavLink>
+        <NavLink section="parts"><Icon name={icons.bolt}/>"Parts"</NavLink>
         <NavLink section="gaps"><Icon name={icons.unfold_horizontal}/>"Gaps"</NavLink>
         if @me.duties.has(:manage_people) {
           <NavLink section="people"><Icon name={icons.users}/>"People"</NavLink>

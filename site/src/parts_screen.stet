@@ -5,7 +5,7 @@ import ../../src/parts
 import ../../src/sample
 import ./layout { Shell }
 
-view PartsScreen() at "/" in Shell {
+view PartsScreen() at "/parts" in Shell {
   live me = await Server.account.me()
   live rows = await Server.parts.list()
   live columns = [

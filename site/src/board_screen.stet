@@ -1,0 +1,92 @@
+// The first screen: what's waiting for a decision, what's open, and where there's least room.
+import widgets/relative_time { RelativeTime }
+import ../../share/sizes { micrometers }
+import ../../share/status { label }
+import ../../src/account
+import ../../src/listings { ListedException, Waiting }
+import ./gaps_screen { GapTable }
+import ./layout { Shell }
+
+view BoardScreen() at "/" in Shell {
+  live me = await Server.account.me()
+  live board = await Server.listings.board()
+
+  <title>"Review board"</title>
+  <header>
+    <h1>"Review board"</h1>
+    if @me.duties.has(:request) {
+      <a class="button primary" href="/exceptions/new">"Request an exception"</a>
+    }
+  </header>
+  if @board.tightest.first() is some(tightest) {
+    <dl class="stats">
+      <div><dt>"Waiting"</dt><dd>"{@board.waiting.size}"</dd></div>
+      <div><dt>"Open exceptions"</dt><dd>"{@board.open.size}"</dd></div>
+      <div>
+        <dt>"Least margin"</dt><dd>{micrometers(tightest.spare)}</dd><dd>{tightest.name}</dd>
+      </div>
+    </dl>
+  } else {
+    <GettingStarted me={@me}/>
+  }
+  <div class="columns queues">
+    <section id="waiting">
+      <h2>"Waiting for a decision"</h2>
+      if @board.waiting.is_empty() { <p class="empty">"No requests are waiting."</p> }
+      <ul class="list">
+        for waiting in @board.waiting key waiting.exception.number {
+          <ExceptionRow exception={waiting.exception}><FitBadge waiting={waiting}/></ExceptionRow>
+        }
+      </ul>
+    </section>
+    <section id="open">
+      <h2>"Open on the line"</h2>
+      if @board.open.is_empty() { <p class="empty">"No exceptions are open."</p> }
+      <ul class="list">
+        for open in @board.open { <ExceptionRow exception={open}/> }
+      </ul>
+    </section>
+  </div>
+  if not @board.tightest.is_empty() {
+    <section>
+      <header><h2>"Tightest gaps"</h2><a href="/gaps">"All gaps"</a></header>
+      <GapTable rows={@board.tightest}/>
+    </section>
+  }
+}
+
+view GettingStarted(me: account.Me) {
+  <div class="card stack">
+    <h2>"No gaps have been recorded yet"</h2>
+    <p>
+      "An engineer records the parts, and the chains of sizes that make each gap. Every request is then checked against those."
+    </p>
+    if me.duties.has(:draw) {
+      <p><a class="button primary" href="/parts">"Start with the parts"</a></p>
+    }
+    if me.duties.has(:manage_people) {
+      <p><a class="button primary" href="/people">"Invite your team"</a></p>
+    }
+  </div>
+}
+
+pub view ExceptionRow(exception: ListedException, children: view()) {
+  <li class="exception-row">
+    <div>
+      <a href="/exceptions/{exception.number}">"{exception.part}, {exception.miss}"</a>
+      <small>
+        "{label(exception.number)} · {exception.part_detail} · {exception.asked_by}, "
+        <RelativeTime at={exception.asked_at} is_past={true}/>
+      </small>
+    </div>
+    children()
+  </li>
+}
+
+view FitBadge(waiting: Waiting) {
+  match waiting.spare {
+    none => <span class="badge warning">"In no gap"</span>
+    some(spare) if spare >= 0 => <span class="badge success">"Fits"</span>
+    some(_) => <span class="badge danger">"Doesn't fit"</span>
+  }
+}
