@@ -23,7 +23,7 @@ fieldset[name=code] { display: contents }
 
 /* Tables */
 .titled small { display: block; color: var(--muted-foreground); font-weight: 400 }
-td.gauge-cell { width: 36%; min-width: 12rem }
+td.gauge-cell { width: 36%; min-width: 12rem; padding-block: .6rem .2rem }
 .spread { justify-content: space-between }
 tr:has(.total) td { --row-background: var(--muted); font-weight: 600 }
 .exception-link { white-space: nowrap }
@@ -40,10 +40,16 @@ main { font-variant-numeric: tabular-nums }
 .pair { display: grid; grid-template-columns: repeat(2, minmax(0, 1fr)); gap: 1rem }
 .with-preview { display: grid; grid-template-columns: minmax(0, 1fr); gap: 1.5rem 2.5rem; align-items: start }
 @media (min-width: 64rem) { .with-preview { grid-template-columns: repeat(2, minmax(0, 1fr)) } }
+form:has(> .with-preview) { max-width: none }
+.with-preview [role=combobox] { width: 100% }
 .chain-fields:not(:has(li)) { display: none }
 .chain-fields select { width: auto }
 
 /* An exception */
+.exception-row { position: relative }
+.exception-row a { color: inherit; font-weight: 500; text-decoration: none }
+.exception-row a::after { content: ""; position: absolute; inset: 0 }
+.exception-row:hover a { color: var(--primary-text); text-decoration: underline }
 .facts dd { font-size: 1.125rem }
 .verdict { display: grid; gap: .25rem }
 .effect { --gap: .6rem; break-inside: avoid }

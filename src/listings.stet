@@ -52,7 +52,7 @@ export query search(user: User, db: State, query: Query) -> ServerPage<ListedExc
   if not statuses.is_empty() { found.retain(row => statuses.has(row.status.name)) }
   if not words.is_empty() { found.retain(row => has_words(row, words)) }
 
-  order = query.order("-number")
+  order = query.order("-label")
   match order.field {
     "status" => found.sort_by(row => Int(row.status))
     "part" => found.sort_by(row => text_search.fold(row.part))

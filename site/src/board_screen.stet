@@ -29,7 +29,7 @@ view BoardScreen() at "/" in Shell {
   } else {
     <GettingStarted me={@me}/>
   }
-  <div class="columns queues">
+  <div class="columns">
     <section id="waiting">
       <h2>"Waiting for a decision"</h2>
       if @board.waiting.is_empty() { <p class="empty">"No requests are waiting."</p> }

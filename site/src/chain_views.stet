@@ -29,7 +29,13 @@ view Arrow(kind: Literal, from: F64, to: F64) {
 
   <svg class="arrow {kind}" aria-hidden="true">
     <line class="guide" x1={@start} x2={@start} y1="0" y2="50%"/>
-    <line class="guide" x1={@end} x2={@end} y1="50%" y2="100%"/>
+    <line
+      class="guide"
+      x1={@end}
+      x2={@end}
+      y1="50%"
+      y2={if kind == "result" { "0" } else { "100%" }}
+    />
     <line class="shaft" x1={@start} x2={@end} y1="50%" y2="50%"/>
     <svg x={@end} y="50%">
       <path d={if to >= from { "M1 0 L-8 -4.5 V4.5 Z" } else { "M-1 0 L8 -4.5 V4.5 Z" }}/>
@@ -91,7 +97,7 @@ pub view SumTable(sum: Sum) {
   live table =
     data_table.table(sum_rows(sum), row => row.id, @columns, data_table.Query { page_size: 100 })
 
-  <data_table.Table table={@table} label="The sum" class="sum">
+  <data_table.Table table={@table} label="The sum">
     view cell(row, field) {
       match (field, row.part_id) {
         ("name", some(id)) => <div class="titled">

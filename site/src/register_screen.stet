@@ -33,7 +33,7 @@ view RegisterScreen(
 
   live statuses = Status.all.map(it => FilterOption { value: it.name, label: it.title })
   live columns = [
-    column("number", "Exception", cell_class: "text"),
+    column("label", "Exception"),
     column("status", "Status", options: @statuses, cell_class: "card-top"),
     column("part", "Part", cell_class: "wrap"),
     column("measured", "Measured", sortable: false),
@@ -45,7 +45,7 @@ view RegisterScreen(
     row => "{row.number}",
     @columns,
     @query,
-    default_sort: "-number",
+    default_sort: "-label",
     server_total: @found.total,
     is_loading: @found.query != @query,
     on.query: (@search, @filter, @sort, @page, @page_size) = value.parts(),
@@ -62,7 +62,6 @@ view RegisterScreen(
     table={@table}
     label="Exceptions"
     empty="Nobody has asked for an exception yet."
-    class="register"
   >
     view cell(row, field) { <Cell row={row} field={field}/> }
   </data_table.DataTable>
@@ -70,7 +69,7 @@ view RegisterScreen(
 
 view Cell(row: ListedException, field: Text) {
   match field {
-    "number" => <a class="row-link" href="/exceptions/{row.number}">{label(row.number)}</a>
+    "label" => <a class="row-link" href="/exceptions/{row.number}">{label(row.number)}</a>
     "status" => <StatusBadge status={row.status}/>
     "part" => <div class="titled">{row.part}<small>{row.part_detail}</small></div>
     "measured" => <div class="titled">"{row.measured} mm"<small>{row.miss}</small></div>

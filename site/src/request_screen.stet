@@ -34,7 +34,7 @@ view RequestScreen(part: Text = "") at "/exceptions/new" in Shell {
 
   <title>"Request an exception"</title>
   <h1>"Request an exception"</h1>
-  <div class="with-preview request">
+  <div class="with-preview">
     <form edits={edit @draft} key={part} on.submit={await send(form)}>
       <div>
         <label>
