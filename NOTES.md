@@ -33,3 +33,7 @@ Nobody joins without an admin's invitation, and each person has one role. Everyo
 - An exception never makes a gap better, since parts that are within their drawing are still in use beside it.
 - Two exceptions for the same part don't add up, since one piece can't come from both batches. The one that's further out counts.
 - A request is refused if its size is within the drawing, or if the same batch at the same size is already waiting or open. One that doesn't fit is taken, since it may fit later.
+- A part with two sizes that matter is recorded once for each, under one part number. Once it has an exception on record, its number and what's measured can't change.
+- A part that's in a chain twice counts as two separate pieces. A chain has up to 50 parts, and a gap needn't have an upper limit.
+- An exception for a part that's in no gap can be granted. The reviewer is warned that nothing was checked.
+- A refusal needs a reason. An open exception doesn't expire.

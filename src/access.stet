@@ -42,6 +42,11 @@ pub fn gaps(db: State, _user: User) -> List<(Text, Gap)> {
   db.gaps.all_by(it => it.name).map(row => (row.key(), row.value().drawing))
 }
 
+// The gaps that have this part in their chains.
+pub fn gaps_with(db: State, _user: User, part_id: Str) -> List<(Text, Gap)> {
+  db.gaps.all_with_key(it => it.part, part_id).map(row => (row.key(), row.value().drawing))
+}
+
 pub fn gap(db: State, _user: User, id: Str) -> Stamped<Gap> {
   db.gaps.get(id) else fail calls.not_found("There's no such gap. It may have been deleted.")
 }

@@ -1,10 +1,11 @@
 // The parts, and the sizes that their drawings allow.
-import calls
+import calls { Edit, Seen }
 import fields
 import server/backend { Tx, User }
 import ../share/sizes { Mm }
 import ./access
 import ./drawings { Part, Stamp, Stamped }
+import ./stacks
 import ./state { State }
 
 pub data ListedPart {
@@ -31,6 +32,43 @@ export mutation add(user: User, edit db: State, edit tx: Tx, part: Part) -> Text
   save(edit db, tx, id, part)
   id
 }
+
+export mutation update(
+  user: User,
+  edit db: State,
+  edit tx: Tx,
+  id: Text,
+  change: Edit<Part>,
+) -> Part {
+  access.permit(user, :draw)
+  saved = access.part(db, user, id).drawing
+  part = change.over(saved)
+  if part.identity() != saved.identity() and has_exceptions(db, id) {
+    fail calls.invalid(
+      "This part has exceptions on record, so its number and what's measured can't change."
+    )
+  }
+
+  if part != saved { save(edit db, tx, id, part) }
+  stacks.check_gaps(db)
+  part
+}
+
+export mutation delete(user: User, edit db: State, id: Text, seen: Seen<Part>) {
+  access.permit(user, :draw)
+  seen.check_unchanged(access.part(db, user, id).drawing)
+  if access.gaps_with(db, user, id).first() is some((_, gap)) {
+    fail calls.invalid("This part can't be deleted while it's in the chain of “{gap.name}”.")
+  }
+
+  if has_exceptions(db, id) {
+    fail calls.invalid("This part has exceptions on record, so it can't be deleted.")
+  }
+
+  db.parts.remove(id)
+}
+
+fn has_exceptions(db: State, id: Str) -> Bool { db.exceptions.count_by(it => it.part, id) > 0 }
 
 pub fn save(edit db: State, tx: Tx, id: Str, part: Part) {
   row = Stamped { drawing: part, stamp: Stamp(tx) }

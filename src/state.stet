@@ -84,10 +84,23 @@ pub State is saved_state.Stored {
   }
 
   // These run after every change too, and on the rows that a new release starts with.
-  fn invariants(_before: State, after: State, edit checks: saved_state.Checks) {
+  fn invariants(before: State, after: State, edit checks: saved_state.Checks) {
     // If no gap fails, it's proved that no wiper can be built with a gap outside its limits.
     all_gaps_hold = stacks.failing_gap(after) is none
     checks.guard_rule("every gap's worst case is within its limits", all_gaps_hold)
+
+    State { parts, exceptions, .. } = after
+    parts_exist = exceptions.all_new_values(
+      before.exceptions,
+      row => row.request.part_id,
+      id => parts.has(id),
+    )
+      and parts.all_changes(
+        before.parts,
+        (id, _, _) => parts.has(id) or exceptions.count_by(it => it.part, id) == 0,
+      )
+    kept_parts_exist = checks.keeps_rule("an exception's part exists", parts_exist)
+    proved require kept_parts_exist
   }
 }
 

@@ -119,3 +119,12 @@ test "each step is taken once, by the right person" {
   expect rule_against(:production, 2, :withdrawn(stamp("bo"))) is none
   expect rule_against(:production, 1, :withdrawn(stamp("bo"))) == rule
 }
+
+test "an exception's part exists" {
+  rule = "an exception's part exists"
+  expect broken_rule(:production, db => db.exceptions.put(9, long_arm("gone", "bo"))) == rule
+  expect broken_rule(:engineer, db => {
+    db.gaps.remove("both")
+    db.parts.remove("right")
+  }) == rule
+}
