@@ -1,0 +1,100 @@
+// Compares the worst cases, the verdicts and the room with a slow model, which builds every wiper
+// that it can. The sizes are tiny, so that many land on a limit or just past it.
+import ../share/worst_case { Sign }
+import ./drawings { Stamp, Stamped }
+import ./effects
+import ./factory
+
+type PartIndex = Int where 0 <= it <= 2
+type Slack = Int where 0 <= it <= 7
+type Measured = Int where 96 <= it <= 106
+type Links = List<(Sign, PartIndex)> where 1 <= it.size <= 4
+
+data ModelGap { links: Links, below: Slack, above: Slack? }
+data Batch { part: PartIndex, micrometers: Measured }
+
+type ModelGaps = List<ModelGap> where it.size <= 3
+type Batches = List<Batch> where it.size <= 8
+
+// Every size that the gap can have. Part n is drawn from 100 to 100 + n micrometers.
+fn every_build(gap: ModelGap, batches: [Batch]) -> List<Int> {
+  var totals: List<Int> = [0]
+  for (sign, part) in gap.links {
+    var pieces = List.filled_by(part + 1, extra => 100 + extra)
+    for batch in batches {
+      if batch.part == part { pieces.push(batch.micrometers) }
+    }
+
+    sums = totals.flat_map(total => pieces.map(piece => if sign is :adds {
+      total + piece
+    } else {
+      total - piece
+    }))
+
+    totals = Set.of(sums).into_list()
+  }
+
+  totals.sorted()
+}
+
+fn ends(gap: ModelGap, batches: [Batch]) -> (Int, Int) {
+  builds = every_build(gap, batches)
+  (builds[0], builds[builds.size - 1])
+}
+
+fn always_fits(gap: ModelGap, batches: [Batch]) -> Bool {
+  (low, high) = ends(gap, [])
+  every_build(gap, batches)
+    .all(size => size >= low - gap.below and size <= high + (gap.above else 999))
+}
+
+fn state_with(gaps: [ModelGap]) -> State {
+  var db = State {}
+  stamp = Stamp { user_id: "eva", at: Moment.epoch() }
+  for n in 0..=2 {
+    db.parts.put("{n}", Stamped {
+      drawing: factory.part("{n}", "Part", 0.1, Mm.units(100 + n)),
+      stamp,
+    })
+  }
+
+  for i, gap in gaps {
+    (low, high) = ends(gap, [])
+    limits = Limits {
+      least: Mm.units(low - gap.below),
+      most: gap.above.map(slack => Limit(Mm.units(high + slack))),
+    }
+
+    links = gap.links.map(((sign, part)) => (sign, ["0", "1", "2"][part]))
+    db.gaps.put("{i}", Stamped { drawing: factory.gap("{i}", limits, links), stamp })
+  }
+
+  db
+}
+
+test "figures, verdicts and room agree with building every wiper" (
+  gaps: ModelGaps,
+  batches: Batches,
+) {
+  db = state_with(gaps)
+  var granted = List<Batch>(), open = List<OffSize>()
+  for number, batch in batches {
+    off = OffSize { number, part_id: "{batch.part}", size: Mm.units(batch.micrometers) }
+    shown = effects.of(db, off, open)
+    expect shown.size == gaps.count(gap => gap.links.any(link => link.1 == batch.part))
+    for effect in shown {
+      gap = gaps[effect.gap_id.to_int() else panic("a gap's id is its position")]
+      expect (effect.with_it.low.units, effect.with_it.high.units) == ends(gap, granted + [batch])
+      expect effect.fits_alone == always_fits(gap, [batch])
+    }
+
+    fits = gaps.all(gap => always_fits(gap, granted + [batch]))
+    expect shown.all(effect => effect.fits()) == fits
+    room = for_part(db, off.part_id, open)
+    expect (room.least <= off.size <= (room.most else 10_000)) == fits
+    if fits {
+      granted.push(batch)
+      open.push(off)
+    }
+  }
+}
