@@ -37,7 +37,8 @@ test "only an admin can tell what a member's email address is" with scenarios {
 // A route that's added later is refused to every role until it's listed.
 const all_but_reading = """
   /_calls/* except /_calls/account/* /_calls/reset/* /_calls/session /_calls/sign_out
-  /_calls/parts/list /_calls/gaps/list /_calls/gaps/one /_calls/exceptions/one /_calls/listings/*
+  /_calls/parts/list /_calls/parts/one
+  /_calls/gaps/list /_calls/gaps/one /_calls/exceptions/one /_calls/listings/*
   """
 
 // This is called twice on one server.

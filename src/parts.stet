@@ -2,9 +2,13 @@
 import calls { Edit, Seen }
 import fields
 import server/backend { Tx, User }
-import ../share/sizes { Mm }
+import ../share/sizes { Limits, Mm }
 import ./access
+import ./account
 import ./drawings { Part, Stamp, Stamped }
+import ./gaps { ListedGap }
+import ./listings { ListedException }
+import ./room
 import ./stacks
 import ./state { State }
 
@@ -15,6 +19,7 @@ pub data ListedPart {
   feature: Text,
   smallest: Mm,
   largest: Mm,
+  gap_count: Int,
 }
 
 pub ListedPart is fields.Fields
@@ -22,8 +27,33 @@ pub ListedPart is fields.Fields
 export query list(user: User, db: State) -> List<ListedPart> {
   access.parts(db, user).map(((id, part)) => {
     Part { number, name, feature, smallest, largest } = part
-    ListedPart { id, number, name, feature, smallest, largest }
+    gap_count = db.gaps.count_by(it => it.part, id)
+    ListedPart { id, number, name, feature, smallest, largest, gap_count }
   })
+}
+
+// `exceptions` has those that are waiting or open.
+pub data PartDetail {
+  part: Part,
+  room: Limits,
+  gaps: List<ListedGap>,
+  exceptions: List<ListedException>,
+  changed_by: Text,
+  changed_at: Moment,
+}
+
+export query one(user: User, db: State, id: Text) -> PartDetail {
+  Stamped { drawing: part, stamp } = access.part(db, user, id)
+  current =
+    access.exceptions_for(db, user, id).filter(((_, saved)) => saved.status() is :waiting | :open)
+  PartDetail {
+    part,
+    room: room.for_part(db, id, stacks.off_sizes(db, :open)),
+    gaps: gaps.listed(db, access.gaps_with(db, user, id)),
+    exceptions: current.map(((number, saved)) => listings.listed(db, user, number, saved)),
+    changed_by: account.name_of(db, stamp.user_id),
+    changed_at: stamp.at,
+  }
 }
 
 export mutation add(user: User, edit db: State, edit tx: Tx, part: Part) -> Text {

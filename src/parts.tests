@@ -10,7 +10,7 @@ test "a part is listed with its allowed sizes" with scenarios, test_tabs {
     eva = invited("eva", :engineer).0
     _ = eva.send(Server.parts.add(arm))
     expect eva.open_tab("/parts").texts(css("tbody td"))
-      == ["A-1", "Arm", "Length", "299.700", "300.200"]
+      == ["A-1", "Arm", "Length", "299.700", "300.200", "0"]
   })
 }
 
@@ -92,5 +92,69 @@ test "a part that a gap or an exception refers to isn't deleted, or made into an
     }
 
     _ = plant.eva.send(Server.parts.update(id, Edit.of(cap, Part { ..cap, name: "Nut cap" })))
+  })
+}
+
+// ## Through the page
+
+test "an engineer records a part, corrects it, and deletes it" with scenarios, test_tabs {
+  play(() => {
+    tab = invited("eva", :engineer).0.open_tab("/parts")
+    tab.click("New part")
+    tab.type("Part number", "C-1")
+    tab.type("Name", "Cap")
+    tab.type("What's measured", "Height")
+    tab.type("Smallest allowed", "6.5")
+    tab.type("Largest allowed", "6.025")
+    tab.click("Save part")
+    expect tab.has_text(css("form"), "The smallest size can't be more than the largest.")
+    tab.type("Smallest allowed", "5.9")
+    tab.click("Save part")
+
+    tab.click("C-1")
+    expect tab.texts(css(".facts dd")) == ["5.900 to 6.025 mm"]
+    tab.click("Edit")
+    tab.type("Largest allowed", "6.1")
+    tab.click("Save part")
+    expect tab.texts(css(".facts dd")) == ["5.900 to 6.100 mm"]
+    tab.click("Delete")
+    tab.click("Delete part")
+    expect tab.is_visible("No parts have been recorded yet.")
+  })
+}
+
+test "a part's screen shows the room that's left, its gaps and its exceptions"
+    with scenarios, test_tabs {
+  play(() => {
+    plant = Factory()
+    plant.grant(plant.ask(plant.blade_id, 180.35))
+    plant.rae.send(plant.refusing(plant.ask(plant.arm_id, 301)))
+    _ = plant.ask(plant.arm_id, 300.5)
+    tab = plant.pat.open_tab("/parts")
+    expect tab.texts(css("tbody a")) == ["A-1", "B-1", "G-1"] and not tab.is_visible("New part")
+    expect tab.texts(css("td:last-child")) == ["2", "2", "1"]
+
+    // Reach has 0.4 mm for a short arm, and the blades have left Edge 0.25 mm for a long one.
+    tab.click("A-1")
+    expect tab.texts(css(".facts dd")) == ["299.700 to 300.200 mm", "299.300 to 300.450 mm"]
+    expect tab.texts(css("tbody a")) == ["Edge", "Reach"] and not tab.is_visible("Edit")
+    expect tab.texts(css(".exception-row a")) == ["Arm, 300 µm over"]
+    tab.click("Request an exception")
+    expect tab.value("Part") == "A-1 Arm · Length"
+  })
+}
+
+test "a request says so if its drawing has changed since" with scenarios, test_tabs {
+  play(() => {
+    plant = Factory()
+    number = plant.ask(plant.arm_id, 300.5)
+    _ = plant.eva.send(Server.parts.update(plant.arm_id, Edit.of(arm, Part {
+      ..arm,
+      largest: 300.4,
+    })))
+
+    tab = plant.rae.open_tab("/exceptions/{number}")
+    expect tab.is_visible("299.700 to 300.200 mm") and tab.is_visible("300 µm over")
+    expect tab.has_text(css("main"), "It now allows 299.700 to 300.400 mm.")
   })
 }
