@@ -4,14 +4,20 @@
 @palette { color: #1d5fa8 }
 
 /* Signing in */
-.doorway { padding-top: 12vh }
+.doorway { width: 100%; max-width: 30rem; margin-inline: auto; padding: 10vh 1rem 2rem }
 .sign-in { width: 100%; max-width: 24rem; margin-inline: auto }
 .signed-out { visibility: hidden }
 .sign-in-again { width: 26rem; border: 0; background: none; box-shadow: none }
 .sign-in-again[open] { display: grid; gap: 1rem }
 .sign-in-again > .row { order: -1 }
 .sign-in-again::backdrop { background: var(--background) }
-fieldset[name=code] { display: contents }
+.sketch { width: 100%; height: auto; fill: none; stroke-linecap: round; stroke-linejoin: round }
+.sketch .glass { fill: var(--selected); stroke: var(--primary-text); stroke-width: 1.5 }
+.sketch .sweep { fill: var(--card); stroke: var(--primary-text); stroke-dasharray: 3 4 }
+.sketch .arm { stroke: var(--foreground); stroke-width: 3 }
+.sketch .blade { stroke: var(--foreground); stroke-width: 5 }
+.sketch circle { fill: var(--foreground) }
+.sketch .gap { stroke: var(--destructive); stroke-width: 2 }
 
 /* The frame */
 .me { flex-wrap: nowrap; justify-content: space-between }

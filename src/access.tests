@@ -2,7 +2,7 @@ import server/access_test { Customer }
 import server/scenarios { anonymous }
 import server/two_worlds
 import ../share/sizes { Limits }
-import ./account { joined, signed_in }
+import ./account { signed_in }
 import ./factory
 import ./gaps
 import ./main { play }
@@ -43,7 +43,7 @@ const all_but_reading = """
 
 // This is called twice on one server.
 fn set_up_users(name: Str) -> Customer {
-  (worker, signed_out, admin) = (joined(name), joined("old-{name}"), signed_in("admin"))
+  (worker, signed_out, admin) = (invited(name).0, invited("old-{name}").0, signed_in("admin"))
   expect signed_out.post("/_calls/sign_out", "").status() == 204
   (engineer, _) = invited("engineer-{name}", :engineer)
   (reviewer, _) = invited("reviewer-{name}", :reviewer)

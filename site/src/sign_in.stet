@@ -1,82 +1,42 @@
-// Signing in and joining. Either one loads the page afresh, at the same address.
-import calls
-import ../../share/joining { anyone_may_join }
+// Signing in, which loads the page afresh at the same address.
 import ../../src/account
 import ./layout { Field }
 
 pub view SignInForm() {
-  var is_joining = false
-
   <div class="card stack sign-in">
+    <WiperSketch/>
     <hgroup>
       <h1>"Wiper Drawing Deviations"</h1>
       <p>
         "The review board for off-size parts. If you have no account, ask an admin to invite you."
       </p>
     </hgroup>
-    if @is_joining {
-      <JoinForm/>
-    } else {
-      <form on.submit={await Server.account.sign_in(form)}>
-        <Field label="Email" name="email" type="email" required autocomplete="username"/>
-        <Field
-          label="Password"
-          name="password"
-          type="password"
-          required
-          autocomplete="current-password"
-        />
-        <button class="primary">"Sign in"</button>
-        // This loads a new page, so that SignInAgain doesn't stay over it.
-        <a href="/forgot-password" rel="external">"Forgot your password?"</a>
-      </form>
-    }
-    if anyone_may_join {
-      <button on.click={@is_joining = not @is_joining}>
-        if @is_joining { "Back" } else { "Create an account" }
-      </button>
-    }
+    <form on.submit={await Server.account.sign_in(form)}>
+      <Field label="Email" name="email" type="email" required autocomplete="username"/>
+      <Field
+        label="Password"
+        name="password"
+        type="password"
+        required
+        autocomplete="current-password"
+      />
+      <button class="primary">"Sign in"</button>
+      // This loads a new page, so that SignInAgain doesn't stay over it.
+      <a href="/forgot-password" rel="external">"Forgot your password?"</a>
+    </form>
   </div>
 }
 
-// The server first answers by mailing a code. The form is then sent again with that.
-view JoinForm() {
-  var needs_code = false
-
-  action join(name: account.UserName, email: Text, password: Text, code: Text?) {
-    skip if running
-
-    await Server.account.join(name, email, password, code) catch error {
-      if error.kind is :uncertain and code is not none {
-        fail calls.invalid("Your account may have been created. If you can't sign in, try again.")
-      }
-
-      fail error
-    }
-
-    if code is none { @needs_code = true }
-  }
-
-  <form on.submit={join(form)}>
-    <Field
-      label="Email"
-      name="email"
-      type="email"
-      required
-      readonly={@needs_code}
-      autocomplete="username"
-      autofocus
-    />
-    <Field label="Name" name="name" required autocomplete="name"/>
-    <Field label="Password" name="password" type="password" required autocomplete="new-password"/>
-    <fieldset name="code">
-      if @needs_code {
-        <p role="status">"We've emailed you a code."</p>
-        <Field label="Code" name="code" required autocomplete="one-time-code" autofocus/>
-      }
-    </fieldset>
-    <button class="primary">"Join"</button>
-  </form>
+// A blade's sweep, with the gap to the windshield's edge marked.
+view WiperSketch() {
+  <svg class="sketch" viewBox="0 0 340 150" aria-hidden="true">
+    <path class="glass" d="M48 16 Q170 -4 292 16 L332 126 Q170 146 8 126 Z"/>
+    <path class="sweep" d="M68 103 A109 109 0 0 1 272 103 L212 125 A45 45 0 0 0 128 125 Z"/>
+    <path class="arm" d="M170 140 L205 106 L216 79"/>
+    <path class="blade" d="M197 104 L235 53"/>
+    <circle cx="170" cy="140" r="6"/>
+    <path class="gap" d="M170 6 V31 M162 6 H178 M162 31 H178"/>
+  </svg>
 }
 
 // For a session that ends while a screen is open. The same member signs in with no reload.
