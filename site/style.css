@@ -23,6 +23,7 @@
 .me { flex-wrap: nowrap; justify-content: space-between }
 .me a { display: flex; align-items: center; gap: .6rem; min-width: 0; color: inherit; text-decoration: none; line-height: 1.25 }
 .me small { display: block }
+.people li { column-gap: .75rem }
 .short-form { max-width: 28rem }
 .with-aside { display: grid; grid-template-columns: minmax(0, 1fr); gap: 1.5rem 2rem; align-items: start }
 @media (min-width: 72rem) { .with-aside { grid-template-columns: minmax(0, 1fr) 20rem } }
@@ -53,6 +54,7 @@ form:has(> .with-preview) { max-width: none }
 
 /* An exception */
 .exception-row { position: relative }
+.exception-row small { white-space: normal }
 .exception-row a { color: inherit; font-weight: 500; text-decoration: none }
 .exception-row a::after { content: ""; position: absolute; inset: 0 }
 .exception-row:hover a { color: var(--primary-text); text-decoration: underline }

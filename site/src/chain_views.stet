@@ -104,7 +104,7 @@ pub view SumTable(sum: Sum) {
           <a href="/parts/{id}">{row.name}</a><small>{row.detail}</small>
         </div>
         ("name", none) => <span class="total">{row.name}</span>
-        ("exceptions", _) => <ExceptionLinks numbers={row.open}/>
+        ("exceptions", _) => if not row.open.is_empty() { <ExceptionLinks numbers={row.open}/> }
         else => "{@table.cell_text(row, field)}"
       }
     }

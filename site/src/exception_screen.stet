@@ -55,7 +55,7 @@ view AffectedGaps(detail: ExceptionDetail) {
   if detail.status is :waiting {
     <Verdict effects={detail.case.effects}/>
     if not detail.shuts_out.is_empty() {
-      <div class="alert warning rivals">
+      <div class="alert warning">
         <p>
           "Granting this would leave no room for " <ExceptionLinks numbers={detail.shuts_out}/> "."
         </p>

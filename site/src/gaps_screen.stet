@@ -36,7 +36,7 @@ pub view GapTable(rows: List<ListedGap>, empty: Str = "", has_search: Bool = fal
       <Legend/>
     </div>
   }
-  <data_table.Table table={@table} label="Gaps" empty={empty} class="gaps">
+  <data_table.Table table={@table} label="Gaps" empty={empty}>
     view cell(gap, field) {
       match field {
         "name" => <div class="titled">

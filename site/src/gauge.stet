@@ -19,7 +19,16 @@ pub view Gauge(limits: Limits, drawn: Span, open: Span, with_it: Span? = none) {
     margin: 10.0,
   }
 
-  <svg class="gauge" role="img" aria-label="Worst case {@worst.text()}. Allowed: {limits.text()}.">
+  // A size that's far out squeezes the limits together, and their labels then have to lean apart.
+  live is_crowded =
+    limits.most is some(most) and @scale.percent(most) - @scale.percent(limits.least) < 20.0
+
+  <svg
+    class="gauge"
+    class.crowded={@is_crowded}
+    role="img"
+    aria-label="Worst case {@worst.text()}. Allowed: {limits.text()}."
+  >
     <rect class="track" x="0" y="4" width="100%" height="20"/>
     <Limit size={limits.least} at={@scale.percent(limits.least)} edge={0.0}/>
     if limits.most is some(most) {

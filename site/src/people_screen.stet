@@ -17,7 +17,7 @@ view PeopleScreen() at "/people" in Shell {
     </hgroup>
   </header>
   <div class="with-aside">
-    <ul class="list">
+    <ul class="list people">
       for person in @everyone { <PersonRow person={person}/> }
     </ul>
     <InvitationForm/>
