@@ -50,7 +50,7 @@ main { font-variant-numeric: tabular-nums }
 form:has(> .with-preview) { max-width: none }
 .with-preview [role=combobox] { width: 100% }
 .chain-fields:not(:has(li)) { display: none }
-.chain-fields select { width: auto }
+.chain-link { display: grid; flex: 1; grid-template-columns: auto minmax(0, 1fr) auto; gap: .6rem; align-items: center }
 
 /* An exception */
 .exception-row { position: relative }

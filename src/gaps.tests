@@ -172,3 +172,15 @@ test "limits that are the wrong way round are explained, and can be put right" w
     expect plant.pat.open_tab("/gaps/new").is_visible("Only an engineer can change parts and gaps.")
   })
 }
+
+test "a link that's moved keeps its sign" with test_tabs {
+  play(() => {
+    plant = Factory()
+    tab = plant.eva.open_tab("/gaps/{plant.edge_id}/edit")
+    tab.focus("Move G-1 Glass · Length")
+    for key in ["space", "arrowdown", "space"] { tab.press(key) }
+    tab.click("Save gap")
+    expect tab.texts(css("tbody a")) == ["Arm", "Glass", "Blade"]
+    expect tab.texts(css("td:nth-child(4)")) == ["−300.200", "+499.400", "−180.100", "19.100"]
+  })
+}

@@ -1,17 +1,15 @@
 // Where an engineer records a gap, or changes one.
 import calls
 import editing { Draft }
-import icons { Icon }
 import router
-import widgets/combobox
 import ../../share/sizes { Limits }
 import ../../src/drawings { Gap, Link }
 import ../../src/gaps
 import ../../src/parts { ListedPart }
+import ./chain_fields { ChainFields }
 import ./chain_views { ChainDiagram }
 import ./gauge { Gauge, Legend, SpareBadge }
 import ./layout { Field, Shell, SizeField }
-import ./part_picker
 import ../../src/account
 
 view NewGapScreen() at "/gaps/new" in Shell {
@@ -71,48 +69,6 @@ view GapFields(edit gap: Draft<Gap>, all_parts: List<ListedPart>, on.cancel) {
     </div>
     <Preview chain={@gap.chain.filter_map(link => link.value())} limits={@gap.limits.value()}/>
   </div>
-}
-
-view ChainFields(edit gap: Draft<Gap>, all_parts: List<ListedPart>) {
-  var typed = ""
-  live names = Map.of(all_parts, part => (part.id, part_picker.option(part).label))
-
-  fn add_link(part_id: Text) {
-    @gap.chain.add().set(Link { id: Random.below(1 << 50), part_id, sign: :adds })
-    @typed = ""
-  }
-
-  <ul class="list chain-fields">
-    for i, link in @gap.chain {
-      name = @names.get(link.part_id.text()) else "A deleted part"
-      <li>
-        <select aria-label="Effect of {name}" value={edit @gap.chain[i].sign}>
-          <option value="adds">"+ Adds"</option>
-          <option value="subtracts">"− Subtracts"</option>
-        </select>
-        <div>{name}</div>
-        <button
-          type="button"
-          class="ghost icon"
-          aria-label="Remove {name}"
-          on.click={_ = @gap.chain.remove(i)}
-        >
-          <Icon name={icons.x}/>
-        </button>
-      </li>
-    }
-  </ul>
-  <combobox.Combobox
-    aria-label="Add a part"
-    placeholder="Add a part, by its number or name"
-    text={@typed}
-    options={part_picker.matches(all_parts, @typed)}
-    mode={:auto_highlight}
-    on.input={@typed = value}
-    on.pick={add_link(value.value)}
-  >
-    view row(option) { {option.label} }
-  </combobox.Combobox>
 }
 
 view Preview(chain: List<Link>, limits: Limits?) {
