@@ -1,0 +1,152 @@
+#!/usr/bin/env python3
+"""Fills the built server with a large factory, and has reviewers race on real threads.
+
+The sums are checked against Python's integers, in micrometers.
+"""
+import http.cookiejar
+import json
+import os
+import random
+import re
+import subprocess
+import time
+import urllib.error
+import urllib.request
+from concurrent.futures import ThreadPoolExecutor
+
+PARTS, GAPS, REQUESTS, REVIEWERS = 400, 200, 1000, 4
+URL, PASSWORD = os.environ["URL"].rstrip("/"), "a-long-test-password"
+
+
+class Refused(Exception):
+    pass
+
+
+class Client:
+    def __init__(self):
+        cookies = urllib.request.HTTPCookieProcessor(http.cookiejar.CookieJar())
+        self.opener = urllib.request.build_opener(cookies, urllib.request.ProxyHandler({}))
+
+    def call(self, export, **arguments):
+        headers = {"Content-Type": "application/json", "Origin": URL}
+        body = json.dumps(arguments).encode()
+        try:
+            reply = self.opener.open(urllib.request.Request(f"{URL}/_calls/{export}", body, headers), timeout=60)
+        except urllib.error.HTTPError as error:
+            assert error.code in (400, 409), (export, error.code, error.read())
+            raise Refused(json.load(error)["message"])
+        return json.loads(reply.read() or "null")
+
+
+def wait_for(find):
+    for _ in range(600):
+        if found := find():
+            return found
+        time.sleep(0.1)
+    raise TimeoutError
+
+
+def signed_in(name):
+    client = Client()
+    try:
+        client.call("account/sign_in", email=f"{name}@example.com", password=PASSWORD)
+    except urllib.error.URLError:
+        return None  # The server hasn't started yet.
+    return client
+
+
+def invited(admin, name, role):
+    """With SMTP=log, the server prints each invitation."""
+    def codes():
+        with open("server.log") as log:
+            return re.findall(r"/reset#([\w.-]+)[^\w.-]", log.read())
+
+    already = len(codes())
+    admin.call("people/invite", name=name, email=f"{name}@example.com", role=role)
+    Client().call("reset/set_password", code=wait_for(lambda: codes()[already:])[0], password=PASSWORD)
+    return signed_in(name)
+
+
+def worst_case(chain, sizes):
+    low = sum(min(sizes[part]) if sign == "adds" else -max(sizes[part]) for sign, part in chain)
+    high = sum(max(sizes[part]) if sign == "adds" else -min(sizes[part]) for sign, part in chain)
+    return low, high
+
+
+def record_drawings(engineer):
+    """The parts are near the largest size, and every tenth chain is the longest that's allowed."""
+    sizes, gaps = {}, {}
+    for n in range(PARTS):
+        low = random.randint(9_990_000, 9_999_000)
+        part = dict(number=f"P-{n}", name="Part", feature="Length", smallest=low / 1000, largest=(low + 200) / 1000)
+        sizes[engineer.call("parts/add", part=part)] = [low, low + 200]
+
+    for n in range(GAPS):
+        parts = random.choices(list(sizes), k=8 if n % 10 else 50)
+        chain = [(["adds", "subtracts"][i % 2], part) for i, part in enumerate(parts)]
+        low, high = worst_case(chain, sizes)
+        least, most = low - 600, high + 600
+        links = [dict(id=i, sign=sign, part_id=part) for i, (sign, part) in enumerate(chain)]
+        gap = dict(name=f"Gap {n}", purpose="", limits=dict(least=least / 1000, most=most / 1000), chain=links)
+        gaps[engineer.call("gaps/add", gap=gap)] = (chain, least, most)
+    return sizes, gaps
+
+
+def make_requests(worker, sizes):
+    requests = {}
+    for n in range(REQUESTS):
+        part, miss = random.choice(list(sizes)), random.randint(1, 400)
+        size = random.choice([sizes[part][0] - miss, sizes[part][1] + miss])
+        request = dict(part_id=part, measured=size / 1000, batch=f"L-{n}", quantity=1, reason="Worn die")
+        requests[worker.call("requests/add", request=request)] = (part, size)
+    return requests
+
+
+def grant_what_fits(reviewer, numbers):
+    granted = []
+    for number in numbers:
+        case = reviewer.call("exceptions/one", number=number)["case"]
+        try:
+            reviewer.call("reviews/grant", seen=case, note="")
+            granted.append(number)
+        except Refused as refusal:
+            assert re.search("its limit|figures have changed", str(refusal)), refusal
+    return granted
+
+
+def run():
+    admin = wait_for(lambda: signed_in("admin"))
+    sizes, gaps = record_drawings(invited(admin, "eva", "engineer"))
+    requests = make_requests(invited(admin, "pat", "production"), sizes)
+    reviewers = [invited(admin, f"reviewer{n}", "reviewer") for n in range(REVIEWERS)]
+    shares = [list(requests)[n:300:REVIEWERS] for n in range(REVIEWERS)]
+    with ThreadPoolExecutor(REVIEWERS) as pool:
+        granted = sum(pool.map(grant_what_fits, reviewers, shares), [])
+    assert 20 < len(granted) < 300, len(granted)
+
+    for number in granted:
+        part, size = requests[number]
+        sizes[part].append(size)
+    listed = admin.call("gaps/list")
+    assert len(listed) == GAPS
+    for gap in listed:
+        chain, least, most = gaps[gap["id"]]
+        low, high = worst_case(chain, sizes)
+        assert least <= low and high <= most, gap
+        assert gap["worst"] == dict(low=low / 1000, high=high / 1000), gap
+
+    for export, arguments in [("listings/board", {}), ("listings/search", dict(query=dict(search="l-9")))]:
+        start = time.monotonic()
+        admin.call(export, **arguments)
+        print(f"{export} took {time.monotonic() - start:.3f} s, with {len(granted)} exceptions open")
+
+
+random.seed(1)
+settings = dict(os.environ, SMTP="log", ADMIN_EMAIL="admin@example.com", ADMIN_PASSWORD=PASSWORD)
+with open("server.log", "w") as output:
+    server = subprocess.Popen([os.environ["PROGRAM"]], env=settings, stdout=output, stderr=output)
+try:
+    run()
+finally:
+    server.terminate()
+    server.wait()
