@@ -1,4 +1,5 @@
 import server/access_test { Customer }
+import server/request_search
 import server/scenarios { anonymous }
 import server/two_worlds
 import ../share/sizes { Limits }
@@ -17,6 +18,13 @@ import ./exceptions
 test "each route is only for the roles that it's meant for" with scenarios {
   set_time_limit(5m)
   access_test.run(play, set_up_users, [:shared("/*")])
+}
+
+// This sends generated calls, and fails if one gets past its mutation's checks to break a rule, or
+// panics.
+test "no call gets a server error" (seed: request_search.Seed) with scenarios {
+  set_time_limit(10m)
+  request_search.run(play, seed, set_up_users)
 }
 
 // This plays a scene twice, changing only a secret, and fails if any route then sends an outsider
@@ -51,8 +59,13 @@ fn set_up_users(name: Str) -> Customer {
   admin.send(Server.people.set_disabled(leaver_id, true))
 
   part_id = engineer.send(Server.parts.add(factory.part(name, name, 10, 11)))
-  _ = engineer.send(Server.gaps.add(factory.gap(name, Limits { least: 0 }, [(:adds, part_id)])))
+  _ = engineer.send(Server.gaps.add(factory.gap(name, Limits { least: -4 }, [
+    (:adds, part_id),
+    (:subtracts, part_id),
+  ])))
   _ = worker.send(Server.requests.add(factory.request(part_id, 12)))
+  mistake = worker.send(Server.requests.add(factory.request(part_id, 9)))
+  worker.send(Server.requests.withdraw(mistake))
   number = worker.send(Server.requests.add(factory.request(part_id, 13)))
   seen = calls.Seen.of(reviewer.send(Server.exceptions.one(number)).case)
   reviewer.send(Server.reviews.grant(seen, ""))

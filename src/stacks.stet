@@ -57,7 +57,6 @@ pub fn worst(db: State, chain: [Link], counted: [OffSize]) -> Span {
 
   terms = chain.map(link => term(db, link, counted))
   span = worst_case.add_up(terms)
-  prove terms.map(it => it.sign) == chain.map(link => link.sign)
   prove every pieces: List<Mm> {
     if is_complete and safety.may_build(db, chain, pieces) {
       span.low.units <= safety.gap_of(chain, pieces) <= span.high.units

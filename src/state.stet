@@ -59,6 +59,14 @@ pub State is saved_state.Stored {
     kept_only_engineers = tx.keeps_rule("only an engineer changes a drawing", only_engineers)
     proved require kept_only_engineers
 
+    stays_same_part = parts.all_changes(before.parts, (id, old_row, new_row) => {
+      (some(was), some(now)) = (old_row, new_row) else return true
+      was.drawing.identity() == now.drawing.identity()
+        or exceptions.count_by(it => it.part, id) == 0
+    })
+
+    tx.guard_rule("a part that has exceptions isn't made into another", stays_same_part)
+
     only_production = exceptions.all_changes(before.exceptions, (_, old_row, new_row) => {
       old_row is not none or (tx.role == Role.production.rank and new_row?.requested == Stamp(tx))
     })

@@ -128,3 +128,9 @@ test "an exception's part exists" {
     db.parts.remove("right")
   }) == rule
 }
+
+test "a part that has exceptions isn't made into another" {
+  renumbered = stamped(Part { ..arm, number: "Z-9" })
+  expect broken_rule(:engineer, db => db.parts.put("left", renumbered))
+    == "a part that has exceptions isn't made into another"
+}
