@@ -114,11 +114,14 @@ test "a granted exception shows its figures now and then, and its history" with 
     tab.click("When it was granted")
     expect tab.texts(css(".effect .badge")) == ["200 µm to spare", "400 µm to spare"]
 
+    scenarios.wait(48h)
     plant.rae.send(Server.reviews.close(arms, "Used up."))
     tab.reload()
     expect tab.texts(css(".badge")) == ["Closed", "200 µm to spare", "400 µm to spare"]
     expect tab.texts(css(".history strong"))
       == ["Requested by pat", "Granted by rae", "Closed by rae"]
+    expect tab.texts(css(".history small")).map(date => Text(date.cut(',').0))
+      == ["Mar 1", "Mar 1", "Mar 3"]
     expect tab.texts(css(".history p")) == ["The die is worn.", "Used up."]
   })
 }

@@ -88,6 +88,8 @@ test "the list shows each worst case, and draws it to scale" with test_tabs {
     // The 3.1 mm between the first gap's limits run from 10% to 90%.
     gauge = "tr:has(a[href$='{plant.edge_id}'])"
     expect tab.texts(css("{gauge} text")) == ["18.600", "21.700"]
+    expect tab.attribute(css("{gauge} .limit:first-of-type"), "x1") == "10.00%"
+    expect tab.attribute(css("{gauge} .limit:last-of-type"), "x1") == "90.00%"
     expect factory.bar(tab, "{gauge} .drawn") == "22.90% + 49.03%"
     expect factory.bar(tab, "{gauge} .open") == "15.16% + 56.77%"
   })
@@ -108,6 +110,10 @@ test "a gap's screen shows its sum line by line, and its chain to scale" with te
       and tab.count(css(".exception-link")) == 1
     expect tab.texts(css("td:nth-child(4)")) == ["+499.400", "−300.500", "−180.100", "18.800"]
     expect tab.texts(css("td:nth-child(5)")) == ["+500.500", "−299.700", "−179.800", "21.000"]
+
+    expect factory.bar(tab, ".bar.drawn") == "22.90% + 49.03%"
+    expect factory.bar(tab, ".bar.open") == "15.16% + 56.77%"
+    expect tab.has_text(css("main"), "Last changed by eva on Mar 1, 2027")
 
     // The glass's 499.4 mm run from 2% to 98%. The arm comes back to 198.9, and the blade to 18.8.
     ends =

@@ -1,8 +1,10 @@
 import test_tabs { css }
 import server/scenarios { becomes_true, wait }
+import ../share/sizes { Limits }
 import ./factory { Factory }
 import ./main { play }
 import ./requests
+import ./parts
 
 with scenarios
 
@@ -53,5 +55,20 @@ test "the board judges each waiting request, and follows what reviewers do" with
     expect tab.texts(css("#waiting .badge")) == ["Doesn't fit", "Fits"]
     expect tab.texts(css(".stats dd")) == ["2", "1", "0 µm", "Edge"]
     expect tab.texts(css("tbody .badge")) == ["At the limit", "400 µm to spare"]
+  })
+}
+
+test "the board shows the five tightest gaps, and flags a part that's in none" with test_tabs {
+  play(() => {
+    plant = Factory()
+    for spare in [900, 300, 700, 600] {
+      limits = Limits { least: Mm.units(299_700 - spare) }
+      _ = plant.eva.send(Server.gaps.add(factory.gap("{spare}", limits, [(:adds, plant.arm_id)])))
+    }
+
+    _ = plant.ask(plant.eva.send(Server.parts.add(factory.part("C-1", "Cap", 5, 6))), 7)
+    tab = plant.rae.open_tab("/")
+    expect tab.texts(css("tbody a")) == ["300", "Reach", "Edge", "600", "700"]
+    expect tab.texts(css("#waiting .badge")) == ["In no gap"]
   })
 }

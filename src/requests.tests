@@ -25,6 +25,8 @@ test "a batch isn't requested twice at one size, unless the first request was wi
       and e.message == "EX-1 is already for this batch at this size."
     plant.pat.send(Server.requests.withdraw(first))
     expect plant.pat.send(again) == 2
+    plant.grant(2)
+    expect plant.pat.send(again) fails e and e.message.starts_with("EX-2 is already")
   })
 }
 

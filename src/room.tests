@@ -98,3 +98,8 @@ test "figures, verdicts and room agree with building every wiper" (
     }
   }
 }
+
+test "a margin that two pieces can't share evenly is rounded down" {
+  db = state_with([ModelGap { links: [(:subtracts, 1), (:subtracts, 1)], below: 5, above: 3 }])
+  expect for_part(db, "1", []) == Limits { least: 0.099, most: 0.103 }
+}
