@@ -37,3 +37,4 @@ Nobody joins without an admin's invitation, and each person has one role. Everyo
 - A part that's in a chain twice counts as two separate pieces. A chain has up to 50 parts, and a gap needn't have an upper limit.
 - An exception for a part that's in no gap can be granted. The reviewer is warned that nothing was checked.
 - A refusal needs a reason. An open exception doesn't expire.
+- A part or a gap shows who last changed it, and its earlier versions aren't kept. A request keeps the drawing that it was made against, and a decision keeps the figures that it rested on.
