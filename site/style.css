@@ -58,7 +58,8 @@ form:has(> .with-preview) { max-width: none }
 .exception-row a { color: inherit; font-weight: 500; text-decoration: none }
 .exception-row a::after { content: ""; position: absolute; inset: 0 }
 .exception-row:hover a { color: var(--primary-text); text-decoration: underline }
-.facts dd { font-size: 1.125rem }
+.facts { column-gap: 1.5rem }
+.facts dd { font-size: 1.0625rem; overflow-wrap: anywhere }
 .verdict { display: grid; gap: .25rem }
 .effect { --gap: .6rem; break-inside: avoid }
 .effect.fails { border-color: var(--destructive) }
