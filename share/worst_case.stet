@@ -56,14 +56,20 @@ pub proof fn no_build_is_worse(terms: [Term], pieces: [Mm]) {
   if terms.size > 0 { no_build_is_worse(terms[1..], pieces[1..]) }
 }
 
+// The pieces that make the gap narrowest, and those that make it widest.
+pub spec fn narrowest(terms: [Term]) -> List<Mm> {
+  terms.map(term => if term.sign is :adds { term.sizes.low } else { term.sizes.high })
+}
+
+pub spec fn widest(terms: [Term]) -> List<Mm> {
+  terms.map(term => if term.sign is :adds { term.sizes.high } else { term.sizes.low })
+}
+
 // Both ends of a worst case can really be built, so it doesn't refuse anything needlessly.
 pub proof fn both_ends_can_be_built(terms: [Term]) {
   spec signs = terms.map(term => term.sign)
-  spec narrowest =
-    terms.map(term => if term.sign is :adds { term.sizes.low } else { term.sizes.high })
-  spec widest = terms.map(term => if term.sign is :adds { term.sizes.high } else { term.sizes.low })
-  claim built_gap(signs, narrowest) == add_up(terms).low.units
-  claim built_gap(signs, widest) == add_up(terms).high.units
+  claim built_gap(signs, narrowest(terms)) == add_up(terms).low.units
+  claim built_gap(signs, widest(terms)) == add_up(terms).high.units
 
   if terms.size > 0 { both_ends_can_be_built(terms[1..]) }
 }

@@ -7,8 +7,10 @@ import ./access
 import ./account
 import ./chains
 import ./drawings { Gap, Link, Stamp, Stamped }
+import ./safety
 import ./stacks
 import ./state { State }
+import ./what_if
 
 // `drawn` is the worst case from the drawings alone, and `worst` has the `open` exceptions too.
 pub data ListedGap {
@@ -23,8 +25,23 @@ pub data ListedGap {
 
 pub ListedGap is fields.Fields
 
+spec fn is_true_of(db: State, gap: Gap, row: ListedGap) -> Bool {
+  row.limits == gap.limits
+    and what_if.is_worst_case(db, [], gap.chain, row.drawn)
+    and safety.is_worst_case(db, gap.chain, row.worst)
+}
+
 // The gaps that have the least to spare come first.
 pub fn listed(db: State, gaps: [(Text, Gap)]) -> List<ListedGap> {
+  claim result.size == gaps.size
+  claim every (id, _) in gaps {
+    any row in result { row.id == id }
+  }
+
+  claim every row in result {
+    any (id, gap) in gaps { row.id == id and is_true_of(db, gap, row) }
+  }
+
   open = stacks.off_sizes(db, :open)
   rows = gaps.map(((id, gap)) => {
     worst = stacks.worst(db, gap.chain, open)
@@ -47,6 +64,13 @@ export query list(user: User, db: State) -> List<ListedGap> { listed(db, access.
 pub data GapDetail { gap: Gap, sum: chains.Sum, changed_by: Text, changed_at: Moment }
 
 export query one(user: User, db: State, id: Text) -> GapDetail {
+  claim if db.gaps.row(id)?.drawing is some(saved) {
+    succeeds
+      and result.gap == saved
+      and what_if.is_worst_case(db, [], saved.chain, result.sum.drawn)
+      and safety.is_worst_case(db, saved.chain, result.sum.worst)
+  }
+
   Stamped { drawing: gap, stamp } = access.gap(db, user, id)
   changed_by = account.name_of(db, stamp.user_id)
   GapDetail { gap, sum: chains.sum(db, gap.chain), changed_by, changed_at: stamp.at }

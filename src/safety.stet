@@ -1,7 +1,7 @@
 // The harm that the board is there to prevent: a wiper that's built from approved pieces, and has a
 // gap outside its limits. This is worded from the rows alone, without worst cases or indexes, so it
 // doesn't share their mistakes. It's only used in proofs.
-import ../share/sizes { Mm }
+import ../share/sizes { Mm, Span }
 import ../share/worst_case { built_gap }
 import ./drawings { Gap, Link }
 import ./state { State }
@@ -34,14 +34,36 @@ pub spec fn gap_of(chain: [Link], pieces: [Mm]) -> Int {
   built_gap(chain.map(link => link.sign), pieces)
 }
 
+// No wiper that the line may build has a gap outside `span`, and there's one at each end of it.
+pub spec fn is_worst_case(db: State, chain: [Link], span: Span) -> Bool {
+  (every pieces: List<Mm> {
+    if may_build(db, chain, pieces) { span.low.units <= gap_of(chain, pieces) <= span.high.units }
+  })
+    and can_make(db, chain, span.low)
+    and can_make(db, chain, span.high)
+}
+
+pub spec fn can_make(db: State, chain: [Link], gap: Mm) -> Bool {
+  any pieces: List<Mm> {
+    may_build(db, chain, pieces) and gap_of(chain, pieces) == gap.units
+  }
+}
+
 pub spec fn always_fits(db: State, gap: Gap) -> Bool {
   every pieces: List<Mm> {
     if may_build(db, gap.chain, pieces) { gap.limits.allow(gap_of(gap.chain, pieces)) }
   }
 }
 
-pub spec fn every_wiper_fits(db: State) -> Bool {
+// Nothing could be built from a chain that had lost a part, so it would seem always to fit.
+pub spec fn has_parts(db: State, chain: [Link]) -> Bool {
+  every link in chain { db.parts.row(link.part_id) is not none }
+}
+
+pub spec fn holds(db: State, gap: Gap) -> Bool { has_parts(db, gap.chain) and always_fits(db, gap) }
+
+pub spec fn every_gap_holds(db: State) -> Bool {
   every id: Text {
-    if db.gaps.row(id) is some(gap) { always_fits(db, gap.drawing) }
+    if db.gaps.row(id) is some(gap) { holds(db, gap.drawing) }
   }
 }

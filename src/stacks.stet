@@ -7,6 +7,7 @@ import ./drawings { Gap, Link, Part }
 import ./register { Exception }
 import ./safety
 import ./state { State }
+import ./what_if
 
 // The size that an exception lets onto the line. The functions here are told which of these to
 // count, so that they can also say what would happen with one more or one fewer.
@@ -16,16 +17,8 @@ pub fn OffSize.new(number: Int, exception: Exception) -> OffSize {
   OffSize { number, part_id: exception.request.part_id, size: exception.request.measured }
 }
 
-spec fn has_every_open_exception(db: State, counted: [OffSize]) -> Bool {
-  every number: Int {
-    if db.exceptions.row(number) is some(exception) and exception.progress is :open(_) {
-      counted.has(OffSize(number, exception))
-    }
-  }
-}
-
 pub fn off_sizes(db: State, status: Status) -> List<OffSize> {
-  claim if status is :open { has_every_open_exception(db, result) }
+  claim what_if.lists_just(db, status, result)
 
   rows = db.exceptions.all_with_key(it => it.status, status.name).to_list()
   rows.map(((number, exception)) => OffSize(number, exception))
@@ -38,33 +31,40 @@ pub fn part_in(db: State, link: Link) -> Part {
 pub fn term(db: State, link: Link, counted: [OffSize]) -> Term {
   claim result.sign == link.sign
   claim every piece: Mm {
-    if has_every_open_exception(db, counted) and safety.may_use(db, link.part_id, piece) {
-      result.sizes.has(piece)
+    if what_if.may_use(db, counted, link.part_id, piece) {
+      result.sizes.low <= piece <= result.sizes.high
     }
   }
+
+  claim what_if.may_use(db, counted, link.part_id, result.sizes.low)
+  claim what_if.may_use(db, counted, link.part_id, result.sizes.high)
 
   excepted = counted.filter(off => off.part_id == link.part_id).map(off => off.size)
   Term { sign: link.sign, sizes: worst_case.sizes_in_use(part_in(db, link).allowed(), excepted) }
 }
 
 pub fn worst(db: State, chain: [Link], counted: [OffSize]) -> Span {
-  spec is_complete = has_every_open_exception(db, counted)
-  claim every pieces: List<Mm> {
-    if is_complete and safety.may_build(db, chain, pieces) {
-      result.low.units <= safety.gap_of(chain, pieces) <= result.high.units
-    }
+  claim what_if.is_worst_case(db, counted, chain, result)
+  claim if what_if.lists_just(db, :open, counted) { safety.is_worst_case(db, chain, result) } by {
+    what_if.agrees_with_rows(db, counted, chain)
   }
 
   terms = chain.map(link => term(db, link, counted))
   span = worst_case.add_up(terms)
+  prove terms.map(it => it.sign) == chain.map(link => link.sign)
   prove every pieces: List<Mm> {
-    if is_complete and safety.may_build(db, chain, pieces) {
+    if what_if.may_build(db, counted, chain, pieces) {
       span.low.units <= safety.gap_of(chain, pieces) <= span.high.units
     }
   } by {
     worst_case.no_build_is_worse(terms, pieces)
   }
 
+  proof worst_case.both_ends_can_be_built(terms)
+  prove what_if.may_build(db, counted, chain, worst_case.narrowest(terms))
+  prove what_if.may_build(db, counted, chain, worst_case.widest(terms))
+  prove safety.gap_of(chain, worst_case.narrowest(terms)) == span.low.units
+  prove safety.gap_of(chain, worst_case.widest(terms)) == span.high.units
   span
 }
 
@@ -75,14 +75,19 @@ pub fn involved(chain: [Link], counted: [OffSize]) -> List<Int> {
 
 pub fn has_parts(db: State, chain: [Link]) -> Bool { chain.all(link => db.parts.has(link.part_id)) }
 
-fn holds(db: State, gap: Gap, counted: [OffSize]) -> Bool {
-  claim if result and has_every_open_exception(db, counted) { safety.always_fits(db, gap) }
+fn holds(db: State, gap: Gap, open: [OffSize]) -> Bool {
+  proved require what_if.lists_just(db, :open, open)
+  claim result == safety.holds(db, gap)
 
-  has_parts(db, gap.chain) and gap.limits.admit(worst(db, gap.chain, counted))
+  proof what_if.agrees_with_rows(db, open, gap.chain)
+  has_parts(db, gap.chain) and gap.limits.admit(worst(db, gap.chain, open))
 }
 
 pub fn failing_gap(db: State) -> Gap? {
-  claim if result is none { safety.every_wiper_fits(db) }
+  claim (result is none) == safety.every_gap_holds(db)
+  claim if result is some(gap) {
+    not safety.holds(db, gap) and any id: Text { db.gaps.row(id)?.drawing == gap }
+  }
 
   open = off_sizes(db, :open)
   db.gaps.all().values().first_where(gap => not holds(db, gap.drawing, open))?.drawing
@@ -91,6 +96,8 @@ pub fn failing_gap(db: State) -> Gap? {
 // A mutation calls this after its edits, so that it judges just what would be saved. Failing undoes
 // them. Changes are made one at a time, so no other can come between this and the save.
 pub fn check_gaps(db: State) {
+  claim succeeds == safety.every_gap_holds(db)
+
   gap = failing_gap(db) else return
   open = off_sizes(db, :open)
   breach = "“{gap.name}” {gap.limits.breach(worst(db, gap.chain, open))}."
