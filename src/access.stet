@@ -6,6 +6,7 @@ import ../share/status { Status, label }
 import ./drawings { Gap, Part, Stamped }
 import ./register { Exception }
 import ./roles { Role }
+import ./safety
 import ./state { State }
 
 // Each duty belongs to one role, and everyone else gets the refusal.
@@ -44,7 +45,13 @@ pub fn gaps(db: State, _user: User) -> List<(Text, Gap)> {
 
 // The gaps that have this part in their chains.
 pub fn gaps_with(db: State, _user: User, part_id: Str) -> List<(Text, Gap)> {
-  db.gaps.all_with_key(it => it.part, part_id).map(row => (row.key(), row.value().drawing))
+  claim every id: Text {
+    if db.gaps.row(id) is some(gap) and safety.is_in_chain(gap.drawing.chain, part_id) {
+      result.has((id, gap.drawing))
+    }
+  }
+
+  db.gaps.all_with_key(it => it.part, part_id).to_list().map(((id, gap)) => (id, gap.drawing))
 }
 
 pub fn gap(db: State, _user: User, id: Str) -> Stamped<Gap> {

@@ -56,6 +56,11 @@ pub data GapIndexes { name: store.Index<Text>, part: store.Index<Text> }
 
 pub GapIndexes is store.Indexes<Text, Stamped<Gap>> {
   fn add_keys(edit self, _id: Text, gap: Stamped<Gap>) {
+    claim every part_id: Text {
+      @part.has(part_id)
+        == (old @part.has(part_id) or any link in gap.drawing.chain { link.part_id == part_id })
+    }
+
     @name.add_unique(unicode.name_key(gap.drawing.name))
     for link in gap.drawing.chain { @part.add(link.part_id) }
   }

@@ -59,7 +59,7 @@ export query one(user: User, db: State, id: Text) -> PartDetail {
 export mutation add(user: User, edit db: State, edit tx: Tx, part: Part) -> Text {
   access.permit(user, :draw)
   id = tx.new_id()
-  save(edit db, tx, id, part)
+  insert(edit db, tx, id, part)
   id
 }
 
@@ -79,7 +79,7 @@ export mutation update(
     )
   }
 
-  if part != saved { save(edit db, tx, id, part) }
+  if part != saved { db.parts.put(id, checked_row(db, tx, id, part)) }
   stacks.check_gaps(db)
   part
 }
@@ -100,7 +100,12 @@ export mutation delete(user: User, edit db: State, id: Text, seen: Seen<Part>) {
 
 fn has_exceptions(db: State, id: Str) -> Bool { db.exceptions.count_by(it => it.part, id) > 0 }
 
-pub fn save(edit db: State, tx: Tx, id: Str, part: Part) {
+// A new part is in no chain and has no exceptions, so this needs neither of `update`'s checks.
+pub fn insert(edit db: State, tx: Tx, id: Str, part: Part) {
+  db.parts.insert(id, checked_row(db, tx, id, part))
+}
+
+fn checked_row(db: State, tx: Tx, id: Str, part: Part) -> Stamped<Part> {
   row = Stamped { drawing: part, stamp: Stamp(tx) }
 
   // If one size had two records, an exception against one would be missed by the other's gaps.
@@ -111,5 +116,5 @@ pub fn save(edit db: State, tx: Tx, id: Str, part: Part) {
     )
   }
 
-  db.parts.put(id, row)
+  row
 }

@@ -55,6 +55,10 @@ pub spec fn always_fits(db: State, gap: Gap) -> Bool {
   }
 }
 
+pub spec fn is_in_chain(chain: [Link], part_id: Str) -> Bool {
+  any link in chain { link.part_id == part_id }
+}
+
 // Nothing could be built from a chain that had lost a part, so it would seem always to fit.
 pub spec fn has_parts(db: State, chain: [Link]) -> Bool {
   every link in chain { db.parts.row(link.part_id) is not none }
@@ -67,3 +71,6 @@ pub spec fn every_gap_holds(db: State) -> Bool {
     if db.gaps.row(id) is some(gap) { holds(db, gap.drawing) }
   }
 }
+
+// State.rules has every change keep this true.
+pub proof fn holds_on_a_new_server() { claim every_gap_holds(State {}) }

@@ -39,7 +39,7 @@ export mutation load(user: User, edit db: State, edit tx: Tx) {
       largest: row.largest,
     }
 
-    parts.save(edit db, tx, row.name, part)
+    parts.insert(edit db, tx, row.name, part)
   }
 
   for gap in sample_gaps() {

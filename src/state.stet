@@ -6,6 +6,7 @@ import server/store
 import ./drawings { Gap, GapIndexes, Part, PartIndexes, Stamp, Stamped }
 import ./register { Exception, ExceptionIndexes, Progress }
 import ./roles { Role }
+import ./safety
 import ./stacks
 
 // A form shows the message that follows each `where`.
@@ -65,7 +66,9 @@ pub State is saved_state.Stored {
         or exceptions.count_by(it => it.part, id) == 0
     })
 
-    tx.guard_rule("a part that has exceptions isn't made into another", stays_same_part)
+    kept_stays_same_part =
+      tx.keeps_rule("a part that has exceptions isn't made into another", stays_same_part)
+    proved require kept_stays_same_part
 
     only_production = exceptions.all_changes(before.exceptions, (_, old_row, new_row) => {
       old_row is not none or (tx.role == Role.production.rank and new_row?.requested == Stamp(tx))
@@ -89,6 +92,11 @@ pub State is saved_state.Stored {
 
     kept_in_order = tx.keeps_rule("each step is taken once, by the right person", in_order)
     proved require kept_in_order
+
+    // The main rule. No mutation leaves it to the guard in `invariants`, which would answer 500.
+    if not tx.skips_proof {
+      proved require if safety.every_gap_holds(before) { safety.every_gap_holds(after) }
+    }
   }
 
   // These run after every change too, and on the rows that a new release starts with.
