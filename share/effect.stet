@@ -12,8 +12,24 @@ pub data Effect {
   fits_alone: Bool,   // Whether it would fit without them.
 }
 
-pub fn Effect.fits(self) -> Bool { @limits.admit(@with_it) }
+pub spec fn Effect.is_within_limits(self) -> Bool {
+  @limits.least <= @with_it.low and (if @limits.most is some(most) { @with_it.high <= most })
+}
+
+pub fn Effect.fits(self) -> Bool {
+  claim result == @is_within_limits()
+
+  @limits.admit(@with_it)
+}
+
 pub fn Effect.spare(self) -> Mm { @limits.spare(@with_it) }
 
 // What the tightest gap would have to spare, or none if no gap is affected.
-pub fn least_spare(effects: [Effect]) -> Mm? { effects.map(effect => effect.spare()).min() }
+pub fn least_spare(effects: [Effect]) -> Mm? {
+  claim (result is none) == effects.is_empty()
+
+  // The page's verdict comes from this.
+  claim ((result else 0) >= 0) == every effect in effects { effect.is_within_limits() }
+
+  effects.map(effect => effect.spare()).min()
+}

@@ -7,6 +7,7 @@ import ./access { Step }
 import ./account
 import ./drawings { Part, Stamp }
 import ./effects
+import ./figures
 import ./register { Exception, Request }
 import ./stacks { OffSize }
 import ./state { State }
@@ -15,6 +16,10 @@ import ./state { State }
 pub data Case { number: Int, part: Part, effects: List<Effect> }
 
 pub fn case_now(db: State, user: User, number: Int) -> Case {
+  claim if succeeds {
+    result.number == number and figures.are_current(db, number, result.effects)
+  }
+
   off = OffSize(number, access.exception(db, user, number))
   part = access.part(db, user, off.part_id).drawing
   Case { number, part, effects: effects.of(db, off, stacks.off_sizes(db, :open)) }
@@ -36,6 +41,11 @@ pub data ExceptionDetail {
 }
 
 export query one(user: User, db: State, number: Int) -> ExceptionDetail {
+  claim succeeds
+    == (db.exceptions.row(number) is some(saved)
+      and db.parts.row(saved.request.part_id) is not none)
+  claim if succeeds { figures.are_current(db, number, result.case.effects) }
+
   exception = access.exception(db, user, number)
   case = case_now(db, user, number)
   ExceptionDetail {

@@ -7,7 +7,7 @@ import ./reviews
 
 with scenarios
 
-fn figures(effect: Effect) -> List<Text> {
+fn worst_cases(effect: Effect) -> List<Text> {
   [effect.gap_name, effect.drawn.text(), effect.without.text(), effect.with_it.text()]
 }
 
@@ -16,7 +16,7 @@ test "a request shows each gap that its part is in, as drawn, as it is and as it
     plant = Factory()
     plant.grant(plant.ask(plant.blade_id, 180.35))
     shown = plant.read(plant.ask(plant.arm_id, 300.5)).case.effects
-    expect shown.map(figures) == [
+    expect shown.map(worst_cases) == [
       ["Edge", "19.100 to 21.000 mm", "18.850 to 21.000 mm", "18.550 to 21.000 mm"],
       ["Reach", "479.500 to 480.300 mm", "479.500 to 480.550 mm", "479.500 to 480.850 mm"],
     ]
@@ -46,7 +46,7 @@ test "the figures that a decision rested on are kept" {
     plant.grant(arms)
     plant.grant(plant.ask(plant.blade_id, 180.2))
     expect plant.read(arms).effects_when_decided == seen
-    expect figures(plant.read(arms).case.effects[0])
+    expect worst_cases(plant.read(arms).case.effects[0])
       == ["Edge", "19.100 to 21.000 mm", "19.000 to 21.000 mm", "18.700 to 21.000 mm"]
   })
 }

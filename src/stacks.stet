@@ -70,6 +70,12 @@ pub fn worst(db: State, chain: [Link], counted: [OffSize]) -> Span {
 
 // The numbers of the exceptions that are for parts in this chain.
 pub fn involved(chain: [Link], counted: [OffSize]) -> List<Int> {
+  claim every number: Int {
+    result.has(number) == any off in counted {
+      off.number == number and safety.is_in_chain(chain, off.part_id)
+    }
+  }
+
   counted.filter(off => chain.any(link => link.part_id == off.part_id)).map(off => off.number)
 }
 

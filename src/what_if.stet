@@ -4,6 +4,7 @@
 import ../share/sizes { Mm, Span }
 import ../share/status { Status }
 import ./drawings { Gap, Link }
+import ./register { Exception }
 import ./safety { gap_of, is_within_drawing }
 import ./stacks { OffSize }
 import ./state { State }
@@ -49,18 +50,21 @@ pub spec fn always_fits(db: State, counted: [OffSize], gap: Gap) -> Bool {
 
 // ## When the list is what's saved
 
+pub spec fn as_asked(number: Int, exception: Exception) -> OffSize {
+  OffSize { number, part_id: exception.request.part_id, size: exception.request.measured }
+}
+
 pub spec fn is_on_record(db: State, off: OffSize, status: Status) -> Bool {
   db.exceptions.row(off.number) is some(exception)
     and exception.status() == status
-    and exception.request.part_id == off.part_id
-    and exception.request.measured == off.size
+    and off == as_asked(off.number, exception)
 }
 
 // Whether `listed` has every exception with this status, and nothing else.
 pub spec fn lists_just(db: State, status: Status, listed: [OffSize]) -> Bool {
   (every off in listed { is_on_record(db, off, status) }) and every number: Int {
     if db.exceptions.row(number) is some(exception) and exception.status() == status {
-      listed.has(OffSize(number, exception))
+      listed.has(as_asked(number, exception))
     }
   }
 }
