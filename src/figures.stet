@@ -63,3 +63,60 @@ pub proof fn verdict_is_right(db: State, off: OffSize, open: [OffSize], shown: [
   require are_true(db, off, open, shown)
   claim show_a_fit(shown) == would_fit(db, off, open)
 }
+
+// Whether all that has happened to the gaps is that this waiting request is now open.
+spec fn is_granted(before: State, after: State, number: Int) -> Bool {
+  identical(after.parts, before.parts)
+    and identical(after.gaps, before.gaps)
+    and after.exceptions.differs_only_at(before.exceptions, number)
+    and before.exceptions.row(number) is some(was)
+    and after.exceptions.row(number) is some(now)
+    and was.progress is :waiting
+    and now.progress is :open(_)
+    and now.request == was.request
+}
+
+// The verdict only looks at the gaps that the part is in, but a grant is checked against them all.
+// The two always agree.
+pub proof fn verdict_foretells_the_check(
+  before: State,
+  after: State,
+  number: Int,
+  shown: [Effect],
+) {
+  require safety.every_gap_holds(before), are_current(before, number, shown)
+  require is_granted(before, after, number)
+  claim safety.every_gap_holds(after) == show_a_fit(shown)
+
+  if before.exceptions.row(number) is some(exception) {
+    off = as_asked(number, exception)
+    prove every open: List<OffSize> {
+      if lists_just(before, :open, open) and are_true(before, off, open, shown) {
+        safety.every_gap_holds(after) == show_a_fit(shown)
+      }
+    } by {
+      verdict_is_right(before, off, open, shown)
+      a_fit_holds_once_granted(before, after, off, open)
+    }
+  }
+}
+
+proof fn a_fit_holds_once_granted(before: State, after: State, off: OffSize, open: [OffSize]) {
+  require safety.every_gap_holds(before), lists_just(before, :open, open)
+  require what_if.is_on_record(before, off, :waiting), is_granted(before, after, off.number)
+  claim safety.every_gap_holds(after) == would_fit(before, off, open)
+
+  together = all_but(off, open) + [off]
+  prove lists_just(after, :open, together)
+  prove every gap: Gap {
+    safety.always_fits(after, gap) == always_fits(before, together, gap)
+  } by {
+    what_if.agrees_with_rows(after, together, gap.chain)
+  }
+
+  prove every gap: Gap {
+    if not is_in_chain(gap.chain, off.part_id) and safety.always_fits(before, gap) {
+      safety.always_fits(after, gap)
+    }
+  }
+}

@@ -4,18 +4,57 @@ import server/backend { Tx, User }
 import ./access
 import ./drawings { Note, Stamp }
 import ./exceptions { Case }
-import ./register { Closing, Exception, Reason, Ruling }
+import ./figures
+import ./register { Closing, Exception, Progress, Reason, Ruling }
+import ./roles { Role }
+import ./safety
 import ./stacks
 import ./state { State }
 
 const out_of_date = "The figures have changed since you saw them. Check them, and decide again."
 
+spec fn progress_of(db: State, number: Int) -> Progress? { db.exceptions.row(number)?.progress }
+
+spec fn ruling_on(case: Case, tx: Tx, note: Note) -> Ruling {
+  Ruling { stamp: Stamp { user_id: tx.user_id, at: tx.now }, note, effects: case.effects }
+}
+
+// Whether the drawing and the figures that a reviewer saw are still true.
+spec fn is_up_to_date(db: State, case: Case) -> Bool {
+  db.exceptions.row(case.number) is some(exception)
+    and db.parts.row(exception.request.part_id)?.drawing == case.part
+    and figures.are_current(db, case.number, case.effects)
+}
+
+// Whether this is a reviewer, looking at someone else's waiting request as it would be shown now.
+spec fn may_decide(db: State, user: User, case: Case) -> Bool {
+  user.role == Role.reviewer.rank
+    and db.exceptions.row(case.number) is some(exception)
+    and exception.progress is :waiting
+    and exception.requested.user_id != user.id
+    and exceptions.case_now(db, user, case.number) returns shown
+    and shown == case
+}
+
 export mutation grant(user: User, edit db: State, edit tx: Tx, seen: Seen<Case>, note: Note) {
+  claim if succeeds {
+    is_up_to_date(old db, seen.value)
+      and progress_of(db, seen.value.number) == some(:open(ruling_on(seen.value, old tx, note)))
+  }
+
+  // A request that's shown as fitting is granted, and no other.
+  claim if safety.every_gap_holds(old db) and may_decide(old db, user, seen.value) {
+    succeeds == figures.show_a_fit(seen.value.effects)
+  }
+
   number = seen.value.number
   exception = access.exception_to(db, user, number, :grant)
   case = exceptions.case_now(db, user, number)
   ruling = Ruling { stamp: Stamp(tx), note, effects: case.effects }
   db.exceptions.put(number, Exception { ..exception, progress: :open(ruling) })
+  proof if safety.every_gap_holds(old db) {
+    figures.verdict_foretells_the_check(old db, db, number, case.effects)
+  }
 
   // A reviewer who has lost a race would fail both of these, and the first tells them more.
   stacks.check_gaps(db)
@@ -23,6 +62,13 @@ export mutation grant(user: User, edit db: State, edit tx: Tx, seen: Seen<Case>,
 }
 
 export mutation refuse(user: User, edit db: State, edit tx: Tx, seen: Seen<Case>, note: Reason) {
+  claim if succeeds {
+    is_up_to_date(old db, seen.value)
+      and progress_of(db, seen.value.number) == some(:refused(ruling_on(seen.value, old tx, note)))
+  }
+
+  claim if may_decide(old db, user, seen.value) { succeeds }
+
   number = seen.value.number
   exception = access.exception_to(db, user, number, :refuse)
   case = exceptions.case_now(db, user, number)
@@ -33,6 +79,12 @@ export mutation refuse(user: User, edit db: State, edit tx: Tx, seen: Seen<Case>
 
 // This needs no Seen, since a request never changes, and a closed exception is never reopened.
 export mutation close(user: User, edit db: State, edit tx: Tx, number: Int, note: Note) {
+  claim succeeds
+    == (user.role == Role.reviewer.rank and progress_of(old db, number) is some(:open(_)))
+  claim if succeeds {
+    progress_of(db, number) is some(:closed(_, closed)) and closed.note == note
+  }
+
   exception = access.exception_to(db, user, number, :close)
   granted = exception.decision() else panic("only an open exception gets this far")
   closed = Closing { stamp: Stamp(tx), note }
