@@ -7,6 +7,16 @@ import ./stacks { OffSize }
 import ./state { State }
 import ./what_if { always_fits, as_asked, is_worst_case, lists_just }
 
+// Whether each request that a change has decided now holds the figures that were true just before.
+pub spec fn decisions_are_true(before: State, after: State) -> Bool {
+  every number: Int {
+    if before.exceptions.row(number)?.progress is some(:waiting)
+        and after.exceptions.row(number)?.progress is some(:open(ruling) | :refused(ruling)) {
+      are_current(before, number, ruling.effects)
+    }
+  }
+}
+
 // Whether `shown` is what this exception does now, beside just those that are open.
 pub spec fn are_current(db: State, number: Int, shown: [Effect]) -> Bool {
   db.exceptions.row(number) is some(exception) and any open: List<OffSize> {

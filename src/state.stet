@@ -4,10 +4,12 @@ import server/members
 import server/saved_state
 import server/store
 import ./drawings { Gap, GapIndexes, Part, PartIndexes, Stamp, Stamped }
+import ./effects
+import ./figures
 import ./register { Exception, ExceptionIndexes, Progress }
 import ./roles { Role }
 import ./safety
-import ./stacks
+import ./stacks { OffSize }
 
 // A form shows the message that follows each `where`.
 pub type UserName = Text
@@ -93,8 +95,21 @@ pub State is saved_state.Stored {
     kept_in_order = tx.keeps_rule("each step is taken once, by the right person", in_order)
     proved require kept_in_order
 
-    // The main rule. No mutation leaves it to the guard in `invariants`, which would answer 500.
+    has_figures = exceptions.all_changes(before.exceptions, (number, old_row, new_row) => {
+      (some(was), some(ruling)) = (old_row, new_row?.decision()) else return true
+      was.progress is not :waiting
+        or ruling.effects
+          == effects.of(before, OffSize(number, was), stacks.off_sizes(before, :open))
+    })
+
+    kept_has_figures = tx.keeps_rule("a decision keeps the figures of its moment", has_figures)
+    proved require kept_has_figures
+
     if not tx.skips_proof {
+      // The rule above would share a mistake in `effects.of`, and this doesn't.
+      proved require figures.decisions_are_true(before, after)
+
+      // The main rule. No mutation leaves it to the guard in `invariants`, which would answer 500.
       proved require if safety.every_gap_holds(before) { safety.every_gap_holds(after) }
     }
   }

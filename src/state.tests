@@ -1,5 +1,6 @@
 // These tests break each rule on purpose. The mutations never do, so nothing else would notice if a
 // rule were weakened or removed.
+import ../share/effect { Effect }
 import ../share/sizes { Limits }
 import ./drawings { Stamp }
 import ./factory { arm, gap, request }
@@ -27,6 +28,13 @@ fn sample_state() -> State {
   sample.exceptions.put(4, long_arm("left", "pat", :refused(ruling("rae"))))
   sample.exceptions.put(5, long_arm("right", "pat"))
   sample
+}
+
+// A ruling with the figures that this request has in the sample.
+fn ruling_on(number: Int, user_id: Str) -> Ruling {
+  db = sample_state()
+  off = OffSize(number, db.exceptions.get(number) else panic("the sample has it"))
+  Ruling { ..ruling(user_id), effects: effects.of(db, off, stacks.off_sizes(db, :open)) }
 }
 
 // Returns the name of the rule that Bo would break by making this edit in this role.
@@ -93,19 +101,19 @@ fn rule_against(role: Role, number: Int, progress: Progress) -> Text? {
 }
 
 test "two exceptions that fail together can't both be open" {
-  expect rule_against(:reviewer, 5, :open(ruling("bo")))
+  expect rule_against(:reviewer, 5, :open(ruling_on(5, "bo")))
     == "every gap's worst case is within its limits"
 }
 
 test "each step is taken once, by the right person" {
   rule = "each step is taken once, by the right person"
-  (by_bo, by_rae) = (ruling("bo"), ruling("rae"))
+  (by_bo, by_rae) = (ruling_on(1, "bo"), ruling("rae"))
   other = each(Role.production, Role.engineer, Role.admin)
   decision = each(Progress.open(by_bo), Progress.refused(by_bo))
   expect rule_against(:reviewer, 1, decision) is none
   expect rule_against(other, 1, decision) == rule
   for number in [2, 3, 4] { expect rule_against(:reviewer, number, decision) == rule }
-  expect rule_against(:reviewer, 1, :open(by_rae)) == rule
+  expect rule_against(:reviewer, 1, :open(ruling_on(1, "rae"))) == rule
   expect rule_against(:reviewer, 3, :waiting) == rule
   expect broken_rule(:production, db => db.exceptions.put(9, long_arm("left", "bo", decision)))
     == rule
@@ -118,6 +126,26 @@ test "each step is taken once, by the right person" {
 
   expect rule_against(:production, 2, :withdrawn(stamp("bo"))) is none
   expect rule_against(:production, 1, :withdrawn(stamp("bo"))) == rule
+}
+
+test "a decision keeps the figures of its moment" {
+  rule = "a decision keeps the figures of its moment"
+  right = ruling_on(1, "bo")
+  [effect] = right.effects else panic("the left arm is in one gap")
+  expect effect.with_it.text() == "599.400 to 600.800 mm" and effect.others == [3]
+
+  wrong: List<List<Effect>> = [
+    [],
+    [effect, effect],
+    [Effect { ..effect, with_it: effect.drawn }],
+    [Effect { ..effect, without: effect.drawn, others: [] }],  // as they were before EX-3
+    ruling_on(5, "bo").effects,
+  ]
+
+  for kept in wrong {
+    expect rule_against(:reviewer, 1, :open(Ruling { ..right, effects: kept })) == rule
+    expect rule_against(:reviewer, 1, :refused(Ruling { ..right, effects: kept })) == rule
+  }
 }
 
 test "an exception's part exists" {
