@@ -1,9 +1,11 @@
 // Compares the worst cases, the verdicts and the room with a slow model, which builds every wiper
 // that it can. The sizes are tiny, so that many land on a limit or just past it.
+import ../share/sizes { Span }
 import ../share/worst_case { Sign }
 import ./drawings { Stamp, Stamped }
 import ./effects
 import ./factory
+import ./register { Exception, Ruling }
 
 type PartIndex = Int where 0 <= it <= 2
 type Slack = Int where 0 <= it <= 7
@@ -48,9 +50,10 @@ fn always_fits(gap: ModelGap, batches: [Batch]) -> Bool {
     .all(size => size >= low - gap.below and size <= high + (gap.above else 999))
 }
 
+const stamp = Stamp { user_id: "eva", at: Moment.epoch() }
+
 fn state_with(gaps: [ModelGap]) -> State {
   var db = State {}
-  stamp = Stamp { user_id: "eva", at: Moment.epoch() }
   for n in 0..=2 {
     db.parts.put("{n}", Stamped {
       drawing: factory.part("{n}", "Part", 0.1, Mm.units(100 + n)),
@@ -72,29 +75,61 @@ fn state_with(gaps: [ModelGap]) -> State {
   db
 }
 
+fn in_micrometers(span: Span) -> (Int, Int) { (span.low.units, span.high.units) }
+
+fn all_fit(gaps: [ModelGap], batches: [Batch]) -> Bool {
+  gaps.all(gap => always_fits(gap, batches))
+}
+
+// Every batch is asked for, and then each in turn is granted if it fits, and refused if it doesn't.
 test "figures, verdicts and room agree with building every wiper" (
   gaps: ModelGaps,
   batches: Batches,
 ) {
-  db = state_with(gaps)
-  var granted = List<Batch>(), open = List<OffSize>()
+  var db = state_with(gaps), granted_numbers = List<Int>()
   for number, batch in batches {
+    request = factory.request("{batch.part}", Mm.units(batch.micrometers))
+    db.exceptions.put(number, Exception { request, part: factory.arm, requested: stamp })
+  }
+
+  for number, batch in batches {
+    granted = granted_numbers.map(n => batches[n])
     off = OffSize { number, part_id: "{batch.part}", size: Mm.units(batch.micrometers) }
+    open = stacks.off_sizes(db, :open)
     shown = effects.of(db, off, open)
     expect shown.size == gaps.count(gap => gap.links.any(link => link.1 == batch.part))
     for effect in shown {
       gap = gaps[effect.gap_id.to_int() else panic("a gap's id is its position")]
-      expect (effect.with_it.low.units, effect.with_it.high.units) == ends(gap, granted + [batch])
+      expect in_micrometers(effect.drawn) == ends(gap, [])
+      expect in_micrometers(effect.without) == ends(gap, granted)
+      expect in_micrometers(effect.with_it) == ends(gap, granted + [batch])
       expect effect.fits_alone == always_fits(gap, [batch])
+      expect effect.others
+        == granted_numbers.filter(n => gap.links.any(link => link.1 == batches[n].part))
     }
 
-    fits = gaps.all(gap => always_fits(gap, granted + [batch]))
+    fits = all_fit(gaps, granted + [batch])
     expect shown.all(effect => effect.fits()) == fits
     room = for_part(db, off.part_id, open)
     expect (room.least <= off.size <= (room.most else 10_000)) == fits
+
+    var shut_out = List<Int>()
+    for later in number + 1..batches.size {
+      with_rival = granted + [batches[later]]
+      if fits and all_fit(gaps, with_rival) and not all_fit(gaps, with_rival + [batch]) {
+        shut_out.push(later)
+      }
+    }
+
+    expect effects.shut_out_by(db, off, open) == shut_out
+
+    ruling = Ruling { stamp, note: "", effects: shown }
+    _ = db.exceptions.update(number, row => { row.progress = :open(ruling) })
+    expect (stacks.failing_gap(db) is none) == fits
     if fits {
-      granted.push(batch)
-      open.push(off)
+      granted_numbers.push(number)
+    } else {
+      _ = db.exceptions.update(number, row => { row.progress = :refused(ruling) })
     }
   }
 }
