@@ -1,0 +1,294 @@
+// A slow, plain model of the whole board, written from NOTES.md. It finds a worst case by building
+// every wiper. It uses the app's records to hold values, but calls none of its functions.
+import ../share/effect { Effect }
+import ../share/sizes { Limits, Mm, Span }
+import ../share/status { Status }
+import ./drawings { Gap, Part }
+import ./exceptions { Case }
+import ./factory
+import ./register { Request }
+import ./roles { Role }
+
+pub table Person | first_role: Role {
+  eva            | :engineer
+  pat            | :production
+  pia            | :production
+  rae            | :reviewer
+  rob            | :reviewer
+}
+
+// `seen` is what the person's screen showed, which may be out of date.
+pub type Action =
+  | add_part(Part)
+  | change_part(id: Text, seen: Part, part: Part)
+  | delete_part(id: Text, seen: Part)
+  | add_gap(Gap)
+  | change_gap(id: Text, seen: Gap, gap: Gap)
+  | delete_gap(id: Text, seen: Gap)
+  | ask(Request)
+  | withdraw(number: Int)
+  | grant(seen: Case, note: Text)
+  | refuse(seen: Case, note: Text)
+  | close(number: Int, note: Text)
+
+// `words` are in the message that the person gets.
+pub table Refusal | words: Str {
+  wrong_person    | "Only "
+  own_request     | "another reviewer has to decide"
+  missing         | "been deleted"
+  out_of_date     | "changed"
+  same_part       | "already has a size called"
+  same_gap        | "Another gap has that name"
+  in_a_chain      | "while it's in the chain"
+  has_exceptions  | "has exceptions on record"
+  within_drawing  | "within the drawing"
+  repeated        | "is already for this batch"
+  too_early       | "is still waiting"
+  too_late        | "has already been"
+  breaks_a_gap    | " its limit."
+}
+
+// `history` says who brought it to each status, and with what note.
+pub data Entry {
+  number: Int,
+  request: Request,
+  part_when_asked: Part,
+  history: List<(Status, Person, Text)>,
+  effects_when_decided: List<Effect>? = none,
+}
+
+pub fn Entry.status(self) -> Status { @history[@history.size - 1].0 }
+pub fn Entry.asker(self) -> Person { @history[0].1 }
+
+pub data Model {
+  roles: List<Role> = Person.all.map(person => person.first_role),
+  parts: Map<Text, Part> = Map(),
+  gaps: Map<Text, Gap> = Map(),
+  entries: List<Entry> = [],
+}
+
+// ## Figures
+
+pub fn Model.that_are(self, status: Status) -> List<Entry> {
+  @entries.filter(entry => entry.status() == status)
+}
+
+// Every size that the gap can have, in micrometers and in order.
+fn Model.builds(self, gap: Gap, excepted: [Entry]) -> List<Int> {
+  var totals: List<Int> = [0]
+  for link in gap.chain {
+    part = @parts[link.part_id]
+    var pieces = List<Int>(), sums = Set<Int>()
+    for size in part.smallest.units..=part.largest.units { pieces.push(size) }
+    for entry in excepted {
+      if entry.request.part_id == link.part_id { pieces.push(entry.request.measured.units) }
+    }
+
+    for total in totals {
+      for piece in pieces {
+        sums.add(if link.sign is :adds { total + piece } else { total - piece })
+      }
+    }
+
+    totals = sums.into_list()
+  }
+
+  totals.sorted()
+}
+
+pub fn Model.ends(self, gap: Gap, excepted: [Entry]) -> Span {
+  sizes = @builds(gap, excepted)
+  Span { low: Mm.units(sizes[0]), high: Mm.units(sizes[sizes.size - 1]) }
+}
+
+fn Model.holds(self, gap: Gap, excepted: [Entry]) -> Bool {
+  @builds(gap, excepted)
+    .all(size => gap.limits.least.units <= size <= (gap.limits.most?.units else size))
+}
+
+// Whether every gap would hold with these exceptions beside the open ones.
+pub fn Model.has_room_for(self, more: [Entry]) -> Bool {
+  excepted = @that_are(:open) + more
+  @gaps.all((_, gap) => @holds(gap, excepted))
+}
+
+pub fn has_part(gap: Gap, part_id: Str) -> Bool { gap.chain.any(link => link.part_id == part_id) }
+
+pub fn numbers_in(gap: Gap, entries: [Entry]) -> List<Int> {
+  entries.filter(entry => has_part(gap, entry.request.part_id)).map(entry => entry.number)
+}
+
+pub fn margin(limits: Limits, span: Span) -> Mm {
+  min(span.low - limits.least, (limits.most else 10_000) - span.high)
+}
+
+pub fn Model.case(self, entry: Entry) -> Case {
+  others = @that_are(:open).filter(other => other.number != entry.number)
+  var effects = List<Effect>()
+  for id, gap in @gaps {
+    if not has_part(gap, entry.request.part_id) { continue }
+    effects.push(Effect {
+      gap_id: id,
+      gap_name: gap.name,
+      limits: gap.limits,
+      drawn: @ends(gap, []),
+      without: @ends(gap, others),
+      with_it: @ends(gap, others + [entry]),
+      others: numbers_in(gap, others),
+      fits_alone: @holds(gap, [entry]),
+    })
+  }
+
+  effects.sort_by(effect => (margin(effect.limits, effect.with_it), effect.gap_id[..]))
+  Case { number: entry.number, part: @parts[entry.request.part_id], effects }
+}
+
+pub fn Model.shut_out_by(self, entry: Entry) -> List<Int> {
+  if entry.status() != :waiting or not @has_room_for([entry]) { return [] }
+  rivals = @that_are(:waiting)
+    .filter(rival => @has_room_for([rival]) and not @has_room_for([entry, rival]))
+  rivals.map(rival => rival.number)
+}
+
+// ## Changes
+
+// Fails with a Refusal if the action isn't allowed. A new part or gap is kept under `new_id`.
+pub fn Model.after(self, person: Person, action: Action, new_id: Str) -> Model {
+  if role_for(action) is some(role) and @roles[Int(person)] != role { fail Refusal.wrong_person }
+  var next = copy self
+  match action {
+    :add_part(part) => next.put_part(new_id, part)
+    :change_part(id, seen, part) => {
+      check_seen(@parts, id, seen)
+      next.put_part(id, part)
+    }
+    :delete_part(id, seen) => {
+      check_seen(@parts, id, seen)
+      next.delete_part(id)
+    }
+    :add_gap(gap) => next.put_gap(new_id, gap)
+    :change_gap(id, seen, gap) => {
+      check_seen(@gaps, id, seen)
+      next.put_gap(id, gap)
+    }
+    :delete_gap(id, seen) => {
+      check_seen(@gaps, id, seen)
+      next.gaps.retain((other, _) => other != id)
+    }
+    :ask(request) => next.ask(person, request)
+    :withdraw(number) => {
+      if @entries[number - 1].asker() != person { fail Refusal.wrong_person }
+      next.move(number, :waiting, (:withdrawn, person, ""))
+    }
+    :grant(seen, note) => next.decide(person, seen, :open, note)
+    :refuse(seen, note) => next.decide(person, seen, :refused, note)
+    :close(number, note) => next.move(number, :open, (:closed, person, note))
+  }
+
+  if not next.has_room_for([]) { fail Refusal.breaks_a_gap }
+  if action is :grant(seen, _) | :refuse(seen, _) and seen != @case(@entries[seen.number - 1]) {
+    fail Refusal.out_of_date
+  }
+
+  next
+}
+
+pub fn role_for(action: Action) -> Role? {
+  match action {
+    :withdraw(_) => none
+    :ask(_) => Role.production
+    :grant(_, _) | :refuse(_, _) | :close(_, _) => Role.reviewer
+    else => Role.engineer
+  }
+}
+
+fn check_seen<T: Equal>(saved: Map<Text, T>, id: Str, seen: T) {
+  current = saved.get(id) else fail Refusal.missing
+  if current != seen { fail Refusal.out_of_date }
+}
+
+fn is_same_name(a: Str, b: Str) -> Bool { a.trim().equals_no_case_ascii(b.trim()) }
+
+fn is_same_size(a: Part, b: Part) -> Bool {
+  is_same_name(a.number, b.number) and is_same_name(a.feature, b.feature)
+}
+
+fn Model.has_exceptions(self, part_id: Str) -> Bool {
+  @entries.any(entry => entry.request.part_id == part_id)
+}
+
+fn Model.put_part(edit self, id: Str, part: Part) {
+  if @has_exceptions(id) and not is_same_size(@parts[id], part) { fail Refusal.has_exceptions }
+  if @parts.any((other_id, other) => other_id != id and is_same_size(other, part)) {
+    fail Refusal.same_part
+  }
+
+  @parts[id] = part
+}
+
+fn Model.delete_part(edit self, id: Str) {
+  if @gaps.any((_, gap) => has_part(gap, id)) { fail Refusal.in_a_chain }
+  if @has_exceptions(id) { fail Refusal.has_exceptions }
+  @parts.retain((other, _) => other != id)
+}
+
+fn Model.put_gap(edit self, id: Str, gap: Gap) {
+  if @gaps.any((other_id, other) => other_id != id and is_same_name(other.name, gap.name)) {
+    fail Refusal.same_gap
+  }
+
+  if gap.chain.any(link => not @parts.has(link.part_id)) { fail Refusal.missing }
+  @gaps[id] = gap
+}
+
+fn Model.ask(edit self, person: Person, request: Request) {
+  part = @parts.get(request.part_id) else fail Refusal.missing
+  if part.smallest <= request.measured <= part.largest { fail Refusal.within_drawing }
+  for entry in @that_are(:waiting) + @that_are(:open) {
+    other = entry.request
+    if other.part_id == request.part_id
+        and other.measured == request.measured
+        and is_same_name(other.batch, request.batch) {
+      fail Refusal.repeated
+    }
+  }
+
+  @entries.push(Entry {
+    number: @entries.size + 1,
+    request,
+    part_when_asked: part,
+    history: [(:waiting, person, request.reason)],
+  })
+}
+
+fn Model.decide(edit self, person: Person, seen: Case, status: Status, note: Str) {
+  entry = copy @entries[seen.number - 1]
+  if entry.asker() == person { fail Refusal.own_request }
+  @entries[seen.number - 1].effects_when_decided = @case(entry).effects
+  @move(seen.number, :waiting, (status, person, note))
+}
+
+fn Model.move(edit self, number: Int, from: Status, event: (Status, Person, Text)) {
+  edit entry = @entries[number - 1]
+  if entry.status() != from {
+    fail if entry.status() is :waiting { Refusal.too_early } else { Refusal.too_late }
+  }
+
+  entry.history.push(event)
+}
+
+test "the model agrees with a clash that was worked out by hand" {
+  edge = factory.gap("Edge", Limits { least: 18.6, most: 21.7 }, [
+    (:adds, "G-1"), (:subtracts, "A-1"), (:subtracts, "B-1"),
+  ])
+  var model = Model {}
+  for part in [factory.glass, factory.arm, factory.blade] {
+    model = model.after(:eva, :add_part(part), part.number)
+  }
+
+  model = model.after(:eva, :add_gap(edge), "edge")
+  model = model.after(:pat, :ask(factory.request("A-1", 300.5)), "")
+  model = model.after(:pat, :ask(factory.request("B-1", 180.35)), "")
+  expect model.ends(edge, model.entries) == Span { low: 18.55, high: 21 }
+  expect model.shut_out_by(model.entries[0]) == [2]
+}
