@@ -1,0 +1,193 @@
+// Draws what people do next in a run. The sizes are tiny and the names few, so that many steps
+// land on a limit, or get in each other's way.
+import random { Rng }
+import ../share/sizes { Limit, Limits, Mm }
+import ../share/status { Status }
+import ../share/worst_case { Sign }
+import ./drawings { Gap, Link, Part }
+import ./model { Action, Entry, Model, Person, Refusal }
+import ./register { Request }
+import ./roles { Role }
+
+pub type Step = act(Person, Action) | set_role(Person, Role) | restart
+
+pub const run_length = 60
+
+table Kind    | weight: F64 {
+  add_part    | 2
+  change_part | 3
+  delete_part | 1.5
+  add_gap     | 2
+  change_gap  | 2
+  delete_gap  | 1
+  ask         | 10
+  withdraw    | 1
+  grant       | 8
+  refuse      | 1.5
+  close       | 2
+  set_role    | 1.5
+  restart     | 0.5
+}
+
+pub fn pick<T: Copy>(edit rng: Rng, items: [T]) -> T {
+  rng.choice(items) else panic("there's something to pick")
+}
+
+// `past` has the model as it was after each change so far.
+pub fn draw_step(edit rng: Rng, past: [Model]) -> Step {
+  now = past[past.size - 1]
+  kind = Kind.all[rng.weighted(Kind.all.map(it => it.weight)) else panic("weights are positive")]
+  if kind is :restart { return :restart }
+
+  // Pia goes to and fro, so that she meets her own requests as a reviewer.
+  if kind is :set_role {
+    return :set_role(
+      :pia,
+      if now.roles[Int(Person.pia)] is :reviewer { :production } else { :reviewer },
+    )
+  }
+
+  // Some people act from a screen that's a few changes behind, and some outside their roles.
+  behind = if rng.chance(0.3) { rng.below(min(past.size, 8)) } else { 0 }
+  action = draw_action(edit rng, past[past.size - 1 - behind], kind)
+  role = model.role_for(action) else Role.production
+  is_anyone = rng.chance(0.08)
+  :act(pick(edit rng, Person.all.filter(it => is_anyone or now.roles[Int(it)] == role)), action)
+}
+
+fn draw_action(edit rng: Rng, seen: Model, kind: Kind) -> Action {
+  if seen.parts.size < 3 or kind is :add_part { return :add_part(draw_part(edit rng)) }
+  if seen.gaps.size < 1 or kind is :add_gap { return :add_gap(draw_gap(edit rng, seen)) }
+
+  part_id = pick(edit rng, seen.parts.keys())
+  gap_id = pick(edit rng, seen.gaps.keys())
+  (part, gap) = (seen.parts[part_id], seen.gaps[gap_id])
+  note = "Note {rng.below(100)}"
+  match (kind, draw_entry(edit rng, seen, if kind is :close { :open } else { :waiting })) {
+    (:change_part, _) => {
+      other = draw_part(edit rng)
+      resized = Part { ..part, smallest: other.smallest, largest: other.largest }
+      :change_part(part_id, part, if rng.chance(0.7) { resized } else { other })
+    }
+    (:delete_part, _) => :delete_part(part_id, part)
+    (:change_gap, _) => {
+      other = draw_gap(edit rng, seen)
+      :change_gap(
+        gap_id,
+        gap,
+        if rng.chance(0.5) { with_new_limits(edit rng, seen, gap) } else { other },
+      )
+    }
+    (:delete_gap, _) => :delete_gap(gap_id, gap)
+    (:withdraw, some(entry)) => :withdraw(entry.number)
+    (:grant, some(entry)) => :grant(seen.case(entry), note)
+    (:refuse, some(entry)) => :refuse(seen.case(entry), note)
+    (:close, some(entry)) => :close(entry.number, note)
+    else => :ask(draw_request(edit rng, seen))
+  }
+}
+
+// Usually one with this status, but sometimes any.
+fn draw_entry(edit rng: Rng, seen: Model, status: Status) -> Entry? {
+  if rng.chance(0.2) { rng.choice(seen.entries) } else { rng.choice(seen.that_are(status)) }
+}
+
+fn draw_part(edit rng: Rng) -> Part {
+  smallest = rng.between(99, 101)
+  Part {
+    number: pick(edit rng, ["A", "a ", "B", "C"]),
+    name: pick(edit rng, ["Arm", "Blade"]),
+    feature: pick(edit rng, ["Length", "Height"]),
+    smallest: Mm.units(smallest),
+    largest: Mm.units(smallest + rng.below(3)),
+  }
+}
+
+fn draw_gap(edit rng: Rng, seen: Model) -> Gap {
+  var chain = List<Link>()
+  for id in 0..pick(edit rng, [1, 2, 3, 3, 4]) {
+    chain.push(Link {
+      id,
+      part_id: pick(edit rng, seen.parts.keys()),
+      sign: pick(edit rng, Sign.all),
+    })
+  }
+
+  name = pick(edit rng, ["Edge", " EDGE", "Reach", "Float"])
+  with_new_limits(edit rng, seen, Gap { name, purpose: "", limits: Limits { least: 0 }, chain })
+}
+
+// The limits leave the drawings a few micrometers, or now and then one too few.
+fn with_new_limits(edit rng: Rng, seen: Model, gap: Gap) -> Gap {
+  drawn = seen.ends(gap, [])
+  least = drawn.low - Mm.units(rng.between(-1, 6))
+  most = Limit(max(least, drawn.high + Mm.units(rng.between(-1, 6))))
+  Gap { ..gap, limits: Limits { least, most: if rng.chance(0.8) { most } else { none } } }
+}
+
+// Most requests are for a part that's in a chain, so that they compete for room.
+fn draw_request(edit rng: Rng, seen: Model) -> Request {
+  in_chain = pick(edit rng, seen.gaps.values()).chain.map(link => link.part_id)
+  part_ids = if rng.chance(0.85) { in_chain } else { seen.parts.keys() }
+  part_id = pick(edit rng, part_ids)
+  (part, miss) = (seen.parts[part_id], Mm.units(pick(edit rng, [0, 1, 1, 2, 2, 2, 3, 3, 4])))
+  Request {
+    part_id,
+    measured: if rng.chance(0.5) { part.largest + miss } else { part.smallest - miss },
+    batch: pick(edit rng, ["L-1", "l-1", "L-2"]),
+    quantity: rng.between(1, 999),
+    reason: "Reason {rng.below(100)}",
+  }
+}
+
+fn kind_of(action: Action) -> Kind {
+  match action {
+    :add_part(_) => :add_part
+    :change_part(_, _, _) => :change_part
+    :delete_part(_, _) => :delete_part
+    :add_gap(_) => :add_gap
+    :change_gap(_, _, _) => :change_gap
+    :delete_gap(_, _) => :delete_gap
+    :ask(_) => :ask
+    :withdraw(_) => :withdraw
+    :grant(_, _) => :grant
+    :refuse(_, _) => :refuse
+    :close(_, _) => :close
+  }
+}
+
+// Runs in which nothing was ever granted would agree with the model too.
+test "the runs save every kind of change, and meet every refusal" {
+  set_time_limit(2m)
+  var saved = List<Kind>(), refused = List<(Kind, Refusal)>(), with_rivals = 0
+  for seed in 0..32 {
+    var rng = random.new(seed), past: List<Model> = [Model {}]
+    for index in 0..run_length {
+      var now = copy past[past.size - 1]
+      if now.entries.any(entry => not now.shut_out_by(entry).is_empty()) { with_rivals += 1 }
+      match draw_step(edit rng, past) {
+        :restart => continue
+        :set_role(person, role) => now.roles[Int(person)] = role
+        :act(person, action) => {
+          now = now.after(person, action, index.zero_pad(3)) catch refusal {
+            refused.push((kind_of(action), refusal))
+            continue
+          }
+
+          saved.push(kind_of(action))
+        }
+      }
+
+      past.push(now)
+    }
+  }
+
+  expect Kind.all.filter(kind => saved.count(it => it == kind) < 5) == [:set_role, :restart]
+  expect Refusal.all.filter(refusal => refused.all(it => it.1 != refusal)) == []
+  for kind in [Kind.grant, :change_part, :add_gap, :change_gap] {
+    expect refused.has((kind, :breaks_a_gap))
+  }
+
+  expect refused.has((:grant, :out_of_date)) and refused.has((:refuse, :out_of_date))
+  expect with_rivals >= 20
+}

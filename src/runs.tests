@@ -1,0 +1,186 @@
+// Plays drawn runs on the real server and on the model, and compares every answer.
+import calls { Edit, Seen }
+import random { Rng }
+import sim
+import server/scenarios { TestClient, kill, start }
+import ../share/sizes { Mm, Span }
+import ./account { signed_in }
+import ./draws { Step, draw_step, run_length }
+import ./exceptions
+import ./gaps { ListedGap }
+import ./listings
+import ./main { play }
+import ./model { Action, Entry, Model, Person, Refusal, has_part, margin, numbers_in }
+import ./parts
+import ./people { invited }
+import ./requests
+import ./reviews
+
+with scenarios
+
+// `saved` has the id of a new part or gap, or the number of a new request.
+type Answer = saved(Text) | refused(Refusal)
+
+// `past` has the model as it was after each change so far.
+data Run { admin: TestClient, people: List<(TestClient, Text)>, past: List<Model> }
+
+fn Run.new() -> Run {
+  people = Person.all.map(person => invited(person.name, person.first_role))
+  Run { admin: signed_in("admin"), people, past: [Model {}] }
+}
+
+fn Run.now(self) -> Model { @past[@past.size - 1] }
+fn Run.client(self, person: Person) -> TestClient { @people[Int(person)].0 }
+
+fn send(client: TestClient, action: Action) -> Text {
+  match action {
+    :add_part(part) => return client.send(Server.parts.add(part))
+    :change_part(id, seen, part) => {
+      saved = client.send(Server.parts.update(id, Edit.of(seen, part)))
+      expect saved == part
+    }
+    :delete_part(id, seen) => client.send(Server.parts.delete(id, Seen.of(seen)))
+    :add_gap(gap) => return client.send(Server.gaps.add(gap))
+    :change_gap(id, seen, gap) => {
+      saved = client.send(Server.gaps.update(id, Edit.of(seen, gap)))
+      expect saved == gap
+    }
+    :delete_gap(id, seen) => client.send(Server.gaps.delete(id, Seen.of(seen)))
+    :ask(request) => return "{client.send(Server.requests.add(request))}"
+    :withdraw(number) => client.send(Server.requests.withdraw(number))
+    :grant(seen, note) => client.send(Server.reviews.grant(Seen.of(seen), note))
+    :refuse(seen, note) => client.send(Server.reviews.refuse(Seen.of(seen), note))
+    :close(number, note) => client.send(Server.reviews.close(number, note))
+  }
+
+  ""
+}
+
+fn answer_to(client: TestClient, action: Action) -> Answer {
+  :saved(send(client, action) catch e {
+    [refusal] = Refusal.all.filter(it => e.message.contains(it.words))
+      else panic("the model knows no such refusal: {e.message}")
+    return :refused(refusal)
+  })
+}
+
+// The model's answer, and the model afterward. It takes only a new row's id from the server's.
+fn foretell(model: Model, person: Person, action: Action, given: Answer) -> (Answer, Model) {
+  new_id: Text = if given is :saved(id) { id } else { "new" }
+  next = model.after(person, action, new_id) catch refusal { return (:refused(refusal), model) }
+  (:saved(if action is :ask(_) { "{next.entries.size}" } else { new_id }), next)
+}
+
+fn Run.take_step(edit self, step: Step) {
+  var next = @now()
+  match step {
+    :restart => {
+      kill()
+      start([])
+    }
+    :set_role(person, role) => {
+      @admin.send(Server.people.set_role(@people[Int(person)].1, role))
+      next.roles[Int(person)] = role
+    }
+    :act(person, action) => {
+      given = answer_to(@client(person), action)
+      (expected, after) = foretell(next, person, action, given)
+      expect (person, action, given) == (person, action, expected)
+      next = after
+    }
+  }
+
+  if next != @now() { @past.push(next) }
+}
+
+// ## Reading it all back
+
+fn Run.compare(self) {
+  (model, reader) = (@now(), @client(:pat))
+  compare_parts(model, reader)
+  compare_gaps(model, reader)
+  for entry in model.entries { compare_exception(model, reader, entry) }
+
+  board = reader.send(Server.listings.board())
+  expect board.open.map(row => row.number) == model.that_are(:open).map(entry => entry.number)
+  expect board.waiting.map(row => (row.exception.number, row.spare))
+    == model.that_are(:waiting).map(
+      entry => (
+        entry.number,
+        model.case(entry).effects.map(it => margin(it.limits, it.with_it)).min(),
+      )
+    )
+}
+
+fn compare_parts(model: Model, reader: TestClient) {
+  listed = reader.send(Server.parts.list())
+  expect listed.map(row => (row.id, row.gap_count)).sorted()
+    == model.parts.keys()
+      .map(id => (id, Int(model.gaps.count((_, gap) => has_part(gap, id)))))
+      .sorted()
+
+  for id, part in model.parts {
+    shown = reader.send(Server.parts.one(id))
+    expect shown.part == part
+    for entry in model.that_are(:waiting).filter(it => it.request.part_id == id) {
+      has_room = shown.room.least <= entry.request.measured <= (shown.room.most else 10_000)
+      expect has_room == model.has_room_for([entry])
+    }
+  }
+}
+
+fn compare_gaps(model: Model, reader: TestClient) {
+  open = model.that_are(:open)
+  var rows = List<ListedGap>()
+  for id, gap in model.gaps {
+    (drawn, worst) = (model.ends(gap, []), model.ends(gap, open))
+    shown = reader.send(Server.gaps.one(id))
+    expect (shown.gap, shown.sum.drawn, shown.sum.worst) == (gap, drawn, worst)
+    lines = shown.sum.lines
+    expect Span { low: lines.sum(it => it.effect.low), high: lines.sum(it => it.effect.high) }
+      == worst
+
+    spare = margin(gap.limits, worst)
+    rows.push(ListedGap {
+      id,
+      name: gap.name,
+      limits: gap.limits,
+      drawn,
+      worst,
+      spare,
+      open: numbers_in(gap, open),
+    })
+  }
+
+  listed = reader.send(Server.gaps.list())
+  expect listed.sorted_by(row => row.id[..]) == rows.sorted_by(row => row.id[..])
+  expect listed.map(row => row.spare) == rows.map(row => row.spare).sorted()
+}
+
+fn compare_exception(model: Model, reader: TestClient, entry: Entry) {
+  shown = reader.send(Server.exceptions.one(entry.number))
+  expect shown.case == model.case(entry)
+  expect shown.shuts_out == model.shut_out_by(entry)
+  expect shown.effects_when_decided == entry.effects_when_decided
+  expect shown.request == entry.request and shown.status == entry.status()
+  expect shown.allowed_when_asked
+    == Span { low: entry.part_when_asked.smallest, high: entry.part_when_asked.largest }
+  expect shown.history.map(event => (event.status, event.who, event.note))
+    == entry.history.map(((status, person, note)) => (status, Text(person.name), note))
+
+  if entry.status() is :waiting {
+    preview = Server.requests.preview(entry.request.part_id, entry.request.measured)
+    expect reader.send(preview) == shown.case.effects
+  }
+}
+
+test "the server agrees with the model after every step of a run" (seed: sim.Seed) {
+  set_time_limit(10m)
+  play(() => {
+    var run = Run(), rng = random.new(seed)
+    for _ in 0..run_length {
+      run.take_step(draw_step(edit rng, run.past))
+      run.compare()
+    }
+  })
+}
