@@ -55,6 +55,23 @@ pub fn draw_step(edit rng: Rng, past: [Model]) -> Step {
   :act(pick(edit rng, Person.all.filter(it => is_anyone or now.roles[Int(it)] == role)), action)
 }
 
+// Three things for people to do at the same moment. If two waiting requests fit alone but not
+// together, two of the three are reviewers granting those.
+pub fn draw_race(edit rng: Rng, now: Model) -> List<(Person, Action)> {
+  var acts = List<(Person, Action)>()
+  if rng.choice(now.entries.filter(it => not now.shut_out_by(it).is_empty())) is some(entry) {
+    rival = now.entries[pick(edit rng, now.shut_out_by(entry)) - 1]
+    acts = [(:rae, :grant(now.case(entry), "")), (:rob, :grant(now.case(rival), ""))]
+  }
+
+  while acts.size < 3 {
+    if draw_step(edit rng, [now]) is :act(person, action) { acts.push((person, action)) }
+  }
+
+  rng.shuffle(edit acts)
+  acts
+}
+
 fn draw_action(edit rng: Rng, seen: Model, kind: Kind) -> Action {
   if seen.parts.size < 3 or kind is :add_part { return :add_part(draw_part(edit rng)) }
   if seen.gaps.size < 1 or kind is :add_gap { return :add_gap(draw_gap(edit rng, seen)) }

@@ -2,10 +2,11 @@
 import calls { Edit, Seen }
 import random { Rng }
 import sim
+import tasks
 import server/scenarios { TestClient, kill, start }
 import ../share/sizes { Mm, Span }
 import ./account { signed_in }
-import ./draws { Step, draw_step, run_length }
+import ./draws { Step, draw_race, draw_step, run_length }
 import ./exceptions
 import ./gaps { ListedGap }
 import ./listings
@@ -15,11 +16,12 @@ import ./parts
 import ./people { invited }
 import ./requests
 import ./reviews
+import ./drawings
 
 with scenarios
 
-// `saved` has the id of a new part or gap, or the number of a new request.
-type Answer = saved(Text) | refused(Refusal)
+// If a request races with a change to its part, only `against` shows which came first.
+type Answer = saved | added(id: Text) | asked(number: Int, against: Span) | refused(Refusal)
 
 // `past` has the model as it was after each change so far.
 data Run { admin: TestClient, people: List<(TestClient, Text)>, past: List<Model> }
@@ -32,44 +34,55 @@ fn Run.new() -> Run {
 fn Run.now(self) -> Model { @past[@past.size - 1] }
 fn Run.client(self, person: Person) -> TestClient { @people[Int(person)].0 }
 
-fn send(client: TestClient, action: Action) -> Text {
+fn send(client: TestClient, action: Action) -> Answer {
   match action {
-    :add_part(part) => return client.send(Server.parts.add(part))
+    :add_part(part) => return :added(client.send(Server.parts.add(part)))
     :change_part(id, seen, part) => {
       saved = client.send(Server.parts.update(id, Edit.of(seen, part)))
       expect saved == part
     }
     :delete_part(id, seen) => client.send(Server.parts.delete(id, Seen.of(seen)))
-    :add_gap(gap) => return client.send(Server.gaps.add(gap))
+    :add_gap(gap) => return :added(client.send(Server.gaps.add(gap)))
     :change_gap(id, seen, gap) => {
       saved = client.send(Server.gaps.update(id, Edit.of(seen, gap)))
       expect saved == gap
     }
     :delete_gap(id, seen) => client.send(Server.gaps.delete(id, Seen.of(seen)))
-    :ask(request) => return "{client.send(Server.requests.add(request))}"
+    :ask(request) => {
+      number = client.send(Server.requests.add(request))
+      return :asked(number, client.send(Server.exceptions.one(number)).allowed_when_asked)
+    }
     :withdraw(number) => client.send(Server.requests.withdraw(number))
     :grant(seen, note) => client.send(Server.reviews.grant(Seen.of(seen), note))
     :refuse(seen, note) => client.send(Server.reviews.refuse(Seen.of(seen), note))
     :close(number, note) => client.send(Server.reviews.close(number, note))
   }
 
-  ""
+  :saved
 }
 
 fn answer_to(client: TestClient, action: Action) -> Answer {
-  :saved(send(client, action) catch e {
+  send(client, action) catch e {
     [refusal] = Refusal.all.filter(it => e.message.contains(it.words))
       else panic("the model knows no such refusal: {e.message}")
-    return :refused(refusal)
-  })
+    :refused(refusal)
+  }
 }
 
 // The model's answer, and the model afterward. It takes only a new row's id from the server's.
 fn foretell(model: Model, person: Person, action: Action, given: Answer) -> (Answer, Model) {
-  new_id: Text = if given is :saved(id) { id } else { "new" }
+  new_id: Text = if given is :added(id) { id } else { "new" }
   next = model.after(person, action, new_id) catch refusal { return (:refused(refusal), model) }
-  (:saved(if action is :ask(_) { "{next.entries.size}" } else { new_id }), next)
+  answer: Answer = match action {
+    :add_part(_) | :add_gap(_) => :added(new_id)
+    :ask(request) => :asked(next.entries.size, allowed_by(model.parts[request.part_id]))
+    else => :saved
+  }
+
+  (answer, next)
 }
+
+fn allowed_by(part: drawings.Part) -> Span { Span { low: part.smallest, high: part.largest } }
 
 fn Run.take_step(edit self, step: Step) {
   var next = @now()
@@ -163,8 +176,7 @@ fn compare_exception(model: Model, reader: TestClient, entry: Entry) {
   expect shown.shuts_out == model.shut_out_by(entry)
   expect shown.effects_when_decided == entry.effects_when_decided
   expect shown.request == entry.request and shown.status == entry.status()
-  expect shown.allowed_when_asked
-    == Span { low: entry.part_when_asked.smallest, high: entry.part_when_asked.largest }
+  expect shown.allowed_when_asked == allowed_by(entry.part_when_asked)
   expect shown.history.map(event => (event.status, event.who, event.note))
     == entry.history.map(((status, person, note)) => (status, Text(person.name), note))
 
@@ -180,6 +192,37 @@ test "the server agrees with the model after every step of a run" (seed: sim.See
     var run = Run(), rng = random.new(seed)
     for _ in 0..run_length {
       run.take_step(draw_step(edit rng, run.past))
+      run.compare()
+    }
+  })
+}
+
+// ## Acting at the same moment
+
+const orders = [[0, 1, 2], [0, 2, 1], [1, 0, 2], [1, 2, 0], [2, 0, 1], [2, 1, 0]]
+
+// The model after these acts in this order, if that gives each the answer that it got.
+fn explain(model: Model, acts: [(Person, Action)], answers: [Answer], order: [Int]) -> Model? {
+  var next = copy model
+  for i in order {
+    (expected, after) = foretell(next, acts[i].0, acts[i].1, answers[i])
+    if expected != answers[i] { return none }
+    next = after
+  }
+
+  next
+}
+
+test "three people who act at once are answered as if they'd taken turns" (seed: sim.Seed) {
+  set_time_limit(10m)
+  play(() => {
+    var run = Run(), rng = random.new(seed)
+    for _ in 0..12 {
+      for _ in 0..3 { run.take_step(draw_step(edit rng, run.past)) }
+      acts = draw_race(edit rng, run.now())
+      answers = tasks.map(acts, ((person, action)) => answer_to(run.client(person), action))
+      explained = orders.filter_map(order => explain(run.now(), acts, answers, order))
+      run.past.push(explained.first() else panic("no order of these acts gives their answers"))
       run.compare()
     }
   })
