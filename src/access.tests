@@ -1,9 +1,11 @@
+import calls { Edit, Seen }
 import server/access_test { Customer }
 import server/request_search
-import server/scenarios { anonymous }
+import server/scenarios { TestClient, anonymous, kill, main_host, start }
 import server/two_worlds
 import ../share/sizes { Limits }
 import ./account { signed_in }
+import ./drawings { Gap, Part }
 import ./factory
 import ./gaps
 import ./main { play }
@@ -24,7 +26,7 @@ test "each route is only for the roles that it's meant for" with scenarios {
 // panics.
 test "no call gets a server error" (seed: request_search.Seed) with scenarios {
   set_time_limit(10m)
-  request_search.run(play, seed, set_up_users)
+  request_search.run(play, seed, set_up_decisions)
 }
 
 // This plays a scene twice, changing only a secret, and fails if any route then sends an outsider
@@ -67,8 +69,7 @@ fn set_up_users(name: Str) -> Customer {
   mistake = worker.send(Server.requests.add(factory.request(part_id, 9)))
   worker.send(Server.requests.withdraw(mistake))
   number = worker.send(Server.requests.add(factory.request(part_id, 13)))
-  seen = calls.Seen.of(reviewer.send(Server.exceptions.one(number)).case)
-  reviewer.send(Server.reviews.grant(seen, ""))
+  reviewer.send(Server.reviews.grant(seen_by(reviewer, number), ""))
 
   all_but_signing_in =
     "/_calls/* except /_calls/account/sign_in /_calls/reset/* /_calls/session /_calls/sign_out"
@@ -85,4 +86,69 @@ fn set_up_users(name: Str) -> Customer {
       (admin, "{all_but_reading} /_calls/people/*"),
     ],
   }
+}
+
+fn seen_by(reviewer: TestClient, number: Int) -> Seen<exceptions.Case> {
+  Seen.of(reviewer.send(Server.exceptions.one(number)).case)
+}
+
+// ## Examples for the search
+
+// The search replays the set-up's calls with the same exception numbers, and a request is only
+// decided once. So this makes each call as an example, and then puts the server's disk back.
+fn rehearse(make_calls: fn()) {
+  before = main_host().edit_disk(disk => copy disk)
+  make_calls()
+  kill()
+  main_host().edit_disk(disk => { disk = copy before })
+  start([])
+}
+
+fn set_up_decisions(name: Str) -> Customer {
+  customer = set_up_users(name)
+  [reviewer, engineer, worker] = customer.people else panic("there's one in each role")
+
+  // A replay alters any text that has `name` in it, and what was seen would then be out of date.
+  initial = name.first_bytes(1)
+  rehearse_clashes(initial, reviewer, engineer, worker)
+  rehearse_endings(initial, reviewer, engineer, worker)
+  customer
+}
+
+// Leaves a gap with room for any one of a long arm, a long blade, a wider drawing or a lower limit.
+fn rehearse_clashes(initial: Str, reviewer: TestClient, engineer: TestClient, worker: TestClient) {
+  pair = ["Arm", "Blade"].map(it => factory.part("{it}-{initial}", it, 1, 2))
+  ids = pair.map(part => engineer.send(Server.parts.add(part)))
+  limits = Limits { least: 0, most: 5 }
+  gap = factory.gap("Reach-{initial}", limits, [(:adds, ids[0]), (:adds, ids[1])])
+  gap_id = engineer.send(Server.gaps.add(gap))
+  numbers = ids.map(id => worker.send(Server.requests.add(factory.request(id, 3))))
+
+  rehearse(() => {
+    for number in numbers {
+      reviewer.send(Server.reviews.grant(seen_by(reviewer, number), ""))
+      reviewer.send(Server.reviews.close(number, ""))
+    }
+
+    tighter = Gap { ..gap, limits: Limits { ..limits, most: 4 } }
+    _ = engineer.send(Server.gaps.update(gap_id, Edit.of(gap, tighter)))
+  })
+
+  wider = Edit.of(pair[0], Part { ..pair[0], largest: 3 })
+  rehearse(() => { _ = engineer.send(Server.parts.update(ids[0], wider)) })
+}
+
+// These have rows of their own, so that replaying them doesn't spoil the clashes.
+fn rehearse_endings(initial: Str, reviewer: TestClient, engineer: TestClient, worker: TestClient) {
+  spares = ["Nut", "Cap"].map(it => factory.part("{it}-{initial}", it, 1, 2))
+  ids = spares.map(part => engineer.send(Server.parts.add(part)))
+  number = worker.send(Server.requests.add(factory.request(ids[0], 3)))
+  gap = factory.gap("Fit-{initial}", Limits { least: 0 }, [(:adds, ids[1])])
+  gap_id = engineer.send(Server.gaps.add(gap))
+
+  rehearse(() => {
+    reviewer.send(Server.reviews.refuse(seen_by(reviewer, number), "Rework them."))
+    engineer.send(Server.gaps.delete(gap_id, Seen.of(gap)))
+    engineer.send(Server.parts.delete(ids[1], Seen.of(spares[1])))
+  })
 }
