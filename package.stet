@@ -8,6 +8,9 @@ limits src/main.stet
   // `including` lets an operator link a subfolder to another disk, which they name in MORE_DATA.
   may edit ($DATA or data) including $MORE_DATA
   nobody may use saved_state.Tx.skip_proof  // So the rules are proved for every change.
+  // A member's record has their email address, so only the code for accounts looks one up.
+  only src/people, src/account, src/reset, src/routes may use members.Members.get
+  only src/people may use members.Members.list, members.Members.by_name, members.Members.any_by_name
 
 // The sites that the page may load from or send to. It checks each address against this as it runs (stet doc NEEDS, Pages).
 limits site

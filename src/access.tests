@@ -1,7 +1,7 @@
 import calls { Edit, Seen }
 import server/access_test { Customer }
 import server/request_search
-import server/scenarios { TestClient, anonymous, kill, main_host, start }
+import server/scenarios { Reply, TestClient, anonymous, kill, main_host, start }
 import server/two_worlds
 import ../share/sizes { Limits }
 import ./account { signed_in }
@@ -42,6 +42,42 @@ test "only an admin can tell what a member's email address is" with scenarios {
       () => admin.post_call(Server.people.invite("Ann", "amy@example.com", :production)),
     )
   })
+}
+
+// Ann's name is then on a part, a gap, a request and a decision.
+test "nor can anyone tell it from the work that the member has done" with scenarios {
+  set_time_limit(5m)
+
+  // Outsiders try the scene's own calls, and would sign in with Ann's real address and password.
+  // The test above covers signing in.
+  two_worlds.run(play, except: ["POST /_calls/account/sign_in"], worlds => {
+    (admin, plant) = (signed_in("admin"), factory.Factory())
+    _ = worlds.secretly_either(
+      owner: admin,
+      outsiders: [copy plant.eva, copy plant.pat, copy plant.rae],
+      () => work_as_ann(admin, plant, "ann"),
+      () => work_as_ann(admin, plant, "amy"),
+    )
+
+    // Each outsider is refused because of something that Ann did.
+    expect plant.grant(2) fails e and e.message.starts_with("EX-2 has already been refused")
+    expect plant.ask(plant.arm_id, 300.5) fails e and e.message.starts_with("EX-1 is already")
+    stale = Edit.of(plant.edge, Gap { ..plant.edge, name: "Rim" })
+    expect plant.eva.send(Server.gaps.update(plant.edge_id, stale)) fails e
+      and e.code == "changed_elsewhere"
+    expect plant.eva.send(Server.gaps.add(plant.edge)) fails e and e.field == "name"
+  })
+}
+
+fn work_as_ann(admin: TestClient, plant: factory.Factory, mailbox: Str) -> Reply {
+  (ann, id) = invited("Ann", :engineer, mailbox: mailbox)
+  _ = ann.send(Server.parts.add(factory.part("C-1", "Cap", 5, 6)))
+  explained = Edit.of(plant.edge, Gap { ..plant.edge, purpose: "Clears the molding." })
+  _ = ann.send(Server.gaps.update(plant.edge_id, explained))
+  admin.send(Server.people.set_role(id, :production))
+  _ = ann.send(Server.requests.add(factory.request(plant.arm_id, 300.5)))
+  admin.send(Server.people.set_role(id, :reviewer))
+  ann.post_call(plant.refusing(plant.ask(plant.blade_id, 181)))
 }
 
 // A route that's added later is refused to every role until it's listed.
