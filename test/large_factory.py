@@ -4,6 +4,7 @@
 The sums are checked against Python's integers, in micrometers.
 """
 import http.cookiejar
+import itertools
 import json
 import os
 import random
@@ -114,6 +115,29 @@ def grant_what_fits(reviewer, numbers):
     return granted
 
 
+def check_kept_figures(reader, granted, requests, drawn, gaps):
+    """Each grant kept true figures, and of any two in one gap, just the later counted the other."""
+    counted = {gap_id: {} for gap_id in gaps}
+    for number in granted:
+        effects = reader.call("exceptions/one", number=number)["effects_when_decided"]
+        part, _ = requests[number]
+        affected = [gap_id for gap_id, (chain, _, _) in gaps.items() if part in [link for _, link in chain]]
+        assert sorted(effect["gap_id"] for effect in effects) == sorted(affected), number
+        for effect in effects:
+            chain, _, _ = gaps[effect["gap_id"]]
+            sizes = {link: list(drawn[link]) for _, link in chain}
+            for other in effect["others"] + [number]:
+                other_part, size = requests[other]
+                sizes[other_part].append(size)
+            low, high = worst_case(chain, sizes)
+            assert effect["with_it"] == dict(low=low / 1000, high=high / 1000), effect
+            counted[effect["gap_id"]][number] = effect["others"]
+
+    for others in counted.values():
+        for one, other in itertools.combinations(others, 2):
+            assert (one in others[other]) != (other in others[one]), (one, other)
+
+
 def run():
     admin = wait_for(lambda: signed_in("admin"))
     sizes, gaps = record_drawings(invited(admin, "eva", "engineer"))
@@ -123,6 +147,7 @@ def run():
     with ThreadPoolExecutor(REVIEWERS) as pool:
         granted = sum(pool.map(grant_what_fits, reviewers, shares), [])
     assert 20 < len(granted) < 300, len(granted)
+    check_kept_figures(admin, granted, requests, sizes, gaps)
 
     for number in granted:
         part, size = requests[number]
