@@ -14,12 +14,21 @@ pub fn of(db: State, off: OffSize, open: [OffSize]) -> List<Effect> {
   }
 
   others = open.filter(other => other.number != off.number)
+  together = others + [off]
   gaps = db.gaps.all_with_key(it => it.part, off.part_id).to_list()
-  effects = gaps.map(((id, gap)) => on_gap(db, id, gap.drawing, off, others))
+  effects = gaps.map(((id, gap)) => on_gap(db, id, gap.drawing, off, others, together))
   effects.sorted_by(effect => effect.spare())
 }
 
-fn on_gap(db: State, id: Str, gap: Gap, off: OffSize, others: [OffSize]) -> Effect {
+fn on_gap(
+  db: State,
+  id: Str,
+  gap: Gap,
+  off: OffSize,
+  others: [OffSize],
+  together: [OffSize],
+) -> Effect {
+  proved require together == others + [off]
   claim result.gap_id == id and figures.is_true(db, gap, off, others, result)
 
   Effect {
@@ -28,7 +37,7 @@ fn on_gap(db: State, id: Str, gap: Gap, off: OffSize, others: [OffSize]) -> Effe
     limits: gap.limits,
     drawn: stacks.worst(db, gap.chain, []),
     without: stacks.worst(db, gap.chain, others),
-    with_it: stacks.worst(db, gap.chain, others + [off]),
+    with_it: stacks.worst(db, gap.chain, together),
     others: stacks.involved(gap.chain, others),
     fits_alone: gap.limits.admit(stacks.worst(db, gap.chain, [off])),
   }
