@@ -32,6 +32,9 @@ pub fn Part.allowed(self) -> Span { Span { low: @smallest, high: @largest } }
 
 // Two records with the same identity are about the same size, however they're spelled.
 pub fn Part.identity(self) -> (Text, Text) {
+  // A rule and its mutation both call this, so only this claim would notice a field left out.
+  claim result.0 == unicode.name_key(@number) and result.1 == unicode.name_key(@feature)
+
   (unicode.name_key(@number), unicode.name_key(@feature))
 }
 

@@ -45,6 +45,11 @@ export query one(user: User, db: State, number: Int) -> ExceptionDetail {
     == (db.exceptions.row(number) is some(saved)
       and db.parts.row(saved.request.part_id) is not none)
   claim if succeeds { figures.are_current(db, number, result.case.effects) }
+  claim if succeeds
+      and db.exceptions.row(number)?.progress
+        is some(:open(ruling) | :closed(ruling, _) | :refused(ruling)) {
+    result.effects_when_decided == ruling.effects
+  }
 
   exception = access.exception(db, user, number)
   case = case_now(db, user, number)

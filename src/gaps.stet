@@ -84,6 +84,8 @@ export query preview(user: User, db: State, chain: List<Link>) -> chains.Sum {
 }
 
 export mutation add(user: User, edit db: State, edit tx: Tx, gap: Gap) -> Text {
+  claim if succeeds { db.gaps.row(result)?.drawing == gap }
+
   access.permit(user, :draw)
   id = tx.new_id()
   save(edit db, tx, id, gap)
@@ -97,6 +99,8 @@ export mutation update(
   id: Text,
   change: Edit<Gap>,
 ) -> Gap {
+  claim if succeeds { db.gaps.row(id)?.drawing == result }
+
   access.permit(user, :draw)
   saved = access.gap(db, user, id).drawing
   gap = change.over(saved)

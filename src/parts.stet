@@ -57,6 +57,8 @@ export query one(user: User, db: State, id: Text) -> PartDetail {
 }
 
 export mutation add(user: User, edit db: State, edit tx: Tx, part: Part) -> Text {
+  claim if succeeds { db.parts.row(result)?.drawing == part }
+
   access.permit(user, :draw)
   id = tx.new_id()
   insert(edit db, tx, id, part)
@@ -70,6 +72,8 @@ export mutation update(
   id: Text,
   change: Edit<Part>,
 ) -> Part {
+  claim if succeeds { db.parts.row(id)?.drawing == result }
+
   access.permit(user, :draw)
   saved = access.part(db, user, id).drawing
   part = change.over(saved)

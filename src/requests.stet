@@ -25,6 +25,11 @@ export query preview(user: User, db: State, part_id: Text, measured: Length) -> 
 // Returns the exception's number. A request that doesn't fit is taken too, since it may fit once
 // another exception has been closed.
 export mutation add(user: User, edit db: State, edit tx: Tx, request: Request) -> Int {
+  // The main rule is about the saved size, so that has to be the size that was measured.
+  claim if succeeds {
+    (old db).exceptions.row(result) is none and db.exceptions.row(result)?.request == request
+  }
+
   access.permit(user, :request)
   part = access.part(db, user, request.part_id).drawing
   if part.allowed().has(request.measured) {
