@@ -46,9 +46,7 @@ fn on_gap(
 fn fits(db: State, off: OffSize, open: [OffSize]) -> Bool {
   claim result == would_fit(db, off, open)
 
-  shown = of(db, off, open)
-  proof figures.verdict_is_right(db, off, open, shown)
-  shown.all(it => it.fits())
+  of(db, off, open).all(it => it.fits())
 }
 
 // The numbers of the waiting requests that fit now, but wouldn't once this one was granted.

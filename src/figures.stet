@@ -74,7 +74,7 @@ pub proof fn verdict_is_right(db: State, off: OffSize, open: [OffSize], shown: [
   claim show_a_fit(shown) == would_fit(db, off, open)
 }
 
-// Whether all that has happened to the gaps is that this waiting request is now open.
+// Whether this waiting request is now open, and no other exception, part or gap has changed.
 spec fn is_granted(before: State, after: State, number: Int) -> Bool {
   identical(after.parts, before.parts)
     and identical(after.gaps, before.gaps)
@@ -117,6 +117,8 @@ proof fn a_fit_holds_once_granted(before: State, after: State, off: OffSize, ope
   claim safety.every_gap_holds(after) == would_fit(before, off, open)
 
   together = all_but(off, open) + [off]
+
+  // What the figures supposed is just what the grant saves.
   prove lists_just(after, :open, together)
   prove every gap: Gap {
     safety.always_fits(after, gap) == always_fits(before, together, gap)
@@ -124,6 +126,7 @@ proof fn a_fit_holds_once_granted(before: State, after: State, off: OffSize, ope
     what_if.agrees_with_rows(after, together, gap.chain)
   }
 
+  // A gap that doesn't have the part is built from the same pieces as before.
   prove every gap: Gap {
     if not is_in_chain(gap.chain, off.part_id) and safety.always_fits(before, gap) {
       safety.always_fits(after, gap)

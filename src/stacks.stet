@@ -63,8 +63,6 @@ pub fn worst(db: State, chain: [Link], counted: [OffSize]) -> Span {
   proof worst_case.both_ends_can_be_built(terms)
   prove what_if.may_build(db, counted, chain, worst_case.narrowest(terms))
   prove what_if.may_build(db, counted, chain, worst_case.widest(terms))
-  prove safety.gap_of(chain, worst_case.narrowest(terms)) == span.low.units
-  prove safety.gap_of(chain, worst_case.widest(terms)) == span.high.units
   span
 }
 
@@ -85,7 +83,6 @@ fn holds(db: State, gap: Gap, open: [OffSize]) -> Bool {
   proved require what_if.lists_just(db, :open, open)
   claim result == safety.holds(db, gap)
 
-  proof what_if.agrees_with_rows(db, open, gap.chain)
   has_parts(db, gap.chain) and gap.limits.admit(worst(db, gap.chain, open))
 }
 

@@ -75,8 +75,4 @@ pub proof fn agrees_with_rows(db: State, open: [OffSize], chain: [Link]) {
   claim every pieces: List<Mm> {
     may_build(db, open, chain, pieces) == safety.may_build(db, chain, pieces)
   }
-
-  prove every part_id: Text, piece: Mm {
-    is_excepted(open, part_id, piece) == safety.is_under_open_exception(db, part_id, piece)
-  }
 }
