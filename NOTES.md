@@ -17,15 +17,16 @@ Nobody joins without an admin's invitation, and each person has one role. Everyo
 
 ## Rules that must always hold
 1. Sizes are whole micrometers, and a worst case is their exact sum. Nothing is rounded.
-2. A gap's worst case covers every way of building it from parts that are within their drawings or under an open exception.
+2. A gap's worst case covers every way of building it from parts that are within their drawings or under an open exception, and is no wider than that.
 3. Every gap's worst case is within its limits. So two exceptions that are safe alone but fail together are never both open, even if two reviewers act at the same moment.
 4. Only an engineer changes a part or a gap.
 5. Only production staff request an exception, and only in their own name.
 6. Only a quality reviewer grants, refuses or closes one, in their own name. Nobody grants or refuses their own request, even after a change of role.
 7. A request is granted, refused or withdrawn once, and only a granted one is closed. Nothing is reopened.
 8. What was asked and what was decided are never changed or deleted.
-9. A part isn't deleted while a gap or an exception refers to it.
-10. Nobody grants or refuses a request on figures that have changed since they saw them.
+9. A part isn't deleted while a gap or an exception refers to it. Once it has an exception on record, its number and what's measured can't change.
+10. Nobody grants or refuses a request on figures that have changed since they saw them, and a decision keeps the figures that were true when it was made.
+11. A request shows every gap that its part is in. It's shown as fitting just when granting it would keep rule 3.
 
 ## Other rules
 - Sizes are typed in millimeters, with up to three decimals. A fourth is refused. No size or limit is beyond 10,000 mm.
@@ -33,8 +34,8 @@ Nobody joins without an admin's invitation, and each person has one role. Everyo
 - An exception never makes a gap better, since parts that are within their drawing are still in use beside it.
 - Two exceptions for the same part don't add up, since one piece can't come from both batches. The one that's further out counts.
 - A request is refused if its size is within the drawing, or if the same batch at the same size is already waiting or open. One that doesn't fit is taken, since it may fit later.
-- A part with two sizes that matter is recorded once for each, under one part number. Once it has an exception on record, its number and what's measured can't change.
+- A part with two sizes that matter is recorded once for each, under one part number.
 - A part that's in a chain twice counts as two separate pieces. A chain has up to 50 parts, and a gap needn't have an upper limit.
 - An exception for a part that's in no gap can be granted. The reviewer is warned that nothing was checked.
 - A refusal needs a reason. An open exception doesn't expire.
-- A part or a gap shows who last changed it, and its earlier versions aren't kept. A request keeps the drawing that it was made against, and a decision keeps the figures that it rested on.
+- A part or a gap shows who last changed it, and its earlier versions aren't kept. A request keeps the drawing that it was made against.

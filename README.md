@@ -15,22 +15,35 @@ Any admin can demote or disable another. `stet run --watch` and the tests need N
 
 ## What's proved, and what's only tested
 
-**Checked on every change, by a check that's proved.** Nothing is saved unless every gap's worst case is within its limits. It's proved that when this check passes, no mix of pieces that are within their drawings or under open exceptions can put a recorded gap outside its limits. That the store makes one change at a time is taken on trust, and tested by having reviewers race.
-
-**Proved about the sums.** For given ranges of sizes, a chain's worst case is exact to the micrometer. No build is worse, and both of its ends can be built.
-
 **Proved for every mutation.**
+- If every gap holds before a change, every gap holds after it. A gap holds if its parts exist, and no mix of pieces that are within their drawings or under open exceptions can put it outside its limits. So two exceptions that fail together are never both open.
 - Only an engineer changes a part or a gap.
+- A part that has an exception isn't deleted, and keeps its number and what's measured, apart from such things as capitals and spacing.
 - Only production staff ask for an exception, in their own name, and only whoever asked withdraws it.
 - Only a reviewer grants, refuses or closes one, in their own name, and they never grant or refuse their own request.
 - A request is decided at most once, only an open exception is closed, and nothing is reopened.
-- No request or decision is changed or deleted, and a part that has an exception isn't deleted.
+- A decision is saved with the figures that were true at that moment. No request or decision is changed or deleted.
 
-**Only tested.**
-- That an exception which fits can be granted, and that what's saved is what was typed.
-- That nobody decides on figures that have changed since they saw them.
-- The verdicts, the room that's left for a part, and the choice of gaps to show. These are compared with a slow model that builds every wiper.
-- That a visitor sees nothing, and only admins see email addresses. No table is private, since everyone who is signed in may read every row.
+**Proved about the figures that the server sends.**
+- A gap's worst case is exact to the micrometer, and counts just the exceptions that are open. No wiper that may be built is worse, and there's one at each end.
+- An exception's screen gets every gap that its part is in, once, and no other. Each has its true limits, its exact worst cases as drawn, without the exception and with it, the other open exceptions in its chain, and whether the exception would fit alone.
+- Those figures show a fit just when each of those gaps would hold.
+
+**Proved about today's mutations.** A new one would need claims of its own.
+- A grant or a refusal is only saved if the drawing and the figures that the reviewer's page sends back are still true.
+- If a reviewer has the current figures for someone else's waiting request, they can refuse it, and can grant it just when those show a fit. They can close any open exception.
+- A new part, gap or request is saved as it was sent.
+
+**Where the proofs stop.** They say nothing of a call that panics, which saves nothing. They take on trust that the store keeps its rows and indexes, that it makes one change at a time, and that the server knows who is calling. They don't cover the page, or rows that an earlier release saved.
+
+**Checked at run time.** The store checks the first list's rules again on every change. It also checks that only an admin sets someone else's name, which isn't proved. A release won't start on saved rows in which a gap fails, or an exception's part is missing.
+
+**Only tested.** The first three are compared with a plain model that builds every wiper. Drawn runs mix every kind of change to parts, gaps and exceptions with stale screens, changes of role and restarts.
+- That a valid part, gap, request or withdrawal is accepted, that an edit saves what was typed, and that a refusal gives the right reason.
+- The room that's left for a part, the verdicts on the board and in a request's preview, a chain's sum line by line, how much a gap has to spare, and that every gap is listed, tightest first. Finding the requests that a grant would shut out is proved, but passing them to the screen is only tested.
+- That people who act at the same moment are answered as if they'd taken turns. Reviewers also race on the built server's real threads.
+- That a visitor sees nothing, and only admins see email addresses. The compiler keeps all but the code for accounts from looking an address up. No table is private, since everyone who is signed in may read every row.
+- That no call gets a server error. The search for one doesn't get as far as loading the sample, withdrawing an invitation or setting a password.
 - Lost replies, crashes and restarts, and everything on the page.
 
 Nothing can check that the engineers have recorded every gap, or that a measurement is right.
@@ -42,7 +55,9 @@ Nothing can check that the engineers have recorded every gap, or that a measurem
 | share/ | Sizes, and how a chain adds up. The page uses these too |
 | src/state.stet, drawings.stet, register.stet | What's saved, and the rules for every change |
 | src/access.stet | Who may do what |
-| src/safety.stet, stacks.stet | The harm to prevent, and the check that prevents it |
+| src/stacks.stet, effects.stet | Worst cases, the check on them, and what an exception does to them |
+| src/safety.stet, what_if.stet, figures.stet | The harm to prevent, and what true figures are. Only proofs use these |
+| src/model.tests, draws.tests, runs.tests | The plain model, and the runs that compare the server with it |
 | The rest of src/ | Queries and mutations, each with its tests |
 | site/src/ | The screens |
 | test/ | Scripts that run the built server |
