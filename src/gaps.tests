@@ -190,3 +190,17 @@ test "a link that's moved keeps its sign" with test_tabs {
     expect tab.texts(css("td:nth-child(4)")) == ["−300.200", "+499.400", "−180.100", "19.100"]
   })
 }
+
+test "a gap isn't saved without the part that was being typed" with test_tabs {
+  play(() => {
+    plant = Factory()
+    tab = plant.eva.open_tab("/gaps/new")
+    tab.type("Name", "Overhang")
+    tab.type("At least", "119")
+    tab.type("Add a part", "arm")
+    tab.press("enter")
+    tab.type("Add a part", "bladx")
+    if each(true, false) { tab.press("enter") } else { tab.click("Save gap") }
+    expect tab.address() == "/gaps/new" and plant.worst_cases().size == 2
+  })
+}
