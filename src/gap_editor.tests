@@ -68,7 +68,7 @@ test "a gap is saved just when Save is pressed with nothing half entered, and wi
         }
         :enter => if meant.typed?.finds is none { meant.enter(tab) }
         :save => {
-          tab.press_in("Save gap", "enter")
+          if not tab.is_disabled("Save gap") { tab.press_in("Save gap", "enter") }
           if meant.typed is none { break }
         }
       }

@@ -200,7 +200,8 @@ test "a gap isn't saved without the part that was being typed" with test_tabs {
     tab.type("Add a part", "arm")
     tab.press("enter")
     tab.type("Add a part", "bladx")
-    if each(true, false) { tab.press("enter") } else { tab.click("Save gap") }
+    tab.press_in(each("Add a part", "Name"), "enter")
     expect tab.address() == "/gaps/new" and plant.worst_cases().size == 2
+    expect tab.is_disabled("Save gap") and tab.has_text(css("form"), "Pick this part from the list")
   })
 }

@@ -7,8 +7,8 @@ import ../../src/drawings { Gap, Link }
 import ../../src/parts { ListedPart }
 import ./part_picker
 
-pub view ChainFields(edit gap: Draft<Gap>, all_parts: List<ListedPart>) {
-  var typed = ""
+// `typed` is what has been typed toward the next part.
+pub view ChainFields(edit gap: Draft<Gap>, edit typed: Text, all_parts: List<ListedPart>) {
   live links = @gap.chain.filter_map(link => link.value())
   live names = Map.of(all_parts, part => (part.id, part_picker.option(part).label))
 
@@ -52,6 +52,8 @@ pub view ChainFields(edit gap: Draft<Gap>, all_parts: List<ListedPart>) {
       </div>
     }
   </Sortable>
+
+  // Enter only picks. If it found nothing, it would otherwise save the chain unfinished.
   <combobox.Combobox
     aria-label="Add a part"
     placeholder="Add a part, by its number or name"
@@ -60,6 +62,7 @@ pub view ChainFields(edit gap: Draft<Gap>, all_parts: List<ListedPart>) {
     mode={:auto_highlight}
     on.input={@typed = value}
     on.pick={add_link(value.value)}
+    on.keydown.enter.prevent={}
   >
     view row(option) { {option.label} }
   </combobox.Combobox>

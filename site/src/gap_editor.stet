@@ -52,6 +52,11 @@ view EditGapScreen(id: Text) at "/gaps/{id}/edit" in Shell {
 }
 
 view GapFields(edit gap: Draft<Gap>, all_parts: List<ListedPart>, on.cancel) {
+  var next_part = ""
+
+  // A gap that was saved without a part would go unchecked for it.
+  live is_unfinished = not @next_part.is_blank()
+
   <div class="with-preview">
     <div class="stack">
       <Field label="Name" value={edit @gap.name} required/>
@@ -61,9 +66,12 @@ view GapFields(edit gap: Draft<Gap>, all_parts: List<ListedPart>, on.cancel) {
         <SizeField label="At most" value={edit @gap.limits.most} placeholder="No limit"/>
       </div>
       <h2>"The chain"</h2>
-      <ChainFields gap={edit @gap} all_parts={all_parts}/>
+      <ChainFields gap={edit @gap} typed={edit @next_part} all_parts={all_parts}/>
+      if @is_unfinished {
+        <small class="muted">"Pick this part from the list, or clear the field, before you save."</small>
+      }
       <div class="row">
-        <button class="primary">"Save gap"</button>
+        <button class="primary" disabled={@is_unfinished}>"Save gap"</button>
         <button type="button" class="ghost" on.click={on.cancel()}>"Cancel"</button>
       </div>
     </div>
