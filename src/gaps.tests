@@ -205,3 +205,19 @@ test "a gap isn't saved without the part that was being typed" with test_tabs {
     expect tab.is_disabled("Save gap") and tab.has_text(css("form"), "Pick this part from the list")
   })
 }
+
+test "a chain that's being built is still there after a look at the parts" with test_tabs {
+  play(() => {
+    tab = Factory().eva.open_tab("/gaps/new")
+    tab.type("Name", "Overhang")
+    for words in ["arm", "b-1"] {
+      tab.type("Add a part", words)
+      tab.press("enter")
+    }
+
+    tab.type("Effect of B-1 Blade · Length", "subtracts")
+    tab.click("Parts")
+    tab.back()
+    expect tab.value("Name") == "Overhang" and tab.texts(css("output")) == ["119.600 to 120.400 mm"]
+  })
+}

@@ -112,3 +112,22 @@ test "a size that's finer than a micrometer is refused, and not rounded" with te
     }
   })
 }
+
+test "a request that's being typed is still there after a look at one of its gaps" with test_tabs {
+  play(() => {
+    plant = Factory()
+    tab = plant.pat.open_tab(each("/exceptions/new", "/exceptions/new?part={plant.arm_id}"))
+    tab.type("Part", "blade")
+    tab.press("enter")
+    tab.type("Measured size", "180.2")
+    tab.type("Batch", "L-22")
+    tab.type("Pieces", "800")
+    tab.type("Why use it anyway?", "The line stops on Friday.")
+    tab.click("Edge")
+    tab.back()
+    expect tab.value("Part") == "B-1 Blade · Length"
+    tab.click("Send request")
+    expect tab.texts(css(".facts dd"))
+      == ["180.200 mm", "179.800 to 180.100 mm", "100 µm over", "L-22", "800"]
+  })
+}
