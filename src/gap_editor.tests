@@ -1,4 +1,5 @@
-// Draws what an engineer does in a gap's form, and checks what's saved against what they meant.
+// Draws what an engineer does in a gap's form, and checks what's shown and saved against what they
+// meant.
 import test_tabs { BrowserTab, css }
 import server/scenarios
 import ../share/sizes { Limits }
@@ -14,7 +15,7 @@ table Words  | text: Str | finds: Str? {
   misspelled | "bladx"   | none
 }
 
-type Step = write(Words) | pick(Words) | erase | enter | save
+type Step = write(Words) | pick(Words) | erase | enter | save | go_and_return | reload
 type Steps = List<Step> where it.size <= 8
 
 // The parts that the engineer has put in the chain, and what they've typed under it since.
@@ -67,13 +68,23 @@ test "a gap is saved just when Save is pressed with nothing half entered, and wi
           meant.enter(tab)
         }
         :enter => if meant.typed?.finds is none { meant.enter(tab) }
+        :go_and_return => {
+          tab.press_in("Parts", "enter")
+          tab.back()
+          meant.write(tab, none)
+        }
+        :reload => {
+          tab.reload()
+          meant.write(tab, none)
+        }
         :save => {
           if not tab.is_disabled("Save gap") { tab.press_in("Save gap", "enter") }
           if meant.typed is none { break }
         }
       }
 
-      expect is_editing(tab)
+      expect is_editing(tab) and tab.value("Name") == "Loose"
+      expect tab.count(css(".chain-link")) == meant.parts.size
     }
 
     expect not is_editing(tab) and tab.texts(css("tbody a")) == meant.parts
