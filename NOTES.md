@@ -39,3 +39,4 @@ Nobody joins without an admin's invitation, and each person has one role. Everyo
 - An exception for a part that's in no gap can be granted. The reviewer is warned that nothing was checked.
 - A refusal needs a reason. An open exception doesn't expire.
 - A part or a gap shows who last changed it, and its earlier versions aren't kept. A request keeps the drawing that it was made against.
+- A gap or a request that's half written stays on that device, for that account, until it's saved or canceled.

@@ -221,3 +221,39 @@ test "a chain that's being built is still there after a look at the parts" with 
     expect tab.value("Name") == "Overhang" and tab.texts(css("output")) == ["119.600 to 120.400 mm"]
   })
 }
+
+test "a gap's draft is gone once it has been saved or canceled" with test_tabs {
+  play(() => {
+    plant = Factory()
+    tab = plant.eva.open_tab("/gaps/new")
+    tab.type("Name", "Overhang")
+    tab.type("At least", "119")
+    tab.type("Add a part", "arm")
+    tab.press("enter")
+    tab.click(each("Save gap", "Cancel"))
+    tab.visit("/gaps/new")
+    expect tab.value("Name") == "" and tab.count(css(".chain-link")) == 0
+
+    tab.visit("/gaps/{plant.edge_id}/edit")
+    tab.click("Remove A-1 Arm · Length")
+    tab.click("Cancel")
+    tab.click("Edit")
+    expect tab.count(css(".chain-link")) == 3
+  })
+}
+
+test "a draft that's brought back doesn't undo what another engineer has saved since"
+    with test_tabs {
+  play(() => {
+    Factory { eva, edge, edge_id, .. } = Factory()
+    tab = eva.open_tab("/gaps/{edge_id}/edit")
+    tab.type("Name", "Rim")
+    tab.click("Parts")
+    tighter = Gap { ..edge, limits: Limits { least: 19, most: 21.7 } }
+    _ = invited("bo", :engineer).0.send(Server.gaps.update(edge_id, Edit.of(edge, tighter)))
+    tab.back()
+    expect tab.value("Name") == "Rim" and tab.value("At least") == "19.000"
+    tab.click("Save gap")
+    expect eva.send(Server.gaps.one(edge_id)).gap == Gap { ..tighter, name: "Rim" }
+  })
+}

@@ -131,3 +131,18 @@ test "a request that's being typed is still there after a look at one of its gap
       == ["180.200 mm", "179.800 to 180.100 mm", "100 µm over", "L-22", "800"]
   })
 }
+
+test "a request's form is blank again once it has been sent or canceled" with test_tabs {
+  play(() => {
+    plant = Factory()
+    address = "/exceptions/new?part={plant.arm_id}"
+    tab = plant.pat.open_tab(address)
+    tab.type("Measured size", "300.5")
+    tab.type("Batch", "L-22")
+    tab.type("Pieces", "800")
+    tab.type("Why use it anyway?", "The line stops on Friday.")
+    tab.click(each("Send request", "Cancel"))
+    tab.visit(address)
+    expect tab.value("Batch") == "" and not tab.has_text(css("body"), "L-22")
+  })
+}

@@ -1,5 +1,6 @@
 // Where an engineer records a gap, or changes one.
 import calls
+import drafts
 import editing { Draft }
 import router
 import ../../share/sizes { Limits }
@@ -9,7 +10,7 @@ import ../../src/parts { ListedPart }
 import ./chain_fields { ChainFields }
 import ./chain_views { ChainDiagram }
 import ./gauge { Gauge, Legend, SpareBadge }
-import ./layout { Field, Shell, SizeField }
+import ./layout { CancelButton, Field, Shell, SizeField }
 import ../../src/account
 
 view NewGapScreen() at "/gaps/new" in Shell {
@@ -27,6 +28,7 @@ view NewGapScreen() at "/gaps/new" in Shell {
       router.push("/gaps/{id}")
     }
   >
+    <drafts.Autosave name="gap"/>
     <GapFields gap={edit @draft} all_parts={@all_parts} on.cancel={router.push("/gaps")}/>
   </form>
 }
@@ -47,6 +49,7 @@ view EditGapScreen(id: Text) at "/gaps/{id}/edit" in Shell {
       router.push("/gaps/{id}")
     }
   >
+    <drafts.Autosave name="gap"/>
     <GapFields gap={edit @draft} all_parts={@all_parts} on.cancel={router.push("/gaps/{id}")}/>
   </form>
 }
@@ -72,7 +75,7 @@ view GapFields(edit gap: Draft<Gap>, all_parts: List<ListedPart>, on.cancel) {
       }
       <div class="row">
         <button class="primary" disabled={@is_unfinished}>"Save gap"</button>
-        <button type="button" class="ghost" on.click={on.cancel()}>"Cancel"</button>
+        <CancelButton on.cancel={on.cancel()}/>
       </div>
     </div>
     <Preview chain={@gap.chain.filter_map(link => link.value())} limits={@gap.limits.value()}/>

@@ -1,5 +1,6 @@
 // What the screens share.
 import avatar { Avatar }
+import drafts
 import icons { Icon }
 import router
 import widgets/dialog
@@ -58,7 +59,7 @@ pub view Shell(children: view()) in Layout {
         </button>
       </div>
     </header>
-    <main class="flow">children()</main>
+    <main class="flow"><drafts.UnsavedDrafts/>children()</main>
   </div>
   <dialog.ConfirmDialog/>
   <toasts.ToastList/>
@@ -88,4 +89,18 @@ pub view SizeField(label: Str, ...input) {
       </span>
     </label>
   </div>
+}
+
+// For a form that keeps a draft, which would otherwise be back when the form next opens.
+pub view CancelButton(on.cancel) {
+  <button
+    type="button"
+    class="ghost"
+    on.click={
+      form.reset()
+      on.cancel()
+    }
+  >
+    "Cancel"
+  </button>
 }

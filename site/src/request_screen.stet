@@ -1,5 +1,6 @@
 // Where production asks for an exception, and sees how it would fare before they send it.
 import calls
+import drafts
 import editing { Draft }
 import router
 import widgets/combobox
@@ -10,17 +11,16 @@ import ../../src/parts { ListedPart }
 import ../../src/register { Quantity, Reason, Request }
 import ../../src/requests
 import ./effect_views { EffectList, Verdict }
-import ./layout { Field, Shell, SizeField }
+import ./layout { CancelButton, Field, Shell, SizeField }
 import ./part_picker
 
 // A Request, but for its part, which the picker needs to be optional.
 data Entry { part_id: Text?, measured: Length, batch: Name, quantity: Quantity, reason: Reason }
 
-fn send(entry: Entry) {
+fn send(entry: Entry) -> Int {
   Entry { measured, batch, quantity, reason, .. } = entry
   part_id = entry.part_id else fail calls.invalid("Choose a part.")
-  number = await Server.requests.add(Request { part_id, measured, batch, quantity, reason })
-  router.push("/exceptions/{number}")
+  await Server.requests.add(Request { part_id, measured, batch, quantity, reason })
 }
 
 // A link from a part's screen gives its id as `part`.
@@ -35,7 +35,16 @@ view RequestScreen(part: Text = "") at "/exceptions/new" in Shell {
   <title>"Request an exception"</title>
   <h1>"Request an exception"</h1>
   <div class="with-preview">
-    <form edits={edit @draft} key={part} on.submit={await send(form)}>
+    <form
+      edits={edit @draft}
+      key={part}
+      on.submit={
+        number = await send(form)
+        form.reset()
+        router.push("/exceptions/{number}")
+      }
+    >
+      <drafts.Autosave name="request {part}"/>
       <div>
         <label>
           "Part"
@@ -61,7 +70,7 @@ view RequestScreen(part: Text = "") at "/exceptions/new" in Shell {
       <label>"Why use it anyway?" <textarea value={edit @draft.reason} required></textarea></label>
       <div class="row">
         <button class="primary">"Send request"</button>
-        <button type="button" class="ghost" on.click={router.push("/")}>"Cancel"</button>
+        <CancelButton on.cancel={router.push("/")}/>
       </div>
     </form>
     <aside class="stack" aria-label="Preview">
