@@ -24,6 +24,23 @@ test "one size isn't recorded twice, however it's spelled" with scenarios {
   })
 }
 
+test "nor is one that differs only in ways that don't show" with scenarios {
+  play(() => {
+    eva = invited("eva", :engineer).0
+    tip = Part { ..arm, feature: "Tip height" }
+    _ = eva.send(Server.parts.add(tip))
+    twin = each(
+      Part { ..tip, feature: "Tip  height" },
+      Part { ..tip, feature: "Tip\u{a0}height" },  // a no-break space
+      Part { ..tip, number: "A\u{2011}1" },        // a no-break hyphen
+      Part { ..tip, number: "A-1\u{200e}" },       // a direction mark
+    )
+
+    expect eva.send(Server.parts.add(twin)) fails e
+      and e.message.contains("already has a size called")
+  })
+}
+
 test "only an engineer can record, change or delete a part" with scenarios {
   play(() => {
     id = Factory().arm_id
