@@ -35,6 +35,7 @@ Nobody joins without an admin's invitation, and each person has one role. Everyo
 - Two exceptions for the same part don't add up, since one piece can't come from both batches. The one that's further out counts.
 - A request is refused if its size is within the drawing, or if the same batch at the same size is already waiting or open. One that doesn't fit is taken, since it may fit later.
 - A part with two sizes that matter is recorded once for each, under one part number.
+- Part numbers, what's measured, gaps' names and batches are the same if they differ only in capitals, in the kind or number of spaces between words, in the kind of dash, or by characters that don't show.
 - A part that's in a chain twice counts as two separate pieces. A chain has up to 50 parts, and a gap needn't have an upper limit.
 - An exception for a part that's in no gap can be granted. The reviewer is warned that nothing was checked.
 - A refusal needs a reason. An open exception doesn't expire.

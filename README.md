@@ -36,7 +36,7 @@ Any admin can demote or disable another. `stet run --watch` and the tests need N
 
 **Where the proofs stop.** They say nothing of a call that panics, which saves nothing. They take on trust that the store keeps its rows and indexes, that it makes one change at a time, and that the server knows who is calling. They don't cover the page, or rows that an earlier release saved.
 
-**Checked at run time.** The store checks the first list's rules again on every change. It also checks that only an admin sets someone else's name, which isn't proved. A release won't start on saved rows in which a gap fails, or an exception's part is missing.
+**Checked at run time.** The store checks the first list's rules again on every change. It also checks that only an admin sets someone else's name, which isn't proved. A release won't start on saved rows in which a gap fails, an exception's part is missing, or two sizes or two gaps have names that look the same.
 
 **Only tested.** The first three are compared with a plain model that builds every wiper. Drawn runs mix every kind of change to parts, gaps and exceptions with stale screens, changes of role and restarts.
 - That a valid part, gap, request or withdrawal is accepted, that an edit saves what was typed, and that a refusal gives the right reason.

@@ -11,6 +11,8 @@ limits src/main.stet
   // A member's record has their email address, so only the code for accounts looks one up.
   only src/people, src/account, src/reset, src/routes may use members.Members.get
   only src/people may use members.Members.list, members.Members.by_name, members.Members.any_by_name
+  // name_key alone tells apart names that look the same.
+  only src/spelling may use unicode.name_key
 
 // The sites that the page may load from or send to. It checks each address against this as it runs (stet doc NEEDS, Pages).
 limits site

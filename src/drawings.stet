@@ -1,9 +1,9 @@
 // What engineers record. A form shows the message that follows each `where`.
-import unicode
 import server/saved_state { Tx }
 import server/store
 import ../share/sizes { Length, Limits, Span }
 import ../share/worst_case { Sign }
+import ./spelling
 
 pub type Name = Text
   where not it.is_blank() and it.char_count() <= 80, "Enter from 1 to 80 characters."
@@ -33,9 +33,9 @@ pub fn Part.allowed(self) -> Span { Span { low: @smallest, high: @largest } }
 // Two records with the same identity are about the same size, however they're spelled.
 pub fn Part.identity(self) -> (Text, Text) {
   // A rule and its mutation both call this, so only this claim would notice a field left out.
-  claim result.0 == unicode.name_key(@number) and result.1 == unicode.name_key(@feature)
+  claim result.0 == spelling.key_of(@number) and result.1 == spelling.key_of(@feature)
 
-  (unicode.name_key(@number), unicode.name_key(@feature))
+  (spelling.key_of(@number), spelling.key_of(@feature))
 }
 
 pub data PartIndexes { identity: store.Index<(Text, Text)> }
@@ -64,7 +64,7 @@ pub GapIndexes is store.Indexes<Text, Stamped<Gap>> {
         == (old @part.has(part_id) or any link in gap.drawing.chain { link.part_id == part_id })
     }
 
-    @name.add_unique(unicode.name_key(gap.drawing.name))
+    @name.add_unique(spelling.key_of(gap.drawing.name))
     for link in gap.drawing.chain { @part.add(link.part_id) }
   }
 }

@@ -1,6 +1,5 @@
 // What production staff do: ask for an exception, and withdraw one that's still waiting.
 import calls
-import unicode
 import server/backend { Tx, User }
 import ../share/effect { Effect }
 import ../share/sizes { Length }
@@ -9,6 +8,7 @@ import ./access
 import ./drawings { Stamp }
 import ./effects
 import ./register { Exception, Request }
+import ./spelling
 import ./stacks { OffSize }
 import ./state { State }
 
@@ -49,7 +49,7 @@ export mutation add(user: User, edit db: State, edit tx: Tx, request: Request) -
 fn check_not_repeated(db: State, user: User, request: Request) {
   for (number, other) in access.exceptions_for(db, user, request.part_id) {
     is_same = other.request.measured == request.measured
-      and unicode.name_key(other.request.batch) == unicode.name_key(request.batch)
+      and spelling.key_of(other.request.batch) == spelling.key_of(request.batch)
     if is_same and other.status() is :waiting | :open {
       fail calls.invalid("{label(number)} is already for this batch at this size.", field: "batch")
     }
