@@ -87,6 +87,15 @@ test "only production asks, in their own name" {
   expect broken_rule(role, db => db.exceptions.put(9, long_arm("left", "bo"))) == rule
 }
 
+// A public mutation or a job has no user id, and has the rank 0, which is production's.
+test "a visitor isn't taken for production" {
+  before = sample_state()
+  var after = copy before, tx = saved_state.fake_tx("", Moment.epoch(), 0)
+  after.exceptions.put(9, long_arm("left", ""))
+  saved_state.run_rules(before, after, edit tx)
+  expect tx.broken_rule.map(rule => "{rule.text()}") == "only production asks, in their own name"
+}
+
 test "a request is never changed or deleted" {
   rule = "a request is never changed or deleted"
   expect broken_rule(:production, db => db.exceptions.put(1, long_arm("right", "pat"))) == rule
