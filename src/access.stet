@@ -23,6 +23,8 @@ fn has_duty(user: User, duty: Duty) -> Bool { user.role == duty.role.rank }
 pub fn duties(user: User) -> List<Duty> { Duty.all.filter(duty => has_duty(user, duty)) }
 
 pub fn permit(user: User, duty: Duty) {
+  // The rules' proof needs this, to tell production from a visitor.
+  if user.id == "" { panic("a User has signed in") }
   if not has_duty(user, duty) { fail calls.forbidden(duty.refusal) }
 }
 

@@ -72,8 +72,10 @@ pub State is saved_state.Stored {
       tx.keeps_rule("a part that has exceptions isn't made into another", stays_same_part)
     proved require kept_stays_same_part
 
+    // A visitor or a job has production's rank too, but no user id.
+    is_production = tx.role == Role.production.rank and tx.user_id != ""
     only_production = exceptions.all_changes(before.exceptions, (_, old_row, new_row) => {
-      old_row is not none or (tx.role == Role.production.rank and new_row?.requested == Stamp(tx))
+      old_row is not none or (is_production and new_row?.requested == Stamp(tx))
     })
 
     kept_only_production = tx.keeps_rule("only production asks, in their own name", only_production)
