@@ -28,6 +28,16 @@ test "a gap may land exactly on its limits, but not a micrometer past either" {
   })
 }
 
+test "an exception isn't blamed for a gap that would fail without it" {
+  play(() => {
+    plant = Factory()
+    plant.grant(plant.ask(plant.arm_id, 300.5))
+    hopeless = Edit.of(plant.edge, Gap { ..plant.edge, limits: Limits { least: 20 } })
+    expect plant.eva.send(Server.gaps.update(plant.edge_id, hopeless)) fails e
+      and e.message == "“Edge” could narrow to 19.100 mm, which is 900 µm under its limit."
+  })
+}
+
 test "a part that's in a chain twice counts as two pieces" {
   play(() => {
     plant = Factory()
