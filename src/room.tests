@@ -5,7 +5,7 @@ import ../share/worst_case { Sign }
 import ./drawings { Stamp, Stamped }
 import ./effects
 import ./factory
-import ./register { Exception, Ruling }
+import ./register { Exception, Progress, Ruling }
 
 type PartIndex = Int where 0 <= it <= 2
 type Slack = Int where 0 <= it <= 7
@@ -137,4 +137,30 @@ test "figures, verdicts and room agree with building every wiper" (
 test "a margin that two pieces can't share evenly is rounded down" {
   db = state_with([ModelGap { links: [(:subtracts, 1), (:subtracts, 1)], below: 5, above: 3 }])
   expect for_part(db, "1", []) == Limits { least: 0.099, most: 0.103 }
+}
+
+// `squeeze` raises the lower limit and `pinch` lowers the upper one, so the drawings may fail too.
+test "a refusal names the chain's exceptions just when closing them would mend the gap" (
+  gap: ModelGap,
+  batches: Batches,
+  squeeze: Slack,
+  pinch: Slack,
+) {
+  var db = state_with([gap]), in_chain = List<Int>()
+  (low, high) = ends(gap, [])
+  least = low - gap.below + squeeze
+  most = max(least, high + (gap.above else 999) - pinch)
+  limits = Limits { least: Mm.units(least), most: Limit(Mm.units(most)) }
+  _ = db.gaps.update("0", row => { row.drawing.limits = limits })
+  for number, batch in batches {
+    request = factory.request("{batch.part}", Mm.units(batch.micrometers))
+    progress: Progress = :open(Ruling { stamp, note: "", effects: [] })
+    db.exceptions.put(number, Exception { request, part: factory.arm, requested: stamp, progress })
+    if gap.links.any(link => link.1 == batch.part) { in_chain.push(number) }
+  }
+
+  stacks.check_gaps(db) catch refusal {
+    named = List.filled_by(batches.size, n => n).filter(n => refusal.message.contains("EX-{n}"))
+    expect named == if least <= low and high <= most { in_chain } else { [] }
+  }
 }
