@@ -2,7 +2,7 @@
 
 ## Open questions
 - **Does a request that's still waiting count as "open"?** Here it doesn't. An exception is open from when it's granted until it's closed. A reviewer is told which waiting requests a grant would shut out.
-- **May an engineer record a gap that already fails?** Here they may not. A new gap, or a change to a drawing, is refused if any worst case would then be outside its limits. The refusal names the open exceptions that are involved, so that a reviewer can close them first.
+- **May an engineer record a gap that already fails?** Here they may not. A new gap, or a change to a drawing, is refused if any worst case would then be outside its limits. If the drawings would fit by themselves, the refusal names the open exceptions in the gap's chain, so that a reviewer can close them first.
 - **May an admin stand in for the others?** Here they may not. An admin gives out roles, and doesn't change drawings, ask or decide.
 
 ## Who may see and do what

@@ -102,9 +102,12 @@ pub fn check_gaps(db: State) {
   claim succeeds == safety.every_gap_holds(db)
 
   gap = failing_gap(db) else return
-  open = off_sizes(db, :open)
-  breach = "“{gap.name}” {gap.limits.breach(worst(db, gap.chain, open))}."
-  numbers = involved(gap.chain, open)
+
+  // Closing an exception can't be undone, so none is named if the drawings fail by themselves.
+  is_drawn_to_fit = gap.limits.admit(worst(db, gap.chain, []))
+  blamed: List<OffSize> = if is_drawn_to_fit { off_sizes(db, :open) } else { [] }
+  breach = "“{gap.name}” {gap.limits.breach(worst(db, gap.chain, blamed))}."
+  numbers = involved(gap.chain, blamed)
   fail calls.invalid(
     if numbers.is_empty() { breach } else { "With {labels(numbers)} open, {breach}" }
   )
