@@ -138,10 +138,37 @@ def check_kept_figures(reader, granted, requests, drawn, gaps):
             assert (one in others[other]) != (other in others[one]), (one, other)
 
 
+def seconds_for(client, export, **arguments):
+    """The best of three tries, since other tests share the machine."""
+    times = []
+    for _ in range(3):
+        start = time.monotonic()
+        client.call(export, **arguments)
+        times.append(time.monotonic() - start)
+    return min(times)
+
+
+def check_backlog(engineer, worker, reader, sizes):
+    """A washer is in 200 more gaps, and has a long queue of requests, each at its own size."""
+    washer = engineer.call("parts/add", part=dict(number="W", name="Washer", feature="Height", smallest=1, largest=2))
+    for n in range(GAPS):
+        parts = [washer] + random.choices(list(sizes), k=8)
+        links = [dict(id=i, sign=["adds", "subtracts"][i % 2], part_id=part) for i, part in enumerate(parts)]
+        engineer.call("gaps/add", gap=dict(name=f"Washer {n}", purpose="", limits=dict(least=-100), chain=links))
+    for n in range(REQUESTS):
+        request = dict(part_id=washer, measured=(2001 + n) / 1000, batch="W-1", quantity=1, reason="Worn die")
+        number = worker.call("requests/add", request=request)
+
+    for export, arguments in [("listings/board", {}), ("exceptions/one", dict(number=number))]:
+        seconds = seconds_for(reader, export, **arguments)
+        assert seconds < 1, (export, seconds)
+
+
 def run():
     admin = wait_for(lambda: signed_in("admin"))
-    sizes, gaps = record_drawings(invited(admin, "eva", "engineer"))
-    requests = make_requests(invited(admin, "pat", "production"), sizes)
+    engineer, worker = invited(admin, "eva", "engineer"), invited(admin, "pat", "production")
+    sizes, gaps = record_drawings(engineer)
+    requests = make_requests(worker, sizes)
     reviewers = [invited(admin, f"reviewer{n}", "reviewer") for n in range(REVIEWERS)]
     shares = [list(requests)[n:300:REVIEWERS] for n in range(REVIEWERS)]
     with ThreadPoolExecutor(REVIEWERS) as pool:
@@ -164,6 +191,8 @@ def run():
         start = time.monotonic()
         admin.call(export, **arguments)
         print(f"{export} took {time.monotonic() - start:.3f} s, with {len(granted)} exceptions open")
+
+    check_backlog(engineer, worker, admin, sizes)
 
 
 random.seed(1)
