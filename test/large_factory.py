@@ -154,14 +154,28 @@ def check_backlog(engineer, worker, reader, sizes):
     for n in range(GAPS):
         parts = [washer] + random.choices(list(sizes), k=8)
         links = [dict(id=i, sign=["adds", "subtracts"][i % 2], part_id=part) for i, part in enumerate(parts)]
-        engineer.call("gaps/add", gap=dict(name=f"Washer {n}", purpose="", limits=dict(least=-100), chain=links))
+        gap = dict(name=f"Washer {n}", purpose="", limits=dict(least=-100), chain=links)
+        gap_id = engineer.call("gaps/add", gap=gap)
     for n in range(REQUESTS):
         request = dict(part_id=washer, measured=(2001 + n) / 1000, batch="W-1", quantity=1, reason="Worn die")
         number = worker.call("requests/add", request=request)
 
-    for export, arguments in [("listings/board", {}), ("exceptions/one", dict(number=number))]:
-        seconds = seconds_for(reader, export, **arguments)
-        assert seconds < 1, (export, seconds)
+    # A screen's work may grow with the gaps and with the register, but not with one times the other.
+    reading_all = seconds_for(reader, "gaps/list") + seconds_for(reader, "listings/search", query=dict(search="w"))
+    seconds = {
+        export: seconds_for(client, export, **arguments)
+        for client, export, arguments in [
+            (reader, "listings/board", {}),
+            (reader, "exceptions/one", dict(number=number)),
+            (reader, "parts/list", {}),
+            (reader, "parts/one", dict(id=washer)),
+            (reader, "gaps/one", dict(id=gap_id)),
+            (engineer, "gaps/preview", dict(chain=links)),
+            (worker, "requests/preview", dict(part_id=washer, measured=3)),
+        ]
+    }
+    print(f"Reading every gap and request took {reading_all:.3f} s.", seconds)
+    assert not [export for export in seconds if seconds[export] > 25 * reading_all]
 
 
 def run():
@@ -186,11 +200,6 @@ def run():
         low, high = worst_case(chain, sizes)
         assert least <= low and high <= most, gap
         assert gap["worst"] == dict(low=low / 1000, high=high / 1000), gap
-
-    for export, arguments in [("listings/board", {}), ("listings/search", dict(query=dict(search="l-9")))]:
-        start = time.monotonic()
-        admin.call(export, **arguments)
-        print(f"{export} took {time.monotonic() - start:.3f} s, with {len(granted)} exceptions open")
 
     check_backlog(engineer, worker, admin, sizes)
 
