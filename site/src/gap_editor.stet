@@ -71,7 +71,9 @@ view GapFields(edit gap: Draft<Gap>, all_parts: List<ListedPart>, on.cancel) {
       <h2>"The chain"</h2>
       <ChainFields gap={edit @gap} typed={edit @next_part} all_parts={all_parts}/>
       if @is_unfinished {
-        <small class="muted">"Pick this part from the list, or clear the field, before you save."</small>
+        <small class="muted">
+          "Pick this part from the list, or clear the field, before you save."
+        </small>
       }
       <div class="row">
         <button class="primary" disabled={@is_unfinished}>"Save gap"</button>
