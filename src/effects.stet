@@ -4,6 +4,7 @@ import ./drawings { Gap }
 import ./figures { would_fit }
 import ./stacks { OffSize }
 import ./state { State }
+import ./trials { Trial }
 import ./what_if
 
 // The tightest gap comes first. `open` may have this exception in it or not.
@@ -43,14 +44,9 @@ fn on_gap(
   }
 }
 
-fn fits(db: State, off: OffSize, open: [OffSize]) -> Bool {
-  claim result == would_fit(db, off, open)
-
-  of(db, off, open).all(it => it.fits())
-}
-
 // The numbers of the waiting requests that fit now, but wouldn't once this one was granted.
 pub fn shut_out_by(db: State, off: OffSize, open: [OffSize]) -> List<Int> {
+  proved require what_if.lists_just(db, :open, open), what_if.is_on_record(db, off, :waiting)
   claim every number: Int {
     result.has(number)
       == (would_fit(db, off, open) and any rival: OffSize {
@@ -61,9 +57,29 @@ pub fn shut_out_by(db: State, off: OffSize, open: [OffSize]) -> List<Int> {
       })
   }
 
-  if not fits(db, off, open) { return [] }
-  granted = open + [off]
-  rivals = stacks.off_sizes(db, :waiting)
-    .filter(rival => not fits(db, rival, granted) and fits(db, rival, open))
-  rivals.map(rival => rival.number)
+  now = Trial(db, open)
+  if not now.fits(off) { return [] }
+  once_granted = Trial(db, open + [off])
+  rivals = stacks.off_sizes(db, :waiting).filter(rival => rival.number != off.number)
+
+  // Granting a request doesn't shut out that same one.
+  prove figures.all_but(off, open + [off]) == figures.all_but(off, open)
+  prove would_fit(db, off, open + [off])
+  prove every rival: OffSize {
+    rivals.has(rival) == (what_if.is_on_record(db, rival, :waiting) and rival != off)
+  }
+
+  losing_room(rivals, now, once_granted).map(rival => rival.number)
+}
+
+fn losing_room(rivals: [OffSize], before: Trial, after: Trial) -> List<OffSize> {
+  proved require every rival in rivals { before.leaves_out(rival) and after.leaves_out(rival) }
+  claim every rival: OffSize {
+    result.has(rival)
+      == (rivals.has(rival)
+        and would_fit(before.db, rival, before.open)
+        and not would_fit(after.db, rival, after.open))
+  }
+
+  rivals.filter(rival => not after.fits(rival) and before.fits(rival))
 }

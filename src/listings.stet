@@ -3,16 +3,15 @@ import fields
 import text_search
 import extra/data_table { Query, ServerPage }
 import server/backend { User }
-import ../share/effect { least_spare }
 import ../share/sizes { Mm }
 import ../share/status { Status, label }
 import ./access
 import ./account
-import ./effects
 import ./gaps { ListedGap }
 import ./register { Exception }
 import ./stacks { OffSize }
 import ./state { State }
+import ./trials { Trial }
 
 // `miss` says how far the size was outside the drawing when it was asked for.
 pub data ListedException {
@@ -79,9 +78,10 @@ const gaps_on_board = 5
 
 export query board(user: User, db: State) -> Board {
   counted = stacks.off_sizes(db, :open)
+  trial = Trial(db, counted)
   waiting = access.exceptions_that_are(db, user, :waiting).map(((number, saved)) => Waiting {
     exception: listed(db, user, number, saved),
-    spare: least_spare(effects.of(db, OffSize(number, saved), counted)),
+    spare: trial.least_spare(OffSize(number, saved)),
   })
 
   open = access.exceptions_that_are(db, user, :open)

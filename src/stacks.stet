@@ -28,16 +28,25 @@ pub fn part_in(db: State, link: Link) -> Part {
   db.parts.get(link.part_id)?.drawing else panic("a chain's parts exist")
 }
 
-pub fn term(db: State, link: Link, counted: [OffSize]) -> Term {
-  claim result.sign == link.sign
-  claim every piece: Mm {
-    if what_if.may_use(db, counted, link.part_id, piece) {
-      result.sizes.low <= piece <= result.sizes.high
-    }
-  }
+// Whether this term has every piece that the line may use for the link, and ends at two of them.
+pub spec fn is_term_of(db: State, counted: [OffSize], link: Link, term: Term) -> Bool {
+  term.sign == link.sign
+    and (every piece: Mm {
+      if what_if.may_use(db, counted, link.part_id, piece) {
+        term.sizes.low <= piece <= term.sizes.high
+      }
+    })
+    and what_if.may_use(db, counted, link.part_id, term.sizes.low)
+    and what_if.may_use(db, counted, link.part_id, term.sizes.high)
+}
 
-  claim what_if.may_use(db, counted, link.part_id, result.sizes.low)
-  claim what_if.may_use(db, counted, link.part_id, result.sizes.high)
+pub spec fn are_terms_of(db: State, counted: [OffSize], chain: [Link], terms: [Term]) -> Bool {
+  terms.size == chain.size
+    and every i in 0..chain.size { is_term_of(db, counted, chain[i], terms[i]) }
+}
+
+pub fn term(db: State, link: Link, counted: [OffSize]) -> Term {
+  claim is_term_of(db, counted, link, result)
 
   excepted = counted.filter(off => off.part_id == link.part_id).map(off => off.size)
   Term { sign: link.sign, sizes: worst_case.sizes_in_use(part_in(db, link).allowed(), excepted) }
@@ -51,6 +60,15 @@ pub fn worst(db: State, chain: [Link], counted: [OffSize]) -> Span {
 
   terms = chain.map(link => term(db, link, counted))
   span = worst_case.add_up(terms)
+  proof sum_is_worst_case(db, counted, chain, terms)
+  span
+}
+
+pub proof fn sum_is_worst_case(db: State, counted: [OffSize], chain: [Link], terms: [Term]) {
+  require are_terms_of(db, counted, chain, terms)
+  claim what_if.is_worst_case(db, counted, chain, worst_case.add_up(terms))
+
+  span = worst_case.add_up(terms)
   prove terms.map(it => it.sign) == chain.map(link => link.sign)
   prove every pieces: List<Mm> {
     if what_if.may_build(db, counted, chain, pieces) {
@@ -60,10 +78,9 @@ pub fn worst(db: State, chain: [Link], counted: [OffSize]) -> Span {
     worst_case.no_build_is_worse(terms, pieces)
   }
 
-  proof worst_case.both_ends_can_be_built(terms)
+  worst_case.both_ends_can_be_built(terms)
   prove what_if.may_build(db, counted, chain, worst_case.narrowest(terms))
   prove what_if.may_build(db, counted, chain, worst_case.widest(terms))
-  span
 }
 
 // The numbers of the exceptions that are for parts in this chain.
