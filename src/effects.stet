@@ -10,9 +10,7 @@ import ./what_if
 // The tightest gap comes first. `open` may have this exception in it or not.
 pub fn of(db: State, off: OffSize, open: [OffSize]) -> List<Effect> {
   claim figures.are_true(db, off, open, result)
-  claim every j in 0..result.size {
-    every i in 0..j { result[i].gap_id != result[j].gap_id }
-  }
+  claim figures.have_each_gap_once(result)
 
   others = open.filter(other => other.number != off.number)
   together = others + [off]

@@ -17,7 +17,9 @@ pub data Case { number: Int, part: Part, effects: List<Effect> }
 
 pub fn case_now(db: State, user: User, number: Int) -> Case {
   claim if succeeds {
-    result.number == number and figures.are_current(db, number, result.effects)
+    result.number == number
+      and figures.are_current(db, number, result.effects)
+      and figures.have_each_gap_once(result.effects)
   }
 
   off = OffSize(number, access.exception(db, user, number))
@@ -44,7 +46,12 @@ export query one(user: User, db: State, number: Int) -> ExceptionDetail {
   claim succeeds
     == (db.exceptions.row(number) is some(saved)
       and db.parts.row(saved.request.part_id) is not none)
-  claim if succeeds { figures.are_current(db, number, result.case.effects) }
+  claim if succeeds {
+    result.case.number == number
+      and figures.are_current(db, number, result.case.effects)
+      and figures.have_each_gap_once(result.case.effects)
+  }
+
   claim if succeeds
       and db.exceptions.row(number)?.progress
         is some(:open(ruling) | :closed(ruling, _) | :refused(ruling)) {

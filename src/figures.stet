@@ -38,6 +38,12 @@ pub spec fn are_true(db: State, off: OffSize, open: [OffSize], shown: [Effect]) 
     }
 }
 
+pub spec fn have_each_gap_once(shown: [Effect]) -> Bool {
+  every j in 0..shown.size {
+    every i in 0..j { shown[i].gap_id != shown[j].gap_id }
+  }
+}
+
 pub spec fn all_but(off: OffSize, open: [OffSize]) -> List<OffSize> {
   open.filter(other => other.number != off.number)
 }

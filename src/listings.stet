@@ -7,11 +7,13 @@ import ../share/sizes { Mm }
 import ../share/status { Status, label }
 import ./access
 import ./account
+import ./figures
 import ./gaps { ListedGap }
 import ./register { Exception }
 import ./stacks { OffSize }
 import ./state { State }
 import ./trials { Trial }
+import ./what_if
 
 // `miss` says how far the size was outside the drawing when it was asked for.
 pub data ListedException {
@@ -29,6 +31,8 @@ pub data ListedException {
 pub ListedException is fields.Fields
 
 pub fn listed(db: State, user: User, number: Int, exception: Exception) -> ListedException {
+  claim if succeeds { result.number == number }
+
   request = exception.request
   part = access.part(db, user, request.part_id).drawing
   ListedException {
@@ -74,15 +78,32 @@ pub data Waiting { exception: ListedException, spare: Mm? }
 // The oldest exceptions come first.
 pub data Board { waiting: List<Waiting>, open: List<ListedException>, tightest: List<ListedGap> }
 
+spec fn has_right_verdict(db: State, open: [OffSize], row: Waiting) -> Bool {
+  db.exceptions.row(row.exception.number) is some(saved)
+    and ((row.spare else 0) >= 0)
+      == figures.would_fit(db, what_if.as_asked(row.exception.number, saved), open)
+}
+
 const gaps_on_board = 5
 
 export query board(user: User, db: State) -> Board {
+  // A request is shown as fitting just when each gap that its part is in would hold.
+  claim if succeeds {
+    any open: List<OffSize> {
+      what_if.lists_just(db, :open, open)
+        and every row in result.waiting { has_right_verdict(db, open, row) }
+    }
+  }
+
   counted = stacks.off_sizes(db, :open)
   trial = Trial(db, counted)
-  waiting = access.exceptions_that_are(db, user, :waiting).map(((number, saved)) => Waiting {
-    exception: listed(db, user, number, saved),
-    spare: trial.least_spare(OffSize(number, saved)),
-  })
+  var waiting = List<Waiting>()
+  for (number, saved) in access.exceptions_that_are(db, user, :waiting) {
+    invariant every row in waiting { has_right_verdict(db, counted, row) }
+
+    exception = listed(db, user, number, saved)
+    waiting.push(Waiting { exception, spare: trial.least_spare(OffSize(number, saved)) })
+  }
 
   open = access.exceptions_that_are(db, user, :open)
     .map(((number, saved)) => listed(db, user, number, saved))

@@ -7,16 +7,30 @@ import ../share/status { label }
 import ./access
 import ./drawings { Stamp }
 import ./effects
+import ./figures
 import ./register { Exception, Request }
 import ./spelling
 import ./stacks { OffSize }
 import ./state { State }
+import ./what_if
 
 // No exception is ever deleted, so no number is used twice.
 fn next_number(db: State) -> Int { db.exceptions.size() + 1 }
 
 // What a request that's being typed would do to the gaps.
 export query preview(user: User, db: State, part_id: Text, measured: Length) -> List<Effect> {
+  claim if succeeds {
+    any open: List<OffSize> {
+      what_if.lists_just(db, :open, open)
+        and figures.are_true(
+          db,
+          OffSize { number: next_number(db), part_id, size: measured },
+          open,
+          result,
+        )
+    }
+  }
+
   access.permit(user, :request)
   off = OffSize { number: next_number(db), part_id, size: measured }
   effects.of(db, off, stacks.off_sizes(db, :open))
