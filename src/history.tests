@@ -3,20 +3,25 @@
 import tasks
 import extra/data_table { Query }
 import server/backend
+import server/saved_state
 import ../share/sizes { Limits }
 import ./drawings { Stamp, Stamped }
 import ./effects
+import ./exceptions
 import ./factory { arm, gap, request }
+import ./gaps
 import ./listings
-import ./register { Exception, Progress, Ruling }
+import ./parts
+import ./register { Closing, Exception, Progress, Ruling }
+import ./requests
 import ./stacks { OffSize }
 import ./state { State }
 
 const stamp = Stamp { user_id: "rae", at: Moment.epoch() }
 const decided = 600
 
-// The arm is in 200 gaps, and its many exceptions have all ended in this way.
-fn long_history(ending: fn(Ruling) -> Progress) -> State {
+// The arm is in 200 gaps, and its many exceptions have all come to this.
+fn long_history(outcome: fn(Ruling) -> Progress) -> State {
   var db = State {}
   db.parts.put("arm", Stamped { drawing: arm, stamp })
   for n in 0..200 {
@@ -25,7 +30,7 @@ fn long_history(ending: fn(Ruling) -> Progress) -> State {
   }
 
   shown = effects.of(db, OffSize { number: 1, part_id: "arm", size: 301 }, [])
-  progress = ending(Ruling { stamp, note: "", effects: shown })
+  progress = outcome(Ruling { stamp, note: "", effects: shown })
   row = Exception { request: request("arm", 301), part: arm, requested: stamp, progress }
   for number in 1..=decided { db.exceptions.put(number, row) }
   db
@@ -39,4 +44,34 @@ fn in_little_memory<R: Copy + Owned, E: Copy>(call: concurrent fn() -> R fails E
 test "the register can be searched, however many figures its decisions have kept" {
   (db, pat) = (long_history(ruling => :refused(ruling)), backend.fake_user("pat"))
   expect in_little_memory(() => listings.search(pat, db, Query {}).total) == decided
+}
+
+table Outcome | current: Int {
+  open        | decided
+  closed      | 0
+  refused     | 0
+}
+
+test "no screen, and no new request, needs all of the kept figures at once" {
+  set_time_limit(2m)
+  (outcome, pat) = (each(Outcome.all), backend.fake_user("pat"))
+  db = long_history(ruling => match outcome {
+    :open => :open(ruling)
+    :closed => :closed(ruling, Closing { stamp, note: "" })
+    :refused => :refused(ruling)
+  })
+
+  expect in_little_memory(() => listings.search(pat, db, Query {}).total) == decided
+  expect in_little_memory(() => listings.board(pat, db).open.size) == outcome.current
+  expect in_little_memory(() => parts.one(pat, db, "arm").exceptions.size) == outcome.current
+  expect in_little_memory(() => gaps.list(pat, db).size) == 200
+  expect in_little_memory(() => exceptions.one(pat, db, 1).case.effects.size) == 200
+  expect in_little_memory(() => requests.preview(pat, db, "arm", 302).size) == 200
+
+  // The store checks this after every change.
+  expect in_little_memory(() => stacks.failing_gap(db)) is none
+  expect in_little_memory(() => {
+    var after = copy db, tx = saved_state.fake_tx("pat", Moment.epoch())
+    requests.add(pat, edit after, edit tx, request("arm", 302))
+  }) == decided + 1
 }
