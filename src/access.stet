@@ -60,18 +60,16 @@ pub fn gap(db: State, _user: User, id: Str) -> Stamped<Gap> {
   db.gaps.get(id) else fail calls.not_found("There's no such gap. It may have been deleted.")
 }
 
-// Every exception with its number, oldest first.
-pub fn exceptions(db: State, _user: User) -> List<(Int, Exception)> {
-  db.exceptions.all().to_list()
+// These give exceptions' numbers, oldest first. A row keeps all of its decision's figures, so a long
+// list of rows wouldn't fit in a request's memory. Read them one at a time.
+pub fn exceptions(db: State, _user: User) -> List<Int> { db.exceptions.all().keys() }
+
+pub fn exceptions_that_are(db: State, _user: User, status: Status) -> List<Int> {
+  db.exceptions.all_with_key(it => it.status, status.name).keys()
 }
 
-pub fn exceptions_that_are(db: State, _user: User, status: Status) -> List<(Int, Exception)> {
-  db.exceptions.all_with_key(it => it.status, status.name).to_list()
-}
-
-// A part's exceptions with their numbers, oldest first.
-pub fn exceptions_for(db: State, _user: User, part_id: Str) -> List<(Int, Exception)> {
-  db.exceptions.all_with_key(it => it.part, part_id).to_list()
+pub fn exceptions_for(db: State, _user: User, part_id: Str) -> List<Int> {
+  db.exceptions.all_with_key(it => it.part, part_id).keys()
 }
 
 pub fn exception(db: State, _user: User, number: Int) -> Exception {

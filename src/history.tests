@@ -3,7 +3,6 @@
 import tasks
 import extra/data_table { Query }
 import server/backend
-import server/saved_state
 import ../share/sizes { Limits }
 import ./drawings { Stamp, Stamped }
 import ./effects
@@ -21,7 +20,7 @@ const stamp = Stamp { user_id: "rae", at: Moment.epoch() }
 const decided = 600
 
 // The arm is in 200 gaps, and its many exceptions have all come to this.
-fn long_history(outcome: fn(Ruling) -> Progress) -> State {
+pub fn long_history(outcome: fn(Ruling) -> Progress) -> State {
   var db = State {}
   db.parts.put("arm", Stamped { drawing: arm, stamp })
   for n in 0..200 {
@@ -36,7 +35,7 @@ fn long_history(outcome: fn(Ruling) -> Progress) -> State {
   db
 }
 
-fn in_little_memory<R: Copy + Owned, E: Copy>(call: concurrent fn() -> R fails E) -> R
+pub fn in_little_memory<R: Copy + Owned, E: Copy>(call: concurrent fn() -> R fails E) -> R
     fails E | tasks.StopReport {
   tasks.isolated(limits: tasks.Limits { memory: 8 << 20 }, call)
 }
@@ -52,7 +51,7 @@ table Outcome | current: Int {
   refused     | 0
 }
 
-test "no screen, and no new request, needs all of the kept figures at once" {
+test "no screen needs all of the kept figures at once" {
   set_time_limit(2m)
   (outcome, pat) = (each(Outcome.all), backend.fake_user("pat"))
   db = long_history(ruling => match outcome {
@@ -70,8 +69,4 @@ test "no screen, and no new request, needs all of the kept figures at once" {
 
   // The store checks this after every change.
   expect in_little_memory(() => stacks.failing_gap(db)) is none
-  expect in_little_memory(() => {
-    var after = copy db, tx = saved_state.fake_tx("pat", Moment.epoch())
-    requests.add(pat, edit after, edit tx, request("arm", 302))
-  }) == decided + 1
 }

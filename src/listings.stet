@@ -9,7 +9,6 @@ import ./access
 import ./account
 import ./figures
 import ./gaps { ListedGap }
-import ./register { Exception }
 import ./stacks { OffSize }
 import ./state { State }
 import ./trials { Trial }
@@ -30,9 +29,10 @@ pub data ListedException {
 
 pub ListedException is fields.Fields
 
-pub fn listed(db: State, user: User, number: Int, exception: Exception) -> ListedException {
+pub fn listed(db: State, user: User, number: Int) -> ListedException {
   claim if succeeds { result.number == number }
 
+  exception = access.exception(db, user, number)
   request = exception.request
   part = access.part(db, user, request.part_id).drawing
   ListedException {
@@ -51,7 +51,7 @@ pub fn listed(db: State, user: User, number: Int, exception: Exception) -> Liste
 // One page of the register, which has every exception that was ever requested.
 export query search(user: User, db: State, query: Query) -> ServerPage<ListedException> {
   (words, statuses) = (query.search_words(), query.filter_values("status"))
-  var found = access.exceptions(db, user).map(((number, saved)) => listed(db, user, number, saved))
+  var found = access.exceptions(db, user).map(number => listed(db, user, number))
   if not statuses.is_empty() { found.retain(row => statuses.has(row.status.name)) }
   if not words.is_empty() { found.retain(row => has_words(row, words)) }
 
@@ -98,15 +98,14 @@ export query board(user: User, db: State) -> Board {
   counted = stacks.off_sizes(db, :open)
   trial = Trial(db, counted)
   var waiting = List<Waiting>()
-  for (number, saved) in access.exceptions_that_are(db, user, :waiting) {
+  for number in access.exceptions_that_are(db, user, :waiting) {
     invariant every row in waiting { has_right_verdict(db, counted, row) }
 
-    exception = listed(db, user, number, saved)
-    waiting.push(Waiting { exception, spare: trial.least_spare(OffSize(number, saved)) })
+    spare = trial.least_spare(OffSize(number, access.exception(db, user, number)))
+    waiting.push(Waiting { exception: listed(db, user, number), spare })
   }
 
-  open = access.exceptions_that_are(db, user, :open)
-    .map(((number, saved)) => listed(db, user, number, saved))
+  open = access.exceptions_that_are(db, user, :open).map(number => listed(db, user, number))
   var tightest = gaps.listed(db, access.gaps(db, user))
   tightest.truncate(gaps_on_board)
   Board { waiting, open, tightest }

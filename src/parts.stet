@@ -44,13 +44,12 @@ pub data PartDetail {
 
 export query one(user: User, db: State, id: Text) -> PartDetail {
   Stamped { drawing: part, stamp } = access.part(db, user, id)
-  current =
-    access.exceptions_for(db, user, id).filter(((_, saved)) => saved.status() is :waiting | :open)
+  on_record = access.exceptions_for(db, user, id).map(number => listings.listed(db, user, number))
   PartDetail {
     part,
     room: room.for_part(db, id, stacks.off_sizes(db, :open)),
     gaps: gaps.listed(db, access.gaps_with(db, user, id)),
-    exceptions: current.map(((number, saved)) => listings.listed(db, user, number, saved)),
+    exceptions: on_record.filter(row => row.status is :waiting | :open),
     changed_by: account.name_of(db, stamp.user_id),
     changed_at: stamp.at,
   }

@@ -61,7 +61,8 @@ export mutation add(user: User, edit db: State, edit tx: Tx, request: Request) -
 
 // Two shifts may report the same batch. Closing one of the pair would then leave the other open.
 fn check_not_repeated(db: State, user: User, request: Request) {
-  for (number, other) in access.exceptions_for(db, user, request.part_id) {
+  for number in access.exceptions_for(db, user, request.part_id) {
+    other = access.exception(db, user, number)
     is_same = other.request.measured == request.measured
       and spelling.key_of(other.request.batch) == spelling.key_of(request.batch)
     if is_same and other.status() is :waiting | :open {

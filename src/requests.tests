@@ -1,6 +1,7 @@
 import test_tabs { css }
 import server/scenarios { kill, start }
 import ./factory { Factory, request }
+import ./history { in_little_memory, long_history }
 import ./main { play }
 import ./people { invited }
 
@@ -61,6 +62,11 @@ test "a request is saved once, even if it's sent again after the server is kille
     expect same_call.send(asking) == 1
     expect plant.ask(plant.arm_id, 300.6) == 2
   })
+}
+
+test "looking for a repeat doesn't need all of a part's past decisions at once" {
+  (db, pat) = (long_history(ruling => :refused(ruling)), backend.fake_user("pat"))
+  expect in_little_memory(() => check_not_repeated(db, pat, request("arm", 301))) succeeds
 }
 
 // ## Through the page

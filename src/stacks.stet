@@ -20,8 +20,9 @@ pub fn OffSize.new(number: Int, exception: Exception) -> OffSize {
 pub fn off_sizes(db: State, status: Status) -> List<OffSize> {
   claim what_if.lists_just(db, status, result)
 
-  rows = db.exceptions.all_with_key(it => it.status, status.name).to_list()
-  rows.map(((number, exception)) => OffSize(number, exception))
+  // The rows are large, so they're read one at a time.
+  numbers = db.exceptions.all_with_key(it => it.status, status.name).keys()
+  numbers.map(number => OffSize(number, db.exceptions.get(number) else panic("it was just listed")))
 }
 
 pub fn part_in(db: State, link: Link) -> Part {
