@@ -63,3 +63,16 @@ test "an admin can disable another, even the first, but not themselves" with sce
     expect ann.send(Server.people.set_disabled(ann_id, true)) fails e and e.kind is :forbidden
   })
 }
+
+test "an invitation can be withdrawn, which ends its link, but a member can't" with scenarios {
+  play(() => {
+    (admin, (_, bo_id), since) = (signed_in("admin"), invited("bo"), checkpoint())
+    admin.send(Server.people.invite("ann", "ann@example.com", :reviewer))
+    code = mailed_code("ann", since)
+    admin.send(Server.people.withdraw(id_of(admin, "ann")))
+    expect anonymous().send(Server.reset.set_password(code, "a-password")) fails e
+      and e.code == "bad-link"
+    expect admin.send(Server.people.withdraw(bo_id)) fails e and e.message.contains("in use")
+    expect admin.send(Server.people.list()).map(person => person.name) == ["Admin", "bo"]
+  })
+}
