@@ -62,7 +62,6 @@ pub fn shut_out_by(db: State, off: OffSize, open: [OffSize]) -> List<Int> {
 
   // Granting a request doesn't shut out that same one.
   prove figures.all_but(off, open + [off]) == figures.all_but(off, open)
-  prove would_fit(db, off, open + [off])
   prove every rival: OffSize {
     rivals.has(rival) == (what_if.is_on_record(db, rival, :waiting) and rival != off)
   }

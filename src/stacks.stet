@@ -79,6 +79,7 @@ pub proof fn sum_is_worst_case(db: State, counted: [OffSize], chain: [Link], ter
     worst_case.no_build_is_worse(terms, pieces)
   }
 
+  // These pieces make the two ends, and the line may use them.
   worst_case.both_ends_can_be_built(terms)
   prove what_if.may_build(db, counted, chain, worst_case.narrowest(terms))
   prove what_if.may_build(db, counted, chain, worst_case.widest(terms))

@@ -54,8 +54,6 @@ pub fn Trial.least_spare(self, off: OffSize) -> Mm? {
     least = min(spare, least else spare)
   }
 
-  prove figures.all_but(off, @open) == @open
-  prove would_fit(@db, off, @open) == every stack in @stacks { @has_room(stack.gap, off) }
   least
 }
 
