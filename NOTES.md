@@ -4,6 +4,11 @@
 - **Does a request that's still waiting count as "open"?** Here it doesn't. An exception is open from when it's granted until it's closed. A reviewer is told which waiting requests a grant would shut out.
 - **May an engineer record a gap that already fails?** Here they may not. A new gap, or a change to a drawing, is refused if any worst case would then be outside its limits. If the drawings would fit by themselves, the refusal names the open exceptions in the gap's chain, so that a reviewer can close them first.
 - **May an admin stand in for the others?** Here they may not. An admin gives out roles, and doesn't change drawings, ask or decide.
+- **Do pieces made to an earlier drawing still count?** Here they don't. Narrowing a drawing frees its room at once, so two exceptions that clashed can then both be granted, while older pieces may still be on the line. Instead, the old range could count until a reviewer closes it.
+- **May one engineer loosen or delete a gap by themselves?** Here they may, and no record keeps the old gap, apart from the figures in past decisions. A request that didn't fit can then be granted. Instead, such a change could need a reviewer, or be kept in a history.
+- **Is an account always a different person?** Here it's taken to be. An admin can invite two addresses of their own, under any names, and ask with one and grant with the other. The history shows only names. Instead, a new reviewer could need a second admin.
+- **What if a part is renumbered while someone is writing a request for it?** Here the request follows the record, and the form shows the new number with no warning. That suits a corrected typo, but not a record that's reused for another part. Instead, the request could be stopped once.
+- **Should one account's requests be limited?** Here they aren't, and the board lists every one that's waiting, so a flood has to be refused one by one.
 
 ## Who may see and do what
 Nobody joins without an admin's invitation, and each person has one role. Everyone who is signed in sees every part, gap and exception. A visitor sees none of them, and only admins see email addresses.

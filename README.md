@@ -18,16 +18,18 @@ Any admin can demote or disable another. `stet run --watch` and the tests need N
 **Proved for every mutation.**
 - If every gap holds before a change, every gap holds after it. A gap holds if its parts exist, and no mix of pieces that are within their drawings or under open exceptions can put it outside its limits. So two exceptions that fail together are never both open.
 - Only an engineer changes a part or a gap.
-- A part that has an exception isn't deleted, and keeps its number and what's measured, apart from such things as capitals and spacing.
+- A part that has an exception isn't deleted, and keeps its number and what's measured, apart from such things as capitals and spacing. Which spellings count as the same is only tested.
 - Only production staff ask for an exception, in their own name, and only whoever asked withdraws it.
 - Only a reviewer grants, refuses or closes one, in their own name, and they never grant or refuse their own request.
 - A request is decided at most once, only an open exception is closed, and nothing is reopened.
 - A decision is saved with the figures that were true at that moment. No request or decision is changed or deleted.
 
 **Proved about the figures that the server sends.**
-- A gap's worst case is exact to the micrometer, and counts just the exceptions that are open. No wiper that may be built is worse, and there's one at each end.
+- On a gap's screen, its worst case is exact to the micrometer, and counts just the exceptions that are open. No wiper that may be built is worse, and there's one at each end. So it is in a list, though handing the list the saved gaps is only tested.
 - An exception's screen gets every gap that its part is in, once, and no other. Each has its true limits, its exact worst cases as drawn, without the exception and with it, the other open exceptions in its chain, and whether the exception would fit alone.
 - Those figures show a fit just when each of those gaps would hold.
+- When a request's preview answers, it has the true figures of just those gaps too.
+- A request on the board is marked as not fitting just when one of its gaps would fail.
 
 **Proved about today's mutations.** A new one would need claims of its own.
 - A grant or a refusal is only saved if the drawing and the figures that the reviewer's page sends back are still true.
@@ -40,11 +42,12 @@ Any admin can demote or disable another. `stet run --watch` and the tests need N
 
 **Only tested.** The first three are compared with a plain model that builds every wiper. Drawn runs mix every kind of change to parts, gaps and exceptions with stale screens, changes of role and restarts.
 - That a valid part, gap, request or withdrawal is accepted, that an edit saves what was typed, and that a refusal gives the right reason.
-- The room that's left for a part, the verdicts on the board and in a request's preview, a chain's sum line by line, how much a gap has to spare, and that every gap is listed, tightest first. Finding the requests that a grant would shut out is proved, but passing them to the screen is only tested.
+- The room that's left for a part, a chain's sum line by line, how much a gap has to spare, the board's "In no gap", that every waiting request is on the board, and that every gap is listed, tightest first. Finding the requests that a grant would shut out is proved, but passing them to the screen is only tested.
 - That people who act at the same moment are answered as if they'd taken turns. Reviewers also race on the built server's real threads.
 - That a visitor sees nothing, and only admins see email addresses. The compiler keeps all but the code for accounts from looking an address up. No table is private, since everyone who is signed in may read every row.
 - That no call gets a server error. The search for one doesn't get as far as loading the sample, withdrawing an invitation or setting a password.
-- Lost replies, crashes and restarts, and everything on the page.
+- That a long queue of requests doesn't multiply a screen's time, and that no screen needs every past decision in memory at once.
+- Lost replies, crashes and restarts, the sum that's shown while a chain is edited, and everything on the page.
 
 Nothing can check that the engineers have recorded every gap, or that a measurement is right.
 
@@ -56,6 +59,8 @@ Nothing can check that the engineers have recorded every gap, or that a measurem
 | src/state.stet, drawings.stet, register.stet | What's saved, and the rules for every change |
 | src/access.stet | Who may do what |
 | src/stacks.stet, effects.stet | Worst cases, the check on them, and what an exception does to them |
+| src/trials.stet | Verdicts on a whole queue of requests, from one pass over the gaps |
+| src/spelling.stet | When two names are the same |
 | src/safety.stet, what_if.stet, figures.stet | The harm to prevent, and what true figures are. Only proofs use these |
 | src/model.tests, draws.tests, runs.tests | The plain model, and the runs that compare the server with it |
 | The rest of src/ | Queries and mutations, each with its tests |
