@@ -267,3 +267,17 @@ test "a draft that's brought back doesn't undo what another engineer has saved s
     expect eva.send(Server.gaps.one(edge_id)).gap == Gap { ..tighter, name: "Rim" }
   })
 }
+
+test "Enter adds no part once what was typed has been cleared, but an arrow can still pick one"
+    with test_tabs {
+  play(() => {
+    tab = Factory().eva.open_tab("/gaps/new")
+    tab.type("Add a part", "bladx")
+    tab.type("Add a part", "")
+    tab.press("enter")
+    expect tab.count(css(".chain-link")) == 0
+    tab.press("arrowdown")
+    tab.press("enter")
+    expect tab.texts(css(".chain-link span")) == ["A-1 Arm · Length"]
+  })
+}
