@@ -59,7 +59,7 @@ pub view ChainFields(edit gap: Draft<Gap>, edit typed: Text, all_parts: List<Lis
     placeholder="Add a part, by its number or name"
     text={@typed}
     options={part_picker.matches(all_parts, @typed)}
-    mode={:auto_highlight}
+    mode={if @typed.is_blank() { :suggest } else { :auto_highlight }}
     on.input={@typed = value}
     on.pick={add_link(value.value)}
     on.keydown.enter.prevent={}
