@@ -60,8 +60,8 @@ pub fn gap(db: State, _user: User, id: Str) -> Stamped<Gap> {
   db.gaps.get(id) else fail calls.not_found("There's no such gap. It may have been deleted.")
 }
 
-// These give exceptions' numbers, oldest first. A row keeps all of its decision's figures, so a long
-// list of rows wouldn't fit in a request's memory. Read them one at a time.
+// These give exceptions' numbers, oldest first. A row keeps all of its decision's figures, so a
+// long list of rows wouldn't fit in a request's memory. Read them one at a time.
 pub fn exceptions(db: State, _user: User) -> List<Int> { db.exceptions.all().keys() }
 
 pub fn exceptions_that_are(db: State, _user: User, status: Status) -> List<Int> {
