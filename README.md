@@ -8,7 +8,9 @@ A factory's review board for slightly off-size wiper parts. Engineers record eac
 
 Sign in at http://127.0.0.1:8081, and under People invite an engineer, someone in production and a quality reviewer. `stet run` prints their invitations. The engineer can load a sample wiper system under Parts. To see two exceptions clash in it, ask for a driver arm of 520.780 mm and a driver blade of 300.850 mm.
 
-Any admin can demote or disable another. `stet run --watch` and the tests need Node 22.15 or later, and the tests also use Chromium and Python 3.
+An account is taken to be one person, and that rests on the admins. One who invited two addresses of their own could ask with one and grant with the other. Any admin can demote or disable another.
+
+`stet run --watch` and the tests need Node 22.15 or later, and the tests also use Chromium and Python 3.
 
     stet prove --thorough
     stet test --thorough --scripts
