@@ -3,7 +3,7 @@
 //
 //   Edge  = glass - arm - blade    19.100 to 21.000     limits 18.600 to 21.700
 //   Reach = arm + blade            479.500 to 480.300   at least 479.100
-import calls { ExportCall, Seen }
+import calls { Edit, ExportCall, Seen }
 import test_tabs { BrowserTab, css }
 import server/scenarios { TestClient }
 import ../share/sizes { Length, Limits }
@@ -16,6 +16,7 @@ import ./people { invited }
 import ./register { Request }
 import ./requests
 import ./reviews
+import ./sample
 
 pub fn part(number: Str, name: Str, smallest: Length, largest: Length) -> Part {
   Part { number, name, feature: "Length", smallest, largest }
@@ -58,6 +59,30 @@ pub fn Factory.new() -> Factory {
   reach = gap("Reach", Limits { least: 479.1 }, [(:adds, arm_id), (:adds, blade_id)])
   _ = eva.send(Server.gaps.add(reach))
   Factory { eva, pat, rae, glass_id, arm_id, blade_id, edge_id, edge }
+}
+
+// The same people with the sample's drawings. The edge is the driver blade's, and the glass is the
+// windshield's top edge.
+pub fn Factory.with_sample() -> Factory {
+  (eva, _) = invited("eva", :engineer)
+  (pat, _) = invited("pat", :production)
+  (rae, _) = invited("rae", :reviewer)
+  eva.send(Server.sample.load())
+  edge_id = gap_named(eva, "Driver blade to windshield edge")
+  edge = eva.send(Server.gaps.one(edge_id)).gap
+  [glass_id, arm_id, _, blade_id] = edge.chain.map(link => link.part_id)
+    else panic("the edge has four parts")
+  Factory { eva, pat, rae, glass_id, arm_id, blade_id, edge_id, edge }
+}
+
+pub fn gap_named(reader: TestClient, name: Str) -> Text {
+  reader.send(Server.gaps.list()).first_where(it => it.name == name)?.id else panic("no such gap")
+}
+
+// Has Eva change the sizes that a part's drawing allows.
+pub fn Factory.resize(self, part_id: Str, smallest: Length, largest: Length) {
+  saved = @eva.send(Server.parts.one(part_id)).part
+  _ = @eva.send(Server.parts.update(part_id, Edit.of(saved, Part { ..saved, smallest, largest })))
 }
 
 pub fn request(part_id: Str, measured: Length) -> Request {
