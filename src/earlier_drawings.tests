@@ -1,11 +1,7 @@
 // The ticket's cases start from the sample, and are in millimeters.
-import calls { Edit }
 import server/scenarios
-import ../share/sizes { Length }
-import ./drawings { Part }
 import ./factory { Factory }
 import ./main { play }
-import ./parts
 
 with scenarios
 

@@ -70,8 +70,8 @@ pub fn Factory.with_sample() -> Factory {
   eva.send(Server.sample.load())
   edge_id = gap_named(eva, "Driver blade to windshield edge")
   edge = eva.send(Server.gaps.one(edge_id)).gap
-  [glass_id, arm_id, _, blade_id] = edge.chain.map(link => link.part_id)
-    else panic("the edge has four parts")
+  [glass_id, arm_id, _, blade_id] =
+    edge.chain.map(link => link.part_id) else panic("the edge has four parts")
   Factory { eva, pat, rae, glass_id, arm_id, blade_id, edge_id, edge }
 }
 

@@ -72,5 +72,23 @@ pub spec fn every_gap_holds(db: State) -> Bool {
   }
 }
 
+pub spec fn is_in_a_gap(db: State, part_id: Str) -> Bool {
+  any id: Text {
+    db.gaps.row(id) is some(gap) and is_in_chain(gap.drawing.chain, part_id)
+  }
+}
+
+// A gap could be made to hold just by forgetting pieces. But no change takes the ones that were
+// made to a drawing off the line, so they have to count after it too.
+pub spec fn drawn_pieces_still_count(before: State, after: State) -> Bool {
+  every part_id: Text {
+    every piece: Mm {
+      if is_in_a_gap(before, part_id) and is_within_drawing(before, part_id, piece) {
+        may_use(after, part_id, piece)
+      }
+    }
+  }
+}
+
 // State.rules has every change keep this true.
 pub proof fn holds_on_a_new_server() { claim every_gap_holds(State {}) }

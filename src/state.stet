@@ -113,6 +113,7 @@ pub State is saved_state.Stored {
 
       // The main rule. No mutation leaves it to the guard in `invariants`, which would answer 500.
       proved require if safety.every_gap_holds(before) { safety.every_gap_holds(after) }
+      proved require safety.drawn_pieces_still_count(before, after)
     }
   }
 
