@@ -10,6 +10,7 @@ pub type Length = Mm where 0 <= it <= 10_000, "Enter a size from 0 to 10,000 mm.
 // A range of sizes, which includes both of its ends.
 pub data Span { low: Mm, high: Mm }
 
+pub fn Span.only(size: Mm) -> Span { Span { low: size, high: size } }
 pub fn Span.has(self, size: Mm) -> Bool { @low <= size <= @high }
 pub fn Span.text(self) -> Text { "{@low} to {@high} mm" }
 

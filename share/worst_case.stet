@@ -8,16 +8,16 @@ pub data Term { sign: Sign, sizes: Span }
 
 // The sizes of a part that can reach the line. Pieces that are within the drawing are still used
 // beside the excepted ones, so an exception can only widen this.
-pub fn sizes_in_use(allowed: Span, excepted: [Mm]) -> Span {
+pub fn sizes_in_use(allowed: Span, excepted: [Span]) -> Span {
   claim result.low <= allowed.low and allowed.high <= result.high
-  claim every size in excepted { result.low <= size <= result.high }
-  claim result.low == allowed.low or excepted.has(result.low)
-  claim result.high == allowed.high or excepted.has(result.high)
+  claim every sizes in excepted { result.low <= sizes.low and sizes.high <= result.high }
+  claim result.low == allowed.low or any sizes in excepted { sizes.low == result.low }
+  claim result.high == allowed.high or any sizes in excepted { sizes.high == result.high }
 
   var low = allowed.low, high = allowed.high
-  for size in excepted {
-    low = min(low, size)
-    high = max(high, size)
+  for sizes in excepted {
+    low = min(low, sizes.low)
+    high = max(high, sizes.high)
   }
 
   Span { low, high }

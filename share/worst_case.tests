@@ -15,7 +15,9 @@ test "sums that a float would round are exact" {
 test "the furthest exception on each side counts, in any order" {
   allowed = span(10, 11)
   expect sizes_in_use(allowed, []) == allowed
-  expect sizes_in_use(allowed, [10.5]) == allowed
-  expect sizes_in_use(allowed, [11.1, 11.3, 11.3, 11.2]) == span(10, 11.3)
-  expect sizes_in_use(allowed, [11.1, 9.999]) == span(9.999, 11.1)
+  expect sizes_in_use(allowed, [Span.only(10.5)]) == allowed
+  rising: [Mm] = [11.1, 11.3, 11.3, 11.2]
+  expect sizes_in_use(allowed, rising.map(Span.only)) == span(10, 11.3)
+  expect sizes_in_use(allowed, [Span.only(11.1), Span.only(9.999)]) == span(9.999, 11.1)
+  expect sizes_in_use(allowed, [span(9, 10.5), span(10.5, 12)]) == span(9, 12)
 }

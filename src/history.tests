@@ -28,7 +28,7 @@ pub fn long_history(outcome: fn(Ruling) -> Progress) -> State {
     db.gaps.put(n.zero_pad(32), Stamped { drawing, stamp })
   }
 
-  shown = effects.of(db, OffSize { number: 1, part_id: "arm", size: 301 }, [])
+  shown = effects.of(db, OffSize.asked(1, "arm", 301), [])
   progress = outcome(Ruling { stamp, note: "", effects: shown })
   row = Exception { request: request("arm", 301), part: arm, requested: stamp, progress }
   for number in 1..=decided { db.exceptions.put(number, row) }

@@ -22,17 +22,12 @@ export query preview(user: User, db: State, part_id: Text, measured: Length) -> 
   claim if succeeds {
     any open: List<OffSize> {
       what_if.lists_just(db, :open, open)
-        and figures.are_true(
-          db,
-          OffSize { number: next_number(db), part_id, size: measured },
-          open,
-          result,
-        )
+        and figures.are_true(db, what_if.as_typed(next_number(db), part_id, measured), open, result)
     }
   }
 
   access.permit(user, :request)
-  off = OffSize { number: next_number(db), part_id, size: measured }
+  off = OffSize.asked(next_number(db), part_id, measured)
   effects.of(db, off, stacks.off_sizes(db, :open))
 }
 

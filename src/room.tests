@@ -94,7 +94,8 @@ test "figures, verdicts and room agree with building every wiper" (
 
   for number, batch in batches {
     granted = granted_numbers.map(n => batches[n])
-    off = OffSize { number, part_id: "{batch.part}", size: Mm.units(batch.micrometers) }
+    size = Mm.units(batch.micrometers)
+    off = OffSize.asked(number, "{batch.part}", size)
     open = stacks.off_sizes(db, :open)
     shown = effects.of(db, off, open)
     expect shown.size == gaps.count(gap => gap.links.any(link => link.1 == batch.part))
@@ -111,7 +112,7 @@ test "figures, verdicts and room agree with building every wiper" (
     fits = all_fit(gaps, granted + [batch])
     expect shown.all(effect => effect.fits()) == fits
     room = for_part(db, off.part_id, open)
-    expect (room.least <= off.size <= (room.most else 10_000)) == fits
+    expect (room.least <= size <= (room.most else 10_000)) == fits
 
     var shut_out = List<Int>()
     for later in number + 1..batches.size {

@@ -9,12 +9,16 @@ import ./safety
 import ./state { State }
 import ./what_if
 
-// The size that an exception lets onto the line. The functions here are told which of these to
+// The sizes that an exception lets onto the line. The functions here are told which of these to
 // count, so that they can also say what would happen with one more or one fewer.
-pub data OffSize { number: Int, part_id: Text, size: Mm }
+pub data OffSize { number: Int, part_id: Text, sizes: Span } where sizes.low <= sizes.high
 
 pub fn OffSize.new(number: Int, exception: Exception) -> OffSize {
-  OffSize { number, part_id: exception.request.part_id, size: exception.request.measured }
+  OffSize.asked(number, exception.request.part_id, exception.request.measured)
+}
+
+pub fn OffSize.asked(number: Int, part_id: Str, measured: Mm) -> OffSize {
+  OffSize { number, part_id, sizes: Span.only(measured) }
 }
 
 pub fn off_sizes(db: State, status: Status) -> List<OffSize> {
@@ -49,7 +53,7 @@ pub spec fn are_terms_of(db: State, counted: [OffSize], chain: [Link], terms: [T
 pub fn term(db: State, link: Link, counted: [OffSize]) -> Term {
   claim is_term_of(db, counted, link, result)
 
-  excepted = counted.filter(off => off.part_id == link.part_id).map(off => off.size)
+  excepted = counted.filter(off => off.part_id == link.part_id).map(off => off.sizes)
   Term { sign: link.sign, sizes: worst_case.sizes_in_use(part_in(db, link).allowed(), excepted) }
 }
 

@@ -81,5 +81,5 @@ fn Trial.spare_in(self, stack: Stack, off: OffSize) -> Mm {
 
 fn widened(term: Term, link: Link, off: OffSize) -> Term {
   if link.part_id != off.part_id { return term }
-  Term { ..term, sizes: worst_case.sizes_in_use(term.sizes, [off.size]) }
+  Term { ..term, sizes: worst_case.sizes_in_use(term.sizes, [off.sizes]) }
 }

@@ -10,7 +10,9 @@ import ./stacks { OffSize }
 import ./state { State }
 
 pub spec fn is_excepted(counted: [OffSize], part_id: Str, piece: Mm) -> Bool {
-  any off in counted { off.part_id == part_id and off.size == piece }
+  any off in counted {
+    off.part_id == part_id and off.sizes.low <= piece <= off.sizes.high
+  }
 }
 
 pub spec fn may_use(db: State, counted: [OffSize], part_id: Str, piece: Mm) -> Bool {
@@ -51,7 +53,11 @@ pub spec fn always_fits(db: State, counted: [OffSize], gap: Gap) -> Bool {
 // ## When the list is what's saved
 
 pub spec fn as_asked(number: Int, exception: Exception) -> OffSize {
-  OffSize { number, part_id: exception.request.part_id, size: exception.request.measured }
+  as_typed(number, exception.request.part_id, exception.request.measured)
+}
+
+pub spec fn as_typed(number: Int, part_id: Str, measured: Mm) -> OffSize {
+  OffSize { number, part_id, sizes: Span { low: measured, high: measured } }
 }
 
 pub spec fn is_on_record(db: State, off: OffSize, status: Status) -> Bool {
