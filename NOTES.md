@@ -10,22 +10,23 @@ Nobody joins without an admin's invitation, and each person has one role. Everyo
 |-|-|
 | Production | Request an exception, and withdraw their own request while it waits |
 | Engineer | Record, change and delete parts and gaps |
-| Quality reviewer | Grant or refuse a request, and close an open exception |
+| Quality reviewer | Grant or refuse a request, and close an open exception or earlier drawing |
 | Admin | Invite people, give them roles and disable them |
 
 ## Rules that must always hold
 1. Sizes are whole micrometers, and a worst case is their exact sum. Nothing is rounded.
-2. A gap's worst case covers every way of building it from parts that are within their drawings or under an open exception, and is no wider than that.
+2. A gap's worst case covers every way of building it from parts that are within their drawings or an open earlier drawing, or under an open exception, and is no wider than that.
 3. Every gap's worst case is within its limits. So two exceptions that are safe alone but fail together are never both open, even if two reviewers act at the same moment.
 4. Only an engineer changes a part or a gap.
 5. Only production staff request an exception, and only in their own name.
 6. Only a quality reviewer grants, refuses or closes one, in their own name. Nobody grants or refuses their own request, even after a change of role.
 7. A request is granted, refused or withdrawn once, and only a granted one is closed. Nothing is reopened.
 8. What was asked and what was decided are never changed or deleted.
-9. A part isn't deleted while a gap or an exception refers to it. Once it has an exception on record, its number and what's measured can't change.
+9. A part isn't deleted while a gap, an exception or an open earlier drawing refers to it. Once it has an exception on record, its number and what's measured can't change.
 10. Nobody grants or refuses a request on figures that have changed since they saw them, and a decision keeps the figures that were true when it was made.
 11. A request shows every gap that its part is in. It's shown as fitting just when granting it would keep rule 3.
 12. No part or gap is added, changed or deleted without a true entry in the history: who, when, and the drawing before and after. Nothing else makes an entry, and none is ever changed or deleted.
+13. When a change to a part that's in a gap leaves out any size that its drawing allowed, the old range stays open as an earlier drawing. Only a quality reviewer closes one, once and in their own name, and nothing else ends it.
 
 ## Other rules
 - Sizes are typed in millimeters, with up to three decimals. A fourth is refused. No size or limit is beyond 10,000 mm.
@@ -33,6 +34,8 @@ Nobody joins without an admin's invitation, and each person has one role. Everyo
 - An exception is open from when it's granted until it's closed, so a waiting request isn't open. A reviewer is told which waiting requests a grant would shut out.
 - A new gap, or a change to a drawing, is refused if any worst case would then be outside its limits. If the drawings would fit by themselves, the refusal names the open exceptions in the gap's chain.
 - An exception never makes a gap better, since parts that are within their drawing are still in use beside it.
+- An open earlier drawing counts wherever an open exception does. "As drawn", and whether a size needs an exception, go by today's drawings alone.
+- A part that's in no gap when it's changed gets no earlier drawing. One that's open stays open if its part leaves every gap, or if the drawing is put back.
 - Two exceptions for the same part don't add up, since one piece can't come from both batches. The one that's further out counts.
 - A request is refused if its size is within the drawing, or if the same batch at the same size is already waiting or open. One that doesn't fit is taken, since it may fit later. An account's requests aren't limited.
 - A request follows a part that's renumbered while its form is open.

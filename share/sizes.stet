@@ -12,6 +12,7 @@ pub data Span { low: Mm, high: Mm }
 
 pub fn Span.only(size: Mm) -> Span { Span { low: size, high: size } }
 pub fn Span.has(self, size: Mm) -> Bool { @low <= size <= @high }
+pub fn Span.covers(self, other: Span) -> Bool { @low <= other.low and other.high <= @high }
 pub fn Span.text(self) -> Text { "{@low} to {@high} mm" }
 
 // The difference between two sizes is small, so it's shown in micrometers.

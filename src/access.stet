@@ -4,7 +4,7 @@ import calls
 import server/backend { User }
 import ../share/status { Status, label }
 import ./drawings { Gap, Part, Stamped }
-import ./register { Exception }
+import ./register { EarlierDrawing, Exception }
 import ./roles { Role }
 import ./safety
 import ./state { State }
@@ -14,6 +14,7 @@ pub table Duty  | role: Role  | refusal: Str {
   draw          | :engineer   | "Only an engineer can change parts and gaps."
   request       | :production | "Only production staff can request an exception."
   review        | :reviewer   | "Only a quality reviewer can grant, refuse or close an exception."
+  close_earlier | :reviewer   | "Only a quality reviewer can close an earlier drawing."
   manage_people | :admin      | "Only an admin can manage people."
 }
 
@@ -110,5 +111,16 @@ pub fn exception_to(db: State, user: User, number: Int, step: Step) -> Exception
   saved = exception(db, user, number)
   if step_refusal(user, saved, step) is some(reason) { fail calls.forbidden(reason) }
   if saved.status() != step.needs { fail calls.invalid("{label(number)} {saved.status().news}.") }
+  saved
+}
+
+// Returns the earlier drawing if `user` may close it now.
+pub fn earlier_drawing_to_close(db: State, user: User, number: Int) -> EarlierDrawing {
+  permit(user, :close_earlier)
+  saved = db.earlier.get(number) else fail calls.not_found("There's no such earlier drawing.")
+  if saved.closed is not none {
+    fail calls.invalid("This earlier drawing has already been closed.")
+  }
+
   saved
 }

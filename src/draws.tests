@@ -13,20 +13,21 @@ pub type Step = act(Person, Action) | set_role(Person, Role) | restart
 
 pub const run_length = 60
 
-table Kind    | weight: F64 {
-  add_part    | 2
-  change_part | 3
-  delete_part | 1.5
-  add_gap     | 2
-  change_gap  | 2
-  delete_gap  | 1
-  ask         | 10
-  withdraw    | 1
-  grant       | 8
-  refuse      | 1.5
-  close       | 2
-  set_role    | 1.5
-  restart     | 0.5
+table Kind      | weight: F64 {
+  add_part      | 2
+  change_part   | 3
+  delete_part   | 1.5
+  add_gap       | 2
+  change_gap    | 2
+  delete_gap    | 1
+  ask           | 10
+  withdraw      | 1
+  grant         | 8
+  refuse        | 1.5
+  close         | 2
+  close_earlier | 1.5
+  set_role      | 1.5
+  restart       | 0.5
 }
 
 pub fn pick<T: Copy>(edit rng: Rng, items: [T]) -> T {
@@ -80,6 +81,11 @@ fn draw_action(edit rng: Rng, seen: Model, kind: Kind) -> Action {
   gap_id = pick(edit rng, seen.gaps.keys())
   (part, gap) = (seen.parts[part_id], seen.gaps[gap_id])
   note = "Note {rng.below(100)}"
+  if kind is :delete_part | :delete_gap and toward_deleting(seen) is some(action) { return action }
+  if kind is :close_earlier and rng.choice(seen.old_ranges) is some(range) {
+    return :close_earlier(range.number, note)
+  }
+
   match (kind, draw_entry(edit rng, seen, if kind is :close { :open } else { :waiting })) {
     (:change_part, _) => {
       other = draw_part(edit rng)
@@ -102,6 +108,17 @@ fn draw_action(edit rng: Rng, seen: Model, kind: Kind) -> Action {
     (:close, some(entry)) => :close(entry.number, note)
     else => :ask(draw_request(edit rng, seen))
   }
+}
+
+// Chance seldom leaves a part with nothing but an earlier drawing to keep it. So if there's one
+// that has no exceptions, this deletes its gaps, and then tries to delete it.
+fn toward_deleting(seen: Model) -> Action? {
+  part_id = try seen.open_ranges().first_where(it => not seen.has_exceptions(it.part_id))?.part_id
+  for id, gap in seen.gaps {
+    if model.has_part(gap, part_id) { return Action.delete_gap(id, gap) }
+  }
+
+  Action.delete_part(part_id, seen.parts[part_id])
 }
 
 // Usually one with this status, but sometimes any.
@@ -136,7 +153,7 @@ fn draw_gap(edit rng: Rng, seen: Model) -> Gap {
 
 // The limits leave the drawings a few micrometers, or now and then one too few.
 fn with_new_limits(edit rng: Rng, seen: Model, gap: Gap) -> Gap {
-  drawn = seen.ends(gap, [])
+  drawn = seen.as_drawn().ends(gap, [])
   least = drawn.low - Mm.units(rng.between(-1, 6))
   most = Limit(max(least, drawn.high + Mm.units(rng.between(-1, 6))))
   Gap { ..gap, limits: Limits { least, most: if rng.chance(0.8) { most } else { none } } }
@@ -170,6 +187,7 @@ fn kind_of(action: Action) -> Kind {
     :grant(_, _) => :grant
     :refuse(_, _) => :refuse
     :close(_, _) => :close
+    :close_earlier(_, _) => :close_earlier
   }
 }
 

@@ -12,7 +12,7 @@ pub fn of(db: State, off: OffSize, open: [OffSize]) -> List<Effect> {
   claim figures.are_true(db, off, open, result)
   claim figures.have_each_gap_once(result)
 
-  others = open.filter(other => other.number != off.number)
+  others = open.filter(other => not other.is_same_as(off))
   together = others + [off]
   gaps = db.gaps.all_with_key(it => it.part, off.part_id).to_list()
   effects = gaps.map(((id, gap)) => on_gap(db, id, gap.drawing, off, others, together))

@@ -45,7 +45,7 @@ pub spec fn have_each_gap_once(shown: [Effect]) -> Bool {
 }
 
 pub spec fn all_but(off: OffSize, open: [OffSize]) -> List<OffSize> {
-  open.filter(other => other.number != off.number)
+  open.filter(other => not other.is_same_as(off))
 }
 
 pub spec fn is_true(db: State, gap: Gap, off: OffSize, others: [OffSize], effect: Effect) -> Bool {
@@ -57,7 +57,9 @@ pub spec fn is_true(db: State, gap: Gap, off: OffSize, others: [OffSize], effect
     and effect.fits_alone == always_fits(db, [off], gap)
     and every number: Int {
       effect.others.has(number) == any other in others {
-        other.number == number and is_in_chain(gap.chain, other.part_id)
+        other.kind is :exception
+          and other.number == number
+          and is_in_chain(gap.chain, other.part_id)
       }
     }
 }
@@ -80,10 +82,12 @@ pub proof fn verdict_is_right(db: State, off: OffSize, open: [OffSize], shown: [
   claim show_a_fit(shown) == would_fit(db, off, open)
 }
 
-// Whether this waiting request is now open, and no other exception, part or gap has changed.
+// Whether this waiting request is now open, and nothing else that a worst case rests on has
+// changed.
 spec fn is_granted(before: State, after: State, number: Int) -> Bool {
   identical(after.parts, before.parts)
     and identical(after.gaps, before.gaps)
+    and identical(after.earlier, before.earlier)
     and after.exceptions.differs_only_at(before.exceptions, number)
     and before.exceptions.row(number) is some(was)
     and after.exceptions.row(number) is some(now)

@@ -30,6 +30,7 @@ pub type Action =
   | grant(seen: Case, note: Text)
   | refuse(seen: Case, note: Text)
   | close(number: Int, note: Text)
+  | close_earlier(number: Int, note: Text)
 
 // `words` are in the message that the person gets.
 pub table Refusal | words: Str {
@@ -41,6 +42,7 @@ pub table Refusal | words: Str {
   same_gap        | "Another gap has that name"
   in_a_chain      | "while it's in the chain"
   has_exceptions  | "has exceptions on record"
+  has_earlier     | "closes its earlier drawings"
   within_drawing  | "within the drawing"
   repeated        | "is already for this batch"
   too_early       | "is still waiting"
@@ -60,11 +62,21 @@ pub data Entry {
 pub fn Entry.status(self) -> Status { @history[@history.size - 1].0 }
 pub fn Entry.asker(self) -> Person { @history[0].1 }
 
+// An earlier drawing. `closed` says who closed it, and with what note.
+pub data OldRange {
+  number: Int,
+  part_id: Text,
+  allowed: Span,
+  changed_by: Person,
+  closed: (Person, Text)? = none,
+}
+
 pub data Model {
   roles: List<Role> = Person.all.map(person => person.first_role),
   parts: Map<Text, Part> = Map(),
   gaps: Map<Text, Gap> = Map(),
   entries: List<Entry> = [],
+  old_ranges: List<OldRange> = [],
 }
 
 // ## Figures
@@ -73,6 +85,11 @@ pub fn Model.that_are(self, status: Status) -> List<Entry> {
   @entries.filter(entry => entry.status() == status)
 }
 
+pub fn Model.open_ranges(self) -> List<OldRange> { @old_ranges.filter(it => it.closed is none) }
+
+// The same board, if no piece had been made to an earlier drawing.
+pub fn Model.as_drawn(self) -> Model { Model { ..self, old_ranges: [] } }
+
 // Every size that the gap can have, in micrometers and in order.
 fn Model.builds(self, gap: Gap, excepted: [Entry]) -> List<Int> {
   var totals: List<Int> = [0]
@@ -80,6 +97,11 @@ fn Model.builds(self, gap: Gap, excepted: [Entry]) -> List<Int> {
     part = @parts[link.part_id]
     var pieces = List<Int>(), sums = Set<Int>()
     for size in part.smallest.units..=part.largest.units { pieces.push(size) }
+    for range in @open_ranges() {
+      if range.part_id != link.part_id { continue }
+      for size in range.allowed.low.units..=range.allowed.high.units { pieces.push(size) }
+    }
+
     for entry in excepted {
       if entry.request.part_id == link.part_id { pieces.push(entry.request.measured.units) }
     }
@@ -124,6 +146,7 @@ pub fn margin(limits: Limits, span: Span) -> Mm {
 
 pub fn Model.case(self, entry: Entry) -> Case {
   others = @that_are(:open).filter(other => other.number != entry.number)
+  drawings = @as_drawn()
   var effects = List<Effect>()
   for id, gap in @gaps {
     if not has_part(gap, entry.request.part_id) { continue }
@@ -131,11 +154,11 @@ pub fn Model.case(self, entry: Entry) -> Case {
       gap_id: id,
       gap_name: gap.name,
       limits: gap.limits,
-      drawn: @ends(gap, []),
+      drawn: drawings.ends(gap, []),
       without: @ends(gap, others),
       with_it: @ends(gap, others + [entry]),
       others: numbers_in(gap, others),
-      fits_alone: @holds(gap, [entry]),
+      fits_alone: drawings.holds(gap, [entry]),
     })
   }
 
@@ -161,6 +184,7 @@ pub fn Model.after(self, person: Person, action: Action, new_id: Str) -> Model {
     :change_part(id, seen, part) => {
       check_seen(@parts, id, seen)
       next.put_part(id, part)
+      next.keep_old_range(person, id, seen)
     }
     :delete_part(id, seen) => {
       check_seen(@parts, id, seen)
@@ -183,6 +207,11 @@ pub fn Model.after(self, person: Person, action: Action, new_id: Str) -> Model {
     :grant(seen, note) => next.decide(person, seen, :open, note)
     :refuse(seen, note) => next.decide(person, seen, :refused, note)
     :close(number, note) => next.move(number, :open, (:closed, person, note))
+    :close_earlier(number, note) => {
+      edit range = next.old_ranges[number - 1]
+      if range.closed is not none { fail Refusal.too_late }
+      range.closed = (person, Text(note))
+    }
   }
 
   if not next.has_room_for([]) { fail Refusal.breaks_a_gap }
@@ -197,7 +226,7 @@ pub fn role_for(action: Action) -> Role? {
   match action {
     :withdraw(_) => none
     :ask(_) => Role.production
-    :grant(_, _) | :refuse(_, _) | :close(_, _) => Role.reviewer
+    :grant(_, _) | :refuse(_, _) | :close(_, _) | :close_earlier(_, _) => Role.reviewer
     else => Role.engineer
   }
 }
@@ -213,7 +242,7 @@ fn is_same_size(a: Part, b: Part) -> Bool {
   is_same_name(a.number, b.number) and is_same_name(a.feature, b.feature)
 }
 
-fn Model.has_exceptions(self, part_id: Str) -> Bool {
+pub fn Model.has_exceptions(self, part_id: Str) -> Bool {
   @entries.any(entry => entry.request.part_id == part_id)
 }
 
@@ -226,9 +255,27 @@ fn Model.put_part(edit self, id: Str, part: Part) {
   @parts[id] = part
 }
 
+fn Model.keep_old_range(edit self, person: Person, part_id: Str, was: Part) {
+  if not @gaps.any((_, gap) => has_part(gap, part_id)) { return }
+  now = copy @parts[part_id]
+  for size in was.smallest.units..=was.largest.units {
+    if now.smallest.units <= size <= now.largest.units { continue }
+    allowed = Span { low: was.smallest, high: was.largest }
+    @old_ranges.push(OldRange {
+      number: @old_ranges.size + 1,
+      part_id,
+      allowed,
+      changed_by: person,
+    })
+
+    return
+  }
+}
+
 fn Model.delete_part(edit self, id: Str) {
   if @gaps.any((_, gap) => has_part(gap, id)) { fail Refusal.in_a_chain }
   if @has_exceptions(id) { fail Refusal.has_exceptions }
+  if @open_ranges().any(range => range.part_id == id) { fail Refusal.has_earlier }
   @parts.retain((other, _) => other != id)
 }
 

@@ -8,6 +8,7 @@ import ./account
 import ./drawings { Part, Stamp, Stamped }
 import ./gaps { ListedGap }
 import ./listings { ListedException }
+import ./register { EarlierDrawing }
 import ./room
 import ./stacks
 import ./state { State }
@@ -83,6 +84,13 @@ export mutation update(
   }
 
   if part != saved { db.parts.put(id, checked_row(db, tx, id, part)) }
+
+  // A part that's in no gap gets no earlier drawing, so that a typing slip can be put right.
+  if not part.allowed().covers(saved.allowed()) and db.gaps.count_by(it => it.part, id) > 0 {
+    earlier = EarlierDrawing { part_id: id, allowed: saved.allowed(), replaced: Stamp(tx) }
+    db.earlier.insert(db.earlier.size() + 1, earlier)
+  }
+
   stacks.check_gaps(db)
   part
 }
@@ -96,6 +104,10 @@ export mutation delete(user: User, edit db: State, id: Text, seen: Seen<Part>) {
 
   if has_exceptions(db, id) {
     fail calls.invalid("This part has exceptions on record, so it can't be deleted.")
+  }
+
+  if db.has_open_earlier_drawing(id) {
+    fail calls.invalid("This part can't be deleted until a reviewer closes its earlier drawings.")
   }
 
   db.parts.remove(id)

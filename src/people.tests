@@ -34,7 +34,7 @@ test "an admin invites an engineer, makes them a reviewer, and disables them"
     expect ann.send(Server.account.me()).duties == [:draw]
     office.click("Change ann@example.com")
     office.click(test_tabs.role(:menuitemradio, "Quality reviewer"))
-    expect ann.send(Server.account.me()).duties == [:review]
+    expect ann.send(Server.account.me()).duties == [:review, :close_earlier]
     office.click("Change ann@example.com")
     office.click("Disable")
     expect ann.send(Server.account.me()) fails e and e.kind is :signed_out

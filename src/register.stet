@@ -1,7 +1,7 @@
-// Exceptions as they're saved. Each has a number, and stays in the register for good.
+// Exceptions and earlier drawings as they're saved. Each has a number, and stays for good.
 import server/store
 import ../share/effect { Effect }
-import ../share/sizes { Length }
+import ../share/sizes { Length, Span }
 import ../share/status { Status }
 import ./drawings { Name, Note, Part, Stamp }
 
@@ -57,5 +57,23 @@ pub ExceptionIndexes is store.Indexes<Int, Exception> {
   fn add_keys(edit self, _number: Int, exception: Exception) {
     @part.add(exception.request.part_id)
     @status.add(exception.status().name)
+  }
+}
+
+// What a part's drawing allowed, until a change left some of those sizes out. Pieces that were made
+// to it may be on the line until a reviewer closes it.
+pub data EarlierDrawing { part_id: Text, allowed: Span, replaced: Stamp, closed: Closing? = none }
+  where allowed.low <= allowed.high
+
+pub fn EarlierDrawing.status(self) -> Status {
+  if @closed is none { :open } else { :closed }
+}
+
+pub data EarlierIndexes { part: store.Index<Text>, status: store.Index<Text> }
+
+pub EarlierIndexes is store.Indexes<Int, EarlierDrawing> {
+  fn add_keys(edit self, _number: Int, earlier: EarlierDrawing) {
+    @part.add(earlier.part_id)
+    @status.add(earlier.status().name)
   }
 }

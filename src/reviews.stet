@@ -1,11 +1,12 @@
-// What quality reviewers do: grant or refuse a request, and later close the exception.
+// What quality reviewers do: grant or refuse a request, and close an exception or an earlier
+// drawing.
 import calls { Seen }
 import server/backend { Tx, User }
 import ./access
 import ./drawings { Note, Stamp }
 import ./exceptions { Case }
 import ./figures
-import ./register { Closing, Exception, Progress, Reason, Ruling }
+import ./register { Closing, EarlierDrawing, Exception, Progress, Reason, Ruling }
 import ./roles { Role }
 import ./safety
 import ./stacks
@@ -89,4 +90,18 @@ export mutation close(user: User, edit db: State, edit tx: Tx, number: Int, note
   granted = exception.decision() else panic("only an open exception gets this far")
   closed = Closing { stamp: Stamp(tx), note }
   db.exceptions.put(number, Exception { ..exception, progress: :closed(granted, closed) })
+}
+
+// Nor does this, since an earlier drawing's range never changes.
+export mutation close_earlier(user: User, edit db: State, edit tx: Tx, number: Int, note: Note) {
+  claim succeeds
+    == (user.role == Role.reviewer.rank and (old db).earlier.row(number)?.status() == some(:open))
+  claim if succeeds {
+    db.earlier.row(number)?.closed is some(closed)
+      and closed.note == note
+      and db.earlier.differs_only_at((old db).earlier, number)
+  }
+
+  earlier = access.earlier_drawing_to_close(db, user, number)
+  db.earlier.put(number, EarlierDrawing { ..earlier, closed: Closing { stamp: Stamp(tx), note } })
 }

@@ -4,7 +4,7 @@ import ./drawings { Link }
 import ./stacks { OffSize }
 import ./state { State }
 
-// The sizes of this part that would fit beside the `open` exceptions.
+// The sizes of this part that would fit beside what's `open`.
 pub fn for_part(db: State, part_id: Str, open: [OffSize]) -> Limits {
   in_use = stacks.term(db, Link { id: 0, part_id, sign: :adds }, open).sizes
   var may_shrink = List<Mm>(), may_grow = List<Mm>()

@@ -56,6 +56,7 @@ fn send(client: TestClient, action: Action) -> Answer {
     :grant(seen, note) => client.send(Server.reviews.grant(Seen.of(seen), note))
     :refuse(seen, note) => client.send(Server.reviews.refuse(Seen.of(seen), note))
     :close(number, note) => client.send(Server.reviews.close(number, note))
+    :close_earlier(number, note) => client.send(Server.reviews.close_earlier(number, note))
   }
 
   :saved
@@ -146,7 +147,7 @@ fn compare_gaps(model: Model, reader: TestClient) {
   open = model.that_are(:open)
   var rows = List<ListedGap>()
   for id, gap in model.gaps {
-    (drawn, worst) = (model.ends(gap, []), model.ends(gap, open))
+    (drawn, worst) = (model.as_drawn().ends(gap, []), model.ends(gap, open))
     shown = reader.send(Server.gaps.one(id))
     expect (shown.gap, shown.sum.drawn, shown.sum.worst) == (gap, drawn, worst)
     lines = shown.sum.lines

@@ -19,8 +19,19 @@ pub spec fn is_under_open_exception(db: State, part_id: Str, piece: Mm) -> Bool 
   }
 }
 
+pub spec fn is_within_open_earlier_drawing(db: State, part_id: Str, piece: Mm) -> Bool {
+  any number: Int {
+    db.earlier.row(number) is some(earlier)
+      and earlier.closed is none
+      and earlier.part_id == part_id
+      and earlier.allowed.low <= piece <= earlier.allowed.high
+  }
+}
+
 pub spec fn may_use(db: State, part_id: Str, piece: Mm) -> Bool {
-  is_within_drawing(db, part_id, piece) or is_under_open_exception(db, part_id, piece)
+  is_within_drawing(db, part_id, piece)
+    or is_under_open_exception(db, part_id, piece)
+    or is_within_open_earlier_drawing(db, part_id, piece)
 }
 
 // Whether the line may build this chain from pieces of these sizes.

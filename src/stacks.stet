@@ -4,29 +4,49 @@ import ../share/sizes { Mm, Span }
 import ../share/status { Status, labels }
 import ../share/worst_case { Term }
 import ./drawings { Gap, Link, Part }
-import ./register { Exception }
+import ./register { EarlierDrawing, Exception }
 import ./safety
 import ./state { State }
 import ./what_if
 
-// The sizes that an exception lets onto the line. The functions here are told which of these to
-// count, so that they can also say what would happen with one more or one fewer.
-pub data OffSize { number: Int, part_id: Text, sizes: Span } where sizes.low <= sizes.high
+// Each kind has its own numbers.
+pub type Kind = exception | earlier_drawing
+
+// The sizes that an exception or an earlier drawing lets onto the line. The functions here are told
+// which of these to count, so that they can also say what would happen with one more or one fewer.
+pub data OffSize { kind: Kind, number: Int, part_id: Text, sizes: Span }
+  where sizes.low <= sizes.high
 
 pub fn OffSize.new(number: Int, exception: Exception) -> OffSize {
   OffSize.asked(number, exception.request.part_id, exception.request.measured)
 }
 
 pub fn OffSize.asked(number: Int, part_id: Str, measured: Mm) -> OffSize {
-  OffSize { number, part_id, sizes: Span.only(measured) }
+  OffSize { kind: :exception, number, part_id, sizes: Span.only(measured) }
 }
 
+fn OffSize.left_by(number: Int, earlier: EarlierDrawing) -> OffSize {
+  OffSize { kind: :earlier_drawing, number, part_id: earlier.part_id, sizes: earlier.allowed }
+}
+
+pub fn OffSize.is_same_as(self, other: OffSize) -> Bool {
+  claim result == (@kind == other.kind and @number == other.number)
+
+  @kind == other.kind and @number == other.number
+}
+
+// The exceptions with this status, and then the earlier drawings.
 pub fn off_sizes(db: State, status: Status) -> List<OffSize> {
   claim what_if.lists_just(db, status, result)
 
   // The rows are large, so they're read one at a time.
   numbers = db.exceptions.all_with_key(it => it.status, status.name).keys()
-  numbers.map(number => OffSize(number, db.exceptions.get(number) else panic("it was just listed")))
+  excepted = numbers.map(number => {
+    OffSize(number, db.exceptions.get(number) else panic("it was just listed"))
+  })
+
+  earlier = db.earlier.all_with_key(it => it.status, status.name).to_list()
+  excepted + earlier.map(((number, row)) => OffSize.left_by(number, row))
 }
 
 pub fn part_in(db: State, link: Link) -> Part {
@@ -93,11 +113,15 @@ pub proof fn sum_is_worst_case(db: State, counted: [OffSize], chain: [Link], ter
 pub fn involved(chain: [Link], counted: [OffSize]) -> List<Int> {
   claim every number: Int {
     result.has(number) == any off in counted {
-      off.number == number and safety.is_in_chain(chain, off.part_id)
+      off.kind is :exception and off.number == number and safety.is_in_chain(chain, off.part_id)
     }
   }
 
-  counted.filter(off => chain.any(link => link.part_id == off.part_id)).map(off => off.number)
+  in_chain(chain, counted, :exception).map(off => off.number)
+}
+
+fn in_chain(chain: [Link], counted: [OffSize], kind: Kind) -> List<OffSize> {
+  counted.filter(off => off.kind == kind and chain.any(link => link.part_id == off.part_id))
 }
 
 pub fn has_parts(db: State, chain: [Link]) -> Bool { chain.all(link => db.parts.has(link.part_id)) }

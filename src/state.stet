@@ -6,7 +6,7 @@ import server/store
 import ./drawings { Gap, GapIndexes, Part, PartIndexes, Stamp, Stamped }
 import ./effects
 import ./figures
-import ./register { Exception, ExceptionIndexes, Progress }
+import ./register { EarlierDrawing, EarlierIndexes, Exception, ExceptionIndexes, Progress }
 import ./roles { Role }
 import ./safety
 import ./stacks { OffSize }
@@ -22,9 +22,18 @@ pub type State {
   pub parts: store.Table<Text, Stamped<Part>, store.InMemory, PartIndexes> = store.Table(),
   pub gaps: store.Table<Text, Stamped<Gap>, store.InMemory, GapIndexes> = store.Table(),
   pub exceptions: store.Table<Int, Exception, store.InMemory, ExceptionIndexes> = store.Table(),
+  pub earlier: store.Table<Int, EarlierDrawing, store.InMemory, EarlierIndexes> = store.Table(),
 }
 
 pub State is store.Tables
+
+pub fn State.has_open_earlier_drawing(self, part_id: Str) -> Bool {
+  claim result == any number: Int {
+    @earlier.row(number) is some(earlier) and earlier.part_id == part_id and earlier.closed is none
+  }
+
+  @earlier.all_with_key(it => it.part, part_id).values().any(earlier => earlier.closed is none)
+}
 
 pub const database = saved_state.Database<State>.new()
 
@@ -48,7 +57,7 @@ pub State is saved_state.Stored {
   // nothing is saved.
   fn rules(before: State, after: State, edit tx: saved_state.Tx) {
     // A new table won't compile until it's listed here. Give it a rule, or write `name: _`.
-    State { names, parts, gaps, exceptions } = after
+    State { names, parts, gaps, exceptions, earlier } = after
 
     only_own_name = names.all_changes(before.names, (member_id, _, _) => member_id == tx.user_id)
     tx.guard_rule(
@@ -107,6 +116,28 @@ pub State is saved_state.Stored {
     kept_has_figures = tx.keeps_rule("a decision keeps the figures of its moment", has_figures)
     proved require kept_has_figures
 
+    only_closed = earlier.all_changes(before.earlier, (_, old_row, new_row) => {
+      now = new_row else return false
+      was = old_row else return now.closed is none
+      now == was or is_proper_closing(was, now, tx)
+    })
+
+    kept_only_closed =
+      tx.keeps_rule("only a reviewer ends an earlier drawing, once, in their own name", only_closed)
+    proved require kept_only_closed
+
+    was_replaced = earlier.all_changes(before.earlier, (_, old_row, new_row) => {
+      (none, some(now)) = (old_row, new_row) else return true
+      now.replaced == Stamp(tx)
+        and before.parts.get(now.part_id)?.drawing.allowed() == now.allowed
+        and parts.get(now.part_id) is some(part)
+        and not part.drawing.allowed().covers(now.allowed)
+    })
+
+    kept_was_replaced =
+      tx.keeps_rule("an earlier drawing is the range that a change replaced", was_replaced)
+    proved require kept_was_replaced
+
     if not tx.skips_proof {
       // The rule above would share a mistake in `effects.of`, and this doesn't.
       proved require figures.decisions_are_true(before, after)
@@ -123,7 +154,7 @@ pub State is saved_state.Stored {
     all_gaps_hold = stacks.failing_gap(after) is none
     checks.guard_rule("every gap's worst case is within its limits", all_gaps_hold)
 
-    State { parts, exceptions, .. } = after
+    State { parts, exceptions, earlier, .. } = after
     parts_exist = exceptions.all_new_values(
       before.exceptions,
       row => row.request.part_id,
@@ -135,6 +166,18 @@ pub State is saved_state.Stored {
       )
     kept_parts_exist = checks.keeps_rule("an exception's part exists", parts_exist)
     proved require kept_parts_exist
+
+    open_parts_exist = earlier.all_changes(before.earlier, (_, _, new_row) => {
+      now = new_row else return true
+      now.closed is not none or parts.has(now.part_id)
+    })
+      and parts.all_changes(
+        before.parts,
+        (id, _, _) => parts.has(id) or not after.has_open_earlier_drawing(id),
+      )
+    kept_open_parts_exist =
+      checks.keeps_rule("an open earlier drawing's part exists", open_parts_exist)
+    proved require kept_open_parts_exist
   }
 }
 
@@ -151,4 +194,11 @@ fn is_proper_step(was: Progress, now: Exception, tx: saved_state.Tx) -> Bool {
       is_reviewer and granted == ruling and closed.stamp == Stamp(tx)
     else => was == now.progress
   }
+}
+
+fn is_proper_closing(was: EarlierDrawing, now: EarlierDrawing, tx: saved_state.Tx) -> Bool {
+  tx.role == Role.reviewer.rank
+    and was.closed is none
+    and now.closed?.stamp == Stamp(tx)
+    and now == EarlierDrawing { ..was, closed: now.closed }
 }

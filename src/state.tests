@@ -1,7 +1,7 @@
 // These tests break each rule on purpose. The mutations never do, so nothing else would notice if a
 // rule were weakened or removed.
 import ../share/effect { Effect }
-import ../share/sizes { Limits }
+import ../share/sizes { Length, Limits, Span }
 import ./drawings { Stamp }
 import ./factory { arm, gap, request }
 import ./register { Closing, Progress, Ruling }
@@ -12,6 +12,14 @@ fn stamped<T>(take drawing: T) -> Stamped<T> { Stamped { drawing, stamp: stamp("
 
 fn long_arm(part_id: Str, asked_by: Str, take progress: Progress = :waiting) -> Exception {
   Exception { request: request(part_id, 300.6), part: arm, requested: stamp(asked_by), progress }
+}
+
+fn closing_by(user_id: Str) -> Closing { Closing { stamp: stamp(user_id), note: "" } }
+
+const cap = factory.part("C-1", "Cap", 5, 6)
+
+fn old_cap() -> EarlierDrawing {
+  EarlierDrawing { part_id: "cap", allowed: Span { low: 4, high: 6 }, replaced: stamp("eva") }
 }
 
 // Two arms of up to 300.2 mm have to fit in 601 mm, so there's room for one of them to be long.
@@ -27,6 +35,9 @@ fn sample_state() -> State {
   sample.exceptions.put(3, long_arm("left", "pat", :open(ruling("rae"))))
   sample.exceptions.put(4, long_arm("left", "pat", :refused(ruling("rae"))))
   sample.exceptions.put(5, long_arm("right", "pat"))
+  sample.parts.put("cap", stamped(cap))
+  sample.earlier.put(1, old_cap())
+  sample.earlier.put(2, EarlierDrawing { ..old_cap(), closed: closing_by("rae") })
   sample
 }
 
@@ -170,4 +181,48 @@ test "a part that has exceptions isn't made into another" {
   renumbered = stamped(Part { ..arm, number: "Z-9" })
   expect broken_rule(:engineer, db => db.parts.put("left", renumbered))
     == "a part that has exceptions isn't made into another"
+}
+
+test "only a reviewer ends an earlier drawing, once, in their own name" {
+  rule = "only a reviewer ends an earlier drawing, once, in their own name"
+  closed = EarlierDrawing { ..old_cap(), closed: closing_by("bo") }
+  for role in Role.all {
+    expected: Text? = if role is :reviewer { none } else { rule }
+    expect broken_rule(role, db => db.earlier.put(1, closed)) == expected
+    expect broken_rule(role, db => db.earlier.remove(1)) == rule
+  }
+
+  wrong: List<(Int, EarlierDrawing)> = [
+    (1, EarlierDrawing { ..closed, closed: closing_by("rae") }),
+    (1, EarlierDrawing { ..closed, replaced: stamp("bo") }),
+    (1, EarlierDrawing { ..old_cap(), allowed: cap.allowed() }),
+    (2, closed),
+    (2, old_cap()),
+    (3, closed),
+  ]
+
+  for (number, row) in wrong {
+    expect broken_rule(:reviewer, db => db.earlier.put(number, row)) == rule
+  }
+}
+
+fn rule_against_leaving(earlier: EarlierDrawing, largest: Length) -> Text? {
+  broken_rule(:engineer, db => {
+    db.parts.put("cap", stamped(Part { ..cap, largest }))
+    db.earlier.put(3, earlier)
+  })
+}
+
+test "an earlier drawing is the range that a change replaced" {
+  rule = "an earlier drawing is the range that a change replaced"
+  right = EarlierDrawing { part_id: "cap", allowed: cap.allowed(), replaced: stamp("bo") }
+  expect rule_against_leaving(right, 5.999) is none
+  expect rule_against_leaving(right, 6.001) == rule
+  expect rule_against_leaving(EarlierDrawing { ..right, replaced: stamp("eva") }, 5.999) == rule
+  expect rule_against_leaving(EarlierDrawing { ..right, allowed: Span.only(6) }, 5.999) == rule
+}
+
+test "an open earlier drawing's part exists" {
+  expect broken_rule(:engineer, db => db.parts.remove("cap"))
+    == "an open earlier drawing's part exists"
 }

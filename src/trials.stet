@@ -11,7 +11,7 @@ import ./what_if
 
 data Stack { gap: Gap, terms: List<Term> }
 
-// Every gap, with the `open` exceptions counted.
+// Every gap, with what's `open` counted.
 pub type Trial { pub readonly db: read State, pub readonly open: [OffSize], stacks: List<Stack> }
   claim every id: Text {
     if @db.gaps.row(id) is some(gap) {
@@ -37,7 +37,7 @@ fn stack_of(db: State, gap: Gap, open: [OffSize]) -> Stack {
 }
 
 pub spec fn Trial.leaves_out(self, off: OffSize) -> Bool {
-  every other in @open { other.number != off.number }
+  every other in @open { not other.is_same_as(off) }
 }
 
 // What the tightest gap would have to spare with this request too, or none if no gap has its part.

@@ -1,10 +1,11 @@
-// What the line could build if just the `counted` exceptions were open. A request is judged before
-// it's granted, so its figures can't be worded from the rows alone, as safety.stet's are. Like that
-// file, this adds up no worst cases and reads no index, and it's only used in proofs.
+// What the line could build if just the `counted` exceptions and earlier drawings were open. A
+// request is judged before it's granted, so its figures can't be worded from the rows alone, as
+// safety.stet's are. Like that file, this adds up no worst cases and reads no index, and it's only
+// used in proofs.
 import ../share/sizes { Mm, Span }
 import ../share/status { Status }
 import ./drawings { Gap, Link }
-import ./register { Exception }
+import ./register { EarlierDrawing, Exception }
 import ./safety { gap_of, is_within_drawing }
 import ./stacks { OffSize }
 import ./state { State }
@@ -57,25 +58,40 @@ pub spec fn as_asked(number: Int, exception: Exception) -> OffSize {
 }
 
 pub spec fn as_typed(number: Int, part_id: Str, measured: Mm) -> OffSize {
-  OffSize { number, part_id, sizes: Span { low: measured, high: measured } }
+  OffSize { kind: :exception, number, part_id, sizes: Span { low: measured, high: measured } }
+}
+
+pub spec fn as_drawn_before(number: Int, earlier: EarlierDrawing) -> OffSize {
+  OffSize { kind: :earlier_drawing, number, part_id: earlier.part_id, sizes: earlier.allowed }
 }
 
 pub spec fn is_on_record(db: State, off: OffSize, status: Status) -> Bool {
-  db.exceptions.row(off.number) is some(exception)
-    and exception.status() == status
-    and off == as_asked(off.number, exception)
-}
-
-// Whether `listed` has every exception with this status, and nothing else.
-pub spec fn lists_just(db: State, status: Status, listed: [OffSize]) -> Bool {
-  (every off in listed { is_on_record(db, off, status) }) and every number: Int {
-    if db.exceptions.row(number) is some(exception) and exception.status() == status {
-      listed.has(as_asked(number, exception))
-    }
+  match off.kind {
+    :exception => db.exceptions.row(off.number) is some(exception)
+      and exception.status() == status
+      and off == as_asked(off.number, exception)
+    :earlier_drawing => db.earlier.row(off.number) is some(earlier)
+      and earlier.status() == status
+      and off == as_drawn_before(off.number, earlier)
   }
 }
 
-// With the open exceptions counted, this file and safety.stet allow the same wipers.
+// Whether `listed` has every exception and earlier drawing with this status, and nothing else.
+pub spec fn lists_just(db: State, status: Status, listed: [OffSize]) -> Bool {
+  (every off in listed { is_on_record(db, off, status) })
+    and (every number: Int {
+      if db.exceptions.row(number) is some(exception) and exception.status() == status {
+        listed.has(as_asked(number, exception))
+      }
+    })
+    and every number: Int {
+      if db.earlier.row(number) is some(earlier) and earlier.status() == status {
+        listed.has(as_drawn_before(number, earlier))
+      }
+    }
+}
+
+// With all that's open counted, this file and safety.stet allow the same wipers.
 pub proof fn agrees_with_rows(db: State, open: [OffSize], chain: [Link]) {
   require lists_just(db, :open, open)
   claim every pieces: List<Mm> {
