@@ -1,4 +1,5 @@
 // What one exception does to one gap.
+import ./earlier { EarlierRange }
 import ./sizes { Limits, Mm, Span }
 
 pub data Effect {
@@ -6,10 +7,13 @@ pub data Effect {
   gap_name: Text,
   limits: Limits,
   drawn: Span,        // The worst case from the drawings alone.
-  without: Span,      // With the other open exceptions.
+  without: Span,      // With the other open exceptions, and the open earlier drawings.
   with_it: Span,      // With this one as well.
   others: List<Int>,  // The numbers of those other exceptions.
-  fits_alone: Bool,   // Whether it would fit without them.
+  fits_alone: Bool,   // Whether it would fit with nothing else open.
+
+  // Those earlier drawings. A decision that's older than this field counted none.
+  earlier: List<EarlierRange> = [],
 }
 
 pub spec fn Effect.is_within_limits(self) -> Bool {

@@ -11,11 +11,10 @@ pub table Status | title: Str  | news: Str {
 
 pub fn label(number: Int) -> Text { "EX-{number}" }
 
-pub fn labels(numbers: [Int]) -> Text {
-  var names = numbers.map(label)
+pub fn in_a_sentence(take names: List<Text>) -> Text {
   last = names.pop() else return ""
   if names.is_empty() { last } else { "{names.join(", ")} and {last}" }
 }
 
-expect labels([4]) == "EX-4"
-expect labels([4, 7, 12]) == "EX-4, EX-7 and EX-12"
+expect in_a_sentence([label(4)]) == "EX-4"
+expect in_a_sentence([4, 7, 12].map(label)) == "EX-4, EX-7 and EX-12"

@@ -30,6 +30,8 @@ pub data Part { number: Name, name: Name, feature: Name, smallest: Length, large
 
 pub fn Part.allowed(self) -> Span { Span { low: @smallest, high: @largest } }
 
+pub fn Part.title(self) -> Text { "{@number} {@name} · {@feature}" }
+
 // Two records with the same identity are about the same size, however they're spelled.
 pub fn Part.identity(self) -> (Text, Text) {
   // A rule and its mutation both call this, so only this claim would notice a field left out.

@@ -1,7 +1,9 @@
 // The ticket's cases start from the sample, and are in millimeters.
 import calls { Edit, Seen }
 import tasks
+import test_tabs { css }
 import server/scenarios { kill, start }
+import ../share/sizes { Limits }
 import ./account { signed_in }
 import ./drawings { Part }
 import ./factory { Factory }
@@ -13,13 +15,17 @@ import ./reviews
 
 with scenarios
 
+const top_edge = "earlier drawing of WS-100 Windshield · Pivot to top edge (869.200 to 870.800 mm)"
+
 test "narrowing a drawing frees no room while its older pieces may be on the line" {
   play(() => {
     plant = Factory.with_sample()
     plant.grant(plant.ask(plant.arm_id, 520.78))
     blades = plant.ask(plant.blade_id, 300.85)
     plant.resize(plant.glass_id, 869.4, 870.8)
-    expect plant.grant(blades) fails e and e.message.contains("could narrow to 35.420 mm")
+    expect plant.grant(blades) fails e
+      and e.message
+        == "With EX-1, EX-2 and the {top_edge} open, “Driver blade to windshield edge” could narrow to 35.420 mm, which is 80 µm under its limit."
   })
 }
 
@@ -86,7 +92,8 @@ test "a drawing can't move into room that another part's earlier drawing is usin
     plant.resize(plant.blade_id, 298.8, 299.8)
     expect figures(plant) == ["36.850 to 40.550 mm", "36.150 to 40.550 mm"]
     expect plant.resize(plant.arm_id, 520.3, 521.1) fails e
-      and e.message.contains("could narrow to 35.450 mm")
+      and e.message
+        == "With the earlier drawing of WB-600 Driver blade · Center to tip (299.500 to 300.500 mm) open, “Driver blade to windshield edge” could narrow to 35.450 mm, which is 50 µm under its limit."
     close(plant, 1)
     plant.resize(plant.arm_id, 520.3, 521.1)
     expect figures(plant) == ["36.150 to 39.850 mm", "36.150 to 40.550 mm"]
@@ -136,5 +143,74 @@ test "a grant that races with the narrowing of a drawing is refused, whichever c
 
       expect replies[0].contains("could narrow to 35.420 mm") and replies[1].status() == 200
     })
+  })
+}
+
+test "a change that clashes with its own older pieces is refused, and blames nothing else" {
+  play(() => {
+    plant = Factory()
+    _ = plant.eva.send(Server.gaps.add(factory.gap("Twins", Limits { least: -1.2 }, [
+      (:adds, plant.glass_id),
+      (:subtracts, plant.glass_id),
+    ])))
+    plant.grant(plant.ask(plant.glass_id, 499.35))
+    expect plant.resize(plant.glass_id, 499.6, 500.7) fails e
+      and e.message
+        == "With pieces made before this change still on the line, “Twins” could narrow to -1.300 mm, which is 100 µm under its limit."
+  })
+}
+
+test "nobody decides on figures that counted an earlier drawing that has since been closed" {
+  play(() => {
+    plant = Factory.with_sample()
+    arms = plant.ask(plant.arm_id, 520.78)
+    plant.resize(plant.glass_id, 869.4, 870.8)
+    plant.resize(plant.glass_id, 869.6, 870.8)
+
+    // The older one hides this one, so no sum changes.
+    late = plant.granting(arms)
+    close(plant, 2)
+    expect plant.rae.send(late) fails e and e.message.starts_with("The figures have changed")
+  })
+}
+
+// ## Through the page
+
+test "each screen that names a chain's open exceptions names its earlier drawings too"
+    with test_tabs {
+  play(() => {
+    plant = Factory.with_sample()
+    plant.grant(plant.ask(plant.arm_id, 520.78))
+    blades = plant.ask(plant.blade_id, 300.85)
+    plant.resize(plant.glass_id, 869.4, 870.8)
+    tab = plant.rae.open_tab("/exceptions/{blades}")
+    expect tab.texts(css(".verdict > *")) == [
+      "It doesn't fit",
+      "“Driver blade to windshield edge” could narrow to 35.420 mm, which is 80 µm under its limit.",
+      "It's safe alone, but not with what's already open: EX-1, {top_edge}.",
+    ]
+    expect tab.texts(css(".fails dd"))[3] == "EX-1, {top_edge}"
+
+    tab.visit("/gaps")
+    expect tab.texts(css("tbody small")) == ["EX-1, {top_edge}", "EX-1"]
+    tab.click("Driver blade to windshield edge")
+    expect tab.texts(css("dd"))[1..] == ["36.350 to 39.850 mm", "35.770 to 39.850 mm"]
+    expect tab.texts(css("td:nth-child(3)"))[..2]
+      == ["Earlier drawing, 869.200 to 870.800 mm", "EX-1"]
+    expect tab.texts(css("td:nth-child(4)"))[0] == "+869.200"
+  })
+}
+
+test "a decision keeps the earlier drawings that it counted" with test_tabs {
+  play(() => {
+    plant = Factory.with_sample()
+    plant.resize(plant.glass_id, 869.4, 870.8)
+    arms = plant.ask(plant.arm_id, 520.78)
+    plant.grant(arms)
+    close(plant, 1)
+    tab = plant.pat.open_tab("/exceptions/{arms}")
+    expect tab.is_visible("35.970 to 39.850 mm") and not tab.is_visible("Also counted")
+    tab.click("When it was granted")
+    expect tab.is_visible("35.770 to 39.850 mm") and tab.is_visible(top_edge)
   })
 }

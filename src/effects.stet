@@ -39,6 +39,7 @@ fn on_gap(
     with_it: stacks.worst(db, gap.chain, together),
     others: stacks.involved(gap.chain, others),
     fits_alone: gap.limits.admit(stacks.worst(db, gap.chain, [off])),
+    earlier: stacks.earlier_in(db, gap.chain, others),
   }
 }
 

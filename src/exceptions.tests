@@ -92,7 +92,7 @@ test "the verdict tells a fit from a hopeless request, and from one that nothing
 
     tab.visit("/exceptions/{plant.ask(plant.arm_id, 298.5)}")
     expect tab.is_visible("1,200 µm under") and tab.count(css(".fails")) == 2
-    expect tab.is_visible("It wouldn't fit even with no other exception open.")
+    expect tab.is_visible("It wouldn't fit even with no other exception or earlier drawing open.")
 
     cap_id = plant.eva.send(Server.parts.add(factory.part("C-1", "Cap", 5, 6)))
     tab.visit("/exceptions/{plant.ask(cap_id, 7)}")

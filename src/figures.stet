@@ -55,6 +55,7 @@ pub spec fn is_true(db: State, gap: Gap, off: OffSize, others: [OffSize], effect
     and is_worst_case(db, others, gap.chain, effect.without)
     and is_worst_case(db, others + [off], gap.chain, effect.with_it)
     and effect.fits_alone == always_fits(db, [off], gap)
+    and what_if.names_just(db, others, gap.chain, effect.earlier)
     and every number: Int {
       effect.others.has(number) == any other in others {
         other.kind is :exception

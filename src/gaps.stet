@@ -2,6 +2,7 @@
 import calls { Edit, Seen }
 import fields
 import server/backend { Tx, User }
+import ../share/earlier { EarlierRange }
 import ../share/sizes { Limits, Mm, Span }
 import ./access
 import ./account
@@ -12,7 +13,8 @@ import ./stacks
 import ./state { State }
 import ./what_if
 
-// `drawn` is the worst case from the drawings alone, and `worst` has the `open` exceptions too.
+// `drawn` is the worst case from the drawings alone, and `worst` has the `open` exceptions and the
+// `earlier` drawings too.
 pub data ListedGap {
   key id: Text,
   name: Text,
@@ -21,6 +23,7 @@ pub data ListedGap {
   worst: Span,
   spare: Mm,
   open: List<Int>,
+  earlier: List<EarlierRange>,
 }
 
 pub ListedGap is fields.Fields
@@ -53,6 +56,7 @@ pub fn listed(db: State, gaps: [(Text, Gap)]) -> List<ListedGap> {
       worst,
       spare: gap.limits.spare(worst),
       open: stacks.involved(gap.chain, open),
+      earlier: stacks.earlier_in(db, gap.chain, open),
     }
   })
 

@@ -1,5 +1,6 @@
 // A slow, plain model of the whole board, written from NOTES.md. It finds a worst case by building
 // every wiper. It uses the app's records to hold values, but calls none of its functions.
+import ../share/earlier { EarlierRange }
 import ../share/effect { Effect }
 import ../share/sizes { Limits, Mm, Span }
 import ../share/status { Status }
@@ -140,6 +141,17 @@ pub fn numbers_in(gap: Gap, entries: [Entry]) -> List<Int> {
   entries.filter(entry => has_part(gap, entry.request.part_id)).map(entry => entry.number)
 }
 
+pub fn title_of(part: Part) -> Text { "{part.number} {part.name} · {part.feature}" }
+
+pub fn Model.ranges_in(self, gap: Gap) -> List<EarlierRange> {
+  @open_ranges().filter(it => has_part(gap, it.part_id)).map(it => EarlierRange {
+    number: it.number,
+    part_id: it.part_id,
+    part: title_of(@parts[it.part_id]),
+    allowed: it.allowed,
+  })
+}
+
 pub fn margin(limits: Limits, span: Span) -> Mm {
   min(span.low - limits.least, (limits.most else 10_000) - span.high)
 }
@@ -159,6 +171,7 @@ pub fn Model.case(self, entry: Entry) -> Case {
       with_it: @ends(gap, others + [entry]),
       others: numbers_in(gap, others),
       fits_alone: drawings.holds(gap, [entry]),
+      earlier: @ranges_in(gap),
     })
   }
 

@@ -2,7 +2,7 @@
 import calls { Edit, Seen }
 import fields
 import server/backend { Tx, User }
-import ../share/sizes { Limits, Mm }
+import ../share/sizes { Limits, Mm, Span }
 import ./access
 import ./account
 import ./drawings { Part, Stamp, Stamped }
@@ -84,15 +84,18 @@ export mutation update(
   }
 
   if part != saved { db.parts.put(id, checked_row(db, tx, id, part)) }
-
-  // A part that's in no gap gets no earlier drawing, so that a typing slip can be put right.
-  if not part.allowed().covers(saved.allowed()) and db.gaps.count_by(it => it.part, id) > 0 {
-    earlier = EarlierDrawing { part_id: id, allowed: saved.allowed(), replaced: Stamp(tx) }
-    db.earlier.insert(db.earlier.size() + 1, earlier)
-  }
-
-  stacks.check_gaps(db)
+  opened = keep_earlier_drawing(edit db, tx, id, saved.allowed(), part.allowed())
+  stacks.check_gaps(db, opened: opened)
   part
+}
+
+// Returns the earlier drawing's number, if this change opens one. A part that's in no gap gets
+// none, so that a typing slip can be put right.
+fn keep_earlier_drawing(edit db: State, tx: Tx, id: Str, was: Span, now: Span) -> Int? {
+  if now.covers(was) or db.gaps.count_by(it => it.part, id) == 0 { return none }
+  number = db.earlier.size() + 1
+  db.earlier.insert(number, EarlierDrawing { part_id: id, allowed: was, replaced: Stamp(tx) })
+  number
 }
 
 export mutation delete(user: User, edit db: State, id: Text, seen: Seen<Part>) {

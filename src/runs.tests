@@ -153,6 +153,9 @@ fn compare_gaps(model: Model, reader: TestClient) {
     lines = shown.sum.lines
     expect Span { low: lines.sum(it => it.effect.low), high: lines.sum(it => it.effect.high) }
       == worst
+    for line in lines {
+      expect line.earlier == model.ranges_in(gap).filter(it => it.part_id == line.part_id)
+    }
 
     spare = margin(gap.limits, worst)
     rows.push(ListedGap {
@@ -163,6 +166,7 @@ fn compare_gaps(model: Model, reader: TestClient) {
       worst,
       spare,
       open: numbers_in(gap, open),
+      earlier: model.ranges_in(gap),
     })
   }
 

@@ -1,7 +1,8 @@
 // Works out the gaps' worst cases from the saved rows.
 import calls
+import ../share/earlier { EarlierRange }
 import ../share/sizes { Mm, Span }
-import ../share/status { Status, labels }
+import ../share/status { Status, in_a_sentence, label }
 import ../share/worst_case { Term }
 import ./drawings { Gap, Link, Part }
 import ./register { EarlierDrawing, Exception }
@@ -120,6 +121,18 @@ pub fn involved(chain: [Link], counted: [OffSize]) -> List<Int> {
   in_chain(chain, counted, :exception).map(off => off.number)
 }
 
+// The earlier drawings that are for parts in this chain.
+pub fn earlier_in(db: State, chain: [Link], counted: [OffSize]) -> List<EarlierRange> {
+  claim what_if.names_just(db, counted, chain, result)
+
+  in_chain(chain, counted, :earlier_drawing).map(off => EarlierRange {
+    number: off.number,
+    part_id: off.part_id,
+    part: (db.parts.get(off.part_id) else panic("a chain's parts exist")).drawing.title(),
+    allowed: off.sizes,
+  })
+}
+
 fn in_chain(chain: [Link], counted: [OffSize], kind: Kind) -> List<OffSize> {
   counted.filter(off => off.kind == kind and chain.any(link => link.part_id == off.part_id))
 }
@@ -144,18 +157,32 @@ pub fn failing_gap(db: State) -> Gap? {
 }
 
 // A mutation calls this after its edits, so that it judges just what would be saved. Failing undoes
-// them. Changes are made one at a time, so no other can come between this and the save.
-pub fn check_gaps(db: State) {
+// them. Changes are made one at a time, so no other can come between this and the save. `opened` is
+// the number of the earlier drawing that those edits have opened, if they have.
+pub fn check_gaps(db: State, opened: Int? = none) {
   claim succeeds == safety.every_gap_holds(db)
 
   gap = failing_gap(db) else return
-
-  // Closing an exception can't be undone, so none is named if the drawings fail by themselves.
-  is_drawn_to_fit = gap.limits.admit(worst(db, gap.chain, []))
-  blamed: List<OffSize> = if is_drawn_to_fit { off_sizes(db, :open) } else { [] }
-  breach = "“{gap.name}” {gap.limits.breach(worst(db, gap.chain, blamed))}."
-  numbers = involved(gap.chain, blamed)
-  fail calls.invalid(
-    if numbers.is_empty() { breach } else { "With {labels(numbers)} open, {breach}" }
-  )
+  fail calls.invalid(why_it_fails(db, gap, opened))
 }
+
+// Closing something can't be undone, so nothing is named unless closing it all would mend the gap.
+// Nobody can close what this change would open, so that's never named.
+fn why_it_fails(db: State, gap: Gap, opened: Int?) -> Text {
+  drawn = worst(db, gap.chain, [])
+  if not gap.limits.admit(drawn) { return breach(gap, drawn) }
+
+  open = off_sizes(db, :open)
+  own = open.filter(off => off.kind is :earlier_drawing and off.number == opened)
+  at_best = worst(db, gap.chain, own)
+  if not gap.limits.admit(at_best) {
+    return "With pieces made before this change still on the line, {breach(gap, at_best)}"
+  }
+
+  others = open.filter(off => not own.has(off))
+  names = involved(gap.chain, others).map(label)
+    + earlier_in(db, gap.chain, others).map(earlier => "the {earlier.text()}")
+  "With {in_a_sentence(names)} open, {breach(gap, worst(db, gap.chain, open))}"
+}
+
+fn breach(gap: Gap, span: Span) -> Text { "“{gap.name}” {gap.limits.breach(span)}." }

@@ -1,6 +1,7 @@
 // A chain as a diagram, and as a sum.
 import fields
 import extra/data_table { column }
+import ../../share/earlier { EarlierRange }
 import ../../share/sizes { Mm }
 import ../../src/chains { Line, Sum }
 import ./gauge { Scale }
@@ -51,6 +52,7 @@ data SumRow {
   detail: Text = "",
   allowed: Text = "",
   open: List<Int> = [],
+  earlier: List<EarlierRange> = [],
   low: Text,
   high: Text,
 }
@@ -69,6 +71,7 @@ fn sum_rows(sum: Sum) -> List<SumRow> {
     detail: "{line.part.number} · {line.part.feature}",
     allowed: "{line.part.smallest} to {line.part.largest}",
     open: line.open,
+    earlier: line.earlier,
     low: signed(line.effect.low),
     high: signed(line.effect.high),
   })
@@ -88,7 +91,7 @@ pub view SumTable(sum: Sum) {
   live columns = [
     column("name", "Part", sortable: false, cell_class: "wrap"),
     column("allowed", "Drawing, mm", sortable: false),
-    column("exceptions", "Open exceptions", cell_class: "wrap", has_data: false),
+    column("exceptions", "Also counted", cell_class: "wrap", has_data: false),
     column("low", "Narrowest, mm", sortable: false, numeric: true),
     column("high", "Widest, mm", sortable: false, numeric: true),
   ]
@@ -104,7 +107,10 @@ pub view SumTable(sum: Sum) {
           <a href="/parts/{id}">{row.name}</a><small>{row.detail}</small>
         </div>
         ("name", none) => <span class="total">{row.name}</span>
-        ("exceptions", _) => if not row.open.is_empty() { <ExceptionLinks numbers={row.open}/> }
+        ("exceptions", _) => {
+          if not row.open.is_empty() { <ExceptionLinks numbers={row.open}/> }
+          for range in row.earlier { <div>"Earlier drawing, {range.allowed.text()}"</div> }
+        }
         else => "{@table.cell_text(row, field)}"
       }
     }

@@ -20,6 +20,8 @@ pub view Verdict(effects: List<Effect>) {
 
 view Misfit(failing: List<Effect>) {
   live others = Set.of(failing.flat_map(it => copy it.others)).into_list().sorted()
+  live earlier =
+    Set.of(failing.flat_map(it => copy it.earlier)).into_list().sorted_by(it => it.number)
 
   <div class="alert danger verdict">
     <strong>"It doesn't fit"</strong>
@@ -27,10 +29,10 @@ view Misfit(failing: List<Effect>) {
     if failing.all(it => it.fits_alone) {
       <p>
         "It's safe alone, but not with what's already open: "
-        <ExceptionLinks numbers={@others}/> "."
+        <ExceptionLinks numbers={@others} earlier={@earlier}/> "."
       </p>
     } else {
-      <p>"It wouldn't fit even with no other exception open."</p>
+      <p>"It wouldn't fit even with no other exception or earlier drawing open."</p>
     }
   </div>
 }
@@ -51,8 +53,11 @@ view EffectCard(gap: Effect) {
       <div><dt>"Allowed"</dt><dd>{gap.limits.text()}</dd></div>
       <div><dt>"Worst case without it"</dt><dd>{gap.without.text()}</dd></div>
       <div class="main"><dt>"Worst case with it"</dt><dd>{gap.with_it.text()}</dd></div>
-      if not gap.others.is_empty() {
-        <div><dt>"Also counted"</dt><dd><ExceptionLinks numbers={gap.others}/></dd></div>
+      if not gap.others.is_empty() or not gap.earlier.is_empty() {
+        <div>
+          <dt>"Also counted"</dt>
+          <dd><ExceptionLinks numbers={gap.others} earlier={gap.earlier}/></dd>
+        </div>
       }
     </dl>
   </article>

@@ -26,7 +26,9 @@ view GapScreen(id: Text) at "/gaps/{id}" in Shell {
       <dl class="figures">
         <div><dt>"Allowed"</dt><dd>{@gap.limits.text()}</dd></div>
         <div><dt>"Drawings alone"</dt><dd>{@sum.drawn.text()}</dd></div>
-        <div class="main"><dt>"With open exceptions"</dt><dd>{@sum.worst.text()}</dd></div>
+        <div class="main">
+          <dt>"With open exceptions and earlier drawings"</dt><dd>{@sum.worst.text()}</dd>
+        </div>
       </dl>
       <SpareBadge spare={@gap.limits.spare(@sum.worst)}/>
     </div>

@@ -14,7 +14,9 @@ view GapsScreen() at "/gaps" in Shell {
   <header>
     <hgroup>
       <h1>"Gaps"</h1>
-      <p>"Each worst case includes every open exception. The tightest comes first."</p>
+      <p>
+        "Each worst case includes every open exception and earlier drawing. The tightest comes first."
+      </p>
     </hgroup>
     if @me.duties.has(:draw) { <a class="button primary" href="/gaps/new">"New gap"</a> }
   </header>
@@ -41,7 +43,8 @@ pub view GapTable(rows: List<ListedGap>, empty: Str = "", has_search: Bool = fal
       match field {
         "name" => <div class="titled">
           <a class="row-link" href="/gaps/{gap.id}">{gap.name}</a>
-          if not gap.open.is_empty() { <small>{gap.open.map(label).join(", ")}</small> }
+          counted = gap.open.map(label) + gap.earlier.map(range => range.text())
+          if not counted.is_empty() { <small>{counted.join(", ")}</small> }
         </div>
         "gauge" => <Gauge limits={gap.limits} drawn={gap.drawn} open={gap.worst}/>
         "spare" => <SpareBadge spare={gap.spare}/>

@@ -73,10 +73,10 @@ pub view Legend(has_exception: Bool = false) {
   <p class="legend">
     <span class="drawn">"Drawings"</span>
     if has_exception {
-      <span class="open">"Other open exceptions"</span>
+      <span class="open">"Other open exceptions and earlier drawings"</span>
       <span class="this">"This exception"</span>
     } else {
-      <span class="open">"Open exceptions"</span>
+      <span class="open">"Open exceptions and earlier drawings"</span>
     }
     <span class="beyond">"Outside the limits"</span>
   </p>

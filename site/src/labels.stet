@@ -1,12 +1,18 @@
 // Small pieces of text that several screens show.
 import locale
+import ../../share/earlier { EarlierRange }
 import ../../share/status { Status, label }
 
-pub view ExceptionLinks(numbers: List<Int>) {
+// Exceptions, and then any earlier drawings that are counted beside them.
+pub view ExceptionLinks(numbers: List<Int>, earlier: List<EarlierRange> = []) {
   <span>
     for i, number in numbers key number {
       if i > 0 { ", " }
       <a class="exception-link" href="/exceptions/{number}">{label(number)}</a>
+    }
+    for i, range in earlier {
+      if i > 0 or not numbers.is_empty() { ", " }
+      <a href="/parts/{range.part_id}">{range.text()}</a>
     }
   </span>
 }
