@@ -70,3 +70,8 @@ form:has(> .with-preview) { max-width: none }
 .history li:last-child { border-color: transparent }
 .history li::before { content: ""; position: absolute; top: .35rem; left: -6px; width: 10px; height: 10px; border-radius: 50%; background: var(--primary) }
 .history p { margin-top: .3rem; white-space: pre-wrap; overflow-wrap: anywhere }
+
+/* An earlier drawing */
+.earlier-row small { white-space: normal }
+.earlier-row > div > a { font-weight: 500 }
+.earlier-row > div > p { margin-top: .3rem; white-space: pre-wrap }

@@ -77,7 +77,16 @@ pub fn exception(db: State, _user: User, number: Int) -> Exception {
   db.exceptions.get(number) else fail calls.not_found("There's no {label(number)}.")
 }
 
-// ## Acting on an exception
+// These give earlier drawings with their numbers, oldest first.
+pub fn open_earlier_drawings(db: State, _user: User) -> List<(Int, EarlierDrawing)> {
+  db.earlier.all_with_key(it => it.status, Status.open.name).to_list()
+}
+
+pub fn earlier_drawings_of(db: State, _user: User, part_id: Str) -> List<(Int, EarlierDrawing)> {
+  db.earlier.all_with_key(it => it.part, part_id).to_list()
+}
+
+// ## Acting on an exception or an earlier drawing
 
 // Each step starts from one status.
 pub table Step | needs: Status {

@@ -2,7 +2,7 @@
 import calls { Edit, Seen }
 import tasks
 import test_tabs { css }
-import server/scenarios { kill, start }
+import server/scenarios { becomes_true, kill, start, wait }
 import ../share/sizes { Limits }
 import ./account { signed_in }
 import ./drawings { Part }
@@ -34,6 +34,8 @@ fn figures(plant: Factory) -> List<Text> {
   sum = plant.pat.send(Server.gaps.one(plant.edge_id)).sum
   [sum.drawn.text(), sum.worst.text()]
 }
+
+fn without_time(text: Str) -> Text { text.cut_last(',').0 }
 
 fn close(plant: Factory, number: Int) { plant.rae.send(Server.reviews.close_earlier(number, "")) }
 
@@ -174,7 +176,61 @@ test "nobody decides on figures that counted an earlier drawing that has since b
   })
 }
 
+test "a wider drawing, a new name, or a slip in a part that's in no gap leaves no earlier drawing" {
+  play(() => {
+    plant = Factory.with_sample()
+    plant.resize(plant.arm_id, 519.5, 520.5)
+    arm = plant.eva.send(Server.parts.one(plant.arm_id)).part
+    _ = plant.eva.send(Server.parts.update(plant.arm_id, Edit.of(arm, Part { ..arm, name: "Arm" })))
+    plant.resize(plant.eva.send(Server.parts.add(factory.part("C-1", "Cap", 5, 60))), 5, 6)
+    expect plant.pat.send(Server.listings.board()).earlier == []
+  })
+}
+
+test "putting a drawing back doesn't end its earlier drawing" {
+  play(() => {
+    plant = Factory.with_sample()
+    plant.resize(plant.glass_id, 869.4, 870.8)
+    plant.resize(plant.glass_id, 869.2, 870.8)
+    expect plant.pat.send(Server.listings.board()).earlier.map(it => it.allowed.text())
+      == ["869.200 to 870.800 mm"]
+  })
+}
+
 // ## Through the page
+
+test "the board and the part's screen list earlier drawings, and a reviewer closes one"
+    with test_tabs {
+  play(() => {
+    plant = Factory.with_sample()
+    plant.resize(plant.glass_id, 869.4, 870.8)
+    wait(24h)
+    plant.resize(plant.glass_id, 869.6, 870.8)
+    wait(24h)
+    (older, newer) = ("Windshield, 869.200 to 870.800 mm", "Windshield, 869.400 to 870.800 mm")
+    board = plant.eva.open_tab("/")
+    expect board.texts(css("#earlier a")) == [older, newer]
+    expect board.texts(css("#earlier small")).map(without_time) == [
+      "WS-100 · Pivot to top edge · Changed by eva on Mar 1, 2027",
+      "WS-100 · Pivot to top edge · Changed by eva on Mar 2, 2027",
+    ]
+    expect board.count(css("#earlier button")) == 0
+
+    tab = plant.rae.open_tab(each("/", "/parts/{plant.glass_id}"))
+    tab.click("Close {older}")
+    tab.type("Note", "The last were fitted today.")
+    tab.set_network(each(:ok, :lost_reply(1)))
+    tab.click("Yes, close it")
+    expect becomes_true(30s, () => tab.is_visible("The earlier drawing is closed."))
+    expect becomes_true(15s, () => board.texts(css("#earlier a")) == [newer])
+
+    board.click(newer)
+    expect board.texts(css("#earlier a")) == [newer, older]
+    expect board.texts(css("#earlier .badge")) == ["Open", "Closed"]
+    expect without_time(board.texts(css("#earlier small"))[2]) == "Closed by rae on Mar 3, 2027"
+    expect board.texts(css("#earlier li p")) == ["The last were fitted today."]
+  })
+}
 
 test "each screen that names a chain's open exceptions names its earlier drawings too"
     with test_tabs {

@@ -1,14 +1,15 @@
-// Lists of exceptions.
+// Lists of exceptions and earlier drawings.
 import fields
 import text_search
 import extra/data_table { Query, ServerPage }
 import server/backend { User }
-import ../share/sizes { Mm }
+import ../share/sizes { Mm, Span }
 import ../share/status { Status, label }
 import ./access
 import ./account
 import ./figures
 import ./gaps { ListedGap }
+import ./register { EarlierDrawing }
 import ./stacks { OffSize }
 import ./state { State }
 import ./trials { Trial }
@@ -71,12 +72,45 @@ fn has_words(row: ListedException, words: [Text]) -> Bool {
   words.all(word => text_search.contains(text, word))
 }
 
+pub data Closure { who: Text, at: Moment, note: Text }
+
+pub data ListedEarlier {
+  key number: Int,
+  part_id: Text,
+  part: Text,
+  part_detail: Text,
+  allowed: Span,
+  changed_by: Text,
+  changed_at: Moment,
+  closed: Closure?,
+}
+
+pub fn listed_earlier(db: State, user: User, rows: [(Int, EarlierDrawing)]) -> List<ListedEarlier> {
+  rows.map(((number, earlier)) => {
+    part = access.part(db, user, earlier.part_id).drawing
+    ListedEarlier {
+      number,
+      part_id: earlier.part_id,
+      part: part.name,
+      part_detail: "{part.number} · {part.feature}",
+      allowed: earlier.allowed,
+      changed_by: account.name_of(db, earlier.replaced.user_id),
+      changed_at: earlier.replaced.at,
+      closed: earlier.closed.map(it => Closure {
+        who: account.name_of(db, it.stamp.user_id),
+        at: it.stamp.at,
+        note: it.note,
+      }),
+    }
+  })
+}
+
 // `spare` is what the tightest gap would have left if this were granted, or none if its part is in
 // no gap.
 pub data Waiting { exception: ListedException, spare: Mm? }
 
-// The oldest exceptions come first.
-pub data Board { waiting: List<Waiting>, open: List<ListedException>, tightest: List<ListedGap> }
+// The oldest exceptions and earlier drawings come first.
+pub data Board { waiting: List<Waiting>, open: List<ListedException>, earlier: List<ListedEarlier>, tightest: List<ListedGap> }
 
 spec fn has_right_verdict(db: State, open: [OffSize], row: Waiting) -> Bool {
   db.exceptions.row(row.exception.number) is some(saved)
@@ -106,7 +140,8 @@ export query board(user: User, db: State) -> Board {
   }
 
   open = access.exceptions_that_are(db, user, :open).map(number => listed(db, user, number))
+  earlier = listed_earlier(db, user, access.open_earlier_drawings(db, user))
   var tightest = gaps.listed(db, access.gaps(db, user))
   tightest.truncate(gaps_on_board)
-  Board { waiting, open, tightest }
+  Board { waiting, open, earlier, tightest }
 }

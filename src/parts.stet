@@ -7,7 +7,7 @@ import ./access
 import ./account
 import ./drawings { Part, Stamp, Stamped }
 import ./gaps { ListedGap }
-import ./listings { ListedException }
+import ./listings { ListedEarlier, ListedException }
 import ./register { EarlierDrawing }
 import ./room
 import ./stacks
@@ -33,12 +33,13 @@ export query list(user: User, db: State) -> List<ListedPart> {
   })
 }
 
-// `exceptions` has those that are waiting or open.
+// `exceptions` has those that are waiting or open. `earlier` has the closed drawings too, last.
 pub data PartDetail {
   part: Part,
   room: Limits,
   gaps: List<ListedGap>,
   exceptions: List<ListedException>,
+  earlier: List<ListedEarlier>,
   changed_by: Text,
   changed_at: Moment,
 }
@@ -46,11 +47,13 @@ pub data PartDetail {
 export query one(user: User, db: State, id: Text) -> PartDetail {
   Stamped { drawing: part, stamp } = access.part(db, user, id)
   on_record = access.exceptions_for(db, user, id).map(number => listings.listed(db, user, number))
+  earlier = listings.listed_earlier(db, user, access.earlier_drawings_of(db, user, id))
   PartDetail {
     part,
     room: room.for_part(db, id, stacks.off_sizes(db, :open)),
     gaps: gaps.listed(db, access.gaps_with(db, user, id)),
     exceptions: on_record.filter(row => row.status is :waiting | :open),
+    earlier: earlier.sorted_by(row => row.closed is not none),
     changed_by: account.name_of(db, stamp.user_id),
     changed_at: stamp.at,
   }

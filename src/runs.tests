@@ -9,9 +9,9 @@ import ./account { signed_in }
 import ./draws { Step, draw_race, draw_step, run_length }
 import ./exceptions
 import ./gaps { ListedGap }
-import ./listings
+import ./listings { ListedEarlier }
 import ./main { play }
-import ./model { Action, Entry, Model, Person, Refusal, has_part, margin, numbers_in }
+import ./model { Action, Entry, Model, OldRange, Person, Refusal, has_part, margin, numbers_in }
 import ./parts
 import ./people { invited }
 import ./requests
@@ -117,6 +117,7 @@ fn Run.compare(self) {
 
   board = reader.send(Server.listings.board())
   expect board.open.map(row => row.number) == model.that_are(:open).map(entry => entry.number)
+  compare_ranges(board.earlier, model.open_ranges())
   expect board.waiting.map(row => (row.exception.number, row.spare))
     == model.that_are(:waiting).map(
       entry => (
@@ -124,6 +125,13 @@ fn Run.compare(self) {
         model.case(entry).effects.map(it => margin(it.limits, it.with_it)).min(),
       )
     )
+}
+
+fn compare_ranges(shown: [ListedEarlier], ranges: [OldRange]) {
+  expect shown.map(it => (it.number, it.part_id, it.allowed, it.changed_by))
+    == ranges.map(it => (it.number, it.part_id, it.allowed, Text(it.changed_by.name)))
+  expect shown.map(row => row.closed.map(it => (it.who, it.note)))
+    == ranges.map(range => range.closed.map(((who, note)) => (Text(who.name), note)))
 }
 
 fn compare_parts(model: Model, reader: TestClient) {
@@ -136,6 +144,10 @@ fn compare_parts(model: Model, reader: TestClient) {
   for id, part in model.parts {
     shown = reader.send(Server.parts.one(id))
     expect shown.part == part
+    compare_ranges(
+      shown.earlier.sorted_by(row => row.number),
+      model.old_ranges.filter(it => it.part_id == id),
+    )
     for entry in model.that_are(:waiting).filter(it => it.request.part_id == id) {
       has_room = shown.room.least <= entry.request.measured <= (shown.room.most else 10_000)
       expect has_room == model.has_room_for([entry])

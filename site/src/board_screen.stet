@@ -4,6 +4,7 @@ import ../../share/sizes { micrometers }
 import ../../share/status { label }
 import ../../src/account
 import ../../src/listings { ListedException, Waiting }
+import ./earlier_views { EarlierList }
 import ./gaps_screen { GapTable }
 import ./layout { Shell }
 
@@ -47,6 +48,12 @@ view BoardScreen() at "/" in Shell {
       </ul>
     </section>
   </div>
+  if not @board.earlier.is_empty() {
+    <section id="earlier">
+      <h2>"Earlier drawings on the line"</h2>
+      <EarlierList rows={@board.earlier} may_close={@me.duties.has(:close_earlier)}/>
+    </section>
+  }
   if not @board.tightest.is_empty() {
     <section>
       <header><h2>"Tightest gaps"</h2><a href="/gaps">"All gaps"</a></header>

@@ -7,6 +7,7 @@ import ../../src/account
 import ../../src/drawings { Part }
 import ../../src/parts
 import ./board_screen { ExceptionRow }
+import ./earlier_views { EarlierList }
 import ./gaps_screen { GapTable }
 import ./labels { LastChanged, StatusBadge }
 import ./layout { Shell }
@@ -48,6 +49,12 @@ view PartScreen(id: Text) at "/parts/{id}" in Shell {
       }
     </ul>
   </section>
+  if not @detail.earlier.is_empty() {
+    <section id="earlier">
+      <h2>"Earlier drawings"</h2>
+      <EarlierList rows={@detail.earlier} may_close={@me.duties.has(:close_earlier)}/>
+    </section>
+  }
   <LastChanged who={@detail.changed_by} at={@detail.changed_at}/>
 }
 
