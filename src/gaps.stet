@@ -8,6 +8,7 @@ import ./access
 import ./account
 import ./chains
 import ./drawings { Gap, Link, Stamp, Stamped }
+import ./revisions { named }
 import ./safety
 import ./stacks
 import ./state { State }
@@ -92,7 +93,7 @@ export mutation add(user: User, edit db: State, edit tx: Tx, gap: Gap) -> Text {
 
   access.permit(user, :draw)
   id = tx.new_id()
-  save(edit db, tx, id, gap)
+  insert(edit db, tx, id, gap)
   id
 }
 
@@ -108,25 +109,37 @@ export mutation update(
   access.permit(user, :draw)
   saved = access.gap(db, user, id).drawing
   gap = change.over(saved)
-  if gap != saved { save(edit db, tx, id, gap) }
+
+  // A link that's taken out and put back gets a new id, which changes nothing in the drawing.
+  if stacks.has_parts(db, gap.chain) and named(db, gap) == named(db, saved) { return saved }
+  db.gaps.put(id, checked_row(db, tx, id, gap))
+  revisions.record(edit db, tx, id, :gap(named(db, saved), named(db, gap)))
+  stacks.check_gaps(db)
   gap
 }
 
-export mutation delete(user: User, edit db: State, id: Text, seen: Seen<Gap>) {
+export mutation delete(user: User, edit db: State, edit tx: Tx, id: Text, seen: Seen<Gap>) {
   access.permit(user, :draw)
-  seen.check_unchanged(access.gap(db, user, id).drawing)
+  saved = access.gap(db, user, id).drawing
+  seen.check_unchanged(saved)
   db.gaps.remove(id)
+  revisions.record(edit db, tx, id, :gap(named(db, saved), none))
 }
 
-pub fn save(edit db: State, tx: Tx, id: Str, gap: Gap) {
+pub fn insert(edit db: State, tx: Tx, id: Str, gap: Gap) {
+  db.gaps.insert(id, checked_row(db, tx, id, gap))
+  revisions.record(edit db, tx, id, :gap(none, named(db, gap)))
+  stacks.check_gaps(db)
+}
+
+fn checked_row(db: State, tx: Tx, id: Str, gap: Gap) -> Stamped<Gap> {
   row = Stamped { drawing: gap, stamp: Stamp(tx) }
   if db.gaps.has_conflict(id, row) {
     fail calls.invalid("Another gap has that name.", field: "name")
   }
 
   check_parts_exist(db, gap.chain)
-  db.gaps.put(id, row)
-  stacks.check_gaps(db)
+  row
 }
 
 fn check_parts_exist(db: State, chain: [Link]) {

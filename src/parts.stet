@@ -9,6 +9,7 @@ import ./drawings { Part, Stamp, Stamped }
 import ./gaps { ListedGap }
 import ./listings { ListedEarlier, ListedException }
 import ./register { EarlierDrawing }
+import ./revisions
 import ./room
 import ./stacks
 import ./state { State }
@@ -86,7 +87,11 @@ export mutation update(
     )
   }
 
-  if part != saved { db.parts.put(id, checked_row(db, tx, id, part)) }
+  if part != saved {
+    db.parts.put(id, checked_row(db, tx, id, part))
+    revisions.record(edit db, tx, id, :part(saved, part))
+  }
+
   opened = keep_earlier_drawing(edit db, tx, id, saved.allowed(), part.allowed())
   stacks.check_gaps(db, opened: opened)
   part
@@ -101,9 +106,10 @@ fn keep_earlier_drawing(edit db: State, tx: Tx, id: Str, was: Span, now: Span) -
   number
 }
 
-export mutation delete(user: User, edit db: State, id: Text, seen: Seen<Part>) {
+export mutation delete(user: User, edit db: State, edit tx: Tx, id: Text, seen: Seen<Part>) {
   access.permit(user, :draw)
-  seen.check_unchanged(access.part(db, user, id).drawing)
+  saved = access.part(db, user, id).drawing
+  seen.check_unchanged(saved)
   if access.gaps_with(db, user, id).first() is some((_, gap)) {
     fail calls.invalid("This part can't be deleted while it's in the chain of “{gap.name}”.")
   }
@@ -117,6 +123,7 @@ export mutation delete(user: User, edit db: State, id: Text, seen: Seen<Part>) {
   }
 
   db.parts.remove(id)
+  revisions.record(edit db, tx, id, :part(saved, none))
 }
 
 fn has_exceptions(db: State, id: Str) -> Bool { db.exceptions.count_by(it => it.part, id) > 0 }
@@ -124,6 +131,7 @@ fn has_exceptions(db: State, id: Str) -> Bool { db.exceptions.count_by(it => it.
 // A new part is in no chain and has no exceptions, so this needs neither of `update`'s checks.
 pub fn insert(edit db: State, tx: Tx, id: Str, part: Part) {
   db.parts.insert(id, checked_row(db, tx, id, part))
+  revisions.record(edit db, tx, id, :part(none, part))
 }
 
 fn checked_row(db: State, tx: Tx, id: Str, part: Part) -> Stamped<Part> {

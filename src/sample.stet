@@ -30,6 +30,8 @@ export mutation load(user: User, edit db: State, edit tx: Tx) {
     fail calls.invalid("The sample can only be loaded while there are no parts.")
   }
 
+  // A sample that's loaded again mustn't inherit the history of the one that was deleted.
+  load_id = tx.new_id()
   for row in SamplePart.all {
     part = Part {
       number: row.number,
@@ -39,59 +41,61 @@ export mutation load(user: User, edit db: State, edit tx: Tx) {
       largest: row.largest,
     }
 
-    parts.insert(edit db, tx, row.name, part)
+    parts.insert(edit db, tx, row.id_in(load_id), part)
   }
 
-  for gap in sample_gaps() {
+  for gap in sample_gaps(load_id) {
     id = tx.new_id()
-    gaps.save(edit db, tx, id, gap)
+    gaps.insert(edit db, tx, id, gap)
   }
 }
 
-fn chain(adds: [SamplePart], subtracts: [SamplePart]) -> List<Link> {
+fn SamplePart.id_in(self, load_id: Str) -> Text { "{load_id}-{@name}" }
+
+fn chain(load_id: Str, adds: [SamplePart], subtracts: [SamplePart]) -> List<Link> {
   var links = List<Link>()
   for part in adds {
-    links.push(Link { id: links.size, part_id: part.name, sign: :adds })
+    links.push(Link { id: links.size, part_id: part.id_in(load_id), sign: :adds })
   }
 
   for part in subtracts {
-    links.push(Link { id: links.size, part_id: part.name, sign: :subtracts })
+    links.push(Link { id: links.size, part_id: part.id_in(load_id), sign: :subtracts })
   }
 
   links
 }
 
-fn sample_gaps() -> List<Gap> {
+fn sample_gaps(load_id: Str) -> List<Gap> {
   [
     Gap {
       name: "Driver blade to windshield edge",
       purpose: "Too narrow, and the blade strikes the molding. Too wide, and it misses glass.",
       limits: Limits { least: 35.5, most: 41 },
-      chain: chain([:glass_top], [:driver_arm, :adapter, :driver_blade]),
+      chain: chain(load_id, [:glass_top], [:driver_arm, :adapter, :driver_blade]),
     },
     Gap {
       name: "Passenger blade to windshield edge",
       purpose: "Keeps the blade off the pillar at the end of its sweep.",
       limits: Limits { least: 40, most: 47 },
-      chain: chain([:glass_side], [:other_arm, :adapter, :other_blade]),
+      chain: chain(load_id, [:glass_side], [:other_arm, :adapter, :other_blade]),
     },
     Gap {
       name: "Blade to blade, parked",
       purpose: "The blades mustn't touch, even with ice on them.",
       limits: Limits { least: 41.5 },
-      chain: chain([:frame, :other_arm], [:other_blade, :driver_arm, :driver_blade]),
+      chain: chain(load_id, [:frame, :other_arm], [:other_blade, :driver_arm, :driver_blade]),
     },
     Gap {
       name: "Pivot end float",
       purpose: "Too little, and the pivot binds. Too much, and the arm chatters.",
       limits: Limits { least: 0.03, most: 0.5 },
-      chain: chain([:shaft], [:washer, :housing, :washer]),
+      chain: chain(load_id, [:shaft], [:washer, :housing, :washer]),
     },
     Gap {
       name: "Shaft to bushing",
       purpose: "Leaves room for a film of grease.",
       limits: Limits { least: 0.015, most: 0.11 },
-      chain: chain([:bushing], [:journal]),
+      chain: chain(load_id, [:bushing], [:journal]),
     },
   ]
 }

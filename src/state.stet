@@ -7,6 +7,7 @@ import ./drawings { Gap, GapIndexes, Part, PartIndexes, Stamp, Stamped }
 import ./effects
 import ./figures
 import ./register { EarlierDrawing, EarlierIndexes, Exception, ExceptionIndexes, Progress }
+import ./revisions { Change, Revision, RevisionIndexes }
 import ./roles { Role }
 import ./safety
 import ./stacks { OffSize }
@@ -23,6 +24,7 @@ pub type State {
   pub gaps: store.Table<Text, Stamped<Gap>, store.InMemory, GapIndexes> = store.Table(),
   pub exceptions: store.Table<Int, Exception, store.InMemory, ExceptionIndexes> = store.Table(),
   pub earlier: store.Table<Int, EarlierDrawing, store.InMemory, EarlierIndexes> = store.Table(),
+  pub history: store.Table<Int, Revision, store.InMemory, RevisionIndexes> = store.Table(),
 }
 
 pub State is store.Tables
@@ -57,7 +59,7 @@ pub State is saved_state.Stored {
   // nothing is saved.
   fn rules(before: State, after: State, edit tx: saved_state.Tx) {
     // A new table won't compile until it's listed here. Give it a rule, or write `name: _`.
-    State { names, parts, gaps, exceptions, earlier } = after
+    State { names, parts, gaps, exceptions, earlier, history } = after
 
     only_own_name = names.all_changes(before.names, (member_id, _, _) => member_id == tx.user_id)
     tx.guard_rule(
@@ -138,6 +140,30 @@ pub State is saved_state.Stored {
       tx.keeps_rule("an earlier drawing is the range that a change replaced", was_replaced)
     proved require kept_was_replaced
 
+    history_stays = history.all_old_rows(before.history, _ => false)
+    kept_history_stays = tx.keeps_rule("an entry is never changed or deleted", history_stays)
+    proved require kept_history_stays
+
+    on_record = parts.all_changes(before.parts, (id, _, _) => {
+      is_recorded(before, after, id, change_to_part(before, after, id))
+    })
+      and gaps.all_changes(before.gaps, (id, _, _) => {
+        is_recorded(before, after, id, change_to_gap(before, after, id))
+      })
+
+    kept_on_record = tx.keeps_rule("each change to a drawing is in the history", on_record)
+    proved require kept_on_record
+
+    entries_are_true = history.all_changes(before.history, (number, _, new_row) => {
+      entry = new_row else return true
+      before.history.size() < number <= history.size()
+        and entry.stamp == Stamp(tx)
+        and has_happened(before, after, entry)
+    })
+
+    kept_entries_are_true = tx.keeps_rule("a new entry is true, and comes last", entries_are_true)
+    proved require kept_entries_are_true
+
     if not tx.skips_proof {
       // The rule above would share a mistake in `effects.of`, and this doesn't.
       proved require figures.decisions_are_true(before, after)
@@ -201,4 +227,34 @@ fn is_proper_closing(was: EarlierDrawing, now: EarlierDrawing, tx: saved_state.T
     and was.closed is none
     and now.closed?.stamp == Stamp(tx)
     and now == EarlierDrawing { ..was, closed: now.closed }
+}
+
+fn change_to_part(before: State, after: State, id: Str) -> Change {
+  :part(before.parts.get(id)?.drawing, after.parts.get(id)?.drawing)
+}
+
+fn change_to_gap(before: State, after: State, id: Str) -> Change {
+  :gap(revisions.gap_in(before, id), revisions.gap_in(after, id))
+}
+
+// Whether one of the entries that have just been added is for this change.
+fn is_recorded(before: State, after: State, id: Str, change: Change) -> Bool {
+  claim result == any number in before.history.size() + 1..=after.history.size() {
+    after.history.row(number) is some(entry) and entry.id == id and entry.change == change
+  }
+
+  for number in before.history.size() + 1..=after.history.size() {
+    if after.history.get(number) is some(entry) and entry.id == id and entry.change == change {
+      return true
+    }
+  }
+
+  false
+}
+
+fn has_happened(before: State, after: State, entry: Revision) -> Bool {
+  match entry.change {
+    :part(was, now) => was != now and entry.change == change_to_part(before, after, entry.id)
+    :gap(was, now) => was != now and entry.change == change_to_gap(before, after, entry.id)
+  }
 }

@@ -36,6 +36,7 @@ fn sample_state() -> State {
   sample.exceptions.put(4, long_arm("left", "pat", :refused(ruling("rae"))))
   sample.exceptions.put(5, long_arm("right", "pat"))
   sample.parts.put("cap", stamped(cap))
+  note(edit sample, "cap", :part(none, cap), user_id: "eva")
   sample.earlier.put(1, old_cap())
   sample.earlier.put(2, EarlierDrawing { ..old_cap(), closed: closing_by("rae") })
   sample
@@ -48,8 +49,29 @@ fn ruling_on(number: Int, user_id: Str) -> Ruling {
   Ruling { ..ruling(user_id), effects: effects.of(db, off, stacks.off_sizes(db, :open)) }
 }
 
-// Returns the name of the rule that Bo would break by making this edit in this role.
+// Returns the name of the rule that Bo would break by making this edit in this role, and recording
+// what it does to the drawings.
 fn broken_rule(role: Role, make_edit: fn(edit State)) -> Text? {
+  broken_by_just(role, db => {
+    before = copy db
+    make_edit(edit db)
+    for id in Set.of(before.parts.all().keys() + db.parts.all().keys()) {
+      if before.parts.get(id) != db.parts.get(id) {
+        note(edit db, id, change_to_part(before, db, id))
+      }
+    }
+
+    for id in Set.of(before.gaps.all().keys() + db.gaps.all().keys()) {
+      if before.gaps.get(id) != db.gaps.get(id) { note(edit db, id, change_to_gap(before, db, id)) }
+    }
+  })
+}
+
+fn note(edit db: State, id: Str, take change: Change, user_id: Str = "bo") {
+  db.history.put(db.history.size() + 1, Revision { id, change, stamp: stamp(user_id) })
+}
+
+fn broken_by_just(role: Role, make_edit: fn(edit State)) -> Text? {
   before = sample_state()
   var after = copy before, tx = saved_state.fake_tx("bo", Moment.epoch(), role.rank)
   make_edit(edit after)
@@ -225,4 +247,61 @@ test "an earlier drawing is the range that a change replaced" {
 test "an open earlier drawing's part exists" {
   expect broken_rule(:engineer, db => db.parts.remove("cap"))
     == "an open earlier drawing's part exists"
+}
+
+test "an entry is never changed or deleted" {
+  (role, rule) = (each(Role.all), "an entry is never changed or deleted")
+  expect broken_by_just(role, db => db.history.remove(1)) == rule
+  expect broken_by_just(role, db => {
+    _ = db.history.update(1, row => { row.stamp = stamp("bo") })
+  }) == rule
+}
+
+const nut = Part { ..cap, name: "Nut" }
+
+// Renames the cap, and lets `record` write the history.
+fn rule_against_renaming(record: fn(edit State)) -> Text? {
+  broken_by_just(:engineer, db => {
+    db.parts.put("cap", stamped(nut))
+    record(edit db)
+  })
+}
+
+test "each change to a drawing is in the history" {
+  rule = "each change to a drawing is in the history"
+  expect rule_against_renaming(db => note(edit db, "cap", :part(cap, nut))) is none
+  expect rule_against_renaming(_ => {}) == rule
+  expect rule_against_renaming(db => note(edit db, "left", :part(cap, nut))) == rule
+  expect rule_against_renaming(db => note(edit db, "cap", :part(none, nut))) == rule
+  expect rule_against_renaming(db => note(edit db, "cap", :part(cap, arm))) == rule
+  expect broken_by_just(:engineer, db => db.gaps.remove("both")) == rule
+
+  var misnamed = revisions.gap_in(sample_state(), "both") else panic("the sample has it")
+  misnamed.chain[1].part = "A-3 Arm · Length"
+  expect broken_by_just(:engineer, db => {
+    db.gaps.remove("both")
+    note(edit db, "both", :gap(misnamed, none))
+  }) == rule
+}
+
+test "a new entry is true, and comes last" {
+  rule = "a new entry is true, and comes last"
+  expect rule_against_renaming(db => note(edit db, "cap", :part(cap, nut), user_id: "eva")) == rule
+  expect rule_against_renaming(db => {
+    note(edit db, "cap", :part(cap, nut))
+    db.history.put(0, Revision { id: "cap", change: :part(cap, nut), stamp: stamp("bo") })
+    note(edit db, "cap", :part(cap, nut))
+  }) == rule
+
+  both = revisions.gap_in(sample_state(), "both")
+  made_up: List<(Text, Change)> = [
+    ("cap", :part(cap, nut)),
+    ("cap", :part(cap, cap)),
+    ("both", :gap(both, none)),
+    ("both", :gap(both, both)),
+  ]
+
+  for (id, change) in made_up {
+    expect broken_by_just(:engineer, db => note(edit db, id, change)) == rule
+  }
 }
