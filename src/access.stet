@@ -5,6 +5,7 @@ import server/backend { User }
 import ../share/status { Status, label }
 import ./drawings { Gap, Part, Stamped }
 import ./register { EarlierDrawing, Exception }
+import ./revisions { Revision }
 import ./roles { Role }
 import ./safety
 import ./state { State }
@@ -84,6 +85,16 @@ pub fn open_earlier_drawings(db: State, _user: User) -> List<(Int, EarlierDrawin
 
 pub fn earlier_drawings_of(db: State, _user: User, part_id: Str) -> List<(Int, EarlierDrawing)> {
   db.earlier.all_with_key(it => it.part, part_id).to_list()
+}
+
+// The numbers of the history's entries, newest first. `of` narrows them to one part's or gap's.
+pub fn history(db: State, _user: User, of: Str?) -> List<Int> {
+  id = of else return db.history.all().reversed().keys()
+  db.history.all_with_key(it => it.drawing, id).reversed().keys()
+}
+
+pub fn revision(db: State, _user: User, number: Int) -> Revision {
+  db.history.get(number) else fail calls.not_found("There's no such entry in the history.")
 }
 
 // ## Acting on an exception or an earlier drawing

@@ -72,12 +72,21 @@ pub data OldRange {
   closed: (Person, Text)? = none,
 }
 
+// An entry in the history. Each side has a drawing's values by their labels, or is empty.
+pub data Trace {
+  id: Text,
+  person: Person,
+  before: Map<Text, List<Text>>,
+  after: Map<Text, List<Text>>,
+}
+
 pub data Model {
   roles: List<Role> = Person.all.map(person => person.first_role),
   parts: Map<Text, Part> = Map(),
   gaps: Map<Text, Gap> = Map(),
   entries: List<Entry> = [],
   old_ranges: List<OldRange> = [],
+  traces: List<Trace> = [],
 }
 
 // ## Figures
@@ -232,7 +241,35 @@ pub fn Model.after(self, person: Person, action: Action, new_id: Str) -> Model {
     fail Refusal.out_of_date
   }
 
+  // Renaming a part isn't a change to its gaps.
+  for id in Set.of(@parts.keys() + @gaps.keys() + [Text(new_id)]) {
+    if @parts.get(id) == next.parts.get(id) and @gaps.get(id) == next.gaps.get(id) { continue }
+    next.traces.push(Trace { id, person, before: @values_of(id), after: next.values_of(id) })
+  }
+
   next
+}
+
+fn Model.values_of(self, id: Str) -> Map<Text, List<Text>> {
+  var values = Map<Text, List<Text>>()
+  if @parts.get(id) is some(part) {
+    values["Part number"] = [part.number]
+    values["Name"] = [part.name]
+    values["What's measured"] = [part.feature]
+    values["Smallest allowed"] = ["{part.smallest} mm"]
+    values["Largest allowed"] = ["{part.largest} mm"]
+  } else if @gaps.get(id) is some(gap) {
+    values["Name"] = [gap.name]
+    values["Why it matters"] = [gap.purpose]
+    values["At least"] = ["{gap.limits.least} mm"]
+    values["At most"] = [if gap.limits.most is some(most) { "{most} mm" } else { "No limit" }]
+    values["The chain"] = gap.chain.map(link => match link.sign {
+      :adds => "+ {title_of(@parts[link.part_id])}"
+      :subtracts => "− {title_of(@parts[link.part_id])}"
+    })
+  }
+
+  values
 }
 
 pub fn role_for(action: Action) -> Role? {

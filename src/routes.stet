@@ -3,6 +3,7 @@ import server/backend
 import server/http
 import ./account
 import ./account_mail
+import ./changes
 import ./exceptions
 import ./gaps
 import ./listings
@@ -24,6 +25,7 @@ pub fn config() -> http.Config {
 // A file's add_routes serves its queries and mutations.
 pub fn add(edit router: backend.Router) {
   account.add_routes(edit router)
+  changes.add_routes(edit router)
   exceptions.add_routes(edit router)
   gaps.add_routes(edit router)
   listings.add_routes(edit router)

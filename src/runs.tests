@@ -3,9 +3,11 @@ import calls { Edit, Seen }
 import random { Rng }
 import sim
 import tasks
+import extra/data_table { Query }
 import server/scenarios { TestClient, kill, start }
 import ../share/sizes { Mm, Span }
 import ./account { signed_in }
+import ./changes { Difference, ListedChange }
 import ./draws { Step, draw_race, draw_step, run_length }
 import ./exceptions
 import ./gaps { ListedGap }
@@ -113,6 +115,7 @@ fn Run.compare(self) {
   (model, reader) = (@now(), @client(:pat))
   compare_parts(model, reader)
   compare_gaps(model, reader)
+  compare_history(model, reader)
   for entry in model.entries { compare_exception(model, reader, entry) }
 
   board = reader.send(Server.listings.board())
@@ -187,6 +190,29 @@ fn compare_gaps(model: Model, reader: TestClient) {
   expect listed.map(row => row.spare) == rows.map(row => row.spare).sorted()
 }
 
+fn whole_history(reader: TestClient) -> List<ListedChange> {
+  reader.send(Server.changes.search(none, Query { page_size: 100 })).page.rows
+}
+
+fn compare_history(model: Model, reader: TestClient) {
+  shown = whole_history(reader)
+  expect shown.size == model.traces.size
+  for i, trace in model.traces.reversed() {
+    var differences = List<Difference>()
+    for label in Set.of(trace.before.keys() + trace.after.keys()) {
+      (before, after) = (trace.before.get(label) else [], trace.after.get(label) else [])
+      if before != after { differences.push(Difference { label, before, after }) }
+    }
+
+    expect (shown[i].id, shown[i].who, shown[i].differences)
+      == (trace.id, Text(trace.person.name), differences)
+  }
+
+  latest = shown.first() else return
+  expect reader.send(Server.changes.search(latest.id, Query { page_size: 100 })).page.rows
+    == shown.filter(row => row.id == latest.id)
+}
+
 fn compare_exception(model: Model, reader: TestClient, entry: Entry) {
   shown = reader.send(Server.exceptions.one(entry.number))
   expect shown.case == model.case(entry)
@@ -239,7 +265,11 @@ test "three people who act at once are answered as if they'd taken turns" (seed:
       acts = draw_race(edit rng, run.now())
       answers = tasks.map(acts, ((person, action)) => answer_to(run.client(person), action))
       explained = orders.filter_map(order => explain(run.now(), acts, answers, order))
-      run.past.push(explained.first() else panic("no order of these acts gives their answers"))
+
+      // Two changes to drawings may get the same answers in either order. The history says which.
+      changed = whole_history(run.client(:pat)).map(row => row.id).reversed()
+      found = explained.first_where(model => model.traces.map(it => it.id) == changed)
+      run.past.push(found else panic("no order of these acts gives their answers and history"))
       run.compare()
     }
   })
