@@ -75,3 +75,13 @@ form:has(> .with-preview) { max-width: none }
 .earlier-row small { white-space: normal }
 .earlier-row > div > a { font-weight: 500 }
 .earlier-row > div > p { margin-top: .3rem; white-space: pre-wrap }
+
+/* The history of the drawings */
+tr:has(.differences) td { vertical-align: top; flex-basis: 100% }
+@media (min-width: 48rem) { tr:has(.differences) td { padding-block: .6rem } }
+.deed small { white-space: nowrap }
+.differences { display: grid; grid-template-columns: 7.5rem minmax(0, 1fr); gap: .15rem .5rem; align-items: baseline; margin: 0 }
+.differences > div { display: contents }
+.differences dt { color: var(--muted-foreground) }
+.differences dd { margin: 0; white-space: pre-wrap }
+.differences .in-lines span { display: block }

@@ -1,12 +1,15 @@
 import calls { Edit, Seen }
+import test_tabs { css }
 import time
 import server/scenarios { TestClient, anonymous, kill, start, wait }
 import ../share/sizes { Limits }
+import ./account { signed_in }
 import ./drawings { Gap, Link }
 import ./factory { Factory }
 import ./gaps
 import ./main { play }
 import ./parts
+import ./people { invited }
 import ./reviews
 import ./sample
 
@@ -139,5 +142,69 @@ test "a sample that's loaded again doesn't inherit the deleted one's past" {
       expect history_of(eva, part.id).map(it => it.deed) == [:added]
       expect eva.send(Server.parts.one(part.id)).earlier == []
     }
+  })
+}
+
+// ## Through the page
+
+test "a gap's history is reached from its screen, and from the whole one once it's deleted"
+    with test_tabs {
+  play(() => {
+    plant = Factory.with_sample()
+    own = plant.pat.open_tab("/gaps/{plant.edge_id}")
+    own.click("See its history")
+    expect own.texts(css("hgroup p")) == ["Driver blade to windshield edge"]
+    expect own.texts(css(".deed span")) == ["Added by eva"]
+    own.close()
+
+    loosen_and_delete(plant)
+    tab = plant.pat.open_tab("/")
+    tab.click("History")
+    expect tab.count(css("tbody tr")) == 20
+    tab.click(css("tbody tr:first-child a"))
+    expect tab.texts(css(".deed span")) == ["Deleted by eva", "Changed by eva", "Added by eva"]
+    expect tab.texts(css(".deed small")).map(date => Text(date.cut(',').0))
+      == ["Mar 3", "Mar 2", "Mar 1"]
+    expect tab.texts(css("tr:nth-child(1) dd"))[2..4] == ["35.000 mm", "41.000 mm"]
+    expect tab.texts(css("tr:nth-child(1) .in-lines span")) == [
+      "+ WS-100 Windshield · Pivot to top edge",
+      "− WA-210 Driver arm · Length",
+      "− AD-030 Blade adapter · Offset",
+      "− WB-600 Driver blade · Center to tip",
+    ]
+    expect tab.texts(css("tr:nth-child(2) dt")) == ["At least"]
+    expect tab.texts(css("tr:nth-child(2) dd")) == ["35.500 mm → 35.000 mm"]
+  })
+}
+
+test "the history comes in pages, and can be searched by an old name or by who" with test_tabs {
+  play(() => {
+    tab = signed_in("admin").open_tab("/history")
+    expect tab.is_visible("No changes have been recorded yet.")
+
+    plant = Factory()
+    (bo, _) = invited("bo", :engineer)
+    _ = bo.send(Server.parts.update(plant.arm_id, Edit.of(factory.arm, Part {
+      ..factory.arm,
+      name: "Lever",
+    })))
+
+    (glass, lever, old_arm) = ("G-1 Glass · Length", "A-1 Lever · Length", "A-1 Arm · Length")
+    tab.visit("/history?page_size=4")
+    expect tab.texts(css("tbody a")) == [lever, "Reach", "Edge", "B-1 Blade · Length"]
+    tab.click("Next page")
+    expect tab.texts(css("tbody a")) == [old_arm, glass]
+
+    for (words, found) in [("ARM", 2), ("arm bo", 1), ("reach", 1)] {
+      tab.type("Search", words)
+      wait(1s)
+      expect tab.count(css("tbody a")) == found
+    }
+
+    tab.visit("/parts/{plant.arm_id}")
+    tab.click("See its history")
+    expect tab.texts(css("hgroup p")) == [lever] and tab.texts(css("tbody a")) == [lever, old_arm]
+    expect tab.texts(css("dd"))[0] == "Arm → Lever"
+    expect anonymous().open_tab("/history").is_visible("Password")
   })
 }

@@ -9,6 +9,7 @@ import ./exception_screen
 import ./gap_editor
 import ./gap_screen
 import ./gaps_screen
+import ./history_screen
 import ./part_screen
 import ./parts_screen
 import ./people_screen

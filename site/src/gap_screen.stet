@@ -37,7 +37,7 @@ view GapScreen(id: Text) at "/gaps/{id}" in Shell {
   </div>
   <section><h2>"The chain"</h2><ChainDiagram lines={@sum.lines}/></section>
   <section><h2>"The sum"</h2><SumTable sum={@sum}/></section>
-  <LastChanged who={@detail.changed_by} at={@detail.changed_at}/>
+  <LastChanged id={id} who={@detail.changed_by} at={@detail.changed_at}/>
 }
 
 view GapButtons(id: Text, gap: Gap) {

@@ -17,8 +17,8 @@ pub view ExceptionLinks(numbers: List<Int>, earlier: List<EarlierRange> = []) {
   </span>
 }
 
-pub view LastChanged(who: Str, at: Moment) {
-  <p class="muted"><small>"Last changed by {who} on {locale.date_time(at)}"</small></p>
+pub view LastChanged(id: Str, who: Str, at: Moment) {
+  <p class="muted"><small>"Last changed by {who} on {locale.date_time(at)} · "<a href="/history?of={id}">"See its history"</a></small></p>
 }
 
 table tone(status: Status) -> Literal {

@@ -40,6 +40,7 @@ pub view Shell(children: view()) in Layout {
         <NavLink section="exceptions"><Icon name={icons.files}/>"Exceptions"</NavLink>
         <NavLink section="parts"><Icon name={icons.bolt}/>"Parts"</NavLink>
         <NavLink section="gaps"><Icon name={icons.unfold_horizontal}/>"Gaps"</NavLink>
+        <NavLink section="history"><Icon name={icons.history}/>"History"</NavLink>
         if @me.duties.has(:manage_people) {
           <NavLink section="people"><Icon name={icons.users}/>"People"</NavLink>
         }

@@ -55,7 +55,7 @@ view PartScreen(id: Text) at "/parts/{id}" in Shell {
       <EarlierList rows={@detail.earlier} may_close={@me.duties.has(:close_earlier)}/>
     </section>
   }
-  <LastChanged who={@detail.changed_by} at={@detail.changed_at}/>
+  <LastChanged id={id} who={@detail.changed_by} at={@detail.changed_at}/>
 }
 
 view PartButtons(id: Text, part: Part) {
