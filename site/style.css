@@ -3,6 +3,9 @@
 /* The build works out the page's colors from this one. `stet doc PAGE-PARTS.look` has the other settings, and the classes. */
 @palette { color: #1d5fa8 }
 
+/* A name or a note may have no space to break at. In a table, give its column the class `wrap`. */
+body, td.wrap { overflow-wrap: anywhere }
+
 /* Signing in */
 .doorway { width: 100%; max-width: 30rem; margin-inline: auto; padding: 10vh 1rem 2rem }
 .sign-in { width: 100%; max-width: 24rem; margin-inline: auto }
@@ -21,7 +24,7 @@
 
 /* The frame */
 .me { flex-wrap: nowrap; justify-content: space-between }
-.me a { display: flex; align-items: center; gap: .6rem; min-width: 0; color: inherit; text-decoration: none; line-height: 1.25 }
+.me a { display: flex; align-items: center; gap: .6rem; min-width: 0; color: inherit; text-decoration: none; line-height: 1.25; white-space: normal }
 .me small { display: block }
 .people li { column-gap: .75rem }
 .short-form { max-width: 28rem }
@@ -29,6 +32,7 @@
 @media (min-width: 72rem) { .with-aside { grid-template-columns: minmax(0, 1fr) 20rem } }
 
 /* Tables */
+td.wrap { min-width: 6rem }
 .titled small { display: block; color: var(--muted-foreground); font-weight: 400 }
 td.gauge-cell { width: 36%; min-width: 12rem; padding-block: .6rem .2rem }
 .spread { justify-content: space-between }
@@ -59,7 +63,7 @@ form:has(> .with-preview) { max-width: none }
 .exception-row a::after { content: ""; position: absolute; inset: 0 }
 .exception-row:hover a { color: var(--primary-text); text-decoration: underline }
 .facts { column-gap: 1.5rem }
-.facts dd { font-size: 1.0625rem; overflow-wrap: anywhere }
+.facts dd { font-size: 1.0625rem }
 .verdict { display: grid; gap: .25rem }
 .effect { --gap: .6rem; break-inside: avoid }
 .effect.fails { border-color: var(--destructive) }
@@ -69,7 +73,7 @@ form:has(> .with-preview) { max-width: none }
 .history li { position: relative; display: grid; margin: 0 0 0 .3rem; padding: 0 0 1.1rem 1.1rem; border-left: 2px solid var(--border) }
 .history li:last-child { border-color: transparent }
 .history li::before { content: ""; position: absolute; top: .35rem; left: -6px; width: 10px; height: 10px; border-radius: 50%; background: var(--primary) }
-.history p { margin-top: .3rem; white-space: pre-wrap; overflow-wrap: anywhere }
+.history p { margin-top: .3rem; white-space: pre-wrap }
 
 /* An earlier drawing */
 .earlier-row small { white-space: normal }
@@ -78,7 +82,10 @@ form:has(> .with-preview) { max-width: none }
 
 /* The history of the drawings */
 tr:has(.differences) td { vertical-align: top; flex-basis: 100% }
-@media (min-width: 48rem) { tr:has(.differences) td { padding-block: .6rem } }
+@media (min-width: 48rem) {
+  tr:has(.differences) td { padding-block: .6rem }
+  td:has(> .differences) { width: 55% }
+}
 .deed small { white-space: nowrap }
 .differences { display: grid; grid-template-columns: 7.5rem minmax(0, 1fr); gap: .15rem .5rem; align-items: baseline; margin: 0 }
 .differences > div { display: contents }

@@ -10,7 +10,7 @@ view PartsScreen() at "/parts" in Shell {
   live me = await Server.account.me()
   live rows = await Server.parts.list()
   live columns = [
-    column("number", "Number"),
+    column("number", "Number", cell_class: "wrap"),
     column("name", "Part", cell_class: "wrap"),
     column("feature", "Measured", cell_class: "wrap"),
     column("smallest", "Smallest, mm"),

@@ -38,7 +38,7 @@ view RegisterScreen(
     column("part", "Part", cell_class: "wrap"),
     column("measured", "Measured", sortable: false),
     column("batch", "Batch", sortable: false, cell_class: "wrap"),
-    column("asked_by", "Requested by", sortable: false),
+    column("asked_by", "Requested by", sortable: false, cell_class: "wrap"),
   ]
   live table = data_table.table(
     @found.rows,
