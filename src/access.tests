@@ -181,10 +181,14 @@ fn rehearse_endings(initial: Str, reviewer: TestClient, engineer: TestClient, wo
   number = worker.send(Server.requests.add(factory.request(ids[0], 3)))
   gap = factory.gap("Fit-{initial}", Limits { least: 0 }, [(:adds, ids[1])])
   gap_id = engineer.send(Server.gaps.add(gap))
+  narrowing = Edit.of(spares[1], Part { ..spares[1], smallest: 2 })
+  narrowed = engineer.send(Server.parts.update(ids[1], narrowing))
+  [earlier] = reviewer.send(Server.parts.one(ids[1])).earlier else panic("it was just narrowed")
 
   rehearse(() => {
     reviewer.send(Server.reviews.refuse(seen_by(reviewer, number), "Rework them."))
+    reviewer.send(Server.reviews.close_earlier(earlier.number, ""))
     engineer.send(Server.gaps.delete(gap_id, Seen.of(gap)))
-    engineer.send(Server.parts.delete(ids[1], Seen.of(spares[1])))
+    engineer.send(Server.parts.delete(ids[1], Seen.of(narrowed)))
   })
 }

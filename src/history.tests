@@ -4,6 +4,8 @@ import tasks
 import extra/data_table { Query }
 import server/backend
 import ../share/sizes { Limits }
+import ../share/worst_case { Sign }
+import ./changes
 import ./drawings { Stamp, Stamped }
 import ./effects
 import ./exceptions
@@ -13,6 +15,7 @@ import ./listings
 import ./parts
 import ./register { Closing, Exception, Progress, Ruling }
 import ./requests
+import ./revisions { Change, NamedGap, Revision }
 import ./stacks { OffSize }
 import ./state { State }
 
@@ -69,4 +72,20 @@ test "no screen needs all of the kept figures at once" {
 
   // The store checks this after every change.
   expect in_little_memory(() => stacks.failing_gap(db)) is none
+}
+
+test "nor does the history of the drawings need all of its entries at once" {
+  set_time_limit(2m)
+  var db = State {}
+  db.parts.put("arm", Stamped { drawing: arm, stamp })
+  links = List.filled(50, (Sign.adds, "arm"[..]))
+  longest = revisions.named(db, gap("Long", Limits { least: 0 }, links))
+  for number in 1..=2_000 {
+    change: Change = :gap(longest, NamedGap { ..longest, purpose: "{number}" })
+    db.history.put(number, Revision { id: "long", change, stamp })
+  }
+
+  pat = backend.fake_user("pat")
+  (of, search) = (each(none, some(Text("long"))), each("", "long"))
+  expect in_little_memory(() => changes.search(pat, db, of, Query { search }).page.total) == 2_000
 }

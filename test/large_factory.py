@@ -1,5 +1,5 @@
 #!/usr/bin/env python3
-"""Fills the built server with a large factory, and has reviewers race on real threads.
+"""Fills the built server with a large factory, and has reviewers and an engineer race on real threads.
 
 The sums are checked against Python's integers, in micrometers.
 """
@@ -16,6 +16,7 @@ import urllib.request
 from concurrent.futures import ThreadPoolExecutor
 
 PARTS, GAPS, REQUESTS, REVIEWERS = 400, 200, 1000, 4
+CHANGES, NARROWED = 20_000, 200
 URL, PASSWORD = os.environ["URL"].rstrip("/"), "a-long-test-password"
 
 
@@ -74,6 +75,31 @@ def worst_case(chain, sizes):
     return low, high
 
 
+def change_part(engineer, part_id, part, **values):
+    return engineer.call("parts/update", id=part_id, change=dict(was=part, now=dict(part, **values)))
+
+
+def rename_often(engineer, number, times):
+    part = dict(number=number, name="Name 0", feature="Length", smallest=1, largest=2)
+    part_id = engineer.call("parts/add", part=part)
+    for n in range(1, times):
+        part = change_part(engineer, part_id, part, name=f"Name {n}")
+    return part_id
+
+
+def make_long_history(engineer):
+    """Changes that are made at once each get an entry, in the order that they were made."""
+    workers = 10
+    times = CHANGES // workers
+    with ThreadPoolExecutor(workers) as pool:
+        ids = list(pool.map(lambda n: rename_often(engineer, f"R-{n}", times), range(workers)))
+    assert engineer.call("changes/search", query={})["page"]["total"] == CHANGES
+    for part_id in ids:
+        own = engineer.call("changes/search", of=part_id, query=dict(page_size=1000))["page"]
+        names = [row["differences"][0]["after"][0] for row in own["rows"]]
+        assert own["total"] == times and names == [f"Name {times - n}" for n in range(1, 1001)]
+
+
 def record_drawings(engineer):
     """The parts are near the largest size, and every tenth chain is the longest that's allowed."""
     sizes, gaps = {}, {}
@@ -113,6 +139,13 @@ def grant_what_fits(reviewer, numbers):
         except Refused as refusal:
             assert re.search("its limit|figures have changed", str(refusal)), refusal
     return granted
+
+
+def narrow(engineer, part_ids):
+    """The older pieces still count, so this changes no worst case, whenever it comes."""
+    for part_id in part_ids:
+        part = engineer.call("parts/one", id=part_id)["part"]
+        change_part(engineer, part_id, part, smallest=part["largest"])
 
 
 def check_kept_figures(reader, granted, requests, drawn, gaps):
@@ -172,21 +205,31 @@ def check_backlog(engineer, worker, reader, sizes):
             (reader, "gaps/one", dict(id=gap_id)),
             (engineer, "gaps/preview", dict(chain=links)),
             (worker, "requests/preview", dict(part_id=washer, measured=3)),
+            (reader, "changes/search", dict(query=dict(page=1000))),
         ]
     }
     print(f"Reading every gap and request took {reading_all:.3f} s.", seconds)
     assert not [export for export in seconds if seconds[export] > 25 * reading_all]
 
+    searching = seconds_for(reader, "changes/search", query=dict(search="washer"))
+    print(f"Searching the whole history took {searching:.3f} s.")
+    assert searching < 50 * reading_all
+
 
 def run():
     admin = wait_for(lambda: signed_in("admin"))
     engineer, worker = invited(admin, "eva", "engineer"), invited(admin, "pat", "production")
+    make_long_history(engineer)
     sizes, gaps = record_drawings(engineer)
     requests = make_requests(worker, sizes)
     reviewers = [invited(admin, f"reviewer{n}", "reviewer") for n in range(REVIEWERS)]
     shares = [list(requests)[n:300:REVIEWERS] for n in range(REVIEWERS)]
-    with ThreadPoolExecutor(REVIEWERS) as pool:
+    in_gaps = sorted({part for chain, _, _ in gaps.values() for _, part in chain})
+    with ThreadPoolExecutor(REVIEWERS + 1) as pool:
+        narrowing = pool.submit(narrow, engineer, in_gaps[:NARROWED])
         granted = sum(pool.map(grant_what_fits, reviewers, shares), [])
+        narrowing.result()
+    assert len(admin.call("listings/board")["earlier"]) == NARROWED
     assert 20 < len(granted) < 300, len(granted)
     check_kept_figures(admin, granted, requests, sizes, gaps)
 
