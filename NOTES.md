@@ -35,7 +35,7 @@ Nobody joins without an admin's invitation, and each person has one role. Everyo
 - A new gap, or a change to a drawing, is refused if any worst case would then be outside its limits. If closing the open exceptions and earlier drawings in the gap's chain would mend it, the refusal names them all. It never names the earlier drawing that the refused change would have opened.
 - An exception never makes a gap better, since parts that are within their drawing are still in use beside it.
 - An open earlier drawing counts wherever an open exception does. "As drawn", and whether a size needs an exception, go by today's drawings alone.
-- A decision keeps the earlier drawings that its figures counted, with their parts as they were called then.
+- A decision keeps the earlier drawings that its figures counted, and still names one after it's closed or its part is deleted.
 - A part that's in no gap when it's changed gets no earlier drawing. One that's open stays open if its part leaves every gap, or if the drawing is put back.
 - Two exceptions for the same part don't add up, since one piece can't come from both batches. The one that's further out counts.
 - A request is refused if its size is within the drawing, or if the same batch at the same size is already waiting or open. One that doesn't fit is taken, since it may fit later. An account's requests aren't limited.

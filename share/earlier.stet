@@ -1,7 +1,6 @@
 // An earlier drawing, as it's named beside the figures that count it.
 import ./sizes { Span }
 
-// `part` is what the part was called when the figures were worked out.
 pub data EarlierRange { key number: Int, part_id: Text, part: Text, allowed: Span }
 
 pub fn EarlierRange.text(self) -> Text { "earlier drawing of {@part} ({@allowed.text()})" }

@@ -1,5 +1,4 @@
 // What one exception does to one gap.
-import ./earlier { EarlierRange }
 import ./sizes { Limits, Mm, Span }
 
 pub data Effect {
@@ -12,8 +11,8 @@ pub data Effect {
   others: List<Int>,  // The numbers of those other exceptions.
   fits_alone: Bool,   // Whether it would fit with nothing else open.
 
-  // Those earlier drawings. A decision that's older than this field counted none.
-  earlier: List<EarlierRange> = [],
+  // The numbers of those earlier drawings. A decision that's older than this field counted none.
+  earlier: List<Int> = [],
 }
 
 pub spec fn Effect.is_within_limits(self) -> Bool {

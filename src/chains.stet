@@ -27,7 +27,7 @@ pub fn sum(db: State, chain: [Link]) -> Sum {
     part: stacks.part_in(db, link),
     sign: link.sign,
     effect: stacks.term(db, link, open).effect(),
-    open: stacks.involved([link], open),
+    open: stacks.involved([link], open, :exception),
     earlier: stacks.earlier_in(db, [link], open),
   })
 

@@ -247,6 +247,10 @@ test "each screen that names a chain's open exceptions names its earlier drawing
     ]
     expect tab.texts(css(".fails dd"))[3] == "EX-1, {top_edge}"
 
+    asking = plant.pat.open_tab("/exceptions/new?part={plant.blade_id}")
+    asking.type("Measured size", "300.9")
+    expect asking.texts(css(".fails dd"))[3] == "EX-1, {top_edge}"
+
     tab.visit("/gaps")
     expect tab.texts(css("tbody small")) == ["EX-1, {top_edge}", "EX-1"]
     tab.click("Driver blade to windshield edge")
@@ -257,7 +261,8 @@ test "each screen that names a chain's open exceptions names its earlier drawing
   })
 }
 
-test "a decision keeps the earlier drawings that it counted" with test_tabs {
+test "a decision keeps the earlier drawings that it counted, even once their parts are gone"
+    with test_tabs {
   play(() => {
     plant = Factory.with_sample()
     plant.resize(plant.glass_id, 869.4, 870.8)
@@ -268,5 +273,10 @@ test "a decision keeps the earlier drawings that it counted" with test_tabs {
     expect tab.is_visible("35.970 to 39.850 mm") and not tab.is_visible("Also counted")
     tab.click("When it was granted")
     expect tab.is_visible("35.770 to 39.850 mm") and tab.is_visible(top_edge)
+
+    plant.eva.send(Server.gaps.delete(plant.edge_id, Seen.of(plant.edge)))
+    glass = plant.eva.send(Server.parts.one(plant.glass_id)).part
+    plant.eva.send(Server.parts.delete(plant.glass_id, Seen.of(glass)))
+    expect plant.read(arms).earlier.map(range => range.text()) == [Text(top_edge)]
   })
 }

@@ -1,4 +1,5 @@
 // Works out what an exception does to the gaps that its part is in.
+import ../share/earlier { EarlierRange }
 import ../share/effect { Effect }
 import ./drawings { Gap }
 import ./figures { would_fit }
@@ -37,10 +38,17 @@ fn on_gap(
     drawn: stacks.worst(db, gap.chain, []),
     without: stacks.worst(db, gap.chain, others),
     with_it: stacks.worst(db, gap.chain, together),
-    others: stacks.involved(gap.chain, others),
+    others: stacks.involved(gap.chain, others, :exception),
     fits_alone: gap.limits.admit(stacks.worst(db, gap.chain, [off])),
-    earlier: stacks.earlier_in(db, gap.chain, others),
+    earlier: stacks.involved(gap.chain, others, :earlier_drawing),
   }
+}
+
+// Each earlier drawing that these figures count, once. The figures only have their numbers, since a
+// decision sends back and keeps those of every gap.
+pub fn earlier_counted_in(db: State, effects: [Effect]) -> List<EarlierRange> {
+  numbers = Set.of(effects.flat_map(effect => copy effect.earlier)).into_list()
+  numbers.sorted().map(number => stacks.earlier_range(db, number))
 }
 
 // The numbers of the waiting requests that fit now, but wouldn't once this one was granted.

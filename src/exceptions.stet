@@ -1,5 +1,6 @@
 // What everyone can read about exceptions.
 import server/backend { User }
+import ../share/earlier { EarlierRange }
 import ../share/effect { Effect }
 import ../share/sizes { Span }
 import ../share/status { Status }
@@ -30,6 +31,7 @@ pub fn case_now(db: State, user: User, number: Int) -> Case {
 // A line of an exception's history, which says who brought it to `status`.
 pub data Event { key status: Status, who: Text, at: Moment, note: Text }
 
+// `earlier` has the earlier drawings that the figures count, now or when it was decided.
 pub data ExceptionDetail {
   case: Case,
   status: Status,
@@ -37,6 +39,7 @@ pub data ExceptionDetail {
   allowed_when_asked: Span,
   allowed_now: Span,
   effects_when_decided: List<Effect>?,
+  earlier: List<EarlierRange>,
   shuts_out: List<Int>,
   history: List<Event>,
   steps: List<Step>,
@@ -60,13 +63,16 @@ export query one(user: User, db: State, number: Int) -> ExceptionDetail {
 
   exception = access.exception(db, user, number)
   case = case_now(db, user, number)
+  effects_when_decided = exception.decision()?.effects
+  earlier = effects.earlier_counted_in(db, case.effects + (effects_when_decided else []))
   ExceptionDetail {
     case,
     status: exception.status(),
     request: exception.request,
     allowed_when_asked: exception.part.allowed(),
     allowed_now: case.part.allowed(),
-    effects_when_decided: exception.decision()?.effects,
+    effects_when_decided,
+    earlier,
     shuts_out: if exception.status() is :waiting {
       effects.shut_out_by(db, OffSize(number, exception), stacks.off_sizes(db, :open))
     } else {

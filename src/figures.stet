@@ -3,7 +3,7 @@
 import ../share/effect { Effect }
 import ./drawings { Gap }
 import ./safety { is_in_chain }
-import ./stacks { OffSize }
+import ./stacks { Kind, OffSize }
 import ./state { State }
 import ./what_if { always_fits, as_asked, is_worst_case, lists_just }
 
@@ -45,7 +45,7 @@ pub spec fn have_each_gap_once(shown: [Effect]) -> Bool {
 }
 
 pub spec fn all_but(off: OffSize, open: [OffSize]) -> List<OffSize> {
-  open.filter(other => not other.is_same_as(off))
+  open.filter(other => other.kind != off.kind or other.number != off.number)
 }
 
 pub spec fn is_true(db: State, gap: Gap, off: OffSize, others: [OffSize], effect: Effect) -> Bool {
@@ -55,14 +55,17 @@ pub spec fn is_true(db: State, gap: Gap, off: OffSize, others: [OffSize], effect
     and is_worst_case(db, others, gap.chain, effect.without)
     and is_worst_case(db, others + [off], gap.chain, effect.with_it)
     and effect.fits_alone == always_fits(db, [off], gap)
-    and what_if.names_just(db, others, gap.chain, effect.earlier)
-    and every number: Int {
-      effect.others.has(number) == any other in others {
-        other.kind is :exception
-          and other.number == number
-          and is_in_chain(gap.chain, other.part_id)
-      }
+    and numbers_just(effect.others, :exception, others, gap)
+    and numbers_just(effect.earlier, :earlier_drawing, others, gap)
+}
+
+// Whether these are the numbers of just those of this kind that are for the gap's parts.
+spec fn numbers_just(numbers: [Int], kind: Kind, counted: [OffSize], gap: Gap) -> Bool {
+  every number: Int {
+    numbers.has(number) == any off in counted {
+      off.kind == kind and off.number == number and is_in_chain(gap.chain, off.part_id)
     }
+  }
 }
 
 // Whether every gap that this part is in would hold, with this exception beside the open ones.

@@ -56,7 +56,7 @@ pub fn listed(db: State, gaps: [(Text, Gap)]) -> List<ListedGap> {
       drawn: stacks.worst(db, gap.chain, []),
       worst,
       spare: gap.limits.spare(worst),
-      open: stacks.involved(gap.chain, open),
+      open: stacks.involved(gap.chain, open, :exception),
       earlier: stacks.earlier_in(db, gap.chain, open),
     }
   })

@@ -68,7 +68,7 @@ test "no screen needs all of the kept figures at once" {
   expect in_little_memory(() => parts.one(pat, db, "arm").exceptions.size) == outcome.current
   expect in_little_memory(() => gaps.list(pat, db).size) == 200
   expect in_little_memory(() => exceptions.one(pat, db, 1).case.effects.size) == 200
-  expect in_little_memory(() => requests.preview(pat, db, "arm", 302).size) == 200
+  expect in_little_memory(() => requests.preview(pat, db, "arm", 302).effects.size) == 200
 
   // The store checks this after every change.
   expect in_little_memory(() => stacks.failing_gap(db)) is none

@@ -93,7 +93,7 @@ pub fn listed_earlier(db: State, user: User, rows: [(Int, EarlierDrawing)]) -> L
       part_id: earlier.part_id,
       part: part.name,
       part_detail: "{part.number} · {part.feature}",
-      allowed: earlier.allowed,
+      allowed: earlier.part.allowed(),
       changed_by: account.name_of(db, earlier.replaced.user_id),
       changed_at: earlier.replaced.at,
       closed: earlier.closed.map(it => Closure {
@@ -110,7 +110,12 @@ pub fn listed_earlier(db: State, user: User, rows: [(Int, EarlierDrawing)]) -> L
 pub data Waiting { exception: ListedException, spare: Mm? }
 
 // The oldest exceptions and earlier drawings come first.
-pub data Board { waiting: List<Waiting>, open: List<ListedException>, earlier: List<ListedEarlier>, tightest: List<ListedGap> }
+pub data Board {
+  waiting: List<Waiting>,
+  open: List<ListedException>,
+  earlier: List<ListedEarlier>,
+  tightest: List<ListedGap>,
+}
 
 spec fn has_right_verdict(db: State, open: [OffSize], row: Waiting) -> Bool {
   db.exceptions.row(row.exception.number) is some(saved)

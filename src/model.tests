@@ -180,7 +180,7 @@ pub fn Model.case(self, entry: Entry) -> Case {
       with_it: @ends(gap, others + [entry]),
       others: numbers_in(gap, others),
       fits_alone: drawings.holds(gap, [entry]),
-      earlier: @ranges_in(gap),
+      earlier: @ranges_in(gap).map(range => range.number),
     })
   }
 

@@ -2,7 +2,7 @@
 import calls { Edit, Seen }
 import fields
 import server/backend { Tx, User }
-import ../share/sizes { Limits, Mm, Span }
+import ../share/sizes { Limits, Mm }
 import ./access
 import ./account
 import ./drawings { Part, Stamp, Stamped }
@@ -92,17 +92,17 @@ export mutation update(
     revisions.record(edit db, tx, id, :part(saved, part))
   }
 
-  opened = keep_earlier_drawing(edit db, tx, id, saved.allowed(), part.allowed())
+  opened = keep_earlier_drawing(edit db, tx, id, saved, part)
   stacks.check_gaps(db, opened: opened)
   part
 }
 
 // Returns the earlier drawing's number, if this change opens one. A part that's in no gap gets
 // none, so that a typing slip can be put right.
-fn keep_earlier_drawing(edit db: State, tx: Tx, id: Str, was: Span, now: Span) -> Int? {
-  if now.covers(was) or db.gaps.count_by(it => it.part, id) == 0 { return none }
+fn keep_earlier_drawing(edit db: State, tx: Tx, id: Str, was: Part, now: Part) -> Int? {
+  if now.allowed().covers(was.allowed()) or db.gaps.count_by(it => it.part, id) == 0 { return none }
   number = db.earlier.size() + 1
-  db.earlier.insert(number, EarlierDrawing { part_id: id, allowed: was, replaced: Stamp(tx) })
+  db.earlier.insert(number, EarlierDrawing { part_id: id, part: was, replaced: Stamp(tx) })
   number
 }
 

@@ -1,7 +1,7 @@
 // Exceptions and earlier drawings as they're saved. Each has a number, and stays for good.
 import server/store
 import ../share/effect { Effect }
-import ../share/sizes { Length, Span }
+import ../share/sizes { Length }
 import ../share/status { Status }
 import ./drawings { Name, Note, Part, Stamp }
 
@@ -60,10 +60,9 @@ pub ExceptionIndexes is store.Indexes<Int, Exception> {
   }
 }
 
-// What a part's drawing allowed, until a change left some of those sizes out. Pieces that were made
-// to it may be on the line until a reviewer closes it.
-pub data EarlierDrawing { part_id: Text, allowed: Span, replaced: Stamp, closed: Closing? = none }
-  where allowed.low <= allowed.high
+// A part's drawing as it was, until a change left some of its sizes out. Pieces that were made to
+// it may be on the line until a reviewer closes it.
+pub data EarlierDrawing { part_id: Text, part: Part, replaced: Stamp, closed: Closing? = none }
 
 pub fn EarlierDrawing.status(self) -> Status {
   if @closed is none { :open } else { :closed }

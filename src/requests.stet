@@ -1,6 +1,7 @@
 // What production staff do: ask for an exception, and withdraw one that's still waiting.
 import calls
 import server/backend { Tx, User }
+import ../share/earlier { EarlierRange }
 import ../share/effect { Effect }
 import ../share/sizes { Length }
 import ../share/status { label }
@@ -17,18 +18,26 @@ import ./what_if
 // No exception is ever deleted, so no number is used twice.
 fn next_number(db: State) -> Int { db.exceptions.size() + 1 }
 
+pub data Forecast { effects: List<Effect>, earlier: List<EarlierRange> }
+
 // What a request that's being typed would do to the gaps.
-export query preview(user: User, db: State, part_id: Text, measured: Length) -> List<Effect> {
+export query preview(user: User, db: State, part_id: Text, measured: Length) -> Forecast {
   claim if succeeds {
     any open: List<OffSize> {
       what_if.lists_just(db, :open, open)
-        and figures.are_true(db, what_if.as_typed(next_number(db), part_id, measured), open, result)
+        and figures.are_true(
+          db,
+          what_if.as_typed(next_number(db), part_id, measured),
+          open,
+          result.effects,
+        )
     }
   }
 
   access.permit(user, :request)
   off = OffSize.asked(next_number(db), part_id, measured)
-  effects.of(db, off, stacks.off_sizes(db, :open))
+  shown = effects.of(db, off, stacks.off_sizes(db, :open))
+  Forecast { earlier: effects.earlier_counted_in(db, shown), effects: shown }
 }
 
 // Returns the exception's number. A request that doesn't fit is taken too, since it may fit once

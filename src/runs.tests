@@ -16,7 +16,7 @@ import ./main { play }
 import ./model { Action, Entry, Model, OldRange, Person, Refusal, has_part, margin, numbers_in }
 import ./parts
 import ./people { invited }
-import ./requests
+import ./requests { Forecast }
 import ./reviews
 import ./drawings
 
@@ -218,6 +218,10 @@ fn compare_exception(model: Model, reader: TestClient, entry: Entry) {
   expect shown.case == model.case(entry)
   expect shown.shuts_out == model.shut_out_by(entry)
   expect shown.effects_when_decided == entry.effects_when_decided
+  effects = model.case(entry).effects + (entry.effects_when_decided else [])
+  counted = model.old_ranges.filter(range => effects.any(it => it.earlier.has(range.number)))
+  expect shown.earlier.map(it => (it.number, it.part_id, it.allowed))
+    == counted.map(it => (it.number, it.part_id, it.allowed))
   expect shown.request == entry.request and shown.status == entry.status()
   expect shown.allowed_when_asked == allowed_by(entry.part_when_asked)
   expect shown.history.map(event => (event.status, event.who, event.note))
@@ -225,7 +229,7 @@ fn compare_exception(model: Model, reader: TestClient, entry: Entry) {
 
   if entry.status() is :waiting {
     preview = Server.requests.preview(entry.request.part_id, entry.request.measured)
-    expect reader.send(preview) == shown.case.effects
+    expect reader.send(preview) == Forecast { effects: shown.case.effects, earlier: shown.earlier }
   }
 }
 

@@ -24,7 +24,7 @@ pub spec fn is_within_open_earlier_drawing(db: State, part_id: Str, piece: Mm) -
     db.earlier.row(number) is some(earlier)
       and earlier.closed is none
       and earlier.part_id == part_id
-      and earlier.allowed.low <= piece <= earlier.allowed.high
+      and earlier.part.smallest <= piece <= earlier.part.largest
   }
 }
 

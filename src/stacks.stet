@@ -27,12 +27,15 @@ pub fn OffSize.asked(number: Int, part_id: Str, measured: Mm) -> OffSize {
 }
 
 fn OffSize.left_by(number: Int, earlier: EarlierDrawing) -> OffSize {
-  OffSize { kind: :earlier_drawing, number, part_id: earlier.part_id, sizes: earlier.allowed }
+  OffSize {
+    kind: :earlier_drawing,
+    number,
+    part_id: earlier.part_id,
+    sizes: earlier.part.allowed(),
+  }
 }
 
 pub fn OffSize.is_same_as(self, other: OffSize) -> Bool {
-  claim result == (@kind == other.kind and @number == other.number)
-
   @kind == other.kind and @number == other.number
 }
 
@@ -110,31 +113,32 @@ pub proof fn sum_is_worst_case(db: State, counted: [OffSize], chain: [Link], ter
   prove what_if.may_build(db, counted, chain, worst_case.widest(terms))
 }
 
-// The numbers of the exceptions that are for parts in this chain.
-pub fn involved(chain: [Link], counted: [OffSize]) -> List<Int> {
+// The numbers of the exceptions, or of the earlier drawings, that are for parts in this chain.
+pub fn involved(chain: [Link], counted: [OffSize], kind: Kind) -> List<Int> {
   claim every number: Int {
     result.has(number) == any off in counted {
-      off.kind is :exception and off.number == number and safety.is_in_chain(chain, off.part_id)
+      off.kind == kind and off.number == number and safety.is_in_chain(chain, off.part_id)
     }
   }
 
-  in_chain(chain, counted, :exception).map(off => off.number)
+  found = counted.filter(off => off.kind == kind and chain.any(link => link.part_id == off.part_id))
+  found.map(off => off.number)
 }
 
-// The earlier drawings that are for parts in this chain.
 pub fn earlier_in(db: State, chain: [Link], counted: [OffSize]) -> List<EarlierRange> {
-  claim what_if.names_just(db, counted, chain, result)
-
-  in_chain(chain, counted, :earlier_drawing).map(off => EarlierRange {
-    number: off.number,
-    part_id: off.part_id,
-    part: (db.parts.get(off.part_id) else panic("a chain's parts exist")).drawing.title(),
-    allowed: off.sizes,
-  })
+  involved(chain, counted, :earlier_drawing).map(number => earlier_range(db, number))
 }
 
-fn in_chain(chain: [Link], counted: [OffSize], kind: Kind) -> List<OffSize> {
-  counted.filter(off => off.kind == kind and chain.any(link => link.part_id == off.part_id))
+// A past decision may have counted one whose part has since been deleted.
+pub fn earlier_range(db: State, number: Int) -> EarlierRange {
+  earlier = db.earlier.get(number) else panic("an earlier drawing stays for good")
+  part = db.parts.get(earlier.part_id)?.drawing else earlier.part
+  EarlierRange {
+    number,
+    part_id: earlier.part_id,
+    part: part.title(),
+    allowed: earlier.part.allowed(),
+  }
 }
 
 pub fn has_parts(db: State, chain: [Link]) -> Bool { chain.all(link => db.parts.has(link.part_id)) }
@@ -180,7 +184,7 @@ fn why_it_fails(db: State, gap: Gap, opened: Int?) -> Text {
   }
 
   others = open.filter(off => not own.has(off))
-  names = involved(gap.chain, others).map(label)
+  names = involved(gap.chain, others, :exception).map(label)
     + earlier_in(db, gap.chain, others).map(earlier => "the {earlier.text()}")
   "With {in_a_sentence(names)} open, {breach(gap, worst(db, gap.chain, open))}"
 }

@@ -131,13 +131,13 @@ pub State is saved_state.Stored {
     was_replaced = earlier.all_changes(before.earlier, (_, old_row, new_row) => {
       (none, some(now)) = (old_row, new_row) else return true
       now.replaced == Stamp(tx)
-        and before.parts.get(now.part_id)?.drawing.allowed() == now.allowed
+        and before.parts.get(now.part_id)?.drawing == now.part
         and parts.get(now.part_id) is some(part)
-        and not part.drawing.allowed().covers(now.allowed)
+        and not part.drawing.allowed().covers(now.part.allowed())
     })
 
     kept_was_replaced =
-      tx.keeps_rule("an earlier drawing is the range that a change replaced", was_replaced)
+      tx.keeps_rule("an earlier drawing is the one that a change replaced", was_replaced)
     proved require kept_was_replaced
 
     history_stays = history.all_old_rows(before.history, _ => false)

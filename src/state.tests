@@ -1,7 +1,7 @@
 // These tests break each rule on purpose. The mutations never do, so nothing else would notice if a
 // rule were weakened or removed.
 import ../share/effect { Effect }
-import ../share/sizes { Length, Limits, Span }
+import ../share/sizes { Length, Limits }
 import ./drawings { Stamp }
 import ./factory { arm, gap, request }
 import ./register { Closing, Progress, Ruling }
@@ -19,7 +19,7 @@ fn closing_by(user_id: Str) -> Closing { Closing { stamp: stamp(user_id), note: 
 const cap = factory.part("C-1", "Cap", 5, 6)
 
 fn old_cap() -> EarlierDrawing {
-  EarlierDrawing { part_id: "cap", allowed: Span { low: 4, high: 6 }, replaced: stamp("eva") }
+  EarlierDrawing { part_id: "cap", part: Part { ..cap, smallest: 4 }, replaced: stamp("eva") }
 }
 
 // Two arms of up to 300.2 mm have to fit in 601 mm, so there's room for one of them to be long.
@@ -217,7 +217,7 @@ test "only a reviewer ends an earlier drawing, once, in their own name" {
   wrong: List<(Int, EarlierDrawing)> = [
     (1, EarlierDrawing { ..closed, closed: closing_by("rae") }),
     (1, EarlierDrawing { ..closed, replaced: stamp("bo") }),
-    (1, EarlierDrawing { ..old_cap(), allowed: cap.allowed() }),
+    (1, EarlierDrawing { ..old_cap(), part: cap }),
     (2, closed),
     (2, old_cap()),
     (3, closed),
@@ -235,13 +235,14 @@ fn rule_against_leaving(earlier: EarlierDrawing, largest: Length) -> Text? {
   })
 }
 
-test "an earlier drawing is the range that a change replaced" {
-  rule = "an earlier drawing is the range that a change replaced"
-  right = EarlierDrawing { part_id: "cap", allowed: cap.allowed(), replaced: stamp("bo") }
+test "an earlier drawing is the one that a change replaced" {
+  rule = "an earlier drawing is the one that a change replaced"
+  right = EarlierDrawing { part_id: "cap", part: cap, replaced: stamp("bo") }
   expect rule_against_leaving(right, 5.999) is none
   expect rule_against_leaving(right, 6.001) == rule
   expect rule_against_leaving(EarlierDrawing { ..right, replaced: stamp("eva") }, 5.999) == rule
-  expect rule_against_leaving(EarlierDrawing { ..right, allowed: Span.only(6) }, 5.999) == rule
+  expect rule_against_leaving(EarlierDrawing { ..right, part: Part { ..cap, smallest: 6 } }, 5.999)
+    == rule
 }
 
 test "an open earlier drawing's part exists" {

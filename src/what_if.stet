@@ -2,7 +2,6 @@
 // request is judged before it's granted, so its figures can't be worded from the rows alone, as
 // safety.stet's are. Like that file, this adds up no worst cases and reads no index, and it's only
 // used in proofs.
-import ../share/earlier { EarlierRange }
 import ../share/sizes { Mm, Span }
 import ../share/status { Status }
 import ./drawings { Gap, Link }
@@ -52,35 +51,6 @@ pub spec fn always_fits(db: State, counted: [OffSize], gap: Gap) -> Bool {
   }
 }
 
-pub spec fn is_name_of(db: State, off: OffSize, range: EarlierRange) -> Bool {
-  range.number == off.number
-    and range.part_id == off.part_id
-    and range.allowed == off.sizes
-    and db.parts.row(off.part_id) is some(part)
-    and range.part == part.drawing.title()
-}
-
-pub spec fn is_earlier_in(chain: [Link], off: OffSize) -> Bool {
-  off.kind is :earlier_drawing and safety.is_in_chain(chain, off.part_id)
-}
-
-// Whether `named` has each counted earlier drawing of a part in this chain, and nothing else.
-pub spec fn names_just(
-  db: State,
-  counted: [OffSize],
-  chain: [Link],
-  named: [EarlierRange],
-) -> Bool {
-  (every off in counted {
-    if is_earlier_in(chain, off) {
-      any range in named { is_name_of(db, off, range) }
-    }
-  })
-    and every range in named {
-      any off in counted { is_earlier_in(chain, off) and is_name_of(db, off, range) }
-    }
-}
-
 // ## When the list is what's saved
 
 pub spec fn as_asked(number: Int, exception: Exception) -> OffSize {
@@ -92,7 +62,8 @@ pub spec fn as_typed(number: Int, part_id: Str, measured: Mm) -> OffSize {
 }
 
 pub spec fn as_drawn_before(number: Int, earlier: EarlierDrawing) -> OffSize {
-  OffSize { kind: :earlier_drawing, number, part_id: earlier.part_id, sizes: earlier.allowed }
+  sizes = Span { low: earlier.part.smallest, high: earlier.part.largest }
+  OffSize { kind: :earlier_drawing, number, part_id: earlier.part_id, sizes }
 }
 
 pub spec fn is_on_record(db: State, off: OffSize, status: Status) -> Bool {

@@ -181,7 +181,7 @@ def seconds_for(client, export, **arguments):
     return min(times)
 
 
-def check_backlog(engineer, worker, reader, sizes):
+def check_backlog(engineer, worker, reader, reviewer, sizes):
     """A washer is in 200 more gaps, and has a long queue of requests, each at its own size."""
     washer = engineer.call("parts/add", part=dict(number="W", name="Washer", feature="Height", smallest=1, largest=2))
     for n in range(GAPS):
@@ -215,6 +215,12 @@ def check_backlog(engineer, worker, reader, sizes):
     print(f"Searching the whole history took {searching:.3f} s.")
     assert searching < 50 * reading_all
 
+    # A decision sends back the figures of all those gaps, and each counts every earlier drawing.
+    part = engineer.call("parts/one", id=washer)["part"]
+    for n in range(NARROWED):
+        part = change_part(engineer, washer, part, smallest=(1001 + n) / 1000)
+    reviewer.call("reviews/grant", seen=reviewer.call("exceptions/one", number=number)["case"], note="")
+
 
 def run():
     admin = wait_for(lambda: signed_in("admin"))
@@ -244,7 +250,7 @@ def run():
         assert least <= low and high <= most, gap
         assert gap["worst"] == dict(low=low / 1000, high=high / 1000), gap
 
-    check_backlog(engineer, worker, admin, sizes)
+    check_backlog(engineer, worker, admin, reviewers[0], sizes)
 
 
 random.seed(1)

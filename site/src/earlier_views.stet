@@ -33,7 +33,9 @@ view EarlierRow(row: ListedEarlier, may_close: Bool) {
       <span class="badge">"Closed"</span>
     } else if may_close {
       <button aria-label="Close {@title}" on.click={@is_closing = true}>"Close"</button>
-      if @is_closing { <ClosingDialog row={row} on.close={@is_closing = false}/> }
+      if @is_closing {
+        <ClosingDialog row={row} on.close={@is_closing = false}/>
+      }
     } else {
       <span class="badge warning">"Open"</span>
     }
@@ -52,8 +54,12 @@ view ClosingDialog(row: ListedEarlier, on.close) {
     >
       <h2>"Have all of its pieces left the line?"</h2>
       <p>"{row.part} ({row.part_detail}), made to {row.allowed.text()}."</p>
-      <p class="muted">"Its room goes to exceptions and other changes, and it can't be reopened."</p>
-      <label>"Note" <textarea name="note" placeholder="What became of the pieces"></textarea></label>
+      <p class="muted">
+        "Its room goes to exceptions and other changes, and it can't be reopened."
+      </p>
+      <label>
+        "Note" <textarea name="note" placeholder="What became of the pieces"></textarea>
+      </label>
       <footer>
         <button type="button" on.click={on.close()}>"Cancel"</button>
         <button class="primary">"Yes, close it"</button>

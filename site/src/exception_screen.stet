@@ -1,6 +1,7 @@
 // One exception: what was asked, what it does to the gaps, and what became of it.
 import locale
 import widgets/tabs
+import ../../share/earlier { EarlierRange }
 import ../../share/effect { Effect }
 import ../../share/status { Status, label }
 import ../../src/exceptions { Event, ExceptionDetail }
@@ -53,7 +54,7 @@ view Facts(detail: ExceptionDetail) {
 
 view AffectedGaps(detail: ExceptionDetail) {
   if detail.status is :waiting {
-    <Verdict effects={detail.case.effects}/>
+    <Verdict effects={detail.case.effects} earlier={detail.earlier}/>
     if not detail.shuts_out.is_empty() {
       <div class="alert warning">
         <p>
@@ -62,19 +63,19 @@ view AffectedGaps(detail: ExceptionDetail) {
       </div>
     }
     if not detail.case.effects.is_empty() { <h2>"Affected gaps"</h2> }
-    <EffectList effects={detail.case.effects}/>
+    <EffectList effects={detail.case.effects} earlier={detail.earlier}/>
   } else if detail.effects_when_decided is some(recorded) {
     if detail.status is :open {
       <h2>"Affected gaps"</h2>
-      <NowAndThen now={detail.case.effects} recorded={recorded}/>
+      <NowAndThen now={detail.case.effects} recorded={recorded} earlier={detail.earlier}/>
     } else {
       <h2>"Affected gaps, when it was decided"</h2>
-      <EffectsOrNone effects={recorded}/>
+      <EffectsOrNone effects={recorded} earlier={detail.earlier}/>
     }
   }
 }
 
-view NowAndThen(now: List<Effect>, recorded: List<Effect>) {
+view NowAndThen(now: List<Effect>, recorded: List<Effect>, earlier: List<EarlierRange>) {
   var shows_now = true
 
   <tabs.Tabs
@@ -89,13 +90,13 @@ view NowAndThen(now: List<Effect>, recorded: List<Effect>) {
     }
   </tabs.Tabs>
   <tabs.Panel id="figures" class="stack">
-    <EffectsOrNone effects={if @shows_now { now } else { recorded }}/>
+    <EffectsOrNone effects={if @shows_now { now } else { recorded }} earlier={earlier}/>
   </tabs.Panel>
 }
 
-view EffectsOrNone(effects: List<Effect>) {
+view EffectsOrNone(effects: List<Effect>, earlier: List<EarlierRange>) {
   if effects.is_empty() { <p class="empty">"No gaps are affected."</p> }
-  <EffectList effects={effects}/>
+  <EffectList effects={effects} earlier={earlier}/>
 }
 
 table verb(status: Status) -> Str {

@@ -81,7 +81,9 @@ view Values(difference: Difference) {
     <dd>
       <Lines lines={difference.before}/>
       if not difference.before.is_empty() and not difference.after.is_empty() {
-        <span class="muted">{if @is_in_lines { "↓ became" } else { " → " }}</span>
+        <span class="muted">
+          {if @is_in_lines { "↓ became" } else { " → " }}
+        </span>
       }
       <Lines lines={difference.after}/>
     </dd>

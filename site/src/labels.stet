@@ -18,7 +18,12 @@ pub view ExceptionLinks(numbers: List<Int>, earlier: List<EarlierRange> = []) {
 }
 
 pub view LastChanged(id: Str, who: Str, at: Moment) {
-  <p class="muted"><small>"Last changed by {who} on {locale.date_time(at)} · "<a href="/history?of={id}">"See its history"</a></small></p>
+  <p class="muted">
+    <small>
+      "Last changed by {who} on {locale.date_time(at)} · "
+      <a href="/history?of={id}">"See its history"</a>
+    </small>
+  </p>
 }
 
 table tone(status: Status) -> Literal {

@@ -102,8 +102,8 @@ view Preview(part: ListedPart, measured: Length?) {
 view Outlook(part_id: Text, measured: Length) {
   live found = Server.requests.preview(part_id, measured)
 
-  if @found is some(effects) {
-    <Verdict effects={effects}/>
-    <EffectList effects={effects}/>
+  if @found is some(forecast) {
+    <Verdict effects={forecast.effects} earlier={forecast.earlier}/>
+    <EffectList effects={forecast.effects} earlier={forecast.earlier}/>
   }
 }
