@@ -6,10 +6,9 @@ import server/backend { User }
 import ./access
 import ./account
 import ./drawings { Part }
-import ./revisions { Change, NamedGap, NamedLink }
+import ./revisions { Change, NamedGap, NamedLink, Subject }
 import ./state { State }
 
-pub type Subject = part | gap
 pub type Deed = added | changed | deleted
 
 // A value has a line for each link if it's a chain, and has no lines where there was no drawing.
@@ -66,14 +65,14 @@ fn has_words(db: State, user: User, number: Int, words: [Text]) -> Bool {
 
 fn listed(db: State, user: User, number: Int) -> ListedChange {
   entry = access.revision(db, user, number)
-  (subject, before, after) = match entry.change {
-    :part(was, now) => (Subject.part, was.map(part_values), now.map(part_values))
-    :gap(was, now) => (Subject.gap, was.map(gap_values), now.map(gap_values))
+  (before, after) = match entry.change {
+    :part(was, now) => (was.map(part_values), now.map(part_values))
+    :gap(was, now) => (was.map(gap_values), now.map(gap_values))
   }
 
   ListedChange {
     number,
-    subject,
+    subject: entry.change.subject(),
     id: entry.id,
     title: titles(entry.change).last() else panic("an entry has a drawing on one side"),
     exists: db.parts.has(entry.id) or db.gaps.has(entry.id),

@@ -15,7 +15,7 @@ pub data Stamp { user_id: Text, at: Moment }
 
 pub fn Stamp.new(tx: Tx) -> Stamp {
   // The rules and the mutations both call this, so only this claim would notice a mistake in it.
-  claim result.user_id == tx.user_id
+  claim result.user_id == tx.user_id and result.at == tx.now
 
   Stamp { user_id: tx.user_id, at: tx.now }
 }

@@ -75,7 +75,25 @@ pub fn shut_out_by(db: State, off: OffSize, open: [OffSize]) -> List<Int> {
     rivals.has(rival) == (what_if.is_on_record(db, rival, :waiting) and rival != off)
   }
 
-  losing_room(rivals, now, once_granted).map(rival => rival.number)
+  // These steps go from the rivals to their numbers, and back.
+  losers = losing_room(rivals, now, once_granted)
+  prove every rival: OffSize {
+    losers.has(rival)
+      == (what_if.is_on_record(db, rival, :waiting)
+        and would_fit(db, rival, open)
+        and not would_fit(db, rival, open + [off]))
+  }
+
+  numbers = losers.map(rival => rival.number)
+  prove every rival: OffSize {
+    if losers.has(rival) { numbers.has(rival.number) }
+  }
+
+  prove every number in numbers {
+    any rival: OffSize { rival.number == number and losers.has(rival) }
+  }
+
+  numbers
 }
 
 fn losing_room(rivals: [OffSize], before: Trial, after: Trial) -> List<OffSize> {

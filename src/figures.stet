@@ -45,7 +45,7 @@ pub spec fn have_each_gap_once(shown: [Effect]) -> Bool {
 }
 
 pub spec fn all_but(off: OffSize, open: [OffSize]) -> List<OffSize> {
-  open.filter(other => other.kind != off.kind or other.number != off.number)
+  open.filter(other => (other.kind, other.number) != (off.kind, off.number))
 }
 
 pub spec fn is_true(db: State, gap: Gap, off: OffSize, others: [OffSize], effect: Effect) -> Bool {

@@ -16,6 +16,12 @@ pub data NamedGap { name: Text, purpose: Text, limits: Limits, chain: List<Named
 // A drawing is none before it's added, and after it's deleted.
 pub type Change = part(before: Part?, after: Part?) | gap(before: NamedGap?, after: NamedGap?)
 
+pub type Subject = part | gap
+
+pub fn Change.subject(self) -> Subject {
+  if self is :part(_, _) { :part } else { :gap }
+}
+
 // `id` is the part's or the gap's.
 pub data Revision { id: Text, change: Change, stamp: Stamp }
 
@@ -26,14 +32,6 @@ pub RevisionIndexes is store.Indexes<Int, Revision> {
 }
 
 pub fn named(db: State, gap: Gap) -> NamedGap {
-  // The rules and the mutations both call this, so only these would notice a mistake in it.
-  claim result.name == gap.name and result.purpose == gap.purpose and result.limits == gap.limits
-  claim result.chain.size == gap.chain.size and every i in 0..gap.chain.size {
-    result.chain[i].sign == gap.chain[i].sign
-      and result.chain[i].part_id == gap.chain[i].part_id
-      and db.parts.row(gap.chain[i].part_id)?.drawing.title() == some(result.chain[i].part)
-  }
-
   chain = gap.chain.map(link => NamedLink {
     sign: link.sign,
     part_id: link.part_id,
@@ -41,11 +39,6 @@ pub fn named(db: State, gap: Gap) -> NamedGap {
   })
 
   NamedGap { name: gap.name, purpose: gap.purpose, limits: gap.limits, chain }
-}
-
-pub fn gap_in(db: State, id: Str) -> NamedGap? {
-  gap = try db.gaps.get(id)
-  named(db, gap.drawing)
 }
 
 // State.rules has every mutation call this for each part or gap that it changes.

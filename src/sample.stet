@@ -3,7 +3,8 @@ import calls
 import server/backend { Tx, User }
 import ../share/sizes { Length, Limits }
 import ./access
-import ./drawings { Gap, Link, Part }
+import ./audit
+import ./drawings { Gap, Link, Part, Stamp }
 import ./gaps
 import ./parts
 import ./state { State }
@@ -33,6 +34,8 @@ export mutation load(user: User, edit db: State, edit tx: Tx) {
   // A sample that's loaded again mustn't inherit the history of the one that was deleted.
   load_id = tx.new_id()
   for row in SamplePart.all {
+    invariant audit.is_all_on_record(old db, db, Stamp(tx))
+
     part = Part {
       number: row.number,
       name: row.title,
@@ -45,6 +48,11 @@ export mutation load(user: User, edit db: State, edit tx: Tx) {
   }
 
   for gap in sample_gaps(load_id) {
+    invariant audit.is_all_on_record(old db, db, Stamp(tx))
+    invariant every id: Text {
+      if db.gaps.row(id) is none { (old db).gaps.row(id) is none }
+    }
+
     id = tx.new_id()
     gaps.insert(edit db, tx, id, gap)
   }

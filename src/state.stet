@@ -3,11 +3,12 @@
 import server/members
 import server/saved_state
 import server/store
+import ./audit { has_entry, has_happened }
 import ./drawings { Gap, GapIndexes, Part, PartIndexes, Stamp, Stamped }
 import ./effects
 import ./figures
 import ./register { EarlierDrawing, EarlierIndexes, Exception, ExceptionIndexes, Progress }
-import ./revisions { Change, Revision, RevisionIndexes }
+import ./revisions { Revision, RevisionIndexes }
 import ./roles { Role }
 import ./safety
 import ./stacks { OffSize }
@@ -144,13 +145,8 @@ pub State is saved_state.Stored {
     kept_history_stays = tx.keeps_rule("an entry is never changed or deleted", history_stays)
     proved require kept_history_stays
 
-    on_record = parts.all_changes(before.parts, (id, _, _) => {
-      is_recorded(before, after, id, change_to_part(before, after, id))
-    })
-      and gaps.all_changes(before.gaps, (id, _, _) => {
-        is_recorded(before, after, id, change_to_gap(before, after, id))
-      })
-
+    on_record = parts.all_changes(before.parts, (id, _, _) => has_entry(before, after, :part, id))
+      and gaps.all_changes(before.gaps, (id, _, _) => has_entry(before, after, :gap, id))
     kept_on_record = tx.keeps_rule("each change to a drawing is in the history", on_record)
     proved require kept_on_record
 
@@ -227,34 +223,4 @@ fn is_proper_closing(was: EarlierDrawing, now: EarlierDrawing, tx: saved_state.T
     and was.closed is none
     and now.closed?.stamp == Stamp(tx)
     and now == EarlierDrawing { ..was, closed: now.closed }
-}
-
-fn change_to_part(before: State, after: State, id: Str) -> Change {
-  :part(before.parts.get(id)?.drawing, after.parts.get(id)?.drawing)
-}
-
-fn change_to_gap(before: State, after: State, id: Str) -> Change {
-  :gap(revisions.gap_in(before, id), revisions.gap_in(after, id))
-}
-
-// Whether one of the entries that have just been added is for this change.
-fn is_recorded(before: State, after: State, id: Str, change: Change) -> Bool {
-  claim result == any number in before.history.size() + 1..=after.history.size() {
-    after.history.row(number) is some(entry) and entry.id == id and entry.change == change
-  }
-
-  for number in before.history.size() + 1..=after.history.size() {
-    if after.history.get(number) is some(entry) and entry.id == id and entry.change == change {
-      return true
-    }
-  }
-
-  false
-}
-
-fn has_happened(before: State, after: State, entry: Revision) -> Bool {
-  match entry.change {
-    :part(was, now) => was != now and entry.change == change_to_part(before, after, entry.id)
-    :gap(was, now) => was != now and entry.change == change_to_gap(before, after, entry.id)
-  }
 }

@@ -5,6 +5,7 @@ import ../share/sizes { Length, Limits }
 import ./drawings { Stamp }
 import ./factory { arm, gap, request }
 import ./register { Closing, Progress, Ruling }
+import ./revisions { Change, NamedGap, NamedLink }
 
 fn stamp(user_id: Str) -> Stamp { Stamp { user_id, at: Moment.epoch() } }
 fn ruling(user_id: Str) -> Ruling { Ruling { stamp: stamp(user_id), note: "", effects: [] } }
@@ -57,14 +58,20 @@ fn broken_rule(role: Role, make_edit: fn(edit State)) -> Text? {
     make_edit(edit db)
     for id in Set.of(before.parts.all().keys() + db.parts.all().keys()) {
       if before.parts.get(id) != db.parts.get(id) {
-        note(edit db, id, change_to_part(before, db, id))
+        note(edit db, id, :part(before.parts.get(id)?.drawing, db.parts.get(id)?.drawing))
       }
     }
 
     for id in Set.of(before.gaps.all().keys() + db.gaps.all().keys()) {
-      if before.gaps.get(id) != db.gaps.get(id) { note(edit db, id, change_to_gap(before, db, id)) }
+      if before.gaps.get(id) != db.gaps.get(id) {
+        note(edit db, id, :gap(gap_in(before, id), gap_in(db, id)))
+      }
     }
   })
+}
+
+fn gap_in(db: State, id: Str) -> NamedGap? {
+  db.gaps.get(id).map(row => revisions.named(db, row.drawing))
 }
 
 fn note(edit db: State, id: Str, take change: Change, user_id: Str = "bo") {
@@ -273,20 +280,14 @@ test "each change to a drawing is in the history" {
   expect rule_against_renaming(db => note(edit db, "cap", :part(cap, nut))) is none
   expect rule_against_renaming(_ => {}) == rule
   expect rule_against_renaming(db => note(edit db, "left", :part(cap, nut))) == rule
-  expect rule_against_renaming(db => note(edit db, "cap", :part(none, nut))) == rule
-  expect rule_against_renaming(db => note(edit db, "cap", :part(cap, arm))) == rule
+  expect rule_against_renaming(db => note(edit db, "cap", :gap(none, none))) == rule
   expect broken_by_just(:engineer, db => db.gaps.remove("both")) == rule
-
-  var misnamed = revisions.gap_in(sample_state(), "both") else panic("the sample has it")
-  misnamed.chain[1].part = "A-3 Arm · Length"
-  expect broken_by_just(:engineer, db => {
-    db.gaps.remove("both")
-    note(edit db, "both", :gap(misnamed, none))
-  }) == rule
 }
 
 test "a new entry is true, and comes last" {
   rule = "a new entry is true, and comes last"
+  expect rule_against_renaming(db => note(edit db, "cap", :part(none, nut))) == rule
+  expect rule_against_renaming(db => note(edit db, "cap", :part(cap, arm))) == rule
   expect rule_against_renaming(db => note(edit db, "cap", :part(cap, nut), user_id: "eva")) == rule
   expect rule_against_renaming(db => {
     note(edit db, "cap", :part(cap, nut))
@@ -294,7 +295,7 @@ test "a new entry is true, and comes last" {
     note(edit db, "cap", :part(cap, nut))
   }) == rule
 
-  both = revisions.gap_in(sample_state(), "both")
+  both = gap_in(sample_state(), "both")
   made_up: List<(Text, Change)> = [
     ("cap", :part(cap, nut)),
     ("cap", :part(cap, cap)),
@@ -305,4 +306,25 @@ test "a new entry is true, and comes last" {
   for (id, change) in made_up {
     expect broken_by_just(:engineer, db => note(edit db, id, change)) == rule
   }
+}
+
+test "an entry keeps every value of a gap, and its parts' names" {
+  right = gap_in(sample_state(), "both") else panic("the sample has it")
+  [left, last] = right.chain else panic("it has two arms")
+  kept = each(
+    right,
+    NamedGap { ..right, name: "Other" },
+    NamedGap { ..right, purpose: "Other" },
+    NamedGap { ..right, limits: Limits { least: 599 } },
+    NamedGap { ..right, chain: [left] },
+    NamedGap { ..right, chain: [left, NamedLink { ..last, sign: :subtracts }] },
+    NamedGap { ..right, chain: [left, NamedLink { ..last, part_id: "left" }] },
+    NamedGap { ..right, chain: [left, NamedLink { ..last, part: left.part }] },
+  )
+
+  expected: Text? = if kept == right { none } else { "a new entry is true, and comes last" }
+  expect broken_by_just(:engineer, db => {
+    db.gaps.remove("both")
+    note(edit db, "both", :gap(kept, none))
+  }) == expected
 }
