@@ -49,4 +49,5 @@ Nobody joins without an admin's invitation, and each person has one role. Everyo
 - One engineer may change or delete a part or a gap alone. The history lists that newest first, with each changed value before and after, or the whole drawing for an addition or a deletion. It began empty, so a drawing that's older has no entry for its addition.
 - In the history, a chain names its parts as they were called then. Renaming a part makes no entry for its gaps.
 - A save that changes nothing leaves no entry. Taking a part out of a chain and putting it back in the same place is no change, but putting the chain in another order is one.
+- The history can be searched by what a part or a gap was called, before or after a change, and by who made it.
 - A gap or a request that's half written stays on that device, for that account, until it's saved or canceled.

@@ -1,6 +1,6 @@
 # Wiper Drawing Deviations
 
-A factory's review board for slightly off-size wiper parts. Engineers record each part's allowed sizes, and the chains of sizes that make a gap. Production asks for an exception with a measured size. The board shows each affected gap's worst case, with every open exception counted, and a quality reviewer grants it, refuses it or later closes it. [NOTES.md](NOTES.md) has the rules.
+A factory's review board for slightly off-size wiper parts. Engineers record each part's allowed sizes, and the chains of sizes that make a gap. Production asks for an exception with a measured size. The board shows each affected gap's worst case, with every open exception counted, and a quality reviewer grants it, refuses it or later closes it. When a drawing is narrowed, its old range counts too, as an earlier drawing, until a reviewer closes it. Every change to a part or a gap is kept in a history. [NOTES.md](NOTES.md) has the rules.
 
 ## Starting it
 
@@ -18,8 +18,11 @@ An account is taken to be one person, and that rests on the admins. One who invi
 ## What's proved, and what's only tested
 
 **Proved for every mutation.**
-- If every gap holds before a change, every gap holds after it. A gap holds if its parts exist, and no mix of pieces that are within their drawings or under open exceptions can put it outside its limits. So two exceptions that fail together are never both open.
+- If every gap holds before a change, every gap holds after it. A gap holds if its parts exist, and no mix of pieces from today's drawings, open earlier drawings and open exceptions can put it outside its limits. So two exceptions that fail together are never both open.
+- If a part is in a gap, every size that its drawing allowed before a change still counts after it.
+- An earlier drawing is the one that a change replaced, where the new one leaves out some of its sizes. Only a reviewer closes it, once and in their own name, and nothing else changes or removes it. Its part isn't deleted while it's open.
 - Only an engineer changes a part or a gap.
+- Each addition, change or deletion of a part or a gap adds an entry to the history. Each new entry is for a real change, and has who made it, when, and the whole drawing before and after. No entry is changed or deleted. The wording of a part's name in a chain is only tested.
 - A part that has an exception isn't deleted, and keeps its number and what's measured, apart from such things as capitals and spacing. Which spellings count as the same is only tested.
 - Only production staff ask for an exception, in their own name, and only whoever asked withdraws it.
 - Only a reviewer grants, refuses or closes one, in their own name, and they never grant or refuse their own request.
@@ -27,38 +30,40 @@ An account is taken to be one person, and that rests on the admins. One who invi
 - A decision is saved with the figures that were true at that moment. No request or decision is changed or deleted.
 
 **Proved about the figures that the server sends.**
-- On a gap's screen, its worst case is exact to the micrometer, and counts just the exceptions that are open. No wiper that may be built is worse, and there's one at each end. So it is in a list, though handing the list the saved gaps is only tested.
-- An exception's screen gets every gap that its part is in, once, and no other. Each has its true limits, its exact worst cases as drawn, without the exception and with it, the other open exceptions in its chain, and whether the exception would fit alone.
+- On a gap's screen, its worst case is exact to the micrometer, and counts just the exceptions and earlier drawings that are open. No wiper that may be built is worse, and there's one at each end. So it is in a list, though handing the list the saved gaps is only tested.
+- An exception's screen gets every gap that its part is in, once, and no other. Each has its true limits, its exact worst cases as drawn, without the exception and with it, which other exceptions and earlier drawings are open in its chain, and whether the exception would fit with none of those. Naming the earlier drawings is only tested.
 - Those figures show a fit just when each of those gaps would hold.
 - When a request's preview answers, it has the true figures of just those gaps too.
 - A request on the board is marked as not fitting just when one of its gaps would fail.
 
 **Proved about today's mutations.** A new one would need claims of its own.
 - A grant or a refusal is only saved if the drawing and the figures that the reviewer's page sends back are still true.
-- If a reviewer has the current figures for someone else's waiting request, they can refuse it, and can grant it just when those show a fit. They can close any open exception.
+- If a reviewer has the current figures for someone else's waiting request, they can refuse it, and can grant it just when those show a fit. They can close any open exception or earlier drawing, and closing one earlier drawing leaves the others alone.
 - A new part, gap or request is saved as it was sent.
 
 **Where the proofs stop.** They say nothing of a call that panics, which saves nothing. They take on trust that the store keeps its rows and indexes, that it makes one change at a time, and that the server knows who is calling. They don't cover the page, or rows that an earlier release saved.
 
-**Checked at run time.** The store checks the first list's rules again on every change. It also checks that only an admin sets someone else's name, which isn't proved. A release won't start on saved rows in which a gap fails, an exception's part is missing, or two sizes or two gaps have names that look the same.
+**Checked at run time.** The store checks the first list's rules again on every change, apart from the one that sizes still count. It also checks that only an admin sets someone else's name, which isn't proved. A release won't start on saved rows in which a gap fails, the part of an exception or an open earlier drawing is missing, or two sizes or two gaps have names that look the same.
 
-**Only tested.** The first three are compared with a plain model that builds every wiper. Drawn runs mix every kind of change to parts, gaps and exceptions with stale screens, changes of role and restarts.
+**Only tested.** The first four are compared with a plain model that builds every wiper. Drawn runs mix every kind of change to parts, gaps, exceptions and earlier drawings with stale screens, changes of role and restarts.
 - That a valid part, gap, request or withdrawal is accepted, that an edit saves what was typed, and that a refusal gives the right reason.
 - The room that's left for a part, a chain's sum line by line, how much a gap has to spare, the board's "In no gap", that every waiting request is on the board, and that every gap is listed, tightest first. Finding the requests that a grant would shut out is proved, but passing them to the screen is only tested.
-- That people who act at the same moment are answered as if they'd taken turns. Reviewers also race on the built server's real threads.
+- That a change opens just one earlier drawing, and none if its part is in no gap. The lists of earlier drawings, and reading the history, with each change in it once.
+- That people who act at the same moment are answered as if they'd taken turns. Reviewers and an engineer also race on the built server's real threads.
 - That a visitor sees nothing, and only admins see email addresses. The compiler keeps all but the code for accounts from looking an address up. No table is private, since everyone who is signed in may read every row.
 - That no call gets a server error. The search for one doesn't get as far as loading the sample, withdrawing an invitation or setting a password.
-- That a long queue of requests doesn't multiply a screen's time, and that no screen needs every past decision in memory at once.
-- Lost replies, crashes and restarts, the sum that's shown while a chain is edited, and everything on the page.
+- That a long queue of requests doesn't multiply a screen's time, that no screen needs every past decision or entry in memory at once, and that the history is quick at 20,000 entries.
+- Lost replies, crashes and restarts, the sum that's shown while a chain is edited, and everything on the page, including that the longest names fit at 1,280 and 390 pixels.
 
-Nothing can check that the engineers have recorded every gap, or that a measurement is right.
+Nothing can check that the engineers have recorded every gap, that a measurement is right, or that the pieces are gone when a reviewer closes something.
 
 ## Finding your way
 
 | Where | What |
 |-|-|
 | share/ | Sizes, and how a chain adds up. The page uses these too |
-| src/state.stet, drawings.stet, register.stet | What's saved, and the rules for every change |
+| src/state.stet, drawings.stet, register.stet, revisions.stet | What's saved, and the rules for every change |
+| src/audit.stet, changes.stet | The rules' check on the history, and reading it |
 | src/access.stet | Who may do what |
 | src/stacks.stet, effects.stet | Worst cases, the check on them, and what an exception does to them |
 | src/trials.stet | Verdicts on a whole queue of requests, from one pass over the gaps |
@@ -69,9 +74,11 @@ Nothing can check that the engineers have recorded every gap, or that a measurem
 | site/src/ | The screens |
 | test/ | Scripts that run the built server |
 
-The page uses Stet's look, data table, sortable list, combobox, dialog, menus, tabs, toasts and icons. The gauges and the chain diagram are drawn by hand, since Stet has no part for charts. A chain isn't a MultiSelect, since each link has a sign and a part can be in it twice. There are no tooltips, since every figure is printed beside its gauge.
+The page uses Stet's look, data table, sortable list, combobox, dialog, menus, tabs, toasts and icons. The gauges and the chain diagram are drawn by hand, since Stet has no part for charts. A chain isn't a MultiSelect, since each link has a sign and a part can be in it twice. There are no tooltips, since every figure is printed beside its gauge. The history doesn't use the diff view, which is for files and documents, since a drawing's few values read better side by side.
 
 ## Putting it online
+Data that was saved before there were earlier drawings opens with none, and with an empty history. That older release can't read what this one saves, so back up first.
+
 Stet's pages are experimental, and `stet doc KNOWN.pages` lists their known bugs.
 
 For a hosting service, run `stet release --verify --target x86_64-linux-gnu` and then `stet deploy docker`, which adds a Dockerfile and out/backup. Ship everything in out/, and give it these settings. `stet doc DEPLOY BACKUPS` has the rest.
