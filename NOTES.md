@@ -1,7 +1,7 @@
 # Notes
 
 ## Open questions
-None.
+- **Should a part that was once in a gap always get an earlier drawing?** Here only one that's in a gap at that moment does, as the ticket says. So an engineer who takes a part out of its gaps, narrows it and puts it back frees its room with no reviewer. Each of those steps is in the history. Instead, only a part that has never been in a gap could go without.
 
 ## Who may see and do what
 Nobody joins without an admin's invitation, and each person has one role. Everyone who is signed in sees every part, gap and exception, and the history. A visitor sees none of them, and only admins see email addresses. An admin doesn't stand in for the other roles.
