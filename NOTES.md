@@ -1,16 +1,17 @@
 # Notes
 
 ## Open questions
-- **Should a part that was once in a gap always get an earlier drawing?** Here only one that's in a gap at that moment does, as the ticket says. So an engineer who takes a part out of its gaps, narrows it and puts it back frees its room with no reviewer. Each of those steps is in the history. Instead, only a part that has never been in a gap could go without.
+- **Should a part that has been in a gap be deletable?** It still is, once nothing refers to it. So an engineer who takes a part out of its gaps, deletes or renumbers it, and records it afresh with a narrower range frees its room with no reviewer, since the new record has never been in a gap. Each of those steps is in the history. Instead, such a part could be kept for good, with its number.
+- **Should the rest of a batch that was granted in part be open to a new request?** While the exception is open, the same batch at the same size is refused as a repeat, even if it's used up. Production can ask for the rest once a reviewer has closed it.
 
 ## Who may see and do what
 Nobody joins without an admin's invitation, and each person has one role. Everyone who is signed in sees every part, gap and exception, and the history. A visitor sees none of them, and only admins see email addresses. An admin doesn't stand in for the other roles.
 
 | Role | May |
 |-|-|
-| Production | Request an exception, and withdraw their own request while it waits |
+| Production | Request an exception, withdraw their own request while it waits, record pieces under any open exception, and void their own entries |
 | Engineer | Record, change and delete parts and gaps |
-| Quality reviewer | Grant or refuse a request, and close an open exception or earlier drawing |
+| Quality reviewer | Grant or refuse a request, move a use-by time, void any entry of pieces, and close an open exception or earlier drawing |
 | Admin | Invite people, give them roles and disable them |
 
 ## Rules that must always hold
@@ -26,7 +27,13 @@ Nobody joins without an admin's invitation, and each person has one role. Everyo
 10. Nobody grants or refuses a request on figures that have changed since they saw them, and a decision keeps the figures that were true when it was made.
 11. A request shows every gap that its part is in. It's shown as fitting just when granting it would keep rule 3.
 12. No part or gap is added, changed or deleted without a true entry in the history: who, when, and the drawing before and after. Nothing else makes an entry, and none is ever changed or deleted.
-13. When a change to a part that's in a gap leaves out any size that its drawing allowed, the old range stays open as an earlier drawing. Only a quality reviewer closes one, once and in their own name, and nothing else ends it.
+13. When a change to a part that has ever been in a gap leaves out any size that its drawing allowed, the old range stays open as an earlier drawing. Only a quality reviewer closes one, once and in their own name, and nothing else ends it.
+14. A new request is for at most 1,000,000 pieces. A grant is for from 1 piece up to the number asked for, and any use-by time is in the future when it's set.
+15. The pieces used and scrapped under an exception never exceed those granted, even when people act at the same moment, and none is recorded as used from its use-by time on.
+16. Only production staff record pieces. An entry is voided at most once, with a reason, by a reviewer or by its author if still in production. Only a reviewer other than the requester sets or moves a use-by time, with a reason, and nobody removes one. All of these need an open exception.
+17. Every entry of pieces, voiding and move stays on record, unchanged, in the name of whoever made it.
+18. A used-up or overdue exception counts in every worst case until a reviewer closes it. Counts and times change no worst case, and put nobody's figures out of date.
+19. A close is saved only if the number of pieces left is the one that the reviewer saw, and it keeps that number. If any are left, it has a note.
 
 ## Other rules
 - Sizes are typed in millimeters, with up to three decimals. A fourth is refused. No size or limit is beyond 10,000 mm.
@@ -36,7 +43,7 @@ Nobody joins without an admin's invitation, and each person has one role. Everyo
 - An exception never makes a gap better, since parts that are within their drawing are still in use beside it.
 - An open earlier drawing counts wherever an open exception does. "As drawn", and whether a size needs an exception, go by today's drawings alone.
 - A decision keeps the earlier drawings that its figures counted, and still names one after it's closed or its part is deleted.
-- A part that's in no gap when it's changed gets no earlier drawing. One that's open stays open if its part leaves every gap, or if the drawing is put back.
+- A part that has never been in a gap gets no earlier drawing. That goes by today's gaps and the history, so a part that left its last gap before there was a history counts as never in one. An earlier drawing that's open stays open if its part leaves every gap, or if the drawing is put back.
 - Two exceptions for the same part don't add up, since one piece can't come from both batches. The one that's further out counts.
 - A request is refused if its size is within the drawing, or if the same batch at the same size is already waiting or open. One that doesn't fit is taken, since it may fit later. An account's requests aren't limited.
 - A request follows a part that's renumbered while its form is open.
@@ -44,7 +51,15 @@ Nobody joins without an admin's invitation, and each person has one role. Everyo
 - Part numbers, what's measured, gaps' names and batches are the same if they differ only in capitals, in the kind or number of spaces between words, in the kind of dash, or by characters that don't show.
 - A part that's in a chain twice counts as two separate pieces. A chain has up to 50 parts, and a gap needn't have an upper limit.
 - An exception for a part that's in no gap can be granted. The reviewer is warned that nothing was checked.
-- A refusal needs a reason. An open exception doesn't expire.
+- A refusal needs a reason.
+- The pieces left are those granted, less those used and scrapped in entries that aren't voided. An entry is for at least 1, and one for more than are left is refused with that number, even if it's also too late.
+- An open exception with none left is used up. One with pieces left is overdue from its use-by time on, by the server's clock, and its pieces can still be scrapped. Voiding an entry can turn a used-up one into an overdue one.
+- A use-by time is typed and shown in each person's own time zone. A move may bring it earlier. If two reviewers move it, the later move stands, and the history has both.
+- A reviewer who asked for an exception may still void its entries and close it.
+- The board lists the used-up exceptions first, then the overdue, then the rest, each in the order that they were asked for.
+- A waiting request that doesn't fit says so if it would with every used-up exception closed. Only then does its screen name them, and just those in the gaps that fail.
+- An entry that the page sends again after a lost reply counts once. One that's typed again counts again.
+- An exception that was granted before pieces were counted has all that was asked for, and no use-by time until one is set. One that was closed by then shows no counts. A request from then may be for over 1,000,000 pieces, and can still be granted in full.
 - A part or a gap shows who last changed it. A request keeps the drawing that it was made against.
 - One engineer may change or delete a part or a gap alone. The history lists that newest first, with each changed value before and after, or the whole drawing for an addition or a deletion. It began empty, so a drawing that's older has no entry for its addition.
 - In the history, a chain names its parts as they were called then. Renaming a part makes no entry for its gaps.
