@@ -5,7 +5,7 @@ import test_tabs { css }
 import server/scenarios { becomes_true, kill, start, wait }
 import ../share/sizes { Limits }
 import ./account { signed_in }
-import ./drawings { Part }
+import ./drawings { Gap, Part }
 import ./factory { Factory }
 import ./gaps
 import ./listings
@@ -176,7 +176,32 @@ test "nobody decides on figures that counted an earlier drawing that has since b
   })
 }
 
-test "a wider drawing, a new name, or a slip in a part that's in no gap leaves no earlier drawing" {
+test "a part that's narrowed while out of its gaps still leaves an earlier drawing" {
+  play(() => {
+    plant = Factory.with_sample()
+    plant.eva.send(Server.gaps.delete(plant.edge_id, Seen.of(plant.edge)))
+    kill()
+    start([])
+    plant.resize(plant.glass_id, 869.4, 870.8)
+    edge_id = plant.eva.send(Server.gaps.add(plant.edge))
+    expect plant.pat.send(Server.listings.board()).earlier.map(it => it.allowed.text())
+      == ["869.200 to 870.800 mm"]
+    expect figures(Factory { ..plant, edge_id }) == ["36.350 to 39.850 mm", "36.150 to 39.850 mm"]
+  })
+}
+
+test "so does one that was taken out of a chain" {
+  play(() => {
+    plant = Factory()
+    shorter = Gap { ..plant.edge, limits: Limits { least: -500 }, chain: plant.edge.chain[1..] }
+    _ = plant.eva.send(Server.gaps.update(plant.edge_id, Edit.of(plant.edge, shorter)))
+    plant.resize(plant.glass_id, 499.5, 500.5)
+    expect plant.pat.send(Server.listings.board()).earlier.map(it => it.allowed.text())
+      == ["499.400 to 500.500 mm"]
+  })
+}
+
+test "a wider drawing, a new name, or a slip in a part never in a gap leaves no earlier drawing" {
   play(() => {
     plant = Factory.with_sample()
     plant.resize(plant.arm_id, 519.5, 520.5)

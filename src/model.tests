@@ -87,6 +87,7 @@ pub data Model {
   entries: List<Entry> = [],
   old_ranges: List<OldRange> = [],
   traces: List<Trace> = [],
+  ever_in_a_gap: Set<Text> = Set(),  // parts' ids
 }
 
 // ## Figures
@@ -306,7 +307,7 @@ fn Model.put_part(edit self, id: Str, part: Part) {
 }
 
 fn Model.keep_old_range(edit self, person: Person, part_id: Str, was: Part) {
-  if not @gaps.any((_, gap) => has_part(gap, part_id)) { return }
+  if not @ever_in_a_gap.has(part_id) { return }
   now = copy @parts[part_id]
   for size in was.smallest.units..=was.largest.units {
     if now.smallest.units <= size <= now.largest.units { continue }
@@ -336,6 +337,7 @@ fn Model.put_gap(edit self, id: Str, gap: Gap) {
 
   if gap.chain.any(link => not @parts.has(link.part_id)) { fail Refusal.missing }
   @gaps[id] = gap
+  for link in gap.chain { @ever_in_a_gap.add(link.part_id) }
 }
 
 fn Model.ask(edit self, person: Person, request: Request) {

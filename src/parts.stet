@@ -97,13 +97,18 @@ export mutation update(
   part
 }
 
-// Returns the earlier drawing's number, if this change opens one. A part that's in no gap gets
-// none, so that a typing slip can be put right.
+// Returns the earlier drawing's number, if this change opens one. A part that has never been in a
+// gap gets none, so that a typing slip can be put right.
 fn keep_earlier_drawing(edit db: State, tx: Tx, id: Str, was: Part, now: Part) -> Int? {
-  if now.allowed().covers(was.allowed()) or db.gaps.count_by(it => it.part, id) == 0 { return none }
+  if now.allowed().covers(was.allowed()) or not has_been_in_a_gap(db, id) { return none }
   number = db.earlier.size() + 1
   db.earlier.insert(number, EarlierDrawing { part_id: id, part: was, replaced: Stamp(tx) })
   number
+}
+
+// A part can only leave a gap by a change whose entry in the history has the chain as it was.
+fn has_been_in_a_gap(db: State, id: Str) -> Bool {
+  db.gaps.count_by(it => it.part, id) > 0 or db.history.count_by(it => it.former_part, id) > 0
 }
 
 export mutation delete(user: User, edit db: State, edit tx: Tx, id: Text, seen: Seen<Part>) {

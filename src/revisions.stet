@@ -25,10 +25,24 @@ pub fn Change.subject(self) -> Subject {
 // `id` is the part's or the gap's.
 pub data Revision { id: Text, change: Change, stamp: Stamp }
 
-pub data RevisionIndexes { drawing: store.Index<Text> }
+// The chain that a gap had until this change. It's empty for a new gap, and for a part.
+pub fn Change.former_chain(self) -> List<NamedLink> {
+  if self is :gap(some(before), _) { before.chain } else { [] }
+}
+
+pub data RevisionIndexes { drawing: store.Index<Text>, former_part: store.Index<Text> }
 
 pub RevisionIndexes is store.Indexes<Int, Revision> {
-  fn add_keys(edit self, _number: Int, revision: Revision) { @drawing.add(revision.id) }
+  fn add_keys(edit self, _number: Int, revision: Revision) {
+    claim every part_id: Text {
+      @former_part.has(part_id)
+        == (old @former_part.has(part_id)
+          or any link in revision.change.former_chain() { link.part_id == part_id })
+    }
+
+    @drawing.add(revision.id)
+    for link in revision.change.former_chain() { @former_part.add(link.part_id) }
+  }
 }
 
 pub fn named(db: State, gap: Gap) -> NamedGap {
