@@ -7,6 +7,9 @@ import ./drawings { Name, Note, Part, Stamp }
 
 pub type Quantity = Int where it >= 1, "Enter at least 1 piece."
 
+// This isn't on Quantity, since requests that are older than the limit may be above it.
+pub const max_request = 1_000_000
+
 pub type Reason = Text
   where not it.is_blank() and it.char_count() <= 1_000, "Say why, in up to 1,000 characters."
 

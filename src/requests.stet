@@ -9,7 +9,7 @@ import ./access
 import ./drawings { Stamp }
 import ./effects
 import ./figures
-import ./register { Exception, Request }
+import ./register { Exception, Request, max_request }
 import ./spelling
 import ./stacks { OffSize }
 import ./state { State }
@@ -55,6 +55,10 @@ export mutation add(user: User, edit db: State, edit tx: Tx, request: Request) -
       "That size is within the drawing, so it needs no exception.",
       field: "measured",
     )
+  }
+
+  if request.quantity > max_request {
+    fail calls.invalid("Ask for at most {max_request.with_commas()} pieces.", field: "quantity")
   }
 
   check_not_repeated(db, user, request)

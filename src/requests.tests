@@ -119,6 +119,22 @@ test "a size that's finer than a micrometer is refused, and not rounded" with te
   })
 }
 
+test "a request is for at most 1,000,000 pieces" with test_tabs {
+  play(() => {
+    plant = Factory()
+    tab = plant.pat.open_tab("/exceptions/new?part={plant.arm_id}")
+    tab.type("Measured size", "300.5")
+    tab.type("Batch", "L-22")
+    tab.type("Pieces", "1000001")
+    tab.type("Why use it anyway?", "The line stops on Friday.")
+    tab.click("Send request")
+    expect tab.texts(css(".field-error")) == ["Ask for at most 1,000,000 pieces."]
+    tab.type("Pieces", "1000000")
+    tab.click("Send request")
+    expect plant.read(1).request.quantity == 1_000_000
+  })
+}
+
 test "a request that's being typed is still there after a look at one of its gaps" with test_tabs {
   play(() => {
     plant = Factory()

@@ -93,6 +93,14 @@ pub State is saved_state.Stored {
     kept_only_production = tx.keeps_rule("only production asks, in their own name", only_production)
     proved require kept_only_production
 
+    within_limit = exceptions.all_changes(before.exceptions, (_, old_row, new_row) => {
+      (none, some(now)) = (old_row, new_row) else return true
+      now.request.quantity <= 1_000_000
+    })
+
+    kept_within_limit = tx.keeps_rule("a new request is for at most 1,000,000 pieces", within_limit)
+    proved require kept_within_limit
+
     request_stays = exceptions.all_changes(before.exceptions, (_, old_row, new_row) => {
       was = old_row else return true
       new_row is some(now) and now == Exception { ..was, progress: now.progress }

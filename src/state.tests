@@ -136,6 +136,16 @@ test "a visitor isn't taken for production" {
   expect tx.broken_rule.map(rule => "{rule.text()}") == "only production asks, in their own name"
 }
 
+test "a new request is for at most 1,000,000 pieces" {
+  asked = long_arm("left", "bo")
+  (quantity, expected) = each(
+    (1_000_000, none),
+    (1_000_001, some(Text("a new request is for at most 1,000,000 pieces"))),
+  )
+  row = Exception { ..asked, request: register.Request { ..asked.request, quantity } }
+  expect broken_rule(:production, db => db.exceptions.put(9, row)) == expected
+}
+
 test "a request is never changed or deleted" {
   rule = "a request is never changed or deleted"
   expect broken_rule(:production, db => db.exceptions.put(1, long_arm("right", "pat"))) == rule
