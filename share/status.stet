@@ -11,10 +11,13 @@ pub table Status | title: Str  | news: Str {
 
 pub fn label(number: Int) -> Text { "EX-{number}" }
 
+pub fn pieces_text(count: Int) -> Text { count.with_noun("piece", "pieces") }
+
 pub fn in_a_sentence(take names: List<Text>) -> Text {
   last = names.pop() else return ""
   if names.is_empty() { last } else { "{names.join(", ")} and {last}" }
 }
 
+expect [1, 1_200].map(pieces_text) == ["1 piece", "1,200 pieces"]
 expect in_a_sentence([label(4)]) == "EX-4"
 expect in_a_sentence([4, 7, 12].map(label)) == "EX-4, EX-7 and EX-12"

@@ -9,7 +9,7 @@ import ./account
 import ./drawings { Part, Stamp }
 import ./effects
 import ./figures
-import ./register { Exception, Request }
+import ./register { Exception, Request, Ruling, Terms }
 import ./stacks { OffSize }
 import ./state { State }
 
@@ -28,8 +28,10 @@ pub fn case_now(db: State, user: User, number: Int) -> Case {
   Case { number, part, effects: effects.of(db, off, stacks.off_sizes(db, :open)) }
 }
 
+pub type Particulars = granted(Terms)
+
 // A line of an exception's history, which says who brought it to `status`.
-pub data Event { key status: Status, who: Text, at: Moment, note: Text }
+pub data Event { key status: Status, who: Text, at: Moment, note: Text, particulars: Particulars? }
 
 // `earlier` has the earlier drawings that the figures count, now or when it was decided.
 pub data ExceptionDetail {
@@ -88,18 +90,26 @@ fn history(db: State, exception: Exception) -> List<Event> {
   match exception.progress {
     :waiting => [asked]
     :withdrawn(stamp) => [asked, event(db, :withdrawn, stamp, "")]
-    :open(ruling) | :refused(ruling) => [
-      asked,
-      event(db, exception.status(), ruling.stamp, ruling.note),
-    ]
+    :refused(ruling) => [asked, event(db, :refused, ruling.stamp, ruling.note)]
+    :open(granted) => [asked, grant_event(db, granted)]
     :closed(granted, closed) => [
       asked,
-      event(db, :open, granted.stamp, granted.note),
+      grant_event(db, granted),
       event(db, :closed, closed.stamp, closed.note),
     ]
   }
 }
 
-fn event(db: State, status: Status, stamp: Stamp, note: Str) -> Event {
-  Event { status, who: account.name_of(db, stamp.user_id), at: stamp.at, note }
+fn grant_event(db: State, granted: Ruling) -> Event {
+  event(db, :open, granted.stamp, granted.note, granted.terms.map(it => Particulars.granted(it)))
+}
+
+fn event(
+  db: State,
+  status: Status,
+  stamp: Stamp,
+  note: Str,
+  particulars: Particulars? = none,
+) -> Event {
+  Event { status, who: account.name_of(db, stamp.user_id), at: stamp.at, note, particulars }
 }

@@ -5,6 +5,7 @@
 //   Reach = arm + blade            479.500 to 480.300   at least 479.100
 import calls { Edit, ExportCall, Seen }
 import test_tabs { BrowserTab, css }
+import time
 import server/scenarios { TestClient }
 import ../share/sizes { Length, Limits }
 import ../share/worst_case { Sign }
@@ -99,15 +100,22 @@ pub fn Factory.read(self, number: Int) -> ExceptionDetail {
 }
 
 // The call that grants an exception on the figures as they are now.
-pub fn Factory.granting(self, number: Int) -> ExportCall<()> {
-  Server.reviews.grant(Seen.of(@read(number).case), "")
+pub fn Factory.granting(self, number: Int, pieces: Int? = none, use_by: Moment? = none) -> ExportCall<()> {
+  Server.reviews.grant(Seen.of(@read(number).case), "", pieces, use_by)
 }
 
 pub fn Factory.refusing(self, number: Int) -> ExportCall<()> {
   Server.reviews.refuse(Seen.of(@read(number).case), "Rework them.")
 }
 
-pub fn Factory.grant(self, number: Int) { @rae.send(@granting(number)) }
+pub fn Factory.grant(self, number: Int, pieces: Int? = none, use_by: Moment? = none) {
+  @rae.send(@granting(number, pieces, use_by))
+}
+
+// A time in UTC, on the day that a scene starts or a later one. It starts just after 9:00.
+pub fn at(hour: Int, day: Int = 1) -> Moment {
+  time.parse("2027-03-{day.zero_pad(2)}T{hour.zero_pad(2)}:00:00Z") else panic("no such time")
+}
 
 pub fn Factory.worst_cases(self) -> List<Text> {
   @eva.send(Server.gaps.list()).map(listed => "{listed.name}: {listed.worst.text()}")

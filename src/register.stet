@@ -22,8 +22,12 @@ pub data Request {
   reason: Reason,
 }
 
-// A grant or a refusal, with the figures that it rested on.
-pub data Ruling { stamp: Stamp, note: Note, effects: List<Effect> }
+// How many pieces a grant is for, and the time from which they may no longer be used.
+pub data Terms { pieces: Quantity, use_by: Moment? }
+
+// A grant or a refusal, with the figures that it rested on. A refusal has no terms, and nor has a
+// grant from before pieces were counted.
+pub data Ruling { stamp: Stamp, note: Note, effects: List<Effect>, terms: Terms? = none }
 
 pub data Closing { stamp: Stamp, note: Note }
 

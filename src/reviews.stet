@@ -6,7 +6,7 @@ import ./access
 import ./drawings { Note, Stamp }
 import ./exceptions { Case }
 import ./figures
-import ./register { Closing, EarlierDrawing, Exception, Progress, Reason, Ruling }
+import ./register { Closing, EarlierDrawing, Exception, Progress, Quantity, Reason, Ruling, Terms }
 import ./roles { Role }
 import ./safety
 import ./stacks
@@ -16,8 +16,12 @@ const out_of_date = "The figures have changed since you saw them. Check them, an
 
 spec fn progress_of(db: State, number: Int) -> Progress? { db.exceptions.row(number)?.progress }
 
-spec fn ruling_on(case: Case, tx: Tx, note: Note) -> Ruling {
-  Ruling { stamp: Stamp { user_id: tx.user_id, at: tx.now }, note, effects: case.effects }
+spec fn ruling_on(case: Case, tx: Tx, note: Note, terms: Terms?) -> Ruling {
+  Ruling { stamp: Stamp { user_id: tx.user_id, at: tx.now }, note, effects: case.effects, terms }
+}
+
+spec fn asked_for(db: State, number: Int) -> Int {
+  db.exceptions.row(number)?.request.quantity else 0
 }
 
 // Whether the drawing and the figures that a reviewer saw are still true.
@@ -37,21 +41,39 @@ spec fn may_decide(db: State, user: User, case: Case) -> Bool {
     and shown == case
 }
 
-export mutation grant(user: User, edit db: State, edit tx: Tx, seen: Seen<Case>, note: Note) {
+// Without `pieces`, the grant is for all that was asked for.
+export mutation grant(
+  user: User,
+  edit db: State,
+  edit tx: Tx,
+  seen: Seen<Case>,
+  note: Note,
+  pieces: Int? = none,
+  use_by: Moment? = none,
+) {
+  spec asked = asked_for(old db, seen.value.number)
   claim if succeeds {
     is_up_to_date(old db, seen.value)
-      and progress_of(db, seen.value.number) == some(:open(ruling_on(seen.value, old tx, note)))
+      and progress_of(db, seen.value.number) is some(:open(granted))
+      and granted == ruling_on(seen.value, old tx, note, granted.terms)
+      and granted.terms is some(given)
+      and given.pieces == (pieces else asked)
+      and given.use_by == use_by
   }
 
-  // A request that's shown as fitting is granted, and no other.
+  // A request that's shown as fitting is granted on any proper terms, and no other is.
   claim if safety.every_gap_holds(old db) and may_decide(old db, user, seen.value) {
-    succeeds == figures.show_a_fit(seen.value.effects)
+    succeeds
+      == (figures.show_a_fit(seen.value.effects)
+        and 1 <= (pieces else asked) <= asked
+        and (if use_by is some(time) { (old tx).now < time }))
   }
 
   number = seen.value.number
   exception = access.exception_to(db, user, number, :grant)
   case = exceptions.case_now(db, user, number)
-  ruling = Ruling { stamp: Stamp(tx), note, effects: case.effects }
+  terms = checked_terms(tx, exception.request.quantity, pieces, use_by)
+  ruling = Ruling { stamp: Stamp(tx), note, effects: case.effects, terms }
   db.exceptions.put(number, Exception { ..exception, progress: :open(ruling) })
   proof if safety.every_gap_holds(old db) {
     figures.verdict_foretells_the_check(old db, db, number, case.effects)
@@ -62,10 +84,30 @@ export mutation grant(user: User, edit db: State, edit tx: Tx, seen: Seen<Case>,
   seen.check_unchanged(case, out_of_date)
 }
 
+fn checked_terms(tx: Tx, asked: Quantity, pieces: Int?, use_by: Moment?) -> Terms {
+  granted = pieces else asked
+  if not 1 <= granted <= asked {
+    fail calls.invalid(
+      "Grant from 1 piece up to the {asked.with_commas()} asked for.",
+      field: "pieces",
+    )
+  }
+
+  if use_by is some(time) { check_future(tx, time) }
+  Terms { pieces: granted, use_by }
+}
+
+fn check_future(tx: Tx, use_by: Moment) {
+  if use_by <= tx.now {
+    fail calls.invalid("Choose a time in the future.", field: "use_by")
+  }
+}
+
 export mutation refuse(user: User, edit db: State, edit tx: Tx, seen: Seen<Case>, note: Reason) {
   claim if succeeds {
     is_up_to_date(old db, seen.value)
-      and progress_of(db, seen.value.number) == some(:refused(ruling_on(seen.value, old tx, note)))
+      and progress_of(db, seen.value.number)
+        == some(:refused(ruling_on(seen.value, old tx, note, none)))
   }
 
   claim if may_decide(old db, user, seen.value) { succeeds }

@@ -1,7 +1,7 @@
 import tasks
 import test_tabs { css }
 import server/scenarios { becomes_true, kill, start, wait }
-import ./factory { Factory }
+import ./factory { Factory, at }
 import ./main { play }
 import ./people { invited }
 import ./account { signed_in }
@@ -146,7 +146,45 @@ test "nobody decides on figures that have changed, even if the request still fit
   })
 }
 
+test "a grant is for from 1 piece up to the number asked for, and any time is in the future" {
+  play(() => {
+    plant = Factory.with_sample()
+    arms = plant.ask(plant.arm_id, 520.78)
+    for pieces in [-1, 0, 1_201] {
+      expect plant.grant(arms, pieces) fails e
+        and e.message == "Grant from 1 piece up to the 1,200 asked for."
+    }
+
+    expect plant.grant(arms, 100, at(8)) fails e and e.message == "Choose a time in the future."
+    (asked, pieces) = each((none, 1_200), (some(1), 1), (some(1_200), 1_200))
+    plant.grant(arms, asked, at(17))
+    expect plant.read(arms).history[1].particulars
+      == some(:granted(Terms { pieces, use_by: at(17) }))
+  })
+}
+
 // ## Through the page
+
+test "a reviewer grants fewer pieces, with a use-by time in their own zone" with test_tabs {
+  play(() => {
+    plant = Factory()
+    address = "/exceptions/{plant.ask(plant.arm_id, 300.5)}"
+    test_tabs.open_blank_tab(browser: "tokyo").set_time_zone("Asia/Tokyo")
+    tab = plant.rae.open_tab(address, browser: "tokyo")
+    expect tab.value("Pieces to grant") == "1200"
+    tab.type("Pieces to grant", "1000")
+
+    // It's already 18:00 in Tokyo.
+    tab.type("Use by (optional)", "2027-03-01T17:00")
+    tab.click("Grant")
+    expect tab.texts(css(".field-error")) == ["Choose a time in the future."]
+    tab.type("Use by (optional)", "2027-03-02T02:00")
+    tab.click("Grant")
+    expect tab.texts(css(".history span")) == ["1,000 pieces, to use by Mar 2, 2027, 2:00 AM"]
+    expect plant.pat.open_tab(address).texts(css(".history span"))
+      == ["1,000 pieces, to use by Mar 1, 2027, 5:00 PM"]
+  })
+}
 
 test "a reviewer grants once, whatever the network does, and later closes" with test_tabs {
   play(() => {

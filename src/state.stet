@@ -127,6 +127,18 @@ pub State is saved_state.Stored {
     kept_has_figures = tx.keeps_rule("a decision keeps the figures of its moment", has_figures)
     proved require kept_has_figures
 
+    has_terms = exceptions.all_changes(before.exceptions, (_, old_row, new_row) => {
+      (some(was), some(now)) = (old_row, new_row) else return true
+      (:waiting, :open(ruling)) = (was.progress, now.progress) else return true
+      ruling.terms is some(terms)
+        and terms.pieces <= was.request.quantity
+        and (terms.use_by.map(time => tx.now < time) else true)
+    })
+
+    kept_has_terms =
+      tx.keeps_rule("a grant is for no more than was asked, and isn't overdue", has_terms)
+    proved require kept_has_terms
+
     only_closed = earlier.all_changes(before.earlier, (_, old_row, new_row) => {
       now = new_row else return false
       was = old_row else return now.closed is none

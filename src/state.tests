@@ -4,11 +4,20 @@ import ../share/effect { Effect }
 import ../share/sizes { Length, Limits }
 import ./drawings { Stamp }
 import ./factory { arm, gap, request }
-import ./register { Closing, Progress, Ruling }
+import ./register { Closing, Progress, Ruling, Terms }
 import ./revisions { Change, NamedGap, NamedLink }
 
 fn stamp(user_id: Str) -> Stamp { Stamp { user_id, at: Moment.epoch() } }
-fn ruling(user_id: Str) -> Ruling { Ruling { stamp: stamp(user_id), note: "", effects: [] } }
+
+fn ruling(user_id: Str) -> Ruling {
+  Ruling {
+    stamp: stamp(user_id),
+    note: "",
+    effects: [],
+    terms: Terms { pieces: 100, use_by: none },
+  }
+}
+
 fn stamped<T>(take drawing: T) -> Stamped<T> { Stamped { drawing, stamp: stamp("eva") } }
 
 fn long_arm(part_id: Str, asked_by: Str, take progress: Progress = :waiting) -> Exception {
@@ -204,6 +213,22 @@ test "a decision keeps the figures of its moment" {
   for kept in wrong {
     expect rule_against(:reviewer, 1, :open(Ruling { ..right, effects: kept })) == rule
     expect rule_against(:reviewer, 1, :refused(Ruling { ..right, effects: kept })) == rule
+  }
+}
+
+test "a grant is for no more than was asked, and isn't overdue" {
+  right = ruling_on(1, "bo")
+  longest = Terms { pieces: 1_200, use_by: Moment.epoch() + 1ms }
+  expect rule_against(:reviewer, 1, :open(Ruling { ..right, terms: longest })) is none
+
+  wrong: List<Terms?> = [
+    none,
+    Terms { ..longest, pieces: 1_201 },
+    Terms { ..longest, use_by: Moment.epoch() },
+  ]
+  for terms in wrong {
+    expect rule_against(:reviewer, 1, :open(Ruling { ..right, terms }))
+      == "a grant is for no more than was asked, and isn't overdue"
   }
 }
 

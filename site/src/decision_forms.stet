@@ -3,31 +3,33 @@ import calls
 import widgets/dialog
 import widgets/toasts
 import ../../share/status { label }
-import ../../src/access { Step }
 import ../../src/drawings { Note }
-import ../../src/exceptions { Case }
+import ../../src/exceptions { Case, ExceptionDetail }
 import ../../src/register { Reason }
 import ../../src/requests
 import ../../src/reviews
+import ./layout { Field }
 
-pub view DecisionForms(case: Case, steps: List<Step>) {
-  if steps.has(:grant) { <RulingForm case={case}/> }
-  if steps.has(:close) { <ClosingForm number={case.number}/> }
-  if steps.has(:withdraw) { <WithdrawButton number={case.number}/> }
+pub view DecisionForms(detail: ExceptionDetail) {
+  live number = detail.case.number
+
+  if detail.steps.has(:grant) { <RulingForm case={detail.case} asked={detail.request.quantity}/> }
+  if detail.steps.has(:close) { <ClosingForm number={@number}/> }
+  if detail.steps.has(:withdraw) { <WithdrawButton number={@number}/> }
 }
 
 type Choice = grant | refuse
 
-view RulingForm(case: Case) {
+view RulingForm(case: Case, asked: Int) {
   live decision = calls.deciding_on(case)
   live fits = case.effects.all(effect => effect.fits())
 
-  action decide(choice: Choice, note: Note) {
+  action decide(choice: Choice, note: Note, pieces: Int?, use_by: Moment?) {
     skip if running
 
     number = case.number
     if choice is :grant {
-      await Server.reviews.grant(@decision.seen, note)
+      await Server.reviews.grant(@decision.seen, note, pieces, use_by)
       toasts.show("{label(number)} is granted.", kind: :success)
     } else {
       reason = Reason.of(note)
@@ -39,6 +41,15 @@ view RulingForm(case: Case) {
 
   <form class="card" key={case.number} on.submit={decide(form)}>
     <h2>"Your decision"</h2>
+    <Field
+      label="Pieces to grant"
+      name="pieces"
+      value="{asked}"
+      placeholder="All that were asked for"
+      inputmode="numeric"
+      autocomplete="off"
+    />
+    <Field label="Use by (optional)" name="use_by" type="datetime-local"/>
     <label>
       "Note" <textarea name="note" placeholder="Conditions, or why you're refusing"></textarea>
     </label>

@@ -3,8 +3,8 @@ import locale
 import widgets/tabs
 import ../../share/earlier { EarlierRange }
 import ../../share/effect { Effect }
-import ../../share/status { Status, label }
-import ../../src/exceptions { Event, ExceptionDetail }
+import ../../share/status { Status, label, pieces_text }
+import ../../src/exceptions { Event, ExceptionDetail, Particulars }
 import ./decision_forms { DecisionForms }
 import ./effect_views { EffectList, Verdict }
 import ./labels { ExceptionLinks, StatusBadge }
@@ -28,7 +28,7 @@ view ExceptionScreen(number: Int) at "/exceptions/{number}" in Shell {
       <AffectedGaps detail={@detail}/>
     </div>
     <aside class="stack">
-      <DecisionForms case={@detail.case} steps={@detail.steps}/>
+      <DecisionForms detail={@detail}/>
       <History events={@detail.history}/>
     </aside>
   </div>
@@ -43,7 +43,7 @@ view Facts(detail: ExceptionDetail) {
     <div><dt>"Drawing"</dt><dd>{@allowed.text()}</dd></div>
     <div class="main"><dt>"Off by"</dt><dd>{@allowed.miss(@request.measured)}</dd></div>
     <div><dt>"Batch"</dt><dd>{@request.batch}</dd></div>
-    <div><dt>"Pieces"</dt><dd>{@request.quantity.with_commas()}</dd></div>
+    <div><dt>"Pieces asked for"</dt><dd>{@request.quantity.with_commas()}</dd></div>
   </dl>
   if detail.allowed_now != @allowed {
     <p class="alert">
@@ -105,6 +105,15 @@ table verb(status: Status) -> Str {
   else     => status.title
 }
 
+fn described(particulars: Particulars) -> Text {
+  match particulars {
+    :granted(terms) => match terms.use_by {
+      some(time) => "{pieces_text(terms.pieces)}, to use by {locale.date_time(time)}"
+      none => "{pieces_text(terms.pieces)}, with no use-by time"
+    }
+  }
+}
+
 view History(events: List<Event>) {
   <h2>"History"</h2>
   <ol class="history">
@@ -112,6 +121,7 @@ view History(events: List<Event>) {
       <li>
         <strong>"{verb(entry.status)} by {entry.who}"</strong>
         <small class="muted">{locale.date_time(entry.at)}</small>
+        if entry.particulars is some(particulars) { <span>{described(particulars)}</span> }
         if not entry.note.is_blank() { <p>{entry.note}</p> }
       </li>
     }
