@@ -14,6 +14,7 @@ import ./state { State }
 pub table Duty  | role: Role  | refusal: Str {
   draw          | :engineer   | "Only an engineer can change parts and gaps."
   request       | :production | "Only production staff can request an exception."
+  count         | :production | "Only production staff can record pieces."
   review        | :reviewer   | "Only a quality reviewer can grant, refuse or close an exception."
   close_earlier | :reviewer   | "Only a quality reviewer can close an earlier drawing."
   manage_people | :admin      | "Only an admin can manage people."
@@ -24,9 +25,13 @@ fn has_duty(user: User, duty: Duty) -> Bool { user.role == duty.role.rank }
 // The page asks for these, so that it offers only what the server would allow.
 pub fn duties(user: User) -> List<Duty> { Duty.all.filter(duty => has_duty(user, duty)) }
 
-pub fn permit(user: User, duty: Duty) {
-  // The rules' proof needs this, to tell production from a visitor.
+// The rules' proof needs this, to tell production from a visitor.
+fn check_signed_in(user: User) {
   if user.id == "" { panic("a User has signed in") }
+}
+
+pub fn permit(user: User, duty: Duty) {
+  check_signed_in(user)
   if not has_duty(user, duty) { fail calls.forbidden(duty.refusal) }
 }
 
@@ -105,20 +110,28 @@ pub table Step | needs: Status {
   refuse       | :waiting
   withdraw     | :waiting
   close        | :open
+  record       | :open
 }
 
 // The first row that matches wins.
-table step_rules(step: Step, is_reviewer: Bool, is_own: Bool) -> Str? {
-  :withdraw         | _     | true  => none
-  :withdraw         | _     | false => "Only the person who asked can withdraw a request."
-  _                 | false | _     => Duty.review.refusal
-  :grant or :refuse | true  | true  => "You asked for this, so another reviewer has to decide."
-  _                 | true  | _     => none
+table step_rules(step: Step, may_count: Bool, is_reviewer: Bool, is_own: Bool) -> Str? {
+  :withdraw         | _     | _     | true  => none
+  :withdraw         | _     | _     | false => "Only the person who asked can withdraw a request."
+  :record           | true  | _     | _     => none
+  :record           | false | _     | _     => Duty.count.refusal
+  _                 | _     | false | _     => Duty.review.refusal
+  :grant or :refuse | _     | true  | true  => "You asked for this, so another reviewer has to decide."
+  _                 | _     | true  | _     => none
 }
 
 // Returns why `user` may not take this step, or none if they may.
 fn step_refusal(user: User, saved: Exception, step: Step) -> Str? {
-  step_rules(step, is_reviewer: has_duty(user, :review), is_own: saved.requested.user_id == user.id)
+  step_rules(
+    step,
+    may_count: has_duty(user, :count),
+    is_reviewer: has_duty(user, :review),
+    is_own: saved.requested.user_id == user.id,
+  )
 }
 
 // The steps that the page should offer.
@@ -128,6 +141,7 @@ pub fn steps(user: User, saved: Exception) -> List<Step> {
 
 // Returns the exception if `user` may take this step with it now.
 pub fn exception_to(db: State, user: User, number: Int, step: Step) -> Exception {
+  check_signed_in(user)
   saved = exception(db, user, number)
   if step_refusal(user, saved, step) is some(reason) { fail calls.forbidden(reason) }
   if saved.status() != step.needs { fail calls.invalid("{label(number)} {saved.status().news}.") }

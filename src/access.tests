@@ -5,6 +5,7 @@ import server/scenarios { Reply, TestClient, anonymous, kill, main_host, start }
 import server/two_worlds
 import ../share/sizes { Limits }
 import ./account { signed_in }
+import ./counts
 import ./drawings { Gap, Part }
 import ./factory
 import ./gaps
@@ -105,7 +106,8 @@ fn set_up_users(name: Str) -> Customer {
   mistake = worker.send(Server.requests.add(factory.request(part_id, 9)))
   worker.send(Server.requests.withdraw(mistake))
   number = worker.send(Server.requests.add(factory.request(part_id, 13)))
-  reviewer.send(Server.reviews.grant(seen_by(reviewer, number), ""))
+  reviewer.send(Server.reviews.grant(seen_by(reviewer, number), "", 3))
+  worker.send(Server.counts.record(number, :used, 1, ""))
 
   all_but_signing_in =
     "/_calls/* except /_calls/account/sign_in /_calls/reset/* /_calls/session /_calls/sign_out"
@@ -116,7 +118,7 @@ fn set_up_users(name: Str) -> Customer {
     refused: [
       (signed_out, all_but_signing_in),
       (leaver, all_but_signing_in),
-      (worker, "{all_but_reading} /_calls/requests/*"),
+      (worker, "{all_but_reading} /_calls/requests/* /_calls/counts/*"),
       (engineer, "{all_but_reading} /_calls/parts/* /_calls/gaps/* /_calls/sample/*"),
       (reviewer, "{all_but_reading} /_calls/reviews/*"),
       (admin, "{all_but_reading} /_calls/people/*"),

@@ -4,6 +4,7 @@ import ../share/earlier { EarlierRange }
 import ../share/effect { Effect }
 import ../share/sizes { Span }
 import ../share/status { Status }
+import ../share/stock { Stock }
 import ./access { Step }
 import ./account
 import ./drawings { Part, Stamp }
@@ -12,6 +13,7 @@ import ./figures
 import ./register { Exception, Request, Ruling, Terms }
 import ./stacks { OffSize }
 import ./state { State }
+import ./stocks
 
 // What a reviewer's decision rests on. The request itself never changes.
 pub data Case { number: Int, part: Part, effects: List<Effect> }
@@ -38,6 +40,7 @@ pub data ExceptionDetail {
   case: Case,
   status: Status,
   request: Request,
+  stock: Stock?,
   allowed_when_asked: Span,
   allowed_now: Span,
   effects_when_decided: List<Effect>?,
@@ -71,6 +74,7 @@ export query one(user: User, db: State, number: Int) -> ExceptionDetail {
     case,
     status: exception.status(),
     request: exception.request,
+    stock: stocks.of(db, number),
     allowed_when_asked: exception.part.allowed(),
     allowed_now: case.part.allowed(),
     effects_when_decided,

@@ -6,15 +6,17 @@
 import calls { Edit, ExportCall, Seen }
 import test_tabs { BrowserTab, css }
 import time
-import server/scenarios { TestClient }
+import server/scenarios { TestClient, wait }
 import ../share/sizes { Length, Limits }
+import ../share/stock { Stock }
 import ../share/worst_case { Sign }
+import ./counts
 import ./drawings { Gap, Link, Part }
 import ./exceptions { ExceptionDetail }
 import ./gaps
 import ./parts
 import ./people { invited }
-import ./register { Request }
+import ./register { Fate, Quantity, Request }
 import ./requests
 import ./reviews
 import ./sample
@@ -116,6 +118,17 @@ pub fn Factory.grant(self, number: Int, pieces: Int? = none, use_by: Moment? = n
 pub fn at(hour: Int, day: Int = 1) -> Moment {
   time.parse("2027-03-{day.zero_pad(2)}T{hour.zero_pad(2)}:00:00Z") else panic("no such time")
 }
+
+pub fn wait_until(moment: Moment) { wait(moment - Clock.now()) }
+
+// Has Pat record pieces.
+pub fn Factory.record(self, number: Int, fate: Fate, count: Quantity, note: Str = "") {
+  @pat.send(Server.counts.record(number, fate, count, note))
+}
+
+pub fn Factory.stock(self, number: Int) -> Stock { @read(number).stock else panic("it has no counts") }
+
+pub fn Factory.worst_edge(self) -> Text { @eva.send(Server.gaps.one(@edge_id)).sum.worst.text() }
 
 pub fn Factory.worst_cases(self) -> List<Text> {
   @eva.send(Server.gaps.list()).map(listed => "{listed.name}: {listed.worst.text()}")

@@ -1,4 +1,5 @@
-// Exceptions and earlier drawings as they're saved. Each has a number, and stays for good.
+// Exceptions, the entries that count their pieces, and earlier drawings, as they're saved. Each has a
+// number, and stays for good.
 import server/store
 import ../share/effect { Effect }
 import ../share/sizes { Length }
@@ -58,6 +59,15 @@ pub fn Exception.decision(self) -> Ruling? {
   }
 }
 
+// The terms that it was granted on, if it was. One from before pieces were counted has them all.
+pub fn Exception.terms(self) -> Terms? {
+  match @progress {
+    :open(ruling) | :closed(ruling, _) =>
+      ruling.terms else Terms { pieces: @request.quantity, use_by: none }
+    :waiting | :refused(_) | :withdrawn(_) => none
+  }
+}
+
 pub data ExceptionIndexes { part: store.Index<Text>, status: store.Index<Text> }
 
 pub ExceptionIndexes is store.Indexes<Int, Exception> {
@@ -66,6 +76,23 @@ pub ExceptionIndexes is store.Indexes<Int, Exception> {
     @status.add(exception.status().name)
   }
 }
+
+pub type Fate = used | scrapped
+
+// Pieces that production took from an exception's batch.
+pub data PieceEntry { exception: Int, fate: Fate, count: Quantity, note: Note, stamp: Stamp }
+
+pub fn PieceEntry.counted_as(self, fate: Fate) -> Int { if @fate == fate { @count } else { 0 } }
+
+pub data PieceEntryIndexes { exception: store.Index<Int> }
+
+pub PieceEntryIndexes is store.Indexes<Int, PieceEntry> {
+  fn add_keys(edit self, _id: Int, entry: PieceEntry) { @exception.add(entry.exception) }
+}
+
+// The sums of an exception's entries. They're kept apart from its row, which is large, and would be
+// written again for each entry.
+pub data Tally { used: Int = 0, scrapped: Int = 0 }
 
 // A part's drawing as it was, until a change left some of its sizes out. Pieces that were made to
 // it may be on the line until a reviewer closes it.

@@ -4,6 +4,7 @@ import server/http
 import ./account
 import ./account_mail
 import ./changes
+import ./counts
 import ./exceptions
 import ./gaps
 import ./listings
@@ -26,6 +27,7 @@ pub fn config() -> http.Config {
 pub fn add(edit router: backend.Router) {
   account.add_routes(edit router)
   changes.add_routes(edit router)
+  counts.add_routes(edit router)
   exceptions.add_routes(edit router)
   gaps.add_routes(edit router)
   listings.add_routes(edit router)

@@ -8,10 +8,12 @@ import ./drawings { Gap, GapIndexes, Part, PartIndexes, Stamp, Stamped }
 import ./effects
 import ./figures
 import ./register { EarlierDrawing, EarlierIndexes, Exception, ExceptionIndexes, Progress }
+import ./register { PieceEntry, PieceEntryIndexes, Tally }
 import ./revisions { Revision, RevisionIndexes }
 import ./roles { Role }
 import ./safety
 import ./stacks { OffSize }
+import ./stocks
 
 // A form shows the message that follows each `where`.
 pub type UserName = Text
@@ -26,6 +28,8 @@ pub type State {
   pub exceptions: store.Table<Int, Exception, store.InMemory, ExceptionIndexes> = store.Table(),
   pub earlier: store.Table<Int, EarlierDrawing, store.InMemory, EarlierIndexes> = store.Table(),
   pub history: store.Table<Int, Revision, store.InMemory, RevisionIndexes> = store.Table(),
+  pub entries: store.Table<Int, PieceEntry, store.InMemory, PieceEntryIndexes> = store.Table(),
+  pub tallies: store.Table<Int, Tally> = store.Table(),  // by the exception's number
 }
 
 pub State is store.Tables
@@ -37,6 +41,8 @@ pub fn State.has_open_earlier_drawing(self, part_id: Str) -> Bool {
 
   @earlier.all_with_key(it => it.part, part_id).values().any(earlier => earlier.closed is none)
 }
+
+fn State.is_open(self, number: Int) -> Bool { @exceptions.get(number)?.status() == some(:open) }
 
 pub const database = saved_state.Database<State>.new()
 
@@ -60,7 +66,7 @@ pub State is saved_state.Stored {
   // nothing is saved.
   fn rules(before: State, after: State, edit tx: saved_state.Tx) {
     // A new table won't compile until it's listed here. Give it a rule, or write `name: _`.
-    State { names, parts, gaps, exceptions, earlier, history } = after
+    State { names, parts, gaps, exceptions, earlier, history, entries, tallies: _ } = after
 
     only_own_name = names.all_changes(before.names, (member_id, _, _) => member_id == tx.user_id)
     tx.guard_rule(
@@ -139,6 +145,30 @@ pub State is saved_state.Stored {
       tx.keeps_rule("a grant is for no more than was asked, and isn't overdue", has_terms)
     proved require kept_has_terms
 
+    properly_recorded = entries.all_changes(before.entries, (_, old_row, new_row) => {
+      (none, some(entry)) = (old_row, new_row) else return true
+      is_production and entry.stamp == Stamp(tx) and before.is_open(entry.exception)
+    })
+
+    kept_properly_recorded = tx.keeps_rule(
+      "only production records pieces, in their own name, under an open exception",
+      properly_recorded,
+    )
+    proved require kept_properly_recorded
+
+    used_in_time = entries.all_changes(before.entries, (_, old_row, new_row) => {
+      (none, some(entry)) = (old_row, new_row) else return true
+      entry.fate is :scrapped
+        or (stocks.of(before, entry.exception)?.use_by.map(time => tx.now < time) else true)
+    })
+
+    kept_used_in_time = tx.keeps_rule("no piece is used from its use-by time on", used_in_time)
+    proved require kept_used_in_time
+
+    pieces_stay = entries.all_old_rows(before.entries, _ => false)
+    kept_pieces_stay = tx.keeps_rule("an entry of pieces stays on record", pieces_stay)
+    proved require kept_pieces_stay
+
     only_closed = earlier.all_changes(before.earlier, (_, old_row, new_row) => {
       now = new_row else return false
       was = old_row else return now.closed is none
@@ -196,7 +226,7 @@ pub State is saved_state.Stored {
     all_gaps_hold = stacks.failing_gap(after) is none
     checks.guard_rule("every gap's worst case is within its limits", all_gaps_hold)
 
-    State { parts, exceptions, earlier, .. } = after
+    State { parts, exceptions, earlier, entries, tallies, .. } = after
     parts_exist = exceptions.all_new_values(
       before.exceptions,
       row => row.request.part_id,
@@ -220,6 +250,35 @@ pub State is saved_state.Stored {
     kept_open_parts_exist =
       checks.keeps_rule("an open earlier drawing's part exists", open_parts_exist)
     proved require kept_open_parts_exist
+
+    tallies_add_up = entries.totals_match(
+      before.entries,
+      key: entry => entry.exception,
+      amount: entry => entry.counted_as(:used),
+      totals: tallies,
+      totals_before: before.tallies,
+      total: tally => tally.used,
+    )
+      and entries.totals_match(
+        before.entries,
+        key: entry => entry.exception,
+        amount: entry => entry.counted_as(:scrapped),
+        totals: tallies,
+        totals_before: before.tallies,
+        total: tally => tally.scrapped,
+      )
+    kept_tallies_add_up = checks.keeps_rule("a tally is the sum of its entries", tallies_add_up)
+    proved require kept_tallies_add_up
+
+    within_grant = tallies.all_changes(before.tallies, (number, _, new_row) => {
+      tally = new_row else return true
+      exceptions.get(number)?.terms() is some(terms)
+        and i128(tally.used) + i128(tally.scrapped) <= i128(terms.pieces)
+    })
+
+    kept_within_grant =
+      checks.keeps_rule("no more pieces are taken than were granted", within_grant)
+    proved require kept_within_grant
   }
 }
 

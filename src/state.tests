@@ -4,7 +4,7 @@ import ../share/effect { Effect }
 import ../share/sizes { Length, Limits }
 import ./drawings { Stamp }
 import ./factory { arm, gap, request }
-import ./register { Closing, Progress, Ruling, Terms }
+import ./register { Closing, Fate, Progress, Ruling, Terms }
 import ./revisions { Change, NamedGap, NamedLink }
 
 fn stamp(user_id: Str) -> Stamp { Stamp { user_id, at: Moment.epoch() } }
@@ -32,6 +32,21 @@ fn old_cap() -> EarlierDrawing {
   EarlierDrawing { part_id: "cap", part: Part { ..cap, smallest: 4 }, replaced: stamp("eva") }
 }
 
+// Pieces of EX-3, which has 100.
+fn taken(fate: Fate, count: register.Quantity, user_id: Str) -> PieceEntry {
+  PieceEntry { exception: 3, fate, count, note: "", stamp: stamp(user_id) }
+}
+
+// Adds an entry or replaces one, and keeps its exception's tally true.
+fn enter(edit db: State, id: Int, entry: PieceEntry) {
+  db.entries.put(id, entry)
+  own = db.entries.all().values().filter(it => it.exception == entry.exception)
+  db.tallies.put(entry.exception, Tally {
+    used: own.sum(it => it.counted_as(:used)),
+    scrapped: own.sum(it => it.counted_as(:scrapped)),
+  })
+}
+
 // Two arms of up to 300.2 mm have to fit in 601 mm, so there's room for one of them to be long.
 fn sample_state() -> State {
   var sample = State {}
@@ -45,6 +60,9 @@ fn sample_state() -> State {
   sample.exceptions.put(3, long_arm("left", "pat", :open(ruling("rae"))))
   sample.exceptions.put(4, long_arm("left", "pat", :refused(ruling("rae"))))
   sample.exceptions.put(5, long_arm("right", "pat"))
+  sample.exceptions.put(6, long_arm("left", "pat", :closed(ruling("rae"), closing_by("rae"))))
+  enter(edit sample, 1, taken(:used, 60, "pat"))
+  enter(edit sample, 2, taken(:scrapped, 10, "bo"))
   sample.parts.put("cap", stamped(cap))
   note(edit sample, "cap", :part(none, cap), user_id: "eva")
   sample.earlier.put(1, old_cap())
@@ -88,7 +106,10 @@ fn note(edit db: State, id: Str, take change: Change, user_id: Str = "bo") {
 }
 
 fn broken_by_just(role: Role, make_edit: fn(edit State)) -> Text? {
-  before = sample_state()
+  broken_from(sample_state(), role, make_edit)
+}
+
+fn broken_from(before: State, role: Role, make_edit: fn(edit State)) -> Text? {
   var after = copy before, tx = saved_state.fake_tx("bo", Moment.epoch(), role.rank)
   make_edit(edit after)
   saved_state.run_rules(before, after, edit tx)
@@ -362,4 +383,63 @@ test "an entry keeps every value of a gap, and its parts' names" {
     db.gaps.remove("both")
     note(edit db, "both", :gap(kept, none))
   }) == expected
+}
+
+// ## Counting pieces
+
+test "only production records pieces, in their own name, under an open exception" {
+  rule = "only production records pieces, in their own name, under an open exception"
+  right = taken(:used, 30, "bo")
+  for role in Role.all {
+    expected: Text? = if role is :production { none } else { rule }
+    expect broken_rule(role, db => enter(edit db, 9, right)) == expected
+  }
+
+  expect broken_rule(:production, db => enter(edit db, 9, taken(:used, 30, "pat"))) == rule
+  for exception in [1, 4, 6, 99] {
+    expect broken_rule(:production, db => enter(edit db, 9, PieceEntry { ..right, exception }))
+      == rule
+  }
+}
+
+test "no more pieces are taken than were granted" {
+  fate = each(Fate.all)
+  expect broken_rule(:production, db => enter(edit db, 9, taken(fate, 30, "bo"))) is none
+  expect broken_rule(:production, db => enter(edit db, 9, taken(fate, 31, "bo")))
+    == "no more pieces are taken than were granted"
+}
+
+test "a tally is the sum of its entries" {
+  rule = "a tally is the sum of its entries"
+  expect broken_rule(:production, db => db.entries.put(9, taken(each(Fate.all), 1, "bo"))) == rule
+  expect broken_rule(:reviewer, db => db.tallies.put(3, Tally { used: 10, scrapped: 60 })) == rule
+  expect broken_rule(:reviewer, db => db.tallies.remove(3)) == rule
+}
+
+// The sample, if EX-3 had been granted with this use-by time.
+fn due_at(use_by: Moment) -> State {
+  var db = sample_state()
+  granted = Ruling { ..ruling("rae"), terms: Terms { pieces: 100, use_by } }
+  db.exceptions.put(3, long_arm("left", "pat", :open(granted)))
+  db
+}
+
+fn rule_against_taking(before: State, fate: Fate) -> Text? {
+  broken_from(before, :production, db => enter(edit db, 9, taken(fate, 1, "bo")))
+}
+
+test "no piece is used from its use-by time on" {
+  now = Moment.epoch()
+  expect rule_against_taking(due_at(now + 1ms), :used) is none
+  expect rule_against_taking(due_at(now), :used) == "no piece is used from its use-by time on"
+  expect rule_against_taking(due_at(now), :scrapped) is none
+}
+
+test "an entry of pieces stays on record" {
+  (role, rule) = (each(Role.all), "an entry of pieces stays on record")
+  expect broken_rule(role, db => enter(edit db, 2, taken(:scrapped, 9, "bo"))) == rule
+  expect broken_rule(role, db => {
+    db.entries.remove(2)
+    db.tallies.put(3, Tally { used: 60 })
+  }) == rule
 }

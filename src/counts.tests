@@ -1,0 +1,96 @@
+// The ticket's cases start from the sample, and are in millimeters.
+import tasks
+import server/scenarios { kill, start }
+import ../share/stock { Stock }
+import ./account { signed_in }
+import ./factory { Factory, at, wait_until }
+import ./main { play }
+import ./people { invited }
+
+with scenarios
+
+// Of 1,200 long arms, 1,000 are granted, 600 used and 50 scrapped.
+fn partly_used() -> Factory {
+  plant = Factory.with_sample()
+  plant.grant(plant.ask(plant.arm_id, 520.78), 1_000)
+  plant.record(1, :used, 600)
+  plant.record(1, :scrapped, 50)
+  plant
+}
+
+test "pieces are counted down from those granted, and no more than are left" {
+  play(() => {
+    plant = partly_used()
+    expect plant.stock(1) == Stock { granted: 1_000, used: 600, scrapped: 50, use_by: none }
+    expect plant.read(1).request.quantity == 1_200
+    fate = each(Fate.used, Fate.scrapped)
+    expect plant.record(1, fate, 351) fails e and e.message == "EX-1 has 350 pieces left."
+    plant.record(1, fate, 350)
+    expect plant.record(1, fate, 1) fails e and e.message == "EX-1 has 0 pieces left."
+  })
+}
+
+test "only production records pieces, at least one at a time, under an open exception" {
+  play(() => {
+    plant = partly_used()
+    for other in [copy plant.eva, copy plant.rae, signed_in("admin")] {
+      expect other.send(Server.counts.record(1, :used, 1, "")) fails e
+        and e.message == "Only production staff can record pieces."
+    }
+
+    for (count, status) in [("0", 400), ("-1", 400), ("1.5", 400), ("1", 200)] {
+      body = "\{\"number\":1,\"fate\":\"used\",\"count\":{count},\"note\":\"\"}"
+      expect plant.pat.post("/_calls/counts/record", body).status() == status
+    }
+
+    waiting = plant.ask(plant.arm_id, 520.5)
+    expect plant.record(waiting, :used, 1) fails e
+      and e.message == "EX-2 is still waiting for a decision."
+    plant.rae.send(plant.refusing(waiting))
+    expect plant.record(waiting, :used, 1) fails e and e.message == "EX-2 has already been refused."
+  })
+}
+
+test "of two entries at the same moment that are too many together, just one is saved" {
+  play(() => {
+    plant = partly_used()
+    workers = [copy plant.pat, invited("pia", :production).0]
+    simulate(only: [], () => {
+      replies =
+        tasks.map_index(2, i => workers[i].post_call(Server.counts.record(1, :used, 200, "")))
+      expect replies.count(reply => reply.status() == 200) == 1
+      expect replies.count(reply => reply.contains("EX-1 has 150 pieces left.")) == 1
+    })
+
+    kill()
+    start([])
+    expect plant.stock(1) == Stock { granted: 1_000, used: 800, scrapped: 50, use_by: none }
+    expect plant.stock(1).left() == 150
+  })
+}
+
+test "an entry that's sent again after a crash or a failed disk counts once" {
+  play(() => {
+    plant = partly_used()
+    (same_call, using) =
+      (plant.pat.with_header("idempotency-key", "first"), Server.counts.record(1, :used, 100, ""))
+    _ = simulate(() => same_call.post_call(using))
+    same_call.send(using)
+    expect plant.stock(1).left() == 250
+  })
+}
+
+test "from the use-by time on, pieces can be scrapped but not used, and still count" {
+  play(() => {
+    plant = Factory.with_sample()
+    plant.grant(plant.ask(plant.arm_id, 520.78), 100, at(17))
+    wait_until(at(17) - 1m)
+    plant.record(1, :used, 10)
+    wait_until(at(17))
+    expect plant.record(1, :used, 10) fails e
+      and e.message == "EX-1 is overdue, so its pieces can only be scrapped."
+    plant.record(1, :scrapped, 20)
+    expect plant.stock(1).left() == 70
+    expect plant.worst_edge() == "35.770 to 39.850 mm"
+  })
+}

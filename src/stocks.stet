@@ -1,0 +1,16 @@
+// Works out an exception's pieces from the saved rows.
+import ../share/stock { Stock }
+import ./register { Tally }
+import ./state { State }
+
+// Returns none unless it has been granted.
+pub fn of(db: State, number: Int) -> Stock? {
+  // The row is large, so it isn't copied.
+  terms = try try db.exceptions.read(number, exception => exception.terms())
+  tally = db.tallies.get(number) else Tally {}
+  Stock { granted: terms.pieces, used: tally.used, scrapped: tally.scrapped, use_by: terms.use_by }
+}
+
+pub fn of_open(db: State, number: Int) -> Stock {
+  of(db, number) else panic("an open exception has been granted")
+}
