@@ -1,10 +1,10 @@
 // Who may do what. Queries and mutations get their rows from these functions, and don't test the
 // user themselves.
-import calls
+import calls { CallError }
 import server/backend { User }
 import ../share/status { Status, label }
 import ./drawings { Gap, Part, Stamped }
-import ./register { EarlierDrawing, Exception }
+import ./register { EarlierDrawing, Exception, PieceEntry }
 import ./revisions { Revision }
 import ./roles { Role }
 import ./safety
@@ -83,6 +83,15 @@ pub fn exception(db: State, _user: User, number: Int) -> Exception {
   db.exceptions.get(number) else fail calls.not_found("There's no {label(number)}.")
 }
 
+// The ids of an exception's entries of pieces, newest first.
+pub fn entries_under(db: State, _user: User, number: Int) -> List<Int> {
+  db.entries.all_with_key(it => it.exception, number).reversed().keys()
+}
+
+pub fn entry(db: State, _user: User, id: Int) -> PieceEntry {
+  db.entries.get(id) else fail calls.not_found("There's no such entry.")
+}
+
 // These give earlier drawings with their numbers, oldest first.
 pub fn open_earlier_drawings(db: State, _user: User) -> List<(Int, EarlierDrawing)> {
   db.earlier.all_with_key(it => it.status, Status.open.name).to_list()
@@ -102,7 +111,7 @@ pub fn revision(db: State, _user: User, number: Int) -> Revision {
   db.history.get(number) else fail calls.not_found("There's no such entry in the history.")
 }
 
-// ## Acting on an exception or an earlier drawing
+// ## Acting on an exception, an entry of pieces or an earlier drawing
 
 // Each step starts from one status.
 pub table Step | needs: Status {
@@ -145,6 +154,35 @@ pub fn exception_to(db: State, user: User, number: Int, step: Step) -> Exception
   saved = exception(db, user, number)
   if step_refusal(user, saved, step) is some(reason) { fail calls.forbidden(reason) }
   if saved.status() != step.needs { fail calls.invalid("{label(number)} {saved.status().news}.") }
+  saved
+}
+
+// Returns why `user` may not void this entry, or none if they may. `status` is its exception's.
+fn voiding_refusal(user: User, saved: PieceEntry, status: Status) -> CallError? {
+  is_author = has_duty(user, :count) and saved.stamp.user_id == user.id
+  if not is_author and not has_duty(user, :review) {
+    return calls.forbidden(
+      "Only a quality reviewer, or its author while in production, can void an entry."
+    )
+  }
+
+  if status is not :open {
+    return calls.invalid("{label(saved.exception)} {status.news}.")
+  }
+
+  if saved.voided is not none { return calls.invalid("This entry has already been voided.") }
+  none
+}
+
+pub fn may_void(user: User, saved: PieceEntry, status: Status) -> Bool {
+  voiding_refusal(user, saved, status) is none
+}
+
+// Returns the entry if `user` may void it now.
+pub fn entry_to_void(db: State, user: User, id: Int) -> PieceEntry {
+  saved = entry(db, user, id)
+  status = exception(db, user, saved.exception).status()
+  if voiding_refusal(user, saved, status) is some(refusal) { fail refusal }
   saved
 }
 

@@ -12,6 +12,7 @@ import ./gaps
 import ./main { play }
 import ./parts
 import ./people { invited }
+import ./register { Fate }
 import ./requests
 import ./reviews
 import ./exceptions
@@ -84,7 +85,7 @@ fn work_as_ann(admin: TestClient, plant: factory.Factory, mailbox: Str) -> Reply
 // A route that's added later is refused to every role until it's listed.
 const all_but_reading = """
   /_calls/* except /_calls/account/* /_calls/reset/* /_calls/session /_calls/sign_out
-  /_calls/parts/list /_calls/parts/one /_calls/changes/search
+  /_calls/parts/list /_calls/parts/one /_calls/changes/search /_calls/counts/entries
   /_calls/gaps/list /_calls/gaps/one /_calls/exceptions/one /_calls/listings/*
   """
 
@@ -107,7 +108,7 @@ fn set_up_users(name: Str) -> Customer {
   worker.send(Server.requests.withdraw(mistake))
   number = worker.send(Server.requests.add(factory.request(part_id, 13)))
   reviewer.send(Server.reviews.grant(seen_by(reviewer, number), "", 3))
-  worker.send(Server.counts.record(number, :used, 1, ""))
+  for fate in Fate.all { worker.send(Server.counts.record(number, fate, 1, "")) }
 
   all_but_signing_in =
     "/_calls/* except /_calls/account/sign_in /_calls/reset/* /_calls/session /_calls/sign_out"
@@ -120,7 +121,7 @@ fn set_up_users(name: Str) -> Customer {
       (leaver, all_but_signing_in),
       (worker, "{all_but_reading} /_calls/requests/* /_calls/counts/*"),
       (engineer, "{all_but_reading} /_calls/parts/* /_calls/gaps/* /_calls/sample/*"),
-      (reviewer, "{all_but_reading} /_calls/reviews/*"),
+      (reviewer, "{all_but_reading} /_calls/reviews/* /_calls/counts/void"),
       (admin, "{all_but_reading} /_calls/people/*"),
     ],
   }
@@ -188,6 +189,7 @@ fn rehearse_endings(initial: Str, reviewer: TestClient, engineer: TestClient, wo
   [earlier] = reviewer.send(Server.parts.one(ids[1])).earlier else panic("it was just narrowed")
 
   rehearse(() => {
+    reviewer.send(Server.counts.void(1, "Miscounted."))
     reviewer.send(Server.reviews.refuse(seen_by(reviewer, number), "Rework them."))
     reviewer.send(Server.reviews.close_earlier(earlier.number, ""))
     engineer.send(Server.gaps.delete(gap_id, Seen.of(gap)))

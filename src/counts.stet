@@ -1,10 +1,13 @@
 // Counting an open exception's pieces down, as production takes them from the batch.
 import calls
+import fields
+import extra/data_table { Query, ServerPage }
 import server/backend { Tx, User }
-import ../share/status { label, pieces_text }
+import ../share/status { Status, label, pieces_text }
 import ./access
+import ./account
 import ./drawings { Note, Stamp }
-import ./register { Fate, PieceEntry, Quantity, Tally }
+import ./register { Fate, PieceEntry, Quantity, Reason, Tally, Voiding }
 import ./state { State }
 import ./stocks
 
@@ -32,6 +35,13 @@ export mutation record(
   add_to_tally(edit db, number, fate, count)
 }
 
+// This needs no Seen, since an entry never changes, and is voided only once.
+export mutation void(user: User, edit db: State, edit tx: Tx, id: Int, reason: Reason) {
+  entry = access.entry_to_void(db, user, id)
+  db.entries.put(id, PieceEntry { ..entry, voided: Voiding { stamp: Stamp(tx), reason } })
+  add_to_tally(edit db, entry.exception, entry.fate, -entry.count)
+}
+
 fn add_to_tally(edit db: State, number: Int, fate: Fate, count: Int) {
   var tally = db.tallies.get(number) else Tally {}
   match fate {
@@ -40,4 +50,44 @@ fn add_to_tally(edit db: State, number: Int, fate: Fate, count: Int) {
   }
 
   db.tallies.put(number, tally)
+}
+
+pub data ListedVoiding { who: Text, at: Moment, reason: Text }
+
+pub data ListedEntry {
+  key id: Int,
+  fate: Fate,
+  count: Int,
+  note: Text,
+  who: Text,
+  at: Moment,
+  voided: ListedVoiding?,
+  may_void: Bool,
+}
+
+pub ListedEntry is fields.Fields
+
+// One page of an exception's entries, newest first.
+export query entries(user: User, db: State, number: Int, query: Query) -> ServerPage<ListedEntry> {
+  status = access.exception(db, user, number).status()
+  ServerPage { rows, total, .. } = query.page_of(access.entries_under(db, user, number))
+  ServerPage { rows: rows.map(id => listed(db, user, id, status)), total, query }
+}
+
+fn listed(db: State, user: User, id: Int, status: Status) -> ListedEntry {
+  entry = access.entry(db, user, id)
+  ListedEntry {
+    id,
+    fate: entry.fate,
+    count: entry.count,
+    note: entry.note,
+    who: account.name_of(db, entry.stamp.user_id),
+    at: entry.stamp.at,
+    voided: entry.voided.map(it => ListedVoiding {
+      who: account.name_of(db, it.stamp.user_id),
+      at: it.stamp.at,
+      reason: it.reason,
+    }),
+    may_void: access.may_void(user, entry, status),
+  }
 }

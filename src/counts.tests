@@ -94,3 +94,49 @@ test "from the use-by time on, pieces can be scrapped but not used, and still co
     expect plant.worst_edge() == "35.770 to 39.850 mm"
   })
 }
+
+// ## Voiding
+
+const not_theirs = "Only a quality reviewer, or its author while in production, can void an entry."
+
+test "an entry is voided once, by its author or a reviewer, and its pieces are left again" {
+  play(() => {
+    plant = partly_used()
+    voiding = Server.counts.void(1, "Counted twice.")
+    for other in [invited("pia", :production).0, copy plant.eva, signed_in("admin")] {
+      expect other.send(voiding) fails e and e.message == not_theirs
+    }
+
+    expect plant.pat.post("/_calls/counts/void", `{"id":1,"reason":" "}`).status() == 400
+    (first, name, second) = each((plant.pat, "pat", plant.rae), (plant.rae, "rae", plant.pat))
+    first.send(voiding)
+    expect second.send(voiding) fails e and e.message == "This entry has already been voided."
+    expect plant.stock(1) == Stock { granted: 1_000, used: 0, scrapped: 50, use_by: none }
+
+    listed = plant.pat.send(Server.counts.entries(1, Query {})).rows
+    expect listed.map(row => (row.count, row.may_void)) == [(50, true), (600, false)]
+    expect listed[1].voided?.who == name and listed[1].voided?.reason == "Counted twice."
+  })
+}
+
+test "an author who has left production can't void their entry" {
+  play(() => {
+    plant = partly_used()
+    (pia, pia_id) = invited("pia", :production)
+    pia.send(Server.counts.record(1, :used, 1, ""))
+    signed_in("admin").send(Server.people.set_role(pia_id, each(:engineer, :admin)))
+    expect pia.send(Server.counts.void(3, "Mine.")) fails e and e.message == not_theirs
+  })
+}
+
+test "when two people void an entry at the same moment, its pieces come back once" {
+  play(() => {
+    plant = partly_used()
+    people = [copy plant.pat, copy plant.rae]
+    simulate(only: [], () => {
+      replies = tasks.map_index(2, i => people[i].post_call(Server.counts.void(2, "Miscounted.")))
+      expect replies.count(reply => reply.status() == 200) == 1
+      expect plant.stock(1).left() == 400
+    })
+  })
+}

@@ -79,10 +79,21 @@ pub ExceptionIndexes is store.Indexes<Int, Exception> {
 
 pub type Fate = used | scrapped
 
-// Pieces that production took from an exception's batch.
-pub data PieceEntry { exception: Int, fate: Fate, count: Quantity, note: Note, stamp: Stamp }
+pub data Voiding { stamp: Stamp, reason: Reason }
 
-pub fn PieceEntry.counted_as(self, fate: Fate) -> Int { if @fate == fate { @count } else { 0 } }
+// Pieces that production took from an exception's batch.
+pub data PieceEntry {
+  exception: Int,
+  fate: Fate,
+  count: Quantity,
+  note: Note,
+  stamp: Stamp,
+  voided: Voiding? = none,
+}
+
+pub fn PieceEntry.counted_as(self, fate: Fate) -> Int {
+  if @fate == fate and @voided is none { @count } else { 0 }
+}
 
 pub data PieceEntryIndexes { exception: store.Index<Int> }
 

@@ -147,7 +147,10 @@ pub State is saved_state.Stored {
 
     properly_recorded = entries.all_changes(before.entries, (_, old_row, new_row) => {
       (none, some(entry)) = (old_row, new_row) else return true
-      is_production and entry.stamp == Stamp(tx) and before.is_open(entry.exception)
+      is_production
+        and entry.stamp == Stamp(tx)
+        and entry.voided is none
+        and before.is_open(entry.exception)
     })
 
     kept_properly_recorded = tx.keeps_rule(
@@ -165,9 +168,17 @@ pub State is saved_state.Stored {
     kept_used_in_time = tx.keeps_rule("no piece is used from its use-by time on", used_in_time)
     proved require kept_used_in_time
 
-    pieces_stay = entries.all_old_rows(before.entries, _ => false)
-    kept_pieces_stay = tx.keeps_rule("an entry of pieces stays on record", pieces_stay)
-    proved require kept_pieces_stay
+    only_voided = entries.all_changes(before.entries, (_, old_row, new_row) => {
+      was = old_row else return true
+      now = new_row else return false
+      now == was or (is_proper_voiding(was, now, tx) and before.is_open(was.exception))
+    })
+
+    kept_only_voided = tx.keeps_rule(
+      "an entry of pieces is only ever voided, once, by the right person",
+      only_voided,
+    )
+    proved require kept_only_voided
 
     only_closed = earlier.all_changes(before.earlier, (_, old_row, new_row) => {
       now = new_row else return false
@@ -302,4 +313,12 @@ fn is_proper_closing(was: EarlierDrawing, now: EarlierDrawing, tx: saved_state.T
     and was.closed is none
     and now.closed?.stamp == Stamp(tx)
     and now == EarlierDrawing { ..was, closed: now.closed }
+}
+
+fn is_proper_voiding(was: PieceEntry, now: PieceEntry, tx: saved_state.Tx) -> Bool {
+  is_author = tx.role == Role.production.rank and was.stamp.user_id == tx.user_id
+  (tx.role == Role.reviewer.rank or is_author)
+    and was.voided is none
+    and now.voided?.stamp == Stamp(tx)
+    and now == PieceEntry { ..was, voided: now.voided }
 }

@@ -396,6 +396,7 @@ test "only production records pieces, in their own name, under an open exception
   }
 
   expect broken_rule(:production, db => enter(edit db, 9, taken(:used, 30, "pat"))) == rule
+  expect broken_rule(:production, db => enter(edit db, 9, voided_by(right, "rae"))) == rule
   for exception in [1, 4, 6, 99] {
     expect broken_rule(:production, db => enter(edit db, 9, PieceEntry { ..right, exception }))
       == rule
@@ -435,11 +436,38 @@ test "no piece is used from its use-by time on" {
   expect rule_against_taking(due_at(now), :scrapped) is none
 }
 
-test "an entry of pieces stays on record" {
-  (role, rule) = (each(Role.all), "an entry of pieces stays on record")
-  expect broken_rule(role, db => enter(edit db, 2, taken(:scrapped, 9, "bo"))) == rule
-  expect broken_rule(role, db => {
-    db.entries.remove(2)
-    db.tallies.put(3, Tally { used: 60 })
-  }) == rule
+fn voided_by(entry: PieceEntry, user_id: Str) -> PieceEntry {
+  PieceEntry { ..entry, voided: register.Voiding { stamp: stamp(user_id), reason: "Miscounted." } }
+}
+
+test "an entry of pieces is only ever voided, once, by the right person" {
+  rule = "an entry of pieces is only ever voided, once, by the right person"
+  (pats, own) = (taken(:used, 60, "pat"), taken(:scrapped, 10, "bo"))
+  for role in Role.all {
+    expect broken_rule(role, db => enter(edit db, 1, voided_by(pats, "bo")))
+      == if role is :reviewer { none } else { some(Text(rule)) }
+    expect broken_rule(role, db => enter(edit db, 2, voided_by(own, "bo")))
+      == if role is :reviewer | :production { none } else { some(Text(rule)) }
+    expect broken_rule(role, db => enter(edit db, 2, taken(:scrapped, 9, "bo"))) == rule
+    expect broken_rule(role, db => {
+      db.entries.remove(2)
+      db.tallies.put(3, Tally { used: 60 })
+    }) == rule
+  }
+
+  for forged in [voided_by(own, "rae"), voided_by(taken(:scrapped, 9, "bo"), "bo")] {
+    expect broken_rule(:reviewer, db => enter(edit db, 2, forged)) == rule
+  }
+
+  var later = sample_state()
+  enter(edit later, 2, voided_by(own, "rae"))
+  enter(edit later, 3, PieceEntry { ..own, exception: 6 })
+  wrong: List<(Int, PieceEntry)> = [
+    (2, own),
+    (2, voided_by(own, "bo")),
+    (3, voided_by(PieceEntry { ..own, exception: 6 }, "bo")),
+  ]
+  for (id, entry) in wrong {
+    expect broken_from(later, :reviewer, db => enter(edit db, id, entry)) == rule
+  }
 }
