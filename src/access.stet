@@ -4,7 +4,7 @@ import calls { CallError }
 import server/backend { User }
 import ../share/status { Status, label }
 import ./drawings { Gap, Part, Stamped }
-import ./register { EarlierDrawing, Exception, PieceEntry }
+import ./register { EarlierDrawing, Exception, Move, PieceEntry }
 import ./revisions { Revision }
 import ./roles { Role }
 import ./safety
@@ -83,6 +83,11 @@ pub fn exception(db: State, _user: User, number: Int) -> Exception {
   db.exceptions.get(number) else fail calls.not_found("There's no {label(number)}.")
 }
 
+// The moves of an exception's use-by time, oldest first.
+pub fn moves_of(db: State, _user: User, number: Int) -> List<Move> {
+  db.moves.all().under(number).values()
+}
+
 // The ids of an exception's entries of pieces, newest first.
 pub fn entries_under(db: State, _user: User, number: Int) -> List<Int> {
   db.entries.all_with_key(it => it.exception, number).reversed().keys()
@@ -120,17 +125,19 @@ pub table Step | needs: Status {
   withdraw     | :waiting
   close        | :open
   record       | :open
+  move         | :open
 }
 
 // The first row that matches wins.
 table step_rules(step: Step, may_count: Bool, is_reviewer: Bool, is_own: Bool) -> Str? {
-  :withdraw         | _     | _     | true  => none
-  :withdraw         | _     | _     | false => "Only the person who asked can withdraw a request."
-  :record           | true  | _     | _     => none
-  :record           | false | _     | _     => Duty.count.refusal
-  _                 | _     | false | _     => Duty.review.refusal
-  :grant or :refuse | _     | true  | true  => "You asked for this, so another reviewer has to decide."
-  _                 | _     | true  | _     => none
+  :withdraw                  | _     | _     | true  => none
+  :withdraw                  | _     | _     | false => "Only the person who asked can withdraw a request."
+  :record                    | true  | _     | _     => none
+  :record                    | false | _     | _     => Duty.count.refusal
+  :move                      | _     | false | _     => "Only a quality reviewer can move a use-by time."
+  _                          | _     | false | _     => Duty.review.refusal
+  :grant or :refuse or :move | _     | true  | true  => "You asked for this, so another reviewer has to decide."
+  _                          | _     | true  | _     => none
 }
 
 // Returns why `user` may not take this step, or none if they may.

@@ -189,6 +189,7 @@ fn rehearse_endings(initial: Str, reviewer: TestClient, engineer: TestClient, wo
   [earlier] = reviewer.send(Server.parts.one(ids[1])).earlier else panic("it was just narrowed")
 
   rehearse(() => {
+    reviewer.send(Server.reviews.move_use_by(3, Clock.now() + 1h, "The line was down."))
     reviewer.send(Server.counts.void(1, "Miscounted."))
     reviewer.send(Server.reviews.refuse(seen_by(reviewer, number), "Rework them."))
     reviewer.send(Server.reviews.close_earlier(earlier.number, ""))

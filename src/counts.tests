@@ -1,11 +1,14 @@
 // The ticket's cases start from the sample, and are in millimeters.
 import tasks
+import test_tabs { css }
 import server/scenarios { kill, start }
 import ../share/stock { Stock }
 import ./account { signed_in }
 import ./factory { Factory, at, wait_until }
 import ./main { play }
 import ./people { invited }
+import ./requests
+import ./reviews
 
 with scenarios
 
@@ -138,5 +141,70 @@ test "when two people void an entry at the same moment, its pieces come back onc
       expect replies.count(reply => reply.status() == 200) == 1
       expect plant.stock(1).left() == 400
     })
+  })
+}
+
+// ## Moving the use-by time
+
+test "another reviewer moves an overdue exception's time, and its pieces can be used again"
+    with test_tabs {
+  play(() => {
+    plant = Factory.with_sample()
+    (bo, bo_id) = invited("bo", :production)
+    plant.grant(bo.send(Server.requests.add(factory.request(plant.arm_id, 520.78))), 100, at(17))
+    plant.record(1, :used, 10)
+    wait_until(at(17))
+    plant.record(1, :scrapped, 20)
+    signed_in("admin").send(Server.people.set_role(bo_id, :reviewer))
+    moving = Server.reviews.move_use_by(1, at(17, day: 2), "Mine.")
+    expect bo.send(moving) fails e
+      and e.message == "You asked for this, so another reviewer has to decide."
+    expect not bo.open_tab("/exceptions/1").is_visible("Move the use-by time")
+    for other in [copy plant.pat, copy plant.eva, signed_in("admin")] {
+      expect other.send(moving) fails e
+        and e.message == "Only a quality reviewer can move a use-by time."
+    }
+
+    tab = plant.rae.open_tab("/exceptions/1")
+    tab.click("Move the use-by time")
+    tab.type("Use by", "2027-03-01T17:00")
+    tab.type("Reason", "The line was down.")
+    tab.click("Save time")
+    expect tab.texts(css(".field-error")) == ["Choose a time in the future."]
+    tab.type("Use by", "2027-03-02T17:00")
+    tab.click("Save time")
+    plant.record(1, :used, 10)
+    expect plant.stock(1).left() == 60
+    expect tab.texts(css(".history strong"))[1..] == ["Granted by rae", "Use-by time set by rae"]
+    expect tab.texts(css(".history span"))
+      == ["100 pieces, to use by Mar 1, 2027, 5:00 PM", "To use by Mar 2, 2027, 5:00 PM"]
+    expect tab.texts(css(".history p"))[1] == "The line was down."
+  })
+}
+
+test "a time can be set where there was none, and brought forward, for just that exception" {
+  play(() => {
+    plant = partly_used()
+    plant.grant(plant.ask(plant.arm_id, 520.5))
+    for hour in [17, 12] {
+      plant.rae.send(Server.reviews.move_use_by(1, at(hour), "Rust."))
+    }
+
+    kill()
+    start([])
+    expect plant.stock(1).use_by == at(12) and plant.stock(2).use_by is none
+    wait_until(at(12))
+    expect plant.record(1, :used, 1) fails e and e.message.contains("is overdue")
+    plant.record(2, :used, 1)
+  })
+}
+
+test "a time that's thousands of years away is kept and shown" with test_tabs {
+  play(() => {
+    plant = partly_used()
+    far = at(9) + 24h * 3_652_425
+    plant.rae.send(Server.reviews.move_use_by(1, far, "They keep."))
+    plant.record(1, :used, 1)
+    expect plant.pat.open_tab("/exceptions/1").is_visible("To use by Mar 1, 12027, 9:00 AM")
   })
 }

@@ -10,7 +10,7 @@ import ./account
 import ./drawings { Part, Stamp }
 import ./effects
 import ./figures
-import ./register { Exception, Request, Ruling, Terms }
+import ./register { Exception, Move, Request, Ruling, Terms }
 import ./stacks { OffSize }
 import ./state { State }
 import ./stocks
@@ -30,10 +30,11 @@ pub fn case_now(db: State, user: User, number: Int) -> Case {
   Case { number, part, effects: effects.of(db, off, stacks.off_sizes(db, :open)) }
 }
 
-pub type Particulars = granted(Terms)
+pub type Particulars = granted(Terms) | moved(use_by: Moment)
 
-// A line of an exception's history, which says who brought it to `status`.
-pub data Event { key status: Status, who: Text, at: Moment, note: Text, particulars: Particulars? }
+// A line of an exception's history, which says who brought it to `status`, or who moved its use-by
+// time while it was open.
+pub data Event { status: Status, who: Text, at: Moment, note: Text, particulars: Particulars? }
 
 // `earlier` has the earlier drawings that the figures count, now or when it was decided.
 pub data ExceptionDetail {
@@ -84,28 +85,28 @@ export query one(user: User, db: State, number: Int) -> ExceptionDetail {
     } else {
       []
     },
-    history: history(db, exception),
+    history: history(db, exception, access.moves_of(db, user, number)),
     steps: access.steps(user, exception),
   }
 }
 
-fn history(db: State, exception: Exception) -> List<Event> {
+fn history(db: State, exception: Exception, moves: [Move]) -> List<Event> {
   asked = event(db, :waiting, exception.requested, exception.request.reason)
   match exception.progress {
     :waiting => [asked]
     :withdrawn(stamp) => [asked, event(db, :withdrawn, stamp, "")]
     :refused(ruling) => [asked, event(db, :refused, ruling.stamp, ruling.note)]
-    :open(granted) => [asked, grant_event(db, granted)]
-    :closed(granted, closed) => [
-      asked,
-      grant_event(db, granted),
-      event(db, :closed, closed.stamp, closed.note),
-    ]
+    :open(granted) => [asked] + while_open(db, granted, moves)
+    :closed(granted, closed) => [asked]
+      + while_open(db, granted, moves)
+      + [event(db, :closed, closed.stamp, closed.note)]
   }
 }
 
-fn grant_event(db: State, granted: Ruling) -> Event {
-  event(db, :open, granted.stamp, granted.note, granted.terms.map(it => Particulars.granted(it)))
+fn while_open(db: State, granted: Ruling, moves: [Move]) -> List<Event> {
+  terms = granted.terms.map(it => Particulars.granted(it))
+  [event(db, :open, granted.stamp, granted.note, terms)]
+    + moves.map(move => event(db, :open, move.stamp, move.reason, Particulars.moved(move.use_by)))
 }
 
 fn event(

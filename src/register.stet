@@ -77,6 +77,9 @@ pub ExceptionIndexes is store.Indexes<Int, Exception> {
   }
 }
 
+// A use-by time that was set or moved after the grant.
+pub data Move { use_by: Moment, reason: Reason, stamp: Stamp }
+
 pub type Fate = used | scrapped
 
 pub data Voiding { stamp: Stamp, reason: Reason }

@@ -1,12 +1,12 @@
-// What quality reviewers do: grant or refuse a request, and close an exception or an earlier
-// drawing.
+// What quality reviewers do: grant or refuse a request, move a use-by time, and close an exception
+// or an earlier drawing.
 import calls { Seen }
 import server/backend { Tx, User }
 import ./access
 import ./drawings { Note, Stamp }
 import ./exceptions { Case }
 import ./figures
-import ./register { Closing, EarlierDrawing, Exception, Progress, Quantity, Reason, Ruling, Terms }
+import ./register { Closing, EarlierDrawing, Exception, Move, Progress, Quantity, Reason, Ruling, Terms }
 import ./roles { Role }
 import ./safety
 import ./stacks
@@ -118,6 +118,21 @@ export mutation refuse(user: User, edit db: State, edit tx: Tx, seen: Seen<Case>
   seen.check_unchanged(case, out_of_date)
   ruling = Ruling { stamp: Stamp(tx), note, effects: case.effects }
   db.exceptions.put(number, Exception { ..exception, progress: :refused(ruling) })
+}
+
+// This also sets the first one, for an exception that was granted with none.
+export mutation move_use_by(
+  user: User,
+  edit db: State,
+  edit tx: Tx,
+  number: Int,
+  use_by: Moment,
+  reason: Reason,
+) {
+  _ = access.exception_to(db, user, number, :move)
+  check_future(tx, use_by)
+  position = db.moves.count_under(number) + 1
+  db.moves.insert((number, position), Move { use_by, reason, stamp: Stamp(tx) })
 }
 
 // This needs no Seen, since a request never changes, and a closed exception is never reopened.

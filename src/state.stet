@@ -8,7 +8,7 @@ import ./drawings { Gap, GapIndexes, Part, PartIndexes, Stamp, Stamped }
 import ./effects
 import ./figures
 import ./register { EarlierDrawing, EarlierIndexes, Exception, ExceptionIndexes, Progress }
-import ./register { PieceEntry, PieceEntryIndexes, Tally }
+import ./register { Move, PieceEntry, PieceEntryIndexes, Tally }
 import ./revisions { Revision, RevisionIndexes }
 import ./roles { Role }
 import ./safety
@@ -30,6 +30,9 @@ pub type State {
   pub history: store.Table<Int, Revision, store.InMemory, RevisionIndexes> = store.Table(),
   pub entries: store.Table<Int, PieceEntry, store.InMemory, PieceEntryIndexes> = store.Table(),
   pub tallies: store.Table<Int, Tally> = store.Table(),  // by the exception's number
+
+  // By the exception's number, and then from 1 in the order that they were made.
+  pub moves: store.Table<(Int, Int), Move> = store.Table(),
 }
 
 pub State is store.Tables
@@ -66,7 +69,7 @@ pub State is saved_state.Stored {
   // nothing is saved.
   fn rules(before: State, after: State, edit tx: saved_state.Tx) {
     // A new table won't compile until it's listed here. Give it a rule, or write `name: _`.
-    State { names, parts, gaps, exceptions, earlier, history, entries, tallies: _ } = after
+    State { names, parts, gaps, exceptions, earlier, history, entries, tallies: _, moves } = after
 
     only_own_name = names.all_changes(before.names, (member_id, _, _) => member_id == tx.user_id)
     tx.guard_rule(
@@ -179,6 +182,22 @@ pub State is saved_state.Stored {
       only_voided,
     )
     proved require kept_only_voided
+
+    properly_moved = moves.all_changes(before.moves, ((number, position), old_row, new_row) => {
+      (none, some(move)) = (old_row, new_row) else return false
+      tx.role == Role.reviewer.rank
+        and move.stamp == Stamp(tx)
+        and tx.now < move.use_by
+        and before.is_open(number)
+        and before.exceptions.get(number)?.requested.user_id != tx.user_id
+        and position == before.moves.count_under(number) + 1
+    })
+
+    kept_properly_moved = tx.keeps_rule(
+      "a use-by time is moved by another reviewer, and each move stays",
+      properly_moved,
+    )
+    proved require kept_properly_moved
 
     only_closed = earlier.all_changes(before.earlier, (_, old_row, new_row) => {
       now = new_row else return false

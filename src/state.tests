@@ -471,3 +471,43 @@ test "an entry of pieces is only ever voided, once, by the right person" {
     expect broken_from(later, :reviewer, db => enter(edit db, id, entry)) == rule
   }
 }
+
+fn move_by(user_id: Str, use_by: Moment = Moment.epoch() + 1ms) -> Move {
+  Move { use_by, reason: "The line was down.", stamp: stamp(user_id) }
+}
+
+test "a use-by time is moved by another reviewer, and each move stays" {
+  rule = "a use-by time is moved by another reviewer, and each move stays"
+  var before = sample_state()
+  before.moves.put((3, 1), move_by("rae"))
+  before.exceptions.put(7, long_arm("left", "bo", :open(ruling("rae"))))
+  for role in Role.all {
+    expected: Text? = if role is :reviewer { none } else { rule }
+    expect broken_from(before, role, db => db.moves.put((3, 2), move_by("bo"))) == expected
+    expect broken_from(before, role, db => db.moves.remove((3, 1))) == rule
+  }
+
+  wrong: List<((Int, Int), Move)> = [
+    ((3, 2), move_by("rae")),
+    ((3, 2), move_by("bo", Moment.epoch())),
+    ((3, 0), move_by("bo")),
+    ((3, 1), move_by("bo")),
+    ((3, 3), move_by("bo")),
+    ((1, 1), move_by("bo")),
+    ((6, 1), move_by("bo")),
+    ((7, 1), move_by("bo")),
+  ]
+
+  for (place, move) in wrong {
+    expect broken_from(before, :reviewer, db => db.moves.put(place, move)) == rule
+  }
+}
+
+test "the latest move says when pieces may be used" {
+  now = Moment.epoch()
+  var db = due_at(now)
+  db.moves.put((3, 1), move_by("rae", now + 1ms))
+  expect rule_against_taking(db, :used) is none
+  db.moves.put((3, 2), move_by("rae", now))
+  expect rule_against_taking(db, :used) == "no piece is used from its use-by time on"
+}

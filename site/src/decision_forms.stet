@@ -1,5 +1,6 @@
 // What the person who is looking at an exception can do with it.
 import calls
+import locale
 import widgets/dialog
 import widgets/toasts
 import ../../share/status { label }
@@ -14,6 +15,7 @@ pub view DecisionForms(detail: ExceptionDetail) {
   live number = detail.case.number
 
   if detail.steps.has(:grant) { <RulingForm case={detail.case} asked={detail.request.quantity}/> }
+  if detail.steps.has(:move) { <MoveButton number={@number} use_by={detail.stock?.use_by}/> }
   if detail.steps.has(:close) { <ClosingForm number={@number}/> }
   if detail.steps.has(:withdraw) { <WithdrawButton number={@number}/> }
 }
@@ -61,6 +63,36 @@ view RulingForm(case: Case, asked: Int) {
       <small class="muted">"It can't be granted while it doesn't fit."</small>
     }
   </form>
+}
+
+view MoveButton(number: Int, use_by: Moment?) {
+  live title = if use_by is none { "Set a use-by time" } else { "Move the use-by time" }
+  var is_moving = false
+
+  <button on.click={@is_moving = true}>{@title}</button>
+  if @is_moving {
+    <dialog.Dialog aria-label="Use-by time" on.close={@is_moving = false}>
+      <form
+        key={number}
+        on.submit={
+          await Server.reviews.move_use_by(number, form)
+          @is_moving = false
+        }
+      >
+        <h2>{@title}</h2>
+        <p class="muted">
+          if use_by is some(time) { "It's now {locale.date_time(time)}. " }
+          "A use-by time can be moved, but not removed."
+        </p>
+        <Field label="Use by" name="use_by" type="datetime-local" required/>
+        <label>"Reason" <textarea name="reason" required></textarea></label>
+        <footer>
+          <button type="button" on.click={@is_moving = false}>"Cancel"</button>
+          <button class="primary">"Save time"</button>
+        </footer>
+      </form>
+    </dialog.Dialog>
+  }
 }
 
 view ClosingForm(number: Int) {

@@ -99,10 +99,11 @@ view EffectsOrNone(effects: List<Effect>, earlier: List<EarlierRange>) {
   <EffectList effects={effects} earlier={earlier}/>
 }
 
-table verb(status: Status) -> Str {
-  :waiting => "Requested"
-  :open    => "Granted"
-  else     => status.title
+table verb(status: Status, is_move: Bool) -> Str {
+  :waiting | _     => "Requested"
+  :open    | false => "Granted"
+  :open    | true  => "Use-by time set"
+  _        | _     => status.title
 }
 
 fn described(particulars: Particulars) -> Text {
@@ -111,15 +112,16 @@ fn described(particulars: Particulars) -> Text {
       some(time) => "{pieces_text(terms.pieces)}, to use by {locale.date_time(time)}"
       none => "{pieces_text(terms.pieces)}, with no use-by time"
     }
+    :moved(time) => "To use by {locale.date_time(time)}"
   }
 }
 
 view History(events: List<Event>) {
   <h2>"History"</h2>
   <ol class="history">
-    for entry in events {
+    for i, entry in events key i {
       <li>
-        <strong>"{verb(entry.status)} by {entry.who}"</strong>
+        <strong>"{verb(entry.status, entry.particulars is some(:moved(_)))} by {entry.who}"</strong>
         <small class="muted">{locale.date_time(entry.at)}</small>
         if entry.particulars is some(particulars) { <span>{described(particulars)}</span> }
         if not entry.note.is_blank() { <p>{entry.note}</p> }
