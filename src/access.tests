@@ -166,7 +166,7 @@ fn rehearse_clashes(initial: Str, reviewer: TestClient, engineer: TestClient, wo
   rehearse(() => {
     for number in numbers {
       reviewer.send(Server.reviews.grant(seen_by(reviewer, number), ""))
-      reviewer.send(Server.reviews.close(number, ""))
+      reviewer.send(factory.closing(number))
     }
 
     tighter = Gap { ..gap, limits: Limits { ..limits, most: 4 } }

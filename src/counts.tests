@@ -1,10 +1,10 @@
 // The ticket's cases start from the sample, and are in millimeters.
 import tasks
 import test_tabs { css }
-import server/scenarios { kill, start }
+import server/scenarios { becomes_true, kill, start, wait }
 import ../share/stock { Stock }
 import ./account { signed_in }
-import ./factory { Factory, at, wait_until }
+import ./factory { Factory, at, closing, wait_until }
 import ./main { play }
 import ./people { invited }
 import ./requests
@@ -206,5 +206,81 @@ test "a time that's thousands of years away is kept and shown" with test_tabs {
     plant.rae.send(Server.reviews.move_use_by(1, far, "They keep."))
     plant.record(1, :used, 1)
     expect plant.pat.open_tab("/exceptions/1").is_visible("To use by Mar 1, 12027, 9:00 AM")
+  })
+}
+
+// ## Closing
+
+fn used_up() -> Factory {
+  plant = Factory.with_sample()
+  plant.grant(plant.ask(plant.arm_id, 520.78), 100)
+  plant.record(1, :used, 100)
+  plant
+}
+
+test "a close needs the count that's left now, and a note if there are any" {
+  play(() => {
+    plant = used_up()
+    plant.pat.send(Server.counts.void(1, "Wrong batch."))
+    expect plant.rae.send(closing(1, 0)) fails e
+      and e.message == "The count has changed since you saw it. EX-1 now has 100 pieces left."
+    expect plant.rae.send(closing(1, 100, each("", " \n"))) fails e
+      and e.message == "Say what became of the 100 pieces left."
+    plant.rae.send(closing(1, 100, "Returned to the supplier"))
+    expect plant.read(1).history[2].particulars == some(:closed(100))
+    expect plant.stock(1) == Stock { granted: 100, used: 0, scrapped: 0, use_by: none }
+  })
+}
+
+test "a closed exception takes no more entries, voidings or moves" {
+  play(() => {
+    plant = partly_used()
+    plant.rae.send(closing(1, 350))
+    for (person, call) in [
+      (copy plant.pat, Server.counts.record(1, :scrapped, 1, "")),
+      (copy plant.pat, Server.counts.void(1, "Miscounted.")),
+      (copy plant.rae, Server.counts.void(1, "Miscounted.")),
+      (copy plant.rae, Server.reviews.move_use_by(1, at(17), "Later.")),
+    ] {
+      expect person.send(call) fails e and e.message == "EX-1 has already been closed."
+    }
+  })
+}
+
+test "of a close and a voiding at the same moment, just one is saved" {
+  play(() => {
+    plant = used_up()
+    acts = [(copy plant.rae, closing(1, 0, "")), (copy plant.pat, Server.counts.void(1, "Oops."))]
+    simulate(only: [], () => {
+      replies = tasks.map(acts, ((person, call)) => person.post_call(call))
+      expect replies.count(reply => reply.status() == 200) == 1
+      expect (plant.read(1).status is :closed) == (plant.stock(1).left() == 0)
+    })
+  })
+}
+
+test "a reviewer is stopped if the count changes under them, even while they confirm"
+    with test_tabs {
+  play(() => {
+    plant = used_up()
+    tab = plant.rae.open_tab("/exceptions/1")
+    tab.type("Note", "All fitted.")
+    is_asking = each(false, true)
+    if is_asking { tab.click("Close exception") }
+    plant.pat.send(Server.counts.void(1, "Wrong batch."))
+    expect becomes_true(15s, () => tab.has_text(css("aside"), "It has 100 pieces left"))
+    wait(2s)
+    if not is_asking { tab.click("Close exception") }
+    tab.click("Yes, close it")
+    expect tab.has_text(css("body"), "has changed since") and plant.read(1).status is :open
+
+    tab.type("Note", "")
+    tab.click("Close exception")
+    expect tab.texts(css(".field-error")) == ["Say what became of the 100 pieces left."]
+    tab.type("Note", "Returned to the supplier")
+    tab.click("Close exception")
+    tab.click("Yes, close it")
+    expect tab.texts(css(".history span"))[1] == "100 pieces left at closing"
+    expect tab.texts(css(".history p"))[1] == "Returned to the supplier"
   })
 }

@@ -105,7 +105,8 @@ fn draw_action(edit rng: Rng, seen: Model, kind: Kind) -> Action {
     (:withdraw, some(entry)) => :withdraw(entry.number)
     (:grant, some(entry)) => :grant(seen.case(entry), note)
     (:refuse, some(entry)) => :refuse(seen.case(entry), note)
-    (:close, some(entry)) => :close(entry.number, note)
+    (:close, some(entry)) =>
+      :close(entry.number, entry.left(), if rng.chance(0.7) { note } else { " " })
     else => :ask(draw_request(edit rng, seen))
   }
 }
@@ -186,7 +187,7 @@ fn kind_of(action: Action) -> Kind {
     :withdraw(_) => :withdraw
     :grant(_, _) => :grant
     :refuse(_, _) => :refuse
-    :close(_, _) => :close
+    :close(_, _, _) => :close
     :close_earlier(_, _) => :close_earlier
   }
 }

@@ -30,7 +30,7 @@ pub fn case_now(db: State, user: User, number: Int) -> Case {
   Case { number, part, effects: effects.of(db, off, stacks.off_sizes(db, :open)) }
 }
 
-pub type Particulars = granted(Terms) | moved(use_by: Moment)
+pub type Particulars = granted(Terms) | moved(use_by: Moment) | closed(left: Int)
 
 // A line of an exception's history, which says who brought it to `status`, or who moved its use-by
 // time while it was open.
@@ -97,9 +97,9 @@ fn history(db: State, exception: Exception, moves: [Move]) -> List<Event> {
     :withdrawn(stamp) => [asked, event(db, :withdrawn, stamp, "")]
     :refused(ruling) => [asked, event(db, :refused, ruling.stamp, ruling.note)]
     :open(granted) => [asked] + while_open(db, granted, moves)
-    :closed(granted, closed) => [asked]
-      + while_open(db, granted, moves)
-      + [event(db, :closed, closed.stamp, closed.note)]
+    :closed(granted, closed) => [asked] + while_open(db, granted, moves) + [
+      event(db, :closed, closed.stamp, closed.note, closed.left.map(it => Particulars.closed(it))),
+    ]
   }
 }
 

@@ -115,7 +115,7 @@ test "a granted exception shows its figures now and then, and its history" with 
     expect tab.texts(css(".effect .badge")) == ["200 µm to spare", "400 µm to spare"]
 
     scenarios.wait(48h)
-    plant.rae.send(Server.reviews.close(arms, "Used up."))
+    plant.rae.send(factory.closing(arms, note: "Used up."))
     tab.reload()
     expect tab.texts(css(".badge")) == ["Closed", "200 µm to spare", "400 µm to spare"]
     expect tab.texts(css(".history strong"))

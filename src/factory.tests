@@ -128,6 +128,11 @@ pub fn Factory.record(self, number: Int, fate: Fate, count: Quantity, note: Str 
 
 pub fn Factory.stock(self, number: Int) -> Stock { @read(number).stock else panic("it has no counts") }
 
+// The call that closes an exception on seeing this many pieces left.
+pub fn closing(number: Int, left: Int = 1_200, note: Str = "Reworked.") -> ExportCall<()> {
+  Server.reviews.close(number, Seen.of(left), note)
+}
+
 pub fn Factory.worst_edge(self) -> Text { @eva.send(Server.gaps.one(@edge_id)).sum.worst.text() }
 
 pub fn Factory.worst_cases(self) -> List<Text> {

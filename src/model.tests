@@ -30,7 +30,7 @@ pub type Action =
   | withdraw(number: Int)
   | grant(seen: Case, note: Text)
   | refuse(seen: Case, note: Text)
-  | close(number: Int, note: Text)
+  | close(number: Int, left: Int, note: Text)
   | close_earlier(number: Int, note: Text)
 
 // `words` are in the message that the person gets.
@@ -48,6 +48,7 @@ pub table Refusal | words: Str {
   repeated        | "is already for this batch"
   too_early       | "is still waiting"
   too_late        | "has already been"
+  unexplained     | "Say what became of"
   breaks_a_gap    | " its limit."
 }
 
@@ -62,6 +63,7 @@ pub data Entry {
 
 pub fn Entry.status(self) -> Status { @history[@history.size - 1].0 }
 pub fn Entry.asker(self) -> Person { @history[0].1 }
+pub fn Entry.left(self) -> Int { @request.quantity }
 
 // An earlier drawing. `closed` says who closed it, and with what note.
 pub data OldRange {
@@ -229,7 +231,11 @@ pub fn Model.after(self, person: Person, action: Action, new_id: Str) -> Model {
     }
     :grant(seen, note) => next.decide(person, seen, :open, note)
     :refuse(seen, note) => next.decide(person, seen, :refused, note)
-    :close(number, note) => next.move(number, :open, (:closed, person, note))
+    :close(number, left, note) => {
+      next.move(number, :open, (:closed, person, note))
+      if left != @entries[number - 1].left() { fail Refusal.out_of_date }
+      if left > 0 and note.is_blank() { fail Refusal.unexplained }
+    }
     :close_earlier(number, note) => {
       edit range = next.old_ranges[number - 1]
       if range.closed is not none { fail Refusal.too_late }
@@ -277,7 +283,7 @@ pub fn role_for(action: Action) -> Role? {
   match action {
     :withdraw(_) => none
     :ask(_) => Role.production
-    :grant(_, _) | :refuse(_, _) | :close(_, _) | :close_earlier(_, _) => Role.reviewer
+    :grant(_, _) | :refuse(_, _) | :close(_, _, _) | :close_earlier(_, _) => Role.reviewer
     else => Role.engineer
   }
 }

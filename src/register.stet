@@ -30,7 +30,9 @@ pub data Terms { pieces: Quantity, use_by: Moment? }
 // grant from before pieces were counted.
 pub data Ruling { stamp: Stamp, note: Note, effects: List<Effect>, terms: Terms? = none }
 
-pub data Closing { stamp: Stamp, note: Note }
+// `left` is how many of an exception's pieces were left. It's none for an earlier drawing, and for an
+// exception that was closed before pieces were counted.
+pub data Closing { stamp: Stamp, note: Note, left: Int? = none }
 
 pub type Progress =
   | waiting
@@ -59,9 +61,11 @@ pub fn Exception.decision(self) -> Ruling? {
   }
 }
 
-// The terms that it was granted on, if it was. One from before pieces were counted has them all.
+// The terms that its pieces are counted against. An exception that was granted before they were
+// counted has all that were asked for, and one that was also closed by then has no terms.
 pub fn Exception.terms(self) -> Terms? {
   match @progress {
+    :closed(_, closed) if closed.left is none => none
     :open(ruling) | :closed(ruling, _) =>
       ruling.terms else Terms { pieces: @request.quantity, use_by: none }
     :waiting | :refused(_) | :withdrawn(_) => none

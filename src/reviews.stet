@@ -2,15 +2,20 @@
 // or an earlier drawing.
 import calls { Seen }
 import server/backend { Tx, User }
+import ../share/status { label, pieces_text }
+import ../share/stock
 import ./access
 import ./drawings { Note, Stamp }
 import ./exceptions { Case }
 import ./figures
-import ./register { Closing, EarlierDrawing, Exception, Move, Progress, Quantity, Reason, Ruling, Terms }
+import ./register {
+  Closing, EarlierDrawing, Exception, Move, Progress, Quantity, Reason, Ruling, Terms,
+}
 import ./roles { Role }
 import ./safety
 import ./stacks
 import ./state { State }
+import ./stocks
 
 const out_of_date = "The figures have changed since you saw them. Check them, and decide again."
 
@@ -135,21 +140,39 @@ export mutation move_use_by(
   db.moves.insert((number, position), Move { use_by, reason, stamp: Stamp(tx) })
 }
 
-// This needs no Seen, since a request never changes, and a closed exception is never reopened.
-export mutation close(user: User, edit db: State, edit tx: Tx, number: Int, note: Note) {
+// `seen` is the number of pieces that were left.
+export mutation close(
+  user: User,
+  edit db: State,
+  edit tx: Tx,
+  number: Int,
+  seen: Seen<Int>,
+  note: Note,
+) {
   claim succeeds
-    == (user.role == Role.reviewer.rank and progress_of(old db, number) is some(:open(_)))
+    == (user.role == Role.reviewer.rank
+      and progress_of(old db, number) is some(:open(_))
+      and stocks.of(old db, number)?.left() == seen.value
+      and (seen.value <= 0 or not note.is_blank()))
   claim if succeeds {
-    progress_of(db, number) is some(:closed(_, closed)) and closed.note == note
+    progress_of(db, number) is some(:closed(_, closed))
+      and closed.note == note
+      and closed.left == seen.value
   }
 
   exception = access.exception_to(db, user, number, :close)
   granted = exception.decision() else panic("only an open exception gets this far")
-  closed = Closing { stamp: Stamp(tx), note }
+  left = stocks.of_open(db, number).left()
+  seen.check_unchanged(
+    left,
+    "The count has changed since you saw it. {label(number)} now has {pieces_text(left)} left.",
+  )
+  stock.check_explained(left, note)
+  closed = Closing { stamp: Stamp(tx), note, left }
   db.exceptions.put(number, Exception { ..exception, progress: :closed(granted, closed) })
 }
 
-// Nor does this, since an earlier drawing's range never changes.
+// This needs no Seen, since an earlier drawing's range never changes.
 export mutation close_earlier(user: User, edit db: State, edit tx: Tx, number: Int, note: Note) {
   claim succeeds
     == (user.role == Role.reviewer.rank and (old db).earlier.row(number)?.status() == some(:open))

@@ -17,7 +17,7 @@ test "an exception counts from when it's granted until it's closed" {
     expect as_drawn == ["Reach: 479.500 to 480.300 mm", "Edge: 19.100 to 21.000 mm"]
     plant.grant(number)
     expect plant.worst_cases() == ["Edge: 18.800 to 21.000 mm", "Reach: 479.500 to 480.600 mm"]
-    plant.rae.send(Server.reviews.close(number, ""))
+    plant.rae.send(factory.closing(number))
     expect plant.worst_cases() == as_drawn
   })
 }
@@ -46,7 +46,7 @@ test "of two that fail together, the second waits until the first is closed, eve
     expect plant.grant(blades) fails e
       and e.message
         == "With EX-1 and EX-2 open, “Edge” could narrow to 18.550 mm, which is 50 µm under its limit."
-    plant.rae.send(Server.reviews.close(arms, "Used up."))
+    plant.rae.send(factory.closing(arms, note: "Used up."))
     plant.grant(blades)
   })
 }
@@ -94,7 +94,7 @@ test "a request is decided once, and only an open exception is closed" {
   play(() => {
     plant = Factory()
     (first, second) = (plant.ask(plant.arm_id, 300.3), plant.ask(plant.arm_id, 300.4))
-    closing = Server.reviews.close(first, "")
+    closing = factory.closing(first)
     expect plant.rae.send(closing) fails e and e.message == "EX-1 is still waiting for a decision."
     plant.grant(first)
     expect plant.rae.send(plant.refusing(first)) fails e
@@ -114,7 +114,7 @@ test "only a reviewer can grant, refuse or close" {
     (waiting, open) = (plant.ask(plant.arm_id, 300.3), plant.ask(plant.arm_id, 300.4))
     plant.grant(open)
     (other, _) = invited("bo", each(:production, :engineer, :admin))
-    for call in [plant.granting(waiting), plant.refusing(waiting), Server.reviews.close(open, "")] {
+    for call in [plant.granting(waiting), plant.refusing(waiting), factory.closing(open)] {
       expect other.send(call) fails e
         and e.message == "Only a quality reviewer can grant, refuse or close an exception."
     }

@@ -57,7 +57,7 @@ fn send(client: TestClient, action: Action) -> Answer {
     :withdraw(number) => client.send(Server.requests.withdraw(number))
     :grant(seen, note) => client.send(Server.reviews.grant(Seen.of(seen), note))
     :refuse(seen, note) => client.send(Server.reviews.refuse(Seen.of(seen), note))
-    :close(number, note) => client.send(Server.reviews.close(number, note))
+    :close(number, left, note) => client.send(Server.reviews.close(number, Seen.of(left), note))
     :close_earlier(number, note) => client.send(Server.reviews.close_earlier(number, note))
   }
 

@@ -148,6 +148,17 @@ pub State is saved_state.Stored {
       tx.keeps_rule("a grant is for no more than was asked, and isn't overdue", has_terms)
     proved require kept_has_terms
 
+    has_count = exceptions.all_changes(before.exceptions, (number, old_row, new_row) => {
+      (some(:open(_)), some(:closed(_, closed))) =
+        (old_row?.progress, new_row?.progress) else return true
+      closed.left is some(left)
+        and stocks.of(after, number)?.left() == left
+        and (left <= 0 or not closed.note.is_blank())
+    })
+
+    kept_has_count = tx.keeps_rule("a close keeps the count left, and explains it", has_count)
+    proved require kept_has_count
+
     properly_recorded = entries.all_changes(before.entries, (_, old_row, new_row) => {
       (none, some(entry)) = (old_row, new_row) else return true
       is_production

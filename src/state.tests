@@ -207,7 +207,7 @@ test "each step is taken once, by the right person" {
   expect broken_rule(:production, db => db.exceptions.put(9, long_arm("left", "bo", decision)))
     == rule
 
-  closing = Closing { stamp: stamp("bo"), note: "" }
+  closing = Closing { stamp: stamp("bo"), note: "Reworked.", left: 30 }
   expect rule_against(:reviewer, 3, :closed(by_rae, closing)) is none
   expect rule_against(other, 3, :closed(by_rae, closing)) == rule
   expect rule_against(:reviewer, 3, :closed(by_bo, closing)) == rule
@@ -510,4 +510,17 @@ test "the latest move says when pieces may be used" {
   expect rule_against_taking(db, :used) is none
   db.moves.put((3, 2), move_by("rae", now))
   expect rule_against_taking(db, :used) == "no piece is used from its use-by time on"
+}
+
+test "a close keeps the count left, and explains it" {
+  rule = "a close keeps the count left, and explains it"
+  right = Closing { stamp: stamp("bo"), note: "Reworked.", left: 30 }
+  expect rule_against(:reviewer, 3, :closed(ruling("rae"), right)) is none
+  for wrong in [
+    Closing { ..right, left: 0 },
+    Closing { ..right, left: none },
+    Closing { ..right, note: " " },
+  ] {
+    expect rule_against(:reviewer, 3, :closed(ruling("rae"), wrong)) == rule
+  }
 }

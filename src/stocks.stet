@@ -3,7 +3,7 @@ import ../share/stock { Stock }
 import ./register { Tally }
 import ./state { State }
 
-// Returns none unless it has been granted.
+// Returns none if it was never granted, or was closed before pieces were counted.
 pub fn of(db: State, number: Int) -> Stock? {
   // The row is large, so it isn't copied.
   terms = try try db.exceptions.read(number, exception => exception.terms())

@@ -3,7 +3,8 @@ import calls
 import locale
 import widgets/dialog
 import widgets/toasts
-import ../../share/status { label }
+import ../../share/status { label, pieces_text }
+import ../../share/stock
 import ../../src/drawings { Note }
 import ../../src/exceptions { Case, ExceptionDetail }
 import ../../src/register { Reason }
@@ -16,7 +17,9 @@ pub view DecisionForms(detail: ExceptionDetail) {
 
   if detail.steps.has(:grant) { <RulingForm case={detail.case} asked={detail.request.quantity}/> }
   if detail.steps.has(:move) { <MoveButton number={@number} use_by={detail.stock?.use_by}/> }
-  if detail.steps.has(:close) { <ClosingForm number={@number}/> }
+  if detail.steps.has(:close) and detail.stock is some(counted) {
+    <ClosingForm number={@number} left={counted.left()}/>
+  }
   if detail.steps.has(:withdraw) { <WithdrawButton number={@number}/> }
 }
 
@@ -95,23 +98,27 @@ view MoveButton(number: Int, use_by: Moment?) {
   }
 }
 
-view ClosingForm(number: Int) {
+view ClosingForm(number: Int, left: Int) {
+  live decision = calls.deciding_on(left)
+
   action close(note: Note) {
     skip if running
 
-    detail = "Its room goes to other exceptions, and it can't be reopened."
+    stock.check_explained(left, note)
+    detail = "It has {pieces_text(left)} left. Its room goes to other exceptions, and it can't be reopened."
     if await dialog.confirm(
       "Has the whole batch left the line?",
       detail: detail,
       accept: "Yes, close it",
     ) {
-      await Server.reviews.close(number, note)
+      await Server.reviews.close(number, @decision.seen, note)
     }
   }
 
   <form class="card" key={number} on.submit={close(form)}>
     <h2>"Close it"</h2>
     <p class="muted">"Do this once the batch is used up, reworked or scrapped."</p>
+    if left > 0 { <p>"It has {pieces_text(left)} left, so it needs a note."</p> }
     <label>"Note" <textarea name="note" placeholder="What became of the batch"></textarea></label>
     <button>"Close exception"</button>
   </form>

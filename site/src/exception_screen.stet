@@ -112,6 +112,7 @@ fn described(particulars: Particulars) -> Text {
       some(time) => "{pieces_text(terms.pieces)}, to use by {locale.date_time(time)}"
       none => "{pieces_text(terms.pieces)}, with no use-by time"
     }
+    :closed(left) => "{pieces_text(left)} left at closing"
     :moved(time) => "To use by {locale.date_time(time)}"
   }
 }
