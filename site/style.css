@@ -63,7 +63,7 @@ form:has(> .with-preview) { max-width: none }
 .exception-row a::after { content: ""; position: absolute; inset: 0 }
 .exception-row:hover a { color: var(--primary-text); text-decoration: underline }
 .facts { column-gap: 1.5rem }
-.facts dd { font-size: 1.0625rem }
+.facts dd, .counts dd { font-size: 1.0625rem }
 .verdict { display: grid; gap: .25rem }
 .effect { --gap: .6rem; break-inside: avoid }
 .effect.fails { border-color: var(--destructive) }

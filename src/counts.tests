@@ -1,6 +1,6 @@
 // The ticket's cases start from the sample, and are in millimeters.
 import tasks
-import test_tabs { css }
+import test_tabs { BrowserTab, css }
 import server/scenarios { becomes_true, kill, start, wait }
 import ../share/stock { Stock }
 import ./account { signed_in }
@@ -282,5 +282,120 @@ test "a reviewer is stopped if the count changes under them, even while they con
     tab.click("Yes, close it")
     expect tab.texts(css(".history span"))[1] == "100 pieces left at closing"
     expect tab.texts(css(".history p"))[1] == "Returned to the supplier"
+  })
+}
+
+// ## The exception's screen
+
+fn cells(tab: BrowserTab, column: Int) -> List<Text> {
+  tab.texts(css("#pieces tbody td:nth-child({column})"))
+}
+
+test "production records pieces, and everyone sees the counts and the entries" with test_tabs {
+  play(() => {
+    plant = Factory.with_sample()
+    tab = plant.pat.open_tab("/exceptions/{plant.ask(plant.arm_id, 520.78)}")
+    expect tab.count(css("#pieces")) == 0
+    plant.grant(1, 1_000, at(17))
+    expect becomes_true(15s, () => tab.is_visible("No pieces have been recorded."))
+    other = plant.eva.open_tab("/exceptions/1")
+    wait(2s)
+
+    tab.type("Pieces taken", "600")
+    tab.click("Record as used")
+    wait_until(at(10))
+    tab.type("Pieces taken", "50")
+    tab.type("Note (optional)", "Bent.")
+    tab.click("Record as scrapped")
+    wait(2s)
+    expect tab.value("Pieces taken") == ""
+    for (typed, error) in [("351", "EX-1 has 350 pieces left."), ("0", "Enter at least 1 piece.")] {
+      tab.type("Pieces taken", typed)
+      tab.click("Record as used")
+      expect tab.texts(css(".field-error")) == [Text(error)]
+      wait(2s)
+    }
+
+    expect other.texts(css(".counts dd")) == ["1,000", "600", "50", "350", "Mar 1, 2027, 5:00 PM"]
+    expect other.texts(css(".facts dd"))[4] == "1,200"
+    expect cells(other, 1) == ["50 scrapped", "600 used"] and cells(other, 3) == ["Bent.", ""]
+    expect other.texts(css("#pieces td small")) == ["Mar 1, 2027, 10:00 AM", "Mar 1, 2027, 9:00 AM"]
+    expect cells(other, 2).all(cell => cell.starts_with("pat"))
+    expect not other.is_visible("Record as used") and other.count(css("#pieces td button")) == 0
+  })
+}
+
+test "an entry counts once whatever the network does, and an equal one counts again"
+    with test_tabs {
+  play(() => {
+    plant = partly_used()
+    tab = plant.pat.open_tab("/exceptions/1")
+    tab.type("Pieces taken", "100")
+    tab.set_network(each(:ok, :lost_request(1), :lost_reply(1), :repeat(5s)))
+    tab.click("Record as used")
+    expect becomes_true(30s, () => tab.is_visible("Recorded 100 pieces as used."))
+    wait(10s)
+    expect plant.stock(1).left() == 250
+    tab.type("Pieces taken", "100")
+    tab.click("Record as used")
+    expect cells(tab, 1) == ["100 used", "100 used", "50 scrapped", "600 used"]
+  })
+}
+
+test "an entry counts once if it's sent again after the page gave up, or was reloaded"
+    with test_tabs {
+  play(() => {
+    plant = partly_used()
+    tab = plant.pat.open_tab("/exceptions/1")
+    tab.type("Pieces taken", "100")
+    tab.set_network(each(:lost_reply(1_000), :lost_request(1_000)))
+    tab.click("Record as used")
+    wait(2m)
+    if each(false, true) { tab.reload() }
+    tab.set_network(:ok)
+    wait(1m)
+    tab.click("Record as used")
+    expect cells(tab, 1) == ["100 used", "50 scrapped", "600 used"]
+  })
+}
+
+test "an author voids their entry, which a closed exception still shows" with test_tabs {
+  play(() => {
+    plant = used_up()
+    expect not invited("pia", :production).0.open_tab("/exceptions/1").is_visible("Void 100 used")
+    tab = plant.pat.open_tab("/exceptions/1")
+    tab.click("Void 100 used")
+    tab.type("Reason", "Wrong batch.")
+    tab.click("Void entry")
+    expect tab.texts(css(".counts dd"))[..4] == ["100", "0", "0", "100"]
+    expect not tab.is_visible("Void 100 used")
+
+    plant.rae.send(closing(1, 100, "Returned to the supplier"))
+    tab.reload()
+    expect tab.texts(css(".counts .main > *")) == ["Left at closing", "100"]
+    expect tab.texts(css("#pieces del")) == ["100 used"]
+    expect tab.is_visible("Voided by pat on Mar 1, 2027, 9:00 AM")
+      and cells(tab, 4)[0].starts_with("Wrong batch.")
+    expect not tab.is_visible("Record as used")
+  })
+}
+
+test "the entries come in pages, and newer ones don't disturb a voiding" with test_tabs {
+  play(() => {
+    plant = Factory()
+    plant.grant(plant.ask(plant.arm_id, 300.5))
+    plant.grant(plant.ask(plant.arm_id, 300.4))
+    plant.record(2, :used, 99)
+    for count in 1..=12 { plant.record(1, :used, count) }
+    tab = plant.rae.open_tab("/exceptions/1")
+    expect cells(tab, 1) == List.filled_by(10, i => "{12 - i} used")
+    tab.click("Void 3 used")
+    tab.type("Reason", "Counted twice.")
+    plant.record(1, :used, 13)
+    expect becomes_true(15s, () => cells(tab, 1)[0] == "13 used")
+    tab.click("Void entry")
+    tab.click("Next page")
+    expect cells(tab, 1) == ["3 used", "2 used", "1 used"]
+    expect tab.texts(css("#pieces del")) == ["3 used"]
   })
 }

@@ -3,7 +3,6 @@ import server/scenarios
 import ./factory { Factory }
 import ./main { play }
 import ./parts
-import ./reviews
 
 with scenarios
 

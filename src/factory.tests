@@ -102,7 +102,12 @@ pub fn Factory.read(self, number: Int) -> ExceptionDetail {
 }
 
 // The call that grants an exception on the figures as they are now.
-pub fn Factory.granting(self, number: Int, pieces: Int? = none, use_by: Moment? = none) -> ExportCall<()> {
+pub fn Factory.granting(
+  self,
+  number: Int,
+  pieces: Int? = none,
+  use_by: Moment? = none,
+) -> ExportCall<()> {
   Server.reviews.grant(Seen.of(@read(number).case), "", pieces, use_by)
 }
 
@@ -126,7 +131,9 @@ pub fn Factory.record(self, number: Int, fate: Fate, count: Quantity, note: Str 
   @pat.send(Server.counts.record(number, fate, count, note))
 }
 
-pub fn Factory.stock(self, number: Int) -> Stock { @read(number).stock else panic("it has no counts") }
+pub fn Factory.stock(self, number: Int) -> Stock {
+  @read(number).stock else panic("it has no counts")
+}
 
 // The call that closes an exception on seeing this many pieces left.
 pub fn closing(number: Int, left: Int = 1_200, note: Str = "Reworked.") -> ExportCall<()> {

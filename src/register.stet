@@ -1,5 +1,5 @@
-// Exceptions, the entries that count their pieces, and earlier drawings, as they're saved. Each has a
-// number, and stays for good.
+// Exceptions, the entries that count their pieces, and earlier drawings, as they're saved. Each has
+// a number, and stays for good.
 import server/store
 import ../share/effect { Effect }
 import ../share/sizes { Length }
@@ -30,8 +30,8 @@ pub data Terms { pieces: Quantity, use_by: Moment? }
 // grant from before pieces were counted.
 pub data Ruling { stamp: Stamp, note: Note, effects: List<Effect>, terms: Terms? = none }
 
-// `left` is how many of an exception's pieces were left. It's none for an earlier drawing, and for an
-// exception that was closed before pieces were counted.
+// `left` is how many of an exception's pieces were left. It's none for an earlier drawing, and for
+// an exception that was closed before pieces were counted.
 pub data Closing { stamp: Stamp, note: Note, left: Int? = none }
 
 pub type Progress =
@@ -66,8 +66,8 @@ pub fn Exception.decision(self) -> Ruling? {
 pub fn Exception.terms(self) -> Terms? {
   match @progress {
     :closed(_, closed) if closed.left is none => none
-    :open(ruling) | :closed(ruling, _) =>
-      ruling.terms else Terms { pieces: @request.quantity, use_by: none }
+    :open(ruling) | :closed(ruling, _) => ruling.terms
+      else Terms { pieces: @request.quantity, use_by: none }
     :waiting | :refused(_) | :withdrawn(_) => none
   }
 }

@@ -15,8 +15,12 @@ import ./layout { Field }
 pub view DecisionForms(detail: ExceptionDetail) {
   live number = detail.case.number
 
-  if detail.steps.has(:grant) { <RulingForm case={detail.case} asked={detail.request.quantity}/> }
-  if detail.steps.has(:move) { <MoveButton number={@number} use_by={detail.stock?.use_by}/> }
+  if detail.steps.has(:grant) {
+    <RulingForm case={detail.case} asked={detail.request.quantity}/>
+  }
+  if detail.steps.has(:move) {
+    <MoveButton number={@number} use_by={detail.stock?.use_by}/>
+  }
   if detail.steps.has(:close) and detail.stock is some(counted) {
     <ClosingForm number={@number} left={counted.left()}/>
   }
@@ -118,7 +122,9 @@ view ClosingForm(number: Int, left: Int) {
   <form class="card" key={number} on.submit={close(form)}>
     <h2>"Close it"</h2>
     <p class="muted">"Do this once the batch is used up, reworked or scrapped."</p>
-    if left > 0 { <p>"It has {pieces_text(left)} left, so it needs a note."</p> }
+    if left > 0 {
+      <p>"It has {pieces_text(left)} left, so it needs a note."</p>
+    }
     <label>"Note" <textarea name="note" placeholder="What became of the batch"></textarea></label>
     <button>"Close exception"</button>
   </form>

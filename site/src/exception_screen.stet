@@ -1,17 +1,26 @@
 // One exception: what was asked, what it does to the gaps, and what became of it.
 import locale
+import extra/data_table { Query }
 import widgets/tabs
 import ../../share/earlier { EarlierRange }
 import ../../share/effect { Effect }
 import ../../share/status { Status, label, pieces_text }
+import ../../src/counts
 import ../../src/exceptions { Event, ExceptionDetail, Particulars }
 import ./decision_forms { DecisionForms }
 import ./effect_views { EffectList, Verdict }
 import ./labels { ExceptionLinks, StatusBadge }
 import ./layout { Shell }
+import ./piece_views { Counts, EntryTable, RecordForm }
 
-view ExceptionScreen(number: Int) at "/exceptions/{number}" in Shell {
+// `page` and `page_size` are for its entries of pieces.
+view ExceptionScreen(
+  number: Int,
+  edit page: Int = 1,
+  edit page_size: Int = 10,
+) at "/exceptions/{number}" in Shell {
   live detail = await Server.exceptions.one(number)
+  live entries = await Server.counts.entries(number, Query { page: @page, page_size: @page_size })
   live part = @detail.case.part
 
   <title>"{label(number)} · {@part.name}"</title>
@@ -25,6 +34,18 @@ view ExceptionScreen(number: Int) at "/exceptions/{number}" in Shell {
   <div class="with-aside">
     <div class="stack">
       <Facts detail={@detail}/>
+      if @detail.stock is some(stock) {
+        <section id="pieces" class="stack">
+          <h2>"Pieces"</h2>
+          <Counts stock={stock} is_closed={@detail.status is :closed}/>
+          if @detail.steps.has(:record) { <RecordForm number={number}/> }
+          <EntryTable
+            found={@entries}
+            query={Query { page: @page, page_size: @page_size }}
+            on.query={(@page, @page_size) = (value.page, value.page_size)}
+          />
+        </section>
+      }
       <AffectedGaps detail={@detail}/>
     </div>
     <aside class="stack">
