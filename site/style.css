@@ -59,11 +59,13 @@ form:has(> .with-preview) { max-width: none }
 /* An exception */
 .exception-row { position: relative }
 .exception-row small { white-space: normal }
+.exception-row .footnote { color: inherit }
 .exception-row a { color: inherit; font-weight: 500; text-decoration: none }
 .exception-row a::after { content: ""; position: absolute; inset: 0 }
 .exception-row:hover a { color: var(--primary-text); text-decoration: underline }
 .facts { column-gap: 1.5rem }
 .facts dd, .counts dd { font-size: 1.0625rem }
+.badges { display: inline-flex; flex-wrap: wrap; gap: .25rem }
 .verdict { display: grid; gap: .25rem }
 .effect { --gap: .6rem; break-inside: avoid }
 .effect.fails { border-color: var(--destructive) }

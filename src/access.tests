@@ -85,7 +85,8 @@ fn work_as_ann(admin: TestClient, plant: factory.Factory, mailbox: Str) -> Reply
 // A route that's added later is refused to every role until it's listed.
 const all_but_reading = """
   /_calls/* except /_calls/account/* /_calls/reset/* /_calls/session /_calls/sign_out
-  /_calls/parts/list /_calls/parts/one /_calls/changes/search /_calls/counts/entries
+  /_calls/parts/list /_calls/parts/one /_calls/changes/search
+  /_calls/counts/entries /_calls/counts/marks
   /_calls/gaps/list /_calls/gaps/one /_calls/exceptions/one /_calls/listings/*
   """
 

@@ -2,8 +2,9 @@
 import calls
 import fields
 import extra/data_table { Query, ServerPage }
-import server/backend { Tx, User }
+import server/backend { Now, Tx, User }
 import ../share/status { Status, label, pieces_text }
+import ../share/stock { Mark }
 import ./access
 import ./account
 import ./drawings { Note, Stamp }
@@ -50,6 +51,17 @@ fn add_to_tally(edit db: State, number: Int, fate: Fate, count: Int) {
   }
 
   db.tallies.put(number, tally)
+}
+
+// The open exceptions that are used up or overdue, by number. A page asks for a query that takes
+// `now` every two seconds, so this is kept apart from the costly ones that list the exceptions.
+export query marks(user: User, db: State, now: Now) -> Map<Int, Mark> {
+  var marked = Map<Int, Mark>()
+  for number in access.exceptions_that_are(db, user, :open) {
+    if stocks.of_open(db, number).mark(now) is some(mark) { marked[number] = mark }
+  }
+
+  marked
 }
 
 pub data ListedVoiding { who: Text, at: Moment, reason: Text }

@@ -6,6 +6,7 @@ import server/backend
 import ../share/sizes { Limits }
 import ../share/worst_case { Sign }
 import ./changes
+import ./counts
 import ./drawings { Stamp, Stamped }
 import ./effects
 import ./exceptions
@@ -13,7 +14,7 @@ import ./factory { arm, gap, request }
 import ./gaps
 import ./listings
 import ./parts
-import ./register { Closing, Exception, Progress, Ruling }
+import ./register { Closing, Exception, PieceEntry, Progress, Ruling }
 import ./requests
 import ./revisions { Change, NamedGap, Revision }
 import ./stacks { OffSize }
@@ -66,6 +67,7 @@ test "no screen needs all of the kept figures at once" {
   expect in_little_memory(() => listings.search(pat, db, Query {}).total) == decided
   expect in_little_memory(() => listings.board(pat, db).open.size) == outcome.current
   expect in_little_memory(() => parts.one(pat, db, "arm").exceptions.size) == outcome.current
+  expect in_little_memory(() => counts.marks(pat, db, stamp.at).size) == 0
   expect in_little_memory(() => gaps.list(pat, db).size) == 200
   expect in_little_memory(() => exceptions.one(pat, db, 1).case.effects.size) == 200
   expect in_little_memory(() => requests.preview(pat, db, "arm", 302).effects.size) == 200
@@ -88,4 +90,13 @@ test "nor does the history of the drawings need all of its entries at once" {
   pat = backend.fake_user("pat")
   (of, search) = (each(none, some(Text("long"))), each("", "long"))
   expect in_little_memory(() => changes.search(pat, db, of, Query { search }).page.total) == 2_000
+}
+
+test "nor does an exception's screen need all of its entries of pieces at once" {
+  set_time_limit(2m)
+  var db = long_history(ruling => :open(ruling))
+  entry = PieceEntry { exception: 1, fate: :used, count: 1, note: "W".repeat(1_000), stamp }
+  for id in 1..=20_000 { db.entries.put(id, entry) }
+  pat = backend.fake_user("pat")
+  expect in_little_memory(() => counts.entries(pat, db, 1, Query {}).total) == 20_000
 }

@@ -5,6 +5,7 @@ import extra/data_table { Query, ServerPage }
 import server/backend { User }
 import ../share/sizes { Mm, Span }
 import ../share/status { Status, label }
+import ../share/stock { Stock }
 import ./access
 import ./account
 import ./figures
@@ -12,6 +13,7 @@ import ./gaps { ListedGap }
 import ./register { EarlierDrawing }
 import ./stacks { OffSize }
 import ./state { State }
+import ./stocks
 import ./trials { Trial }
 import ./what_if
 
@@ -109,10 +111,12 @@ pub fn listed_earlier(db: State, user: User, rows: [(Int, EarlierDrawing)]) -> L
 // no gap.
 pub data Waiting { exception: ListedException, spare: Mm? }
 
+pub data Open { exception: ListedException, stock: Stock }
+
 // The oldest exceptions and earlier drawings come first.
 pub data Board {
   waiting: List<Waiting>,
-  open: List<ListedException>,
+  open: List<Open>,
   earlier: List<ListedEarlier>,
   tightest: List<ListedGap>,
 }
@@ -144,7 +148,9 @@ export query board(user: User, db: State) -> Board {
     waiting.push(Waiting { exception: listed(db, user, number), spare })
   }
 
-  open = access.exceptions_that_are(db, user, :open).map(number => listed(db, user, number))
+  open = access.exceptions_that_are(db, user, :open)
+    .map(number => Open { exception: listed(db, user, number), stock: stocks.of_open(db, number) })
+
   earlier = listed_earlier(db, user, access.open_earlier_drawings(db, user))
   var tightest = gaps.listed(db, access.gaps(db, user))
   tightest.truncate(gaps_on_board)

@@ -1,9 +1,10 @@
 import test_tabs { css }
 import server/scenarios { becomes_true, wait }
 import ../share/sizes { Limits }
-import ./factory { Factory }
+import ./factory { Factory, at, wait_until }
 import ./main { play }
 import ./requests
+import ./reviews
 import ./parts
 
 with scenarios
@@ -70,5 +71,48 @@ test "the board shows the five tightest gaps, and flags a part that's in none" w
     tab = plant.rae.open_tab("/")
     expect tab.texts(css("tbody a")) == ["300", "Reach", "Edge", "600", "700"]
     expect tab.texts(css("#waiting .badge")) == ["In no gap"]
+  })
+}
+
+test "the board lists the used-up first, then the overdue, and every screen marks them"
+    with test_tabs {
+  play(() => {
+    plant = Factory()
+    for (over, use_by) in [
+      (1, none), (2, some(at(17))), (3, some(at(17))), (4, some(at(12))), (5, none),
+    ] {
+      plant.grant(plant.ask(plant.arm_id, 300.2 + Mm.units(over)), 1_000, use_by)
+    }
+
+    plant.record(1, :used, 600)
+    plant.record(1, :scrapped, 50)
+    plant.record(5, :scrapped, 1_000)
+    plant.record(3, :used, 1_000)
+    wait_until(at(17) - 1m)
+    (board, register) = (plant.eva.open_tab("/"), plant.eva.open_tab("/exceptions"))
+    screen = plant.pat.open_tab("/exceptions/2")
+    expect board.texts(css("#open a")) == [3, 5, 4, 1, 2].map(over => "Arm, {over} µm over")
+    expect screen.count(css(".mark")) == 0 and screen.is_enabled("Record as used")
+
+    // Nothing is saved at the use-by time, and the screens still follow.
+    wait_until(at(17) + 3s)
+    expect board.texts(css("#open a")) == [3, 5, 2, 4, 1].map(over => "Arm, {over} µm over")
+    expect board.texts(css("#open .mark")) == ["Used up", "Used up", "Overdue", "Overdue"]
+    expect board.texts(css("#open .footnote"))[2..] == [
+      "LOT-7 · 1,000 pieces left · Use by Mar 1, 2027, 5:00 PM",
+      "LOT-7 · 1,000 pieces left · Use by Mar 1, 2027, 12:00 PM",
+      "LOT-7 · 350 pieces left · No use-by time",
+    ]
+    expect register.texts(css("td .badge"))
+      == ["Open", "Used up", "Open", "Overdue", "Open", "Used up", "Open", "Overdue", "Open"]
+    expect screen.texts(css(".mark")) == ["Overdue"] and screen.is_disabled("Record as used")
+
+    plant.rae.send(Server.reviews.move_use_by(2, at(17, day: 2), "The line was down."))
+    plant.rae.send(factory.closing(3, 0, ""))
+    wait(3s)
+    expect screen.count(css(".mark")) == 0 and screen.is_enabled("Record as used")
+    expect register.texts(css(".mark")) == ["Used up", "Overdue"]
+    screen.visit("/exceptions/5")
+    expect screen.texts(css(".mark")) == ["Used up"]
   })
 }

@@ -119,7 +119,8 @@ fn Run.compare(self) {
   for entry in model.entries { compare_exception(model, reader, entry) }
 
   board = reader.send(Server.listings.board())
-  expect board.open.map(row => row.number) == model.that_are(:open).map(entry => entry.number)
+  expect board.open.map(row => row.exception.number)
+    == model.that_are(:open).map(entry => entry.number)
   compare_ranges(board.earlier, model.open_ranges())
   expect board.waiting.map(row => (row.exception.number, row.spare))
     == model.that_are(:waiting).map(

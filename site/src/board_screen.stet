@@ -1,16 +1,22 @@
 // The first screen: what's waiting for a decision, what's open, and where there's least room.
+import locale
 import widgets/relative_time { RelativeTime }
 import ../../share/sizes { micrometers }
-import ../../share/status { label }
+import ../../share/status { label, pieces_text }
+import ../../share/stock { Mark }
 import ../../src/account
-import ../../src/listings { ListedException, Waiting }
+import ../../src/counts
+import ../../src/listings { ListedException, Open, Waiting }
 import ./earlier_views { EarlierList }
 import ./gaps_screen { GapTable }
+import ./labels { MarkBadge }
 import ./layout { Shell }
 
 view BoardScreen() at "/" in Shell {
   live me = await Server.account.me()
   live board = await Server.listings.board()
+  live marks = await Server.counts.marks()
+  live open = @board.open.sorted_by(row => place(@marks.get(row.exception.number)))
 
   <title>"Review board"</title>
   <header>
@@ -44,7 +50,11 @@ view BoardScreen() at "/" in Shell {
       <h2>"Open on the line"</h2>
       if @board.open.is_empty() { <p class="empty">"No exceptions are open."</p> }
       <ul class="list">
-        for open in @board.open { <ExceptionRow exception={open}/> }
+        for row in @open key row.exception.number {
+          <ExceptionRow exception={row.exception} footnote={stock_text(row)}>
+            <MarkBadge mark={@marks.get(row.exception.number)}/>
+          </ExceptionRow>
+        }
       </ul>
     </section>
   </div>
@@ -62,6 +72,14 @@ view BoardScreen() at "/" in Shell {
   }
 }
 
+// Those that have no mark come last.
+fn place(mark: Mark?) -> Int { mark.map(it => Int(it)) else Mark.all.size }
+
+fn stock_text(row: Open) -> Text {
+  due = row.stock.use_by.map(time => "Use by {locale.date_time(time)}") else "No use-by time"
+  "{row.exception.batch} · {pieces_text(row.stock.left())} left · {due}"
+}
+
 view GettingStarted(me: account.Me) {
   <div class="card stack">
     <h2>"No gaps have been recorded yet"</h2>
@@ -77,7 +95,7 @@ view GettingStarted(me: account.Me) {
   </div>
 }
 
-pub view ExceptionRow(exception: ListedException, children: view()) {
+pub view ExceptionRow(exception: ListedException, children: view(), footnote: Text? = none) {
   <li class="exception-row">
     <div>
       <a href="/exceptions/{exception.number}">"{exception.part}, {exception.miss}"</a>
@@ -85,6 +103,7 @@ pub view ExceptionRow(exception: ListedException, children: view()) {
         "{label(exception.number)} · {exception.part_detail} · {exception.asked_by}, "
         <RelativeTime at={exception.asked_at} is_past={true}/>
       </small>
+      if footnote is some(text) { <small class="footnote">{text}</small> }
     </div>
     children()
   </li>

@@ -9,7 +9,7 @@ import ../../src/counts
 import ../../src/exceptions { Event, ExceptionDetail, Particulars }
 import ./decision_forms { DecisionForms }
 import ./effect_views { EffectList, Verdict }
-import ./labels { ExceptionLinks, StatusBadge }
+import ./labels { ExceptionLinks, MarkBadge, StatusBadge }
 import ./layout { Shell }
 import ./piece_views { Counts, EntryTable, RecordForm }
 
@@ -21,6 +21,8 @@ view ExceptionScreen(
 ) at "/exceptions/{number}" in Shell {
   live detail = await Server.exceptions.one(number)
   live entries = await Server.counts.entries(number, Query { page: @page, page_size: @page_size })
+  live marks = await Server.counts.marks()
+  live mark = @marks.get(number)
   live part = @detail.case.part
 
   <title>"{label(number)} · {@part.name}"</title>
@@ -29,7 +31,7 @@ view ExceptionScreen(
       <h1>"{label(number)} · {@part.name}"</h1>
       <p><a href="/parts/{@detail.request.part_id}">"{@part.number} · {@part.feature}"</a></p>
     </hgroup>
-    <StatusBadge status={@detail.status}/>
+    <span class="badges"><StatusBadge status={@detail.status}/><MarkBadge mark={@mark}/></span>
   </header>
   <div class="with-aside">
     <div class="stack">
@@ -38,7 +40,9 @@ view ExceptionScreen(
         <section id="pieces" class="stack">
           <h2>"Pieces"</h2>
           <Counts stock={stock} is_closed={@detail.status is :closed}/>
-          if @detail.steps.has(:record) { <RecordForm number={number}/> }
+          if @detail.steps.has(:record) {
+            <RecordForm number={number} is_overdue={@mark is some(:overdue)}/>
+          }
           <EntryTable
             found={@entries}
             query={Query { page: @page, page_size: @page_size }}

@@ -2,6 +2,7 @@
 import locale
 import ../../share/earlier { EarlierRange }
 import ../../share/status { Status, label }
+import ../../share/stock { Mark }
 
 // Exceptions, and then any earlier drawings that are counted beside them.
 pub view ExceptionLinks(numbers: List<Int>, earlier: List<EarlierRange> = []) {
@@ -35,4 +36,12 @@ table tone(status: Status) -> Literal {
 
 pub view StatusBadge(status: Status) {
   <span class="badge state {tone(status)}">{status.title}</span>
+}
+
+pub view MarkBadge(mark: Mark?) {
+  if mark is some(shown) {
+    <span class="badge mark {if shown is :overdue { "danger" } else { "primary" }}">
+      {shown.title}
+    </span>
+  }
 }

@@ -39,7 +39,7 @@ fn record(number: Int, taken: Taken, fate: Fate) {
 }
 
 // With Autosave, an entry whose reply was lost is still saved only once after a reload.
-pub view RecordForm(number: Int) {
+pub view RecordForm(number: Int, is_overdue: Bool) {
   var draft = Draft<Taken>.blank()
 
   <form
@@ -64,9 +64,16 @@ pub view RecordForm(number: Int) {
       <Field label="Note (optional)" value={edit @draft.note} autocomplete="off"/>
     </div>
     <div class="pair">
-      <button class="primary" name="fate" value="used">"Record as used"</button>
+      <button class="primary" name="fate" value="used" disabled={is_overdue}>
+        "Record as used"
+      </button>
       <button name="fate" value="scrapped">"Record as scrapped"</button>
     </div>
+    if is_overdue {
+      <small class="muted">
+        "It's overdue, so its pieces can only be scrapped until a reviewer moves its time."
+      </small>
+    }
   </form>
 }
 

@@ -2,9 +2,11 @@
 import locale
 import extra/data_table { FilterOption, Query, column }
 import ../../share/status { Status, label }
+import ../../share/stock { Mark }
 import ../../src/account
+import ../../src/counts
 import ../../src/listings { ListedException }
-import ./labels { StatusBadge }
+import ./labels { MarkBadge, StatusBadge }
 import ./layout { Shell }
 
 view RegisterScreen(
@@ -15,6 +17,7 @@ view RegisterScreen(
   edit page_size: Int = 25,
 ) at "/exceptions" in Shell {
   live me = await Server.account.me()
+  live marks = await Server.counts.marks()
   live found = await Server.listings.search(Query {
     search: @search,
     filter: @filter,
@@ -63,14 +66,18 @@ view RegisterScreen(
     label="Exceptions"
     empty="Nobody has asked for an exception yet."
   >
-    view cell(row, field) { <Cell row={row} field={field}/> }
+    view cell(row, field) {
+      <Cell row={row} field={field} mark={@marks.get(row.number)}/>
+    }
   </data_table.DataTable>
 }
 
-view Cell(row: ListedException, field: Text) {
+view Cell(row: ListedException, field: Text, mark: Mark?) {
   match field {
     "label" => <a class="row-link" href="/exceptions/{row.number}">{label(row.number)}</a>
-    "status" => <StatusBadge status={row.status}/>
+    "status" => <span class="badges">
+      <StatusBadge status={row.status}/><MarkBadge mark={mark}/>
+    </span>
     "part" => <div class="titled">{row.part}<small>{row.part_detail}</small></div>
     "measured" => <div class="titled">"{row.measured} mm"<small>{row.miss}</small></div>
     "batch" => "{row.batch}"
