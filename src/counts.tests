@@ -6,6 +6,7 @@ import ../share/stock { Stock }
 import ./account { signed_in }
 import ./factory { Factory, at, closing, wait_until }
 import ./main { play }
+import ./parts
 import ./people { invited }
 import ./requests
 import ./reviews
@@ -397,5 +398,69 @@ test "the entries come in pages, and newer ones don't disturb a voiding" with te
     tab.click("Next page")
     expect cells(tab, 1) == ["3 used", "2 used", "1 used"]
     expect tab.texts(css("#pieces del")) == ["3 used"]
+  })
+}
+
+// ## Room that used-up exceptions hold
+
+const would_fit = "It would fit with the used-up exceptions closed"
+
+test "a used-up exception counts until it's closed, and a request that it blocks says so"
+    with test_tabs {
+  play(() => {
+    plant = partly_used()
+    plant.record(1, :used, 200)
+    blades = plant.ask(plant.blade_id, 300.85)
+    (tab, board) = (plant.rae.open_tab("/exceptions/{blades}"), plant.eva.open_tab("/"))
+    expect tab.count(css(".hint")) == 0 and board.count(css("#waiting .footnote")) == 0
+
+    plant.record(1, :used, 150)
+    expect plant.worst_edge() == "35.770 to 39.850 mm"
+    expect plant.grant(blades) fails e and e.message.contains("could narrow to 35.420 mm")
+    expect becomes_true(15s, () => tab.texts(css(".hint")) == ["{would_fit}: EX-1."])
+    expect tab.is_visible("It doesn't fit") and tab.is_disabled("Grant")
+    expect board.texts(css("#waiting .footnote")) == ["{would_fit}."]
+    expect board.texts(css("#waiting .badge")) == ["Doesn't fit"]
+
+    tab.visit("/exceptions/1")
+    tab.click("Close exception")
+    tab.click("Yes, close it")
+    plant.grant(blades)
+    expect plant.worst_edge() == "35.800 to 39.850 mm"
+  })
+}
+
+test "a request names just the used-up exceptions in its way, and only if closing them is enough"
+    with test_tabs {
+  play(() => {
+    plant = Factory.with_sample()
+    washer = plant.eva.send(Server.parts.list()).first_where(it => it.name == "Thrust washer")
+    plant.grant(plant.ask(plant.arm_id, 520.78))
+    plant.grant(plant.ask(plant.arm_id, 520.75))
+    plant.grant(plant.ask(washer?.id else panic("the sample has one"), 0.83))
+    blades = plant.ask(plant.blade_id, 300.85)
+    for number in [1, 3] { plant.record(number, :used, 1_200) }
+    board = plant.eva.open_tab("/")
+    expect board.texts(css("#open small:first-of-type")).map(it => Text(it.cut(' ').0))
+      == ["EX-1", "EX-3", "EX-2"]
+    expect board.count(css("#waiting .footnote")) == 0 and plant.read(blades).used_up_in_way == []
+
+    plant.record(2, :scrapped, 1_200)
+    board.reload()
+    expect board.texts(css("#waiting .footnote")) == ["{would_fit}."]
+    board.visit("/exceptions/{blades}")
+    expect board.texts(css(".hint")) == ["{would_fit}: EX-1, EX-2."]
+  })
+}
+
+test "counts and times don't put the figures for another request out of date" {
+  play(() => {
+    plant = partly_used()
+    granting = plant.granting(plant.ask(plant.blade_id, 300.6))
+    plant.pat.send(Server.counts.void(2, "They were sound."))
+    plant.rae.send(Server.reviews.move_use_by(1, at(10), "Rust."))
+    wait_until(at(10))
+    plant.record(1, :scrapped, each(1, 400))
+    plant.rae.send(granting)
   })
 }

@@ -5,6 +5,7 @@ import ./drawings { Gap }
 import ./figures { would_fit }
 import ./stacks { OffSize }
 import ./state { State }
+import ./stocks
 import ./trials { Trial }
 import ./what_if
 
@@ -49,6 +50,18 @@ fn on_gap(
 pub fn earlier_counted_in(db: State, effects: [Effect]) -> List<EarlierRange> {
   numbers = Set.of(effects.flat_map(effect => copy effect.earlier)).into_list()
   numbers.sorted().map(number => stacks.earlier_range(db, number))
+}
+
+// The used-up exceptions in the gaps that this waiting request fails, if it would fit with every
+// used-up one closed. `shown` is what it does beside those that are `open`.
+pub fn used_up_in_way(db: State, off: OffSize, open: [OffSize], shown: [Effect]) -> List<Int> {
+  proved require what_if.lists_just(db, :open, open), what_if.is_on_record(db, off, :waiting)
+
+  failing = shown.filter(effect => not effect.fits())
+  in_way = Set.of(failing.flat_map(effect => copy effect.others)).into_list()
+  used_up = in_way.filter(number => stocks.of_open(db, number).is_used_up())
+  if used_up.is_empty() or not Trial(db, stocks.all_but_used_up(db, open)).fits(off) { return [] }
+  used_up.sorted()
 }
 
 // The numbers of the waiting requests that fit now, but wouldn't once this one was granted.

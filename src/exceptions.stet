@@ -47,6 +47,7 @@ pub data ExceptionDetail {
   effects_when_decided: List<Effect>?,
   earlier: List<EarlierRange>,
   shuts_out: List<Int>,
+  used_up_in_way: List<Int>,
   history: List<Event>,
   steps: List<Step>,
 }
@@ -71,6 +72,13 @@ export query one(user: User, db: State, number: Int) -> ExceptionDetail {
   case = case_now(db, user, number)
   effects_when_decided = exception.decision()?.effects
   earlier = effects.earlier_counted_in(db, case.effects + (effects_when_decided else []))
+  (shuts_out, used_up_in_way) = if exception.status() is :waiting {
+    (off, open) = (OffSize(number, exception), stacks.off_sizes(db, :open))
+    (effects.shut_out_by(db, off, open), effects.used_up_in_way(db, off, open, case.effects))
+  } else {
+    ([], [])
+  }
+
   ExceptionDetail {
     case,
     status: exception.status(),
@@ -80,11 +88,8 @@ export query one(user: User, db: State, number: Int) -> ExceptionDetail {
     allowed_now: case.part.allowed(),
     effects_when_decided,
     earlier,
-    shuts_out: if exception.status() is :waiting {
-      effects.shut_out_by(db, OffSize(number, exception), stacks.off_sizes(db, :open))
-    } else {
-      []
-    },
+    shuts_out,
+    used_up_in_way,
     history: history(db, exception, access.moves_of(db, user, number)),
     steps: access.steps(user, exception),
   }

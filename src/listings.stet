@@ -108,8 +108,9 @@ pub fn listed_earlier(db: State, user: User, rows: [(Int, EarlierDrawing)]) -> L
 }
 
 // `spare` is what the tightest gap would have left if this were granted, or none if its part is in
-// no gap.
-pub data Waiting { exception: ListedException, spare: Mm? }
+// no gap. If it `needs_only_closing`, it doesn't fit, but would with every used-up exception
+// closed.
+pub data Waiting { exception: ListedException, spare: Mm?, needs_only_closing: Bool }
 
 pub data Open { exception: ListedException, stock: Stock }
 
@@ -140,12 +141,16 @@ export query board(user: User, db: State) -> Board {
 
   counted = stacks.off_sizes(db, :open)
   trial = Trial(db, counted)
+  unfinished = stocks.all_but_used_up(db, counted)
+  once_closed = if unfinished.size < counted.size { some(Trial(db, unfinished)) } else { none }
   var waiting = List<Waiting>()
   for number in access.exceptions_that_are(db, user, :waiting) {
     invariant every row in waiting { has_right_verdict(db, counted, row) }
 
-    spare = trial.least_spare(OffSize(number, access.exception(db, user, number)))
-    waiting.push(Waiting { exception: listed(db, user, number), spare })
+    off = OffSize(number, access.exception(db, user, number))
+    spare = trial.least_spare(off)
+    needs_only_closing = (spare else 0) < 0 and once_closed is some(freed) and freed.fits(off)
+    waiting.push(Waiting { exception: listed(db, user, number), spare, needs_only_closing })
   }
 
   open = access.exceptions_that_are(db, user, :open)

@@ -1,6 +1,7 @@
 // Works out an exception's pieces from the saved rows.
 import ../share/stock { Stock }
 import ./register { Tally }
+import ./stacks { OffSize }
 import ./state { State }
 
 // Returns none if it was never granted, or was closed before pieces were counted.
@@ -15,4 +16,9 @@ pub fn of(db: State, number: Int) -> Stock? {
 
 pub fn of_open(db: State, number: Int) -> Stock {
   of(db, number) else panic("an open exception has been granted")
+}
+
+// What would be open if every used-up exception were closed.
+pub fn all_but_used_up(db: State, open: [OffSize]) -> List<OffSize> {
+  open.filter(off => off.kind is :earlier_drawing or not of_open(db, off.number).is_used_up())
 }

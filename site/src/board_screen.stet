@@ -42,7 +42,9 @@ view BoardScreen() at "/" in Shell {
       if @board.waiting.is_empty() { <p class="empty">"No requests are waiting."</p> }
       <ul class="list">
         for waiting in @board.waiting key waiting.exception.number {
-          <ExceptionRow exception={waiting.exception}><FitBadge waiting={waiting}/></ExceptionRow>
+          <ExceptionRow exception={waiting.exception} footnote={hint(waiting)}>
+            <FitBadge waiting={waiting}/>
+          </ExceptionRow>
         }
       </ul>
     </section>
@@ -70,6 +72,11 @@ view BoardScreen() at "/" in Shell {
       <GapTable rows={@board.tightest}/>
     </section>
   }
+}
+
+fn hint(waiting: Waiting) -> Text? {
+  if not waiting.needs_only_closing { return none }
+  "It would fit with the used-up exceptions closed."
 }
 
 // Those that have no mark come last.

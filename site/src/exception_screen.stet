@@ -80,6 +80,14 @@ view Facts(detail: ExceptionDetail) {
 view AffectedGaps(detail: ExceptionDetail) {
   if detail.status is :waiting {
     <Verdict effects={detail.case.effects} earlier={detail.earlier}/>
+    if not detail.used_up_in_way.is_empty() {
+      <div class="alert hint">
+        <p>
+          "It would fit with the used-up exceptions closed: "
+          <ExceptionLinks numbers={detail.used_up_in_way}/> "."
+        </p>
+      </div>
+    }
     if not detail.shuts_out.is_empty() {
       <div class="alert warning">
         <p>
