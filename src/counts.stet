@@ -24,7 +24,10 @@ export mutation record(
   _ = access.exception_to(db, user, number, :record)
   stock = stocks.of_open(db, number)
   if count > stock.left() {
-    fail calls.invalid("{label(number)} has {pieces_text(stock.left())} left.", field: "count")
+    fail calls.invalid(
+      "That's too many. {label(number)} has {pieces_text(stock.left())} left.",
+      field: "count",
+    )
   }
 
   if fate is :used and stock.is_past_use_by(tx.now) {

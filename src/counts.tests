@@ -28,9 +28,11 @@ test "pieces are counted down from those granted, and no more than are left" {
     expect plant.stock(1) == Stock { granted: 1_000, used: 600, scrapped: 50, use_by: none }
     expect plant.read(1).request.quantity == 1_200
     fate = each(Fate.used, Fate.scrapped)
-    expect plant.record(1, fate, 351) fails e and e.message == "EX-1 has 350 pieces left."
+    expect plant.record(1, fate, 351) fails e
+      and e.message == "That's too many. EX-1 has 350 pieces left."
     plant.record(1, fate, 350)
-    expect plant.record(1, fate, 1) fails e and e.message == "EX-1 has 0 pieces left."
+    expect plant.record(1, fate, 1) fails e
+      and e.message == "That's too many. EX-1 has 0 pieces left."
   })
 }
 
@@ -310,7 +312,10 @@ test "production records pieces, and everyone sees the counts and the entries" w
     tab.click("Record as scrapped")
     wait(2s)
     expect tab.value("Pieces taken") == ""
-    for (typed, error) in [("351", "EX-1 has 350 pieces left."), ("0", "Enter at least 1 piece.")] {
+    for (typed, error) in [
+      ("351", "That's too many. EX-1 has 350 pieces left."),
+      ("0", "Enter at least 1 piece."),
+    ] {
       tab.type("Pieces taken", typed)
       tab.click("Record as used")
       expect tab.texts(css(".field-error")) == [Text(error)]

@@ -6,12 +6,12 @@ import ../share/status { Status }
 import ../share/worst_case { Sign }
 import ./drawings { Gap, Link, Part }
 import ./model { Action, Entry, Model, Person, Refusal }
-import ./register { Request }
+import ./register { Fate, Request }
 import ./roles { Role }
 
-pub type Step = act(Person, Action) | set_role(Person, Role) | restart
+pub type Step = act(Person, Action) | set_role(Person, Role) | restart | wait_an_hour
 
-pub const run_length = 60
+pub const run_length = 80
 
 table Kind      | weight: F64 {
   add_part      | 2
@@ -26,6 +26,10 @@ table Kind      | weight: F64 {
   refuse        | 1.5
   close         | 2
   close_earlier | 1.5
+  record        | 7
+  void          | 2
+  move_use_by   | 1.5
+  wait_an_hour  | 2.5
   set_role      | 1.5
   restart       | 0.5
 }
@@ -39,6 +43,7 @@ pub fn draw_step(edit rng: Rng, past: [Model]) -> Step {
   now = past[past.size - 1]
   kind = Kind.all[rng.weighted(Kind.all.map(it => it.weight)) else panic("weights are positive")]
   if kind is :restart { return :restart }
+  if kind is :wait_an_hour { return :wait_an_hour }
 
   // Pia goes to and fro, so that she meets her own requests as a reviewer.
   if kind is :set_role {
@@ -51,18 +56,24 @@ pub fn draw_step(edit rng: Rng, past: [Model]) -> Step {
   // Some people act from a screen that's a few changes behind, and some outside their roles.
   behind = if rng.chance(0.3) { rng.below(min(past.size, 8)) } else { 0 }
   action = draw_action(edit rng, past[past.size - 1 - behind], kind)
-  role = model.role_for(action) else Role.production
+  usual: Role = if action is :void(_, _) and rng.chance(0.5) { :reviewer } else { :production }
+  role = model.role_for(action) else usual
   is_anyone = rng.chance(0.08)
   :act(pick(edit rng, Person.all.filter(it => is_anyone or now.roles[Int(it)] == role)), action)
 }
 
 // Three things for people to do at the same moment. If two waiting requests fit alone but not
-// together, two of the three are reviewers granting those.
+// together, two of the three are reviewers granting those. If not, two often count the same batch.
 pub fn draw_race(edit rng: Rng, now: Model) -> List<(Person, Action)> {
   var acts = List<(Person, Action)>()
   if rng.choice(now.entries.filter(it => not now.shut_out_by(it).is_empty())) is some(entry) {
     rival = now.entries[pick(edit rng, now.shut_out_by(entry)) - 1]
-    acts = [(:rae, :grant(now.case(entry), "")), (:rob, :grant(now.case(rival), ""))]
+    acts = [
+      (:rae, :grant(now.case(entry), "", none, none)),
+      (:rob, :grant(now.case(rival), "", none, none)),
+    ]
+  } else if rng.choice(now.that_are(:open)) is some(entry) and rng.chance(0.5) {
+    acts = [Person.pat, Person.pia].map(person => (person, draw_recording(edit rng, entry)))
   }
 
   while acts.size < 3 {
@@ -86,7 +97,12 @@ fn draw_action(edit rng: Rng, seen: Model, kind: Kind) -> Action {
     return :close_earlier(range.number, note)
   }
 
-  match (kind, draw_entry(edit rng, seen, if kind is :close { :open } else { :waiting })) {
+  if kind is :void and rng.choice(seen.entries.flat_map(it => copy it.takings)) is some(taking) {
+    return :void(taking.id, note)
+  }
+
+  status: Status = if kind is :close | :record | :move_use_by { :open } else { :waiting }
+  match (kind, draw_entry(edit rng, seen, status)) {
     (:change_part, _) => {
       other = draw_part(edit rng)
       resized = Part { ..part, smallest: other.smallest, largest: other.largest }
@@ -103,12 +119,29 @@ fn draw_action(edit rng: Rng, seen: Model, kind: Kind) -> Action {
     }
     (:delete_gap, _) => :delete_gap(gap_id, gap)
     (:withdraw, some(entry)) => :withdraw(entry.number)
-    (:grant, some(entry)) => :grant(seen.case(entry), note)
+    (:grant, some(entry)) => {
+      pieces = if rng.chance(0.3) { some(rng.between(0, entry.request.quantity + 1)) } else { none }
+      use_by = if rng.chance(0.5) { some(draw_time(edit rng, seen)) } else { none }
+      :grant(seen.case(entry), note, pieces, use_by)
+    }
+    (:record, some(entry)) => draw_recording(edit rng, entry)
+    (:move_use_by, some(entry)) => :move_use_by(entry.number, draw_time(edit rng, seen), note)
     (:refuse, some(entry)) => :refuse(seen.case(entry), note)
     (:close, some(entry)) =>
       :close(entry.number, entry.left(), if rng.chance(0.7) { note } else { " " })
     else => :ask(draw_request(edit rng, seen))
   }
+}
+
+// The server's clock runs a few seconds ahead of the model's, so times are on the half hour.
+fn draw_time(edit rng: Rng, seen: Model) -> Moment {
+  seen.now + pick(edit rng, [-30m, 30m, 30m, 30m, 30m, 90m])
+}
+
+// Often just what's left, or one more.
+fn draw_recording(edit rng: Rng, entry: Entry) -> Action {
+  count = max(1, pick(edit rng, [1, 2, entry.left(), entry.left(), entry.left() + 1]))
+  :record(entry.number, pick(edit rng, Fate.all), count, "Note {rng.below(100)}")
 }
 
 // Chance seldom leaves a part with nothing but an earlier drawing to keep it. So if there's one
@@ -170,7 +203,7 @@ fn draw_request(edit rng: Rng, seen: Model) -> Request {
     part_id,
     measured: if rng.chance(0.5) { part.largest + miss } else { part.smallest - miss },
     batch: pick(edit rng, ["L-1", "l-1", "L-2"]),
-    quantity: rng.between(1, 999),
+    quantity: rng.between(1, 9),
     reason: "Reason {rng.below(100)}",
   }
 }
@@ -185,24 +218,29 @@ fn kind_of(action: Action) -> Kind {
     :delete_gap(_, _) => :delete_gap
     :ask(_) => :ask
     :withdraw(_) => :withdraw
-    :grant(_, _) => :grant
+    :grant(_, _, _, _) => :grant
     :refuse(_, _) => :refuse
     :close(_, _, _) => :close
     :close_earlier(_, _) => :close_earlier
+    :record(_, _, _, _) => :record
+    :void(_, _) => :void
+    :move_use_by(_, _, _) => :move_use_by
   }
 }
 
 // Runs in which nothing was ever granted would agree with the model too.
 test "the runs save every kind of change, and meet every refusal" {
   set_time_limit(2m)
-  var saved = List<Kind>(), refused = List<(Kind, Refusal)>(), with_rivals = 0
-  for seed in 0..32 {
+  var saved = List<Kind>(), refused = List<(Kind, Refusal)>(), with_rivals = 0, held_up = 0
+  for seed in 0..64 {
     var rng = random.new(seed), past: List<Model> = [Model {}]
     for index in 0..run_length {
       var now = copy past[past.size - 1]
       if now.entries.any(entry => not now.shut_out_by(entry).is_empty()) { with_rivals += 1 }
+      if now.entries.any(entry => not now.used_up_in_way(entry).is_empty()) { held_up += 1 }
       match draw_step(edit rng, past) {
         :restart => continue
+        :wait_an_hour => now.now += 1h
         :set_role(person, role) => now.roles[Int(person)] = role
         :act(person, action) => {
           now = now.after(person, action, index.zero_pad(3)) catch refusal {
@@ -218,12 +256,14 @@ test "the runs save every kind of change, and meet every refusal" {
     }
   }
 
-  expect Kind.all.filter(kind => saved.count(it => it == kind) < 5) == [:set_role, :restart]
+  expect Kind.all.filter(kind => saved.count(it => it == kind) < 10)
+    == [:wait_an_hour, :set_role, :restart]
   expect Refusal.all.filter(refusal => refused.all(it => it.1 != refusal)) == []
   for kind in [Kind.grant, :change_part, :add_gap, :change_gap] {
     expect refused.has((kind, :breaks_a_gap))
   }
 
   expect refused.has((:grant, :out_of_date)) and refused.has((:refuse, :out_of_date))
-  expect with_rivals >= 20
+  expect refused.has((:close, :out_of_date)) and refused.has((:move_use_by, :in_the_past))
+  expect with_rivals >= 40 and held_up >= 20
 }

@@ -7,7 +7,7 @@ import ../share/status { Status }
 import ./drawings { Gap, Part }
 import ./exceptions { Case }
 import ./factory
-import ./register { Request }
+import ./register { Fate, Request }
 import ./roles { Role }
 
 pub table Person | first_role: Role {
@@ -28,10 +28,13 @@ pub type Action =
   | delete_gap(id: Text, seen: Gap)
   | ask(Request)
   | withdraw(number: Int)
-  | grant(seen: Case, note: Text)
+  | grant(seen: Case, note: Text, pieces: Int?, use_by: Moment?)
   | refuse(seen: Case, note: Text)
   | close(number: Int, left: Int, note: Text)
   | close_earlier(number: Int, note: Text)
+  | record(number: Int, fate: Fate, count: Int, note: Text)
+  | void(id: Int, reason: Text)
+  | move_use_by(number: Int, use_by: Moment, reason: Text)
 
 // `words` are in the message that the person gets.
 pub table Refusal | words: Str {
@@ -48,22 +51,51 @@ pub table Refusal | words: Str {
   repeated        | "is already for this batch"
   too_early       | "is still waiting"
   too_late        | "has already been"
+  wrong_number    | "Grant from 1 piece"
+  in_the_past     | "in the future"
+  too_many        | "too many"
+  overdue         | "is overdue"
   unexplained     | "Say what became of"
   breaks_a_gap    | " its limit."
 }
 
-// `history` says who brought it to each status, and with what note.
+// Pieces that were recorded. `voided` says who voided them, and why.
+pub data Taking {
+  id: Int,
+  fate: Fate,
+  count: Int,
+  note: Text,
+  author: Person,
+  voided: (Person, Text)? = none,
+}
+
+// `history` says who brought it to each status or moved its time, and with what note. `times` has
+// the grant's use-by time, and then each move's.
 pub data Entry {
   number: Int,
   request: Request,
   part_when_asked: Part,
   history: List<(Status, Person, Text)>,
   effects_when_decided: List<Effect>? = none,
+  granted: Int = 0,
+  times: List<Moment?> = [],
+  takings: List<Taking> = [],
 }
 
 pub fn Entry.status(self) -> Status { @history[@history.size - 1].0 }
 pub fn Entry.asker(self) -> Person { @history[0].1 }
-pub fn Entry.left(self) -> Int { @request.quantity }
+pub fn Entry.use_by(self) -> Moment? { try @times.last() }
+
+pub fn Entry.taken(self, fate: Fate) -> Int {
+  @takings.filter(it => it.fate == fate and it.voided is none).sum(it => it.count)
+}
+
+pub fn Entry.left(self) -> Int { @granted - @taken(:used) - @taken(:scrapped) }
+pub fn Entry.is_used_up(self) -> Bool { @status() is :open and @left() == 0 }
+
+pub fn Entry.is_overdue(self, now: Moment) -> Bool {
+  @status() is :open and @left() > 0 and @use_by() is some(time) and now >= time
+}
 
 // An earlier drawing. `closed` says who closed it, and with what note.
 pub data OldRange {
@@ -83,6 +115,7 @@ pub data Trace {
 }
 
 pub data Model {
+  now: Moment = factory.at(9),
   roles: List<Role> = Person.all.map(person => person.first_role),
   parts: Map<Text, Part> = Map(),
   gaps: Map<Text, Gap> = Map(),
@@ -198,6 +231,16 @@ pub fn Model.shut_out_by(self, entry: Entry) -> List<Int> {
   rivals.map(rival => rival.number)
 }
 
+// The used-up exceptions in the gaps that a request fails, if closing them all would make it fit.
+pub fn Model.used_up_in_way(self, entry: Entry) -> List<Int> {
+  if entry.status() != :waiting or @has_room_for([entry]) { return [] }
+  once_closed = Model { ..self, entries: @entries.filter(it => not it.is_used_up()) }
+  if not once_closed.has_room_for([entry]) { return [] }
+  failing = @gaps.values().filter(gap => not @holds(gap, @that_are(:open) + [entry]))
+  used_up = @entries.filter(it => it.is_used_up())
+  used_up.filter(it => failing.any(gap => has_part(gap, it.request.part_id))).map(it => it.number)
+}
+
 // ## Changes
 
 // Fails with a Refusal if the action isn't allowed. A new part or gap is kept under `new_id`.
@@ -229,7 +272,25 @@ pub fn Model.after(self, person: Person, action: Action, new_id: Str) -> Model {
       if @entries[number - 1].asker() != person { fail Refusal.wrong_person }
       next.move(number, :waiting, (:withdrawn, person, ""))
     }
-    :grant(seen, note) => next.decide(person, seen, :open, note)
+    :grant(seen, note, pieces, use_by) => {
+      next.decide(person, seen, :open, note)
+      edit entry = next.entries[seen.number - 1]
+      entry.granted = pieces else entry.request.quantity
+      if entry.granted < 1 or entry.granted > entry.request.quantity { fail Refusal.wrong_number }
+      if use_by is some(time) and time <= @now { fail Refusal.in_the_past }
+      entry.times.push(use_by)
+    }
+    :record(number, fate, count, note) => {
+      id = @entries.sum(it => Int(it.takings.size)) + 1
+      next.record(number, Taking { id, fate, count, note, author: person })
+    }
+    :void(id, reason) => next.void(person, id, reason)
+    :move_use_by(number, use_by, reason) => {
+      if @entries[number - 1].asker() == person { fail Refusal.own_request }
+      next.move(number, :open, (:open, person, reason))
+      if use_by <= @now { fail Refusal.in_the_past }
+      next.entries[number - 1].times.push(use_by)
+    }
     :refuse(seen, note) => next.decide(person, seen, :refused, note)
     :close(number, left, note) => {
       next.move(number, :open, (:closed, person, note))
@@ -244,7 +305,8 @@ pub fn Model.after(self, person: Person, action: Action, new_id: Str) -> Model {
   }
 
   if not next.has_room_for([]) { fail Refusal.breaks_a_gap }
-  if action is :grant(seen, _) | :refuse(seen, _) and seen != @case(@entries[seen.number - 1]) {
+  if action is :grant(seen, _, _, _) | :refuse(seen, _)
+      and seen != @case(@entries[seen.number - 1]) {
     fail Refusal.out_of_date
   }
 
@@ -281,9 +343,10 @@ fn Model.values_of(self, id: Str) -> Map<Text, List<Text>> {
 
 pub fn role_for(action: Action) -> Role? {
   match action {
-    :withdraw(_) => none
-    :ask(_) => Role.production
-    :grant(_, _) | :refuse(_, _) | :close(_, _, _) | :close_earlier(_, _) => Role.reviewer
+    :withdraw(_) | :void(_, _) => none
+    :ask(_) | :record(_, _, _, _) => Role.production
+    :move_use_by(_, _, _) => Role.reviewer
+    :grant(_, _, _, _) | :refuse(_, _) | :close(_, _, _) | :close_earlier(_, _) => Role.reviewer
     else => Role.engineer
   }
 }
@@ -373,13 +436,40 @@ fn Model.decide(edit self, person: Person, seen: Case, status: Status, note: Str
   @move(seen.number, :waiting, (status, person, note))
 }
 
+fn Entry.check_is(self, needed: Status) {
+  if @status() != needed {
+    fail if @status() is :waiting { Refusal.too_early } else { Refusal.too_late }
+  }
+}
+
 fn Model.move(edit self, number: Int, from: Status, event: (Status, Person, Text)) {
   edit entry = @entries[number - 1]
-  if entry.status() != from {
-    fail if entry.status() is :waiting { Refusal.too_early } else { Refusal.too_late }
-  }
-
+  entry.check_is(from)
   entry.history.push(event)
+}
+
+fn Model.record(edit self, number: Int, taking: Taking) {
+  edit entry = @entries[number - 1]
+  entry.check_is(:open)
+  if taking.count > entry.left() { fail Refusal.too_many }
+  if taking.fate is :used and entry.is_overdue(@now) { fail Refusal.overdue }
+  entry.takings.push(taking)
+}
+
+fn Model.void(edit self, person: Person, id: Int, reason: Text) {
+  role = @roles[Int(person)]
+  for edit entry in @entries {
+    is_open = entry.status() is :open
+    for edit taking in entry.takings {
+      if taking.id != id { continue }
+      if role != :reviewer and (role, person) != (:production, taking.author) {
+        fail Refusal.wrong_person
+      }
+
+      if not is_open or taking.voided is not none { fail Refusal.too_late }
+      taking.voided = (person, reason)
+    }
+  }
 }
 
 test "the model agrees with a clash that was worked out by hand" {

@@ -4,18 +4,21 @@ import random { Rng }
 import sim
 import tasks
 import extra/data_table { Query }
-import server/scenarios { TestClient, kill, start }
+import server/scenarios { TestClient, kill, start, wait }
 import ../share/sizes { Mm, Span }
+import ../share/stock { Mark, Stock }
 import ./account { signed_in }
 import ./changes { Difference, ListedChange }
+import ./counts
 import ./draws { Step, draw_race, draw_step, run_length }
-import ./exceptions
+import ./exceptions { Particulars }
 import ./gaps { ListedGap }
 import ./listings { ListedEarlier }
 import ./main { play }
 import ./model { Action, Entry, Model, OldRange, Person, Refusal, has_part, margin, numbers_in }
 import ./parts
 import ./people { invited }
+import ./register { Terms }
 import ./requests { Forecast }
 import ./reviews
 import ./drawings
@@ -55,7 +58,13 @@ fn send(client: TestClient, action: Action) -> Answer {
       return :asked(number, client.send(Server.exceptions.one(number)).allowed_when_asked)
     }
     :withdraw(number) => client.send(Server.requests.withdraw(number))
-    :grant(seen, note) => client.send(Server.reviews.grant(Seen.of(seen), note))
+    :grant(seen, note, pieces, use_by) =>
+      client.send(Server.reviews.grant(Seen.of(seen), note, pieces, use_by))
+    :record(number, fate, count, note) =>
+      client.send(Server.counts.record(number, fate, count, note))
+    :void(id, reason) => client.send(Server.counts.void(id, reason))
+    :move_use_by(number, use_by, reason) =>
+      client.send(Server.reviews.move_use_by(number, use_by, reason))
     :refuse(seen, note) => client.send(Server.reviews.refuse(Seen.of(seen), note))
     :close(number, left, note) => client.send(Server.reviews.close(number, Seen.of(left), note))
     :close_earlier(number, note) => client.send(Server.reviews.close_earlier(number, note))
@@ -94,6 +103,10 @@ fn Run.take_step(edit self, step: Step) {
       kill()
       start([])
     }
+    :wait_an_hour => {
+      wait(1h)
+      next.now += 1h
+    }
     :set_role(person, role) => {
       @admin.send(Server.people.set_role(@people[Int(person)].1, role))
       next.roles[Int(person)] = role
@@ -116,11 +129,23 @@ fn Run.compare(self) {
   compare_parts(model, reader)
   compare_gaps(model, reader)
   compare_history(model, reader)
-  for entry in model.entries { compare_exception(model, reader, entry) }
+  for entry in model.entries {
+    compare_exception(model, reader, entry)
+    expect takings_shown(reader, entry.number) == takings_of(entry)
+  }
+
+  marks = reader.send(Server.counts.marks())
+  for entry in model.entries {
+    expect (marks.get(entry.number) == some(Mark.used_up)) == entry.is_used_up()
+    expect (marks.get(entry.number) == some(Mark.overdue)) == entry.is_overdue(model.now)
+  }
 
   board = reader.send(Server.listings.board())
   expect board.open.map(row => row.exception.number)
     == model.that_are(:open).map(entry => entry.number)
+  expect board.open.map(row => row.stock) == model.that_are(:open).map(stock_of)
+  expect board.waiting.map(row => row.needs_only_closing)
+    == model.that_are(:waiting).map(entry => not model.used_up_in_way(entry).is_empty())
   compare_ranges(board.earlier, model.open_ranges())
   expect board.waiting.map(row => (row.exception.number, row.spare))
     == model.that_are(:waiting).map(
@@ -214,10 +239,53 @@ fn compare_history(model: Model, reader: TestClient) {
     == shown.filter(row => row.id == latest.id)
 }
 
+fn stock_of(entry: Entry) -> Stock {
+  Stock {
+    granted: entry.granted,
+    used: entry.taken(:used),
+    scrapped: entry.taken(:scrapped),
+    use_by: entry.use_by(),
+  }
+}
+
+fn particulars_of(entry: Entry) -> List<Particulars> {
+  var all = List<Particulars>()
+  for i, use_by in entry.times {
+    all.push(
+      if i == 0 {
+        :granted(Terms { pieces: entry.granted, use_by })
+      } else {
+        :moved(use_by else panic("a move has a time"))
+      }
+    )
+  }
+
+  if entry.status() is :closed { all.push(:closed(entry.left())) }
+  all
+}
+
+// These two put an exception's entries of pieces in the same words, newest first.
+fn takings_of(entry: Entry) -> List<Text> {
+  entry.takings.reversed().map(it => {
+    voided = it.voided.map(((who, reason)) => "{who.name}: {reason}") else ""
+    "{it.id} {it.author.name} {it.count} {it.fate.name} {it.note} {voided}"
+  })
+}
+
+fn takings_shown(reader: TestClient, number: Int) -> List<Text> {
+  reader.send(Server.counts.entries(number, Query { page_size: 100 })).rows.map(it => {
+    voided = it.voided.map(voiding => "{voiding.who}: {voiding.reason}") else ""
+    "{it.id} {it.who} {it.count} {it.fate.name} {it.note} {voided}"
+  })
+}
+
 fn compare_exception(model: Model, reader: TestClient, entry: Entry) {
   shown = reader.send(Server.exceptions.one(entry.number))
   expect shown.case == model.case(entry)
   expect shown.shuts_out == model.shut_out_by(entry)
+  expect shown.used_up_in_way == model.used_up_in_way(entry)
+  expect shown.stock == if entry.status() is :open | :closed { some(stock_of(entry)) } else { none }
+  expect shown.history.filter_map(event => event.particulars) == particulars_of(entry)
   expect shown.effects_when_decided == entry.effects_when_decided
   effects = model.case(entry).effects + (entry.effects_when_decided else [])
   counted = model.old_ranges.filter(range => effects.any(it => it.earlier.has(range.number)))
@@ -261,6 +329,15 @@ fn explain(model: Model, acts: [(Person, Action)], answers: [Answer], order: [In
   next
 }
 
+// Whether the entries of pieces and the moves came in the same order as this model's.
+fn has_same_order(model: Model, reader: TestClient) -> Bool {
+  model.entries.all(entry => {
+    history = reader.send(Server.exceptions.one(entry.number)).history
+    takings_shown(reader, entry.number) == takings_of(entry)
+      and history.map(it => (it.who, it.note)) == entry.history.map(it => (Text(it.1.name), it.2))
+  })
+}
+
 test "three people who act at once are answered as if they'd taken turns" (seed: sim.Seed) {
   set_time_limit(10m)
   play(() => {
@@ -271,9 +348,12 @@ test "three people who act at once are answered as if they'd taken turns" (seed:
       answers = tasks.map(acts, ((person, action)) => answer_to(run.client(person), action))
       explained = orders.filter_map(order => explain(run.now(), acts, answers, order))
 
-      // Two changes to drawings may get the same answers in either order. The history says which.
+      // Two changes may get the same answers in either order. What's on record says which.
       changed = whole_history(run.client(:pat)).map(row => row.id).reversed()
-      found = explained.first_where(model => model.traces.map(it => it.id) == changed)
+      found = explained.first_where(
+        model => model.traces.map(it => it.id) == changed
+          and has_same_order(model, run.client(:pat))
+      )
       run.past.push(found else panic("no order of these acts gives their answers and history"))
       run.compare()
     }
