@@ -1,72 +1,18 @@
 #!/usr/bin/env python3
-"""Fills the built server with a large factory, and has reviewers and an engineer race on real threads.
+"""Fills the built server with a large factory, and has its people race on real threads.
 
 The sums are checked against Python's integers, in micrometers.
 """
-import http.cookiejar
 import itertools
-import json
-import os
 import random
 import re
-import subprocess
 import time
-import urllib.error
-import urllib.request
 from concurrent.futures import ThreadPoolExecutor
 
+from serving import Refused, invited, server, signed_in, wait_for
+
 PARTS, GAPS, REQUESTS, REVIEWERS = 400, 200, 1000, 4
-CHANGES, NARROWED = 20_000, 200
-URL, PASSWORD = os.environ["URL"].rstrip("/"), "a-long-test-password"
-
-
-class Refused(Exception):
-    pass
-
-
-class Client:
-    def __init__(self):
-        cookies = urllib.request.HTTPCookieProcessor(http.cookiejar.CookieJar())
-        self.opener = urllib.request.build_opener(cookies, urllib.request.ProxyHandler({}))
-
-    def call(self, export, **arguments):
-        headers = {"Content-Type": "application/json", "Origin": URL}
-        body = json.dumps(arguments).encode()
-        try:
-            reply = self.opener.open(urllib.request.Request(f"{URL}/_calls/{export}", body, headers), timeout=60)
-        except urllib.error.HTTPError as error:
-            assert error.code in (400, 409), (export, error.code, error.read())
-            raise Refused(json.load(error)["message"])
-        return json.loads(reply.read() or "null")
-
-
-def wait_for(find):
-    for _ in range(600):
-        if found := find():
-            return found
-        time.sleep(0.1)
-    raise TimeoutError
-
-
-def signed_in(name):
-    client = Client()
-    try:
-        client.call("account/sign_in", email=f"{name}@example.com", password=PASSWORD)
-    except urllib.error.URLError:
-        return None  # The server hasn't started yet.
-    return client
-
-
-def invited(admin, name, role):
-    """With SMTP=log, the server prints each invitation."""
-    def codes():
-        with open("server.log") as log:
-            return re.findall(r"/reset#([\w.-]+)[^\w.-]", log.read())
-
-    already = len(codes())
-    admin.call("people/invite", name=name, email=f"{name}@example.com", role=role)
-    Client().call("reset/set_password", code=wait_for(lambda: codes()[already:])[0], password=PASSWORD)
-    return signed_in(name)
+CHANGES, NARROWED, PIECES = 20_000, 200, 5_000
 
 
 def worst_case(chain, sizes):
@@ -181,7 +127,32 @@ def seconds_for(client, export, **arguments):
     return min(times)
 
 
-def check_backlog(engineer, worker, reader, reviewer, sizes):
+def take_until_refused(worker, number, fate):
+    taken = 0
+    while True:
+        try:
+            worker.call("counts/record", number=number, fate=fate, count=1, note="W" * 1000)
+            taken += 1
+        except Refused as refusal:
+            assert str(refusal).endswith("has 0 pieces left."), refusal
+            return taken
+
+
+def use_up_a_batch(engineer, worker, reviewer):
+    """Ten threads take pieces one at a time, and between them get just those that were granted."""
+    part_id = engineer.call("parts/add", part=dict(number="N", name="Nut", feature="Height", smallest=1, largest=2))
+    request = dict(part_id=part_id, measured=3, batch="N-1", quantity=1_000_000, reason="Worn die")
+    number = worker.call("requests/add", request=request)
+    reviewer.call("reviews/grant", seen=reviewer.call("exceptions/one", number=number)["case"], note="", pieces=PIECES)
+    with ThreadPoolExecutor(10) as pool:
+        taken = list(pool.map(lambda fate: take_until_refused(worker, number, fate), ["used", "scrapped"] * 5))
+    stock = worker.call("exceptions/one", number=number)["stock"]
+    assert (stock["used"], stock["scrapped"]) == (sum(taken[::2]), sum(taken[1::2])) and sum(taken) == PIECES
+    assert worker.call("counts/entries", number=number, query={})["total"] == PIECES
+    return number
+
+
+def check_backlog(engineer, worker, reader, reviewer, sizes, used_up):
     """A washer is in 200 more gaps, and has a long queue of requests, each at its own size."""
     washer = engineer.call("parts/add", part=dict(number="W", name="Washer", feature="Height", smallest=1, largest=2))
     for n in range(GAPS):
@@ -200,6 +171,8 @@ def check_backlog(engineer, worker, reader, reviewer, sizes):
         for client, export, arguments in [
             (reader, "listings/board", {}),
             (reader, "exceptions/one", dict(number=number)),
+            (reader, "counts/entries", dict(number=used_up, query=dict(page=100))),
+            (reader, "counts/marks", {}),
             (reader, "parts/list", {}),
             (reader, "parts/one", dict(id=washer)),
             (reader, "gaps/one", dict(id=gap_id)),
@@ -226,9 +199,10 @@ def run():
     admin = wait_for(lambda: signed_in("admin"))
     engineer, worker = invited(admin, "eva", "engineer"), invited(admin, "pat", "production")
     make_long_history(engineer)
+    reviewers = [invited(admin, f"reviewer{n}", "reviewer") for n in range(REVIEWERS)]
+    used_up = use_up_a_batch(engineer, worker, reviewers[0])
     sizes, gaps = record_drawings(engineer)
     requests = make_requests(worker, sizes)
-    reviewers = [invited(admin, f"reviewer{n}", "reviewer") for n in range(REVIEWERS)]
     shares = [list(requests)[n:300:REVIEWERS] for n in range(REVIEWERS)]
     in_gaps = sorted({part for chain, _, _ in gaps.values() for _, part in chain})
     with ThreadPoolExecutor(REVIEWERS + 1) as pool:
@@ -250,15 +224,9 @@ def run():
         assert least <= low and high <= most, gap
         assert gap["worst"] == dict(low=low / 1000, high=high / 1000), gap
 
-    check_backlog(engineer, worker, admin, reviewers[0], sizes)
+    check_backlog(engineer, worker, admin, reviewers[0], sizes, used_up)
 
 
 random.seed(1)
-settings = dict(os.environ, SMTP="log", ADMIN_EMAIL="admin@example.com", ADMIN_PASSWORD=PASSWORD)
-with open("server.log", "w") as output:
-    server = subprocess.Popen([os.environ["PROGRAM"]], env=settings, stdout=output, stderr=output)
-try:
+with server():
     run()
-finally:
-    server.terminate()
-    server.wait()
