@@ -4,6 +4,7 @@ import test_tabs { BrowserTab, css }
 import server/scenarios
 import ../share/sizes { Limits }
 import ./account { signed_in }
+import ./counts
 import ./drawings { Gap, Part }
 import ./exceptions
 import ./factory
@@ -79,12 +80,24 @@ test "nothing that people can type runs off any screen" {
     gap_id = eva.send(Server.gaps.add(Gap { ..chain, purpose: note }))
     for i, part in pair {
       _ = eva.send(Server.parts.update(ids[i], Edit.of(part, Part { ..part, smallest: 5.5 })))
-      request = Request { part_id: ids[i], measured: 7, batch: name, quantity: 1, reason: note }
+      request = Request {
+        part_id: ids[i],
+        measured: 7,
+        batch: name,
+        quantity: 1_000_000,
+        reason: note,
+      }
+
       _ = pat.send(Server.requests.add(request))
     }
 
     rae.send(Server.reviews.close_earlier(1, note))
     rae.send(Server.reviews.grant(Seen.of(rae.send(Server.exceptions.one(1)).case), note))
+    rae.send(Server.reviews.move_use_by(1, Clock.now() + 24h, note))
+    for count in [1, 1_000_000] {
+      pat.send(Server.counts.record(1, :scrapped, count, note))
+      if count == 1 { rae.send(Server.counts.void(1, note)) }
+    }
 
     var found = List<Text>()
     (reviewer, engineer) = (rae.open_tab("/"), eva.open_tab("/"))
@@ -108,6 +121,13 @@ test "nothing that people can type runs off any screen" {
 
     reviewer.click(css("#earlier button"))
     found += spills(reviewer)
+
+    reviewer.visit("/exceptions/1")
+    reviewer.click("Void 1,000,000 scrapped")
+    found += spills(reviewer)
+    reviewer.click("Cancel")
+    reviewer.click("Move the use-by time")
+    found += spills(reviewer) + spills(pat.open_tab("/exceptions/1"))
 
     // A refusal and a question both quote the gap's name.
     engineer.visit("/gaps/{gap_id}/edit")
