@@ -65,6 +65,8 @@ form:has(> .with-preview) { max-width: none }
 .exception-row:hover a { color: var(--primary-text); text-decoration: underline }
 .facts { column-gap: 1.5rem }
 .facts dd, .counts dd { font-size: 1.0625rem }
+.record { max-width: none }
+@media (min-width: 48rem) { .author small { white-space: nowrap } }
 .badges { display: inline-flex; flex-wrap: wrap; gap: .25rem }
 .verdict { display: grid; gap: .25rem }
 .effect { --gap: .6rem; break-inside: avoid }

@@ -121,10 +121,10 @@ view ClosingForm(number: Int, left: Int) {
 
   <form class="card" key={number} on.submit={close(form)}>
     <h2>"Close it"</h2>
-    <p class="muted">"Do this once the batch is used up, reworked or scrapped."</p>
-    if left > 0 {
-      <p>"It has {pieces_text(left)} left, so it needs a note."</p>
-    }
+    <p class="muted">
+      "Do this once the batch is used up, reworked or scrapped."
+      if left > 0 { " It has {pieces_text(left)} left, so it needs a note." }
+    </p>
     <label>"Note" <textarea name="note" placeholder="What became of the batch"></textarea></label>
     <button>"Close exception"</button>
   </form>

@@ -111,7 +111,7 @@ fn summary(entry: ListedEntry) -> Text { "{entry.count.with_commas()} {entry.fat
 view Cell(row: ListedEntry, field: Text, on.void) {
   match field {
     "count" => if row.voided is none { "{summary(row)}" } else { <del>{summary(row)}</del> }
-    "who" => <div class="titled">{row.who}<small>{locale.date_time(row.at)}</small></div>
+    "who" => <div class="titled author">{row.who}<small>{locale.date_time(row.at)}</small></div>
     "note" => "{row.note}"
     else => if row.voided is some(voided) {
       <div class="titled">
