@@ -4,12 +4,7 @@ import ./status { pieces_text }
 
 pub data Stock { granted: Int, used: Int, scrapped: Int, use_by: Moment? }
 
-pub fn Stock.left(self) -> Int {
-  claim result == @granted - @used - @scrapped
-
-  @granted - @used - @scrapped
-}
-
+pub fn Stock.left(self) -> Int { @granted - @used - @scrapped }
 pub fn Stock.is_past_use_by(self, now: Moment) -> Bool { @use_by is some(time) and time <= now }
 
 // Why an open exception needs a reviewer's eye. The board lists them in this order.

@@ -8,7 +8,10 @@ import ../share/stock { Mark }
 import ./access
 import ./account
 import ./drawings { Note, Stamp }
+import ./figures
+import ./ledger
 import ./register { Fate, PieceEntry, Quantity, Reason, Tally, Voiding }
+import ./roles { Role }
 import ./state { State }
 import ./stocks
 
@@ -21,6 +24,22 @@ export mutation record(
   count: Quantity,
   note: Note,
 ) {
+  claim if ledger.is_sound(old db) {
+    succeeds
+      == (user.role == Role.production.rank
+        and (old db).exceptions.row(number)?.progress is some(:open(_))
+        and count <= ledger.left(old db, number)
+        and (if fate is :used and stocks.of(old db, number)?.use_by is some(time) {
+          (old tx).now < time
+        }))
+  }
+
+  claim if succeeds {
+    db.entries.row((old db).entries.size() + 1) is some(saved)
+      and (saved.exception, saved.fate, saved.count, saved.note) == (number, fate, count, note)
+      and figures.rest_on_same_rows(old db, db)
+  }
+
   _ = access.exception_to(db, user, number, :record)
   stock = stocks.of_open(db, number)
   if count > stock.left() {
@@ -41,6 +60,16 @@ export mutation record(
 
 // This needs no Seen, since an entry never changes, and is voided only once.
 export mutation void(user: User, edit db: State, edit tx: Tx, id: Int, reason: Reason) {
+  claim succeeds
+    == ((old db).entries.row(id) is some(saved)
+      and saved.voided is none
+      and (old db).exceptions.row(saved.exception)?.progress is some(:open(_))
+      and (user.role == Role.reviewer.rank
+        or (user.role == Role.production.rank and saved.stamp.user_id == user.id)))
+  claim if succeeds {
+    db.entries.row(id)?.voided?.reason == reason and figures.rest_on_same_rows(old db, db)
+  }
+
   entry = access.entry_to_void(db, user, id)
   db.entries.put(id, PieceEntry { ..entry, voided: Voiding { stamp: Stamp(tx), reason } })
   add_to_tally(edit db, entry.exception, entry.fate, -entry.count)

@@ -68,6 +68,8 @@ export query one(user: User, db: State, number: Int) -> ExceptionDetail {
     result.effects_when_decided == ruling.effects
   }
 
+  claim if succeeds { result.stock == stocks.of(db, number) }
+
   exception = access.exception(db, user, number)
   case = case_now(db, user, number)
   effects_when_decided = exception.decision()?.effects

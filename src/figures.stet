@@ -86,6 +86,14 @@ pub proof fn verdict_is_right(db: State, off: OffSize, open: [OffSize], shown: [
   claim show_a_fit(shown) == would_fit(db, off, open)
 }
 
+// Whether a change has left alone all that any worst case or any request's figures are made from.
+pub spec fn rest_on_same_rows(before: State, after: State) -> Bool {
+  identical(after.parts, before.parts)
+    and identical(after.gaps, before.gaps)
+    and identical(after.earlier, before.earlier)
+    and identical(after.exceptions, before.exceptions)
+}
+
 // Whether this waiting request is now open, and nothing else that a worst case rests on has
 // changed.
 spec fn is_granted(before: State, after: State, number: Int) -> Bool {

@@ -8,6 +8,7 @@ import ./access
 import ./drawings { Note, Stamp }
 import ./exceptions { Case }
 import ./figures
+import ./ledger
 import ./register {
   Closing, EarlierDrawing, Exception, Move, Progress, Quantity, Reason, Ruling, Terms,
 }
@@ -134,6 +135,15 @@ export mutation move_use_by(
   use_by: Moment,
   reason: Reason,
 ) {
+  claim succeeds
+    == (user.role == Role.reviewer.rank
+      and progress_of(old db, number) is some(:open(_))
+      and (old db).exceptions.row(number)?.requested.user_id != user.id
+      and (old tx).now < use_by)
+  claim if succeeds {
+    stocks.of(db, number)?.use_by == use_by and figures.rest_on_same_rows(old db, db)
+  }
+
   _ = access.exception_to(db, user, number, :move)
   check_future(tx, use_by)
   position = db.moves.count_under(number) + 1
@@ -149,11 +159,14 @@ export mutation close(
   seen: Seen<Int>,
   note: Note,
 ) {
-  claim succeeds
-    == (user.role == Role.reviewer.rank
-      and progress_of(old db, number) is some(:open(_))
-      and stocks.of(old db, number)?.left() == seen.value
-      and (seen.value <= 0 or not note.is_blank()))
+  claim if ledger.is_sound(old db) {
+    succeeds
+      == (user.role == Role.reviewer.rank
+        and progress_of(old db, number) is some(:open(_))
+        and seen.value == ledger.left(old db, number)
+        and (seen.value == 0 or not note.is_blank()))
+  }
+
   claim if succeeds {
     progress_of(db, number) is some(:closed(_, closed))
       and closed.note == note

@@ -89,12 +89,29 @@ pub spec fn is_in_a_gap(db: State, part_id: Str) -> Bool {
   }
 }
 
+pub spec fn has_been_in_a_gap(db: State, part_id: Str) -> Bool {
+  is_in_a_gap(db, part_id) or any number: Int {
+    db.history.row(number)?.change is some(:gap(some(was), _))
+      and any link in was.chain { link.part_id == part_id }
+  }
+}
+
+// So the function above covers every part that was in a gap at any time since there was a history.
+pub spec fn remembers_parts_in_gaps(before: State, after: State) -> Bool {
+  every part_id: Text {
+    if has_been_in_a_gap(before, part_id) { has_been_in_a_gap(after, part_id) }
+  }
+}
+
 // A gap could be made to hold just by forgetting pieces. But no change takes the ones that were
-// made to a drawing off the line, so they have to count after it too.
+// made to a drawing off the line, so they have to count after it too. A part that has left all of
+// its gaps may be deleted.
 pub spec fn drawn_pieces_still_count(before: State, after: State) -> Bool {
   every part_id: Text {
     every piece: Mm {
-      if is_in_a_gap(before, part_id) and is_within_drawing(before, part_id, piece) {
+      if has_been_in_a_gap(before, part_id)
+          and (is_in_a_gap(before, part_id) or after.parts.row(part_id) is not none)
+          and is_within_drawing(before, part_id, piece) {
         may_use(after, part_id, piece)
       }
     }

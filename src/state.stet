@@ -7,6 +7,7 @@ import ./audit { has_entry, has_happened }
 import ./drawings { Gap, GapIndexes, Part, PartIndexes, Stamp, Stamped }
 import ./effects
 import ./figures
+import ./ledger
 import ./register { EarlierDrawing, EarlierIndexes, Exception, ExceptionIndexes, Progress }
 import ./register { Move, PieceEntry, PieceEntryIndexes, Tally }
 import ./revisions { Revision, RevisionIndexes }
@@ -258,6 +259,10 @@ pub State is saved_state.Stored {
       // The main rule. No mutation leaves it to the guard in `invariants`, which would answer 500.
       proved require if safety.every_gap_holds(before) { safety.every_gap_holds(after) }
       proved require safety.drawn_pieces_still_count(before, after)
+      proved require safety.remembers_parts_in_gaps(before, after)
+
+      // Nor does any leave it to the guard on the pieces that are taken.
+      proved require if ledger.is_sound(before) { ledger.is_sound(after) }
     }
   }
 
@@ -317,9 +322,7 @@ pub State is saved_state.Stored {
         and i128(tally.used) + i128(tally.scrapped) <= i128(terms.pieces)
     })
 
-    kept_within_grant =
-      checks.keeps_rule("no more pieces are taken than were granted", within_grant)
-    proved require kept_within_grant
+    checks.guard_rule("no more pieces are taken than were granted", within_grant)
   }
 }
 
