@@ -58,11 +58,11 @@ Nobody joins without an admin's invitation, and each person has one role. Everyo
 - A reviewer who asked for an exception may still void its entries and close it.
 - The board lists the used-up exceptions first, then the overdue, then the rest, each in the order that they were asked for.
 - A waiting request that doesn't fit says so if it would with every used-up exception closed. Only then does its screen name them, and just those in the gaps that fail.
-- An entry that the page sends again after a lost reply counts once. One that's typed again counts again.
+- An entry that's sent again after a lost reply counts once, whether the page or the person retries it. One that's typed afresh is a new entry, even with the same count.
 - An exception that was granted before pieces were counted has all that was asked for, and no use-by time until one is set. One that was closed by then shows no counts. A request from then may be for over 1,000,000 pieces, and can still be granted in full.
 - A part or a gap shows who last changed it. A request keeps the drawing that it was made against.
 - One engineer may change or delete a part or a gap alone. The history lists that newest first, with each changed value before and after, or the whole drawing for an addition or a deletion. It began empty, so a drawing that's older has no entry for its addition.
 - In the history, a chain names its parts as they were called then. Renaming a part makes no entry for its gaps.
 - A save that changes nothing leaves no entry. Taking a part out of a chain and putting it back in the same place is no change, but putting the chain in another order is one.
 - The history can be searched by what a part or a gap was called, before or after a change, and by who made it.
-- A gap or a request that's half written stays on that device, for that account, until it's saved or canceled.
+- A gap, a request or an entry of pieces that's half written stays on that device, for that account, until it's saved or discarded.

@@ -1,6 +1,6 @@
 # Wiper Drawing Deviations
 
-A factory's review board for slightly off-size wiper parts. Engineers record each part's allowed sizes, and the chains of sizes that make a gap. Production asks for an exception with a measured size. The board shows each affected gap's worst case, with every open exception counted, and a quality reviewer grants it, refuses it or later closes it. When a drawing is narrowed, its old range counts too, as an earlier drawing, until a reviewer closes it. Every change to a part or a gap is kept in a history. [NOTES.md](NOTES.md) has the rules.
+A factory's review board for slightly off-size wiper parts. Engineers record each part's allowed sizes, and the chains of sizes that make a gap. Production asks for an exception with a measured size. The board shows each affected gap's worst case, with every open exception counted, and a quality reviewer grants it, refuses it or later closes it. A grant is for a number of pieces, and may have a use-by time. Production counts them down as they're used or scrapped, and the board marks an exception that's used up or overdue. When a drawing is narrowed, its old range counts too, as an earlier drawing, until a reviewer closes it. Every change to a part or a gap is kept in a history. [NOTES.md](NOTES.md) has the rules.
 
 ## Starting it
 
@@ -19,7 +19,13 @@ An account is taken to be one person, and that rests on the admins. One who invi
 
 **Proved for every mutation.**
 - If every gap holds before a change, every gap holds after it. A gap holds if its parts exist, and no mix of pieces from today's drawings, open earlier drawings and open exceptions can put it outside its limits. So two exceptions that fail together are never both open.
-- If a part is in a gap, every size that its drawing allowed before a change still counts after it.
+- If a part is in a gap or has ever been in one, every size that its drawing allowed before a change still counts after it, unless the part has left its gaps and the change deletes it.
+- The pieces used and scrapped under an exception, summed over its entries that aren't voided, never exceed those granted. None is recorded as used from its use-by time on.
+- An exception counts in every worst case until a reviewer closes it, whatever its counts and times.
+- A new request is for at most 1,000,000 pieces. A grant is for from 1 up to the number asked for, and any use-by time is then in the future.
+- Only production staff record pieces, in their own name, under an open exception. An entry is never deleted, and never changes but to be voided: once, while the exception is open, by a reviewer or its author in production, in their own name.
+- Only a reviewer other than the requester moves a use-by time, in their own name, to a future one, while the exception is open. No move is changed or deleted.
+- A close keeps the number of pieces that were left, and has a note if there were any.
 - An earlier drawing is the one that a change replaced, where the new one leaves out some of its sizes. Only a reviewer closes it, once and in their own name, and nothing else changes or removes it. Its part isn't deleted while it's open.
 - Only an engineer changes a part or a gap.
 - Each addition, change or deletion of a part or a gap adds an entry to the history. Each new entry is for a real change, and has who made it, when, and the whole drawing before and after. No entry is changed or deleted. The wording of a part's name in a chain is only tested.
@@ -32,30 +38,35 @@ An account is taken to be one person, and that rests on the admins. One who invi
 **Proved about the figures that the server sends.**
 - On a gap's screen, its worst case is exact to the micrometer, and counts just the exceptions and earlier drawings that are open. No wiper that may be built is worse, and there's one at each end. So it is in a list, though handing the list the saved gaps is only tested.
 - An exception's screen gets every gap that its part is in, once, and no other. Each has its true limits, its exact worst cases as drawn, without the exception and with it, which other exceptions and earlier drawings are open in its chain, and whether the exception would fit with none of those. Naming the earlier drawings is only tested.
+- The pieces granted, used and scrapped that an exception's screen gets are the grant's and the sums of its entries. While it's open, it gets the latest use-by time too.
 - Those figures show a fit just when each of those gaps would hold.
 - When a request's preview answers, it has the true figures of just those gaps too.
 - A request on the board is marked as not fitting just when one of its gaps would fail.
 
 **Proved about today's mutations.** A new one would need claims of its own.
 - A grant or a refusal is only saved if the drawing and the figures that the reviewer's page sends back are still true.
-- If a reviewer has the current figures for someone else's waiting request, they can refuse it, and can grant it just when those show a fit. They can close any open exception or earlier drawing, and closing one earlier drawing leaves the others alone.
-- A new part, gap or request is saved as it was sent.
+- If a reviewer has the current figures for someone else's waiting request, they can refuse it, and can grant it just when those show a fit and the pieces and the time are allowed. The grant has the pieces and the time that they gave.
+- A reviewer can close an open exception just when they send the number that's left, with a note if that isn't 0. They can close any open earlier drawing, which leaves the others alone.
+- An entry, a voiding or a move is accepted whenever the rules above allow it. None of them touches a row that a worst case or a reviewer's figures are made from.
+- A new part, gap, request or entry of pieces is saved as it was sent, and a move's time becomes the use-by time.
 
 **Where the proofs stop.** They say nothing of a call that panics, which saves nothing. They take on trust that the store keeps its rows and indexes, that it makes one change at a time, and that the server knows who is calling. They don't cover the page, or rows that an earlier release saved.
 
-**Checked at run time.** The store checks the first list's rules again on every change, apart from the one that sizes still count. It also checks that only an admin sets someone else's name, which isn't proved. A release won't start on saved rows in which a gap fails, the part of an exception or an open earlier drawing is missing, or two sizes or two gaps have names that look the same.
+**Checked at run time.** The store checks the first list's rules again on every change, apart from the one that sizes still count, and checks each exception's kept totals against its entries. It also checks that only an admin sets someone else's name, which isn't proved. A release won't start on saved rows in which a gap fails, the part of an exception or an open earlier drawing is missing, an exception's totals are wrong or exceed its grant, or two sizes or two gaps have names that look the same.
 
-**Only tested.** The first four are compared with a plain model that builds every wiper. Drawn runs mix every kind of change to parts, gaps, exceptions and earlier drawings with stale screens, changes of role and restarts.
+**Only tested.** The first five are compared with a plain model that builds every wiper. Drawn runs mix every kind of change to parts, gaps, exceptions, pieces and earlier drawings with stale screens, changes of role, passing hours and restarts.
 - That a valid part, gap, request or withdrawal is accepted, that an edit saves what was typed, and that a refusal gives the right reason.
 - The room that's left for a part, a chain's sum line by line, how much a gap has to spare, the board's "In no gap", that every waiting request is on the board, and that every gap is listed, tightest first. Finding the requests that a grant would shut out is proved, but passing them to the screen is only tested.
-- That a change opens just one earlier drawing, and none if its part is in no gap. The lists of earlier drawings, and reading the history, with each change in it once.
-- That people who act at the same moment are answered as if they'd taken turns. Reviewers and an engineer also race on the built server's real threads.
+- That a change opens just one earlier drawing, and none if its part has never been in a gap. The lists of earlier drawings, and reading the history, with each change in it once.
+- Which exceptions are marked as used up or overdue, the board's counts, whether a request would fit with the used-up ones closed and which it names, the list of entries, and an exception's history.
+- That people who act at the same moment are answered as if they'd taken turns. Reviewers, an engineer and production also race on the built server's real threads.
 - That a visitor sees nothing, and only admins see email addresses. The compiler keeps all but the code for accounts from looking an address up. No table is private, since everyone who is signed in may read every row.
 - That no call gets a server error. The search for one doesn't get as far as loading the sample, withdrawing an invitation or setting a password.
-- That a long queue of requests doesn't multiply a screen's time, that no screen needs every past decision or entry in memory at once, and that the history is quick at 20,000 entries.
-- Lost replies, crashes and restarts, the sum that's shown while a chain is edited, and everything on the page, including that the longest names fit at 1,280 and 390 pixels.
+- That a long queue of requests doesn't multiply a screen's time, that no screen needs every past decision or entry in memory at once, that the history is quick at 20,000 entries, and that an exception's screen is at 5,000 entries of pieces.
+- That data from before pieces were counted opens as NOTES.md says.
+- Lost replies, crashes and restarts, the sum that's shown while a chain is edited, and everything on the page, including the board's order, time zones, and that the longest names fit at 1,280 and 390 pixels.
 
-Nothing can check that the engineers have recorded every gap, that a measurement is right, or that the pieces are gone when a reviewer closes something.
+Nothing can check that the engineers have recorded every gap, that a measurement or a count is right, or that the pieces are gone when a reviewer closes something.
 
 ## Finding your way
 
@@ -66,18 +77,19 @@ Nothing can check that the engineers have recorded every gap, that a measurement
 | src/audit.stet, changes.stet | The rules' check on the history, and reading it |
 | src/access.stet | Who may do what |
 | src/stacks.stet, effects.stet | Worst cases, the check on them, and what an exception does to them |
+| src/counts.stet, stocks.stet | Recording and voiding pieces, and what's left |
 | src/trials.stet | Verdicts on a whole queue of requests, from one pass over the gaps |
 | src/spelling.stet | When two names are the same |
-| src/safety.stet, what_if.stet, figures.stet | The harm to prevent, and what true figures are. Only proofs use these |
+| src/safety.stet, ledger.stet, what_if.stet, figures.stet | The harms to prevent, and what true figures are. Only proofs use these |
 | src/model.tests, draws.tests, runs.tests | The plain model, and the runs that compare the server with it |
 | The rest of src/ | Queries and mutations, each with its tests |
 | site/src/ | The screens |
-| test/ | Scripts that run the built server |
+| test/ | Scripts that run the built server, and data that an older release saved |
 
 The page uses Stet's look, data table, sortable list, combobox, dialog, menus, tabs, toasts and icons. The gauges and the chain diagram are drawn by hand, since Stet has no part for charts. A chain isn't a MultiSelect, since each link has a sign and a part can be in it twice. There are no tooltips, since every figure is printed beside its gauge. The history doesn't use the diff view, which is for files and documents, since a drawing's few values read better side by side.
 
 ## Putting it online
-Data that was saved before there were earlier drawings opens with none, and with an empty history. That older release can't read what this one saves, so back up first.
+Data that was saved before pieces were counted opens with all that was asked for left under each open exception. Data from before there were earlier drawings opens with none, and with an empty history. Neither older release can read what this one saves, so back up first.
 
 Stet's pages are experimental, and `stet doc KNOWN.pages` lists their known bugs.
 
