@@ -1,8 +1,7 @@
 # Notes
 
 ## Open questions
-- **Should a part that has been in a gap be deletable?** It still is, once nothing refers to it. So an engineer who takes a part out of its gaps, deletes or renumbers it, and records it afresh with a narrower range frees its room with no reviewer, since the new record has never been in a gap. Each of those steps is in the history. Instead, such a part could be kept for good, with its number.
-- **Should the rest of a batch that was granted in part be open to a new request?** While the exception is open, the same batch at the same size is refused as a repeat, even if it's used up. Production can ask for the rest once a reviewer has closed it.
+- **Should a ticked request be granted if its figures have changed since the confirmation opened?** The ticket grants all that are still waiting, but rule 10 forbids that, so it's left out and named, and can be ticked again. As on its own screen, that's so for a change in any of its gaps, even for the better, as when an older ticked request in the same gap is withdrawn. Instead, only a smaller margin could stop it.
 
 ## Who may see and do what
 Nobody joins without an admin's invitation, and each person has one role. Everyone who is signed in sees every part, gap and exception, and the history. A visitor sees none of them, and only admins see email addresses. An admin doesn't stand in for the other roles.
@@ -11,7 +10,7 @@ Nobody joins without an admin's invitation, and each person has one role. Everyo
 |-|-|
 | Production | Request an exception, withdraw their own request while it waits, record pieces under any open exception, and void their own entries |
 | Engineer | Record, change and delete parts and gaps |
-| Quality reviewer | Grant or refuse a request, move a use-by time, void any entry of pieces, and close an open exception or earlier drawing |
+| Quality reviewer | Grant or refuse a request, grant several at once, move a use-by time, void any entry of pieces, and close an open exception or earlier drawing |
 | Admin | Invite people, give them roles and disable them |
 
 ## Rules that must always hold
@@ -34,6 +33,7 @@ Nobody joins without an admin's invitation, and each person has one role. Everyo
 17. Every entry of pieces, voiding and move stays on record, unchanged, in the name of whoever made it.
 18. A used-up or overdue exception counts in every worst case until a reviewer closes it. Counts and times change no worst case, and put nobody's figures out of date.
 19. A close is saved only if the number of pieces left is the one that the reviewer saw, and it keeps that number. If any are left, it has a note.
+20. When several requests are granted at once, one that wasn't ticked is never granted with them. Each grant is on record like any other, in the reviewer's name, with its note, pieces and use-by time.
 
 ## Other rules
 - Sizes are typed in millimeters, with up to three decimals. A fourth is refused. No size or limit is beyond 10,000 mm.
@@ -45,13 +45,17 @@ Nobody joins without an admin's invitation, and each person has one role. Everyo
 - A decision keeps the earlier drawings that its figures counted, and still names one after it's closed or its part is deleted.
 - A part that has never been in a gap gets no earlier drawing. That goes by today's gaps and the history, so a part that left its last gap before there was a history counts as never in one. An earlier drawing that's open stays open if its part leaves every gap, or if the drawing is put back.
 - Two exceptions for the same part don't add up, since one piece can't come from both batches. The one that's further out counts.
-- A request is refused if its size is within the drawing, or if the same batch at the same size is already waiting or open. One that doesn't fit is taken, since it may fit later. An account's requests aren't limited.
+- A request is refused if its size is within the drawing, or if the same batch at the same size is already waiting, or is open with pieces left. A later voiding leaves the new request as it is. One that doesn't fit is taken, since it may fit later. An account's requests aren't limited.
 - A request follows a part that's renumbered while its form is open.
 - A part with two sizes that matter is recorded once for each, under one part number.
 - Part numbers, what's measured, gaps' names and batches are the same if they differ only in capitals, in the kind or number of spaces between words, in the kind of dash, or by characters that don't show.
 - A part that's in a chain twice counts as two separate pieces. A chain has up to 50 parts, and a gap needn't have an upper limit.
 - An exception for a part that's in no gap can be granted. The reviewer is warned that nothing was checked.
 - A refusal needs a reason.
+- A reviewer can tick from 1 to 50 waiting requests that are marked "Fits", and grant them at once, each in full, with one note and one use-by time. A time that isn't in the future grants none of them.
+- Ticked requests take their turns oldest first. Each one's margin in the confirmation, and the figures that its grant keeps, count the older ones that are granted with it.
+- A ticked request is left out, as it was, if at its turn it's no longer waiting, is the reviewer's own, doesn't fit, is in no gap, or has figures that have changed. The rest are still granted. The confirmation warns of those that it can foresee, and the board names each with its reason.
+- The confirmation shows the requests as they were when it opened. Cancelling keeps the ticks, and confirming clears them. A request that's no longer marked "Fits" loses its tick, and one that arrives has none.
 - The pieces left are those granted, less those used and scrapped in entries that aren't voided. An entry is for at least 1, and one for more than are left is refused with that number, even if it's also too late.
 - An open exception with none left is used up. One with pieces left is overdue from its use-by time on, by the server's clock, and its pieces can still be scrapped. Voiding an entry can turn a used-up one into an overdue one.
 - A use-by time is typed and shown in each person's own time zone. A move may bring it earlier. If two reviewers move it, the later move stands, and the history has both.

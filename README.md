@@ -10,6 +10,8 @@ Sign in at http://127.0.0.1:8081, and under People invite an engineer, someone i
 
 An account is taken to be one person, and that rests on the admins. One who invited two addresses of their own could ask with one and grant with the other. Any admin can demote or disable another.
 
+A part that has left its gaps can still be deleted or renumbered. So an engineer who does that, and records it afresh with a narrower range, opens no earlier drawing, and frees its room with no reviewer. The history shows each of those steps.
+
 `stet run --watch` and the tests need Node 22.15 or later, and the tests also use Chromium and Python 3.
 
     stet prove --thorough
