@@ -412,7 +412,7 @@ fn Model.put_gap(edit self, id: Str, gap: Gap) {
 fn Model.ask(edit self, person: Person, request: Request) {
   part = @parts.get(request.part_id) else fail Refusal.missing
   if part.smallest <= request.measured <= part.largest { fail Refusal.within_drawing }
-  for entry in @that_are(:waiting) + @that_are(:open) {
+  for entry in @that_are(:waiting) + @that_are(:open).filter(it => it.left() > 0) {
     other = entry.request
     if other.part_id == request.part_id
         and other.measured == request.measured

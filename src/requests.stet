@@ -13,6 +13,7 @@ import ./register { Exception, Request, max_request }
 import ./spelling
 import ./stacks { OffSize }
 import ./state { State }
+import ./stocks
 import ./what_if
 
 // No exception is ever deleted, so no number is used twice.
@@ -68,12 +69,20 @@ export mutation add(user: User, edit db: State, edit tx: Tx, request: Request) -
 }
 
 // Two shifts may report the same batch. Closing one of the pair would then leave the other open.
+// Once an exception is used up, the rest of its batch needs a new one.
 fn check_not_repeated(db: State, user: User, request: Request) {
   for number in access.exceptions_for(db, user, request.part_id) {
     other = access.exception(db, user, number)
     is_same = other.request.measured == request.measured
       and spelling.key_of(other.request.batch) == spelling.key_of(request.batch)
-    if is_same and other.status() is :waiting | :open {
+    if not is_same { continue }
+    is_current = match other.status() {
+      :waiting => true
+      :open => not stocks.of_open(db, number).is_used_up()
+      :closed | :refused | :withdrawn => false
+    }
+
+    if is_current {
       fail calls.invalid("{label(number)} is already for this batch at this size.", field: "batch")
     }
   }

@@ -1,6 +1,7 @@
 import test_tabs { css }
 import server/scenarios { kill, start }
-import ./factory { Factory, request }
+import ./counts
+import ./factory { Factory, at, request, wait_until }
 import ./history { in_little_memory, long_history }
 import ./main { play }
 import ./people { invited }
@@ -28,6 +29,33 @@ test "a batch isn't requested twice at one size, unless the first request was wi
     expect plant.pat.send(again) == 2
     plant.grant(2)
     expect plant.pat.send(again) fails e and e.message.starts_with("EX-2 is already")
+  })
+}
+
+test "the rest of a batch can be asked for once its exception is used up" {
+  play(() => {
+    plant = Factory.with_sample()
+    plant.grant(plant.ask(plant.arm_id, 520.78), 100)
+    plant.record(1, :used, 99)
+    expect plant.ask(plant.arm_id, 520.78) fails e
+      and e.message == "EX-1 is already for this batch at this size."
+    plant.record(1, each(:used, :scrapped), 1)
+    expect plant.ask(plant.arm_id, 520.78) == 2
+    expect plant.ask(plant.arm_id, 520.78) fails e
+      and e.message == "EX-2 is already for this batch at this size."
+
+    plant.pat.send(Server.counts.void(2, "Miscounted."))
+    expect plant.stock(1).left() == 1 and plant.read(2).status is :waiting
+    plant.grant(2)
+  })
+}
+
+test "a batch that's overdue still has pieces left, so it isn't asked for again" {
+  play(() => {
+    plant = Factory()
+    plant.grant(plant.ask(plant.arm_id, 300.5), 100, at(17))
+    wait_until(at(18))
+    expect plant.ask(plant.arm_id, 300.5) fails e and e.message.starts_with("EX-1 is already")
   })
 }
 
