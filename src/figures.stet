@@ -7,14 +7,26 @@ import ./stacks { Kind, OffSize }
 import ./state { State }
 import ./what_if { always_fits, as_asked, is_worst_case, lists_just }
 
-// Whether each request that a change has decided now holds the figures that were true just before.
+// Whether each request that a change has decided now holds the figures that were true at its turn.
 pub spec fn decisions_are_true(before: State, after: State) -> Bool {
   every number: Int {
-    if before.exceptions.row(number)?.progress is some(:waiting)
+    if before.exceptions.row(number) is some(exception)
+        and exception.progress is :waiting
         and after.exceptions.row(number)?.progress is some(:open(ruling) | :refused(ruling)) {
-      are_current(before, number, ruling.effects)
+      any counted: List<OffSize> {
+        (every off: OffSize { counted.has(off) == is_open_at_turn(before, after, number, off) })
+          and are_true(before, as_asked(number, exception), counted, ruling.effects)
+      }
     }
   }
+}
+
+// Whether this was open before the change, or is an older request that the same change grants.
+pub spec fn is_open_at_turn(before: State, after: State, number: Int, off: OffSize) -> Bool {
+  what_if.is_on_record(before, off, :open)
+    or (what_if.is_on_record(before, off, :waiting)
+      and off.number < number
+      and after.exceptions.row(off.number)?.progress is some(:open(_)))
 }
 
 // Whether `shown` is what this exception does now, beside just those that are open.

@@ -113,7 +113,7 @@ pub proof fn sum_is_worst_case(db: State, counted: [OffSize], chain: [Link], ter
   prove what_if.may_build(db, counted, chain, worst_case.widest(terms))
 }
 
-// The numbers of the exceptions, or of the earlier drawings, that are for parts in this chain.
+// The numbers of the exceptions, or of the earlier drawings, that are for parts in this chain, oldest first.
 pub fn involved(chain: [Link], counted: [OffSize], kind: Kind) -> List<Int> {
   claim every number: Int {
     result.has(number) == any off in counted {
@@ -122,7 +122,7 @@ pub fn involved(chain: [Link], counted: [OffSize], kind: Kind) -> List<Int> {
   }
 
   found = counted.filter(off => off.kind == kind and chain.any(link => link.part_id == off.part_id))
-  found.map(off => off.number)
+  found.map(off => off.number).sorted()
 }
 
 pub fn earlier_in(db: State, chain: [Link], counted: [OffSize]) -> List<EarlierRange> {

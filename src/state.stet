@@ -129,9 +129,13 @@ pub State is saved_state.Stored {
 
     has_figures = exceptions.all_changes(before.exceptions, (number, old_row, new_row) => {
       (some(was), some(ruling)) = (old_row, new_row?.decision()) else return true
-      was.progress is not :waiting
-        or ruling.effects
-          == effects.of(before, OffSize(number, was), stacks.off_sizes(before, :open))
+      if was.progress is not :waiting { return true }
+
+      // Requests that are decided in one change take their turns, oldest first.
+      granted_first = stacks.off_sizes(before, :waiting)
+        .filter(off => off.number < number and after.is_open(off.number))
+      ruling.effects
+        == effects.of(before, OffSize(number, was), stacks.off_sizes(before, :open) + granted_first)
     })
 
     kept_has_figures = tx.keeps_rule("a decision keeps the figures of its moment", has_figures)

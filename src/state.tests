@@ -237,6 +237,28 @@ test "a decision keeps the figures of its moment" {
   }
 }
 
+test "of two grants in one change, just the newer one's figures count the other" {
+  var before = sample_state()
+  before.exceptions.put(2, long_arm("left", "pat"))
+  alone = ruling_on(1, "bo")
+  [effect] = alone.effects else panic("the left arm is in one gap")
+  after_first = Ruling { ..alone, effects: [Effect { ..effect, others: [1, 3] }] }
+  after_second = Ruling { ..alone, effects: [Effect { ..effect, others: [2, 3] }] }
+
+  rule = some(Text("a decision keeps the figures of its moment"))
+  (first, second, expected) = each<(Progress, Ruling, Text?)>(
+    (Progress.open(alone), after_first, none),
+    (Progress.refused(alone), alone, none),
+    (Progress.open(alone), alone, rule),
+    (Progress.open(after_second), alone, rule),
+    (Progress.refused(alone), after_first, rule),
+  )
+  expect broken_from(before, :reviewer, db => {
+    db.exceptions.put(1, long_arm("left", "pat", first))
+    db.exceptions.put(2, long_arm("left", "pat", :open(second)))
+  }) == expected
+}
+
 test "a grant is for no more than was asked, and isn't overdue" {
   right = ruling_on(1, "bo")
   longest = Terms { pieces: 1_200, use_by: Moment.epoch() + 1ms }
