@@ -164,6 +164,12 @@ pub fn exception_to(db: State, user: User, number: Int, step: Step) -> Exception
   saved
 }
 
+// Returns why `user` may not grant this request now, or none if they may.
+pub fn refusal_to_grant(user: User, saved: Exception) -> Text? {
+  if saved.status() != Step.grant.needs { return "It {saved.status().news}." }
+  Text(try step_refusal(user, saved, :grant))
+}
+
 // Returns why `user` may not void this entry, or none if they may. `status` is its exception's.
 fn voiding_refusal(user: User, saved: PieceEntry, status: Status) -> CallError? {
   is_author = has_duty(user, :count) and saved.stamp.user_id == user.id

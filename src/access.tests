@@ -7,7 +7,7 @@ import ../share/sizes { Limits }
 import ./account { signed_in }
 import ./counts
 import ./drawings { Gap, Part }
-import ./factory
+import ./factory { granting_all }
 import ./gaps
 import ./main { play }
 import ./parts
@@ -110,6 +110,7 @@ fn set_up_users(name: Str) -> Customer {
   number = worker.send(Server.requests.add(factory.request(part_id, 13)))
   reviewer.send(Server.reviews.grant(seen_by(reviewer, number), "", 3))
   for fate in Fate.all { worker.send(Server.counts.record(number, fate, 1, "")) }
+  _ = reviewer.send(granting_all(reviewer, [mistake, number]))
 
   all_but_signing_in =
     "/_calls/* except /_calls/account/sign_in /_calls/reset/* /_calls/session /_calls/sign_out"
@@ -122,7 +123,7 @@ fn set_up_users(name: Str) -> Customer {
       (leaver, all_but_signing_in),
       (worker, "{all_but_reading} /_calls/requests/* /_calls/counts/*"),
       (engineer, "{all_but_reading} /_calls/parts/* /_calls/gaps/* /_calls/sample/*"),
-      (reviewer, "{all_but_reading} /_calls/reviews/* /_calls/counts/void"),
+      (reviewer, "{all_but_reading} /_calls/reviews/* /_calls/selections/* /_calls/counts/void"),
       (admin, "{all_but_reading} /_calls/people/*"),
     ],
   }
@@ -173,6 +174,8 @@ fn rehearse_clashes(initial: Str, reviewer: TestClient, engineer: TestClient, wo
     tighter = Gap { ..gap, limits: Limits { ..limits, most: 4 } }
     _ = engineer.send(Server.gaps.update(gap_id, Edit.of(gap, tighter)))
   })
+
+  rehearse(() => { _ = reviewer.send(granting_all(reviewer, numbers)) })
 
   wider = Edit.of(pair[0], Part { ..pair[0], largest: 3 })
   rehearse(() => { _ = engineer.send(Server.parts.update(ids[0], wider)) })

@@ -1,4 +1,5 @@
 // What everyone can read about exceptions.
+import json { Json }
 import server/backend { User }
 import ../share/earlier { EarlierRange }
 import ../share/effect { Effect }
@@ -17,6 +18,8 @@ import ./stocks
 
 // What a reviewer's decision rests on. The request itself never changes.
 pub data Case { number: Int, part: Part, effects: List<Effect> }
+
+pub Case is Json
 
 pub fn case_now(db: State, user: User, number: Int) -> Case {
   claim if succeeds {

@@ -20,6 +20,7 @@ import ./register { Fate, Quantity, Request }
 import ./requests
 import ./reviews
 import ./sample
+import ./selections { Outcome, Proposal }
 
 pub fn part(number: Str, name: Str, smallest: Length, largest: Length) -> Part {
   Part { number, name, feature: "Length", smallest, largest }
@@ -117,6 +118,20 @@ pub fn Factory.refusing(self, number: Int) -> ExportCall<()> {
 
 pub fn Factory.grant(self, number: Int, pieces: Int? = none, use_by: Moment? = none) {
   @rae.send(@granting(number, pieces, use_by))
+}
+
+pub fn previewed(reviewer: TestClient, numbers: [Int]) -> List<Proposal> {
+  reviewer.send(Server.selections.preview(Set.of(numbers)))
+}
+
+// The call that grants these on the figures as they are now.
+pub fn granting_all(
+  reviewer: TestClient,
+  numbers: [Int],
+  use_by: Moment? = none,
+) -> ExportCall<List<Outcome>> {
+  seen = Map.of(previewed(reviewer, numbers), it => (it.exception.number, it.fingerprint))
+  Server.selections.grant(seen, "", use_by)
 }
 
 // A time in UTC, on the day that a scene starts or a later one. It starts just after 9:00.

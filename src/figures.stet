@@ -14,8 +14,9 @@ pub spec fn decisions_are_true(before: State, after: State) -> Bool {
         and exception.progress is :waiting
         and after.exceptions.row(number)?.progress is some(:open(ruling) | :refused(ruling)) {
       any counted: List<OffSize> {
-        (every off: OffSize { counted.has(off) == is_open_at_turn(before, after, number, off) })
-          and are_true(before, as_asked(number, exception), counted, ruling.effects)
+        (every off: OffSize {
+          counted.has(off) == is_open_at_turn(before, after, number, off)
+        }) and are_true(before, as_asked(number, exception), counted, ruling.effects)
       }
     }
   }

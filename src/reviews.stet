@@ -103,7 +103,7 @@ fn checked_terms(tx: Tx, asked: Quantity, pieces: Int?, use_by: Moment?) -> Term
   Terms { pieces: granted, use_by }
 }
 
-fn check_future(tx: Tx, use_by: Moment) {
+pub fn check_future(tx: Tx, use_by: Moment) {
   if use_by <= tx.now {
     fail calls.invalid("Choose a time in the future.", field: "use_by")
   }

@@ -113,7 +113,8 @@ pub proof fn sum_is_worst_case(db: State, counted: [OffSize], chain: [Link], ter
   prove what_if.may_build(db, counted, chain, worst_case.widest(terms))
 }
 
-// The numbers of the exceptions, or of the earlier drawings, that are for parts in this chain, oldest first.
+// The numbers of the exceptions, or of the earlier drawings, that are for parts in this chain,
+// oldest first.
 pub fn involved(chain: [Link], counted: [OffSize], kind: Kind) -> List<Int> {
   claim every number: Int {
     result.has(number) == any off in counted {
