@@ -16,13 +16,14 @@ pub const run_length = 80
 table Kind      | weight: F64 {
   add_part      | 2
   change_part   | 3
-  delete_part   | 1.5
+  delete_part   | 2.5
   add_gap       | 2
   change_gap    | 2
   delete_gap    | 1
   ask           | 10
   withdraw      | 1
   grant         | 8
+  grant_ticked  | 3
   refuse        | 1.5
   close         | 2
   close_earlier | 1.5
@@ -124,6 +125,12 @@ fn draw_action(edit rng: Rng, seen: Model, kind: Kind) -> Action {
       use_by = if rng.chance(0.5) { some(draw_time(edit rng, seen)) } else { none }
       :grant(seen.case(entry), note, pieces, use_by)
     }
+    (:grant_ticked, some(entry)) => {
+      others = seen.that_are(:waiting).filter(it => it != entry and rng.chance(0.7))
+      ticked = (others + [entry]).map(it => it.number)
+      use_by = if rng.chance(0.5) { some(draw_time(edit rng, seen)) } else { none }
+      :grant_ticked(seen.confirmation(:rae, ticked).reversed(), note, use_by)
+    }
     (:record, some(entry)) => draw_recording(edit rng, entry)
     (:move_use_by, some(entry)) => :move_use_by(entry.number, draw_time(edit rng, seen), note)
     (:refuse, some(entry)) => :refuse(seen.case(entry), note)
@@ -219,6 +226,7 @@ fn kind_of(action: Action) -> Kind {
     :ask(_) => :ask
     :withdraw(_) => :withdraw
     :grant(_, _, _, _) => :grant
+    :grant_ticked(_, _, _) => :grant_ticked
     :refuse(_, _) => :refuse
     :close(_, _, _) => :close
     :close_earlier(_, _) => :close_earlier
@@ -232,6 +240,7 @@ fn kind_of(action: Action) -> Kind {
 test "the runs save every kind of change, and meet every refusal" {
   set_time_limit(2m)
   var saved = List<Kind>(), refused = List<(Kind, Refusal)>(), with_rivals = 0, held_up = 0
+  var in_turn = 0
   for seed in 0..64 {
     var rng = random.new(seed), past: List<Model> = [Model {}]
     for index in 0..run_length {
@@ -243,12 +252,19 @@ test "the runs save every kind of change, and meet every refusal" {
         :wait_an_hour => now.now += 1h
         :set_role(person, role) => now.roles[Int(person)] = role
         :act(person, action) => {
+          was = copy now
           now = now.after(person, action, index.zero_pad(3)) catch refusal {
             refused.push((kind_of(action), refusal))
             continue
           }
 
           saved.push(kind_of(action))
+          if action is :grant_ticked(seen, _, _) {
+            outcomes = was.grant_each(person, seen, "", none).1
+            refused += outcomes.filter_map(it => it.1.map(refusal => (Kind.grant_ticked, refusal)))
+            granted = seen.filter(case => outcomes.has((case.number, none)))
+            if granted.any(case => case != was.case(was.entries[case.number - 1])) { in_turn += 1 }
+          }
         }
       }
 
@@ -266,4 +282,11 @@ test "the runs save every kind of change, and meet every refusal" {
   expect refused.has((:grant, :out_of_date)) and refused.has((:refuse, :out_of_date))
   expect refused.has((:close, :out_of_date)) and refused.has((:move_use_by, :in_the_past))
   expect with_rivals >= 40 and held_up >= 20
+
+  // Ticked requests are left out for each reason, and some count an older one that's granted too.
+  for refusal in [Refusal.too_late, :own_request, :breaks_a_gap, :in_no_gap, :out_of_date] {
+    expect refused.has((:grant_ticked, refusal))
+  }
+
+  expect in_turn >= 10
 }

@@ -29,6 +29,7 @@ pub type Action =
   | ask(Request)
   | withdraw(number: Int)
   | grant(seen: Case, note: Text, pieces: Int?, use_by: Moment?)
+  | grant_ticked(seen: List<Case>, note: Text, use_by: Moment?)
   | refuse(seen: Case, note: Text)
   | close(number: Int, left: Int, note: Text)
   | close_earlier(number: Int, note: Text)
@@ -56,6 +57,7 @@ pub table Refusal | words: Str {
   too_many        | "too many"
   overdue         | "is overdue"
   unexplained     | "Say what became of"
+  in_no_gap       | "is in no gap"
   breaks_a_gap    | " its limit."
 }
 
@@ -280,6 +282,10 @@ pub fn Model.after(self, person: Person, action: Action, new_id: Str) -> Model {
       if use_by is some(time) and time <= @now { fail Refusal.in_the_past }
       entry.times.push(use_by)
     }
+    :grant_ticked(seen, note, use_by) => {
+      if use_by is some(time) and time <= @now { fail Refusal.in_the_past }
+      next = @grant_each(person, seen, note, use_by).0
+    }
     :record(number, fate, count, note) => {
       id = @entries.sum(it => Int(it.takings.size)) + 1
       next.record(number, Taking { id, fate, count, note, author: person })
@@ -319,6 +325,45 @@ pub fn Model.after(self, person: Person, action: Action, new_id: Str) -> Model {
   next
 }
 
+// Granting several is granting each in full, oldest first. This also says why any was left out.
+pub fn Model.grant_each(
+  self,
+  person: Person,
+  seen: [Case],
+  note: Str,
+  use_by: Moment?,
+) -> (Model, List<(Int, Refusal?)>) {
+  var next = copy self, outcomes = List<(Int, Refusal?)>()
+  for case in seen.sorted_by(it => it.number) {
+    next = next.after_turn(person, case, note, use_by) catch refusal {
+      outcomes.push((case.number, refusal))
+      continue
+    }
+
+    outcomes.push((case.number, none))
+  }
+
+  (next, outcomes)
+}
+
+fn Model.after_turn(self, person: Person, seen: Case, note: Str, use_by: Moment?) -> Model {
+  entry = @entries[seen.number - 1]
+  entry.check_is(:waiting)
+  if entry.asker() != person and @case(entry).effects.is_empty() { fail Refusal.in_no_gap }
+  @after(person, :grant(seen, note, none, use_by), "")
+}
+
+// What a confirmation rests on: each request's figures, once the older ones have had their turns.
+pub fn Model.confirmation(self, person: Person, numbers: [Int]) -> List<Case> {
+  var cases = List<Case>()
+  for number in numbers.sorted() {
+    so_far = @grant_each(person, cases, "", none).0
+    cases.push(so_far.case(so_far.entries[number - 1]))
+  }
+
+  cases
+}
+
 fn Model.values_of(self, id: Str) -> Map<Text, List<Text>> {
   var values = Map<Text, List<Text>>()
   if @parts.get(id) is some(part) {
@@ -345,7 +390,7 @@ pub fn role_for(action: Action) -> Role? {
   match action {
     :withdraw(_) | :void(_, _) => none
     :ask(_) | :record(_, _, _, _) => Role.production
-    :move_use_by(_, _, _) => Role.reviewer
+    :grant_ticked(_, _, _) | :move_use_by(_, _, _) => Role.reviewer
     :grant(_, _, _, _) | :refuse(_, _) | :close(_, _, _) | :close_earlier(_, _) => Role.reviewer
     else => Role.engineer
   }

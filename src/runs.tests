@@ -21,12 +21,19 @@ import ./people { invited }
 import ./register { Terms }
 import ./requests { Forecast }
 import ./reviews
+import ./selections
 import ./drawings
+import ./factory
 
 with scenarios
 
 // If a request races with a change to its part, only `against` shows which came first.
-type Answer = saved | added(id: Text) | asked(number: Int, against: Span) | refused(Refusal)
+type Answer =
+  | saved
+  | added(id: Text)
+  | asked(number: Int, against: Span)
+  | took_turns(List<(Int, Refusal?)>)
+  | refused(Refusal)
 
 // `past` has the model as it was after each change so far.
 data Run { admin: TestClient, people: List<(TestClient, Text)>, past: List<Model> }
@@ -60,6 +67,11 @@ fn send(client: TestClient, action: Action) -> Answer {
     :withdraw(number) => client.send(Server.requests.withdraw(number))
     :grant(seen, note, pieces, use_by) =>
       client.send(Server.reviews.grant(Seen.of(seen), note, pieces, use_by))
+    :grant_ticked(seen, note, use_by) => {
+      fingerprints = Map.of(seen, case => (case.number, selections.fingerprint(case)))
+      outcomes = client.send(Server.selections.grant(fingerprints, note, use_by))
+      return :took_turns(outcomes.map(it => (it.number, it.refusal.map(why => refusal_in(why)))))
+    }
     :record(number, fate, count, note) =>
       client.send(Server.counts.record(number, fate, count, note))
     :void(id, reason) => client.send(Server.counts.void(id, reason))
@@ -73,12 +85,14 @@ fn send(client: TestClient, action: Action) -> Answer {
   :saved
 }
 
+fn refusal_in(message: Str) -> Refusal {
+  [refusal] = Refusal.all.filter(it => message.contains(it.words))
+    else panic("the model knows no such refusal: {message}")
+  refusal
+}
+
 fn answer_to(client: TestClient, action: Action) -> Answer {
-  send(client, action) catch e {
-    [refusal] = Refusal.all.filter(it => e.message.contains(it.words))
-      else panic("the model knows no such refusal: {e.message}")
-    :refused(refusal)
-  }
+  send(client, action) catch e { :refused(refusal_in(e.message)) }
 }
 
 // The model's answer, and the model afterward. It takes only a new row's id from the server's.
@@ -88,6 +102,7 @@ fn foretell(model: Model, person: Person, action: Action, given: Answer) -> (Ans
   answer: Answer = match action {
     :add_part(_) | :add_gap(_) => :added(new_id)
     :ask(request) => :asked(next.entries.size, allowed_by(model.parts[request.part_id]))
+    :grant_ticked(seen, note, use_by) => :took_turns(model.grant_each(person, seen, note, use_by).1)
     else => :saved
   }
 
@@ -129,6 +144,7 @@ fn Run.compare(self) {
   compare_parts(model, reader)
   compare_gaps(model, reader)
   compare_history(model, reader)
+  compare_confirmation(model, @client(:rae))
   for entry in model.entries {
     compare_exception(model, reader, entry)
     expect takings_shown(reader, entry.number) == takings_of(entry)
@@ -154,6 +170,18 @@ fn Run.compare(self) {
         model.case(entry).effects.map(it => margin(it.limits, it.with_it)).min(),
       )
     )
+}
+
+// With every waiting request ticked.
+fn compare_confirmation(model: Model, rae: TestClient) {
+  numbers = model.that_are(:waiting).map(entry => entry.number)
+  if numbers.is_empty() { return }
+  (shown, cases) = (factory.previewed(rae, numbers), model.confirmation(:rae, numbers))
+  expect shown.map(it => (it.exception.number, it.refusal.map(why => refusal_in(why))))
+    == model.grant_each(:rae, cases, "", none).1
+  expect shown.map(it => it.spare)
+    == cases.map(case => case.effects.map(it => margin(it.limits, it.with_it)).min())
+  expect shown.map(it => it.fingerprint) == cases.map(selections.fingerprint)
 }
 
 fn compare_ranges(shown: [ListedEarlier], ranges: [OldRange]) {

@@ -24,7 +24,7 @@ import ./state { State }
 data Turn { case: Case, follows: List<Int>, refusal: Text? }
 
 // The figures of 50 requests can be too large to send back, so this stands for a request's.
-fn fingerprint(case: Case) -> Text { codec.hex(sha256.sha256(json.encode(case))) }
+pub fn fingerprint(case: Case) -> Text { codec.hex(sha256.sha256(json.encode(case))) }
 
 // `seen` has the fingerprints that the reviewer was sent, or is none if they've yet to see any.
 fn take_turns(db: State, user: User, ticked: Set<Int>, seen: Map<Int, Text>?) -> List<Turn> {
