@@ -79,6 +79,16 @@ form:has(> .with-preview) { max-width: none }
 .history li::before { content: ""; position: absolute; top: .35rem; left: -6px; width: 10px; height: 10px; border-radius: 50%; background: var(--primary) }
 .history p { margin-top: .3rem; white-space: pre-wrap }
 
+/* Granting several at once. A tick box is above its row's link, and has room for a thumb. */
+#waiting > form { display: block; max-width: none }
+#outcomes { scroll-margin-top: 6rem }
+#outcomes:empty { display: none }
+.tick { position: relative; z-index: 1; flex: none; align-self: stretch; width: 2.75rem; margin: -.6rem -.75rem; padding: .6rem .75rem }
+.tick-bar { padding-block: .75rem }
+dialog.selection { width: 56rem }
+dialog.selection form { max-width: none }
+@media (min-width: 48rem) { dialog.selection td.margin { width: 30% } }
+
 /* An earlier drawing */
 .earlier-row small { white-space: normal }
 .earlier-row > div > a { font-weight: 500 }

@@ -141,6 +141,18 @@ test "nothing that people can type runs off any screen" {
     asking = pat.open_tab("/exceptions/new?part={ids[1]}")
     asking.type("Measured size", "8")
     found += spills(asking) + spills(signed_in("admin").open_tab("/people"))
+
+    // With EX-1 closed, two requests each fit. The second is left out, and its reason quotes the
+    // gap.
+    rae.send(factory.closing(1, 0, ""))
+    _ = pat.send(Server.requests.add(Request { ..factory.request(ids[0], 7), batch: name }))
+    reviewer.visit("/")
+    for control in ["Select EX-2", "Select EX-3", "Grant selected", "Grant"] {
+      reviewer.click(control)
+      found += spills(reviewer)
+    }
+
+    expect reviewer.has_text(css("#outcomes"), "EX-3 was left out")
     expect found == []
   })
 }

@@ -2,6 +2,7 @@
 // the older ones that are granted with it.
 import calls
 import codec
+import fields
 import json
 import sha256
 import server/backend { Tx, User }
@@ -77,6 +78,8 @@ pub data Proposal {
   refusal: Text?,
   fingerprint: Text,
 }
+
+pub Proposal is fields.Fields
 
 // What granting these would do, oldest first.
 export query preview(user: User, db: State, ticked: Set<Int>) -> List<Proposal> {

@@ -1,7 +1,8 @@
 // The ticket's cases start from the sample, and are in millimeters.
 import calls { Edit, ExportCall }
 import tasks
-import server/scenarios { TestClient, kill, start }
+import test_tabs { BrowserTab, css }
+import server/scenarios { becomes_true, kill, start, wait }
 import ../share/sizes { Length, Limits }
 import ../share/status { Status }
 import ./account { signed_in }
@@ -181,5 +182,283 @@ test "grants that are sent again after a crash or a failed disk are saved once, 
     _ = simulate(() => same_call.post_call(call))
     expect told(same_call.send(call)) == ["1: granted", "2: granted", "3: granted"]
     expect waiting(plant) == [4]
+  })
+}
+
+// ## Through the page
+
+fn tick(tab: BrowserTab, numbers: [Int]) {
+  for number in numbers { tab.click("Select EX-{number}") }
+}
+
+// Which of the requests up to `last` have a tick box, and which are ticked.
+fn boxes(tab: BrowserTab, last: Int) -> (List<Int>, List<Int>) {
+  offered = List.filled_by(last, i => Int(i) + 1).filter(it => tab.is_visible("Select EX-{it}"))
+  (offered, offered.filter(it => tab.is_checked("Select EX-{it}")))
+}
+
+fn listed_in(tab: BrowserTab, column: Int) -> List<Text> {
+  tab.texts(css("dialog td:nth-child({column})"))
+}
+
+fn news(tab: BrowserTab) -> List<Text> { tab.texts(css("#outcomes strong, #outcomes p")) }
+
+test "a reviewer grants three at once, and each is on record after a restart" with test_tabs {
+  play(() => {
+    plant = monday()
+    tab = plant.rae.open_tab("/")
+    tick(tab, [3, 1, 2])
+    tab.click("Grant selected")
+    expect listed_in(tab, 1) == [
+      "EX-1 · Driver arm WA-210 · Length",
+      "EX-2 · Thrust washer TW-530 · Thickness",
+      "EX-3 · Pivot bushing BU-550 · Bore",
+    ]
+    expect listed_in(tab, 2) == ["520.780 mm", "0.830 mm", "12.070 mm"]
+    expect listed_in(tab, 3) == ["LOT-7", "LOT-7", "LOT-7"]
+    expect listed_in(tab, 4) == ["1,200", "5,000", "300"]
+    expect listed_in(tab, 5) == ["270 µm to spare", "50 µm to spare", "13 µm to spare"]
+    tab.type("Note (optional)", "Monday's board")
+    tab.type("Use by (optional)", "2027-03-01T17:00")
+    tab.set_network(each(:ok, :lost_request(1), :lost_reply(1), :repeat(5s)))
+    tab.click("Grant")
+    expect becomes_true(30s, () => news(tab) == ["EX-1, EX-2 and EX-3 were granted."])
+    expect boxes(tab, 4) == ([4], [])
+
+    wait(10s)
+    kill()
+    start([])
+    expect waiting(plant) == [4]
+    for i, pieces in ["1,200", "5,000", "300"] {
+      tab.visit("/exceptions/{i + 1}")
+      expect tab.texts(css(".counts .main dd")) == [pieces]
+      expect tab.texts(css(".history li:last-child :is(strong, span, p)"))
+        == ["Granted by rae", "{pieces} pieces, to use by Mar 1, 2027, 5:00 PM", "Monday's board"]
+    }
+
+    worst = plant.worst_cases()
+    expect worst.has("Driver blade to windshield edge: 35.770 to 39.850 mm")
+    expect worst.has("Pivot end float: 0.080 to 0.400 mm")
+    expect worst.has("Shaft to bushing: 0.030 to 0.097 mm")
+  })
+}
+
+test "cancelling keeps the ticks, a past time grants nothing, and no time is needed"
+    with test_tabs {
+  play(() => {
+    plant = monday()
+    tab = plant.rae.open_tab("/")
+    expect tab.is_disabled("Grant selected")
+    tick(tab, [1, 2, 4, 2])
+    tab.click("Grant selected")
+    tab.click("Cancel")
+    expect waiting(plant) == [1, 2, 3, 4] and boxes(tab, 4).1 == [1, 4]
+
+    tab.click("Grant selected")
+    tab.type("Use by (optional)", "2027-03-01T08:00")
+    tab.click("Grant")
+    expect tab.texts(css(".field-error")) == ["Choose a time in the future."]
+    expect waiting(plant) == [1, 2, 3, 4]
+    tab.type("Use by (optional)", "")
+    tab.click("Grant")
+    expect news(tab) == ["EX-1 and EX-4 were granted."] and waiting(plant) == [2, 3]
+    expect plant.stock(1).use_by is none and plant.stock(4).use_by is none
+    expect plant.worst_cases().has("Passenger blade to windshield edge: 40.950 to 44.850 mm")
+  })
+}
+
+test "only a reviewer has tick boxes, and only for the requests that fit" with test_tabs {
+  play(() => {
+    plant = monday()
+    _ = plant.ask(part_id(plant, "TW-530", "Thickness"), 0.9)
+    _ = plant.ask(plant.eva.send(Server.parts.add(factory.part("C-1", "Cap", 5, 6))), 7)
+    tab = plant.rae.open_tab("/")
+    expect tab.texts(css("#waiting .badge"))[4..] == ["Doesn't fit", "In no gap"]
+    expect boxes(tab, 6) == ([1, 2, 3, 4], [])
+    for other in [copy plant.pat, copy plant.eva, signed_in("admin")] {
+      expect other.open_tab("/").count(css("#waiting :is(input, button)")) == 0
+    }
+  })
+}
+
+test "a request that's withdrawn under the confirmation is left out, and named" with test_tabs {
+  play(() => {
+    plant = monday()
+    tab = plant.rae.open_tab("/")
+    tick(tab, [1, 2, 3])
+    tab.click("Grant selected")
+    plant.pat.send(Server.requests.withdraw(2))
+    wait(each(0s, 20s))
+    tab.click("Grant")
+    expect news(tab)
+      == ["EX-1 and EX-3 were granted.", "EX-2 was left out. It has already been withdrawn."]
+    expect statuses(plant, 4) == [:open, :withdrawn, :open, :waiting]
+  })
+}
+
+test "a request that arrives meanwhile isn't ticked, and leaves the ticks alone" with test_tabs {
+  play(() => {
+    plant = monday()
+    (tab, is_confirming) = (plant.rae.open_tab("/"), each(false, true))
+    tick(tab, [1, 2])
+    if is_confirming { tab.click("Grant selected") }
+    _ = plant.ask(part_id(plant, "PS-510", "Diameter"), 11.97)
+    wait(20s)
+    if not is_confirming {
+      expect boxes(tab, 5) == ([1, 2, 3, 4, 5], [1, 2])
+      tab.click("Grant selected")
+    }
+
+    tab.click("Grant")
+    expect news(tab) == ["EX-1 and EX-2 were granted."] and waiting(plant) == [3, 4, 5]
+  })
+}
+
+test "no more than 50 are ticked, or granted at once" with test_tabs {
+  set_time_limit(3m)
+  play(() => {
+    plant = Factory()
+    numbers = List.filled_by(51, i => {
+      id = plant.eva.send(Server.parts.add(factory.part("P-{i}", "Pin", 9.9, 10.1)))
+      limits = Limits { least: 9, most: 11 }
+      _ = plant.eva.send(Server.gaps.add(factory.gap("Gap {i}", limits, [(:adds, id)])))
+      plant.ask(id, 10.2)
+    })
+
+    shown = previewed(plant.rae, numbers[..50]) + previewed(plant.rae, [51])
+    seen = Map.of(shown, it => (it.exception.number, it.fingerprint))
+    expect plant.rae.send(Server.selections.grant(seen, "", none)) fails e
+      and e.message == "Tick from 1 to 50 requests."
+    expect waiting(plant) == numbers
+
+    tab = plant.rae.open_tab("/")
+    tick(tab, numbers[..50])
+    expect tab.is_disabled("Select EX-51") and tab.is_enabled("Select EX-50")
+    expect tab.is_visible("50 ticked, which is the most at once")
+    tab.click("Grant selected")
+    expect listed_in(tab, 5) == List.filled(50, Text("800 µm to spare"))
+    tab.click("Grant")
+    expect waiting(plant) == [51] and tab.is_enabled("Select EX-51")
+  })
+}
+
+test "the confirmation counts the older ticks, and warns of one that they shut out" with test_tabs {
+  play(() => {
+    plant = Factory()
+    _ = (plant.ask(plant.arm_id, 300.5), plant.ask(plant.blade_id, 180.35))
+    _ = plant.ask(plant.blade_id, 180.2)
+    tab = plant.rae.open_tab("/")
+    tick(tab, [1, 2, 3])
+    tab.click("Grant selected")
+    why =
+      "It doesn't fit after EX-1: “Edge” could narrow to 18.550 mm, which is 50 µm under its limit."
+    expect listed_in(tab, 5) == [
+      "200 µm to spare",
+      "50 µm past the limit It will be left out. {why}",
+      "100 µm to spare After EX-1",
+    ]
+    tab.click("Grant")
+    expect news(tab) == ["EX-1 and EX-3 were granted.", "EX-2 was left out. {why}"]
+  })
+}
+
+test "figures that change under the confirmation aren't granted until they're seen" with test_tabs {
+  play(() => {
+    plant = Factory()
+    _ = plant.ask(plant.arm_id, 300.5)
+    tab = plant.rae.open_tab("/")
+    tick(tab, [1])
+    tab.click("Grant selected")
+    plant.grant(plant.ask(plant.blade_id, 180.2))
+    wait(20s)
+    tab.click("Grant")
+    expect news(tab) == ["Nothing was granted.", "EX-1 was left out. {stale}"]
+
+    wait(1s)
+    tick(tab, [1])
+    tab.click("Grant selected")
+    expect listed_in(tab, 5) == ["100 µm to spare"]
+    tab.click("Grant")
+    expect news(tab) == ["EX-1 was granted."]
+  })
+}
+
+test "a tick outlasts a look at another screen, but not its request's fit" with test_tabs {
+  play(() => {
+    plant = monday()
+    tab = plant.rae.open_tab("/")
+    tick(tab, [1, 2])
+    tab.click("Driver arm, 380 µm over")
+    tab.back()
+    expect boxes(tab, 4).1 == [1, 2]
+
+    plant.grant(plant.ask(plant.blade_id, 300.85))
+    expect becomes_true(15s, () => tab.is_visible("1 ticked"))
+    plant.rae.send(factory.closing(5))
+    expect becomes_true(15s, () => boxes(tab, 4) == ([1, 2, 3, 4], [2]))
+  })
+}
+
+test "the ticks can't change while the confirmation is on its way, so it lists just those"
+    with test_tabs {
+  play(() => {
+    plant = monday()
+    tab = plant.rae.open_tab("/")
+    tick(tab, [1, 2])
+    tab.set_network(:late_request(3s), only: "preview")
+    tab.click("Grant selected")
+    tick(tab, [2, 3])
+    expect boxes(tab, 4).1 == [1, 2]
+    wait(10s)
+    expect listed_in(tab, 2) == ["520.780 mm", "0.830 mm"]
+  })
+}
+
+test "it all works by keyboard" with test_tabs {
+  play(() => {
+    plant = monday()
+    tab = plant.rae.open_tab("/")
+    tab.focus("Select EX-3")
+    for key in ["space", "tab", "tab", "space", "tab", "tab", "enter"] { tab.press(key) }
+    expect tab.is_focused(css("dialog h2"))
+    tab.press("escape")
+    expect tab.is_focused("Grant selected") and boxes(tab, 4).1 == [3, 4]
+    wait(1s)
+    tab.press("enter")
+    wait(1s)
+    tab.press_in("Grant", "enter")
+    expect news(tab) == ["EX-3 and EX-4 were granted."] and tab.is_focused(css("#outcomes"))
+  })
+}
+
+test "on a phone, a tap beside a tick box ticks it, and doesn't open the request" with test_tabs {
+  set_time_limit(2m)
+  play(() => {
+    plant = monday()
+    test_tabs.open_blank_tab(browser: "phone").add_touch_screen()
+    tab = plant.rae.open_tab("/", browser: "phone")
+    tab.resize(390, 800)
+    target = css("#waiting li:first-child .tick")
+    expect tab.bounding_box(target).width >= 44 and tab.bounding_box(target).height >= 44
+    for control in [target, "Grant selected", "Grant"] { tab.tap(control) }
+    expect becomes_true(10s, () => news(tab) == ["EX-1 was granted."])
+  })
+}
+
+test "a confirmation doesn't start with the last one's note, time or ticks" with test_tabs {
+  play(() => {
+    tab = monday().rae.open_tab("/")
+    tick(tab, [1])
+    tab.click("Grant selected")
+    tab.type("Note (optional)", "Monday's board")
+    tab.type("Use by (optional)", "2027-03-01T17:00")
+    tab.click("Grant")
+    tick(tab, [2])
+    tab.reload()
+    expect boxes(tab, 4).1 == []
+    tick(tab, [3])
+    tab.click("Grant selected")
+    expect listed_in(tab, 2) == ["12.070 mm"]
+    expect tab.value("Note (optional)") == "" and tab.value("Use by (optional)") == ""
   })
 }

@@ -4,13 +4,16 @@ import widgets/relative_time { RelativeTime }
 import ../../share/sizes { micrometers }
 import ../../share/status { label, pieces_text }
 import ../../share/stock { Mark }
+import ../../share/ticks { max_ticks }
 import ../../src/account
 import ../../src/counts
 import ../../src/listings { ListedException, Open, Waiting }
+import ../../src/selections { Outcome, Proposal }
 import ./earlier_views { EarlierList }
 import ./gaps_screen { GapTable }
 import ./labels { MarkBadge }
 import ./layout { Shell }
+import ./selection_views { GrantDialog, Outcomes }
 
 view BoardScreen() at "/" in Shell {
   live me = await Server.account.me()
@@ -37,17 +40,7 @@ view BoardScreen() at "/" in Shell {
     <GettingStarted me={@me}/>
   }
   <div class="columns">
-    <section id="waiting">
-      <h2>"Waiting for a decision"</h2>
-      if @board.waiting.is_empty() { <p class="empty">"No requests are waiting."</p> }
-      <ul class="list">
-        for waiting in @board.waiting key waiting.exception.number {
-          <ExceptionRow exception={waiting.exception} footnote={hint(waiting)}>
-            <FitBadge waiting={waiting}/>
-          </ExceptionRow>
-        }
-      </ul>
-    </section>
+    <WaitingList rows={@board.waiting} may_grant={@me.duties.has(:review)}/>
     <section id="open">
       <h2>"Open on the line"</h2>
       if @board.open.is_empty() { <p class="empty">"No exceptions are open."</p> }
@@ -72,6 +65,83 @@ view BoardScreen() at "/" in Shell {
       <GapTable rows={@board.tightest}/>
     </section>
   }
+}
+
+// This is outside the view, so that the ticks are still there after a look at another screen.
+var ticked = Set<Int>()
+
+view WaitingList(rows: List<Waiting>, may_grant: Bool) {
+  live tickable = rows
+    .filter(row => may_grant and row.spare is some(spare) and spare >= 0)
+    .map(row => row.exception.number)
+  live is_full = @ticked.size >= max_ticks
+  var proposals: List<Proposal>? = none
+  var outcomes: List<Outcome>? = none
+
+  // A tick goes with its box, or it couldn't be taken back.
+  task drop_ticks {
+    restart on @tickable
+
+    @ticked.retain(number => @tickable.has(number))
+  }
+
+  <section id="waiting">
+    <h2>"Waiting for a decision"</h2>
+    <div id="outcomes" role="status" tabindex="-1">
+      if @outcomes is some(outcomes) { <Outcomes outcomes={outcomes}/> }
+    </div>
+    if rows.is_empty() { <p class="empty">"No requests are waiting."</p> }
+    <form on.submit={@proposals = await Server.selections.preview(@ticked)}>
+      <ul class="list">
+        for waiting in rows key waiting.exception.number {
+          number = waiting.exception.number
+          <ExceptionRow exception={waiting.exception} footnote={hint(waiting)}>
+            view lead() {
+              if @tickable.has(number) {
+                <label class="tick">
+                  <input
+                    type="checkbox"
+                    aria-label="Select {label(number)}"
+                    checked={@ticked.has(number)}
+                    disabled={@is_full and not @ticked.has(number)}
+                    on.change={
+                      if checked {
+                        _ = @ticked.add(number)
+                      } else {
+                        _ = @ticked.swap_remove(number)
+                      }
+                    }
+                  />
+                </label>
+              } else if may_grant {
+                <span class="tick"></span>
+              }
+            }
+            <FitBadge waiting={waiting}/>
+          </ExceptionRow>
+        }
+      </ul>
+      if may_grant and not rows.is_empty() {
+        <div class="row tick-bar">
+          <button class="primary" disabled={@ticked.is_empty()}>"Grant selected"</button>
+          <small class="muted" role="status">
+            "{@ticked.size} ticked"
+            if @is_full { ", which is the most at once" }
+          </small>
+        </div>
+      }
+    </form>
+    if @proposals is some(proposals) {
+      <GrantDialog
+        proposals={proposals}
+        on.cancel={@proposals = none}
+        on.done={
+          (@proposals, @outcomes, @ticked) = (none, value, Set())
+          Window.focus("outcomes")
+        }
+      />
+    }
+  </section>
 }
 
 fn hint(waiting: Waiting) -> Text? {
@@ -102,8 +172,14 @@ view GettingStarted(me: account.Me) {
   </div>
 }
 
-pub view ExceptionRow(exception: ListedException, children: view(), footnote: Text? = none) {
+pub view ExceptionRow(
+  exception: ListedException,
+  children: view(),
+  footnote: Text? = none,
+  lead: view() = view() {},
+) {
   <li class="exception-row">
+    lead()
     <div>
       <a href="/exceptions/{exception.number}">"{exception.part}, {exception.miss}"</a>
       <small>
