@@ -1,4 +1,5 @@
 import calls { Edit, Seen }
+import extra/data_table { Query }
 import server/access_test { Customer }
 import server/request_search
 import server/scenarios { Reply, TestClient, anonymous, kill, main_host, start }
@@ -110,7 +111,19 @@ fn set_up_users(name: Str) -> Customer {
   number = worker.send(Server.requests.add(factory.request(part_id, 13)))
   reviewer.send(Server.reviews.grant(seen_by(reviewer, number), "", 3))
   for fate in Fate.all { worker.send(Server.counts.record(number, fate, 1, "")) }
-  _ = reviewer.send(granting_all(reviewer, [mistake, number]))
+  worker.send(Server.counts.record(number, :used, 1, ""))
+  newest = worker.send(Server.counts.entries(number, Query {})).rows[0]
+  worker.send(Server.counts.void(newest.id, "Miscounted."))
+  short = worker.send(Server.requests.add(factory.request(part_id, 9.5)))
+  _ = reviewer.send(granting_all(reviewer, [mistake, short]))
+  reviewer.send(factory.closing(short))
+
+  spare = factory.part("spare-{name}", name, 1, 2)
+  engineer.send(Server.parts.delete(engineer.send(Server.parts.add(spare)), Seen.of(spare)))
+  drawn = factory.part(name, name, 10, 11)
+  _ = engineer.send(Server.parts.update(part_id, Edit.of(drawn, Part { ..drawn, largest: 10.5 })))
+  [earlier] = reviewer.send(Server.parts.one(part_id)).earlier else panic("it was just narrowed")
+  reviewer.send(Server.reviews.close_earlier(earlier.number, ""))
 
   all_but_signing_in =
     "/_calls/* except /_calls/account/sign_in /_calls/reset/* /_calls/session /_calls/sign_out"
