@@ -43,10 +43,10 @@ pub fn OffSize.is_same_as(self, other: OffSize) -> Bool {
 pub fn off_sizes(db: State, status: Status) -> List<OffSize> {
   claim what_if.lists_just(db, status, result)
 
-  // The rows are large, so they're read one at a time.
+  // The rows are large, so they're read one at a time, and aren't copied.
   numbers = db.exceptions.all_with_key(it => it.status, status.name).keys()
   excepted = numbers.map(number => {
-    OffSize(number, db.exceptions.get(number) else panic("it was just listed"))
+    db.exceptions.read(number, row => OffSize(number, row)) else panic("it was just listed")
   })
 
   earlier = db.earlier.all_with_key(it => it.status, status.name).to_list()
