@@ -29,7 +29,6 @@ pub fn fingerprint(case: Case) -> Text { codec.hex(sha256.sha256(json.encode(cas
 
 // `seen` has the fingerprints that the reviewer was sent, or is none if they've yet to see any.
 fn take_turns(db: State, user: User, ticked: Set<Int>, seen: Map<Int, Text>?) -> List<Turn> {
-  access.permit(user, :review)
   if not 1 <= ticked.size <= max_ticks {
     fail calls.invalid("Tick from 1 to {max_ticks} requests.")
   }
@@ -83,6 +82,7 @@ pub Proposal is fields.Fields
 
 // What granting these would do, oldest first.
 export query preview(user: User, db: State, ticked: Set<Int>) -> List<Proposal> {
+  access.permit(user, :review)
   take_turns(db, user, ticked, none).map(turn => Proposal {
     exception: listings.listed(db, user, turn.case.number),
     pieces: access.exception(db, user, turn.case.number).request.quantity,
@@ -105,6 +105,7 @@ export mutation grant(
   note: Note,
   use_by: Moment?,
 ) -> List<Outcome> {
+  access.permit(user, :review)
   turns = take_turns(db, user, Set.of(seen.keys()), seen)
   if use_by is some(time) { reviews.check_future(tx, time) }
   for turn in turns {

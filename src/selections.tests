@@ -9,6 +9,7 @@ import ./account { signed_in }
 import ./drawings { Gap }
 import ./factory { Factory, at, granting_all, previewed }
 import ./gaps
+import ./history { in_little_memory, long_history }
 import ./main { play }
 import ./parts
 import ./people { invited }
@@ -148,6 +149,7 @@ test "nothing is granted for another role, with a time that has passed, or with 
     for other in [copy plant.pat, copy plant.eva, signed_in("admin")] {
       expect other.send(granting_all(plant.rae, [1, 2])) fails e
         and e.message == "Only a quality reviewer can grant, refuse or close an exception."
+      expect previewed(other, [1, 2]) fails e and e.kind is :forbidden
     }
 
     expect plant.rae.send(granting_all(plant.rae, [1, 2], at(8))) fails e
@@ -183,6 +185,11 @@ test "grants that are sent again after a crash or a failed disk are saved once, 
     expect told(same_call.send(call)) == ["1: granted", "2: granted", "3: granted"]
     expect waiting(plant) == [4]
   })
+}
+
+test "taking turns doesn't need all of the open exceptions' kept figures at once" {
+  (db, pat) = (long_history(ruling => :open(ruling)), backend.fake_user("pat"))
+  expect in_little_memory(() => take_turns(db, pat, Set.of([1, 2]), none).size) == 2
 }
 
 // ## Through the page

@@ -12,7 +12,7 @@ from concurrent.futures import ThreadPoolExecutor
 from serving import Refused, invited, server, signed_in, wait_for
 
 PARTS, GAPS, REQUESTS, REVIEWERS = 400, 200, 1000, 4
-CHANGES, NARROWED, PIECES = 20_000, 200, 5_000
+CHANGES, NARROWED, PIECES, TICKS = 20_000, 200, 5_000, 50
 
 
 def worst_case(chain, sizes):
@@ -85,6 +85,18 @@ def grant_what_fits(reviewer, numbers):
         except Refused as refusal:
             assert re.search("its limit|figures have changed", str(refusal)), refusal
     return granted
+
+
+def grant_together(reviewer, numbers):
+    shown = reviewer.call("selections/preview", ticked=numbers)
+    seen = [(row["exception"]["number"], row["fingerprint"]) for row in shown]
+    outcomes = reviewer.call("selections/grant", seen=seen, note="W" * 1000)
+    assert [outcome["number"] for outcome in outcomes] == numbers
+    return [outcome["number"] for outcome in outcomes if not outcome.get("refusal")]
+
+
+def grant_in_tens(reviewer, numbers):
+    return sum((grant_together(reviewer, numbers[at:at + 10]) for at in range(0, len(numbers), 10)), [])
 
 
 def narrow(engineer, part_ids):
@@ -178,6 +190,7 @@ def check_backlog(engineer, worker, reader, reviewer, sizes, used_up):
             (reader, "gaps/one", dict(id=gap_id)),
             (engineer, "gaps/preview", dict(chain=links)),
             (worker, "requests/preview", dict(part_id=washer, measured=3)),
+            (reviewer, "selections/preview", dict(ticked=[number])),
             (reader, "changes/search", dict(query=dict(page=1000))),
         ]
     }
@@ -194,6 +207,17 @@ def check_backlog(engineer, worker, reader, reviewer, sizes, used_up):
         part = change_part(engineer, washer, part, smallest=(1001 + n) / 1000)
     reviewer.call("reviews/grant", seen=reviewer.call("exceptions/one", number=number)["case"], note="")
 
+    # So would 50 at once, if they didn't send back fingerprints. Each counts those before it.
+    ticked = list(range(number - TICKS, number))
+    start = time.monotonic()
+    assert grant_together(reviewer, ticked) == ticked
+    together = time.monotonic() - start
+    one = seconds_for(reader, "exceptions/one", number=number)
+    print(f"Confirming and granting {TICKS} took {together:.3f} s, and reading one {one:.3f} s.")
+    assert together < 10 * TICKS * one
+    for effect in reader.call("exceptions/one", number=ticked[-1])["effects_when_decided"]:
+        assert [other for other in effect["others"] if other >= ticked[0]] == ticked[:-1] + [number]
+
 
 def run():
     admin = wait_for(lambda: signed_in("admin"))
@@ -209,6 +233,13 @@ def run():
         narrowing = pool.submit(narrow, engineer, in_gaps[:NARROWED])
         granted = sum(pool.map(grant_what_fits, reviewers, shares), [])
         narrowing.result()
+
+        # Reviewers who grant ten at a time race with those who grant one.
+        ways = [grant_in_tens, grant_what_fits] * (REVIEWERS // 2)
+        shares = [list(requests)[300 + n:400:REVIEWERS] for n in range(REVIEWERS)]
+        later = [race.result() for race in list(map(pool.submit, ways, reviewers, shares))]
+        assert all(later), later
+        granted += sum(later, [])
     assert len(admin.call("listings/board")["earlier"]) == NARROWED
     assert 20 < len(granted) < 300, len(granted)
     check_kept_figures(admin, granted, requests, sizes, gaps)
