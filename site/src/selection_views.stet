@@ -24,6 +24,7 @@ pub view GrantDialog(proposals: List<Proposal>, on.done: List<Outcome>, on.cance
   )
 
   <dialog.Dialog class="selection" aria-label="Grant selected" on.close={on.cancel()}>
+    // allow(unchecked-edit): its fields start blank, and the fingerprints catch others' changes.
     <form on.submit={await on.done(await Server.selections.grant(@seen, form))}>
       // The focus starts here, so that a long list opens at its top.
       <h2 tabindex="-1" autofocus>"Grant {proposals.size.with_noun("request", "requests")}?"</h2>
