@@ -9,6 +9,7 @@ import ./access
 import ./drawings { Stamp }
 import ./effects
 import ./figures
+import ./ledger
 import ./register { Exception, Request, max_request }
 import ./spelling
 import ./stacks { OffSize }
@@ -68,10 +69,26 @@ export mutation add(user: User, edit db: State, edit tx: Tx, request: Request) -
   number
 }
 
+spec fn repeats(db: State, request: Request, number: Int) -> Bool {
+  db.exceptions.row(number) is some(other)
+    and (other.request.part_id, other.request.measured) == (request.part_id, request.measured)
+    and spelling.key_of(other.request.batch) == spelling.key_of(request.batch)
+    and (other.progress is :waiting or (other.progress is :open(_) and ledger.left(db, number) > 0))
+}
+
 // Two shifts may report the same batch. Closing one of the pair would then leave the other open.
 // Once an exception is used up, the rest of its batch needs a new one.
 fn check_not_repeated(db: State, user: User, request: Request) {
-  for number in access.exceptions_for(db, user, request.part_id) {
+  claim if ledger.is_sound(db) {
+    fails == any number: Int { repeats(db, request, number) }
+  }
+
+  numbers = access.exceptions_for(db, user, request.part_id)
+  for done, number in numbers {
+    invariant if ledger.is_sound(db) {
+      every i in 0..done { not repeats(db, request, numbers[i]) }
+    }
+
     other = access.exception(db, user, number)
     is_same = other.request.measured == request.measured
       and spelling.key_of(other.request.batch) == spelling.key_of(request.batch)
