@@ -22,6 +22,7 @@ import ./register { Terms }
 import ./requests { Forecast }
 import ./reviews
 import ./selections
+import ./turns
 import ./drawings
 import ./factory
 
@@ -68,7 +69,7 @@ fn send(client: TestClient, action: Action) -> Answer {
     :grant(seen, note, pieces, use_by) =>
       client.send(Server.reviews.grant(Seen.of(seen), note, pieces, use_by))
     :grant_ticked(seen, note, use_by) => {
-      fingerprints = Map.of(seen, case => (case.number, selections.fingerprint(case)))
+      fingerprints = Map.of(seen, case => (case.number, turns.fingerprint(case)))
       outcomes = client.send(Server.selections.grant(fingerprints, note, use_by))
       return :took_turns(outcomes.map(it => (it.number, it.refusal.map(why => refusal_in(why)))))
     }
@@ -181,7 +182,7 @@ fn compare_confirmation(model: Model, rae: TestClient) {
     == model.grant_each(:rae, cases, "", none).1
   expect shown.map(it => it.spare)
     == cases.map(case => case.effects.map(it => margin(it.limits, it.with_it)).min())
-  expect shown.map(it => it.fingerprint) == cases.map(selections.fingerprint)
+  expect shown.map(it => it.fingerprint) == cases.map(turns.fingerprint)
 }
 
 fn compare_ranges(shown: [ListedEarlier], ranges: [OldRange]) {

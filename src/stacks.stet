@@ -53,6 +53,13 @@ pub fn off_sizes(db: State, status: Status) -> List<OffSize> {
   excepted + earlier.map(((number, row)) => OffSize.left_by(number, row))
 }
 
+// Requests that are decided in one change take their turns, oldest first. So each is judged beside
+// what was open before the change, and the older ones that it grants.
+pub fn open_at_turn(before: State, after: State, number: Int) -> List<OffSize> {
+  off_sizes(before, :open)
+    + off_sizes(before, :waiting).filter(off => off.number < number and after.is_open(off.number))
+}
+
 pub fn part_in(db: State, link: Link) -> Part {
   db.parts.get(link.part_id)?.drawing else panic("a chain's parts exist")
 }

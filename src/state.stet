@@ -46,7 +46,7 @@ pub fn State.has_open_earlier_drawing(self, part_id: Str) -> Bool {
   @earlier.all_with_key(it => it.part, part_id).values().any(earlier => earlier.closed is none)
 }
 
-fn State.is_open(self, number: Int) -> Bool { @exceptions.get(number)?.status() == some(:open) }
+pub fn State.is_open(self, number: Int) -> Bool { @exceptions.get(number)?.status() == some(:open) }
 
 pub const database = saved_state.Database<State>.new()
 
@@ -129,13 +129,9 @@ pub State is saved_state.Stored {
 
     has_figures = exceptions.all_changes(before.exceptions, (number, old_row, new_row) => {
       (some(was), some(ruling)) = (old_row, new_row?.decision()) else return true
-      if was.progress is not :waiting { return true }
-
-      // Requests that are decided in one change take their turns, oldest first.
-      granted_first = stacks.off_sizes(before, :waiting)
-        .filter(off => off.number < number and after.is_open(off.number))
-      ruling.effects
-        == effects.of(before, OffSize(number, was), stacks.off_sizes(before, :open) + granted_first)
+      was.progress is not :waiting
+        or ruling.effects
+          == effects.of(before, OffSize(number, was), stacks.open_at_turn(before, after, number))
     })
 
     kept_has_figures = tx.keeps_rule("a decision keeps the figures of its moment", has_figures)
