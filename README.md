@@ -1,6 +1,6 @@
 # Wiper Drawing Deviations
 
-A factory's review board for slightly off-size wiper parts. Engineers record each part's allowed sizes, and the chains of sizes that make a gap. Production asks for an exception with a measured size. The board shows each affected gap's worst case, with every open exception counted, and a quality reviewer grants it, refuses it or later closes it. A grant is for a number of pieces, and may have a use-by time. Production counts them down as they're used or scrapped, and the board marks an exception that's used up or overdue. When a drawing is narrowed, its old range counts too, as an earlier drawing, until a reviewer closes it. Every change to a part or a gap is kept in a history. [NOTES.md](NOTES.md) has the rules.
+A factory's review board for slightly off-size wiper parts. Engineers record each part's allowed sizes, and the chains of sizes that make a gap. Production asks for an exception with a measured size. The board shows each affected gap's worst case, with every open exception counted, and a quality reviewer grants it, refuses it or later closes it. A grant is for a number of pieces, and may have a use-by time. A reviewer can also tick up to 50 requests that fit on the board, and grant them at once. Production counts them down as they're used or scrapped, and the board marks an exception that's used up or overdue. When a drawing is narrowed, its old range counts too, as an earlier drawing, until a reviewer closes it. Every change to a part or a gap is kept in a history. [NOTES.md](NOTES.md) has the rules.
 
 ## Starting it
 
@@ -35,7 +35,7 @@ A part that has left its gaps can still be deleted or renumbered. So an engineer
 - Only production staff ask for an exception, in their own name, and only whoever asked withdraws it.
 - Only a reviewer grants, refuses or closes one, in their own name, and they never grant or refuse their own request.
 - A request is decided at most once, only an open exception is closed, and nothing is reopened.
-- A decision is saved with the figures that were true at that moment. No request or decision is changed or deleted.
+- A decision is saved with the figures that were true at that moment. Of several at once, each counts the older ones that are granted with it. No request or decision is changed or deleted.
 
 **Proved about the figures that the server sends.**
 - On a gap's screen, its worst case is exact to the micrometer, and counts just the exceptions and earlier drawings that are open. No wiper that may be built is worse, and there's one at each end. So it is in a list, though handing the list the saved gaps is only tested.
@@ -46,8 +46,13 @@ A part that has left its gaps can still be deleted or renumbered. So an engineer
 - A request on the board is marked as not fitting just when one of its gaps would fail.
 
 **Proved about today's mutations.** A new one would need claims of its own.
-- A grant or a refusal is only saved if the drawing and the figures that the reviewer's page sends back are still true.
+- A grant or a refusal on a request's own screen is only saved if the drawing and the figures that the reviewer's page sends back are still true.
 - If a reviewer has the current figures for someone else's waiting request, they can refuse it, and can grant it just when those show a fit and the pieces and the time are allowed. The grant has the pieces and the time that they gave.
+- Granting several at once changes no request but those that the page sends as ticked, and saves nothing if they're over 50 or the time isn't in the future.
+- If it answers, it names just those requests. Each that it calls granted is open for all its pieces, in the reviewer's name, with the note and the time. Each of the others is as it was.
+- Each of those grants keeps figures that, with the part's drawing, have the fingerprint that the page sent back. That's a SHA-256 hash, so it's taken on trust that other figures have another.
+- A ticked request is judged fit to grant just when, at its turn, it's someone else's, is waiting, is in a gap, fits, and has that fingerprint. That the call then goes through is only tested.
+- The check for a repeat refuses a request just when another for the same part, size and batch is waiting, or is open with pieces left. That a new request meets this check is only tested.
 - A reviewer can close an open exception just when they send the number that's left, with a note if that isn't 0. They can close any open earlier drawing, which leaves the others alone.
 - An entry, a voiding or a move is accepted whenever the rules above allow it. None of them touches a row that a worst case or a reviewer's figures are made from.
 - A new part, gap, request or entry of pieces is saved as it was sent, and a move's time becomes the use-by time.
@@ -56,17 +61,18 @@ A part that has left its gaps can still be deleted or renumbered. So an engineer
 
 **Checked at run time.** The store checks the first list's rules again on every change, apart from the one that sizes still count, and checks each exception's kept totals against its entries. It also checks that only an admin sets someone else's name, which isn't proved. A release won't start on saved rows in which a gap fails, the part of an exception or an open earlier drawing is missing, an exception's totals are wrong or exceed its grant, or two sizes or two gaps have names that look the same.
 
-**Only tested.** The first five are compared with a plain model that builds every wiper. Drawn runs mix every kind of change to parts, gaps, exceptions, pieces and earlier drawings with stale screens, changes of role, passing hours and restarts.
+**Only tested.** The first six are compared with a plain model that builds every wiper. Drawn runs mix every kind of change to parts, gaps, exceptions, pieces and earlier drawings with stale screens, changes of role, passing hours and restarts.
 - That a valid part, gap, request or withdrawal is accepted, that an edit saves what was typed, and that a refusal gives the right reason.
 - The room that's left for a part, a chain's sum line by line, how much a gap has to spare, the board's "In no gap", that every waiting request is on the board, and that every gap is listed, tightest first. Finding the requests that a grant would shut out is proved, but passing them to the screen is only tested.
 - That a change opens just one earlier drawing, and none if its part has never been in a gap. The lists of earlier drawings, and reading the history, with each change in it once.
 - Which exceptions are marked as used up or overdue, the board's counts, whether a request would fit with the used-up ones closed and which it names, the list of entries, and an exception's history.
+- Which requests a confirmation lists, in what order and with what margins, and the reason that one is left out.
 - That people who act at the same moment are answered as if they'd taken turns. Reviewers, an engineer and production also race on the built server's real threads.
 - That a visitor sees nothing, and only admins see email addresses. The compiler keeps all but the code for accounts from looking an address up. No table is private, since everyone who is signed in may read every row.
 - That no call gets a server error. The search for one doesn't get as far as loading the sample, withdrawing an invitation or setting a password.
 - That a long queue of requests doesn't multiply a screen's time, that no screen needs every past decision or entry in memory at once, that the history is quick at 20,000 entries, and that an exception's screen is at 5,000 entries of pieces.
 - That data from before pieces were counted opens as NOTES.md says.
-- Lost replies, crashes and restarts, the sum that's shown while a chain is edited, and everything on the page, including the board's order, time zones, and that the longest names fit at 1,280 and 390 pixels.
+- Lost replies, crashes and restarts, the sum that's shown while a chain is edited, and everything on the page, including the board's order, which requests have tick boxes, that just the ticked ones are sent, time zones, and that the longest names fit at 1,280 and 390 pixels.
 
 Nothing can check that the engineers have recorded every gap, that a measurement or a count is right, or that the pieces are gone when a reviewer closes something.
 
@@ -81,6 +87,7 @@ Nothing can check that the engineers have recorded every gap, that a measurement
 | src/stacks.stet, effects.stet | Worst cases, the check on them, and what an exception does to them |
 | src/counts.stet, stocks.stet | Recording and voiding pieces, and what's left |
 | src/trials.stet | Verdicts on a whole queue of requests, from one pass over the gaps |
+| src/selections.stet, turns.stet | Granting several at once, and judging each at its turn |
 | src/spelling.stet | When two names are the same |
 | src/safety.stet, ledger.stet, what_if.stet, figures.stet | The harms to prevent, and what true figures are. Only proofs use these |
 | src/model.tests, draws.tests, runs.tests | The plain model, and the runs that compare the server with it |
@@ -88,7 +95,7 @@ Nothing can check that the engineers have recorded every gap, that a measurement
 | site/src/ | The screens |
 | test/ | Scripts that run the built server, and data that an older release saved |
 
-The page uses Stet's look, data table, sortable list, combobox, dialog, menus, tabs, toasts and icons. The gauges and the chain diagram are drawn by hand, since Stet has no part for charts. A chain isn't a MultiSelect, since each link has a sign and a part can be in it twice. There are no tooltips, since every figure is printed beside its gauge. The history doesn't use the diff view, which is for files and documents, since a drawing's few values read better side by side.
+The page uses Stet's look, data table, sortable list, combobox, dialog, menus, tabs, toasts and icons. The gauges and the chain diagram are drawn by hand, since Stet has no part for charts. A chain isn't a MultiSelect, since each link has a sign and a part can be in it twice. The board's tick boxes aren't the data table's, since the board is a list, only some rows have one, and there's a limit. There are no tooltips, since every figure is printed beside its gauge. The history doesn't use the diff view, which is for files and documents, since a drawing's few values read better side by side.
 
 ## Putting it online
 Data that was saved before pieces were counted opens with all that was asked for left under each open exception. Data from before there were earlier drawings opens with none, and with an empty history. Neither older release can read what this one saves, so back up first.
