@@ -22,7 +22,7 @@ import ./exceptions
 // visitor gets nothing, and that each role is refused all but what's listed for it below.
 test "each route is only for the roles that it's meant for" with scenarios {
   set_time_limit(5m)
-  access_test.run(play, set_up_users, [:shared("/*")])
+  access_test.run(play, set_up_endings, [:shared("/*")])
 }
 
 // This sends generated calls, and fails if one gets past its mutation's checks to break a rule, or
@@ -111,19 +111,6 @@ fn set_up_users(name: Str) -> Customer {
   number = worker.send(Server.requests.add(factory.request(part_id, 13)))
   reviewer.send(Server.reviews.grant(seen_by(reviewer, number), "", 3))
   for fate in Fate.all { worker.send(Server.counts.record(number, fate, 1, "")) }
-  worker.send(Server.counts.record(number, :used, 1, ""))
-  newest = worker.send(Server.counts.entries(number, Query {})).rows[0]
-  worker.send(Server.counts.void(newest.id, "Miscounted."))
-  short = worker.send(Server.requests.add(factory.request(part_id, 9.5)))
-  _ = reviewer.send(granting_all(reviewer, [mistake, short]))
-  reviewer.send(factory.closing(short))
-
-  spare = factory.part("spare-{name}", name, 1, 2)
-  engineer.send(Server.parts.delete(engineer.send(Server.parts.add(spare)), Seen.of(spare)))
-  drawn = factory.part(name, name, 10, 11)
-  _ = engineer.send(Server.parts.update(part_id, Edit.of(drawn, Part { ..drawn, largest: 10.5 })))
-  [earlier] = reviewer.send(Server.parts.one(part_id)).earlier else panic("it was just narrowed")
-  reviewer.send(Server.reviews.close_earlier(earlier.number, ""))
 
   all_but_signing_in =
     "/_calls/* except /_calls/account/sign_in /_calls/reset/* /_calls/session /_calls/sign_out"
@@ -140,6 +127,30 @@ fn set_up_users(name: Str) -> Customer {
       (admin, "{all_but_reading} /_calls/people/*"),
     ],
   }
+}
+
+// The test of the roles only finds a working call of these by luck, so this shows it one of each.
+fn set_up_endings(name: Str) -> Customer {
+  customer = set_up_users(name)
+  [reviewer, engineer, worker] = customer.people else panic("there's one in each role")
+  spare = factory.part("spare-{name}", name, 1, 2)
+  engineer.send(Server.parts.delete(engineer.send(Server.parts.add(spare)), Seen.of(spare)))
+
+  part_id = engineer.send(Server.parts.add(spare))
+  gap = factory.gap("spare-{name}", Limits { least: 0 }, [(:adds, part_id)])
+  _ = engineer.send(Server.gaps.add(gap))
+  _ = engineer.send(Server.parts.update(part_id, Edit.of(spare, Part { ..spare, smallest: 2 })))
+  [earlier] = reviewer.send(Server.parts.one(part_id)).earlier else panic("it was just narrowed")
+  reviewer.send(Server.reviews.close_earlier(earlier.number, ""))
+
+  first = worker.send(Server.requests.add(factory.request(part_id, 3)))
+  second = worker.send(Server.requests.add(factory.request(part_id, 4)))
+  _ = reviewer.send(granting_all(reviewer, [first, second]))
+  worker.send(Server.counts.record(first, :used, 1, ""))
+  entry = worker.send(Server.counts.entries(first, Query {})).rows[0]
+  worker.send(Server.counts.void(entry.id, "Miscounted."))
+  reviewer.send(factory.closing(second))
+  customer
 }
 
 fn seen_by(reviewer: TestClient, number: Int) -> Seen<exceptions.Case> {
