@@ -12,7 +12,7 @@ from concurrent.futures import ThreadPoolExecutor
 from serving import Refused, invited, server, signed_in, wait_for
 
 PARTS, GAPS, REQUESTS, REVIEWERS = 400, 200, 1000, 4
-CHANGES, NARROWED, PIECES, TICKS = 20_000, 200, 5_000, 50
+CHANGES, NARROWED, PIECES = 20_000, 200, 5_000
 
 
 def worst_case(chain, sizes):
@@ -85,18 +85,6 @@ def grant_what_fits(reviewer, numbers):
         except Refused as refusal:
             assert re.search("its limit|figures have changed", str(refusal)), refusal
     return granted
-
-
-def grant_together(reviewer, numbers):
-    shown = reviewer.call("selections/preview", ticked=numbers)
-    seen = [(row["exception"]["number"], row["fingerprint"]) for row in shown]
-    outcomes = reviewer.call("selections/grant", seen=seen, note="W" * 1000)
-    assert [outcome["number"] for outcome in outcomes] == numbers
-    return [outcome["number"] for outcome in outcomes if not outcome.get("refusal")]
-
-
-def grant_in_tens(reviewer, numbers):
-    return sum((grant_together(reviewer, numbers[at:at + 10]) for at in range(0, len(numbers), 10)), [])
 
 
 def narrow(engineer, part_ids):
@@ -207,17 +195,6 @@ def check_backlog(engineer, worker, reader, reviewer, sizes, used_up):
         part = change_part(engineer, washer, part, smallest=(1001 + n) / 1000)
     reviewer.call("reviews/grant", seen=reviewer.call("exceptions/one", number=number)["case"], note="")
 
-    # So would 50 at once, if they didn't send back fingerprints. Each counts those before it.
-    ticked = list(range(number - TICKS, number))
-    start = time.monotonic()
-    assert grant_together(reviewer, ticked) == ticked
-    together = time.monotonic() - start
-    one = seconds_for(reader, "exceptions/one", number=number)
-    print(f"Confirming and granting {TICKS} took {together:.3f} s, and reading one {one:.3f} s.")
-    assert together < 10 * TICKS * one
-    for effect in reader.call("exceptions/one", number=ticked[-1])["effects_when_decided"]:
-        assert [other for other in effect["others"] if other >= ticked[0]] == ticked[:-1] + [number]
-
 
 def run():
     admin = wait_for(lambda: signed_in("admin"))
@@ -233,13 +210,6 @@ def run():
         narrowing = pool.submit(narrow, engineer, in_gaps[:NARROWED])
         granted = sum(pool.map(grant_what_fits, reviewers, shares), [])
         narrowing.result()
-
-        # Reviewers who grant ten at a time race with those who grant one.
-        ways = [grant_in_tens, grant_what_fits] * (REVIEWERS // 2)
-        shares = [list(requests)[300 + n:400:REVIEWERS] for n in range(REVIEWERS)]
-        later = [race.result() for race in list(map(pool.submit, ways, reviewers, shares))]
-        assert all(later), later
-        granted += sum(later, [])
     assert len(admin.call("listings/board")["earlier"]) == NARROWED
     assert 20 < len(granted) < 300, len(granted)
     check_kept_figures(admin, granted, requests, sizes, gaps)
@@ -258,6 +228,7 @@ def run():
     check_backlog(engineer, worker, admin, reviewers[0], sizes, used_up)
 
 
-random.seed(1)
-with server():
-    run()
+if __name__ == "__main__":
+    random.seed(1)
+    with server():
+        run()

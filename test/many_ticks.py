@@ -1,0 +1,73 @@
+#!/usr/bin/env python3
+"""Grants several requests at once in a large factory, on the built server's real threads."""
+import random
+import time
+from concurrent.futures import ThreadPoolExecutor
+
+from large_factory import GAPS, NARROWED, REVIEWERS
+from large_factory import change_part, check_kept_figures, grant_what_fits, make_requests, record_drawings, seconds_for
+from serving import invited, server, signed_in, wait_for
+
+TICKS = 50
+
+
+def grant_together(reviewer, numbers):
+    shown = reviewer.call("selections/preview", ticked=numbers)
+    seen = [(row["exception"]["number"], row["fingerprint"]) for row in shown]
+    outcomes = reviewer.call("selections/grant", seen=seen, note="W" * 1000)
+    assert [outcome["number"] for outcome in outcomes] == numbers
+    return [outcome["number"] for outcome in outcomes if not outcome.get("refusal")]
+
+
+def grant_in_tens(reviewer, numbers):
+    return sum((grant_together(reviewer, numbers[at:at + 10]) for at in range(0, len(numbers), 10)), [])
+
+
+def race(worker, reviewers, sizes, gaps):
+    """Reviewers who grant ten at a time race with those who grant one."""
+    requests = make_requests(worker, sizes)
+    ways = [grant_in_tens, grant_what_fits] * (REVIEWERS // 2)
+    shares = [list(requests)[n:200:REVIEWERS] for n in range(REVIEWERS)]
+    with ThreadPoolExecutor(REVIEWERS) as pool:
+        results = list(pool.map(lambda way, reviewer, share: way(reviewer, share), ways, reviewers, shares))
+    assert all(results), results
+    granted = sorted(sum(results, []))
+    assert [row["exception"]["number"] for row in worker.call("listings/board")["open"]] == granted
+    check_kept_figures(worker, granted, requests, sizes, gaps)
+
+
+def grant_the_most(engineer, worker, reviewer, sizes):
+    """A washer is in 200 gaps and has 200 earlier drawings, so 50 requests' figures would overfill a call."""
+    part = dict(number="W", name="Washer", feature="Height", smallest=1, largest=2)
+    washer = engineer.call("parts/add", part=part)
+    for n in range(GAPS):
+        parts = [washer] + random.choices(list(sizes), k=8)
+        links = [dict(id=i, sign=["adds", "subtracts"][i % 2], part_id=link) for i, link in enumerate(parts)]
+        engineer.call("gaps/add", gap=dict(name=f"Washer {n}", purpose="", limits=dict(least=-100), chain=links))
+    for n in range(NARROWED):
+        part = change_part(engineer, washer, part, smallest=(1001 + n) / 1000)
+    request = dict(part_id=washer, batch="W-1", quantity=1_000_000, reason="Worn die")
+    ticked = [worker.call("requests/add", request=dict(request, measured=(2001 + n) / 1000)) for n in range(TICKS)]
+
+    one = seconds_for(reviewer, "exceptions/one", number=ticked[0])
+    start = time.monotonic()
+    assert grant_together(reviewer, ticked) == ticked
+    together = time.monotonic() - start
+    print(f"Confirming and granting {TICKS} took {together:.3f} s, and reading one {one:.3f} s.")
+    assert together < 10 * TICKS * one
+    for effect in reviewer.call("exceptions/one", number=ticked[-1])["effects_when_decided"]:
+        assert [other for other in effect["others"] if other >= ticked[0]] == ticked[:-1]
+
+
+def run():
+    admin = wait_for(lambda: signed_in("admin"))
+    engineer, worker = invited(admin, "eva", "engineer"), invited(admin, "pat", "production")
+    reviewers = [invited(admin, f"reviewer{n}", "reviewer") for n in range(REVIEWERS)]
+    sizes, gaps = record_drawings(engineer)
+    race(worker, reviewers, sizes, gaps)
+    grant_the_most(engineer, worker, reviewers[0], sizes)
+
+
+random.seed(1)
+with server():
+    run()
