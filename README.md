@@ -19,52 +19,54 @@ A part that has left its gaps can still be deleted or renumbered. So an engineer
 
 ## What's proved, and what's only tested
 
-**Proved for every mutation.**
+**Proved for every change that the server can make.**
 - If every gap holds before a change, every gap holds after it. A gap holds if its parts exist, and no mix of pieces from today's drawings, open earlier drawings and open exceptions can put it outside its limits. So two exceptions that fail together are never both open.
 - If a part is in a gap or has ever been in one, every size that its drawing allowed before a change still counts after it, unless the part has left its gaps and the change deletes it.
 - The pieces used and scrapped under an exception, summed over its entries that aren't voided, never exceed those granted. None is recorded as used from its use-by time on.
-- An exception counts in every worst case until a reviewer closes it, whatever its counts and times.
+- An exception counts in every gap that has its part until a reviewer closes it, whatever its counts and times.
 - A new request is for at most 1,000,000 pieces. A grant is for from 1 up to the number asked for, and any use-by time is then in the future.
 - Only production staff record pieces, in their own name, under an open exception. An entry is never deleted, and never changes but to be voided: once, while the exception is open, by a reviewer or its author in production, in their own name.
 - Only a reviewer other than the requester moves a use-by time, in their own name, to a future one, while the exception is open. No move is changed or deleted.
 - A close keeps the number of pieces that were left, and has a note if there were any.
-- An earlier drawing is the one that a change replaced, where the new one leaves out some of its sizes. Only a reviewer closes it, once and in their own name, and nothing else changes or removes it. Its part isn't deleted while it's open.
+- An earlier drawing is the one that a change replaced. Only a reviewer closes it, once and in their own name, and nothing else changes or removes it. Its part isn't deleted while it's open.
 - Only an engineer changes a part or a gap.
 - Each addition, change or deletion of a part or a gap adds an entry to the history. Each new entry is for a real change, and has who made it, when, and the whole drawing before and after. No entry is changed or deleted. The wording of a part's name in a chain is only tested.
-- A part that has an exception isn't deleted, and keeps its number and what's measured, apart from such things as capitals and spacing. Which spellings count as the same is only tested.
+- A part that has an exception isn't deleted, and keeps its number and what's measured, apart from such things as capitals and spacing.
 - Only production staff ask for an exception, in their own name, and only whoever asked withdraws it.
 - Only a reviewer grants, refuses or closes one, in their own name, and they never grant or refuse their own request.
 - A request is decided at most once, only an open exception is closed, and nothing is reopened.
 - A decision is saved with the figures that were true at that moment. Of several at once, each counts the older ones that are granted with it. No request or decision is changed or deleted.
 
 **Proved about the figures that the server sends.**
-- On a gap's screen, its worst case is exact to the micrometer, and counts just the exceptions and earlier drawings that are open. No wiper that may be built is worse, and there's one at each end. So it is in a list, though handing the list the saved gaps is only tested.
+- On a gap's screen, its worst case is exact to the micrometer, and counts just the exceptions and earlier drawings that are open. No wiper that may be built is worse, and there's one at each end. The same goes for a list of gaps, though finding the gaps to list is only tested.
 - An exception's screen gets every gap that its part is in, once, and no other. Each has its true limits, its exact worst cases as drawn, without the exception and with it, which other exceptions and earlier drawings are open in its chain, and whether the exception would fit with none of those. Naming the earlier drawings is only tested.
-- The pieces granted, used and scrapped that an exception's screen gets are the grant's and the sums of its entries. While it's open, it gets the latest use-by time too.
 - Those figures show a fit just when each of those gaps would hold.
-- When a request's preview answers, it has the true figures of just those gaps too.
+- The preview beside a request that's being typed has the true figures of just its part's gaps too.
+- An exception's screen gets the number of pieces that were granted, and the true sums of those used and scrapped. While it's open, it gets the latest use-by time too.
 - A request on the board is marked as not fitting just when one of its gaps would fail.
 
-**Proved about today's mutations.** A new one would need claims of its own.
+**Proved about what people can do today.** A new kind of change would need claims of its own.
 - A grant or a refusal on a request's own screen is only saved if the drawing and the figures that the reviewer's page sends back are still true.
 - If a reviewer has the current figures for someone else's waiting request, they can refuse it, and can grant it just when those show a fit and the pieces and the time are allowed. The grant has the pieces and the time that they gave.
-- Granting several at once changes no request but those that the page sends as ticked, and saves nothing if they're over 50 or the time isn't in the future.
-- If it answers, it names just those requests. Each that it calls granted is open for all its pieces, in the reviewer's name, with the note and the time. Each of the others is as it was.
-- Each of those grants keeps figures that, with the part's drawing, have the fingerprint that the page sent back. That's a SHA-256 hash, so it's taken on trust that other figures have another.
-- A ticked request is judged fit to grant just when, at its turn, it's someone else's, is waiting, is in a gap, fits, and has that fingerprint. That the call then goes through is only tested.
-- The check for a repeat refuses a request just when another for the same part, size and batch is waiting, or is open with pieces left. That a new request meets this check is only tested.
+- Granting several at once changes only the requests that the page sends as ticked. It saves nothing if there are more than 50, or if the use-by time isn't in the future.
+- Its answer tells the truth about each ticked request. One that it calls granted is open for all its pieces, in the reviewer's name, with the note and the time. One that it leaves out is unchanged.
+- A ticked request isn't granted if its fingerprint has changed since the confirmation. That's a hash of its drawing and its figures. That it changes whenever they do is only tested.
+- A ticked request is judged fit to grant just when, at its turn, it's someone else's, is waiting, is in a gap, fits, and has the same fingerprint. That just those are then granted is only tested.
+- The check for a repeat refuses a request just when another for the same part, size and batch is waiting, or is open with pieces left. That every new request goes through this check is only tested.
 - A reviewer can close an open exception just when they send the number that's left, with a note if that isn't 0. They can close any open earlier drawing, which leaves the others alone.
-- An entry, a voiding or a move is accepted whenever the rules above allow it. None of them touches a row that a worst case or a reviewer's figures are made from.
+- Recording pieces, voiding an entry and moving a use-by time are accepted whenever the rules above allow them. None of them changes a worst case, or puts a reviewer's figures out of date.
 - A new part, gap, request or entry of pieces is saved as it was sent, and a move's time becomes the use-by time.
 
-**Where the proofs stop.** They say nothing of a call that panics, which saves nothing. They take on trust that the store keeps its rows and indexes, that it makes one change at a time, and that the server knows who is calling. They don't cover the page, or rows that an earlier release saved.
+**Where the proofs stop.** They go by the gaps as they're recorded. An engineer can delete a gap, or take a part out of its chain, even while that part has an open exception, which then no longer counts there. Which spellings of a part or a batch count as the same is only tested.
+
+The proofs say nothing of a call that panics, which saves nothing. They take on trust that the store keeps its rows and indexes, that it makes one change at a time, and that the server knows who is calling. They don't cover the page, or rows that an earlier release saved.
 
 **Checked at run time.** The store checks the first list's rules again on every change, apart from the one that sizes still count, and checks each exception's kept totals against its entries. It also checks that only an admin sets someone else's name, which isn't proved. A release won't start on saved rows in which a gap fails, the part of an exception or an open earlier drawing is missing, an exception's totals are wrong or exceed its grant, or two sizes or two gaps have names that look the same.
 
 **Only tested.** The first six are compared with a plain model that builds every wiper. Drawn runs mix every kind of change to parts, gaps, exceptions, pieces and earlier drawings with stale screens, changes of role, passing hours and restarts.
 - That a valid part, gap, request or withdrawal is accepted, that an edit saves what was typed, and that a refusal gives the right reason.
-- The room that's left for a part, a chain's sum line by line, how much a gap has to spare, the board's "In no gap", that every waiting request is on the board, and that every gap is listed, tightest first. Finding the requests that a grant would shut out is proved, but passing them to the screen is only tested.
-- That a change opens just one earlier drawing, and none if its part has never been in a gap. The lists of earlier drawings, and reading the history, with each change in it once.
+- The room that's left for a part, a chain's sum line by line, how much a gap has to spare, the board's "In no gap", that every waiting request is on the board, and that every gap is listed, tightest first. Finding the requests that a grant would shut out is proved, but passing them to its own screen is only tested.
+- That a change opens just one earlier drawing, and none if it leaves out no size or its part has never been in a gap. The lists of earlier drawings, and reading the history, with each change in it once.
 - Which exceptions are marked as used up or overdue, the board's counts, whether a request would fit with the used-up ones closed and which it names, the list of entries, and an exception's history.
 - Which requests a confirmation lists, in what order and with what margins, and the reason that one is left out.
 - That people who act at the same moment are answered as if they'd taken turns. Reviewers, an engineer and production also race on the built server's real threads.
