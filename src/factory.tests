@@ -36,6 +36,15 @@ pub fn gap(name: Str, limits: Limits, links: [(Sign, Str)]) -> Gap {
   Gap { name, purpose: "", limits, chain }
 }
 
+// The same gap, with another record in each of this part's places.
+pub fn swapped(was: Gap, part_id: Str, other_id: Str) -> Gap {
+  chain = was.chain.map(link => {
+    if link.part_id == part_id { Link { ..link, part_id: other_id } } else { link }
+  })
+
+  Gap { ..was, chain }
+}
+
 pub data Factory {
   eva: TestClient,  // an engineer
   pat: TestClient,  // in production
