@@ -110,14 +110,11 @@ fn draw_action(edit rng: Rng, seen: Model, kind: Kind) -> Action {
       :change_part(part_id, part, if rng.chance(0.7) { resized } else { other })
     }
     (:delete_part, _) => :delete_part(part_id, part)
-    (:change_gap, _) => {
-      other = draw_gap(edit rng, seen)
-      :change_gap(
-        gap_id,
-        gap,
-        if rng.chance(0.5) { with_new_limits(edit rng, seen, gap) } else { other },
-      )
-    }
+    (:change_gap, _) => :change_gap(gap_id, gap, match rng.below(3) {
+      0 => with_new_limits(edit rng, seen, gap)
+      1 => with_new_limits(edit rng, seen, with_link_changed(edit rng, seen, gap))
+      else => draw_gap(edit rng, seen)
+    })
     (:delete_gap, _) => :delete_gap(gap_id, gap)
     (:withdraw, some(entry)) => :withdraw(entry.number)
     (:grant, some(entry)) => {
@@ -190,6 +187,21 @@ fn draw_gap(edit rng: Rng, seen: Model) -> Gap {
 
   name = pick(edit rng, ["Edge", " EDGE", "Reach", "Float"])
   with_new_limits(edit rng, seen, Gap { name, purpose: "", limits: Limits { least: 0 }, chain })
+}
+
+// One link is moved to the end, taken out, repeated, or given another sign or part.
+fn with_link_changed(edit rng: Rng, seen: Model, gap: Gap) -> Gap {
+  var chain: List<Link> = copy gap.chain
+  link = chain.remove(rng.below(chain.size))
+  match rng.below(5) {
+    0 => chain.push(link)
+    1 => if chain.is_empty() { chain.push(link) }
+    2 => chain += [link, link]
+    3 => chain.push(Link { ..link, sign: if link.sign is :adds { :subtracts } else { :adds } })
+    else => chain.push(Link { ..link, part_id: pick(edit rng, seen.parts.keys()) })
+  }
+
+  Gap { ..gap, chain: List.filled_by(chain.size, id => Link { ..chain[id], id }) }
 }
 
 // The limits leave the drawings a few micrometers, or now and then one too few.
@@ -277,6 +289,10 @@ test "the runs save every kind of change, and meet every refusal" {
   expect Refusal.all.filter(refusal => refused.all(it => it.1 != refusal)) == []
   for kind in [Kind.grant, :change_part, :add_gap, :change_gap] {
     expect refused.has((kind, :breaks_a_gap))
+  }
+
+  for kind in [Kind.change_gap, :delete_gap] {
+    expect refused.count(it => it == (kind, :drops_exception)) >= 10
   }
 
   expect refused.has((:grant, :out_of_date)) and refused.has((:refuse, :out_of_date))

@@ -4,7 +4,7 @@ import ../share/earlier { EarlierRange }
 import ../share/effect { Effect }
 import ../share/sizes { Limits, Mm, Span }
 import ../share/status { Status }
-import ./drawings { Gap, Part }
+import ./drawings { Gap, Link, Part }
 import ./exceptions { Case }
 import ./factory
 import ./register { Fate, Request }
@@ -47,6 +47,7 @@ pub table Refusal | words: Str {
   same_gap        | "Another gap has that name"
   in_a_chain      | "while it's in the chain"
   has_exceptions  | "has exceptions on record"
+  drops_exception | "has to go on counting"
   has_earlier     | "closes its earlier drawings"
   within_drawing  | "within the drawing"
   repeated        | "is already for this batch"
@@ -263,10 +264,12 @@ pub fn Model.after(self, person: Person, action: Action, new_id: Str) -> Model {
     :add_gap(gap) => next.put_gap(new_id, gap)
     :change_gap(id, seen, gap) => {
       check_seen(@gaps, id, seen)
+      @check_links_stay(seen.chain, gap.chain)
       next.put_gap(id, gap)
     }
     :delete_gap(id, seen) => {
       check_seen(@gaps, id, seen)
+      @check_links_stay(seen.chain, [])
       next.gaps.retain((other, _) => other != id)
     }
     :ask(request) => next.ask(person, request)
@@ -442,6 +445,15 @@ fn Model.delete_part(edit self, id: Str) {
   if @has_exceptions(id) { fail Refusal.has_exceptions }
   if @open_ranges().any(range => range.part_id == id) { fail Refusal.has_earlier }
   @parts.retain((other, _) => other != id)
+}
+
+// Each link whose part has an open exception needs one of its own in the new chain.
+fn Model.check_links_stay(self, was: [Link], now: [Link]) {
+  var unmatched = now.map(link => (link.part_id, link.sign))
+  for link in was {
+    if @that_are(:open).all(entry => entry.request.part_id != link.part_id) { continue }
+    unmatched.remove(unmatched.find((link.part_id, link.sign)) else fail Refusal.drops_exception)
+  }
 }
 
 fn Model.put_gap(edit self, id: Str, gap: Gap) {

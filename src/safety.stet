@@ -2,7 +2,7 @@
 // gap outside its limits. This is worded from the rows alone, without worst cases or indexes, so it
 // doesn't share their mistakes. It's only used in proofs.
 import ../share/sizes { Mm, Span }
-import ../share/worst_case { built_gap }
+import ../share/worst_case { Sign, built_gap }
 import ./drawings { Gap, Link }
 import ./state { State }
 
@@ -113,6 +113,29 @@ pub spec fn drawn_pieces_still_count(before: State, after: State) -> Bool {
           and (is_in_a_gap(before, part_id) or after.parts.row(part_id) is not none)
           and is_within_drawing(before, part_id, piece) {
         may_use(after, part_id, piece)
+      }
+    }
+  }
+}
+
+// How many of this part's pieces a chain has with this sign.
+pub spec fn times_in(chain: [Link], part_id: Str, sign: Sign) -> Int {
+  chain.count(link => link.part_id == part_id and link.sign == sign)
+}
+
+// Nor does a change to a gap take an exception's pieces off the line. So while it's open, each gap
+// that has its part goes on counting as many of them, with each sign.
+pub spec fn open_exceptions_still_count(before: State, after: State) -> Bool {
+  every number: Int {
+    every id: Text {
+      if after.exceptions.row(number) is some(exception)
+          and exception.progress is :open(_)
+          and before.gaps.row(id) is some(was) {
+        part_id = exception.request.part_id
+        every sign: Sign {
+          times_in(was.drawing.chain, part_id, sign)
+            <= if after.gaps.row(id) is some(now) { times_in(now.drawing.chain, part_id, sign) } else { 0 }
+        }
       }
     }
   }

@@ -259,6 +259,7 @@ pub State is saved_state.Stored {
       // The main rule. No mutation leaves it to the guard in `invariants`, which would answer 500.
       proved require if safety.every_gap_holds(before) { safety.every_gap_holds(after) }
       proved require safety.drawn_pieces_still_count(before, after)
+      proved require safety.open_exceptions_still_count(before, after)
       proved require safety.remembers_parts_in_gaps(before, after)
 
       // Nor does any leave it to the guard on the pieces that are taken.
