@@ -34,12 +34,14 @@ Nobody joins without an admin's invitation, and each person has one role. Everyo
 18. A used-up or overdue exception counts in every worst case until a reviewer closes it. Counts and times change no worst case, and put nobody's figures out of date.
 19. A close is saved only if the number of pieces left is the one that the reviewer saw, and it keeps that number. If any are left, it has a note.
 20. When several requests are granted at once, one that wasn't ticked is never granted with them. Each grant is on record like any other, in the reviewer's name, with its note, pieces and use-by time.
+21. An open exception counts in every gap that it has counted in, until a reviewer closes it. So while a part has one, even a used-up or overdue one, no chain may have that part fewer times with either sign, and no gap that has it may be deleted.
 
 ## Other rules
 - Sizes are typed in millimeters, with up to three decimals. A fourth is refused. No size or limit is beyond 10,000 mm.
 - A worst case that lands exactly on a limit is within it.
 - An exception is open from when it's granted until it's closed, so a waiting request isn't open. A reviewer is told which waiting requests a grant would shut out.
 - A new gap, or a change to a drawing, is refused if any worst case would then be outside its limits. If closing the open exceptions and earlier drawings in the gap's chain would mend it, the refusal names them all. It never names the earlier drawing that the refused change would have opened.
+- A change that would break rule 21 is refused for that, even if it would also break a limit, and the refusal names each open exception that it would drop. Waiting requests and earlier drawings don't hold a part in a chain.
 - An exception never makes a gap better, since parts that are within their drawing are still in use beside it.
 - An open earlier drawing counts wherever an open exception does. "As drawn", and whether a size needs an exception, go by today's drawings alone.
 - A decision keeps the earlier drawings that its figures counted, and still names one after it's closed or its part is deleted.

@@ -23,7 +23,7 @@ A part that has left its gaps can still be deleted or renumbered. So an engineer
 - If every gap holds before a change, every gap holds after it. A gap holds if its parts exist, and no mix of pieces from today's drawings, open earlier drawings and open exceptions can put it outside its limits. So two exceptions that fail together are never both open.
 - If a part is in a gap or has ever been in one, every size that its drawing allowed before a change still counts after it, unless the part has left its gaps and the change deletes it.
 - The pieces used and scrapped under an exception, summed over its entries that aren't voided, never exceed those granted. None is recorded as used from its use-by time on.
-- An exception counts in every gap that has its part until a reviewer closes it, whatever its counts and times.
+- An exception counts in every gap that has its part until a reviewer closes it, whatever its counts and times. While it's open, none of those gaps is deleted, or has that part fewer times with either sign.
 - A new request is for at most 1,000,000 pieces. A grant is for from 1 up to the number asked for, and any use-by time is then in the future.
 - Only production staff record pieces, in their own name, under an open exception. An entry is never deleted, and never changes but to be voided: once, while the exception is open, by a reviewer or its author in production, in their own name.
 - Only a reviewer other than the requester moves a use-by time, in their own name, to a future one, while the exception is open. No move is changed or deleted.
@@ -57,14 +57,14 @@ A part that has left its gaps can still be deleted or renumbered. So an engineer
 - Recording pieces, voiding an entry and moving a use-by time are accepted whenever the rules above allow them. None of them changes a worst case, or puts a reviewer's figures out of date.
 - A new part, gap, request or entry of pieces is saved as it was sent, and a move's time becomes the use-by time.
 
-**Where the proofs stop.** They go by the gaps as they're recorded. An engineer can delete a gap, or take a part out of its chain, even while that part has an open exception, which then no longer counts there. Which spellings of a part or a batch count as the same is only tested.
+**Where the proofs stop.** They go by the gaps as they're recorded. An engineer can still loosen a gap's limits, add to its chain, or record a new gap without a part that belongs in it. They can also take out a part that has only an earlier drawing open, which then no longer counts there. Which spellings of a part or a batch count as the same is only tested.
 
 The proofs say nothing of a call that panics, which saves nothing. They take on trust that the store keeps its rows and indexes, that it makes one change at a time, and that the server knows who is calling. They don't cover the page, or rows that an earlier release saved.
 
-**Checked at run time.** The store checks the first list's rules again on every change, apart from the one that sizes still count, and checks each exception's kept totals against its entries. It also checks that only an admin sets someone else's name, which isn't proved. A release won't start on saved rows in which a gap fails, the part of an exception or an open earlier drawing is missing, an exception's totals are wrong or exceed its grant, or two sizes or two gaps have names that look the same.
+**Checked at run time.** The store checks the first list's rules again on every change, apart from those that sizes still count and that an open exception's part stays in its gaps, and checks each exception's kept totals against its entries. It also checks that only an admin sets someone else's name, which isn't proved. A release won't start on saved rows in which a gap fails, the part of an exception or an open earlier drawing is missing, an exception's totals are wrong or exceed its grant, or two sizes or two gaps have names that look the same.
 
 **Only tested.** The first six are compared with a plain model that builds every wiper. Drawn runs mix every kind of change to parts, gaps, exceptions, pieces and earlier drawings with stale screens, changes of role, passing hours and restarts.
-- That a valid part, gap, request or withdrawal is accepted, that an edit saves what was typed, and that a refusal gives the right reason.
+- That a valid part, gap, request or withdrawal is accepted, that an edit saves what was typed, and that a refusal gives the right reason and names the right exceptions.
 - The room that's left for a part, a chain's sum line by line, how much a gap has to spare, the board's "In no gap", that every waiting request is on the board, and that every gap is listed, tightest first. Finding the requests that a grant would shut out is proved, but passing them to its own screen is only tested.
 - That a change opens just one earlier drawing, and none if it leaves out no size or its part has never been in a gap. The lists of earlier drawings, and reading the history, with each change in it once.
 - Which exceptions are marked as used up or overdue, the board's counts, whether a request would fit with the used-up ones closed and which it names, the list of entries, and an exception's history.

@@ -299,6 +299,7 @@ test "a decision keeps the earlier drawings that it counted, even once their par
     tab.click("When it was granted")
     expect tab.is_visible("35.770 to 39.850 mm") and tab.is_visible(top_edge)
 
+    plant.rae.send(factory.closing(arms))
     plant.eva.send(Server.gaps.delete(plant.edge_id, Seen.of(plant.edge)))
     glass = plant.eva.send(Server.parts.one(plant.glass_id)).part
     plant.eva.send(Server.parts.delete(plant.glass_id, Seen.of(glass)))

@@ -4,6 +4,7 @@ import fields
 import server/backend { Tx, User }
 import ../share/earlier { EarlierRange }
 import ../share/sizes { Limits, Mm, Span }
+import ../share/status { in_a_sentence, label }
 import ./access
 import ./account
 import ./chains
@@ -112,6 +113,7 @@ export mutation update(
 
   // A link that's taken out and put back gets a new id, which changes nothing in the drawing.
   if stacks.has_parts(db, gap.chain) and named(db, gap) == named(db, saved) { return saved }
+  check_exceptions_stay(db, saved, gap.chain)
   db.gaps.put(id, checked_row(db, tx, id, gap))
   revisions.record(edit db, tx, id, :gap(named(db, saved), named(db, gap)))
   stacks.check_gaps(db)
@@ -122,6 +124,7 @@ export mutation delete(user: User, edit db: State, edit tx: Tx, id: Text, seen: 
   access.permit(user, :draw)
   saved = access.gap(db, user, id).drawing
   seen.check_unchanged(saved)
+  check_exceptions_stay(db, saved, [])
   db.gaps.remove(id)
   revisions.record(edit db, tx, id, :gap(named(db, saved), none))
 }
@@ -140,6 +143,27 @@ fn checked_row(db: State, tx: Tx, id: Str, gap: Gap) -> Stamped<Gap> {
 
   check_parts_exist(db, gap.chain)
   row
+}
+
+// An open exception's pieces are on the line, whatever the drawings say. `chain` is what this gap
+// would have next, and is empty if it's to be deleted.
+fn check_exceptions_stay(db: State, gap: Gap, chain: [Link]) {
+  claim succeeds == every number: Int {
+    if db.exceptions.row(number) is some(exception) and exception.progress is :open(_) {
+      safety.keeps_part(gap.chain, chain, exception.request.part_id)
+    }
+  }
+
+  fewer = gap.chain.filter(link => count_like(link, chain) < count_like(link, gap.chain))
+  dropped = stacks.involved(fewer, stacks.off_sizes(db, :open), :exception)
+  if dropped.is_empty() { return }
+  fail calls.invalid(
+    "“{gap.name}” has to go on counting {in_a_sentence(dropped.map(label))}. While an exception is open, its part can't leave a chain or turn its sign, and its gaps can't be deleted."
+  )
+}
+
+fn count_like(link: Link, chain: [Link]) -> Int {
+  chain.count(other => other.part_id == link.part_id and other.sign == link.sign)
 }
 
 fn check_parts_exist(db: State, chain: [Link]) {

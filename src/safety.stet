@@ -118,24 +118,25 @@ pub spec fn drawn_pieces_still_count(before: State, after: State) -> Bool {
   }
 }
 
-// How many of this part's pieces a chain has with this sign.
-pub spec fn times_in(chain: [Link], part_id: Str, sign: Sign) -> Int {
-  chain.count(link => link.part_id == part_id and link.sign == sign)
+// Whether a chain that has changed has this part at least as many times, with each sign.
+pub spec fn keeps_part(was: [Link], now: [Link], part_id: Str) -> Bool {
+  every sign: Sign {
+    was.count(link => link.part_id == part_id and link.sign == sign)
+      <= now.count(link => link.part_id == part_id and link.sign == sign)
+  }
 }
 
 // Nor does a change to a gap take an exception's pieces off the line. So while it's open, each gap
-// that has its part goes on counting as many of them, with each sign.
+// that has its part goes on counting them.
 pub spec fn open_exceptions_still_count(before: State, after: State) -> Bool {
   every number: Int {
     every id: Text {
       if after.exceptions.row(number) is some(exception)
           and exception.progress is :open(_)
-          and before.gaps.row(id) is some(was) {
-        part_id = exception.request.part_id
-        every sign: Sign {
-          times_in(was.drawing.chain, part_id, sign)
-            <= if after.gaps.row(id) is some(now) { times_in(now.drawing.chain, part_id, sign) } else { 0 }
-        }
+          and before.gaps.row(id) is some(was)
+          and is_in_chain(was.drawing.chain, exception.request.part_id) {
+        after.gaps.row(id) is some(now)
+          and keeps_part(was.drawing.chain, now.drawing.chain, exception.request.part_id)
       }
     }
   }
