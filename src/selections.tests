@@ -469,3 +469,52 @@ test "a confirmation doesn't start with the last one's note, time or ticks" with
     expect tab.value("Note (optional)") == "" and tab.value("Use by (optional)") == ""
   })
 }
+
+// ## What the grants would shut out
+
+fn warnings(tab: BrowserTab) -> List<Text> { tab.texts(css("dialog .alert")) }
+
+test "the confirmation names an unticked request that it would leave no room for" with test_tabs {
+  play(() => {
+    plant = Factory.with_sample()
+    _ = (plant.ask(plant.arm_id, 520.78), plant.ask(plant.blade_id, 300.85))
+    tab = plant.rae.open_tab("/")
+    tick(tab, [2])
+    tab.click("Grant selected")
+    expect listed_in(tab, 5) == ["300 µm to spare"]
+    expect warnings(tab) == ["Granting this would leave no room for EX-1."]
+
+    tab.click("Cancel")
+    tick(tab, [1])
+    tab.click("Grant selected")
+    expect listed_in(tab, 5)[1].contains("It will be left out.") and warnings(tab) == []
+  })
+}
+
+test "the warning counts all of the grants, stays as it opened, and stops nothing" with test_tabs {
+  play(() => {
+    plant = Factory.with_sample()
+    adapter_id = part_id(plant, "AD-030", "Offset")
+    _ = (plant.ask(plant.arm_id, 520.65), plant.ask(plant.blade_id, 300.75))
+    _ = (plant.ask(adapter_id, 12.4), plant.ask(plant.glass_id, 869.05))
+    _ = plant.ask(plant.arm_id, 521.2)
+    tab = plant.rae.open_tab("/")
+    tick(tab, [1])
+    tab.click("Grant selected")
+    expect listed_in(tab, 5) == ["400 µm to spare"] and warnings(tab) == []
+
+    // EX-4 would land exactly on the limit, and EX-5 has no room to lose.
+    tab.click("Cancel")
+    tick(tab, [2])
+    tab.click("Grant selected")
+    expect warnings(tab) == ["Granting these would leave no room for EX-3."]
+    _ = plant.ask(adapter_id, 12.45)
+    wait(20s)
+    expect warnings(tab) == ["Granting these would leave no room for EX-3."]
+
+    tab.click("Grant")
+    expect news(tab) == ["EX-1 and EX-2 were granted."] and waiting(plant) == [3, 4, 5, 6]
+    expect tab.texts(css("#waiting .badge"))
+      == ["Doesn't fit", "Fits", "Doesn't fit", "Doesn't fit"]
+  })
+}
