@@ -1,13 +1,16 @@
 // The ticket's cases start from the sample, and are in millimeters.
 import calls { Edit, ExportCall }
+import random
+import sim
 import tasks
 import test_tabs { BrowserTab, css }
 import server/scenarios { becomes_true, kill, start, wait }
-import ../share/sizes { Length, Limits }
-import ../share/status { Status }
+import ../share/sizes { Length, Limits, Mm }
+import ../share/status { Status, label }
 import ./account { signed_in }
 import ./drawings { Gap }
-import ./factory { Factory, at, granting_all, previewed }
+import ./draws { pick }
+import ./factory { Factory, arm, at, blade, glass, granting_all, previewed }
 import ./gaps
 import ./history { in_little_memory, long_history }
 import ./main { play }
@@ -516,5 +519,50 @@ test "the warning counts all of the grants, stays as it opened, and stops nothin
     expect news(tab) == ["EX-1 and EX-2 were granted."] and waiting(plant) == [3, 4, 5, 6]
     expect tab.texts(css("#waiting .badge"))
       == ["Doesn't fit", "Fits", "Doesn't fit", "Doesn't fit"]
+  })
+}
+
+// The requests that the board marks "Fits".
+fn fitting(plant: Factory) -> List<Int> {
+  rows = plant.rae.send(Server.listings.board()).waiting
+  rows.filter(row => row.spare is some(spare) and spare >= 0).map(row => row.exception.number)
+}
+
+// This works out no figures. It grants in each way that the page offers, and sees who lost room.
+test "whichever way a reviewer grants, they're first told of just the requests that it shuts out" (
+  seed: sim.Seed,
+) with test_tabs {
+  set_time_limit(5m)
+  play(() => {
+    var rng = random.new(seed)
+    plant = Factory()
+    drawings = [(plant.glass_id, glass), (plant.arm_id, arm), (plant.blade_id, blade)]
+    for batch in 0..12 {
+      ((id, part), miss) = (pick(edit rng, drawings), Mm.units(50 * rng.between(1, 9)))
+      measured = if rng.chance(0.5) { part.largest + miss } else { part.smallest - miss }
+      request = Request { ..factory.request(id, measured), batch: "LOT-{batch}" }
+      _ = plant.pat.send(Server.requests.add(request))
+    }
+
+    tab = plant.rae.open_tab("/")
+    for _ in 0..3 {
+      before = fitting(plant)
+      first = rng.choice(before) else break
+      is_on_board = rng.chance(0.7)
+      chosen = before.filter(it => it == first or (is_on_board and rng.chance(0.2)))
+      if is_on_board {
+        tab.visit("/")
+        tick(tab, chosen)
+        tab.click("Grant selected")
+      } else {
+        tab.visit("/exceptions/{first}")
+      }
+
+      named = tab.texts(css(".alert.warning .exception-link"))
+      tab.click("Grant")
+      expect plant.read(chosen[0]).status is :open
+      after = fitting(plant)
+      expect named == before.filter(it => not chosen.has(it) and not after.has(it)).map(label)
+    }
   })
 }
