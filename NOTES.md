@@ -1,7 +1,7 @@
 # Notes
 
 ## Open questions
-- **Should a ticked request be granted if its figures have changed since the confirmation opened?** The ticket grants all that are still waiting, but rule 10 forbids that, so it's left out and named, and can be ticked again. As on its own screen, that's so for a change in any of its gaps, even for the better, as when an older ticked request in the same gap is withdrawn. Instead, only a smaller margin could stop it.
+- **Should a confirmation warn of shutting out a ticked request that's left out for another reason?** A reviewer's own request can be ticked, and may lose its room to the other ticks. Its row says only that another reviewer has to decide it, since the ticket has the warning name just unticked requests.
 
 ## Who may see and do what
 Nobody joins without an admin's invitation, and each person has one role. Everyone who is signed in sees every part, gap and exception, and the history. A visitor sees none of them, and only admins see email addresses. An admin doesn't stand in for the other roles.
@@ -35,6 +35,7 @@ Nobody joins without an admin's invitation, and each person has one role. Everyo
 19. A close is saved only if the number of pieces left is the one that the reviewer saw, and it keeps that number. If any are left, it has a note.
 20. When several requests are granted at once, one that wasn't ticked is never granted with them. Each grant is on record like any other, in the reviewer's name, with its note, pieces and use-by time.
 21. An open exception counts in every gap that it has counted in, until a reviewer closes it. So while a part has one, even a used-up or overdue one, no chain may have that part fewer times with either sign, and no gap that has it may be deleted.
+22. When a confirmation opens, it names every waiting request that its grants would shut out. A ticked one is in its list, and an unticked one in its warning.
 
 ## Other rules
 - Sizes are typed in millimeters, with up to three decimals. A fourth is refused. No size or limit is beyond 10,000 mm.
@@ -56,8 +57,9 @@ Nobody joins without an admin's invitation, and each person has one role. Everyo
 - A refusal needs a reason.
 - A reviewer can tick from 1 to 50 waiting requests that are marked "Fits", and grant them at once, each in full, with one note and one use-by time. A time that isn't in the future grants none of them.
 - Ticked requests take their turns oldest first. Each one's margin in the confirmation, and the figures that its grant keeps, count the older ones that are granted with it.
-- A ticked request is left out, as it was, if at its turn it's no longer waiting, is the reviewer's own, doesn't fit, is in no gap, or has figures that have changed. The rest are still granted. The confirmation warns of those that it can foresee, and the board names each with its reason.
-- The confirmation shows the requests as they were when it opened. Cancelling keeps the ticks, and confirming clears them. A request that's no longer marked "Fits" loses its tick, and one that arrives has none.
+- A ticked request is left out, as it was, if at its turn it's no longer waiting, is the reviewer's own, doesn't fit, is in no gap, or has figures that have changed, even for the better. It can be ticked again. The rest are still granted. The confirmation warns of those that it can foresee, and the board names each with its reason.
+- The confirmation names, oldest first, each unticked request that fits now, and wouldn't after all the grants that it foresees. That's only a warning, and stops no grant.
+- The confirmation shows the requests and its warning as they were when it opened. Cancelling keeps the ticks, and confirming clears them. A request that's no longer marked "Fits" loses its tick, and one that arrives has none.
 - The pieces left are those granted, less those used and scrapped in entries that aren't voided. An entry is for at least 1, and one for more than are left is refused with that number, even if it's also too late.
 - An open exception with none left is used up. One with pieces left is overdue from its use-by time on, by the server's clock, and its pieces can still be scrapped. Voiding an entry can turn a used-up one into an overdue one.
 - A use-by time is typed and shown in each person's own time zone. A move may bring it earlier. If two reviewers move it, the later move stands, and the history has both.

@@ -44,6 +44,7 @@ A part that has left its gaps can still be deleted or renumbered. So an engineer
 - The preview beside a request that's being typed has the true figures of just its part's gaps too.
 - An exception's screen gets the number of pieces that were granted, and the true sums of those used and scrapped. While it's open, it gets the latest use-by time too.
 - A request on the board is marked as not fitting just when one of its gaps would fail.
+- A confirmation's warning has just the unticked waiting requests that fit now, and wouldn't after every grant that it lists. Their order is only tested.
 
 **Proved about what people can do today.** A new kind of change would need claims of its own.
 - A grant or a refusal on a request's own screen is only saved if the drawing and the figures that the reviewer's page sends back are still true.

@@ -88,13 +88,29 @@ pub fn shut_out_by(db: State, off: OffSize, open: [OffSize]) -> List<Int> {
     rivals.has(rival) == (what_if.is_on_record(db, rival, :waiting) and rival != off)
   }
 
+  losing_room(rivals, now, once_granted)
+}
+
+// The numbers of the rivals that fit in the first trial, but not in the second.
+pub fn losing_room(rivals: [OffSize], before: Trial, after: Trial) -> List<Int> {
+  proved require every rival in rivals { before.leaves_out(rival) and after.leaves_out(rival) }
+  claim every number: Int {
+    result.has(number) == any rival: OffSize {
+      rival.number == number
+        and rivals.has(rival)
+        and would_fit(before.db, rival, before.open)
+        and not would_fit(after.db, rival, after.open)
+    }
+  }
+
+  losers = rivals.filter(rival => not after.fits(rival) and before.fits(rival))
+
   // These steps go from the rivals to their numbers, and back.
-  losers = losing_room(rivals, now, once_granted)
   prove every rival: OffSize {
     losers.has(rival)
-      == (what_if.is_on_record(db, rival, :waiting)
-        and would_fit(db, rival, open)
-        and not would_fit(db, rival, open + [off]))
+      == (rivals.has(rival)
+        and would_fit(before.db, rival, before.open)
+        and not would_fit(after.db, rival, after.open))
   }
 
   numbers = losers.map(rival => rival.number)
@@ -107,16 +123,4 @@ pub fn shut_out_by(db: State, off: OffSize, open: [OffSize]) -> List<Int> {
   }
 
   numbers
-}
-
-fn losing_room(rivals: [OffSize], before: Trial, after: Trial) -> List<OffSize> {
-  proved require every rival in rivals { before.leaves_out(rival) and after.leaves_out(rival) }
-  claim every rival: OffSize {
-    result.has(rival)
-      == (rivals.has(rival)
-        and would_fit(before.db, rival, before.open)
-        and not would_fit(after.db, rival, after.open))
-  }
-
-  rivals.filter(rival => not after.fits(rival) and before.fits(rival))
 }

@@ -130,7 +130,7 @@ pub fn Factory.grant(self, number: Int, pieces: Int? = none, use_by: Moment? = n
 }
 
 pub fn previewed(reviewer: TestClient, numbers: [Int]) -> List<Proposal> {
-  reviewer.send(Server.selections.preview(Set.of(numbers)))
+  reviewer.send(Server.selections.preview(Set.of(numbers))).proposals
 }
 
 // The call that grants these on the figures as they are now.

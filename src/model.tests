@@ -367,6 +367,13 @@ pub fn Model.confirmation(self, person: Person, numbers: [Int]) -> List<Case> {
   cases
 }
 
+// The unticked requests that fit now, and wouldn't once this confirmation was accepted.
+pub fn Model.shut_out_by_ticks(self, person: Person, numbers: [Int]) -> List<Int> {
+  later = @grant_each(person, @confirmation(person, numbers), "", none).0
+  unticked = @that_are(:waiting).filter(it => not numbers.has(it.number))
+  unticked.filter(it => @has_room_for([it]) and not later.has_room_for([it])).map(it => it.number)
+}
+
 fn Model.values_of(self, id: Str) -> Map<Text, List<Text>> {
   var values = Map<Text, List<Text>>()
   if @parts.get(id) is some(part) {

@@ -146,6 +146,7 @@ fn Run.compare(self) {
   compare_gaps(model, reader)
   compare_history(model, reader)
   compare_confirmation(model, @client(:rae))
+  compare_warning(model, @client(:rae))
   for entry in model.entries {
     compare_exception(model, reader, entry)
     expect takings_shown(reader, entry.number) == takings_of(entry)
@@ -183,6 +184,14 @@ fn compare_confirmation(model: Model, rae: TestClient) {
   expect shown.map(it => it.spare)
     == cases.map(case => case.effects.map(it => margin(it.limits, it.with_it)).min())
   expect shown.map(it => it.fingerprint) == cases.map(turns.fingerprint)
+}
+
+// With every other waiting request ticked.
+fn compare_warning(model: Model, rae: TestClient) {
+  numbers = model.that_are(:waiting).chunks(2).map(pair => pair[0].number)
+  if numbers.is_empty() { return }
+  expect rae.send(Server.selections.preview(Set.of(numbers))).shuts_out
+    == model.shut_out_by_ticks(:rae, numbers)
 }
 
 fn compare_ranges(shown: [ListedEarlier], ranges: [OldRange]) {

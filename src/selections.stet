@@ -16,9 +16,11 @@ import ./roles { Role }
 import ./safety
 import ./stacks { OffSize }
 import ./state { State }
+import ./trials { Trial }
 import ./turns {
   Turn, counted_at, fingerprint, grants, take_turns, turns_agree_with_rows, turns_keep_true_figures,
 }
+import ./what_if
 
 // A ticked request, as its confirmation lists it. `spare` is what its tightest gap would have left.
 pub data Proposal {
@@ -32,10 +34,34 @@ pub data Proposal {
 
 pub Proposal is fields.Fields
 
-// What granting these would do, oldest first.
-export query preview(user: User, db: State, ticked: Set<Int>) -> List<Proposal> {
+// `shuts_out` has the unticked requests that fit now, but wouldn't after these grants. Both lists
+// have the oldest first.
+pub data Confirmation { proposals: List<Proposal>, shuts_out: List<Int> }
+
+// Whether this is an unticked request that fits now, but wouldn't after every grant that's listed.
+spec fn is_shut_out(db: State, ticked: Set<Int>, listed: [Proposal], number: Int) -> Bool {
+  open = stacks.off_sizes(db, :open)
+  granted = stacks.off_sizes(db, :waiting)
+    .filter(off => any row in listed { row.exception.number == off.number and row.refusal is none })
+
+  not ticked.has(number) and any rival: OffSize {
+    rival.number == number
+      and what_if.is_on_record(db, rival, :waiting)
+      and figures.would_fit(db, rival, open)
+      and not figures.would_fit(db, rival, open + granted)
+  }
+}
+
+// What granting these would do.
+export query preview(user: User, db: State, ticked: Set<Int>) -> Confirmation {
+  claim if succeeds {
+    every number: Int {
+      result.shuts_out.has(number) == is_shut_out(db, ticked, result.proposals, number)
+    }
+  }
+
   access.permit(user, :review)
-  take_turns(db, user, ticked, none).map(turn => Proposal {
+  proposals = take_turns(db, user, ticked, none).map(turn => Proposal {
     exception: listings.listed(db, user, turn.case.number),
     pieces: access.exception(db, user, turn.case.number).request.quantity,
     spare: least_spare(turn.case.effects),
@@ -43,6 +69,18 @@ export query preview(user: User, db: State, ticked: Set<Int>) -> List<Proposal> 
     refusal: turn.refusal,
     fingerprint: fingerprint(turn.case),
   })
+
+  prove every row in proposals { ticked.has(row.exception.number) }
+
+  (open, waiting) = (stacks.off_sizes(db, :open), stacks.off_sizes(db, :waiting))
+  granted = waiting.filter(off => {
+    proposals.any(row => row.exception.number == off.number and row.refusal is none)
+  })
+
+  unticked = waiting.filter(off => not ticked.has(off.number))
+  prove every off in granted { ticked.has(off.number) }
+  shuts_out = effects.losing_room(unticked, Trial(db, open), Trial(db, open + granted))
+  Confirmation { proposals, shuts_out }
 }
 
 // A request that has no `refusal` was granted.

@@ -522,6 +522,21 @@ test "the warning counts all of the grants, stays as it opened, and stops nothin
   })
 }
 
+test "a ticked request that will be left out shuts out nothing, and isn't named as shut out" {
+  play(() => {
+    plant = Factory()
+    (bo, bo_id) = invited("bo", :production)
+    own = bo.send(Server.requests.add(factory.request(plant.arm_id, 300.5)))
+    signed_in("admin").send(Server.people.set_role(bo_id, :reviewer))
+    blades = plant.ask(plant.blade_id, 180.35)
+    for ticked in [Set.of([own]), Set.of([own, blades])] {
+      expect bo.send(Server.selections.preview(ticked)).shuts_out == []
+    }
+
+    expect bo.send(Server.selections.preview(Set.of([blades]))).shuts_out == [own]
+  })
+}
+
 // The requests that the board marks "Fits".
 fn fitting(plant: Factory) -> List<Int> {
   rows = plant.rae.send(Server.listings.board()).waiting

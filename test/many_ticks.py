@@ -12,7 +12,7 @@ TICKS = 50
 
 
 def grant_together(reviewer, numbers):
-    shown = reviewer.call("selections/preview", ticked=numbers)
+    shown = reviewer.call("selections/preview", ticked=numbers)["proposals"]
     seen = [(row["exception"]["number"], row["fingerprint"]) for row in shown]
     outcomes = reviewer.call("selections/grant", seen=seen, note="W" * 1000)
     assert [outcome["number"] for outcome in outcomes] == numbers

@@ -8,7 +8,7 @@ import ../../share/ticks { max_ticks }
 import ../../src/account
 import ../../src/counts
 import ../../src/listings { ListedException, Open, Waiting }
-import ../../src/selections { Outcome, Proposal }
+import ../../src/selections { Confirmation, Outcome }
 import ./earlier_views { EarlierList }
 import ./gaps_screen { GapTable }
 import ./labels { MarkBadge }
@@ -75,7 +75,7 @@ view WaitingList(rows: List<Waiting>, may_grant: Bool) {
     .filter(row => may_grant and row.spare is some(spare) and spare >= 0)
     .map(row => row.exception.number)
   live is_full = @ticked.size >= max_ticks
-  var proposals: List<Proposal>? = none
+  var confirmation: Confirmation? = none
   var outcomes: List<Outcome>? = none
 
   // A tick goes with its box, or it couldn't be taken back.
@@ -91,7 +91,7 @@ view WaitingList(rows: List<Waiting>, may_grant: Bool) {
       if @outcomes is some(outcomes) { <Outcomes outcomes={outcomes}/> }
     </div>
     if rows.is_empty() { <p class="empty">"No requests are waiting."</p> }
-    <form on.submit={@proposals = await Server.selections.preview(@ticked)}>
+    <form on.submit={@confirmation = await Server.selections.preview(@ticked)}>
       <ul class="list">
         for waiting in rows key waiting.exception.number {
           number = waiting.exception.number
@@ -131,12 +131,12 @@ view WaitingList(rows: List<Waiting>, may_grant: Bool) {
         </div>
       }
     </form>
-    if @proposals is some(proposals) {
+    if @confirmation is some(shown) {
       <GrantDialog
-        proposals={proposals}
-        on.cancel={@proposals = none}
+        shown={shown}
+        on.cancel={@confirmation = none}
         on.done={
-          (@proposals, @outcomes, @ticked) = (none, value, Set())
+          (@confirmation, @outcomes, @ticked) = (none, value, Set())
           Window.focus("outcomes")
         }
       />

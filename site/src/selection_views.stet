@@ -2,13 +2,15 @@
 import extra/data_table { column }
 import widgets/dialog
 import ../../share/status { in_a_sentence, label }
-import ../../src/selections { Outcome, Proposal }
+import ../../src/selections { Confirmation, Outcome, Proposal }
 import ./gauge { SpareBadge }
+import ./labels { ExceptionLinks }
 import ./layout { Field }
 
-// `proposals` doesn't follow other people's changes, so the server is told just what was seen.
-pub view GrantDialog(proposals: List<Proposal>, on.done: List<Outcome>, on.cancel) {
-  live seen = Map.of(proposals, it => (it.exception.number, it.fingerprint))
+// `shown` doesn't follow other people's changes, so the server is told just what was seen.
+pub view GrantDialog(shown: Confirmation, on.done: List<Outcome>, on.cancel) {
+  live proposals = shown.proposals
+  live seen = Map.of(@proposals, it => (it.exception.number, it.fingerprint))
   live columns = [
     column("exception.part", "Request", sortable: false, cell_class: "wrap"),
     column("exception.measured", "Measured", sortable: false),
@@ -17,23 +19,31 @@ pub view GrantDialog(proposals: List<Proposal>, on.done: List<Outcome>, on.cance
     column("spare", "Tightest gap", sortable: false, cell_class: "wrap margin"),
   ]
   live table = data_table.table(
-    proposals,
+    @proposals,
     row => "{row.exception.number}",
     @columns,
-    data_table.Query { page_size: proposals.size },
+    data_table.Query { page_size: @proposals.size },
   )
 
   <dialog.Dialog class="selection" aria-label="Grant selected" on.close={on.cancel()}>
     // allow(unchecked-edit): its fields start blank, and the fingerprints catch others' changes.
     <form on.submit={await on.done(await Server.selections.grant(@seen, form))}>
       // The focus starts here, so that a long list opens at its top.
-      <h2 tabindex="-1" autofocus>"Grant {proposals.size.with_noun("request", "requests")}?"</h2>
+      <h2 tabindex="-1" autofocus>"Grant {@proposals.size.with_noun("request", "requests")}?"</h2>
       <p class="muted">"They're granted oldest first, each for all the pieces asked for."</p>
       <data_table.Table table={@table} label="Ticked requests">
         view cell(row, field) {
           <Cell row={row} field={field}/>
         }
       </data_table.Table>
+      if not shown.shuts_out.is_empty() {
+        <div class="alert warning">
+          <p>
+            "Granting {if @proposals.size == 1 { "this" } else { "these" }} would leave no room for "
+            <ExceptionLinks numbers={shown.shuts_out}/> "."
+          </p>
+        </div>
+      }
       <Field label="Use by (optional)" name="use_by" type="datetime-local"/>
       <label>
         "Note (optional)" <textarea name="note" placeholder="For all of them"></textarea>
