@@ -306,3 +306,44 @@ test "a decision keeps the earlier drawings that it counted, even once their par
     expect plant.read(arms).earlier.map(range => range.text()) == [Text(top_edge)]
   })
 }
+
+// ## A part that has been given another number or name
+
+fn bushing_id(plant: Factory) -> Text {
+  listed = plant.eva.send(Server.parts.list())
+  listed.first_where(it => it.number == "BU-550")?.id else panic("the sample has it")
+}
+
+test "an earlier drawing goes by the number that its pieces were made under" with test_tabs {
+  play(() => {
+    plant = Factory.with_sample()
+    (id, gap_id) = (bushing_id(plant), factory.gap_named(plant.eva, "Shaft to bushing"))
+    was = plant.eva.send(Server.parts.one(id)).part
+    renumbered = Part { ..was, number: "BU-551", largest: 12.05 }
+    _ = plant.eva.send(Server.parts.update(id, Edit.of(was, renumbered)))
+    kill()
+    start([])
+
+    named = "drawing of BU-550 Pivot bushing · Bore (12.030 to 12.060 mm)"
+    tab = plant.rae.open_tab("/gaps/{gap_id}")
+    expect tab.texts(css("td:nth-child(3)"))[0] == "Earlier {named}"
+    expect tab.texts(css("dd"))[2] == "0.030 to 0.087 mm"
+    tab.visit("/gaps")
+    expect tab.texts(css("tbody small")) == ["earlier {named}"]
+
+    gap = plant.eva.send(Server.gaps.one(gap_id)).gap
+    tighter = Gap { ..gap, limits: Limits { ..gap.limits, most: 0.08 } }
+    expect plant.eva.send(Server.gaps.update(gap_id, Edit.of(gap, tighter))) fails e
+      and e.message.starts_with("With the earlier {named} open")
+
+    today = "The part is now BU-551 Pivot bushing · Bore."
+    tab.visit(each("/", "/parts/{id}"))
+    expect tab.texts(css("#earlier small"))[0].starts_with("BU-550 · Bore · Changed by eva")
+    expect tab.texts(css("#earlier small"))[1..] == [today]
+    tab.click("Close Pivot bushing, 12.030 to 12.060 mm")
+    expect tab.texts(css("dialog p"))[..2]
+      == ["Pivot bushing (BU-550 · Bore), made to 12.030 to 12.060 mm.", today]
+    tab.click("Yes, close it")
+    expect plant.worst_cases().has("Shaft to bushing: 0.030 to 0.077 mm")
+  })
+}
