@@ -5,7 +5,7 @@ import ../share/sizes { Limit, Limits, Mm }
 import ../share/status { Status }
 import ../share/worst_case { Sign }
 import ./drawings { Gap, Link, Part }
-import ./model { Action, Entry, Model, Person, Refusal }
+import ./model { Action, Entry, Model, Person, Refusal, title_of }
 import ./register { Fate, Request }
 import ./roles { Role }
 
@@ -106,7 +106,7 @@ fn draw_action(edit rng: Rng, seen: Model, kind: Kind) -> Action {
   match (kind, draw_entry(edit rng, seen, status)) {
     (:change_part, _) => {
       other = draw_part(edit rng)
-      resized = Part { ..part, smallest: other.smallest, largest: other.largest }
+      resized = Part { ..other, number: part.number, feature: part.feature }
       :change_part(part_id, part, if rng.chance(0.7) { resized } else { other })
     }
     (:delete_part, _) => :delete_part(part_id, part)
@@ -252,13 +252,15 @@ fn kind_of(action: Action) -> Kind {
 test "the runs save every kind of change, and meet every refusal" {
   set_time_limit(2m)
   var saved = List<Kind>(), refused = List<(Kind, Refusal)>(), with_rivals = 0, held_up = 0
-  var in_turn = 0
+  var in_turn = 0, renamed = 0
   for seed in 0..64 {
     var rng = random.new(seed), past: List<Model> = [Model {}]
     for index in 0..run_length {
       var now = copy past[past.size - 1]
       if now.entries.any(entry => not now.shut_out_by(entry).is_empty()) { with_rivals += 1 }
       if now.entries.any(entry => not now.used_up_in_way(entry).is_empty()) { held_up += 1 }
+      renamed += now.open_ranges()
+        .count(it => title_of(it.made_as) != title_of(now.parts[it.part_id]))
       match draw_step(edit rng, past) {
         :restart => continue
         :wait_an_hour => now.now += 1h
@@ -297,7 +299,7 @@ test "the runs save every kind of change, and meet every refusal" {
 
   expect refused.has((:grant, :out_of_date)) and refused.has((:refuse, :out_of_date))
   expect refused.has((:close, :out_of_date)) and refused.has((:move_use_by, :in_the_past))
-  expect with_rivals >= 40 and held_up >= 20
+  expect with_rivals >= 40 and held_up >= 20 and renamed >= 200
 
   // Ticked requests are left out for each reason, and some count an older one that's granted too.
   for refusal in [Refusal.too_late, :own_request, :breaks_a_gap, :in_no_gap, :out_of_date] {

@@ -10,6 +10,7 @@ import ./factory { Factory }
 import ./gaps
 import ./listings
 import ./main { play }
+import ./model { title_of }
 import ./parts
 import ./reviews
 
@@ -345,5 +346,57 @@ test "an earlier drawing goes by the number that its pieces were made under" wit
       == ["Pivot bushing (BU-550 · Bore), made to 12.030 to 12.060 mm.", today]
     tab.click("Yes, close it")
     expect plant.worst_cases().has("Shaft to bushing: 0.030 to 0.077 mm")
+  })
+}
+
+data Redraft { renumbers: Bool, renames: Bool, remeasures: Bool, narrows: Bool }
+type Redrafts = List<Redraft> where it.size <= 5
+
+test "everywhere, an earlier drawing is called what its part was just before it was opened" (
+  redrafts: Redrafts,
+) with test_tabs {
+  set_time_limit(3m)
+  play(() => {
+    plant = Factory()
+    var part = factory.glass, made_as = List<Part>()
+    for i, redraft in redrafts {
+      was = copy part
+      if redraft.renumbers { part.number = "G-{i + 2}" }
+      if redraft.renames { part.name = "Glass {i}" }
+      if redraft.remeasures { part.feature = "Width {i}" }
+      if redraft.narrows {
+        part.largest -= 0.1
+        made_as.push(was)
+      }
+
+      _ = plant.eva.send(Server.parts.update(plant.glass_id, Edit.of(was, part)))
+    }
+
+    named = made_as.map(it => "drawing of {title_of(it)} ({it.smallest} to {it.largest} mm)")
+    asked = plant.ask(plant.arm_id, 300.5)
+    tab = plant.rae.open_tab("/")
+    for address in ["/gaps", "/gaps/{plant.edge_id}", "/exceptions/{asked}"] {
+      tab.visit(address)
+      expect named.all(name => tab.has_text(css("main"), name))
+    }
+
+    for address in ["/", "/parts/{plant.glass_id}"] {
+      tab.visit(address)
+      for i, was in made_as {
+        (row, detail) = ("#earlier li:nth-child({i + 1})", "{was.number} · {was.feature}")
+        today: List<Text> = if title_of(was) == title_of(part) {
+          []
+        } else {
+          ["The part is now {title_of(part)}."]
+        }
+
+        lines = tab.texts(css("{row} small"))
+        expect lines[0].starts_with(detail) and lines[1..] == today
+        tab.click("Close {was.name}, {was.smallest} to {was.largest} mm")
+        expect tab.texts(css("dialog p:not(.muted)"))
+          == ["{was.name} ({detail}), made to {was.smallest} to {was.largest} mm."] + today
+        tab.click("Cancel")
+      }
+    }
   })
 }

@@ -100,10 +100,11 @@ pub fn Entry.is_overdue(self, now: Moment) -> Bool {
   @status() is :open and @left() > 0 and @use_by() is some(time) and now >= time
 }
 
-// An earlier drawing. `closed` says who closed it, and with what note.
+// An earlier drawing. `made_as` is its part just before the change. `closed` says who closed it, and with what note.
 pub data OldRange {
   number: Int,
   part_id: Text,
+  made_as: Part,
   allowed: Span,
   changed_by: Person,
   closed: (Person, Text)? = none,
@@ -195,7 +196,7 @@ pub fn Model.ranges_in(self, gap: Gap) -> List<EarlierRange> {
   @open_ranges().filter(it => has_part(gap, it.part_id)).map(it => EarlierRange {
     number: it.number,
     part_id: it.part_id,
-    part: title_of(@parts[it.part_id]),
+    part: title_of(it.made_as),
     allowed: it.allowed,
   })
 }
@@ -439,6 +440,7 @@ fn Model.keep_old_range(edit self, person: Person, part_id: Str, was: Part) {
     @old_ranges.push(OldRange {
       number: @old_ranges.size + 1,
       part_id,
+      made_as: was,
       allowed,
       changed_by: person,
     })

@@ -15,7 +15,9 @@ import ./exceptions { Particulars }
 import ./gaps { ListedGap }
 import ./listings { ListedEarlier }
 import ./main { play }
-import ./model { Action, Entry, Model, OldRange, Person, Refusal, has_part, margin, numbers_in }
+import ./model {
+  Action, Entry, Model, OldRange, Person, Refusal, has_part, margin, numbers_in, title_of,
+}
 import ./parts
 import ./people { invited }
 import ./register { Terms }
@@ -197,6 +199,8 @@ fn compare_warning(model: Model, rae: TestClient) {
 fn compare_ranges(shown: [ListedEarlier], ranges: [OldRange]) {
   expect shown.map(it => (it.number, it.part_id, it.allowed, it.changed_by))
     == ranges.map(it => (it.number, it.part_id, it.allowed, Text(it.changed_by.name)))
+  expect shown.map(it => (it.part, it.part_detail))
+    == ranges.map(it => (Text(it.made_as.name), "{it.made_as.number} · {it.made_as.feature}"))
   expect shown.map(row => row.closed.map(it => (it.who, it.note)))
     == ranges.map(range => range.closed.map(((who, note)) => (Text(who.name), note)))
 }
@@ -327,8 +331,8 @@ fn compare_exception(model: Model, reader: TestClient, entry: Entry) {
   expect shown.effects_when_decided == entry.effects_when_decided
   effects = model.case(entry).effects + (entry.effects_when_decided else [])
   counted = model.old_ranges.filter(range => effects.any(it => it.earlier.has(range.number)))
-  expect shown.earlier.map(it => (it.number, it.part_id, it.allowed))
-    == counted.map(it => (it.number, it.part_id, it.allowed))
+  expect shown.earlier.map(it => (it.number, it.part_id, it.part, it.allowed))
+    == counted.map(it => (it.number, it.part_id, title_of(it.made_as), it.allowed))
   expect shown.request == entry.request and shown.status == entry.status()
   expect shown.allowed_when_asked == allowed_by(entry.part_when_asked)
   expect shown.history.map(event => (event.status, event.who, event.note))

@@ -9,7 +9,6 @@ import ../share/sizes { Length, Limits, Mm }
 import ../share/status { Status, label }
 import ./account { signed_in }
 import ./drawings { Gap }
-import ./draws { pick }
 import ./factory { Factory, arm, at, blade, glass, granting_all, previewed }
 import ./gaps
 import ./history { in_little_memory, long_history }
@@ -553,7 +552,7 @@ test "whichever way a reviewer grants, they're first told of just the requests t
     plant = Factory()
     drawings = [(plant.glass_id, glass), (plant.arm_id, arm), (plant.blade_id, blade)]
     for batch in 0..12 {
-      ((id, part), miss) = (pick(edit rng, drawings), Mm.units(50 * rng.between(1, 9)))
+      ((id, part), miss) = (drawings[rng.below(3)], Mm.units(50 * rng.between(1, 9)))
       measured = if rng.chance(0.5) { part.largest + miss } else { part.smallest - miss }
       request = Request { ..factory.request(id, measured), batch: "LOT-{batch}" }
       _ = plant.pat.send(Server.requests.add(request))
