@@ -45,6 +45,7 @@ Nobody joins without an admin's invitation, and each person has one role. Everyo
 - A change that would break rule 21 is refused for that, even if it would also break a limit, and the refusal names each open exception that it would drop. Waiting requests and earlier drawings don't hold a part in a chain.
 - An exception never makes a gap better, since parts that are within their drawing are still in use beside it.
 - An open earlier drawing counts wherever an open exception does. "As drawn", and whether a size needs an exception, go by today's drawings alone.
+- An earlier drawing goes by the number, name and what's measured that its part had just before the change that opened it. Its lists, and the question on closing it, also give today's if they differ.
 - A decision keeps the earlier drawings that its figures counted, and still names one after it's closed or its part is deleted.
 - A part that has never been in a gap gets no earlier drawing. That goes by today's gaps and the history, so a part that left its last gap before there was a history counts as never in one. An earlier drawing that's open stays open if its part leaves every gap, or if the drawing is put back.
 - Two exceptions for the same part don't add up, since one piece can't come from both batches. The one that's further out counts.

@@ -67,7 +67,7 @@ The proofs say nothing of a call that panics, which saves nothing. They take on 
 **Only tested.** The first six are compared with a plain model that builds every wiper. Drawn runs mix every kind of change to parts, gaps, exceptions, pieces and earlier drawings with stale screens, changes of role, passing hours and restarts.
 - That a valid part, gap, request or withdrawal is accepted, that an edit saves what was typed, and that a refusal gives the right reason and names the right exceptions.
 - The room that's left for a part, a chain's sum line by line, how much a gap has to spare, the board's "In no gap", that every waiting request is on the board, and that every gap is listed, tightest first. Finding the requests that a grant would shut out is proved, but passing them to its own screen is only tested.
-- That a change opens just one earlier drawing, and none if it leaves out no size or its part has never been in a gap. The lists of earlier drawings, and reading the history, with each change in it once.
+- That a change opens just one earlier drawing, and none if it leaves out no size or its part has never been in a gap. The lists of earlier drawings, what each is called, and reading the history, with each change in it once.
 - Which exceptions are marked as used up or overdue, the board's counts, whether a request would fit with the used-up ones closed and which it names, the list of entries, and an exception's history.
 - Which requests a confirmation lists, in what order and with what margins, and the reason that one is left out.
 - That people who act at the same moment are answered as if they'd taken turns. Reviewers, an engineer and production also race on the built server's real threads.

@@ -282,7 +282,7 @@ test "each screen that names a chain's open exceptions names its earlier drawing
     tab.click("Driver blade to windshield edge")
     expect tab.texts(css("dd"))[1..] == ["36.350 to 39.850 mm", "35.770 to 39.850 mm"]
     expect tab.texts(css("td:nth-child(3)"))[..2]
-      == ["Earlier drawing, 869.200 to 870.800 mm", "EX-1"]
+      == [top_edge.replace("earlier", "Earlier"), "EX-1"]
     expect tab.texts(css("td:nth-child(4)"))[0] == "+869.200"
   })
 }

@@ -76,11 +76,14 @@ fn has_words(row: ListedException, words: [Text]) -> Bool {
 
 pub data Closure { who: Text, at: Moment, note: Text }
 
+// `part` and `part_detail` are what its pieces were made as. `today` is what the part is called
+// now, if that differs.
 pub data ListedEarlier {
   key number: Int,
   part_id: Text,
   part: Text,
   part_detail: Text,
+  today: Text?,
   allowed: Span,
   changed_by: Text,
   changed_at: Moment,
@@ -89,13 +92,14 @@ pub data ListedEarlier {
 
 pub fn listed_earlier(db: State, user: User, rows: [(Int, EarlierDrawing)]) -> List<ListedEarlier> {
   rows.map(((number, earlier)) => {
-    part = access.part(db, user, earlier.part_id).drawing
+    (part, today) = (earlier.part, access.part(db, user, earlier.part_id).drawing.title())
     ListedEarlier {
       number,
       part_id: earlier.part_id,
       part: part.name,
       part_detail: "{part.number} · {part.feature}",
-      allowed: earlier.part.allowed(),
+      today: if today == part.title() { none } else { today },
+      allowed: part.allowed(),
       changed_by: account.name_of(db, earlier.replaced.user_id),
       changed_at: earlier.replaced.at,
       closed: earlier.closed.map(it => Closure {

@@ -79,7 +79,8 @@ test "nothing that people can type runs off any screen" {
     chain = factory.gap(name, Limits { least: 0, most: 13 }, [(:adds, ids[0]), (:adds, ids[1])])
     gap_id = eva.send(Server.gaps.add(Gap { ..chain, purpose: note }))
     for i, part in pair {
-      _ = eva.send(Server.parts.update(ids[i], Edit.of(part, Part { ..part, smallest: 5.5 })))
+      narrowed = Part { ..part, name: widest(80, "M"), smallest: 5.5 }
+      _ = eva.send(Server.parts.update(ids[i], Edit.of(part, narrowed)))
       request = Request {
         part_id: ids[i],
         measured: 7,

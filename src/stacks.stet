@@ -137,14 +137,13 @@ pub fn earlier_in(db: State, chain: [Link], counted: [OffSize]) -> List<EarlierR
   involved(chain, counted, :earlier_drawing).map(number => earlier_range(db, number))
 }
 
-// A past decision may have counted one whose part has since been deleted.
+// It goes by what its pieces were made as, though its part may since have been renamed or deleted.
 pub fn earlier_range(db: State, number: Int) -> EarlierRange {
   earlier = db.earlier.get(number) else panic("an earlier drawing stays for good")
-  part = db.parts.get(earlier.part_id)?.drawing else earlier.part
   EarlierRange {
     number,
     part_id: earlier.part_id,
-    part: part.title(),
+    part: earlier.part.title(),
     allowed: earlier.part.allowed(),
   }
 }

@@ -24,6 +24,7 @@ view EarlierRow(row: ListedEarlier, may_close: Bool) {
       <small>
         "{row.part_detail} · Changed by {row.changed_by} on {locale.date_time(row.changed_at)}"
       </small>
+      if row.today is some(today) { <small>"The part is now {today}."</small> }
       if row.closed is some(closed) {
         <small>"Closed by {closed.who} on {locale.date_time(closed.at)}"</small>
         if not closed.note.is_blank() { <p>{closed.note}</p> }
@@ -54,6 +55,7 @@ view ClosingDialog(row: ListedEarlier, on.close) {
     >
       <h2>"Have all of its pieces left the line?"</h2>
       <p>"{row.part} ({row.part_detail}), made to {row.allowed.text()}."</p>
+      if row.today is some(today) { <p>"The part is now {today}."</p> }
       <p class="muted">
         "Its room goes to exceptions and other changes, and it can't be reopened."
       </p>
