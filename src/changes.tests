@@ -1,16 +1,18 @@
 import calls { Edit, Seen }
 import test_tabs { css }
 import time
+import server/backend
 import server/scenarios { TestClient, anonymous, kill, start, wait }
 import ../share/sizes { Limits }
 import ./account { signed_in }
-import ./drawings { Gap, Link }
+import ./drawings { Gap, Link, Stamp }
 import ./factory { Factory }
 import ./gaps
 import ./main { play }
 import ./parts
 import ./people { invited }
 import ./reviews
+import ./revisions { Revision }
 import ./sample
 
 with scenarios
@@ -207,4 +209,58 @@ test "the history comes in pages, and can be searched by an old name or by who" 
     expect tab.texts(css("dd"))[0] == "Arm → Lever"
     expect anonymous().open_tab("/history").is_visible("Password")
   })
+}
+
+// ## Records that read alike
+
+test "a swap for a record whose number and name read the same when joined shows in the history"
+    with test_tabs {
+  play(() => {
+    plant = Factory.with_sample()
+    twin = Part { ..factory.part("WB-600 Driver", "blade", 299.5, 300.5), feature: "Center to tip" }
+    _ = plant.eva.send(Server.parts.add(twin))
+    (old_name, new_name) =
+      ("WB-600 Driver blade · Center to tip", "“WB-600 Driver” blade · Center to tip")
+
+    gap_id = factory.gap_named(plant.eva, "Blade to blade, parked")
+    tab = plant.eva.open_tab("/gaps/{gap_id}/edit")
+    tab.click("Remove {old_name}")
+    tab.type("Add a part", "WB-600 Driver blade")
+    expect tab.texts(css("[role=option]")) == [old_name, new_name]
+    tab.click(css("[role=option]", text: new_name))
+    tab.type("Effect of {new_name}", "subtracts")
+    tab.click("Save gap")
+
+    tab.click("See its history")
+    expect tab.texts(css("tr:nth-child(1) dt")) == ["The chain"]
+    lines = tab.texts(css("tr:nth-child(1) .in-lines span"))
+    expect lines[..4] == lines[6..10] and lines[4..6] == ["− {old_name}", "↓ became"]
+    expect lines[10..] == ["− {new_name}"]
+
+    asking = plant.pat.open_tab("/exceptions/new")
+    asking.type("Part", "WB-600")
+    expect asking.texts(css("[role=option]")) == [old_name, new_name]
+  })
+}
+
+// What the history shows of an entry that's already saved, in which a gap's chain changed.
+fn shown_for(was: List<NamedLink>, now: List<NamedLink>) -> List<Difference> {
+  var db = State {}
+  gap = NamedGap { name: "Edge", purpose: "", limits: Limits { least: 0 }, chain: was }
+  change: Change = :gap(gap, NamedGap { ..gap, chain: now })
+  stamp = Stamp { user_id: "eva", at: Moment.epoch() }
+  db.history.put(1, Revision { id: "edge", change, stamp })
+  copy search(backend.fake_user("pat"), db, none, Query {}).page.rows[0].differences
+}
+
+test "so does one that was saved while the two records had the same title" {
+  arm = NamedLink { sign: :adds, part_id: "arm", part: "WA-210 Driver arm · Length" }
+  blade = NamedLink { sign: :subtracts, part_id: "old", part: "WB-600 Driver blade · Tip" }
+  expect shown_for([arm, blade], [arm, NamedLink { ..blade, part_id: "new" }]) == [
+    Difference {
+      label: "The chain",
+      before: ["+ {arm.part}", "− {blade.part} (record 1)"],
+      after: ["+ {arm.part}", "− {blade.part} (record 2)"],
+    },
+  ]
 }
