@@ -4,6 +4,7 @@ import time
 import server/backend
 import server/scenarios { TestClient, anonymous, kill, start, wait }
 import ../share/sizes { Limits }
+import ../share/worst_case { Sign }
 import ./account { signed_in }
 import ./drawings { Gap, Link, Stamp }
 import ./factory { Factory }
@@ -263,4 +264,31 @@ test "so does one that was saved while the two records had the same title" {
       after: ["+ {arm.part}", "− {blade.part} (record 2)"],
     },
   ]
+}
+
+// Two of these had the same title.
+table Record | title: Str {
+  blade      | "B-1 Blade · Length"
+  twin       | "B-1 Blade · Length"
+  arm        | "A-1 Arm · Length"
+}
+
+type Links = List<(Sign, Record)> where 1 <= it.size <= 3
+
+fn as_saved(links: Links) -> List<NamedLink> {
+  links.map(((sign, record)) => NamedLink { sign, part_id: record.name, part: record.title })
+}
+
+test "an entry lists a chain just when it changed, and each changed link reads differently" (
+  was: Links,
+  now: Links,
+) {
+  shown = shown_for(as_saved(was), as_saved(now))
+  expect shown.size == if was == now { 0 } else { 1 }
+  for chain in shown {
+    expect (chain.before.size, chain.after.size) == (was.size, now.size)
+    for i in 0..min(was.size, now.size) {
+      expect (chain.before[i] == chain.after[i]) == (was[i] == now[i])
+    }
+  }
 }
