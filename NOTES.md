@@ -36,6 +36,7 @@ Nobody joins without an admin's invitation, and each person has one role. Everyo
 20. When several requests are granted at once, one that wasn't ticked is never granted with them. Each grant is on record like any other, in the reviewer's name, with its note, pieces and use-by time.
 21. An open exception counts in every gap that it has counted in, until a reviewer closes it. So while a part has one, even a used-up or overdue one, no chain may have that part fewer times with either sign, and no gap that has it may be deleted.
 22. When a confirmation opens, it names every waiting request that its grants would shut out. A ticked one is in its list, and an unticked one in its warning.
+23. Every change in the history shows what changed. So a chain is listed before and after whenever a link goes to another record, however alike the two read.
 
 ## Other rules
 - Sizes are typed in millimeters, with up to three decimals. A fourth is refused. No size or limit is beyond 10,000 mm.
@@ -71,7 +72,8 @@ Nobody joins without an admin's invitation, and each person has one role. Everyo
 - An exception that was granted before pieces were counted has all that was asked for, and no use-by time until one is set. One that was closed by then shows no counts. A request from then may be for over 1,000,000 pieces, and can still be granted in full.
 - A part or a gap shows who last changed it. A request keeps the drawing that it was made against.
 - One engineer may change or delete a part or a gap alone. The history lists that newest first, with each changed value before and after, or the whole drawing for an addition or a deletion. It began empty, so a drawing that's older has no entry for its addition.
-- In the history, a chain names its parts as they were called then. Renaming a part makes no entry for its gaps.
+- Where a part is named in one line, as in the picker and the history, no two records read the same. A number of several words is put in quotes, as in “WB-600 Driver” blade · Center to tip, and so is any other value that could be taken for part of the name.
+- In the history, a chain names its parts as they were called then. If an older entry has the same words for two records, they're marked "(record 1)" and "(record 2)". Renaming a part makes no entry for its gaps.
 - A save that changes nothing leaves no entry. Taking a part out of a chain and putting it back in the same place is no change, but putting the chain in another order is one.
 - The history can be searched by what a part or a gap was called, before or after a change, and by who made it.
 - A gap, a request or an entry of pieces that's half written stays on that device, for that account, until it's saved or discarded.

@@ -74,6 +74,7 @@ The proofs say nothing of a call that panics, which saves nothing. They take on 
 - That a visitor sees nothing, and only admins see email addresses. The compiler keeps all but the code for accounts from looking an address up. No table is private, since everyone who is signed in may read every row.
 - That no call gets a server error. The search for one doesn't get as far as loading the sample, withdrawing an invitation or setting a password.
 - That a long queue of requests doesn't multiply a screen's time, that no screen needs every past decision or entry in memory at once, that 50 requests can be granted at once for a part that's in 200 gaps, that the history is quick at 20,000 entries, and that an exception's screen is at 5,000 entries of pieces.
+- That no two parts' titles look the same, and that the history lists a chain whenever a link has changed. Letters of different alphabets that look alike aren't told apart.
 - That data from before pieces were counted opens as NOTES.md says.
 - Lost replies, crashes and restarts, the sum that's shown while a chain is edited, and everything on the page, including the board's order, which requests have tick boxes, that just the ticked ones are sent, time zones, and that the longest names fit at 1,280 and 390 pixels.
 

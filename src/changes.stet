@@ -67,7 +67,10 @@ fn listed(db: State, user: User, number: Int) -> ListedChange {
   entry = access.revision(db, user, number)
   (before, after) = match entry.change {
     :part(was, now) => (was.map(part_values), now.map(part_values))
-    :gap(was, now) => (was.map(gap_values), now.map(gap_values))
+    :gap(was, now) => {
+      records = records_by_title((was?.chain else []) + (now?.chain else []))
+      (was.map(gap => gap_values(gap, records)), now.map(gap => gap_values(gap, records)))
+    }
   }
 
   ListedChange {
@@ -83,8 +86,9 @@ fn listed(db: State, user: User, number: Int) -> ListedChange {
   }
 }
 
-// One of a drawing's values, under the label that its form gives it.
-data Value { label: Text, lines: List<Text> }
+// One of a drawing's values, under the label that its form gives it. A chain's words can't show
+// for sure whether it has changed, so it has its parts' ids too.
+data Value { label: Text, lines: List<Text>, part_ids: List<Text> = [] }
 
 fn part_values(part: Part) -> List<Value> {
   Part { number, name, feature, smallest, largest } = part
@@ -97,27 +101,51 @@ fn part_values(part: Part) -> List<Value> {
   ]
 }
 
-fn gap_values(gap: NamedGap) -> List<Value> {
+fn gap_values(gap: NamedGap, records: Map<Text, List<Text>>) -> List<Value> {
   NamedGap { name, purpose, limits, chain } = gap
   [
     Value { label: "Name", lines: [name] },
     Value { label: "Why it matters", lines: [purpose] },
     Value { label: "At least", lines: ["{limits.least} mm"] },
     Value { label: "At most", lines: [limits.most.map(most => "{most} mm") else "No limit"] },
-    Value { label: "The chain", lines: chain.map(link_text) },
+    Value {
+      label: "The chain",
+      lines: chain.map(link => link_text(link, records[link.part])),
+      part_ids: chain.map(link => link.part_id),
+    },
   ]
 }
 
-fn link_text(link: NamedLink) -> Text { "{if link.sign is :adds { "+" } else { "−" }} {link.part}" }
+// The ids of the parts that have each title. An older entry may have one title for several.
+fn records_by_title(links: [NamedLink]) -> Map<Text, List<Text>> {
+  var records = Map<Text, List<Text>>()
+  for link in links {
+    edit ids = records.get_or_insert(link.part, [])
+    if not ids.has(link.part_id) { ids.push(link.part_id) }
+  }
+
+  records
+}
+
+// `namesakes` has the id of each part in the entry that has this link's title.
+fn link_text(link: NamedLink, namesakes: [Text]) -> Text {
+  text = "{if link.sign is :adds { "+" } else { "−" }} {link.part}"
+  if namesakes.size == 1 { return text }
+  "{text} (record {(namesakes.find(link.part_id) else panic("its own part is one of them")) + 1})"
+}
 
 // Each side has all of a drawing's values, or none.
 fn differences(before: [Value], after: [Value]) -> List<Difference> {
-  labeled = if after.is_empty() { before } else { after }
-  all = List.filled_by(labeled.size, i => Difference {
-    label: labeled[i].label,
-    before: before.get(i)?.lines else [],
-    after: after.get(i)?.lines else [],
-  })
+  var changed = List<Difference>()
+  for i, value in if after.is_empty() { before } else { after } {
+    (was, now) = (before.get(i), after.get(i))
+    if was == now { continue }
+    changed.push(Difference {
+      label: value.label,
+      before: was?.lines else [],
+      after: now?.lines else [],
+    })
+  }
 
-  all.filter(it => it.before != it.after)
+  changed
 }

@@ -30,7 +30,18 @@ pub data Part { number: Name, name: Name, feature: Name, smallest: Length, large
 
 pub fn Part.allowed(self) -> Span { Span { low: @smallest, high: @largest } }
 
-pub fn Part.title(self) -> Text { "{@number} {@name} · {@feature}" }
+// The number ends at the first space, and what's measured follows the last dot. Where that wouldn't
+// be so, it's in quotes, so that no two records read the same.
+pub fn Part.title(self) -> Text {
+  (number, feature) = @identity()
+  is_one_word = number != "" and not number.contains(" ") and not number.starts_with("“")
+  is_last = not feature.contains("·") and not feature.ends_with("”")
+  "{quoted_unless(is_one_word, @number)} {@name} · {quoted_unless(is_last, @feature)}"
+}
+
+fn quoted_unless(is_clear: Bool, text: Str) -> Text {
+  if is_clear { text } else { "“{text.replace("“", "““").replace("”", "””")}”" }
+}
 
 // Two records with the same identity are about the same size, however they're spelled.
 pub fn Part.identity(self) -> (Text, Text) {

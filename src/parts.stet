@@ -16,6 +16,7 @@ import ./state { State }
 
 pub data ListedPart {
   key id: Text,
+  title: Text,
   number: Text,
   name: Text,
   feature: Text,
@@ -30,7 +31,7 @@ export query list(user: User, db: State) -> List<ListedPart> {
   access.parts(db, user).map(((id, part)) => {
     Part { number, name, feature, smallest, largest } = part
     gap_count = db.gaps.count_by(it => it.part, id)
-    ListedPart { id, number, name, feature, smallest, largest, gap_count }
+    ListedPart { id, title: part.title(), number, name, feature, smallest, largest, gap_count }
   })
 }
 

@@ -4,7 +4,7 @@ import widgets/combobox { Option }
 import ../../src/parts { ListedPart }
 
 pub fn option(part: ListedPart) -> Option {
-  Option { value: part.id, label: "{part.number} {part.name} · {part.feature}" }
+  Option { value: part.id, label: part.title }
 }
 
 pub fn matches(parts: [ListedPart], typed: Str) -> List<Option> {
