@@ -75,6 +75,7 @@ The proofs say nothing of a call that panics, which saves nothing. They take on 
 - That no call gets a server error. The search for one doesn't get as far as loading the sample, withdrawing an invitation or setting a password.
 - That a long queue of requests doesn't multiply a screen's time, that no screen needs every past decision or entry in memory at once, that 50 requests can be granted at once for a part that's in 200 gaps, that the history is quick at 20,000 entries, and that an exception's screen is at 5,000 entries of pieces.
 - That no two parts' titles look the same, and that the history lists a chain whenever a link has changed. Letters of different alphabets that look alike aren't told apart.
+- That a site which other machines can reach refuses to invite anyone with SMTP=log.
 - That data from before pieces were counted opens as NOTES.md says.
 - Lost replies, crashes and restarts, the sum that's shown while a chain is edited, and everything on the page, including the board's order, which requests have tick boxes, that just the ticked ones are sent, time zones, and that the longest names fit at 1,280 and 390 pixels.
 
@@ -111,4 +112,4 @@ For a hosting service, run `stet release --verify --target x86_64-linux-gnu` and
 - STET_BEHIND_PROXY=https says that a proxy in front of it handles TLS. With no proxy, as on a local network, set it to `none`. Passwords and cookies then travel unencrypted.
 - DATA is the folder that it saves in, which has to be on a disk that lasts. After the first start, set DATA_THERE=1, so that it won't start empty if that disk is missing. Back it up with `out/backup --from FOLDER --to NEW_FOLDER`, and never with cp.
 - ADMIN_EMAIL and ADMIN_PASSWORD add an admin. Use an address that's yours, since its mail can reset the password. If no admin can sign in, a new address adds another.
-- SMTP is the mail relay's HOST:PORT, and SMTP_LOGIN is user:password@HOST if it needs a login. MAIL_FROM is the sender's address, and SITE_URL is where a mail's links lead. Without these nobody can be invited, unless SMTP=log, which prints each mail instead.
+- SMTP is the mail relay's HOST:PORT, and SMTP_LOGIN is user:password@HOST if it needs a login. MAIL_FROM is the sender's address, and SITE_URL is where a mail's links lead. A site that other machines can reach needs a relay, even on a local network. Without one, inviting is refused with "This site can't send email yet.", and no password can be reset. SMTP=log prints each mail instead, but only while the site is just for your own machine, since whoever read those links could sign in. With HOSTS set as above, it prints none.

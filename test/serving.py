@@ -16,6 +16,10 @@ class Refused(Exception):
     pass
 
 
+class Forbidden(Exception):
+    pass
+
+
 class Client:
     def __init__(self):
         cookies = urllib.request.HTTPCookieProcessor(http.cookiejar.CookieJar())
@@ -27,6 +31,8 @@ class Client:
         try:
             reply = self.opener.open(urllib.request.Request(f"{URL}/_calls/{export}", body, headers), timeout=60)
         except urllib.error.HTTPError as error:
+            if error.code == 403:
+                raise Forbidden(json.load(error)["message"])
             assert error.code in (400, 409), (export, error.code, error.read())
             raise Refused(json.load(error)["message"])
         return json.loads(reply.read() or "null")
@@ -62,8 +68,8 @@ def invited(admin, name, role):
 
 
 @contextlib.contextmanager
-def server():
-    settings = dict(os.environ, SMTP="log", ADMIN_EMAIL="admin@example.com", ADMIN_PASSWORD=PASSWORD)
+def server(**more):
+    settings = dict(os.environ, SMTP="log", ADMIN_EMAIL="admin@example.com", ADMIN_PASSWORD=PASSWORD, **more)
     with open("server.log", "w") as output:
         process = subprocess.Popen([os.environ["PROGRAM"]], env=settings, stdout=output, stderr=output)
     try:
