@@ -138,12 +138,11 @@ fn link_text(link: NamedLink, namesakes: [Text]) -> Text {
 fn differences(before: [Value], after: [Value]) -> List<Difference> {
   var changed = List<Difference>()
   for i, value in if after.is_empty() { before } else { after } {
-    (was, now) = (before.get(i), after.get(i))
-    if was == now { continue }
+    if before.get(i) == after.get(i) { continue }
     changed.push(Difference {
       label: value.label,
-      before: was?.lines else [],
-      after: now?.lines else [],
+      before: before.get(i)?.lines else [],
+      after: after.get(i)?.lines else [],
     })
   }
 

@@ -1,4 +1,5 @@
 // What engineers record. A form shows the message that follows each `where`.
+import unicode
 import server/saved_state { Tx }
 import server/store
 import ../share/sizes { Length, Limits, Span }
@@ -30,17 +31,17 @@ pub data Part { number: Name, name: Name, feature: Name, smallest: Length, large
 
 pub fn Part.allowed(self) -> Span { Span { low: @smallest, high: @largest } }
 
-// The number ends at the first space, and what's measured follows the last dot. Where that wouldn't
-// be so, it's in quotes, so that no two records read the same.
+// The number ends at the first space, and what's measured follows the last dot. One for which that
+// might not be so is put in quotes, so that no two records read the same.
 pub fn Part.title(self) -> Text {
-  (number, feature) = @identity()
-  is_one_word = number != "" and not number.contains(" ") and not number.starts_with("“")
-  is_last = not feature.contains("·") and not feature.ends_with("”")
-  "{quoted_unless(is_one_word, @number)} {@name} · {quoted_unless(is_last, @feature)}"
+  is_odd_number =
+    @number.trim().chars.any(c => c.is_space() or c == '“' or unicode.is_default_ignorable(c))
+  is_odd_feature = @feature.contains("·") or @feature.contains("”")
+  "{quoted_if(is_odd_number, @number)} {@name} · {quoted_if(is_odd_feature, @feature)}"
 }
 
-fn quoted_unless(is_clear: Bool, text: Str) -> Text {
-  if is_clear { text } else { "“{text.replace("“", "““").replace("”", "””")}”" }
+fn quoted_if(is_odd: Bool, text: Name) -> Text {
+  if is_odd { "“{text.replace("“", "““").replace("”", "””")}”" } else { text }
 }
 
 // Two records with the same identity are about the same size, however they're spelled.

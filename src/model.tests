@@ -100,7 +100,8 @@ pub fn Entry.is_overdue(self, now: Moment) -> Bool {
   @status() is :open and @left() > 0 and @use_by() is some(time) and now >= time
 }
 
-// An earlier drawing. `made_as` is its part just before the change. `closed` says who closed it, and with what note.
+// An earlier drawing. `made_as` is its part just before the change. `closed` says who closed it,
+// and with what note.
 pub data OldRange {
   number: Int,
   part_id: Text,

@@ -109,7 +109,9 @@ pub view SumTable(sum: Sum) {
         ("name", none) => <span class="total">{row.name}</span>
         ("exceptions", _) => {
           if not row.open.is_empty() { <ExceptionLinks numbers={row.open}/> }
-          for range in row.earlier { <div>"Earlier drawing of {range.part} ({range.allowed.text()})"</div> }
+          for range in row.earlier {
+            <div>"Earlier drawing of {range.part} ({range.allowed.text()})"</div>
+          }
         }
         else => "{@table.cell_text(row, field)}"
       }

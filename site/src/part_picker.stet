@@ -3,9 +3,7 @@ import text_search
 import widgets/combobox { Option }
 import ../../src/parts { ListedPart }
 
-pub fn option(part: ListedPart) -> Option {
-  Option { value: part.id, label: part.title }
-}
+pub fn option(part: ListedPart) -> Option { Option { value: part.id, label: part.title } }
 
 pub fn matches(parts: [ListedPart], typed: Str) -> List<Option> {
   words = typed.words().list()
