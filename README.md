@@ -58,11 +58,11 @@ A part that has left its gaps can still be deleted or renumbered. So an engineer
 - Recording pieces, voiding an entry and moving a use-by time are accepted whenever the rules above allow them. None of them changes a worst case, or puts a reviewer's figures out of date.
 - A new part, gap, request or entry of pieces is saved as it was sent, and a move's time becomes the use-by time.
 
-**Where the proofs stop.** They go by the gaps as they're recorded. An engineer can still loosen a gap's limits, add to its chain, or record a new gap without a part that belongs in it. They can also take out a part that has only an earlier drawing open, which then no longer counts there. Which spellings of a part or a batch count as the same is only tested.
+**Where the proofs stop.** They go by the gaps as they're recorded. An engineer can loosen a gap's limits, add to its chain, or record a new gap without a part that belongs in it. They can also take out a part that has only an earlier drawing open, which then no longer counts there. Which spellings of a part or a batch count as the same is only tested.
 
 The proofs say nothing of a call that panics, which saves nothing. They take on trust that the store keeps its rows and indexes, that it makes one change at a time, and that the server knows who is calling. They don't cover the page, or rows that an earlier release saved.
 
-**Checked at run time.** The store checks the first list's rules again on every change, apart from those that sizes still count and that an open exception's part stays in its gaps, and checks each exception's kept totals against its entries. It also checks that only an admin sets someone else's name, which isn't proved. A release won't start on saved rows in which a gap fails, the part of an exception or an open earlier drawing is missing, an exception's totals are wrong or exceed its grant, or two sizes or two gaps have names that look the same.
+**Checked at run time.** The store checks the first list's rules again on every change, apart from two: that sizes still count, and that an open exception's part stays in its gaps. It checks each exception's kept totals against its entries. It also checks that only an admin sets someone else's name, which isn't proved. A release won't start on saved rows in which a gap fails, the part of an exception or an open earlier drawing is missing, an exception's totals are wrong or exceed its grant, or two sizes or two gaps have names that look the same.
 
 **Only tested.** The first six are compared with a plain model that builds every wiper. Drawn runs mix every kind of change to parts, gaps, exceptions, pieces and earlier drawings with stale screens, changes of role, passing hours and restarts.
 - That a valid part, gap, request or withdrawal is accepted, that an edit saves what was typed, and that a refusal gives the right reason and names the right exceptions.
@@ -103,7 +103,7 @@ Nothing can check that the engineers have recorded every gap, that a measurement
 The page uses Stet's look, data table, sortable list, combobox, dialog, menus, tabs, toasts and icons. The gauges and the chain diagram are drawn by hand, since Stet has no part for charts. A chain isn't a MultiSelect, since each link has a sign and a part can be in it twice. The board's tick boxes aren't the data table's, since the board is a list, only some rows have one, and there's a limit. There are no tooltips, since every figure is printed beside its gauge. The history doesn't use the diff view, which is for files and documents, since a drawing's few values read better side by side.
 
 ## Putting it online
-Data that was saved before pieces were counted opens with all that was asked for left under each open exception. Data from before there were earlier drawings opens with none, and with an empty history. Neither older release can read what this one saves, so back up first.
+Data that was saved before pieces were counted opens with all that was asked for left under each open exception. Data from before there were earlier drawings opens with none, and with an empty history. Neither older release can read what this one saves, so back up first. If an older release let a part leave a chain while it had an open exception, the part isn't put back, so look through the history for that.
 
 Stet's pages are experimental, and `stet doc KNOWN.pages` lists their known bugs.
 
