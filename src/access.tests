@@ -74,7 +74,7 @@ test "nor can anyone tell it from the work that the member has done" with scenar
 
 fn work_as_ann(admin: TestClient, plant: factory.Factory, mailbox: Str) -> Reply {
   (ann, id) = invited("Ann", :engineer, mailbox: mailbox)
-  _ = ann.send(Server.parts.add(factory.part("C-1", "Cap", 5, 6)))
+  _ = ann.send(Server.parts.add(factory.cap))
   explained = Edit.of(plant.edge, Gap { ..plant.edge, purpose: "Clears the molding." })
   _ = ann.send(Server.gaps.update(plant.edge_id, explained))
   admin.send(Server.people.set_role(id, :production))

@@ -1,4 +1,4 @@
-import calls { Edit, Seen }
+import calls { Edit }
 import test_tabs { css }
 import time
 import server/backend
@@ -28,16 +28,14 @@ fn values_in(entry: ListedChange) -> List<Text> {
 
 // Raises the edge's lower limit too far, lowers it, saves it again as it is, and deletes it.
 fn loosen_and_delete(plant: Factory) {
-  Factory { eva, edge, edge_id, .. } = plant
-  raised = Gap { ..edge, limits: Limits { ..edge.limits, least: 36.5 } }
-  expect eva.send(Server.gaps.update(edge_id, Edit.of(edge, raised))) fails e
+  expect plant.set_limits(plant.edge_id, Limits { ..plant.edge.limits, least: 36.5 }) fails e
     and e.message.contains("under its limit")
   wait(24h)
-  lowered = Gap { ..edge, limits: Limits { ..edge.limits, least: 35 } }
-  _ = eva.send(Server.gaps.update(edge_id, Edit.of(edge, lowered)))
-  _ = eva.send(Server.gaps.update(edge_id, Edit.of(lowered, lowered)))
+  lowered = Limits { ..plant.edge.limits, least: 35 }
+  plant.set_limits(plant.edge_id, lowered)
+  plant.set_limits(plant.edge_id, lowered)
   wait(24h)
-  eva.send(Server.gaps.delete(edge_id, Seen.of(lowered)))
+  plant.delete_gap(plant.edge_id)
 }
 
 test "a gap's history has what was saved, newest first, and outlasts the gap and a restart" {
@@ -78,9 +76,8 @@ test "a change to a part has an entry, though it leaves no earlier drawing" {
   play(() => {
     plant = Factory.with_sample()
     plant.resize(plant.arm_id, 519.5, 520.5)
-    arm = plant.eva.send(Server.parts.one(plant.arm_id)).part
-    _ = plant.eva.send(Server.parts.update(plant.arm_id, Edit.of(arm, Part { ..arm, name: "Arm" })))
-    cap_id = plant.eva.send(Server.parts.add(factory.part("C-1", "Cap", 5, 60)))
+    plant.change_part(plant.arm_id, arm => Part { ..arm, name: "Arm" })
+    cap_id = plant.add_part(factory.part("C-1", "Cap", 5, 60))
     plant.resize(cap_id, 5, 6)
     plant.resize(cap_id, 5, 6)
     expect history_of(plant.rae, none)[..4].map(values_in) == [
@@ -101,15 +98,12 @@ test "a change to a part has an entry, though it leaves no earlier drawing" {
 test "a chain names its parts as they were called, after they're renumbered and deleted" {
   play(() => {
     plant = Factory.with_sample()
-    gap_id = factory.gap_named(plant.eva, "Shaft to bushing")
-    gap = plant.eva.send(Server.gaps.one(gap_id)).gap
-    id = gap.chain[0].part_id
+    (id, gap_id) = (plant.part_id("BU-550", "Bore"), plant.gap_id("Shaft to bushing"))
     plant.resize(id, 12.04, 12.06)
-    plant.eva.send(Server.gaps.delete(gap_id, Seen.of(gap)))
+    plant.delete_gap(gap_id)
     plant.rae.send(Server.reviews.close_earlier(1, ""))
-    was = plant.eva.send(Server.parts.one(id)).part
-    now = plant.eva.send(Server.parts.update(id, Edit.of(was, Part { ..was, number: "X-1" })))
-    plant.eva.send(Server.parts.delete(id, Seen.of(now)))
+    plant.change_part(id, was => Part { ..was, number: "X-1" })
+    plant.delete_part(id)
     expect values_in(history_of(plant.pat, gap_id)[0])[4]
       == "The chain: + BU-550 Pivot bushing · Bore, − PS-510 Pivot shaft · Diameter > "
   })
@@ -132,13 +126,8 @@ test "a sample that's loaded again doesn't inherit the deleted one's past" {
     eva = plant.eva
     plant.resize(plant.glass_id, 869.4, 870.8)
     plant.rae.send(Server.reviews.close_earlier(1, ""))
-    for gap in eva.send(Server.gaps.list()) {
-      eva.send(Server.gaps.delete(gap.id, Seen.of(eva.send(Server.gaps.one(gap.id)).gap)))
-    }
-
-    for part in eva.send(Server.parts.list()) {
-      eva.send(Server.parts.delete(part.id, Seen.of(eva.send(Server.parts.one(part.id)).part)))
-    }
+    for gap in eva.send(Server.gaps.list()) { plant.delete_gap(gap.id) }
+    for part in eva.send(Server.parts.list()) { plant.delete_part(part.id) }
 
     eva.send(Server.sample.load())
     for part in eva.send(Server.parts.list()) {
@@ -187,10 +176,7 @@ test "the history comes in pages, and can be searched by an old name or by who" 
 
     plant = Factory()
     (bo, _) = invited("bo", :engineer)
-    _ = bo.send(Server.parts.update(plant.arm_id, Edit.of(factory.arm, Part {
-      ..factory.arm,
-      name: "Lever",
-    })))
+    _ = bo.send(plant.changing_part(plant.arm_id, arm => Part { ..arm, name: "Lever" }))
 
     (glass, lever, old_arm) = ("G-1 Glass · Length", "A-1 Lever · Length", "A-1 Arm · Length")
     tab.visit("/history?page_size=4")
@@ -219,11 +205,11 @@ test "a swap for a record whose number and name read the same when joined shows 
   play(() => {
     plant = Factory.with_sample()
     twin = Part { ..factory.part("WB-600 Driver", "blade", 299.5, 300.5), feature: "Center to tip" }
-    _ = plant.eva.send(Server.parts.add(twin))
+    _ = plant.add_part(twin)
     (old_name, new_name) =
       ("WB-600 Driver blade · Center to tip", "“WB-600 Driver” blade · Center to tip")
 
-    gap_id = factory.gap_named(plant.eva, "Blade to blade, parked")
+    gap_id = plant.gap_id("Blade to blade, parked")
     tab = plant.eva.open_tab("/gaps/{gap_id}/edit")
     tab.click("Remove {old_name}")
     tab.type("Add a part", "WB-600 Driver blade")

@@ -1,14 +1,12 @@
-// The ticket's cases start from the sample, and are in millimeters.
+// Recording and voiding pieces, use-by times, and closing an exception on its count.
 import tasks
 import test_tabs { BrowserTab, css }
 import server/scenarios { becomes_true, kill, start, wait }
 import ../share/stock { Stock }
 import ./account { signed_in }
-import ./factory { Factory, at, closing, wait_until }
+import ./factory { Factory, Requester, at, closing, wait_until }
 import ./main { play }
-import ./parts
 import ./people { invited }
-import ./requests
 import ./reviews
 
 with scenarios
@@ -153,12 +151,12 @@ test "another reviewer moves an overdue exception's time, and its pieces can be 
     with test_tabs {
   play(() => {
     plant = Factory.with_sample()
-    (bo, bo_id) = invited("bo", :production)
-    plant.grant(bo.send(Server.requests.add(factory.request(plant.arm_id, 520.78))), 100, at(17))
+    asker = Requester(plant.arm_id, 520.78)
+    plant.grant(asker.number, 100, at(17))
     plant.record(1, :used, 10)
     wait_until(at(17))
     plant.record(1, :scrapped, 20)
-    signed_in("admin").send(Server.people.set_role(bo_id, :reviewer))
+    bo = asker.made_reviewer()
     moving = Server.reviews.move_use_by(1, at(17, day: 2), "Mine.")
     expect bo.send(moving) fails e
       and e.message == "You asked for this, so another reviewer has to decide."
@@ -439,10 +437,9 @@ test "a request names just the used-up exceptions in its way, and only if closin
     with test_tabs {
   play(() => {
     plant = Factory.with_sample()
-    washer = plant.eva.send(Server.parts.list()).first_where(it => it.name == "Thrust washer")
     plant.grant(plant.ask(plant.arm_id, 520.78))
     plant.grant(plant.ask(plant.arm_id, 520.75))
-    plant.grant(plant.ask(washer?.id else panic("the sample has one"), 0.83))
+    plant.grant(plant.ask(plant.part_id("TW-530", "Thickness"), 0.83))
     blades = plant.ask(plant.blade_id, 300.85)
     for number in [1, 3] { plant.record(number, :used, 1_200) }
     board = plant.eva.open_tab("/")

@@ -1,5 +1,4 @@
-// The ticket's cases start from the sample, and are in millimeters.
-import calls { Edit, Seen }
+// What narrowing a drawing leaves on the line, until a reviewer closes it.
 import tasks
 import test_tabs { css }
 import server/scenarios { becomes_true, kill, start, wait }
@@ -116,16 +115,13 @@ test "a size that only an earlier drawing allows still needs an exception" {
 test "a part isn't deleted until its earlier drawing is closed" {
   play(() => {
     plant = Factory.with_sample()
-    gap_id = factory.gap_named(plant.eva, "Shaft to bushing")
-    gap = plant.eva.send(Server.gaps.one(gap_id)).gap
-    id = gap.chain[0].part_id
+    id = plant.part_id("BU-550", "Bore")
     plant.resize(id, 12.04, 12.06)
-    plant.eva.send(Server.gaps.delete(gap_id, Seen.of(gap)))
-    deleting = Server.parts.delete(id, Seen.of(plant.eva.send(Server.parts.one(id)).part))
-    expect plant.eva.send(deleting) fails e
+    plant.delete_gap(plant.gap_id("Shaft to bushing"))
+    expect plant.delete_part(id) fails e
       and e.message == "This part can't be deleted until a reviewer closes its earlier drawings."
     close(plant, 1)
-    plant.eva.send(deleting)
+    plant.delete_part(id)
   })
 }
 
@@ -134,9 +130,7 @@ test "a grant that races with the narrowing of a drawing is refused, whichever c
     plant = Factory.with_sample()
     plant.grant(plant.ask(plant.arm_id, 520.78))
     granting = plant.granting(plant.ask(plant.blade_id, 300.85))
-    glass = plant.eva.send(Server.parts.one(plant.glass_id)).part
-    narrowing =
-      Server.parts.update(plant.glass_id, Edit.of(glass, Part { ..glass, smallest: 869.4 }))
+    narrowing = plant.changing_part(plant.glass_id, glass => Part { ..glass, smallest: 869.4 })
     simulate(only: [], () => {
       replies = tasks.map_index(2, i => if i == 0 {
         plant.rae.post_call(granting)
@@ -152,10 +146,10 @@ test "a grant that races with the narrowing of a drawing is refused, whichever c
 test "a change that clashes with its own older pieces is refused, and blames nothing else" {
   play(() => {
     plant = Factory()
-    _ = plant.eva.send(Server.gaps.add(factory.gap("Twins", Limits { least: -1.2 }, [
+    _ = plant.add_gap(factory.gap("Twins", Limits { least: -1.2 }, [
       (:adds, plant.glass_id),
       (:subtracts, plant.glass_id),
-    ])))
+    ]))
     plant.grant(plant.ask(plant.glass_id, 499.35))
     expect plant.resize(plant.glass_id, 499.6, 500.7) fails e
       and e.message
@@ -180,11 +174,11 @@ test "nobody decides on figures that counted an earlier drawing that has since b
 test "a part that's narrowed while out of its gaps still leaves an earlier drawing" {
   play(() => {
     plant = Factory.with_sample()
-    plant.eva.send(Server.gaps.delete(plant.edge_id, Seen.of(plant.edge)))
+    plant.delete_gap(plant.edge_id)
     kill()
     start([])
     plant.resize(plant.glass_id, 869.4, 870.8)
-    edge_id = plant.eva.send(Server.gaps.add(plant.edge))
+    edge_id = plant.add_gap(plant.edge)
     expect plant.pat.send(Server.listings.board()).earlier.map(it => it.allowed.text())
       == ["869.200 to 870.800 mm"]
     expect figures(Factory { ..plant, edge_id }) == ["36.350 to 39.850 mm", "36.150 to 39.850 mm"]
@@ -194,8 +188,8 @@ test "a part that's narrowed while out of its gaps still leaves an earlier drawi
 test "so does one that was taken out of a chain" {
   play(() => {
     plant = Factory()
-    shorter = Gap { ..plant.edge, limits: Limits { least: -500 }, chain: plant.edge.chain[1..] }
-    _ = plant.eva.send(Server.gaps.update(plant.edge_id, Edit.of(plant.edge, shorter)))
+    limits = Limits { least: -500 }
+    plant.change_gap(plant.edge_id, edge => Gap { ..edge, limits, chain: edge.chain[1..] })
     plant.resize(plant.glass_id, 499.5, 500.5)
     expect plant.pat.send(Server.listings.board()).earlier.map(it => it.allowed.text())
       == ["499.400 to 500.500 mm"]
@@ -206,9 +200,8 @@ test "a wider drawing, a new name, or a slip in a part never in a gap leaves no 
   play(() => {
     plant = Factory.with_sample()
     plant.resize(plant.arm_id, 519.5, 520.5)
-    arm = plant.eva.send(Server.parts.one(plant.arm_id)).part
-    _ = plant.eva.send(Server.parts.update(plant.arm_id, Edit.of(arm, Part { ..arm, name: "Arm" })))
-    plant.resize(plant.eva.send(Server.parts.add(factory.part("C-1", "Cap", 5, 60))), 5, 6)
+    plant.change_part(plant.arm_id, arm => Part { ..arm, name: "Arm" })
+    plant.resize(plant.add_part(factory.part("C-1", "Cap", 5, 60)), 5, 6)
     expect plant.pat.send(Server.listings.board()).earlier == []
   })
 }
@@ -301,27 +294,19 @@ test "a decision keeps the earlier drawings that it counted, even once their par
     expect tab.is_visible("35.770 to 39.850 mm") and tab.is_visible(top_edge)
 
     plant.rae.send(factory.closing(arms))
-    plant.eva.send(Server.gaps.delete(plant.edge_id, Seen.of(plant.edge)))
-    glass = plant.eva.send(Server.parts.one(plant.glass_id)).part
-    plant.eva.send(Server.parts.delete(plant.glass_id, Seen.of(glass)))
+    plant.delete_gap(plant.edge_id)
+    plant.delete_part(plant.glass_id)
     expect plant.read(arms).earlier.map(range => range.text()) == [Text(top_edge)]
   })
 }
 
 // ## A part that has been given another number or name
 
-fn bushing_id(plant: Factory) -> Text {
-  listed = plant.eva.send(Server.parts.list())
-  listed.first_where(it => it.number == "BU-550")?.id else panic("the sample has it")
-}
-
 test "an earlier drawing goes by the number that its pieces were made under" with test_tabs {
   play(() => {
     plant = Factory.with_sample()
-    (id, gap_id) = (bushing_id(plant), factory.gap_named(plant.eva, "Shaft to bushing"))
-    was = plant.eva.send(Server.parts.one(id)).part
-    renumbered = Part { ..was, number: "BU-551", largest: 12.05 }
-    _ = plant.eva.send(Server.parts.update(id, Edit.of(was, renumbered)))
+    (id, gap_id) = (plant.part_id("BU-550", "Bore"), plant.gap_id("Shaft to bushing"))
+    plant.change_part(id, was => Part { ..was, number: "BU-551", largest: 12.05 })
     kill()
     start([])
 
@@ -332,9 +317,7 @@ test "an earlier drawing goes by the number that its pieces were made under" wit
     tab.visit("/gaps")
     expect tab.texts(css("tbody small")) == ["earlier {named}"]
 
-    gap = plant.eva.send(Server.gaps.one(gap_id)).gap
-    tighter = Gap { ..gap, limits: Limits { ..gap.limits, most: 0.08 } }
-    expect plant.eva.send(Server.gaps.update(gap_id, Edit.of(gap, tighter))) fails e
+    expect plant.set_limits(gap_id, Limits { least: 0.015, most: 0.08 }) fails e
       and e.message.starts_with("With the earlier {named} open")
 
     today = "The part is now BU-551 Pivot bushing · Bore."
@@ -369,7 +352,7 @@ test "everywhere, an earlier drawing is called what its part was just before it 
         made_as.push(was)
       }
 
-      _ = plant.eva.send(Server.parts.update(plant.glass_id, Edit.of(was, part)))
+      plant.change_part(plant.glass_id, _ => part)
     }
 
     named = made_as.map(it => "drawing of {title_of(it)} ({it.smallest} to {it.largest} mm)")

@@ -2,7 +2,6 @@ import test_tabs { css }
 import server/scenarios
 import ./factory { Factory }
 import ./main { play }
-import ./parts
 
 with scenarios
 
@@ -93,7 +92,7 @@ test "the verdict tells a fit from a hopeless request, and from one that nothing
     expect tab.is_visible("1,200 µm under") and tab.count(css(".fails")) == 2
     expect tab.is_visible("It wouldn't fit even with no other exception or earlier drawing open.")
 
-    cap_id = plant.eva.send(Server.parts.add(factory.part("C-1", "Cap", 5, 6)))
+    cap_id = plant.add_part(factory.cap)
     tab.visit("/exceptions/{plant.ask(cap_id, 7)}")
     expect tab.is_visible("Nothing to check it against")
 

@@ -4,7 +4,6 @@ import test_tabs { BrowserTab, css }
 import server/scenarios
 import ../share/sizes { Limits }
 import ./factory { Factory, gap }
-import ./gaps
 import ./main { play }
 
 with scenarios
@@ -25,7 +24,7 @@ data Meant { parts: List<Text>, typed: Words? = none }
 fn open_editor(plant: Factory, is_new: Bool) -> BrowserTab {
   if not is_new {
     loose = gap("Loose", Limits { least: -9_000 }, [(:adds, plant.glass_id)])
-    return plant.eva.open_tab("/gaps/{plant.eva.send(Server.gaps.add(loose))}/edit")
+    return plant.eva.open_tab("/gaps/{plant.add_gap(loose)}/edit")
   }
 
   tab = plant.eva.open_tab("/gaps/new")

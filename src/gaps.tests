@@ -32,8 +32,7 @@ test "an exception isn't blamed for a gap that would fail without it" {
   play(() => {
     plant = Factory()
     plant.grant(plant.ask(plant.arm_id, 300.5))
-    hopeless = Edit.of(plant.edge, Gap { ..plant.edge, limits: Limits { least: 20 } })
-    expect plant.eva.send(Server.gaps.update(plant.edge_id, hopeless)) fails e
+    expect plant.set_limits(plant.edge_id, Limits { least: 20 }) fails e
       and e.message == "“Edge” could narrow to 19.100 mm, which is 900 µm under its limit."
   })
 }
@@ -42,7 +41,7 @@ test "a part that's in a chain twice counts as two pieces" {
   play(() => {
     plant = Factory()
     twins = gap("Twins", Limits { least: -9 }, [(:adds, plant.arm_id), (:subtracts, plant.arm_id)])
-    _ = plant.eva.send(Server.gaps.add(twins))
+    _ = plant.add_gap(twins)
     expect plant.worst_cases().has("Twins: -0.500 to 0.500 mm")
   })
 }

@@ -5,7 +5,6 @@ import ./factory { Factory, at, wait_until }
 import ./main { play }
 import ./requests
 import ./reviews
-import ./parts
 
 with scenarios
 
@@ -64,10 +63,10 @@ test "the board shows the five tightest gaps, and flags a part that's in none" w
     plant = Factory()
     for spare in [900, 300, 700, 600] {
       limits = Limits { least: Mm.units(299_700 - spare) }
-      _ = plant.eva.send(Server.gaps.add(factory.gap("{spare}", limits, [(:adds, plant.arm_id)])))
+      _ = plant.add_gap(factory.gap("{spare}", limits, [(:adds, plant.arm_id)]))
     }
 
-    _ = plant.ask(plant.eva.send(Server.parts.add(factory.part("C-1", "Cap", 5, 6))), 7)
+    _ = plant.ask(plant.add_part(factory.cap), 7)
     tab = plant.rae.open_tab("/")
     expect tab.texts(css("tbody a")) == ["300", "Reach", "Edge", "600", "700"]
     expect tab.texts(css("#waiting .badge")) == ["In no gap"]

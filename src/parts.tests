@@ -2,7 +2,7 @@ import tasks
 import test_tabs { css }
 import server/scenarios
 import ./people { invited }
-import ./factory { Factory, arm, blade }
+import ./factory { Factory, arm, blade, cap }
 import ./main { play }
 
 test "a part is listed with its allowed sizes" with scenarios, test_tabs {
@@ -61,11 +61,7 @@ test "a drawing can't be widened into room that an open exception is using" with
       and e.message
         == "With EX-1 open, “Edge” could narrow to 18.599 mm, which is 1 µm under its limit."
 
-    _ = plant.eva.send(Server.parts.update(plant.blade_id, Edit.of(blade, Part {
-      ..blade,
-      largest: 180.3,
-    })))
-
+    plant.resize(plant.blade_id, 179.8, 180.3)
     expect plant.worst_cases()[0] == "Edge: 18.600 to 21.000 mm"
     expect plant.eva.send(Server.parts.update(plant.blade_id, too_wide)) fails e
       and e.code == "changed_elsewhere"
@@ -77,8 +73,7 @@ test "when an engineer and a reviewer go for the same room at once, only one get
   play(() => {
     plant = Factory()
     granting = plant.granting(plant.ask(plant.arm_id, 300.5))
-    widening =
-      Server.parts.update(plant.blade_id, Edit.of(blade, Part { ..blade, largest: 180.35 }))
+    widening = plant.changing_part(plant.blade_id, was => Part { ..was, largest: 180.35 })
     simulate(only: [], () => {
       replies = tasks.map_index(2, i => if i == 0 {
         plant.rae.post_call(granting)
@@ -95,20 +90,18 @@ test "a part that a gap or an exception refers to isn't deleted, or made into an
     with scenarios {
   play(() => {
     plant = Factory()
-    expect plant.eva.send(Server.parts.delete(plant.arm_id, Seen.of(arm))) fails e
+    expect plant.delete_part(plant.arm_id) fails e
       and e.message == "This part can't be deleted while it's in the chain of “Edge”."
 
-    cap = factory.part("C-1", "Cap", 5, 6)
-    id = plant.eva.send(Server.parts.add(cap))
+    id = plant.add_part(cap)
     _ = plant.ask(id, 7)
-    expect plant.eva.send(Server.parts.delete(id, Seen.of(cap))) fails e
-      and e.message.contains("exceptions on record")
+    expect plant.delete_part(id) fails e and e.message.contains("exceptions on record")
     for other in [Part { ..cap, number: "C-2" }, Part { ..cap, feature: "Height" }] {
-      expect plant.eva.send(Server.parts.update(id, Edit.of(cap, other))) fails e
+      expect plant.change_part(id, _ => other) fails e
         and e.message.contains("exceptions on record")
     }
 
-    _ = plant.eva.send(Server.parts.update(id, Edit.of(cap, Part { ..cap, name: "Nut cap" })))
+    plant.change_part(id, was => Part { ..was, name: "Nut cap" })
   })
 }
 
@@ -165,11 +158,7 @@ test "a request says so if its drawing has changed since" with scenarios, test_t
   play(() => {
     plant = Factory()
     number = plant.ask(plant.arm_id, 300.5)
-    _ = plant.eva.send(Server.parts.update(plant.arm_id, Edit.of(arm, Part {
-      ..arm,
-      largest: 300.4,
-    })))
-
+    plant.resize(plant.arm_id, 299.7, 300.4)
     tab = plant.rae.open_tab("/exceptions/{number}")
     expect tab.is_visible("299.700 to 300.200 mm") and tab.is_visible("300 µm over")
     expect tab.has_text(css("main"), "It now allows 299.700 to 300.400 mm.")

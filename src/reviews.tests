@@ -1,10 +1,9 @@
 import tasks
 import test_tabs { css }
 import server/scenarios { becomes_true, kill, start, wait }
-import ./factory { Factory, at }
+import ./factory { Factory, Requester, at }
 import ./main { play }
 import ./people { invited }
-import ./account { signed_in }
 import ./requests
 
 with scenarios
@@ -124,9 +123,8 @@ test "only a reviewer can grant, refuse or close" {
 test "someone who becomes a reviewer can't decide what they asked for" {
   play(() => {
     plant = Factory()
-    (bo, bo_id) = invited("bo", :production)
-    number = bo.send(Server.requests.add(factory.request(plant.arm_id, 300.3)))
-    signed_in("admin").send(Server.people.set_role(bo_id, :reviewer))
+    asker = Requester(plant.arm_id, 300.3)
+    (bo, number) = (asker.made_reviewer(), asker.number)
     for call in [plant.granting(number), plant.refusing(number)] {
       expect bo.send(call) fails e
         and e.message == "You asked for this, so another reviewer has to decide."

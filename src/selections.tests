@@ -1,5 +1,4 @@
-// The ticket's cases start from the sample, and are in millimeters.
-import calls { Edit, ExportCall }
+// Granting several requests at once, by calls and then through the page.
 import random
 import sim
 import tasks
@@ -8,33 +7,23 @@ import server/scenarios { becomes_true, kill, start, wait }
 import ../share/sizes { Length, Limits, Mm }
 import ../share/status { Status, label }
 import ./account { signed_in }
-import ./drawings { Gap }
-import ./factory { Factory, arm, at, blade, glass, granting_all, previewed }
-import ./gaps
+import ./factory { Factory, Requester, arm, at, blade, cap, glass, granting_all, previewed }
 import ./history { in_little_memory, long_history }
 import ./main { play }
-import ./parts
 import ./people { invited }
 import ./register { Request }
 import ./requests
 
 with scenarios
 
-// The id of a part, by its number and what's measured.
-fn part_id(plant: Factory, number: Str, feature: Str) -> Text {
-  listed = plant.eva.send(Server.parts.list())
-  listed.first_where(it => it.number == number and it.feature == feature)?.id
-    else panic("no such part")
-}
-
 // Four requests that fit, and share no gap.
 fn monday() -> Factory {
   plant = Factory.with_sample()
   asked: List<(Text, Length, Int)> = [
     (plant.arm_id, 520.78, 1_200),
-    (part_id(plant, "TW-530", "Thickness"), 0.83, 5_000),
-    (part_id(plant, "BU-550", "Bore"), 12.07, 300),
-    (part_id(plant, "WS-100", "Pivot to side edge"), 759, 40),
+    (plant.part_id("TW-530", "Thickness"), 0.83, 5_000),
+    (plant.part_id("BU-550", "Bore"), 12.07, 300),
+    (plant.part_id("WS-100", "Pivot to side edge"), 759, 40),
   ]
   for (id, measured, quantity) in asked {
     _ = plant.pat.send(Server.requests.add(Request { ..factory.request(id, measured), quantity }))
@@ -97,12 +86,9 @@ test "one whose figures have changed is left out, even if it still fits, and the
     match each(0..4) {
       0 => plant.grant(plant.ask(plant.blade_id, 300.6))
       1 => plant.resize(plant.arm_id, 519.7, 520.4)
-      2 => {
-        tighter = Gap { ..plant.edge, limits: Limits { least: 35.6, most: 41 } }
-        _ = plant.eva.send(Server.gaps.update(plant.edge_id, Edit.of(plant.edge, tighter)))
-      }
+      2 => plant.set_limits(plant.edge_id, Limits { least: 35.6, most: 41 })
       // This is only in a gap that isn't the arm's tightest.
-      else => plant.grant(plant.ask(part_id(plant, "LK-400", "Pivot spacing"), 609.4))
+      else => plant.grant(plant.ask(plant.part_id("LK-400", "Pivot spacing"), 609.4))
     }
 
     expect told(plant.rae.send(late)) == ["1: {stale}", "2: granted"]
@@ -124,13 +110,11 @@ test "one that was shown as shut out isn't granted unseen when its rival is with
 test "a reviewer's own request is left out, as is one that's decided, doesn't fit or is in no gap" {
   play(() => {
     plant = Factory()
-    (bo, bo_id) = invited("bo", :production)
-    _ = bo.send(Server.requests.add(factory.request(plant.arm_id, 300.7)))
-    signed_in("admin").send(Server.people.set_role(bo_id, :reviewer))
+    bo = Requester(plant.arm_id, 300.7).made_reviewer()
     plant.rae.send(plant.refusing(plant.ask(plant.arm_id, 300.6)))
     plant.grant(plant.ask(plant.glass_id, 500.6), 7)
     _ = plant.ask(plant.arm_id, 300.701)
-    _ = plant.ask(plant.eva.send(Server.parts.add(factory.part("C-1", "Cap", 5, 6))), 7)
+    _ = plant.ask(plant.add_part(cap), 7)
     _ = plant.ask(plant.blade_id, 180.35)
     expect told(bo.send(granting_all(bo, [1, 2, 3, 4, 5, 6]))) == [
       "1: You asked for this, so another reviewer has to decide.",
@@ -279,8 +263,8 @@ test "cancelling keeps the ticks, a past time grants nothing, and no time is nee
 test "only a reviewer has tick boxes, and only for the requests that fit" with test_tabs {
   play(() => {
     plant = monday()
-    _ = plant.ask(part_id(plant, "TW-530", "Thickness"), 0.9)
-    _ = plant.ask(plant.eva.send(Server.parts.add(factory.part("C-1", "Cap", 5, 6))), 7)
+    _ = plant.ask(plant.part_id("TW-530", "Thickness"), 0.9)
+    _ = plant.ask(plant.add_part(cap), 7)
     tab = plant.rae.open_tab("/")
     expect tab.texts(css("#waiting .badge"))[4..] == ["Doesn't fit", "In no gap"]
     expect boxes(tab, 6) == ([1, 2, 3, 4], [])
@@ -311,7 +295,7 @@ test "a request that arrives meanwhile isn't ticked, and leaves the ticks alone"
     (tab, is_confirming) = (plant.rae.open_tab("/"), each(false, true))
     tick(tab, [1, 2])
     if is_confirming { tab.click("Grant selected") }
-    _ = plant.ask(part_id(plant, "PS-510", "Diameter"), 11.97)
+    _ = plant.ask(plant.part_id("PS-510", "Diameter"), 11.97)
     wait(20s)
     if not is_confirming {
       expect boxes(tab, 5) == ([1, 2, 3, 4, 5], [1, 2])
@@ -328,9 +312,9 @@ test "no more than 50 are ticked, or granted at once" with test_tabs {
   play(() => {
     plant = Factory()
     numbers = List.filled_by(51, i => {
-      id = plant.eva.send(Server.parts.add(factory.part("P-{i}", "Pin", 9.9, 10.1)))
+      id = plant.add_part(factory.part("P-{i}", "Pin", 9.9, 10.1))
       limits = Limits { least: 9, most: 11 }
-      _ = plant.eva.send(Server.gaps.add(factory.gap("Gap {i}", limits, [(:adds, id)])))
+      _ = plant.add_gap(factory.gap("Gap {i}", limits, [(:adds, id)]))
       plant.ask(id, 10.2)
     })
 
@@ -496,7 +480,7 @@ test "the confirmation names an unticked request that it would leave no room for
 test "the warning counts all of the grants, stays as it opened, and stops nothing" with test_tabs {
   play(() => {
     plant = Factory.with_sample()
-    adapter_id = part_id(plant, "AD-030", "Offset")
+    adapter_id = plant.part_id("AD-030", "Offset")
     _ = (plant.ask(plant.arm_id, 520.65), plant.ask(plant.blade_id, 300.75))
     _ = (plant.ask(adapter_id, 12.4), plant.ask(plant.glass_id, 869.05))
     _ = plant.ask(plant.arm_id, 521.2)
@@ -524,9 +508,8 @@ test "the warning counts all of the grants, stays as it opened, and stops nothin
 test "a ticked request that will be left out shuts out nothing, and isn't named as shut out" {
   play(() => {
     plant = Factory()
-    (bo, bo_id) = invited("bo", :production)
-    own = bo.send(Server.requests.add(factory.request(plant.arm_id, 300.5)))
-    signed_in("admin").send(Server.people.set_role(bo_id, :reviewer))
+    asker = Requester(plant.arm_id, 300.5)
+    (bo, own) = (asker.made_reviewer(), asker.number)
     blades = plant.ask(plant.blade_id, 180.35)
     for ticked in [Set.of([own]), Set.of([own, blades])] {
       expect bo.send(Server.selections.preview(ticked)).shuts_out == []

@@ -3,7 +3,7 @@
 import ../share/effect { Effect }
 import ../share/sizes { Length, Limits }
 import ./drawings { Stamp }
-import ./factory { arm, gap, request }
+import ./factory { arm, cap, gap, request }
 import ./register { Closing, Fate, Progress, Ruling, Terms }
 import ./revisions { Change, NamedGap, NamedLink }
 
@@ -25,8 +25,6 @@ fn long_arm(part_id: Str, asked_by: Str, take progress: Progress = :waiting) -> 
 }
 
 fn closing_by(user_id: Str) -> Closing { Closing { stamp: stamp(user_id), note: "" } }
-
-const cap = factory.part("C-1", "Cap", 5, 6)
 
 fn old_cap() -> EarlierDrawing {
   EarlierDrawing { part_id: "cap", part: Part { ..cap, smallest: 4 }, replaced: stamp("eva") }

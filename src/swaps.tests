@@ -1,6 +1,5 @@
 // Changes to a gap whose parts have exceptions. These start from the sample, and are in
 // millimeters.
-import calls { Edit, ExportCall, Seen }
 import tasks
 import test_tabs { css }
 import extra/data_table { Query }
@@ -8,34 +7,18 @@ import server/scenarios
 import ../share/sizes { Limits }
 import ./changes
 import ./drawings { Gap, Link, Part }
-import ./factory { Factory, at, gap_named, wait_until }
-import ./gaps
+import ./factory { Factory, at, wait_until }
 import ./listings
 import ./main { play }
-import ./parts
 
 with scenarios
 
 const edge = "Driver blade to windshield edge"
 const parked = "Blade to blade, parked"
-const end_float = "Pivot end float"
-
-fn saved(plant: Factory, name: Str) -> Gap {
-  plant.eva.send(Server.gaps.one(gap_named(plant.eva, name))).gap
-}
-
-fn changing(plant: Factory, name: Str, change: fn(Gap) -> Gap) -> ExportCall<Gap> {
-  gap = saved(plant, name)
-  Server.gaps.update(gap_named(plant.eva, name), Edit.of(gap, change(gap)))
-}
-
-fn deleting(plant: Factory, name: Str) -> ExportCall<()> {
-  Server.gaps.delete(gap_named(plant.eva, name), Seen.of(saved(plant, name)))
-}
 
 // Records a part again with the same range, and returns the new record's id.
 fn record_again(plant: Factory, id: Str, feature: Str) -> Text {
-  plant.eva.send(Server.parts.add(Part { ..plant.eva.send(Server.parts.one(id)).part, feature }))
+  plant.add_part(Part { ..plant.saved_part(id), feature })
 }
 
 fn refusal(gap: Str, names: Str) -> Text {
@@ -53,7 +36,7 @@ test "a part isn't swapped out, nor its gap deleted, until its exception is clos
     plant.grant(blades, use_by: at(17))
     twin_id = record_again(plant, plant.blade_id, "Centre to tip")
     swaps = [edge, parked].map(name => {
-      changing(plant, name, gap => factory.swapped(gap, plant.blade_id, twin_id))
+      plant.changing_gap(plant.gap_id(name), gap => factory.swapped(gap, plant.blade_id, twin_id))
     })
 
     // It's in use, used up or overdue.
@@ -64,7 +47,7 @@ test "a part isn't swapped out, nor its gap deleted, until its exception is clos
     entries = history_size(plant)
     for i, name in [edge, parked] {
       expect plant.eva.send(swaps[i]) fails e and e.message == refusal(name, "EX-2")
-      expect plant.eva.send(deleting(plant, name)) fails e and e.message == refusal(name, "EX-2")
+      expect plant.delete_gap(plant.gap_id(name)) fails e and e.message == refusal(name, "EX-2")
     }
 
     expect history_size(plant) == entries and plant.worst_edge() == "35.800 to 39.850 mm"
@@ -80,28 +63,28 @@ test "a part isn't swapped out, nor its gap deleted, until its exception is clos
 test "a gap can be changed in any way that keeps each of an excepted part's links" {
   play(() => {
     plant = Factory.with_sample()
-    [_, washer_id, housing_id, _] =
-      saved(plant, end_float).chain.map(link => link.part_id) else panic("it has four links")
+    id = plant.gap_id("Pivot end float")
+    washer_id = plant.part_id("TW-530", "Thickness")
+    housing_id = plant.part_id("PH-520", "Height")
     plant.grant(plant.ask(washer_id, 0.83))
     _still_waiting = plant.ask(housing_id, 46.07)
     twin_id = record_again(plant, housing_id, "Overall height")
 
-    roomy = Limits { least: 0.03, most: 3 }
-    _ = plant.eva.send(changing(plant, end_float, gap => Gap { ..gap, limits: roomy }))
-    _ = plant.eva.send(changing(plant, end_float, gap => Gap { ..gap, name: "Play" }))
-    _ = plant.eva.send(changing(plant, "Play", gap => Gap { ..gap, chain: gap.chain.reversed() }))
-    _ = plant.eva.send(changing(plant, "Play", gap => factory.swapped(gap, housing_id, twin_id)))
+    plant.set_limits(id, Limits { least: 0.03, most: 3 })
+    plant.change_gap(id, gap => Gap { ..gap, name: "Play" })
+    plant.change_gap(id, gap => Gap { ..gap, chain: gap.chain.reversed() })
+    plant.change_gap(id, gap => factory.swapped(gap, housing_id, twin_id))
     expect plant.worst_cases().has("Play: 0.080 to 0.400 mm")
 
     // The chain now begins with a washer.
-    chain = saved(plant, "Play").chain
+    chain = plant.saved_gap(id).chain
     for fewer in [chain[1..].list(), [Link { ..chain[0], sign: :adds }] + chain[1..]] {
-      expect plant.eva.send(changing(plant, "Play", gap => Gap { ..gap, chain: fewer })) fails e
+      expect plant.change_gap(id, gap => Gap { ..gap, chain: fewer }) fails e
         and e.message == refusal("Play", "EX-1")
     }
 
     third = Link { id: 9, part_id: washer_id, sign: :adds }
-    _ = plant.eva.send(changing(plant, "Play", gap => Gap { ..gap, chain: chain + [third] }))
+    plant.change_gap(id, gap => Gap { ..gap, chain: chain + [third] })
     expect plant.worst_cases().has("Play: 0.860 to 1.230 mm")
   })
 }
@@ -111,7 +94,7 @@ test "of a grant and a swap of its part at the same moment, just one is saved" {
     plant = Factory.with_sample()
     granting = plant.granting(plant.ask(plant.blade_id, 300.85))
     twin_id = record_again(plant, plant.blade_id, "Centre to tip")
-    swap = changing(plant, edge, gap => factory.swapped(gap, plant.blade_id, twin_id))
+    swap = plant.changing_gap(plant.edge_id, gap => factory.swapped(gap, plant.blade_id, twin_id))
     simulate(only: [], () => {
       replies = tasks.map_index(2, i => if i == 0 {
         plant.rae.post_call(granting)
@@ -119,7 +102,8 @@ test "of a grant and a swap of its part at the same moment, just one is saved" {
         plant.eva.post_call(swap)
       })
 
-      (is_granted, is_swapped) = (plant.read(1).status is :open, saved(plant, edge) != plant.edge)
+      (is_granted, is_swapped) =
+        (plant.read(1).status is :open, plant.saved_gap(plant.edge_id) != plant.edge)
       expect is_granted != is_swapped
       expect replies.map(reply => reply.status() == 200) == [is_granted, is_swapped]
     })
@@ -148,6 +132,6 @@ test "the engineer is told of every open exception that a change would drop, and
     tab.click("Delete")
     tab.click("Delete gap")
     expect tab.has_text(css("body"), refusal(edge, "EX-1, EX-2, EX-3 and EX-4"))
-    expect saved(plant, edge) == plant.edge
+    expect plant.saved_gap(plant.edge_id) == plant.edge
   })
 }
