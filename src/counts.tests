@@ -123,6 +123,27 @@ test "an entry is voided once, by its author or a reviewer, and its pieces are l
   })
 }
 
+test "a used-up exception isn't overdue until a voiding gives it pieces again" {
+  play(() => {
+    plant = Factory.with_sample()
+    plant.grant(plant.ask(plant.arm_id, 520.78), 100, at(17))
+    plant.record(1, :used, 100)
+    wait_until(at(18))
+    marks = Server.counts.marks()
+    expect plant.pat.send(marks).get(1)?.title == "Used up"
+    plant.pat.send(Server.counts.void(1, "Wrong batch."))
+    expect plant.pat.send(marks).get(1)?.title == "Overdue"
+
+    expect plant.record(1, :used, 101) fails e
+      and e.message == "That's too many. EX-1 has 100 pieces left."
+    expect plant.record(1, :used, 100) fails e
+      and e.message == "EX-1 is overdue, so its pieces can only be scrapped."
+    plant.record(1, :scrapped, 100)
+    expect plant.pat.send(marks).get(1)?.title == "Used up"
+    expect plant.worst_edge() == "35.770 to 39.850 mm"
+  })
+}
+
 test "an author who has left production can't void their entry" {
   play(() => {
     plant = partly_used()
@@ -230,6 +251,21 @@ test "a close needs the count that's left now, and a note if there are any" {
     plant.rae.send(closing(1, 100, "Returned to the supplier"))
     expect plant.read(1).history[2].particulars == some(:closed(100))
     expect plant.stock(1) == Stock { granted: 100, used: 0, scrapped: 0, use_by: none }
+  })
+}
+
+test "a reviewer who asked for an exception can void its entries and close it, but not set its time" {
+  play(() => {
+    plant = Factory.with_sample()
+    asker = Requester(plant.arm_id, 520.78)
+    plant.grant(asker.number)
+    plant.record(1, :used, 4)
+    bo = asker.made_reviewer()
+    expect bo.send(Server.reviews.move_use_by(1, at(17), "Mine.")) fails e
+      and e.message == "You asked for this, so another reviewer has to decide."
+    bo.send(Server.counts.void(1, "Wrong batch."))
+    bo.send(closing(1, 1_200, "Returned to the supplier"))
+    expect plant.worst_edge() == "36.150 to 39.850 mm"
   })
 }
 
@@ -360,6 +396,25 @@ test "an entry counts once if it's sent again after the page gave up, or was rel
     wait(1m)
     tab.click("Record as used")
     expect cells(tab, 1) == ["100 used", "50 scrapped", "600 used"]
+  })
+}
+
+test "an entry counts twice if the person wrongly says that it wasn't saved" with test_tabs {
+  play(() => {
+    plant = Factory.with_sample()
+    plant.grant(plant.ask(plant.arm_id, 520.78))
+    tab = plant.pat.open_tab("/exceptions/1")
+    tab.type("Pieces taken", "8")
+    tab.set_network(:lost_reply(1_000))
+    tab.click("Record as used")
+    wait(2m)
+    tab.reload()
+    tab.set_network(:ok)
+    wait(1m)
+    tab.click("It wasn't saved")
+    tab.click("Record as used")
+    expect cells(tab, 1) == ["8 used", "8 used"] and cells(tab, 4) == ["Void", "Void"]
+    expect plant.stock(1).used == 16
   })
 }
 

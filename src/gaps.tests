@@ -46,6 +46,45 @@ test "a part that's in a chain twice counts as two pieces" {
   })
 }
 
+test "a new gap counts an exception that was granted while its part was in none" with test_tabs {
+  play(() => {
+    plant = Factory.with_sample()
+    cap_id = plant.add_part(factory.cap)
+    plant.rae.open_tab("/exceptions/{plant.ask(cap_id, 7)}").click("Grant")
+    tight = gap("Cap room", Limits { least: 5, most: 6.999 }, [(:adds, cap_id)])
+    expect plant.add_gap(tight) fails e
+      and e.message
+        == "With EX-1 open, “Cap room” could widen to 7.000 mm, which is 1 µm over its limit."
+    id = plant.add_gap(Gap { ..tight, limits: Limits { least: 5, most: 7 } })
+    expect plant.delete_gap(id) fails e
+      and e.message.starts_with("“Cap room” has to go on counting EX-1.")
+  })
+}
+
+test "a chain has up to 50 parts, and an exception counts in each of its part's places"
+    with test_tabs {
+  play(() => {
+    plant = Factory.with_sample()
+    washer_id = plant.part_id("TW-530", "Thickness")
+    links = List.filled_by(51, id => Link { id, part_id: washer_id, sign: :adds })
+
+    // A Gap can't hold such a chain, so this is sent as text.
+    chain = links.map(it => "\{\"id\":{it.id},\"part_id\":\"{washer_id}\",\"sign\":\"adds\"}")
+    others = `"name":"Stack","purpose":"","limits":{"least":0,"most":41.5}`
+    reply =
+      plant.eva.post("/_calls/gaps/add", "\{\"gap\":\{{others},\"chain\":[{chain.join(",")}]}}")
+    expect reply.status() == 400 and reply.contains("A chain needs from 1 to 50 parts.")
+
+    limits = Limits { least: 0, most: 41.5 }
+    _ = plant.add_gap(Gap { name: "Stack", purpose: "", limits, chain: links[..50] })
+    expect plant.worst_cases().has("Stack: 39.000 to 41.000 mm")
+    tab = plant.rae.open_tab("/exceptions/{plant.ask(washer_id, 0.83)}")
+    expect tab.is_visible("It fits") and tab.texts(css(".effect .badge"))[0] == "At the limit"
+    tab.visit("/exceptions/{plant.ask(washer_id, 0.831)}")
+    expect tab.texts(css(".fails .badge")) == ["50 µm past the limit"]
+  })
+}
+
 test "a gap needs a name of its own, and parts that exist" {
   play(() => {
     Factory { eva, edge, .. } = Factory()

@@ -37,6 +37,25 @@ test "the register lists the newest first, and can be searched, filtered and sor
   })
 }
 
+test "a part's screen lists its current exceptions, and leads to its past ones in the register"
+    with test_tabs {
+  play(() => {
+    plant = Factory.with_sample()
+    plant.grant(plant.ask(plant.arm_id, 520.78))
+    plant.rae.send(plant.refusing(plant.ask(plant.blade_id, 300.85)))
+    plant.pat.send(Server.requests.withdraw(plant.ask(plant.arm_id, 520.5)))
+    _ = plant.ask(plant.arm_id, 520.6)
+    tab = plant.eva.open_tab("/parts/{plant.arm_id}")
+    expect tab.texts(css("hgroup p")) == ["WA-210 · Length"]
+    expect tab.texts(css(".exception-row small")).map(it => Text(it.cut(',').0))
+      == ["EX-1 · WA-210 · Length · pat", "EX-4 · WA-210 · Length · pat"]
+    tab.click("See past ones too")
+    expect tab.texts(css("tbody a")) == ["EX-4", "EX-3", "EX-1"]
+    tab.visit("/exceptions?sort=status")
+    expect tab.texts(css("tbody a")) == ["EX-4", "EX-1", "EX-2", "EX-3"]
+  })
+}
+
 test "the board judges each waiting request, and follows what reviewers do" with test_tabs {
   play(() => {
     plant = Factory()

@@ -1,8 +1,10 @@
 import test_tabs { css }
 import server/scenarios { kill, start }
 import ./counts
+import ./drawings { Part }
 import ./factory { Factory, at, request, wait_until }
 import ./history { in_little_memory, long_history }
+import ./listings
 import ./main { play }
 import ./people { invited }
 
@@ -179,6 +181,27 @@ test "a request that's being typed is still there after a look at one of its gap
     tab.click("Send request")
     expect tab.texts(css(".facts dd"))
       == ["180.200 mm", "179.800 to 180.100 mm", "100 µm over", "L-22", "800"]
+  })
+}
+
+test "a request follows a part that's renumbered while it's typed, and then holds its number"
+    with test_tabs {
+  play(() => {
+    plant = Factory.with_sample()
+    tab = plant.pat.open_tab("/exceptions/new?part={plant.arm_id}")
+    tab.type("Measured size", "520.780")
+    tab.type("Batch", "L-22")
+    tab.type("Pieces", "800")
+    tab.type("Why use it anyway?", "The line stops on Friday.")
+    plant.change_part(plant.arm_id, arm => Part { ..arm, number: "WA-211" })
+    tab.click("Send request")
+    expect tab.address() == "/exceptions/1" and tab.texts(css("hgroup p")) == ["WA-211 · Length"]
+
+    expect plant.change_part(plant.arm_id, arm => Part { ..arm, number: "WA-212" }) fails e
+      and e.message.contains("has exceptions on record")
+    plant.change_part(plant.arm_id, arm => Part { ..arm, number: "wa-211" })
+    expect plant.saved_part(plant.arm_id).number == "wa-211"
+    expect plant.pat.send(Server.listings.board()).earlier == []
   })
 }
 

@@ -1,5 +1,5 @@
-// Changes to a gap whose parts have exceptions. These start from the sample, and are in
-// millimeters.
+// Changes to a gap whose parts have exceptions or earlier drawings. These start from the sample,
+// and are in millimeters.
 import tasks
 import test_tabs { css }
 import extra/data_table { Query }
@@ -86,6 +86,23 @@ test "a gap can be changed in any way that keeps each of an excepted part's link
     third = Link { id: 9, part_id: washer_id, sign: :adds }
     plant.change_gap(id, gap => Gap { ..gap, chain: chain + [third] })
     expect plant.worst_cases().has("Play: 0.860 to 1.230 mm")
+  })
+}
+
+test "a part that has only an earlier drawing open can be swapped out, which frees its room" {
+  play(() => {
+    plant = Factory.with_sample()
+    plant.resize(plant.glass_id, 869.4, 870.8)
+    expect plant.worst_edge() == "36.150 to 39.850 mm"
+    twin_id = record_again(plant, plant.glass_id, "Top · left")
+    plant.change_gap(plant.edge_id, gap => factory.swapped(gap, plant.glass_id, twin_id))
+    expect plant.worst_edge() == "36.350 to 39.850 mm"
+
+    latest = plant.pat.send(Server.changes.search(plant.edge_id, Query {})).page.rows[0]
+    expect latest.differences.map(it => copy it.after[0]) == ["+ WS-100 Windshield · “Top · left”"]
+    expect plant.pat.send(Server.listings.board()).earlier.map(it => it.part_id) == [plant.glass_id]
+    expect plant.delete_part(plant.glass_id) fails e
+      and e.message == "This part can't be deleted until a reviewer closes its earlier drawings."
   })
 }
 
