@@ -1,8 +1,21 @@
 // Signing in, and a user's own account.
 import server/backend { Password, Session, User }
+import server/members
+import server/saved_state
 import ./access { Duty }
 import ./roles { Role }
 import ./state { database, State }
+
+// Users sign in with an email address that they've shown is theirs. Their session is in a cookie.
+pub const store_options: saved_state.Options = saved_state.Options {
+  members: members.Options {
+    token_transport: :cookie,
+    names: :confirmed_emails,
+    // So that an admin who leaves can be removed by another. Any admin can then demote or disable
+    // the rest, so say that in your README.
+    top_role: Role.admin.rank,
+  },
+}
 
 pub type UserName = state.UserName
 

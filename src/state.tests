@@ -1,11 +1,13 @@
-// These tests break each rule on purpose. The mutations never do, so nothing else would notice if a
-// rule were weakened or removed.
+// These tests break each rule in src/rules/ and in `invariants` on purpose. The mutations never do,
+// so nothing else would notice if a rule were weakened or removed.
 import ../share/effect { Effect }
 import ../share/sizes { Length, Limits }
 import ./drawings { Stamp }
+import ./effects
 import ./factory { arm, cap, gap, request }
 import ./register { Closing, Fate, Progress, Ruling, Terms }
 import ./revisions { Change, NamedGap, NamedLink }
+import ./stacks { OffSize }
 
 fn stamp(user_id: Str) -> Stamp { Stamp { user_id, at: Moment.epoch() } }
 
