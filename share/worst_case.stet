@@ -6,16 +6,17 @@ pub type Sign = adds | subtracts
 // One size in a chain, which may be anywhere in `sizes`.
 pub data Term { sign: Sign, sizes: Span }
 
-// The sizes of a part that can reach the line. Pieces that are within the drawing are still used
-// beside the excepted ones, so an exception can only widen this.
-pub fn sizes_in_use(allowed: Span, excepted: [Span]) -> Span {
+// The sizes of a part that can reach the line. `also_counted` has those of its exceptions and
+// earlier drawings. Pieces that are within today's drawing are still used beside them, so they only
+// widen this.
+pub fn sizes_in_use(allowed: Span, also_counted: [Span]) -> Span {
   claim result.low <= allowed.low and allowed.high <= result.high
-  claim every sizes in excepted { result.low <= sizes.low and sizes.high <= result.high }
-  claim result.low == allowed.low or any sizes in excepted { sizes.low == result.low }
-  claim result.high == allowed.high or any sizes in excepted { sizes.high == result.high }
+  claim every sizes in also_counted { result.low <= sizes.low and sizes.high <= result.high }
+  claim result.low == allowed.low or any sizes in also_counted { sizes.low == result.low }
+  claim result.high == allowed.high or any sizes in also_counted { sizes.high == result.high }
 
   var low = allowed.low, high = allowed.high
-  for sizes in excepted {
+  for sizes in also_counted {
     low = min(low, sizes.low)
     high = max(high, sizes.high)
   }

@@ -89,11 +89,11 @@ pub fn moves_of(db: State, _user: User, number: Int) -> List<Move> {
 }
 
 // The ids of an exception's entries of pieces, newest first.
-pub fn entries_under(db: State, _user: User, number: Int) -> List<Int> {
+pub fn piece_entries_under(db: State, _user: User, number: Int) -> List<Int> {
   db.entries.all_with_key(it => it.exception, number).reversed().keys()
 }
 
-pub fn entry(db: State, _user: User, id: Int) -> PieceEntry {
+pub fn piece_entry(db: State, _user: User, id: Int) -> PieceEntry {
   db.entries.get(id) else fail calls.not_found("There's no such entry.")
 }
 
@@ -106,7 +106,7 @@ pub fn earlier_drawings_of(db: State, _user: User, part_id: Str) -> List<(Int, E
   db.earlier.all_with_key(it => it.part, part_id).to_list()
 }
 
-// The numbers of the history's entries, newest first. `of` narrows them to one part's or gap's.
+// The numbers of the history's revisions, newest first. `of` narrows them to one part's or gap's.
 pub fn history(db: State, _user: User, of: Str?) -> List<Int> {
   id = of else return db.history.all().reversed().keys()
   db.history.all_with_key(it => it.drawing, id).reversed().keys()
@@ -192,8 +192,8 @@ pub fn may_void(user: User, saved: PieceEntry, status: Status) -> Bool {
 }
 
 // Returns the entry if `user` may void it now.
-pub fn entry_to_void(db: State, user: User, id: Int) -> PieceEntry {
-  saved = entry(db, user, id)
+pub fn piece_entry_to_void(db: State, user: User, id: Int) -> PieceEntry {
+  saved = piece_entry(db, user, id)
   status = exception(db, user, saved.exception).status()
   if voiding_refusal(user, saved, status) is some(refusal) { fail refusal }
   saved

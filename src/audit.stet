@@ -1,32 +1,33 @@
 // Holds the history to the rows before and after a mutation, for State.rules. It doesn't use the
-// code that writes an entry, so it doesn't share its mistakes.
+// code that writes a revision, so it doesn't share its mistakes.
 import ./drawings { Link, Stamp }
 import ./revisions { NamedGap, NamedLink, Revision, Subject }
 import ./state { State }
 
-// Whether one of the entries that have just been added is about this part or gap.
-pub fn has_entry(before: State, after: State, subject: Subject, id: Str) -> Bool {
+// Whether one of the revisions that have just been added is about this part or gap.
+pub fn has_revision(before: State, after: State, subject: Subject, id: Str) -> Bool {
   claim result == any number in before.history.size() + 1..=after.history.size() {
-    after.history.row(number) is some(entry)
-      and entry.id == id
-      and entry.change.subject() == subject
+    after.history.row(number) is some(revision)
+      and revision.id == id
+      and revision.change.subject() == subject
   }
 
   for number in before.history.size() + 1..=after.history.size() {
-    entry = after.history.get(number) else continue
-    if entry.id == id and entry.change.subject() == subject { return true }
+    revision = after.history.get(number) else continue
+    if revision.id == id and revision.change.subject() == subject { return true }
   }
 
   false
 }
 
-// Whether the drawing has changed, from and to just what the entry says.
-pub fn has_happened(before: State, after: State, entry: Revision) -> Bool {
-  match entry.change {
+// Whether the drawing has changed, from and to just what the revision says.
+pub fn has_happened(before: State, after: State, revision: Revision) -> Bool {
+  match revision.change {
     :part(was, now) => was != now
-      and was == before.parts.get(entry.id)?.drawing
-      and now == after.parts.get(entry.id)?.drawing
-    :gap(was, now) => was != now and is_gap(before, entry.id, was) and is_gap(after, entry.id, now)
+      and was == before.parts.get(revision.id)?.drawing
+      and now == after.parts.get(revision.id)?.drawing
+    :gap(was, now) =>
+      was != now and is_gap(before, revision.id, was) and is_gap(after, revision.id, now)
   }
 }
 
@@ -61,16 +62,16 @@ fn is_link(db: State, link: Link, named: NamedLink) -> Bool {
 pub spec fn is_all_on_record(before: State, after: State, stamp: Stamp) -> Bool {
   before.history.size() <= after.history.size()
     and (every id: Text {
-      if after.parts.row(id) != before.parts.row(id) { has_entry(before, after, :part, id) }
+      if after.parts.row(id) != before.parts.row(id) { has_revision(before, after, :part, id) }
     })
     and (every id: Text {
-      if after.gaps.row(id) != before.gaps.row(id) { has_entry(before, after, :gap, id) }
+      if after.gaps.row(id) != before.gaps.row(id) { has_revision(before, after, :gap, id) }
     })
     and every number: Int {
-      if after.history.row(number) is some(entry) and before.history.row(number) != entry {
+      if after.history.row(number) is some(revision) and before.history.row(number) != revision {
         before.history.size() < number <= after.history.size()
-          and entry.stamp == stamp
-          and has_happened(before, after, entry)
+          and revision.stamp == stamp
+          and has_happened(before, after, revision)
       }
     }
 }

@@ -58,14 +58,14 @@ fn titles(change: Change) -> List<Text> {
 }
 
 fn has_words(db: State, user: User, number: Int, words: [Text]) -> Bool {
-  entry = access.revision(db, user, number)
-  text = "{titles(entry.change).join(" ")} {account.name_of(db, entry.stamp.user_id)}"
+  revision = access.revision(db, user, number)
+  text = "{titles(revision.change).join(" ")} {account.name_of(db, revision.stamp.user_id)}"
   words.all(word => text_search.contains(text, word))
 }
 
 fn listed(db: State, user: User, number: Int) -> ListedChange {
-  entry = access.revision(db, user, number)
-  (before, after) = match entry.change {
+  revision = access.revision(db, user, number)
+  (before, after) = match revision.change {
     :part(was, now) => (was.map(part_values), now.map(part_values))
     :gap(was, now) => {
       records = records_by_title((was?.chain else []) + (now?.chain else []))
@@ -75,14 +75,14 @@ fn listed(db: State, user: User, number: Int) -> ListedChange {
 
   ListedChange {
     number,
-    subject: entry.change.subject(),
-    id: entry.id,
-    title: titles(entry.change).last() else panic("an entry has a drawing on one side"),
-    exists: db.parts.has(entry.id) or db.gaps.has(entry.id),
+    subject: revision.change.subject(),
+    id: revision.id,
+    title: titles(revision.change).last() else panic("a revision has a drawing on one side"),
+    exists: db.parts.has(revision.id) or db.gaps.has(revision.id),
     deed: if before is none { :added } else if after is none { :deleted } else { :changed },
     differences: differences(before else [], after else []),
-    who: account.name_of(db, entry.stamp.user_id),
-    at: entry.stamp.at,
+    who: account.name_of(db, revision.stamp.user_id),
+    at: revision.stamp.at,
   }
 }
 
@@ -116,7 +116,7 @@ fn gap_values(gap: NamedGap, records: Map<Text, List<Text>>) -> List<Value> {
   ]
 }
 
-// The ids of the parts that have each title. An older entry may have one title for several.
+// The ids of the parts that have each title. An older revision may have one title for several.
 fn records_by_title(links: [NamedLink]) -> Map<Text, List<Text>> {
   var records = Map<Text, List<Text>>()
   for link in links {
@@ -127,7 +127,7 @@ fn records_by_title(links: [NamedLink]) -> Map<Text, List<Text>> {
   records
 }
 
-// `namesakes` has the id of each part in the entry that has this link's title.
+// `namesakes` has the id of each part in the revision that has this link's title.
 fn link_text(link: NamedLink, namesakes: [Text]) -> Text {
   text = "{if link.sign is :adds { "+" } else { "−" }} {link.part}"
   if namesakes.size == 1 { return text }

@@ -22,8 +22,8 @@ fn history_of(reader: TestClient, id: Text?) -> List<ListedChange> {
   reader.send(Server.changes.search(id, Query {})).page.rows
 }
 
-fn values_in(entry: ListedChange) -> List<Text> {
-  entry.differences.map(it => "{it.label}: {it.before.join(", ")} > {it.after.join(", ")}")
+fn values_in(row: ListedChange) -> List<Text> {
+  row.differences.map(it => "{it.label}: {it.before.join(", ")} > {it.after.join(", ")}")
 }
 
 // Raises the edge's lower limit too far, lowers it, saves it again as it is, and deletes it.
@@ -44,8 +44,8 @@ test "a gap's history has what was saved, newest first, and outlasts the gap and
     loosen_and_delete(plant)
     kill()
     start([])
-    entries = history_of(plant.pat, plant.edge_id)
-    expect entries.map(it => "{it.deed.name} by {it.who} on {time.date(it.at)}") == [
+    listed = history_of(plant.pat, plant.edge_id)
+    expect listed.map(it => "{it.deed.name} by {it.who} on {time.date(it.at)}") == [
       "deleted by eva on 2027-03-03",
       "changed by eva on 2027-03-02",
       "added by eva on 2027-03-01",
@@ -58,21 +58,21 @@ test "a gap's history has what was saved, newest first, and outlasts the gap and
       "− WB-600 Driver blade · Center to tip",
     ].join(", ")
 
-    expect values_in(entries[0]) == [
+    expect values_in(listed[0]) == [
       "Name: Driver blade to windshield edge > ",
       "Why it matters: {plant.edge.purpose} > ",
       "At least: 35.000 mm > ",
       "At most: 41.000 mm > ",
       "The chain: {chain} > ",
     ]
-    expect values_in(entries[1]) == ["At least: 35.500 mm > 35.000 mm"]
-    expect values_in(entries[2])[2..]
+    expect values_in(listed[1]) == ["At least: 35.500 mm > 35.000 mm"]
+    expect values_in(listed[2])[2..]
       == ["At least:  > 35.500 mm", "At most:  > 41.000 mm", "The chain:  > {chain}"]
     expect anonymous().send(Server.changes.search(none, Query {})) fails e and e.kind is :signed_out
   })
 }
 
-test "a change to a part has an entry, though it leaves no earlier drawing" {
+test "a change to a part has a revision, though it leaves no earlier drawing" {
   play(() => {
     plant = Factory.with_sample()
     plant.resize(plant.arm_id, 519.5, 520.5)
@@ -230,7 +230,7 @@ test "a swap for a record whose number and name read the same when joined shows 
   })
 }
 
-// What the history shows of an entry that's already saved, in which a gap's chain changed.
+// What the history shows of a revision that's already saved, in which a gap's chain changed.
 fn shown_for(was: List<NamedLink>, now: List<NamedLink>) -> List<Difference> {
   var db = State {}
   gap = NamedGap { name: "Edge", purpose: "", limits: Limits { least: 0 }, chain: was }
@@ -265,7 +265,7 @@ fn as_saved(links: Links) -> List<NamedLink> {
   links.map(((sign, record)) => NamedLink { sign, part_id: record.name, part: record.title })
 }
 
-test "an entry lists a chain just when it changed, and each changed link reads differently" (
+test "a revision lists a chain just when it changed, and each changed link reads differently" (
   was: Links,
   now: Links,
 ) {

@@ -70,7 +70,7 @@ export mutation void(user: User, edit db: State, edit tx: Tx, id: Int, reason: R
     db.entries.row(id)?.voided?.reason == reason and figures.rest_on_same_rows(old db, db)
   }
 
-  entry = access.entry_to_void(db, user, id)
+  entry = access.piece_entry_to_void(db, user, id)
   db.entries.put(id, PieceEntry { ..entry, voided: Voiding { stamp: Stamp(tx), reason } })
   add_to_tally(edit db, entry.exception, entry.fate, -entry.count)
 }
@@ -114,12 +114,12 @@ pub ListedEntry is fields.Fields
 // One page of an exception's entries, newest first.
 export query entries(user: User, db: State, number: Int, query: Query) -> ServerPage<ListedEntry> {
   status = access.exception(db, user, number).status()
-  ServerPage { rows, total, .. } = query.page_of(access.entries_under(db, user, number))
+  ServerPage { rows, total, .. } = query.page_of(access.piece_entries_under(db, user, number))
   ServerPage { rows: rows.map(id => listed(db, user, id, status)), total, query }
 }
 
 fn listed(db: State, user: User, id: Int, status: Status) -> ListedEntry {
-  entry = access.entry(db, user, id)
+  entry = access.piece_entry(db, user, id)
   ListedEntry {
     id,
     fate: entry.fate,

@@ -107,7 +107,7 @@ fn keep_earlier_drawing(edit db: State, tx: Tx, id: Str, was: Part, now: Part) -
   number
 }
 
-// A part can only leave a gap by a change whose entry in the history has the chain as it was.
+// A part can only leave a gap by a change whose revision in the history has the chain as it was.
 fn has_been_in_a_gap(db: State, id: Str) -> Bool {
   db.gaps.count_by(it => it.part, id) > 0 or db.history.count_by(it => it.former_part, id) > 0
 }

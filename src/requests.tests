@@ -3,7 +3,7 @@ import server/scenarios { kill, start }
 import ./counts
 import ./drawings { Part }
 import ./factory { Factory, at, request, wait_until }
-import ./history { in_little_memory, long_history }
+import ./memory_limits { in_little_memory, long_register }
 import ./listings
 import ./main { play }
 import ./people { invited }
@@ -95,7 +95,7 @@ test "a request is saved once, even if it's sent again after the server is kille
 }
 
 test "looking for a repeat doesn't need all of a part's past decisions at once" {
-  (db, pat) = (long_history(ruling => :refused(ruling)), backend.fake_user("pat"))
+  (db, pat) = (long_register(ruling => :refused(ruling)), backend.fake_user("pat"))
   expect in_little_memory(() => check_not_repeated(db, pat, request("arm", 301))) succeeds
 }
 

@@ -1,4 +1,4 @@
-// The history of the parts and the gaps, as it's saved. Its entries are numbered from 1, and stay
+// The history of the parts and the gaps, as it's saved. Its revisions are numbered from 1, and stay
 // for good.
 import server/saved_state { Tx }
 import server/store

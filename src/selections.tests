@@ -8,7 +8,7 @@ import ../share/sizes { Length, Limits, Mm }
 import ../share/status { Status, label }
 import ./account { signed_in }
 import ./factory { Factory, Requester, arm, at, blade, cap, glass, granting_all, previewed }
-import ./history { in_little_memory, long_history }
+import ./memory_limits { in_little_memory, long_register }
 import ./main { play }
 import ./people { invited }
 import ./register { Request }
@@ -174,7 +174,7 @@ test "grants that are sent again after a crash or a failed disk are saved once, 
 }
 
 test "taking turns doesn't need all of the open exceptions' kept figures at once" {
-  (db, pat) = (long_history(ruling => :open(ruling)), backend.fake_user("pat"))
+  (db, pat) = (long_register(ruling => :open(ruling)), backend.fake_user("pat"))
   expect in_little_memory(() => take_turns(db, pat, Set.of([1, 2]), none).size) == 2
 }
 

@@ -84,8 +84,11 @@ pub spec fn are_terms_of(db: State, counted: [OffSize], chain: [Link], terms: [T
 pub fn term(db: State, link: Link, counted: [OffSize]) -> Term {
   claim is_term_of(db, counted, link, result)
 
-  excepted = counted.filter(off => off.part_id == link.part_id).map(off => off.sizes)
-  Term { sign: link.sign, sizes: worst_case.sizes_in_use(part_in(db, link).allowed(), excepted) }
+  also_counted = counted.filter(off => off.part_id == link.part_id).map(off => off.sizes)
+  Term {
+    sign: link.sign,
+    sizes: worst_case.sizes_in_use(part_in(db, link).allowed(), also_counted),
+  }
 }
 
 pub fn worst(db: State, chain: [Link], counted: [OffSize]) -> Span {

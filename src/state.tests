@@ -335,8 +335,8 @@ test "an open earlier drawing's part exists" {
     == "an open earlier drawing's part exists"
 }
 
-test "an entry is never changed or deleted" {
-  (role, rule) = (each(Role.all), "an entry is never changed or deleted")
+test "a revision is never changed or deleted" {
+  (role, rule) = (each(Role.all), "a revision is never changed or deleted")
   expect broken_by_just(role, db => db.history.remove(1)) == rule
   expect broken_by_just(role, db => {
     _ = db.history.update(1, row => { row.stamp = stamp("bo") })
@@ -362,8 +362,8 @@ test "each change to a drawing is in the history" {
   expect broken_by_just(:engineer, db => db.gaps.remove("both")) == rule
 }
 
-test "a new entry is true, and comes last" {
-  rule = "a new entry is true, and comes last"
+test "a new revision is true, and comes last" {
+  rule = "a new revision is true, and comes last"
   expect rule_against_renaming(db => note(edit db, "cap", :part(none, nut))) == rule
   expect rule_against_renaming(db => note(edit db, "cap", :part(cap, arm))) == rule
   expect rule_against_renaming(db => note(edit db, "cap", :part(cap, nut), user_id: "eva")) == rule
@@ -386,7 +386,7 @@ test "a new entry is true, and comes last" {
   }
 }
 
-test "an entry keeps every value of a gap, and its parts' names" {
+test "a revision keeps every value of a gap, and its parts' names" {
   right = gap_in(sample_state(), "both") else panic("the sample has it")
   [left, last] = right.chain else panic("it has two arms")
   kept = each(
@@ -400,7 +400,7 @@ test "an entry keeps every value of a gap, and its parts' names" {
     NamedGap { ..right, chain: [left, NamedLink { ..last, part: left.part }] },
   )
 
-  expected: Text? = if kept == right { none } else { "a new entry is true, and comes last" }
+  expected: Text? = if kept == right { none } else { "a new revision is true, and comes last" }
   expect broken_by_just(:engineer, db => {
     db.gaps.remove("both")
     note(edit db, "both", :gap(kept, none))

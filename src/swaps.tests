@@ -44,13 +44,13 @@ test "a part isn't swapped out, nor its gap deleted, until its exception is clos
     if used > 0 { plant.record(blades, :used, used) }
     wait_until(at(hour))
 
-    entries = history_size(plant)
+    revisions = history_size(plant)
     for i, name in [edge, parked] {
       expect plant.eva.send(swaps[i]) fails e and e.message == refusal(name, "EX-2")
       expect plant.delete_gap(plant.gap_id(name)) fails e and e.message == refusal(name, "EX-2")
     }
 
-    expect history_size(plant) == entries and plant.worst_edge() == "35.800 to 39.850 mm"
+    expect history_size(plant) == revisions and plant.worst_edge() == "35.800 to 39.850 mm"
     expect plant.pat.send(Server.listings.board()).waiting.map(it => it.spare) == [some(-0.08)]
 
     plant.rae.send(factory.closing(blades, 1_200 - used))

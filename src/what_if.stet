@@ -10,14 +10,14 @@ import ./safety { gap_of, is_within_drawing }
 import ./stacks { OffSize }
 import ./state { State }
 
-pub spec fn is_excepted(counted: [OffSize], part_id: Str, piece: Mm) -> Bool {
+pub spec fn is_within_counted(counted: [OffSize], part_id: Str, piece: Mm) -> Bool {
   any off in counted {
     off.part_id == part_id and off.sizes.low <= piece <= off.sizes.high
   }
 }
 
 pub spec fn may_use(db: State, counted: [OffSize], part_id: Str, piece: Mm) -> Bool {
-  is_within_drawing(db, part_id, piece) or is_excepted(counted, part_id, piece)
+  is_within_drawing(db, part_id, piece) or is_within_counted(counted, part_id, piece)
 }
 
 pub spec fn may_build(db: State, counted: [OffSize], chain: [Link], pieces: [Mm]) -> Bool {

@@ -34,7 +34,7 @@ def rename_often(engineer, number, times):
 
 
 def make_long_history(engineer):
-    """Changes that are made at once each get an entry, in the order that they were made."""
+    """Changes that are made at once each get a revision, in the order that they were made."""
     workers = 10
     times = CHANGES // workers
     with ThreadPoolExecutor(workers) as pool:

@@ -153,12 +153,12 @@ fn described(particulars: Particulars) -> Text {
 view History(events: List<Event>) {
   <h2>"History"</h2>
   <ol class="history">
-    for i, entry in events key i {
+    for i, line in events key i {
       <li>
-        <strong>"{verb(entry.status, entry.particulars is some(:moved(_)))} by {entry.who}"</strong>
-        <small class="muted">{locale.date_time(entry.at)}</small>
-        if entry.particulars is some(particulars) { <span>{described(particulars)}</span> }
-        if not entry.note.is_blank() { <p>{entry.note}</p> }
+        <strong>"{verb(line.status, line.particulars is some(:moved(_)))} by {line.who}"</strong>
+        <small class="muted">{locale.date_time(line.at)}</small>
+        if line.particulars is some(particulars) { <span>{described(particulars)}</span> }
+        if not line.note.is_blank() { <p>{line.note}</p> }
       </li>
     }
   </ol>

@@ -15,11 +15,17 @@ import ./layout { CancelButton, Field, Shell, SizeField }
 import ./part_picker
 
 // A Request, but for its part, which the picker needs to be optional.
-data Entry { part_id: Text?, measured: Length, batch: Name, quantity: Quantity, reason: Reason }
+data TypedRequest {
+  part_id: Text?,
+  measured: Length,
+  batch: Name,
+  quantity: Quantity,
+  reason: Reason,
+}
 
-fn send(entry: Entry) -> Int {
-  Entry { measured, batch, quantity, reason, .. } = entry
-  part_id = entry.part_id else fail calls.invalid("Choose a part.")
+fn send(typed: TypedRequest) -> Int {
+  TypedRequest { measured, batch, quantity, reason, .. } = typed
+  part_id = typed.part_id else fail calls.invalid("Choose a part.")
   await Server.requests.add(Request { part_id, measured, batch, quantity, reason })
 }
 
@@ -28,7 +34,7 @@ view RequestScreen(part: Text = "") at "/exceptions/new" in Shell {
   live _permit = await Server.account.check_duty(:request)
   live all_parts = await Server.parts.list()
   live linked = @all_parts.first_where(it => it.id == part).map(part_picker.option)
-  var draft = Draft<Entry>.blank().preset((edit new) => new.part_id.set(@linked?.value))
+  var draft = Draft<TypedRequest>.blank().preset((edit new) => new.part_id.set(@linked?.value))
   var search = ""
   live chosen = @all_parts.first_where(it => it.id == @draft.part_id.value())
 

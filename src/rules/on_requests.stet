@@ -86,11 +86,7 @@ fn is_proper_step(was: Progress, now: Exception, tx: Tx) -> Bool {
 
 pub fn parts_exist(before: State, after: State) -> Bool {
   State { parts, exceptions, .. } = after
-  exceptions.all_new_values(
-    before.exceptions,
-    row => row.request.part_id,
-    id => parts.has(id),
-  )
+  exceptions.all_new_values(before.exceptions, row => row.request.part_id, id => parts.has(id))
     and parts.all_changes(
       before.parts,
       (id, _, _) => parts.has(id) or exceptions.count_by(it => it.part, id) == 0,

@@ -24,7 +24,7 @@ const stamp = Stamp { user_id: "rae", at: Moment.epoch() }
 const decided = 600
 
 // The arm is in 200 gaps, and its many exceptions have all come to this.
-pub fn long_history(outcome: fn(Ruling) -> Progress) -> State {
+pub fn long_register(outcome: fn(Ruling) -> Progress) -> State {
   var db = State {}
   db.parts.put("arm", Stamped { drawing: arm, stamp })
   for n in 0..200 {
@@ -45,7 +45,7 @@ pub fn in_little_memory<R: Copy + Owned, E: Copy>(call: concurrent fn() -> R fai
 }
 
 test "the register can be searched, however many figures its decisions have kept" {
-  (db, pat) = (long_history(ruling => :refused(ruling)), backend.fake_user("pat"))
+  (db, pat) = (long_register(ruling => :refused(ruling)), backend.fake_user("pat"))
   expect in_little_memory(() => listings.search(pat, db, Query {}).total) == decided
 }
 
@@ -58,7 +58,7 @@ table Outcome | current: Int {
 test "no screen needs all of the kept figures at once" {
   set_time_limit(2m)
   (outcome, pat) = (each(Outcome.all), backend.fake_user("pat"))
-  db = long_history(ruling => match outcome {
+  db = long_register(ruling => match outcome {
     :open => :open(ruling)
     :closed => :closed(ruling, Closing { stamp, note: "" })
     :refused => :refused(ruling)
@@ -76,7 +76,7 @@ test "no screen needs all of the kept figures at once" {
   expect in_little_memory(() => stacks.failing_gap(db)) is none
 }
 
-test "nor does the history of the drawings need all of its entries at once" {
+test "nor does the history of the drawings need all of its revisions at once" {
   set_time_limit(2m)
   var db = State {}
   db.parts.put("arm", Stamped { drawing: arm, stamp })
@@ -94,7 +94,7 @@ test "nor does the history of the drawings need all of its entries at once" {
 
 test "nor does an exception's screen need all of its entries of pieces at once" {
   set_time_limit(2m)
-  var db = long_history(ruling => :open(ruling))
+  var db = long_register(ruling => :open(ruling))
   entry = PieceEntry { exception: 1, fate: :used, count: 1, note: "W".repeat(1_000), stamp }
   for id in 1..=20_000 { db.entries.put(id, entry) }
   pat = backend.fake_user("pat")
