@@ -5,7 +5,7 @@ import ../share/sizes { Limit, Limits, Mm }
 import ../share/status { Status }
 import ../share/worst_case { Sign }
 import ./drawings { Gap, Link, Part }
-import ./model { Action, Entry, Model, Person, Refusal, title_of }
+import ./model { Action, Model, ModelException, Person, Refusal, title_of }
 import ./register { Fate, Request }
 import ./roles { Role }
 
@@ -67,14 +67,15 @@ pub fn draw_step(edit rng: Rng, past: [Model]) -> Step {
 // together, two of the three are reviewers granting those. If not, two often count the same batch.
 pub fn draw_race(edit rng: Rng, now: Model) -> List<(Person, Action)> {
   var acts = List<(Person, Action)>()
-  if rng.choice(now.entries.filter(it => not now.shut_out_by(it).is_empty())) is some(entry) {
-    rival = now.entries[pick(edit rng, now.shut_out_by(entry)) - 1]
+  if rng.choice(now.exceptions.filter(it => not now.shut_out_by(it).is_empty()))
+      is some(exception) {
+    rival = now.exceptions[pick(edit rng, now.shut_out_by(exception)) - 1]
     acts = [
-      (:rae, :grant(now.case(entry), "", none, none)),
+      (:rae, :grant(now.case(exception), "", none, none)),
       (:rob, :grant(now.case(rival), "", none, none)),
     ]
-  } else if rng.choice(now.that_are(:open)) is some(entry) and rng.chance(0.5) {
-    acts = [Person.pat, Person.pia].map(person => (person, draw_recording(edit rng, entry)))
+  } else if rng.choice(now.that_are(:open)) is some(exception) and rng.chance(0.5) {
+    acts = [Person.pat, Person.pia].map(person => (person, draw_recording(edit rng, exception)))
   }
 
   while acts.size < 3 {
@@ -94,16 +95,16 @@ fn draw_action(edit rng: Rng, seen: Model, kind: Kind) -> Action {
   (part, gap) = (seen.parts[part_id], seen.gaps[gap_id])
   note = "Note {rng.below(100)}"
   if kind is :delete_part | :delete_gap and toward_deleting(seen) is some(action) { return action }
-  if kind is :close_earlier and rng.choice(seen.old_ranges) is some(range) {
-    return :close_earlier(range.number, note)
+  if kind is :close_earlier and rng.choice(seen.earlier) is some(earlier) {
+    return :close_earlier(earlier.number, note)
   }
 
-  if kind is :void and rng.choice(seen.entries.flat_map(it => copy it.takings)) is some(taking) {
-    return :void(taking.id, note)
+  if kind is :void and rng.choice(seen.exceptions.flat_map(it => copy it.entries)) is some(entry) {
+    return :void(entry.id, note)
   }
 
   status: Status = if kind is :close | :record | :move_use_by { :open } else { :waiting }
-  match (kind, draw_entry(edit rng, seen, status)) {
+  match (kind, draw_exception(edit rng, seen, status)) {
     (:change_part, _) => {
       other = draw_part(edit rng)
       resized = Part { ..other, number: part.number, feature: part.feature }
@@ -116,23 +117,29 @@ fn draw_action(edit rng: Rng, seen: Model, kind: Kind) -> Action {
       else => draw_gap(edit rng, seen)
     })
     (:delete_gap, _) => :delete_gap(gap_id, gap)
-    (:withdraw, some(entry)) => :withdraw(entry.number)
-    (:grant, some(entry)) => {
-      pieces = if rng.chance(0.3) { some(rng.between(0, entry.request.quantity + 1)) } else { none }
+    (:withdraw, some(exception)) => :withdraw(exception.number)
+    (:grant, some(exception)) => {
+      pieces = if rng.chance(0.3) {
+        some(rng.between(0, exception.request.quantity + 1))
+      } else {
+        none
+      }
+
       use_by = if rng.chance(0.5) { some(draw_time(edit rng, seen)) } else { none }
-      :grant(seen.case(entry), note, pieces, use_by)
+      :grant(seen.case(exception), note, pieces, use_by)
     }
-    (:grant_ticked, some(entry)) => {
-      others = seen.that_are(:waiting).filter(it => it != entry and rng.chance(0.7))
-      ticked = (others + [entry]).map(it => it.number)
+    (:grant_ticked, some(exception)) => {
+      others = seen.that_are(:waiting).filter(it => it != exception and rng.chance(0.7))
+      ticked = (others + [exception]).map(it => it.number)
       use_by = if rng.chance(0.5) { some(draw_time(edit rng, seen)) } else { none }
       :grant_ticked(seen.confirmation(:rae, ticked).reversed(), note, use_by)
     }
-    (:record, some(entry)) => draw_recording(edit rng, entry)
-    (:move_use_by, some(entry)) => :move_use_by(entry.number, draw_time(edit rng, seen), note)
-    (:refuse, some(entry)) => :refuse(seen.case(entry), note)
-    (:close, some(entry)) =>
-      :close(entry.number, entry.left(), if rng.chance(0.7) { note } else { " " })
+    (:record, some(exception)) => draw_recording(edit rng, exception)
+    (:move_use_by, some(exception)) =>
+      :move_use_by(exception.number, draw_time(edit rng, seen), note)
+    (:refuse, some(exception)) => :refuse(seen.case(exception), note)
+    (:close, some(exception)) =>
+      :close(exception.number, exception.left(), if rng.chance(0.7) { note } else { " " })
     else => :ask(draw_request(edit rng, seen))
   }
 }
@@ -143,15 +150,15 @@ fn draw_time(edit rng: Rng, seen: Model) -> Moment {
 }
 
 // Often just what's left, or one more.
-fn draw_recording(edit rng: Rng, entry: Entry) -> Action {
-  count = max(1, pick(edit rng, [1, 2, entry.left(), entry.left(), entry.left() + 1]))
-  :record(entry.number, pick(edit rng, Fate.all), count, "Note {rng.below(100)}")
+fn draw_recording(edit rng: Rng, exception: ModelException) -> Action {
+  count = max(1, pick(edit rng, [1, 2, exception.left(), exception.left(), exception.left() + 1]))
+  :record(exception.number, pick(edit rng, Fate.all), count, "Note {rng.below(100)}")
 }
 
 // Chance seldom leaves a part with nothing but an earlier drawing to keep it. So if there's one
 // that has no exceptions, this deletes its gaps, and then tries to delete it.
 fn toward_deleting(seen: Model) -> Action? {
-  part_id = try seen.open_ranges().first_where(it => not seen.has_exceptions(it.part_id))?.part_id
+  part_id = try seen.open_earlier().first_where(it => not seen.has_exceptions(it.part_id))?.part_id
   for id, gap in seen.gaps {
     if model.has_part(gap, part_id) { return Action.delete_gap(id, gap) }
   }
@@ -160,8 +167,8 @@ fn toward_deleting(seen: Model) -> Action? {
 }
 
 // Usually one with this status, but sometimes any.
-fn draw_entry(edit rng: Rng, seen: Model, status: Status) -> Entry? {
-  if rng.chance(0.2) { rng.choice(seen.entries) } else { rng.choice(seen.that_are(status)) }
+fn draw_exception(edit rng: Rng, seen: Model, status: Status) -> ModelException? {
+  if rng.chance(0.2) { rng.choice(seen.exceptions) } else { rng.choice(seen.that_are(status)) }
 }
 
 fn draw_part(edit rng: Rng) -> Part {
@@ -257,9 +264,9 @@ test "the runs save every kind of change, and meet every refusal" {
     var rng = random.new(seed), past: List<Model> = [Model {}]
     for index in 0..run_length {
       var now = copy past[past.size - 1]
-      if now.entries.any(entry => not now.shut_out_by(entry).is_empty()) { with_rivals += 1 }
-      if now.entries.any(entry => not now.used_up_in_way(entry).is_empty()) { held_up += 1 }
-      renamed += now.open_ranges()
+      if now.exceptions.any(it => not now.shut_out_by(it).is_empty()) { with_rivals += 1 }
+      if now.exceptions.any(it => not now.used_up_in_way(it).is_empty()) { held_up += 1 }
+      renamed += now.open_earlier()
         .count(it => title_of(it.made_as) != title_of(now.parts[it.part_id]))
       match draw_step(edit rng, past) {
         :restart => continue
@@ -277,7 +284,9 @@ test "the runs save every kind of change, and meet every refusal" {
             outcomes = was.grant_each(person, seen, "", none).1
             refused += outcomes.filter_map(it => it.1.map(refusal => (Kind.grant_ticked, refusal)))
             granted = seen.filter(case => outcomes.has((case.number, none)))
-            if granted.any(case => case != was.case(was.entries[case.number - 1])) { in_turn += 1 }
+            if granted.any(case => case != was.case(was.exceptions[case.number - 1])) {
+              in_turn += 1
+            }
           }
         }
       }

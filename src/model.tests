@@ -1,5 +1,6 @@
 // A slow, plain model of the whole board, written from NOTES.md. It finds a worst case by building
-// every wiper. It uses the app's records to hold values, but calls none of its functions.
+// every wiper. It uses the app's records to hold values, but calls none of its functions. A
+// type whose name begins with Model stands for the saved one that has the rest of that name.
 import ../share/earlier { EarlierRange }
 import ../share/effect { Effect }
 import ../share/sizes { Limits, Mm, Span }
@@ -62,8 +63,8 @@ pub table Refusal | words: Str {
   breaks_a_gap    | " its limit."
 }
 
-// Pieces that were recorded. `voided` says who voided them, and why.
-pub data Taking {
+// `voided` says who voided it, and why.
+pub data ModelPieceEntry {
   id: Int,
   fate: Fate,
   count: Int,
@@ -74,7 +75,7 @@ pub data Taking {
 
 // `history` says who brought it to each status or moved its time, and with what note. `times` has
 // the grant's use-by time, and then each move's.
-pub data Entry {
+pub data ModelException {
   number: Int,
   request: Request,
   part_when_asked: Part,
@@ -82,27 +83,26 @@ pub data Entry {
   effects_when_decided: List<Effect>? = none,
   granted: Int = 0,
   times: List<Moment?> = [],
-  takings: List<Taking> = [],
+  entries: List<ModelPieceEntry> = [],
 }
 
-pub fn Entry.status(self) -> Status { @history[@history.size - 1].0 }
-pub fn Entry.asker(self) -> Person { @history[0].1 }
-pub fn Entry.use_by(self) -> Moment? { try @times.last() }
+pub fn ModelException.status(self) -> Status { @history[@history.size - 1].0 }
+pub fn ModelException.asker(self) -> Person { @history[0].1 }
+pub fn ModelException.use_by(self) -> Moment? { try @times.last() }
 
-pub fn Entry.taken(self, fate: Fate) -> Int {
-  @takings.filter(it => it.fate == fate and it.voided is none).sum(it => it.count)
+pub fn ModelException.taken(self, fate: Fate) -> Int {
+  @entries.filter(it => it.fate == fate and it.voided is none).sum(it => it.count)
 }
 
-pub fn Entry.left(self) -> Int { @granted - @taken(:used) - @taken(:scrapped) }
-pub fn Entry.is_used_up(self) -> Bool { @status() is :open and @left() == 0 }
+pub fn ModelException.left(self) -> Int { @granted - @taken(:used) - @taken(:scrapped) }
+pub fn ModelException.is_used_up(self) -> Bool { @status() is :open and @left() == 0 }
 
-pub fn Entry.is_overdue(self, now: Moment) -> Bool {
+pub fn ModelException.is_overdue(self, now: Moment) -> Bool {
   @status() is :open and @left() > 0 and @use_by() is some(time) and now >= time
 }
 
-// An earlier drawing. `made_as` is its part just before the change. `closed` says who closed it,
-// and with what note.
-pub data OldRange {
+// `made_as` is its part just before the change. `closed` says who closed it, and with what note.
+pub data ModelEarlierDrawing {
   number: Int,
   part_id: Text,
   made_as: Part,
@@ -111,8 +111,8 @@ pub data OldRange {
   closed: (Person, Text)? = none,
 }
 
-// An entry in the history. Each side has a drawing's values by their labels, or is empty.
-pub data Trace {
+// Each side has a drawing's values by their labels, or is empty.
+pub data ModelRevision {
   id: Text,
   person: Person,
   before: Map<Text, List<Text>>,
@@ -124,37 +124,39 @@ pub data Model {
   roles: List<Role> = Person.all.map(person => person.first_role),
   parts: Map<Text, Part> = Map(),
   gaps: Map<Text, Gap> = Map(),
-  entries: List<Entry> = [],
-  old_ranges: List<OldRange> = [],
-  traces: List<Trace> = [],
+  exceptions: List<ModelException> = [],
+  earlier: List<ModelEarlierDrawing> = [],
+  revisions: List<ModelRevision> = [],
   ever_in_a_gap: Set<Text> = Set(),  // parts' ids
 }
 
 // ## Figures
 
-pub fn Model.that_are(self, status: Status) -> List<Entry> {
-  @entries.filter(entry => entry.status() == status)
+pub fn Model.that_are(self, status: Status) -> List<ModelException> {
+  @exceptions.filter(exception => exception.status() == status)
 }
 
-pub fn Model.open_ranges(self) -> List<OldRange> { @old_ranges.filter(it => it.closed is none) }
+pub fn Model.open_earlier(self) -> List<ModelEarlierDrawing> {
+  @earlier.filter(it => it.closed is none)
+}
 
 // The same board, if no piece had been made to an earlier drawing.
-pub fn Model.as_drawn(self) -> Model { Model { ..self, old_ranges: [] } }
+pub fn Model.as_drawn(self) -> Model { Model { ..self, earlier: [] } }
 
 // Every size that the gap can have, in micrometers and in order.
-fn Model.builds(self, gap: Gap, excepted: [Entry]) -> List<Int> {
+fn Model.builds(self, gap: Gap, excepted: [ModelException]) -> List<Int> {
   var totals: List<Int> = [0]
   for link in gap.chain {
     part = @parts[link.part_id]
     var pieces = List<Int>(), sums = Set<Int>()
     for size in part.smallest.units..=part.largest.units { pieces.push(size) }
-    for range in @open_ranges() {
-      if range.part_id != link.part_id { continue }
-      for size in range.allowed.low.units..=range.allowed.high.units { pieces.push(size) }
+    for earlier in @open_earlier() {
+      if earlier.part_id != link.part_id { continue }
+      for size in earlier.allowed.low.units..=earlier.allowed.high.units { pieces.push(size) }
     }
 
-    for entry in excepted {
-      if entry.request.part_id == link.part_id { pieces.push(entry.request.measured.units) }
+    for exception in excepted {
+      if exception.request.part_id == link.part_id { pieces.push(exception.request.measured.units) }
     }
 
     for total in totals {
@@ -169,32 +171,32 @@ fn Model.builds(self, gap: Gap, excepted: [Entry]) -> List<Int> {
   totals.sorted()
 }
 
-pub fn Model.ends(self, gap: Gap, excepted: [Entry]) -> Span {
+pub fn Model.ends(self, gap: Gap, excepted: [ModelException]) -> Span {
   sizes = @builds(gap, excepted)
   Span { low: Mm.units(sizes[0]), high: Mm.units(sizes[sizes.size - 1]) }
 }
 
-fn Model.holds(self, gap: Gap, excepted: [Entry]) -> Bool {
+fn Model.holds(self, gap: Gap, excepted: [ModelException]) -> Bool {
   @builds(gap, excepted)
     .all(size => gap.limits.least.units <= size <= (gap.limits.most?.units else size))
 }
 
 // Whether every gap would hold with these exceptions beside the open ones.
-pub fn Model.has_room_for(self, more: [Entry]) -> Bool {
+pub fn Model.has_room_for(self, more: [ModelException]) -> Bool {
   excepted = @that_are(:open) + more
   @gaps.all((_, gap) => @holds(gap, excepted))
 }
 
 pub fn has_part(gap: Gap, part_id: Str) -> Bool { gap.chain.any(link => link.part_id == part_id) }
 
-pub fn numbers_in(gap: Gap, entries: [Entry]) -> List<Int> {
-  entries.filter(entry => has_part(gap, entry.request.part_id)).map(entry => entry.number)
+pub fn numbers_in(gap: Gap, exceptions: [ModelException]) -> List<Int> {
+  exceptions.filter(it => has_part(gap, it.request.part_id)).map(it => it.number)
 }
 
 pub fn title_of(part: Part) -> Text { "{part.number} {part.name} · {part.feature}" }
 
-pub fn Model.ranges_in(self, gap: Gap) -> List<EarlierRange> {
-  @open_ranges().filter(it => has_part(gap, it.part_id)).map(it => EarlierRange {
+pub fn Model.earlier_in(self, gap: Gap) -> List<EarlierRange> {
+  @open_earlier().filter(it => has_part(gap, it.part_id)).map(it => EarlierRange {
     number: it.number,
     part_id: it.part_id,
     part: title_of(it.made_as),
@@ -206,43 +208,43 @@ pub fn margin(limits: Limits, span: Span) -> Mm {
   min(span.low - limits.least, (limits.most else 10_000) - span.high)
 }
 
-pub fn Model.case(self, entry: Entry) -> Case {
-  others = @that_are(:open).filter(other => other.number != entry.number)
+pub fn Model.case(self, exception: ModelException) -> Case {
+  others = @that_are(:open).filter(other => other.number != exception.number)
   drawings = @as_drawn()
   var effects = List<Effect>()
   for id, gap in @gaps {
-    if not has_part(gap, entry.request.part_id) { continue }
+    if not has_part(gap, exception.request.part_id) { continue }
     effects.push(Effect {
       gap_id: id,
       gap_name: gap.name,
       limits: gap.limits,
       drawn: drawings.ends(gap, []),
       without: @ends(gap, others),
-      with_it: @ends(gap, others + [entry]),
+      with_it: @ends(gap, others + [exception]),
       others: numbers_in(gap, others),
-      fits_alone: drawings.holds(gap, [entry]),
-      earlier: @ranges_in(gap).map(range => range.number),
+      fits_alone: drawings.holds(gap, [exception]),
+      earlier: @earlier_in(gap).map(earlier => earlier.number),
     })
   }
 
   effects.sort_by(effect => (margin(effect.limits, effect.with_it), effect.gap_id[..]))
-  Case { number: entry.number, part: @parts[entry.request.part_id], effects }
+  Case { number: exception.number, part: @parts[exception.request.part_id], effects }
 }
 
-pub fn Model.shut_out_by(self, entry: Entry) -> List<Int> {
-  if entry.status() != :waiting or not @has_room_for([entry]) { return [] }
+pub fn Model.shut_out_by(self, exception: ModelException) -> List<Int> {
+  if exception.status() != :waiting or not @has_room_for([exception]) { return [] }
   rivals = @that_are(:waiting)
-    .filter(rival => @has_room_for([rival]) and not @has_room_for([entry, rival]))
+    .filter(rival => @has_room_for([rival]) and not @has_room_for([exception, rival]))
   rivals.map(rival => rival.number)
 }
 
 // The used-up exceptions in the gaps that a request fails, if closing them all would make it fit.
-pub fn Model.used_up_in_way(self, entry: Entry) -> List<Int> {
-  if entry.status() != :waiting or @has_room_for([entry]) { return [] }
-  once_closed = Model { ..self, entries: @entries.filter(it => not it.is_used_up()) }
-  if not once_closed.has_room_for([entry]) { return [] }
-  failing = @gaps.values().filter(gap => not @holds(gap, @that_are(:open) + [entry]))
-  used_up = @entries.filter(it => it.is_used_up())
+pub fn Model.used_up_in_way(self, exception: ModelException) -> List<Int> {
+  if exception.status() != :waiting or @has_room_for([exception]) { return [] }
+  once_closed = Model { ..self, exceptions: @exceptions.filter(it => not it.is_used_up()) }
+  if not once_closed.has_room_for([exception]) { return [] }
+  failing = @gaps.values().filter(gap => not @holds(gap, @that_are(:open) + [exception]))
+  used_up = @exceptions.filter(it => it.is_used_up())
   used_up.filter(it => failing.any(gap => has_part(gap, it.request.part_id))).map(it => it.number)
 }
 
@@ -257,7 +259,7 @@ pub fn Model.after(self, person: Person, action: Action, new_id: Str) -> Model {
     :change_part(id, seen, part) => {
       check_seen(@parts, id, seen)
       next.put_part(id, part)
-      next.keep_old_range(person, id, seen)
+      next.keep_earlier_drawing(person, id, seen)
     }
     :delete_part(id, seen) => {
       check_seen(@parts, id, seen)
@@ -276,55 +278,63 @@ pub fn Model.after(self, person: Person, action: Action, new_id: Str) -> Model {
     }
     :ask(request) => next.ask(person, request)
     :withdraw(number) => {
-      if @entries[number - 1].asker() != person { fail Refusal.wrong_person }
+      if @exceptions[number - 1].asker() != person { fail Refusal.wrong_person }
       next.move(number, :waiting, (:withdrawn, person, ""))
     }
     :grant(seen, note, pieces, use_by) => {
       next.decide(person, seen, :open, note)
-      edit entry = next.entries[seen.number - 1]
-      entry.granted = pieces else entry.request.quantity
-      if entry.granted < 1 or entry.granted > entry.request.quantity { fail Refusal.wrong_number }
+      edit exception = next.exceptions[seen.number - 1]
+      exception.granted = pieces else exception.request.quantity
+      if exception.granted < 1 or exception.granted > exception.request.quantity {
+        fail Refusal.wrong_number
+      }
+
       if use_by is some(time) and time <= @now { fail Refusal.in_the_past }
-      entry.times.push(use_by)
+      exception.times.push(use_by)
     }
     :grant_ticked(seen, note, use_by) => {
       if use_by is some(time) and time <= @now { fail Refusal.in_the_past }
       next = @grant_each(person, seen, note, use_by).0
     }
     :record(number, fate, count, note) => {
-      id = @entries.sum(it => Int(it.takings.size)) + 1
-      next.record(number, Taking { id, fate, count, note, author: person })
+      id = @exceptions.sum(it => Int(it.entries.size)) + 1
+      next.record(number, ModelPieceEntry { id, fate, count, note, author: person })
     }
     :void(id, reason) => next.void(person, id, reason)
     :move_use_by(number, use_by, reason) => {
-      if @entries[number - 1].asker() == person { fail Refusal.own_request }
+      if @exceptions[number - 1].asker() == person { fail Refusal.own_request }
       next.move(number, :open, (:open, person, reason))
       if use_by <= @now { fail Refusal.in_the_past }
-      next.entries[number - 1].times.push(use_by)
+      next.exceptions[number - 1].times.push(use_by)
     }
     :refuse(seen, note) => next.decide(person, seen, :refused, note)
     :close(number, left, note) => {
       next.move(number, :open, (:closed, person, note))
-      if left != @entries[number - 1].left() { fail Refusal.out_of_date }
+      if left != @exceptions[number - 1].left() { fail Refusal.out_of_date }
       if left > 0 and note.is_blank() { fail Refusal.unexplained }
     }
     :close_earlier(number, note) => {
-      edit range = next.old_ranges[number - 1]
-      if range.closed is not none { fail Refusal.too_late }
-      range.closed = (person, Text(note))
+      edit earlier = next.earlier[number - 1]
+      if earlier.closed is not none { fail Refusal.too_late }
+      earlier.closed = (person, Text(note))
     }
   }
 
   if not next.has_room_for([]) { fail Refusal.breaks_a_gap }
   if action is :grant(seen, _, _, _) | :refuse(seen, _)
-      and seen != @case(@entries[seen.number - 1]) {
+      and seen != @case(@exceptions[seen.number - 1]) {
     fail Refusal.out_of_date
   }
 
   // Renaming a part isn't a change to its gaps.
   for id in Set.of(@parts.keys() + @gaps.keys() + [Text(new_id)]) {
     if @parts.get(id) == next.parts.get(id) and @gaps.get(id) == next.gaps.get(id) { continue }
-    next.traces.push(Trace { id, person, before: @values_of(id), after: next.values_of(id) })
+    next.revisions.push(ModelRevision {
+      id,
+      person,
+      before: @values_of(id),
+      after: next.values_of(id),
+    })
   }
 
   next
@@ -352,9 +362,9 @@ pub fn Model.grant_each(
 }
 
 fn Model.after_turn(self, person: Person, seen: Case, note: Str, use_by: Moment?) -> Model {
-  entry = @entries[seen.number - 1]
-  entry.check_is(:waiting)
-  if entry.asker() != person and @case(entry).effects.is_empty() { fail Refusal.in_no_gap }
+  exception = @exceptions[seen.number - 1]
+  exception.check_is(:waiting)
+  if exception.asker() != person and @case(exception).effects.is_empty() { fail Refusal.in_no_gap }
   @after(person, :grant(seen, note, none, use_by), "")
 }
 
@@ -363,7 +373,7 @@ pub fn Model.confirmation(self, person: Person, numbers: [Int]) -> List<Case> {
   var cases = List<Case>()
   for number in numbers.sorted() {
     so_far = @grant_each(person, cases, "", none).0
-    cases.push(so_far.case(so_far.entries[number - 1]))
+    cases.push(so_far.case(so_far.exceptions[number - 1]))
   }
 
   cases
@@ -420,7 +430,7 @@ fn is_same_size(a: Part, b: Part) -> Bool {
 }
 
 pub fn Model.has_exceptions(self, part_id: Str) -> Bool {
-  @entries.any(entry => entry.request.part_id == part_id)
+  @exceptions.any(exception => exception.request.part_id == part_id)
 }
 
 fn Model.put_part(edit self, id: Str, part: Part) {
@@ -432,14 +442,14 @@ fn Model.put_part(edit self, id: Str, part: Part) {
   @parts[id] = part
 }
 
-fn Model.keep_old_range(edit self, person: Person, part_id: Str, was: Part) {
+fn Model.keep_earlier_drawing(edit self, person: Person, part_id: Str, was: Part) {
   if not @ever_in_a_gap.has(part_id) { return }
   now = copy @parts[part_id]
   for size in was.smallest.units..=was.largest.units {
     if now.smallest.units <= size <= now.largest.units { continue }
     allowed = Span { low: was.smallest, high: was.largest }
-    @old_ranges.push(OldRange {
-      number: @old_ranges.size + 1,
+    @earlier.push(ModelEarlierDrawing {
+      number: @earlier.size + 1,
       part_id,
       made_as: was,
       allowed,
@@ -453,7 +463,7 @@ fn Model.keep_old_range(edit self, person: Person, part_id: Str, was: Part) {
 fn Model.delete_part(edit self, id: Str) {
   if @gaps.any((_, gap) => has_part(gap, id)) { fail Refusal.in_a_chain }
   if @has_exceptions(id) { fail Refusal.has_exceptions }
-  if @open_ranges().any(range => range.part_id == id) { fail Refusal.has_earlier }
+  if @open_earlier().any(earlier => earlier.part_id == id) { fail Refusal.has_earlier }
   @parts.retain((other, _) => other != id)
 }
 
@@ -461,7 +471,7 @@ fn Model.delete_part(edit self, id: Str) {
 fn Model.check_links_stay(self, was: [Link], now: [Link]) {
   var unmatched = now.map(link => (link.part_id, link.sign))
   for link in was {
-    if @that_are(:open).all(entry => entry.request.part_id != link.part_id) { continue }
+    if @that_are(:open).all(exception => exception.request.part_id != link.part_id) { continue }
     unmatched.remove(unmatched.find((link.part_id, link.sign)) else fail Refusal.drops_exception)
   }
 }
@@ -479,8 +489,8 @@ fn Model.put_gap(edit self, id: Str, gap: Gap) {
 fn Model.ask(edit self, person: Person, request: Request) {
   part = @parts.get(request.part_id) else fail Refusal.missing
   if part.smallest <= request.measured <= part.largest { fail Refusal.within_drawing }
-  for entry in @that_are(:waiting) + @that_are(:open).filter(it => it.left() > 0) {
-    other = entry.request
+  for exception in @that_are(:waiting) + @that_are(:open).filter(it => it.left() > 0) {
+    other = exception.request
     if other.part_id == request.part_id
         and other.measured == request.measured
         and is_same_name(other.batch, request.batch) {
@@ -488,8 +498,8 @@ fn Model.ask(edit self, person: Person, request: Request) {
     }
   }
 
-  @entries.push(Entry {
-    number: @entries.size + 1,
+  @exceptions.push(ModelException {
+    number: @exceptions.size + 1,
     request,
     part_when_asked: part,
     history: [(:waiting, person, request.reason)],
@@ -497,44 +507,44 @@ fn Model.ask(edit self, person: Person, request: Request) {
 }
 
 fn Model.decide(edit self, person: Person, seen: Case, status: Status, note: Str) {
-  entry = copy @entries[seen.number - 1]
-  if entry.asker() == person { fail Refusal.own_request }
-  @entries[seen.number - 1].effects_when_decided = @case(entry).effects
+  exception = copy @exceptions[seen.number - 1]
+  if exception.asker() == person { fail Refusal.own_request }
+  @exceptions[seen.number - 1].effects_when_decided = @case(exception).effects
   @move(seen.number, :waiting, (status, person, note))
 }
 
-fn Entry.check_is(self, needed: Status) {
+fn ModelException.check_is(self, needed: Status) {
   if @status() != needed {
     fail if @status() is :waiting { Refusal.too_early } else { Refusal.too_late }
   }
 }
 
 fn Model.move(edit self, number: Int, from: Status, event: (Status, Person, Text)) {
-  edit entry = @entries[number - 1]
-  entry.check_is(from)
-  entry.history.push(event)
+  edit exception = @exceptions[number - 1]
+  exception.check_is(from)
+  exception.history.push(event)
 }
 
-fn Model.record(edit self, number: Int, taking: Taking) {
-  edit entry = @entries[number - 1]
-  entry.check_is(:open)
-  if taking.count > entry.left() { fail Refusal.too_many }
-  if taking.fate is :used and entry.is_overdue(@now) { fail Refusal.overdue }
-  entry.takings.push(taking)
+fn Model.record(edit self, number: Int, entry: ModelPieceEntry) {
+  edit exception = @exceptions[number - 1]
+  exception.check_is(:open)
+  if entry.count > exception.left() { fail Refusal.too_many }
+  if entry.fate is :used and exception.is_overdue(@now) { fail Refusal.overdue }
+  exception.entries.push(entry)
 }
 
 fn Model.void(edit self, person: Person, id: Int, reason: Text) {
   role = @roles[Int(person)]
-  for edit entry in @entries {
-    is_open = entry.status() is :open
-    for edit taking in entry.takings {
-      if taking.id != id { continue }
-      if role != :reviewer and (role, person) != (:production, taking.author) {
+  for edit exception in @exceptions {
+    is_open = exception.status() is :open
+    for edit entry in exception.entries {
+      if entry.id != id { continue }
+      if role != :reviewer and (role, person) != (:production, entry.author) {
         fail Refusal.wrong_person
       }
 
-      if not is_open or taking.voided is not none { fail Refusal.too_late }
-      taking.voided = (person, reason)
+      if not is_open or entry.voided is not none { fail Refusal.too_late }
+      entry.voided = (person, reason)
     }
   }
 }
@@ -551,6 +561,6 @@ test "the model agrees with a clash that was worked out by hand" {
   model = model.after(:eva, :add_gap(edge), "edge")
   model = model.after(:pat, :ask(factory.request("A-1", 300.5)), "")
   model = model.after(:pat, :ask(factory.request("B-1", 180.35)), "")
-  expect model.ends(edge, model.entries) == Span { low: 18.55, high: 21 }
-  expect model.shut_out_by(model.entries[0]) == [2]
+  expect model.ends(edge, model.exceptions) == Span { low: 18.55, high: 21 }
+  expect model.shut_out_by(model.exceptions[0]) == [2]
 }

@@ -16,7 +16,8 @@ import ./gaps { ListedGap }
 import ./listings { ListedEarlier }
 import ./main { play }
 import ./model {
-  Action, Entry, Model, OldRange, Person, Refusal, has_part, margin, numbers_in, title_of,
+  Action, Model, ModelEarlierDrawing, ModelException, Person, Refusal, has_part, margin, numbers_in,
+  title_of,
 }
 import ./parts
 import ./people { invited }
@@ -104,7 +105,7 @@ fn foretell(model: Model, person: Person, action: Action, given: Answer) -> (Ans
   next = model.after(person, action, new_id) catch refusal { return (:refused(refusal), model) }
   answer: Answer = match action {
     :add_part(_) | :add_gap(_) => :added(new_id)
-    :ask(request) => :asked(next.entries.size, allowed_by(model.parts[request.part_id]))
+    :ask(request) => :asked(next.exceptions.size, allowed_by(model.parts[request.part_id]))
     :grant_ticked(seen, note, use_by) => :took_turns(model.grant_each(person, seen, note, use_by).1)
     else => :saved
   }
@@ -149,36 +150,36 @@ fn Run.compare(self) {
   compare_history(model, reader)
   compare_confirmation(model, @client(:rae))
   compare_warning(model, @client(:rae))
-  for entry in model.entries {
-    compare_exception(model, reader, entry)
-    expect takings_shown(reader, entry.number) == takings_of(entry)
+  for exception in model.exceptions {
+    compare_exception(model, reader, exception)
+    expect entries_shown(reader, exception.number) == entries_of(exception)
   }
 
   marks = reader.send(Server.counts.marks())
-  for entry in model.entries {
-    expect (marks.get(entry.number) == some(Mark.used_up)) == entry.is_used_up()
-    expect (marks.get(entry.number) == some(Mark.overdue)) == entry.is_overdue(model.now)
+  for exception in model.exceptions {
+    expect (marks.get(exception.number) == some(Mark.used_up)) == exception.is_used_up()
+    expect (marks.get(exception.number) == some(Mark.overdue)) == exception.is_overdue(model.now)
   }
 
   board = reader.send(Server.listings.board())
   expect board.open.map(row => row.exception.number)
-    == model.that_are(:open).map(entry => entry.number)
+    == model.that_are(:open).map(exception => exception.number)
   expect board.open.map(row => row.stock) == model.that_are(:open).map(stock_of)
   expect board.waiting.map(row => row.needs_only_closing)
-    == model.that_are(:waiting).map(entry => not model.used_up_in_way(entry).is_empty())
-  compare_ranges(board.earlier, model.open_ranges())
+    == model.that_are(:waiting).map(exception => not model.used_up_in_way(exception).is_empty())
+  compare_earlier(board.earlier, model.open_earlier())
   expect board.waiting.map(row => (row.exception.number, row.spare))
     == model.that_are(:waiting).map(
-      entry => (
-        entry.number,
-        model.case(entry).effects.map(it => margin(it.limits, it.with_it)).min(),
+      asked => (
+        asked.number,
+        model.case(asked).effects.map(it => margin(it.limits, it.with_it)).min(),
       )
     )
 }
 
 // With every waiting request ticked.
 fn compare_confirmation(model: Model, rae: TestClient) {
-  numbers = model.that_are(:waiting).map(entry => entry.number)
+  numbers = model.that_are(:waiting).map(exception => exception.number)
   if numbers.is_empty() { return }
   (shown, cases) = (factory.previewed(rae, numbers), model.confirmation(:rae, numbers))
   expect shown.map(it => (it.exception.number, it.refusal.map(why => refusal_in(why))))
@@ -196,13 +197,13 @@ fn compare_warning(model: Model, rae: TestClient) {
     == model.shut_out_by_ticks(:rae, numbers)
 }
 
-fn compare_ranges(shown: [ListedEarlier], ranges: [OldRange]) {
+fn compare_earlier(shown: [ListedEarlier], earlier: [ModelEarlierDrawing]) {
   expect shown.map(it => (it.number, it.part_id, it.allowed, it.changed_by))
-    == ranges.map(it => (it.number, it.part_id, it.allowed, Text(it.changed_by.name)))
+    == earlier.map(it => (it.number, it.part_id, it.allowed, Text(it.changed_by.name)))
   expect shown.map(it => (it.part, it.part_detail))
-    == ranges.map(it => (Text(it.made_as.name), "{it.made_as.number} · {it.made_as.feature}"))
+    == earlier.map(it => (Text(it.made_as.name), "{it.made_as.number} · {it.made_as.feature}"))
   expect shown.map(row => row.closed.map(it => (it.who, it.note)))
-    == ranges.map(range => range.closed.map(((who, note)) => (Text(who.name), note)))
+    == earlier.map(it => it.closed.map(((who, note)) => (Text(who.name), note)))
 }
 
 fn compare_parts(model: Model, reader: TestClient) {
@@ -215,13 +216,13 @@ fn compare_parts(model: Model, reader: TestClient) {
   for id, part in model.parts {
     shown = reader.send(Server.parts.one(id))
     expect shown.part == part
-    compare_ranges(
+    compare_earlier(
       shown.earlier.sorted_by(row => row.number),
-      model.old_ranges.filter(it => it.part_id == id),
+      model.earlier.filter(it => it.part_id == id),
     )
-    for entry in model.that_are(:waiting).filter(it => it.request.part_id == id) {
-      has_room = shown.room.least <= entry.request.measured <= (shown.room.most else 10_000)
-      expect has_room == model.has_room_for([entry])
+    for exception in model.that_are(:waiting).filter(it => it.request.part_id == id) {
+      has_room = shown.room.least <= exception.request.measured <= (shown.room.most else 10_000)
+      expect has_room == model.has_room_for([exception])
     }
   }
 }
@@ -237,7 +238,7 @@ fn compare_gaps(model: Model, reader: TestClient) {
     expect Span { low: lines.sum(it => it.effect.low), high: lines.sum(it => it.effect.high) }
       == worst
     for line in lines {
-      expect line.earlier == model.ranges_in(gap).filter(it => it.part_id == line.part_id)
+      expect line.earlier == model.earlier_in(gap).filter(it => it.part_id == line.part_id)
     }
 
     spare = margin(gap.limits, worst)
@@ -249,7 +250,7 @@ fn compare_gaps(model: Model, reader: TestClient) {
       worst,
       spare,
       open: numbers_in(gap, open),
-      earlier: model.ranges_in(gap),
+      earlier: model.earlier_in(gap),
     })
   }
 
@@ -264,16 +265,16 @@ fn whole_history(reader: TestClient) -> List<ListedChange> {
 
 fn compare_history(model: Model, reader: TestClient) {
   shown = whole_history(reader)
-  expect shown.size == model.traces.size
-  for i, trace in model.traces.reversed() {
+  expect shown.size == model.revisions.size
+  for i, revision in model.revisions.reversed() {
     var differences = List<Difference>()
-    for label in Set.of(trace.before.keys() + trace.after.keys()) {
-      (before, after) = (trace.before.get(label) else [], trace.after.get(label) else [])
+    for label in Set.of(revision.before.keys() + revision.after.keys()) {
+      (before, after) = (revision.before.get(label) else [], revision.after.get(label) else [])
       if before != after { differences.push(Difference { label, before, after }) }
     }
 
     expect (shown[i].id, shown[i].who, shown[i].differences)
-      == (trace.id, Text(trace.person.name), differences)
+      == (revision.id, Text(revision.person.name), differences)
   }
 
   latest = shown.first() else return
@@ -281,65 +282,66 @@ fn compare_history(model: Model, reader: TestClient) {
     == shown.filter(row => row.id == latest.id)
 }
 
-fn stock_of(entry: Entry) -> Stock {
+fn stock_of(exception: ModelException) -> Stock {
   Stock {
-    granted: entry.granted,
-    used: entry.taken(:used),
-    scrapped: entry.taken(:scrapped),
-    use_by: entry.use_by(),
+    granted: exception.granted,
+    used: exception.taken(:used),
+    scrapped: exception.taken(:scrapped),
+    use_by: exception.use_by(),
   }
 }
 
-fn particulars_of(entry: Entry) -> List<Particulars> {
+fn particulars_of(exception: ModelException) -> List<Particulars> {
   var all = List<Particulars>()
-  for i, use_by in entry.times {
+  for i, use_by in exception.times {
     all.push(
       if i == 0 {
-        :granted(Terms { pieces: entry.granted, use_by })
+        :granted(Terms { pieces: exception.granted, use_by })
       } else {
         :moved(use_by else panic("a move has a time"))
       }
     )
   }
 
-  if entry.status() is :closed { all.push(:closed(entry.left())) }
+  if exception.status() is :closed { all.push(:closed(exception.left())) }
   all
 }
 
 // These two put an exception's entries of pieces in the same words, newest first.
-fn takings_of(entry: Entry) -> List<Text> {
-  entry.takings.reversed().map(it => {
+fn entries_of(exception: ModelException) -> List<Text> {
+  exception.entries.reversed().map(it => {
     voided = it.voided.map(((who, reason)) => "{who.name}: {reason}") else ""
     "{it.id} {it.author.name} {it.count} {it.fate.name} {it.note} {voided}"
   })
 }
 
-fn takings_shown(reader: TestClient, number: Int) -> List<Text> {
+fn entries_shown(reader: TestClient, number: Int) -> List<Text> {
   reader.send(Server.counts.entries(number, Query { page_size: 100 })).rows.map(it => {
     voided = it.voided.map(voiding => "{voiding.who}: {voiding.reason}") else ""
     "{it.id} {it.who} {it.count} {it.fate.name} {it.note} {voided}"
   })
 }
 
-fn compare_exception(model: Model, reader: TestClient, entry: Entry) {
-  shown = reader.send(Server.exceptions.one(entry.number))
-  expect shown.case == model.case(entry)
-  expect shown.shuts_out == model.shut_out_by(entry)
-  expect shown.used_up_in_way == model.used_up_in_way(entry)
-  expect shown.stock == if entry.status() is :open | :closed { some(stock_of(entry)) } else { none }
-  expect shown.history.filter_map(event => event.particulars) == particulars_of(entry)
-  expect shown.effects_when_decided == entry.effects_when_decided
-  effects = model.case(entry).effects + (entry.effects_when_decided else [])
-  counted = model.old_ranges.filter(range => effects.any(it => it.earlier.has(range.number)))
+fn compare_exception(model: Model, reader: TestClient, exception: ModelException) {
+  shown = reader.send(Server.exceptions.one(exception.number))
+  expect shown.case == model.case(exception)
+  expect shown.shuts_out == model.shut_out_by(exception)
+  expect shown.used_up_in_way == model.used_up_in_way(exception)
+  expect shown.stock
+    == if exception.status() is :open | :closed { some(stock_of(exception)) } else { none }
+  expect shown.history.filter_map(event => event.particulars) == particulars_of(exception)
+  expect shown.effects_when_decided == exception.effects_when_decided
+  effects = model.case(exception).effects + (exception.effects_when_decided else [])
+  counted = model.earlier.filter(earlier => effects.any(it => it.earlier.has(earlier.number)))
   expect shown.earlier.map(it => (it.number, it.part_id, it.part, it.allowed))
     == counted.map(it => (it.number, it.part_id, title_of(it.made_as), it.allowed))
-  expect shown.request == entry.request and shown.status == entry.status()
-  expect shown.allowed_when_asked == allowed_by(entry.part_when_asked)
+  expect shown.request == exception.request and shown.status == exception.status()
+  expect shown.allowed_when_asked == allowed_by(exception.part_when_asked)
   expect shown.history.map(event => (event.status, event.who, event.note))
-    == entry.history.map(((status, person, note)) => (status, Text(person.name), note))
+    == exception.history.map(((status, person, note)) => (status, Text(person.name), note))
 
-  if entry.status() is :waiting {
-    preview = Server.requests.preview(entry.request.part_id, entry.request.measured)
+  if exception.status() is :waiting {
+    preview = Server.requests.preview(exception.request.part_id, exception.request.measured)
     expect reader.send(preview) == Forecast { effects: shown.case.effects, earlier: shown.earlier }
   }
 }
@@ -373,10 +375,11 @@ fn explain(model: Model, acts: [(Person, Action)], answers: [Answer], order: [In
 
 // Whether the entries of pieces and the moves came in the same order as this model's.
 fn has_same_order(model: Model, reader: TestClient) -> Bool {
-  model.entries.all(entry => {
-    history = reader.send(Server.exceptions.one(entry.number)).history
-    takings_shown(reader, entry.number) == takings_of(entry)
-      and history.map(it => (it.who, it.note)) == entry.history.map(it => (Text(it.1.name), it.2))
+  model.exceptions.all(exception => {
+    history = reader.send(Server.exceptions.one(exception.number)).history
+    entries_shown(reader, exception.number) == entries_of(exception)
+      and history.map(it => (it.who, it.note))
+        == exception.history.map(it => (Text(it.1.name), it.2))
   })
 }
 
@@ -393,7 +396,7 @@ test "three people who act at once are answered as if they'd taken turns" (seed:
       // Two changes may get the same answers in either order. What's on record says which.
       changed = whole_history(run.client(:pat)).map(row => row.id).reversed()
       found = explained.first_where(
-        model => model.traces.map(it => it.id) == changed
+        model => model.revisions.map(it => it.id) == changed
           and has_same_order(model, run.client(:pat))
       )
       run.past.push(found else panic("no order of these acts gives their answers and history"))
