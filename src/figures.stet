@@ -109,7 +109,7 @@ pub spec fn rest_on_same_rows(before: State, after: State) -> Bool {
 
 // Whether this waiting request is now open, and nothing else that a worst case rests on has
 // changed.
-spec fn is_granted(before: State, after: State, number: Int) -> Bool {
+spec fn opens_only(before: State, after: State, number: Int) -> Bool {
   identical(after.parts, before.parts)
     and identical(after.gaps, before.gaps)
     and identical(after.earlier, before.earlier)
@@ -130,7 +130,7 @@ pub proof fn verdict_foretells_the_check(
   shown: [Effect],
 ) {
   require safety.every_gap_holds(before), are_current(before, number, shown)
-  require is_granted(before, after, number)
+  require opens_only(before, after, number)
   claim safety.every_gap_holds(after) == show_a_fit(shown)
 
   if before.exceptions.row(number) is some(exception) {
@@ -148,7 +148,7 @@ pub proof fn verdict_foretells_the_check(
 
 proof fn a_fit_holds_once_granted(before: State, after: State, off: OffSize, open: [OffSize]) {
   require safety.every_gap_holds(before), lists_just(before, :open, open)
-  require what_if.is_on_record(before, off, :waiting), is_granted(before, after, off.number)
+  require what_if.is_on_record(before, off, :waiting), opens_only(before, after, off.number)
   claim safety.every_gap_holds(after) == would_fit(before, off, open)
 
   together = all_but(off, open) + [off]

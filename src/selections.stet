@@ -16,11 +16,10 @@ import ./roles { Role }
 import ./safety
 import ./stacks { OffSize }
 import ./state { State }
-import ./trials { Trial }
 import ./turns {
-  Turn, counted_at, fingerprint, grants, take_turns, turns_agree_with_rows, turns_keep_true_figures,
+  Turn, counted_at, fingerprint, grants, is_shut_out, take_turns, turns_agree_with_rows,
+  turns_keep_true_figures,
 }
-import ./what_if
 
 // A ticked request, as its confirmation lists it. `spare` is what its tightest gap would have left.
 pub data Proposal {
@@ -38,30 +37,24 @@ pub Proposal is fields.Fields
 // have the oldest first.
 pub data Confirmation { proposals: List<Proposal>, shuts_out: List<Int> }
 
-// Whether this is an unticked request that fits now, but wouldn't after every grant that's listed.
-spec fn is_shut_out(db: State, ticked: Set<Int>, listed: [Proposal], number: Int) -> Bool {
-  open = stacks.off_sizes(db, :open)
-  granted = stacks.off_sizes(db, :waiting)
+// The waiting requests that a confirmation lists as to be granted.
+spec fn to_be_granted(db: State, listed: [Proposal]) -> List<OffSize> {
+  stacks.off_sizes(db, :waiting)
     .filter(off => any row in listed { row.exception.number == off.number and row.refusal is none })
-
-  not ticked.has(number) and any rival: OffSize {
-    rival.number == number
-      and what_if.is_on_record(db, rival, :waiting)
-      and figures.would_fit(db, rival, open)
-      and not figures.would_fit(db, rival, open + granted)
-  }
 }
 
 // What granting these would do.
 export query preview(user: User, db: State, ticked: Set<Int>) -> Confirmation {
   claim if succeeds {
     every number: Int {
-      result.shuts_out.has(number) == is_shut_out(db, ticked, result.proposals, number)
+      result.shuts_out.has(number)
+        == is_shut_out(db, ticked, to_be_granted(db, result.proposals), number)
     }
   }
 
   access.permit(user, :review)
-  proposals = take_turns(db, user, ticked, none).map(turn => Proposal {
+  round = take_turns(db, user, ticked, none)
+  proposals = round.turns.map(turn => Proposal {
     exception: listings.listed(db, user, turn.case.number),
     pieces: access.exception(db, user, turn.case.number).request.quantity,
     spare: least_spare(turn.case.effects),
@@ -70,17 +63,14 @@ export query preview(user: User, db: State, ticked: Set<Int>) -> Confirmation {
     fingerprint: fingerprint(turn.case),
   })
 
-  prove every row in proposals { ticked.has(row.exception.number) }
+  // The warning is worked out from the turns, and the list shows the same grants.
+  prove every number: Int {
+    grants(round.turns, number)
+      == any row in proposals { row.exception.number == number and row.refusal is none }
+  }
 
-  (open, waiting) = (stacks.off_sizes(db, :open), stacks.off_sizes(db, :waiting))
-  granted = waiting.filter(off => {
-    proposals.any(row => row.exception.number == off.number and row.refusal is none)
-  })
-
-  unticked = waiting.filter(off => not ticked.has(off.number))
-  prove every off in granted { ticked.has(off.number) }
-  shuts_out = effects.losing_room(unticked, Trial(db, open), Trial(db, open + granted))
-  Confirmation { proposals, shuts_out }
+  prove to_be_granted(db, proposals) == round.waiting.filter(off => grants(round.turns, off.number))
+  Confirmation { proposals, shuts_out: round.shuts_out(db, ticked) }
 }
 
 // A request that has no `refusal` was granted.
@@ -180,7 +170,7 @@ export mutation grant(
   }
 
   access.permit(user, :review)
-  turns = take_turns(db, user, Set.of(seen.keys()), seen)
+  turns = take_turns(db, user, Set.of(seen.keys()), seen).turns
   if use_by is some(time) { reviews.check_future(tx, time) }
   save(edit db, tx, turns, note, use_by)
   prove every number: Int {

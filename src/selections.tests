@@ -175,7 +175,7 @@ test "grants that are sent again after a crash or a failed disk are saved once, 
 
 test "taking turns doesn't need all of the open exceptions' kept figures at once" {
   (db, pat) = (long_register(ruling => :open(ruling)), backend.fake_user("pat"))
-  expect in_little_memory(() => take_turns(db, pat, Set.of([1, 2]), none).size) == 2
+  expect in_little_memory(() => take_turns(db, pat, Set.of([1, 2]), none).turns.size) == 2
 }
 
 // ## Through the page

@@ -15,11 +15,22 @@ import ./figures
 import ./roles { Role }
 import ./stacks { OffSize }
 import ./state { State }
+import ./trials { Trial }
 import ./what_if
 
 // `follows` has the older ticked requests that its tightest gap counts. If it has a `refusal`, it's
 // left out.
 pub data Turn { case: Case, follows: List<Int>, refusal: Text? }
+
+// The turns that have been taken, and what was `open` and `waiting` before the first.
+pub data Round { open: List<OffSize>, waiting: List<OffSize>, turns: List<Turn> }
+
+spec fn Round.is_from(self, db: State) -> Bool {
+  stacks.off_sizes(db, :open) returns _
+    and stacks.off_sizes(db, :waiting) returns _
+    and @open == stacks.off_sizes(db, :open)
+    and @waiting == stacks.off_sizes(db, :waiting)
+}
 
 // The figures of 50 requests can be too large to send back, so this stands for a request's.
 pub fn fingerprint(case: Case) -> Text { codec.hex(sha256.sha256(json.encode(case))) }
@@ -58,18 +69,17 @@ spec fn is_judged(
 }
 
 // `seen` has the fingerprints that the reviewer was sent, or is none if they've yet to see any.
-pub fn take_turns(db: State, user: User, ticked: Set<Int>, seen: Map<Int, Text>?) -> List<Turn> {
+pub fn take_turns(db: State, user: User, ticked: Set<Int>, seen: Map<Int, Text>?) -> Round {
+  claim if succeeds { result.is_from(db) }
+
   claim if succeeds {
-    stacks.off_sizes(db, :open) returns _ and stacks.off_sizes(db, :waiting) returns _
+    1 <= ticked.size <= 50
+      and result.turns.map(turn => turn.case.number) == ticked.into_list().sorted()
   }
 
   claim if succeeds {
-    1 <= ticked.size <= 50 and result.map(turn => turn.case.number) == ticked.into_list().sorted()
-  }
-
-  claim if succeeds {
-    every turn in result {
-      is_judged(db, user, seen, counted_at(db, result, turn.case.number), turn)
+    every turn in result.turns {
+      is_judged(db, user, seen, counted_at(db, result.turns, turn.case.number), turn)
     }
   }
 
@@ -86,7 +96,7 @@ pub fn take_turns(db: State, user: User, ticked: Set<Int>, seen: Map<Int, Text>?
       is_judged(db, user, seen, counted_at(db, turns, turn.case.number), turn)
     }
 
-    granted = turns.filter(turn => turn.refusal is none).map(turn => turn.case.number)
+    granted = granted_in(turns)
     counted = copy open + waiting.filter(off => granted.has(off.number))
     spec older = turns
     prove every turn in older { turn.case.number < number }
@@ -100,7 +110,13 @@ pub fn take_turns(db: State, user: User, ticked: Set<Int>, seen: Map<Int, Text>?
     }
   }
 
-  turns
+  Round { open, waiting, turns }
+}
+
+fn granted_in(turns: [Turn]) -> List<Int> {
+  claim every number: Int { result.has(number) == grants(turns, number) }
+
+  turns.filter(turn => turn.refusal is none).map(turn => turn.case.number)
 }
 
 proof fn newer_turns_dont_count(db: State, older: [Turn], all: [Turn], number: Int) {
@@ -149,10 +165,39 @@ fn staleness(case: Case, seen: Map<Int, Text>?) -> Text? {
   "Its figures have changed since you saw them."
 }
 
+// ## What the grants would shut out
+
+// Whether this is an unticked request that fits now, but wouldn't once those were `granted`.
+pub spec fn is_shut_out(db: State, ticked: Set<Int>, granted: [OffSize], number: Int) -> Bool {
+  open = stacks.off_sizes(db, :open)
+  not ticked.has(number) and any rival: OffSize {
+    rival.number == number
+      and what_if.is_on_record(db, rival, :waiting)
+      and figures.would_fit(db, rival, open)
+      and not figures.would_fit(db, rival, open + granted)
+  }
+}
+
+// The oldest comes first.
+pub fn Round.shuts_out(self, db: State, ticked: Set<Int>) -> List<Int> {
+  proved require @is_from(db)
+  proved require every turn in @turns { ticked.has(turn.case.number) }
+  claim every number: Int {
+    result.has(number)
+      == is_shut_out(db, ticked, @waiting.filter(off => grants(@turns, off.number)), number)
+  }
+
+  numbers = granted_in(@turns)
+  granted = @waiting.filter(off => numbers.has(off.number))
+  unticked = @waiting.filter(off => not ticked.has(off.number))
+  prove every off in granted { ticked.has(off.number) }
+  effects.losing_room(unticked, Trial(db, @open), Trial(db, @open + granted))
+}
+
 // ## Once the turns are saved
 
 // Whether a change has granted just the requests that these turns do.
-spec fn are_saved(before: State, after: State, turns: [Turn]) -> Bool {
+spec fn opens_just_their_grants(before: State, after: State, turns: [Turn]) -> Bool {
   every n: Int {
     grants(turns, n)
       == (before.exceptions.row(n)?.progress is some(:waiting)
@@ -161,7 +206,7 @@ spec fn are_saved(before: State, after: State, turns: [Turn]) -> Bool {
 }
 
 pub proof fn turns_agree_with_rows(before: State, after: State, turns: [Turn], number: Int) {
-  require are_saved(before, after, turns)
+  require opens_just_their_grants(before, after, turns)
 
   claim counted_at(before, turns, number) == stacks.open_at_turn(before, after, number)
 
@@ -188,7 +233,7 @@ pub proof fn turns_keep_true_figures(before: State, after: State, turns: [Turn])
     }
   }
 
-  require are_saved(before, after, turns)
+  require opens_just_their_grants(before, after, turns)
 
   claim figures.decisions_are_true(before, after)
 
