@@ -2,7 +2,7 @@
 import calls
 import fields
 import server/backend { Tx, User }
-import ../share/effect { least_spare }
+import ../share/effect { Effect, least_spare }
 import ../share/sizes { Mm }
 import ./access
 import ./drawings { Note, Stamp }
@@ -76,27 +76,8 @@ export query preview(user: User, db: State, ticked: Set<Int>) -> Confirmation {
 // A request that has no `refusal` was granted.
 pub data Outcome { key number: Int, refusal: Text? }
 
-// Whether this waiting request is now open in full, with this stamp, note and time, on figures that
-// have the fingerprint that was `seen`.
-spec fn is_granted(
-  before: State,
-  after: State,
-  number: Int,
-  seen: Text?,
-  stamp: Stamp,
-  note: Note,
-  use_by: Moment?,
-) -> Bool {
-  before.exceptions.row(number) is some(was)
-    and after.exceptions.row(number) is some(now)
-    and was.progress is :waiting
-    and now.progress is :open(ruling)
-    and now == Exception { ..was, progress: now.progress }
-    and (ruling.stamp, ruling.note) == (stamp, note)
-    and ruling.terms == Terms { pieces: was.request.quantity, use_by }
-    and before.parts.row(was.request.part_id) is some(part)
-    and seen == fingerprint(Case { number, part: part.drawing, effects: ruling.effects })
-}
+// What the reviewer gives to every request that's granted.
+data Approval { stamp: Stamp, note: Note, use_by: Moment? }
 
 // `seen` has each ticked request's number, and its fingerprint from the preview.
 export mutation grant(
@@ -107,72 +88,23 @@ export mutation grant(
   note: Note,
   use_by: Moment?,
 ) -> List<Outcome> {
-  // A request that wasn't ticked is never granted with the others.
+  spec given = Approval { stamp: Stamp(old tx), note, use_by }
+  claim if succeeds { changes_only_ticked(old db, db, seen) }
+  claim if succeeds { answers_each_tick(seen, result) }
   claim if succeeds {
-    every number: Int {
-      seen.has(number) or db.exceptions.row(number) == (old db).exceptions.row(number)
-    }
-  }
-
-  // The reviewer is told the truth about each one that was.
-  claim if succeeds {
-    every number: Int {
-      seen.has(number) == any outcome in result { outcome.number == number }
-    }
-  }
-
-  claim if succeeds {
-    every outcome in result {
-      if outcome.refusal is none {
-        is_granted(
-          old db,
-          db,
-          outcome.number,
-          seen.get(outcome.number),
-          Stamp(old tx),
-          note,
-          use_by,
-        )
-      } else {
-        db.exceptions.row(outcome.number) == (old db).exceptions.row(outcome.number)
-      }
-    }
+    every outcome in result { is_truthful(old db, db, seen, given, outcome) }
   }
 
   claim if succeeds {
     1 <= seen.size <= 50 and (if use_by is some(time) { (old tx).now < time })
   }
 
-  // State.rules needs these.
-  claim if succeeds {
-    user.role == Role.reviewer.rank
-      and identical(db, State { ..old db, exceptions: db.exceptions })
-      and safety.every_gap_holds(db)
-      and figures.decisions_are_true(old db, db)
-  }
-
-  claim if succeeds {
-    every number: Int {
-      db.exceptions.row(number) == (old db).exceptions.row(number)
-        or ((old db).exceptions.row(number) is some(was)
-          and was.progress is :waiting
-          and was.requested.user_id != user.id
-          and db.exceptions.row(number) is some(now)
-          and now == Exception { ..was, progress: now.progress }
-          and now.progress is :open(ruling)
-          and ruling.stamp == Stamp(old tx)
-          and ruling.terms == Terms { pieces: was.request.quantity, use_by }
-          and (if stacks.open_at_turn(old db, db, number) returns counted
-              and effects.of(old db, OffSize(number, was), counted) returns shown {
-                ruling.effects == shown
-              }))
-    }
-  }
+  claim if succeeds { keeps_the_rules(old db, db, user, given) }
 
   access.permit(user, :review)
   turns = take_turns(db, user, Set.of(seen.keys()), seen).turns
   if use_by is some(time) { reviews.check_future(tx, time) }
-  save(edit db, tx, turns, note, use_by)
+  save(edit db, turns, Approval { stamp: Stamp(tx), note, use_by })
   prove every number: Int {
     seen.has(number) == turns.map(turn => turn.case.number).has(number)
   }
@@ -189,53 +121,109 @@ export mutation grant(
   turns.map(turn => Outcome { number: turn.case.number, refusal: turn.refusal })
 }
 
-spec fn is_saved(
-  before: State,
-  after: State,
-  tx: Tx,
-  turn: Turn,
-  note: Note,
-  use_by: Moment?,
-) -> Bool {
-  before.exceptions.row(turn.case.number) is some(was)
-    and after.exceptions.row(turn.case.number) == Exception {
-      ..was,
-      progress: :open(Ruling {
-        stamp: Stamp { user_id: tx.user_id, at: tx.now },
-        note,
-        effects: turn.case.effects,
-        terms: Terms { pieces: was.request.quantity, use_by },
-      }),
-    }
-}
-
-fn save(edit db: State, tx: Tx, turns: [Turn], note: Note, use_by: Moment?) {
+fn save(edit db: State, turns: [Turn], approval: Approval) {
   proved require every j in 0..turns.size {
     every i in 0..j { turns[i].case.number < turns[j].case.number }
   }
 
+  proved require every turn in turns {
+    if turn.refusal is none {
+      db.exceptions.row(turn.case.number)?.progress is some(:waiting)
+    }
+  }
+
   claim identical(db, State { ..old db, exceptions: db.exceptions })
-  claim every number: Int {
-    grants(turns, number) or db.exceptions.row(number) == (old db).exceptions.row(number)
-  }
+  claim every number: Int { grants(turns, number) or is_unchanged(old db, db, number) }
+  claim every turn in turns { is_carried_out(old db, db, turn, approval) }
 
-  claim every turn in turns {
-    if turn.refusal is none { is_saved(old db, db, tx, turn, note, use_by) }
-  }
-
+  Approval { stamp, note, use_by } = approval
   for done, turn in turns {
     invariant every number: Int {
-      grants(turns[..done], number) or db.exceptions.row(number) == (old db).exceptions.row(number)
+      grants(turns[..done], number) or is_unchanged(old db, db, number)
     }
 
-    invariant every i in 0..done {
-      if turns[i].refusal is none { is_saved(old db, db, tx, turns[i], note, use_by) }
-    }
+    invariant every i in 0..done { is_carried_out(old db, db, turns[i], approval) }
 
     if turn.refusal is not none { continue }
     exception = db.exceptions.get(turn.case.number) else panic("it has just had its turn")
     terms = Terms { pieces: exception.request.quantity, use_by }
-    ruling = Ruling { stamp: Stamp(tx), note, effects: turn.case.effects, terms }
+    ruling = Ruling { stamp, note, effects: turn.case.effects, terms }
     db.exceptions.put(turn.case.number, Exception { ..exception, progress: :open(ruling) })
   }
+}
+
+// ## What the claims on a grant mean
+
+spec fn is_unchanged(before: State, after: State, number: Int) -> Bool {
+  after.exceptions.row(number) == before.exceptions.row(number)
+}
+
+// Whether this waiting request is now open for all of its pieces, with this approval.
+spec fn is_granted_in_full(before: State, after: State, number: Int, given: Approval) -> Bool {
+  before.exceptions.row(number) is some(was)
+    and after.exceptions.row(number) is some(now)
+    and was.progress is :waiting
+    and now.progress is :open(ruling)
+    and now == Exception { ..was, progress: now.progress }
+    and (ruling.stamp, ruling.note) == (given.stamp, given.note)
+    and ruling.terms == Terms { pieces: was.request.quantity, use_by: given.use_by }
+}
+
+spec fn kept_figures(db: State, number: Int) -> List<Effect>? {
+  if db.exceptions.row(number)?.progress is some(:open(ruling)) { ruling.effects } else { none }
+}
+
+// If this turn grants its request, that's on record with the turn's figures.
+spec fn is_carried_out(before: State, after: State, turn: Turn, given: Approval) -> Bool {
+  if turn.refusal is none {
+    is_granted_in_full(before, after, turn.case.number, given)
+      and kept_figures(after, turn.case.number) == turn.case.effects
+  }
+}
+
+// A request that wasn't ticked is never granted with the others.
+spec fn changes_only_ticked(before: State, after: State, seen: Map<Int, Text>) -> Bool {
+  every number: Int { seen.has(number) or is_unchanged(before, after, number) }
+}
+
+spec fn answers_each_tick(seen: Map<Int, Text>, outcomes: [Outcome]) -> Bool {
+  every number: Int {
+    seen.has(number) == any outcome in outcomes { outcome.number == number }
+  }
+}
+
+// One that's left out is as it was. One that's called granted is, on figures that have the
+// fingerprint that was `seen`.
+spec fn is_truthful(
+  before: State,
+  after: State,
+  seen: Map<Int, Text>,
+  given: Approval,
+  outcome: Outcome,
+) -> Bool {
+  number = outcome.number
+  if outcome.refusal is not none { return is_unchanged(before, after, number) }
+  is_granted_in_full(before, after, number, given)
+    and before.exceptions.row(number) is some(was)
+    and before.parts.row(was.request.part_id) is some(part)
+    and kept_figures(after, number) is some(kept)
+    and seen.get(number) == fingerprint(Case { number, part: part.drawing, effects: kept })
+}
+
+// What State.rules needs to know of a grant.
+spec fn keeps_the_rules(before: State, after: State, user: User, given: Approval) -> Bool {
+  user.role == Role.reviewer.rank
+    and identical(after, State { ..before, exceptions: after.exceptions })
+    and safety.every_gap_holds(after)
+    and figures.decisions_are_true(before, after)
+    and every number: Int {
+      is_unchanged(before, after, number)
+        or (is_granted_in_full(before, after, number, given)
+          and before.exceptions.row(number) is some(was)
+          and was.requested.user_id != user.id
+          and (if stacks.open_at_turn(before, after, number) returns counted
+              and effects.of(before, OffSize(number, was), counted) returns shown {
+                kept_figures(after, number) == shown
+              }))
+    }
 }
