@@ -3,4 +3,7 @@ import ./sizes { Span }
 
 pub data EarlierRange { key number: Int, part_id: Text, part: Text, allowed: Span }
 
-pub fn EarlierRange.text(self) -> Text { "earlier drawing of {@part} ({@allowed.text()})" }
+pub fn EarlierRange.text(self) -> Text { "earlier {@drawing()}" }
+pub fn EarlierRange.capitalized(self) -> Text { "Earlier {@drawing()}" }
+
+fn EarlierRange.drawing(self) -> Text { "drawing of {@part} ({@allowed.text()})" }

@@ -33,6 +33,9 @@ pub fn Part.allowed(self) -> Span { Span { low: @smallest, high: @largest } }
 
 // The number ends at the first space, and what's measured follows the last dot. One for which that
 // might not be so is put in quotes, so that no two records read the same.
+//
+// This tests the characters itself, and doesn't call `spelling.key_of`. The proof of `sample.load`
+// needs to know that a title can always be made, which isn't known of a key. It's quicker too.
 pub fn Part.title(self) -> Text {
   is_odd_number =
     @number.trim().chars.any(c => c.is_space() or c == '“' or unicode.is_default_ignorable(c))
@@ -40,6 +43,7 @@ pub fn Part.title(self) -> Text {
   "{quoted_if(is_odd_number, @number)} {@name} · {quoted_if(is_odd_feature, @feature)}"
 }
 
+// A quote inside the text is doubled, so that it can't be taken for one of those around it.
 fn quoted_if(is_odd: Bool, text: Name) -> Text {
   if is_odd { "“{text.replace("“", "““").replace("”", "””")}”" } else { text }
 }

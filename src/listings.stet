@@ -3,6 +3,7 @@ import fields
 import text_search
 import extra/data_table { Query, ServerPage }
 import server/backend { User }
+import ../share/part_text { part_detail }
 import ../share/sizes { Mm, Span }
 import ../share/status { Status, label }
 import ../share/stock { Stock }
@@ -42,7 +43,7 @@ pub fn listed(db: State, user: User, number: Int) -> ListedException {
     number,
     status: exception.status(),
     part: part.name,
-    part_detail: "{part.number} · {part.feature}",
+    part_detail: part_detail(part.number, part.feature),
     measured: request.measured,
     miss: exception.part.allowed().miss(request.measured),
     batch: request.batch,
@@ -97,7 +98,7 @@ pub fn listed_earlier(db: State, user: User, rows: [(Int, EarlierDrawing)]) -> L
       number,
       part_id: earlier.part_id,
       part: part.name,
-      part_detail: "{part.number} · {part.feature}",
+      part_detail: part_detail(part.number, part.feature),
       today: if today == part.title() { none } else { today },
       allowed: part.allowed(),
       changed_by: account.name_of(db, earlier.replaced.user_id),

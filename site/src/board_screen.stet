@@ -1,16 +1,16 @@
 // The first screen: what's waiting for a decision, what's open, and where there's least room.
 import locale
-import widgets/relative_time { RelativeTime }
 import ../../share/sizes { micrometers }
 import ../../share/status { label, pieces_text }
 import ../../share/stock { Mark }
 import ../../share/ticks { max_ticks }
 import ../../src/account
 import ../../src/counts
-import ../../src/listings { ListedException, Open, Waiting }
+import ../../src/listings { Open, Waiting }
 import ../../src/selections { Confirmation, Outcome }
 import ./earlier_views { EarlierList }
-import ./gaps_screen { GapTable }
+import ./exception_row { ExceptionRow }
+import ./gap_table { GapTable }
 import ./labels { MarkBadge }
 import ./layout { Shell }
 import ./selection_views { GrantDialog, Outcomes }
@@ -170,26 +170,6 @@ view GettingStarted(me: account.Me) {
       <p><a class="button primary" href="/people">"Invite your team"</a></p>
     }
   </div>
-}
-
-pub view ExceptionRow(
-  exception: ListedException,
-  children: view(),
-  footnote: Text? = none,
-  lead: view() = view() {},
-) {
-  <li class="exception-row">
-    lead()
-    <div>
-      <a href="/exceptions/{exception.number}">"{exception.part}, {exception.miss}"</a>
-      <small>
-        "{label(exception.number)} · {exception.part_detail} · {exception.asked_by}, "
-        <RelativeTime at={exception.asked_at} is_past={true}/>
-      </small>
-      if footnote is some(text) { <small class="footnote">{text}</small> }
-    </div>
-    children()
-  </li>
 }
 
 view FitBadge(waiting: Waiting) {

@@ -2,6 +2,7 @@
 import fields
 import extra/data_table { column }
 import ../../share/earlier { EarlierRange }
+import ../../share/part_text { part_detail }
 import ../../share/sizes { Mm }
 import ../../src/chains { Line, Sum }
 import ./gauge { Scale }
@@ -68,7 +69,7 @@ fn sum_rows(sum: Sum) -> List<SumRow> {
     id: "{line.id}",
     part_id: line.part_id,
     name: line.part.name,
-    detail: "{line.part.number} · {line.part.feature}",
+    detail: part_detail(line.part.number, line.part.feature),
     allowed: "{line.part.smallest} to {line.part.largest}",
     open: line.open,
     earlier: line.earlier,
@@ -109,9 +110,7 @@ pub view SumTable(sum: Sum) {
         ("name", none) => <span class="total">{row.name}</span>
         ("exceptions", _) => {
           if not row.open.is_empty() { <ExceptionLinks numbers={row.open}/> }
-          for range in row.earlier {
-            <div>"Earlier drawing of {range.part} ({range.allowed.text()})"</div>
-          }
+          for range in row.earlier { <div>{range.capitalized()}</div> }
         }
         else => "{@table.cell_text(row, field)}"
       }

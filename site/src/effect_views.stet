@@ -38,6 +38,18 @@ view Misfit(failing: List<Effect>, earlier: List<EarlierRange>) {
   </div>
 }
 
+// `numbers` are the waiting requests that would no longer fit.
+pub view ShutOutWarning(numbers: List<Int>, is_for_several: Bool = false) {
+  if not numbers.is_empty() {
+    <div class="alert warning">
+      <p>
+        "Granting {if is_for_several { "these" } else { "this" }} would leave no room for "
+        <ExceptionLinks numbers={numbers}/> "."
+      </p>
+    </div>
+  }
+}
+
 pub view EffectList(effects: List<Effect>, earlier: List<EarlierRange>) {
   if not effects.is_empty() { <Legend has_exception={true}/> }
   for gap in effects {

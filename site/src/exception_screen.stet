@@ -4,11 +4,12 @@ import extra/data_table { Query }
 import widgets/tabs
 import ../../share/earlier { EarlierRange }
 import ../../share/effect { Effect }
+import ../../share/part_text { part_detail }
 import ../../share/status { Status, label, pieces_text }
 import ../../src/counts
 import ../../src/exceptions { Event, ExceptionDetail, Particulars }
 import ./decision_forms { DecisionForms }
-import ./effect_views { EffectList, Verdict }
+import ./effect_views { EffectList, ShutOutWarning, Verdict }
 import ./labels { ExceptionLinks, MarkBadge, StatusBadge }
 import ./layout { Shell }
 import ./piece_views { Counts, EntryTable, RecordForm }
@@ -29,7 +30,7 @@ view ExceptionScreen(
   <header>
     <hgroup>
       <h1>"{label(number)} · {@part.name}"</h1>
-      <p><a href="/parts/{@detail.request.part_id}">"{@part.number} · {@part.feature}"</a></p>
+      <p><a href="/parts/{@detail.request.part_id}">{part_detail(@part.number, @part.feature)}</a></p>
     </hgroup>
     <span class="badges"><StatusBadge status={@detail.status}/><MarkBadge mark={@mark}/></span>
   </header>
@@ -88,13 +89,7 @@ view AffectedGaps(detail: ExceptionDetail) {
         </p>
       </div>
     }
-    if not detail.shuts_out.is_empty() {
-      <div class="alert warning">
-        <p>
-          "Granting this would leave no room for " <ExceptionLinks numbers={detail.shuts_out}/> "."
-        </p>
-      </div>
-    }
+    <ShutOutWarning numbers={detail.shuts_out}/>
     if not detail.case.effects.is_empty() { <h2>"Affected gaps"</h2> }
     <EffectList effects={detail.case.effects} earlier={detail.earlier}/>
   } else if detail.effects_when_decided is some(recorded) {

@@ -2,13 +2,14 @@
 import calls
 import router
 import widgets/dialog
+import ../../share/part_text { part_detail }
 import ../../share/sizes { Span }
 import ../../src/account
 import ../../src/drawings { Part }
 import ../../src/parts
-import ./board_screen { ExceptionRow }
 import ./earlier_views { EarlierList }
-import ./gaps_screen { GapTable }
+import ./exception_row { ExceptionRow }
+import ./gap_table { GapTable }
 import ./labels { LastChanged, StatusBadge }
 import ./layout { Shell }
 import ./part_dialogs { EditPartDialog }
@@ -21,7 +22,7 @@ view PartScreen(id: Text) at "/parts/{id}" in Shell {
 
   <title>"{@part.number} {@part.name}"</title>
   <header>
-    <hgroup><h1>{@part.name}</h1><p>"{@part.number} · {@part.feature}"</p></hgroup>
+    <hgroup><h1>{@part.name}</h1><p>{part_detail(@part.number, @part.feature)}</p></hgroup>
     if @me.duties.has(:draw) { <PartButtons id={id} part={@part}/> }
     if @me.duties.has(:request) {
       <a class="button primary" href="/exceptions/new?part={id}">"Request an exception"</a>

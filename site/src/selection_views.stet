@@ -3,8 +3,8 @@ import extra/data_table { column }
 import widgets/dialog
 import ../../share/status { in_a_sentence, label }
 import ../../src/selections { Confirmation, Outcome, Proposal }
+import ./effect_views { ShutOutWarning }
 import ./gauge { SpareBadge }
-import ./labels { ExceptionLinks }
 import ./layout { Field }
 
 // `shown` doesn't follow other people's changes, so the server is told just what was seen.
@@ -36,14 +36,7 @@ pub view GrantDialog(shown: Confirmation, on.done: List<Outcome>, on.cancel) {
           <Cell row={row} field={field}/>
         }
       </data_table.Table>
-      if not shown.shuts_out.is_empty() {
-        <div class="alert warning">
-          <p>
-            "Granting {if @proposals.size == 1 { "this" } else { "these" }} would leave no room for "
-            <ExceptionLinks numbers={shown.shuts_out}/> "."
-          </p>
-        </div>
-      }
+      <ShutOutWarning numbers={shown.shuts_out} is_for_several={@proposals.size != 1}/>
       <Field label="Use by (optional)" name="use_by" type="datetime-local"/>
       <label>
         "Note (optional)" <textarea name="note" placeholder="For all of them"></textarea>
