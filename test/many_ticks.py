@@ -4,9 +4,10 @@ import random
 import time
 from concurrent.futures import ThreadPoolExecutor
 
-from large_factory import GAPS, NARROWED, REVIEWERS
-from large_factory import change_part, check_kept_figures, grant_what_fits, make_requests, record_drawings, seconds_for
-from serving import invited, server, signed_in, wait_for
+from factory import REVIEWERS
+from factory import add_washer, ask_for_washers, check_kept_figures, grant_what_fits
+from factory import make_requests, narrow_washer, record_drawings
+from serving import invited, seconds_for, server, signed_in, wait_for
 
 TICKS = 50
 
@@ -38,16 +39,9 @@ def race(worker, reviewers, sizes, gaps):
 
 def grant_the_most(engineer, worker, reviewer, sizes):
     """A washer is in 200 gaps and has 200 earlier drawings, so 50 requests' figures would overfill a call."""
-    part = dict(number="W", name="Washer", feature="Height", smallest=1, largest=2)
-    washer = engineer.call("parts/add", part=part)
-    for n in range(GAPS):
-        parts = [washer] + random.choices(list(sizes), k=8)
-        links = [dict(id=i, sign=["adds", "subtracts"][i % 2], part_id=link) for i, link in enumerate(parts)]
-        engineer.call("gaps/add", gap=dict(name=f"Washer {n}", purpose="", limits=dict(least=-100), chain=links))
-    for n in range(NARROWED):
-        part = change_part(engineer, washer, part, smallest=(1001 + n) / 1000)
-    request = dict(part_id=washer, batch="W-1", quantity=1_000_000, reason="Worn die")
-    ticked = [worker.call("requests/add", request=dict(request, measured=(2001 + n) / 1000)) for n in range(TICKS)]
+    washer = add_washer(engineer, sizes)
+    narrow_washer(engineer, washer)
+    ticked = ask_for_washers(worker, washer, TICKS, quantity=1_000_000)
 
     one = seconds_for(reviewer, "exceptions/one", number=ticked[0])
     start = time.monotonic()

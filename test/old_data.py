@@ -8,6 +8,7 @@ bushing", and added a cap that's in no gap.
 import os
 import tarfile
 
+from factory import grant, narrow
 from serving import Refused, server, signed_in, wait_for
 
 
@@ -27,7 +28,7 @@ def check_counts(pat, rae):
     assert stock(pat, 2) is None
     assert not [event for event in pat.call("exceptions/one", number=2)["history"] if event.get("particulars")]
 
-    rae.call("reviews/grant", seen=rae.call("exceptions/one", number=3)["case"], note="")
+    grant(rae, 3)
     rae.call("reviews/move_use_by", number=1, use_by="2999-01-01T00:00:00Z", reason="They may rust.")
     rae.call("reviews/close", number=1, seen=4_999_999, note="Returned.")
 
@@ -45,9 +46,7 @@ def check_limit(pat):
 def check_earlier_drawings(eva):
     """The bushing was once in a gap, the adapter still is, and the cap never was."""
     ids = {row["name"]: row["id"] for row in eva.call("parts/list")}
-    for name in ["Pivot bushing", "Cap", "Blade adapter"]:
-        part = eva.call("parts/one", id=ids[name])["part"]
-        eva.call("parts/update", id=ids[name], change=dict(was=part, now=dict(part, smallest=part["largest"])))
+    narrow(eva, [ids[name] for name in ["Pivot bushing", "Cap", "Blade adapter"]])
     assert [row["part"] for row in eva.call("listings/board")["earlier"]] == ["Pivot bushing", "Blade adapter"]
 
 

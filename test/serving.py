@@ -38,6 +38,16 @@ class Client:
         return json.loads(reply.read() or "null")
 
 
+def seconds_for(client, export, **arguments):
+    """The best of three tries, since other tests share the machine."""
+    times = []
+    for _ in range(3):
+        start = time.monotonic()
+        client.call(export, **arguments)
+        times.append(time.monotonic() - start)
+    return min(times)
+
+
 def wait_for(find):
     for _ in range(600):
         if found := find():
