@@ -5,11 +5,11 @@
 **People**
 
 1. Nobody joins without an admin's invitation. Everyone who is signed in sees every part, gap and exception, and the history. A visitor sees none of them, and only admins see email addresses.
-2. Each person has one role, and does only what this table gives it, in their own name. An admin doesn't stand in for the other roles.
+2. Each person has one role, and does only what this table gives it, in their own name. An admin doesn't stand in for the other roles. A request stays its asker's after a change of role, so they alone may withdraw it, and they never decide it.
 
    | Role | May |
    |-|-|
-   | Production | Request an exception, withdraw their own request, record pieces under any exception, and void their own entries of pieces |
+   | Production | Request an exception, record pieces under any open one, and void their own entries of pieces |
    | Engineer | Record, change and delete parts and gaps |
    | Quality reviewer | Grant or refuse someone else's request, and set or move its use-by time. Void any entry of pieces, and close any exception or earlier drawing |
    | Admin | Invite people, give them roles and disable them |

@@ -83,8 +83,9 @@ pub State is saved_state.Stored {
     on_earlier_drawings.check(before, after, edit tx)
     on_history.check(before, after, edit tx)
 
-    // These harms are ruled out by proof alone. A function only leaves its helpers' proofs to the
-    // mutations if it has such lines itself, which is why all of the checks are called from here.
+    // These harms are ruled out by proof alone. Call each check from here, and not through a
+    // helper, since only a function with `proved require` lines passes its callees' on to the
+    // mutations.
     if not tx.skips_proof {
       // The rule on a decision's figures would share a mistake in `effects.of`, and this doesn't.
       proved require figures.decisions_are_true(before, after)

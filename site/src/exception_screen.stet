@@ -30,7 +30,9 @@ view ExceptionScreen(
   <header>
     <hgroup>
       <h1>"{label(number)} · {@part.name}"</h1>
-      <p><a href="/parts/{@detail.request.part_id}">{part_detail(@part.number, @part.feature)}</a></p>
+      <p>
+        <a href="/parts/{@detail.request.part_id}">{part_detail(@part.number, @part.feature)}</a>
+      </p>
     </hgroup>
     <span class="badges"><StatusBadge status={@detail.status}/><MarkBadge mark={@mark}/></span>
   </header>

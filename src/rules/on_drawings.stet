@@ -1,4 +1,4 @@
-// The rules on who changes a part or a gap, and how far.
+// The rules on changing a part or a gap. That every gap holds is in State.invariants.
 import server/saved_state { Tx }
 import ../roles { Role }
 import ../state { State }
